@@ -1,0 +1,83 @@
+// Reads and writes maps as PGM pictures, in which each gray level is a class.
+must only panic explicitly
+
+import ./grid { Class, Grid }
+
+pub table Invalid | message: Str {
+  not_pgm         | "it isn't a PGM file, which begins with P2 or P5"
+  bad_number      | "it has something else where a number should be"
+  no_cells        | "its width or height is 0"
+  bad_maximum     | "its maximum value must be from 1 to 255"
+  above_maximum   | "a cell is above the file's maximum value"
+  cut_short       | "it's cut short"
+  too_long        | "it has more cells than its width and height allow"
+}
+
+const digits = ascii_set("0123456789")
+const line_ends = ascii_set("\r\n")
+
+// Reads the binary form (P5) or the text form (P2).
+pub fn parse(file: [u8]) -> Grid fails Invalid {
+  is_binary = file.starts_with("P5")
+  if not is_binary and not file.starts_with("P2") { fail :not_pgm }
+
+  var at: Size = 2
+  width = read_number(file, edit at)
+  height = read_number(file, edit at)
+  maximum = read_number(file, edit at)
+  if width == 0 or height == 0 { fail :no_cells }
+  if not (1 <= maximum <= 255) { fail :bad_maximum }
+
+  cells = if is_binary { binary_cells(file[at..]) } else { text_cells(file[at..]) }
+  size = width.checked_mul(height) else fail :cut_short
+  if cells.size < size { fail :cut_short }
+  if cells.size > size { fail :too_long }
+  if cells.any(cell => cell > maximum) { fail :above_maximum }
+  Grid { width, height, cells }
+}
+
+// Writes the binary form.
+pub fn format(grid: Grid) -> List<u8> {
+  concat(["P5\n{grid.width} {grid.height}\n255\n", grid.cells])
+}
+
+// Just one blank ends the header, since the first cell may itself look like a blank or a comment.
+fn binary_cells(rest: [u8]) -> List<Class> fails Invalid {
+  separator = rest.first() else fail :cut_short
+  if not separator.is_space() { fail :bad_number }
+  copy rest[1..]
+}
+
+fn text_cells(text: [u8]) -> List<Class> fails Invalid {
+  var cells = List<Class>(), at = skip_blanks(text, 0)
+  while at < text.size {
+    cells.push(u8.of(read_number(text, edit at)) else fail :above_maximum)
+    at = skip_blanks(text, at)
+  }
+
+  cells
+}
+
+fn read_number(text: [u8], edit at: Size) -> Size fails Invalid {
+  require at <= text.size
+  claim at <= text.size
+
+  start = skip_blanks(text, at)
+  if start == text.size { fail :cut_short }
+  at = text.skip(start, digits)
+  number = text[start..at].parse_digits(10) else fail :bad_number
+  Size.of(number) else fail :bad_number
+}
+
+// Returns where a run of white space and comments ends.
+fn skip_blanks(text: [u8], start: Size) -> Size {
+  claim result <= text.size
+
+  var is_in_comment = false
+  for at in start..text.size {
+    is_in_comment = text[at] == '#' or (is_in_comment and not line_ends.has(text[at]))
+    if not is_in_comment and not text[at].is_space() { return at }
+  }
+
+  text.size
+}
