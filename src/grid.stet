@@ -8,3 +8,5 @@ pub const class_count = 256
 // The cells go row by row, from the top left.
 pub data Grid { width: Size, height: Size, cells: List<Class> }
   where width > 0, height > 0, cells.size == width * height
+
+pub fn Grid.highest_class(self) -> Class { @cells.max() else panic("a grid has a cell") }

@@ -1,0 +1,27 @@
+// Maps for the other tests.
+import random
+import ./grid { Grid }
+
+// Makes a map from rows of digits, with blanks between the rows.
+pub fn drawn(picture: Str) -> Grid {
+  rows = picture.words().list()
+  cells = rows.flat_map(row => row.bytes.map(digit => digit - '0'))
+  Grid { width: rows[0].size, height: rows.size, cells }
+}
+
+pub type Side = Int where 1 <= it <= 14
+
+// The recipe for a map. Each cell copies the one above or to its left, or else is random.
+pub data Blotches { width: Side, height: Side, noise: u8, seed: u32 }
+
+pub fn Blotches.grid(self, class_count: Int) -> Grid {
+  var rng = random.new(@seed), cells = List<u8>()
+  for at in 0..@width * @height {
+    source = at - (if rng.below(2) == 0 { 1 } else { @width })
+    is_random = source < 0 or rng.below(300) < Int(@noise) + 45
+    class = if is_random { u8(rng.below(class_count)) } else { cells[source] }
+    cells.push(class)
+  }
+
+  Grid { width: @width, height: @height, cells }
+}
