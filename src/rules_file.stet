@@ -1,0 +1,95 @@
+// Reads the rules from text. The lines may come in any order, and # begins a comment.
+//
+//   crop 1 rice 2%        a crop's number, name and drift, as a share or a count of cells
+//   warning 9 pest
+//   other 0 fallow
+//   allow fallow -> rice  one class, and each that it may become
+must only panic explicitly
+
+import ./grid { Class, class_count }
+import ./rules { BasisPoints, ClassRule, Drift, Kind, Rules }
+
+pub data Invalid { line_number: Int, message: Text }
+
+type Mistake { message: Text }
+type Percent = Decimal(2)
+
+pub fn parse(text: Str) -> Rules fails Invalid {
+  var parsed = Rules { classes: List.filled(class_count, none) }
+  each_line(text, words => match words {
+    ["crop", number, name, drift] => declare(edit parsed, number, name, :crop(parse_drift(drift)))
+    ["warning", number, name] => declare(edit parsed, number, name, :warning)
+    ["other", number, name] => declare(edit parsed, number, name, :other)
+    [] | ["allow", _, "->", _, ..] => {}
+    [keyword, ..] => fail Mistake { message: "expected {expected_form(keyword)}" }
+  })
+
+  each_line(text, words => {
+    if words is ["allow", from, "->", ..] {
+      for to in words[3..] { allow(edit parsed, from, to) }
+    }
+  })
+
+  parsed
+}
+
+table expected_form(keyword: Str) -> Str {
+  "crop"    => "crop NUMBER NAME DRIFT"
+  "warning" => "warning NUMBER NAME"
+  "other"   => "other NUMBER NAME"
+  "allow"   => "allow NAME -> NAME..."
+  else      => "crop, warning, other or allow"
+}
+
+fn each_line(text: Str, handle: fn([Str]) fails Mistake) fails Invalid {
+  for index, line in text.trim_prefix("\u{feff}").lines() {
+    handle(line.cut('#').0.words().list()) catch mistake {
+      fail Invalid { line_number: index + 1, message: mistake.message }
+    }
+  }
+}
+
+fn declare(edit parsed: Rules, number: Str, name: Str, kind: Kind) {
+  class = parse_class(number) else fail Mistake { message: "{number} isn't a number from 0 to 255" }
+  if parsed.classes[class] is not none { fail Mistake { message: "class {class} is listed twice" } }
+  if find(parsed, name) is not none { fail Mistake { message: "{name} is listed twice" } }
+  parsed.classes[class] = ClassRule { name, kind }
+}
+
+fn allow(edit parsed: Rules, from_name: Str, to_name: Str) {
+  from = find_changeable(parsed, from_name)
+  to = find_changeable(parsed, to_name)
+  edit rule = parsed.classes[from] else panic("a class with a name is listed")
+  rule.may_become.push(to)
+}
+
+fn find_changeable(parsed: Rules, name: Str) -> Class {
+  class = find(parsed, name) else fail Mistake { message: "no class is named {name}" }
+  if parsed.is_warning(class) {
+    fail Mistake { message: "{name} is a warning, and warnings are never added or removed" }
+  }
+
+  class
+}
+
+fn find(parsed: Rules, name: Str) -> Class? {
+  u8(try parsed.classes.find_where(each => each is some(rule) and rule.name == name))
+}
+
+fn parse_class(text: Str) -> Class? { u8.of(try text.parse_digits(10)) }
+
+fn parse_drift(text: Str) -> Drift {
+  drift = if text.strip_suffix("%") is some(number) {
+    parse_share(number)
+  } else {
+    parse_cells(text)
+  }
+
+  drift else fail Mistake {
+    message: "a drift is a count of cells, or from 0% to 100% with at most two decimal places",
+  }
+}
+
+fn parse_share(text: Str) -> Drift? { :share(try BasisPoints.of((try Percent.read(text)).units)) }
+
+fn parse_cells(text: Str) -> Drift? { :cells(try Size.of(try text.parse_digits(10))) }
