@@ -1,0 +1,42 @@
+import ./rules_file
+import ./samples { drawn }
+
+const farm = """
+  other 0 fallow
+  crop 1 rice 25%
+  crop 2 cotton 1
+  warning 9 pest
+  allow rice -> fallow
+  allow fallow -> rice cotton
+  """
+
+fn accepts(original: Str, shipped: Str) -> Bool {
+  is_acceptable(rules_file.parse(farm), drawn(original).cells, drawn(shipped).cells)
+}
+
+test "a warning can't be added, removed or moved" {
+  expect accepts("090", "090")
+  expect not accepts("090", each("990", "000", "009", "09"))
+}
+
+test "a warning is safe even from a table that allows changing it" {
+  var careless = rules_file.parse(farm)
+  if edit careless.classes[9] is some(pest) { pest.may_become.push(0) }
+  expect not is_acceptable(careless, [9, 0], [0, 0])
+}
+
+test "two permitted changes don't make a third" {
+  expect accepts("11112", "11102")
+  expect not accepts("11112", "11122")
+}
+
+test "a crop may drift to its limit, either way, and no further" {
+  expect accepts("111100", each("111000", "111110", "001111", "111120"))
+  expect not accepts("111100", each("110000", "111111", "111122"))
+  expect not accepts("1110", "1100")  // A quarter of three cells is less than one.
+}
+
+test "a tally counts losses and gains apart" {
+  tallies = tally(drawn("111100").cells, drawn("001110").cells)
+  expect tallies[1] == Tally { before: 4, after: 3, lost: 2, gained: 1 }
+}
