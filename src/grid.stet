@@ -10,3 +10,20 @@ pub data Grid { width: Size, height: Size, cells: List<Class> }
   where width > 0, height > 0, cells.size == width * height
 
 pub fn Grid.highest_class(self) -> Class { @cells.max() else panic("a grid has a cell") }
+
+pub data Point { x: Int, y: Int }
+
+pub fn Grid.index(self, point: Point) -> Int { point.y * @width + point.x }
+
+pub fn Grid.point(self, index: Int) -> Point { Point { x: index % @width, y: index / @width } }
+
+pub fn Grid.class_at(self, point: Point) -> Class { @cells[@index(point)] }
+
+// Visits the cells that share a side with this one.
+pub inline fn Grid.each_beside(self, point: Point, visit: fn(Point)) {
+  Point { x, y } = point
+  if y > 0 { visit(Point { x, y: y - 1 }) }
+  if x > 0 { visit(Point { x: x - 1, y }) }
+  if x + 1 < @width { visit(Point { x: x + 1, y }) }
+  if y + 1 < @height { visit(Point { x, y: y + 1 }) }
+}

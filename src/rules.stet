@@ -12,8 +12,13 @@ pub type Kind = crop(Drift) | warning | other
 
 pub data ClassRule { name: Text, kind: Kind, may_become: List<Class> = [] }
 
-// A class that the rules don't list is none.
-pub data Rules { classes: List<ClassRule?> } where classes.size == class_count
+// A speck is ranked again each time it grows, so the work rises with the square of its size.
+pub type SpeckSize = u8 where it >= 1
+
+pub data Rules {
+  classes: List<ClassRule?>,  // A class that the rules don't list is none.
+  max_speck: SpeckSize = 8,   // A patch with more cells than this is never absorbed.
+} where classes.size == class_count
 
 // Returns how many cells a crop of this many may gain or lose.
 pub fn Drift.allowance(self, count: Size) -> Size {

@@ -4,10 +4,11 @@
 //   warning 9 pest
 //   other 0 fallow
 //   allow fallow -> rice  one class, and each that it may become
+//   speck 8               the most cells that a patch may have and still be absorbed
 must only panic explicitly
 
 import ./grid { Class, class_count }
-import ./rules { BasisPoints, ClassRule, Drift, Kind, Rules }
+import ./rules { BasisPoints, ClassRule, Drift, Kind, Rules, SpeckSize }
 
 pub data Invalid { line_number: Int, message: Text }
 
@@ -16,10 +17,15 @@ type Percent = Decimal(2)
 
 pub fn parse(text: Str) -> Rules fails Invalid {
   var parsed = Rules { classes: List.filled(class_count, none) }
+  var max_speck: SpeckSize? = none
   each_line(text, words => match words {
     ["crop", number, name, drift] => declare(edit parsed, number, name, :crop(parse_drift(drift)))
     ["warning", number, name] => declare(edit parsed, number, name, :warning)
     ["other", number, name] => declare(edit parsed, number, name, :other)
+    ["speck", size] => {
+      if max_speck is not none { fail Mistake { message: "speck is given twice" } }
+      max_speck = parse_speck(size) else fail Mistake { message: "a speck has from 1 to 255 cells" }
+    }
     [] | ["allow", _, "->", _, ..] => {}
     [keyword, ..] => fail Mistake { message: "expected {expected_form(keyword)}" }
   })
@@ -30,6 +36,7 @@ pub fn parse(text: Str) -> Rules fails Invalid {
     }
   })
 
+  if max_speck is some(size) { parsed.max_speck = size }
   parsed
 }
 
@@ -38,7 +45,8 @@ table expected_form(keyword: Str) -> Str {
   "warning" => "warning NUMBER NAME"
   "other"   => "other NUMBER NAME"
   "allow"   => "allow NAME -> NAME..."
-  else      => "crop, warning, other or allow"
+  "speck"   => "speck CELLS"
+  else      => "crop, warning, other, allow or speck"
 }
 
 fn each_line(text: Str, handle: fn([Str]) fails Mistake) fails Invalid {
@@ -77,6 +85,8 @@ fn find(parsed: Rules, name: Str) -> Class? {
 }
 
 fn parse_class(text: Str) -> Class? { u8.of(try text.parse_digits(10)) }
+
+fn parse_speck(text: Str) -> SpeckSize? { SpeckSize.of(try u8.of(try text.parse_digits(10))) }
 
 fn parse_drift(text: Str) -> Drift {
   drift = if text.strip_suffix("%") is some(number) {

@@ -38,7 +38,7 @@ fn mistake_in(line: Str) -> Text {
 }
 
 test "mistakes are named, with their line" {
-  expect mistake_in("rice 1") == "expected crop, warning, other or allow"
+  expect mistake_in("rice 1") == "expected crop, warning, other, allow or speck"
   expect mistake_in("crop 3 wheat") == "expected crop NUMBER NAME DRIFT"
   expect mistake_in("allow rice ->") == "expected allow NAME -> NAME..."
   expect mistake_in("other 256 sea") == "256 isn't a number from 0 to 255"
@@ -52,4 +52,11 @@ test "mistakes are named, with their line" {
 test "a drift that makes no sense is refused" {
   drift = each("-1", "1.5", "-1%", "100.01%", "0.001%", "%", "99999999999999999999")
   expect mistake_in("crop 3 wheat {drift}").starts_with("a drift is")
+}
+
+test "the size of a speck" {
+  expect parse(sample).max_speck == 8
+  expect parse("speck 255").max_speck == 255
+  expect mistake_in(each("speck 0", "speck 256")) == "a speck has from 1 to 255 cells"
+  expect parse("speck 1\nspeck 2") fails Invalid { line_number: 2, message: "speck is given twice" }
 }
