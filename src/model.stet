@@ -10,12 +10,18 @@
 // Each question has a context, and those with the same context share their odds. A guess's context
 // is its turn, the class that it names, and which neighbors match each other. A bit's context is w
 // and the bits before it.
-import ./grid { Class, Grid }
+import ./grid { Class, Grid, Point }
 
 const guess_count = 4
 const pattern_count = 256
 const guess_contexts = guess_count * pattern_count
 const contexts_per_class = guess_contexts + 256
+
+// The steps right and down from a cell to itself, and to each cell that has it as a neighbor.
+pub const dependents = [(0, 0), (1, 0), (2, 0), (-1, 1), (0, 1), (1, 1), (0, 2)]
+
+// The neighbors of a cell's dependents are no further from it than this.
+pub const reach = Point { x: 3, y: 2 }
 
 // A neighbor that's off the map counts as class 0.
 pub data Neighbors { w: Class, n: Class, ne: Class, nw: Class, ww: Class, nn: Class }

@@ -25,3 +25,16 @@ pub fn Blotches.grid(self, class_count: Int) -> Grid {
 
   Grid { width: @width, height: @height, cells }
 }
+
+// A square of slanted fields of the classes 0 to 3, in which one cell in 12 is any of 0 to 4.
+pub fn speckled_fields(side: Size) -> Grid {
+  var rng = random.new(1), cells = List<u8>()
+  for y in 0..side {
+    for x in 0..side {
+      field = ((x + y / 3) / 11 + 2 * (y / 8)) % 4
+      cells.push(u8(if rng.below(12) == 0 { rng.below(5) } else { field }))
+    }
+  }
+
+  Grid { width: side, height: side, cells }
+}
