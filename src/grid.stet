@@ -27,3 +27,10 @@ pub inline fn Grid.each_beside(self, point: Point, visit: fn(Point)) {
   if x + 1 < @width { visit(Point { x: x + 1, y }) }
   if y + 1 < @height { visit(Point { x, y: y + 1 }) }
 }
+
+// Returns how many cells each class has.
+pub fn Grid.areas(self) -> [Size; class_count] {
+  var areas: [Size; class_count] = [0; class_count]
+  for class in @cells { areas[class] += 1 }
+  areas
+}
