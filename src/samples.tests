@@ -1,6 +1,7 @@
 // Maps for the other tests.
 import random
 import ./grid { Grid }
+import ./rules { BasisPoints, ClassRule, Kind, Rules }
 
 // Makes a map from rows of digits, with blanks between the rows.
 pub fn drawn(picture: Str) -> Grid {
@@ -37,4 +38,25 @@ pub fn speckled_fields(side: Size) -> Grid {
   }
 
   Grid { width: side, height: side, cells }
+}
+
+// The recipe for rules about the classes 0 to 4, of which 1 and 2 are crops and 4 is a warning.
+pub data Farm { rice_drift: BasisPoints, cotton_drift: Side, max_speck: Side, seed: u32 }
+
+// Two changes in three are allowed, even to and from the warning, which no rules file can say.
+pub fn Farm.rules(self) -> Rules {
+  kinds: List<Kind> = [
+    :other,
+    :crop(:share(@rice_drift)),
+    :crop(:cells(@cotton_drift)),
+    :other,
+    :warning,
+  ]
+  var rng = random.new(@seed), classes: List<ClassRule?> = List.filled(256, none)
+  for class, kind in kinds {
+    may_become = List.filled_by(kinds.size, to => u8(to)).filter(_ => rng.below(3) > 0)
+    classes[class] = ClassRule { name: "class{class}", kind, may_become }
+  }
+
+  Rules { classes, max_speck: u8(@max_speck) }
 }

@@ -1,0 +1,87 @@
+import ./audit
+import ./plain
+import ./rules_file
+import ./samples { Blotches, Farm, drawn }
+
+fn fully_merged(rules_text: Str, picture: Str) -> Grid {
+  farm = rules_file.parse(rules_text.replace(";", "\n"))
+  original = drawn(picture)
+  var merger = Merger(farm, original)
+  while merger.merge_next() {}
+  merger.draft.grid
+}
+
+const abc = "other 1 a; other 2 b; other 3 c; warning 9 pest"
+
+test "a speck is absorbed, but not a warning, a speck inside one, or a larger patch" {
+  expect fully_merged("{abc}; allow b -> a; speck 2", "1111111999 1219122929 1111112999")
+    == drawn("1111111999 1119122929 1111112999")
+}
+
+test "a cell doesn't reach a forbidden class by way of a permitted one" {
+  farm = "{abc}; allow a -> b; allow b -> c"
+  expect fully_merged(farm, "1233").cells[0] != 3
+  expect fully_merged("{farm}; allow a -> c", "1233") == drawn("3333")
+}
+
+test "each merge can open the way for the next" {
+  expect fully_merged("{abc}; allow a -> c; allow b -> c", "121212123") == drawn("333333333")
+}
+
+test "losses and gains take turns within a tight drift" {
+  farm = "crop 1 a 1; crop 2 b 1; allow a -> b; allow b -> a; speck 1"
+  expect fully_merged(farm, "11111112222222 12121212121212 11111112222222")
+    == drawn("11111112222222 11111112222222 11111112222222")
+}
+
+// Returns each map that one permitted merge could make, by trying them all.
+fn possible_merges(farm: Rules, original: Grid, grid: Grid) -> List<Grid> {
+  var results = List<Grid>()
+  for patch in plain.patches(grid).filter(each => each.size <= farm.max_speck) {
+    beside = patch.flat_map(at => plain.cells_beside(grid, at))
+    for class in Set.of(beside.map(at => grid.cells[at])) {
+      var merged = copy grid
+      for at in patch { merged.cells[at] = class }
+      if merged != grid and audit.is_acceptable(farm, original.cells, merged.cells) {
+        results.push(merged)
+      }
+    }
+  }
+
+  results
+}
+
+test "every step is a permitted merge, and they end only when none remains" (
+  blotches: Blotches,
+  recipe: Farm,
+) {
+  set_time_limit(120s)
+  farm = recipe.rules()
+  original = blotches.grid(5)
+  var merger = Merger(farm, original)
+  loop {
+    possible = possible_merges(farm, original, merger.draft.grid)
+    expect merger.merge_next() == not possible.is_empty()
+    if possible.is_empty() { break }
+    expect possible.has(merger.draft.grid)
+  }
+}
+
+fn saving_of(prices: Prices, original: Grid, merged: Grid) -> Int {
+  changed = List
+    .filled_by(original.cells.size, at => original.point(at))
+    .filter(point => merged.class_at(point) != original.class_at(point))
+  var trial = prices.trial(original, changed)
+  trial.saving(prices, merged.class_at(changed[0]))
+}
+
+test "the first merge saves as much as any could" (blotches: Blotches, recipe: Farm) {
+  farm = recipe.rules()
+  original = blotches.grid(5)
+  prices = Prices(original)
+  savings = possible_merges(farm, original, original).map(grid => saving_of(prices, original, grid))
+  var merger = Merger(farm, original)
+  if merger.merge_next() {
+    expect savings.max() == saving_of(prices, original, merger.draft.grid)
+  }
+}
