@@ -1,0 +1,67 @@
+import ./rules_file
+import ./samples { Blotches, Farm, drawn }
+
+type Percent = Int where 0 <= it <= 100
+
+fn smallest_size(farm: Rules, original: Grid) -> Size {
+  _ = shrink(farm, original, 0) catch :over_budget(size) { return size }
+  panic("a map can't fit in no bytes")
+}
+
+// This is written from SPEC.md, apart from the audit.
+fn expect_rules_kept(recipe: Farm, original: Grid, shipped: Grid) {
+  farm = recipe.rules()
+  for at, from in original.cells {
+    to = shipped.cells[at]
+    expect (from == 4) == (to == 4)
+    expect from == to or (farm.classes[from] is some(rule) and rule.may_become.has(to))
+  }
+
+  (before, after) = (original.areas(), shipped.areas())
+  expect (after[1] - before[1]).abs() * 10_000 <= before[1] * recipe.rice_drift
+  expect (after[2] - before[2]).abs() <= recipe.cotton_drift
+}
+
+test "every budget from the smallest reported is met, within the rules" (
+  blotches: Blotches,
+  recipe: Farm,
+  slack: Percent,
+) {
+  (farm, original) = (recipe.rules(), blotches.grid(5))
+  smallest = smallest_size(farm, original)
+  budget = smallest + (packed.encode(original).size - smallest) * slack / 100
+  shrunk = shrink(farm, original, budget)
+  expect shrunk.file.size <= budget
+  expect_rules_kept(recipe, original, packed.decode(shrunk.file))
+  expect shrink(farm, original, smallest - 1) fails :over_budget(_)
+}
+
+const loose = Farm { rice_drift: 100, cotton_drift: 10, max_speck: 8, seed: 2 }
+
+test "a map that already fits isn't changed" {
+  original = samples.speckled_fields(40)
+  shrunk = shrink(loose.rules(), original, packed.encode(original).size)
+  expect shrunk.grid == original and shrunk.merge_count == 0
+}
+
+test "merging stops once the budget is met" {
+  (farm, original) = (loose.rules(), samples.speckled_fields(120))
+  budget = packed.encode(original).size - each(1, 2, 3, 50, 51, 52, 300)
+  shrunk = shrink(farm, original, budget)
+  expect_rules_kept(loose, original, shrunk.grid)
+
+  var merger = Merger(farm, original)
+  for _ in 1..shrunk.merge_count { expect merger.merge_next() }
+  expect shrunk.file.size == budget or packed.encode(merger.draft.grid).size > budget
+  expect merger.merge_next() and merger.draft.grid == shrunk.grid
+}
+
+test "merges that only make the file larger don't count against the smallest size" {
+  farm = rules_file.parse("crop 0 rice 20\nother 1 fallow\nallow fallow -> rice")
+  checkered = Grid { width: 31, height: 31, cells: List.filled_by(31 * 31, at => u8(at % 2)) }
+  expect smallest_size(farm, checkered) <= packed.encode(checkered).size
+}
+
+test "a class that the rules don't list is refused, even if the map fits" {
+  expect shrink(loose.rules(), drawn("107"), 1000) fails :unlisted_class(7)
+}
