@@ -1,0 +1,25 @@
+import ./rules_file
+import ./samples { drawn }
+
+test "a report, worked by hand" {
+  farm = rules_file.parse("other 0 fallow\ncrop 1 rice 50%\ncrop 2 cotton 1200\nwarning 9 pest")
+  shrunk = Shrunk {
+    file: List.filled(20, 0),
+    grid: drawn("0011 1009"),
+    merge_count: 2,
+    unmerged_size: 1500,
+  }
+
+  expect format(farm, drawn("1111 0009"), shrunk) == """
+    bytes: 20 (1,500 with no merges)
+    merges: 2
+    cells changed: 3 of 8
+
+    class   before  lost  gained  after  drift  allowed
+    fallow       3     1       2      4     +1      any
+    rice         4     2       1      3     -1        2
+    cotton       0     0       0      0      0    1,200
+    pest         1     0       0      1      0   locked
+
+    """
+}
