@@ -2,22 +2,39 @@
 import cli
 import io
 import system
+import ./grid { Grid }
 import ./packed
 import ./pgm
+import ./report
+import ./rules { Rules }
+import ./rules_file
+import ./shrinker
 
 // Shrinks maps of crop classes for slow phones.
 type Command =
-  | unpack(file: cli.File, Unpack)  // turn a shrunken map back into a PGM file
+  | shrink(map: cli.File, Shrink)   // pack a PGM map, absorbing specks until it fits
+  | unpack(file: cli.File, Unpack)  // turn a packed map back into a PGM file
+
+data Shrink {
+  rules: cli.File,  // the classes, their drifts and the permitted changes
+  budget: Size,     // the most bytes that the packed map may take
+  out: cli.File,    // where to write the packed map
+}
 
 data Unpack {
   out: cli.File,  // where to write the PGM file
 }
 
 Command is cli.Cli
+
+Shrink is cli.Cli {
+  rules as "--rules FILE", budget as "--budget BYTES", out as "-o --out FILE"
+}
+
 Unpack is cli.Cli { out as "-o --out FILE" }
 
 // Each case holds the message for the user.
-type Failure = bad_input(Text) | write_failed(Text)
+type Failure = over_budget(Text) | bad_input(Text) | write_failed(Text)
 
 fn read_file(file: cli.File) -> List<u8> {
   io.reader(file.path()).read_all() catch e { fail Failure.bad_input("{e.unquoted()}") }
@@ -37,6 +54,39 @@ fn refuse_to_overwrite(input: cli.File, out: cli.File) {
   if is_same { fail invalid(out, "the output would overwrite an input") }
 }
 
+fn read_map(file: cli.File) -> Grid {
+  contents = read_file(file)
+  pgm.parse(contents) catch e { fail invalid(file, e.message) }
+}
+
+fn read_rules(file: cli.File) -> Rules {
+  text = read_file(file).into_text() else fail invalid(file, "it isn't UTF-8 text")
+  rules_file.parse(text) catch e { fail invalid(file, "line {e.line_number}: {e.message}") }
+}
+
+fn run_shrink(map: cli.File, options: Shrink) {
+  // Nothing that's over the budget is ever saved.
+  claim before io.save(_, contents, _) { contents.size <= options.budget }
+
+  refuse_to_overwrite(map, options.out)
+  refuse_to_overwrite(options.rules, options.out)
+  rules = read_rules(options.rules)
+  original = read_map(map)
+  shrunk = shrinker.shrink(rules, original, options.budget) catch refusal {
+    fail match refusal {
+      :unlisted_class(class) => invalid(map, "it has class {class}, which the rules don't list")
+      :over_budget(size) => Failure.over_budget(
+        "no permitted merge remains, and the map needs {size} bytes, over the budget of {options.budget}"
+      )
+    }
+  }
+
+  save_file(options.out, shrunk.file)
+  io.write_stdout(report.format(rules, original, shrunk)) catch e {
+    fail Failure.write_failed("the map was saved, but its report was lost: {e.unquoted()}")
+  }
+}
+
 fn run_unpack(file: cli.File, options: Unpack) {
   refuse_to_overwrite(file, options.out)
   contents = read_file(file)
@@ -46,6 +96,7 @@ fn run_unpack(file: cli.File, options: Unpack) {
 
 fn run(command: Command) {
   match command {
+    :shrink(map, options) => run_shrink(map, options)
     :unpack(file, options) => run_unpack(file, options)
   }
 }
@@ -58,6 +109,7 @@ fn main() -> u8 {
   command = cli.read<Command>("cropmap") catch e { return cli.report(e) }
   run(command) catch failure {
     return match failure {
+      :over_budget(message) => report_error(1, message)
       :bad_input(message) => report_error(2, message)
       :write_failed(message) => report_error(3, message)
     }

@@ -30,3 +30,77 @@ test "unpack says what's wrong, and writes nothing" with scenarios {
     expect read_file_bytes("whole") == file
   })
 }
+
+const village = "1111122222 1211122122 1111122222 1119122222 1111122212 1211122222"
+const cleaned = "1111122222 1111122222 1111122222 1119122222 1111122222 1111122222"
+
+fn write_inputs(permissions: Str) {
+  write_file("map", pgm.format(drawn(village)))
+  write_file("rules", "crop 1 rice 1\ncrop 2 cotton 5%\nwarning 9 pest\n{permissions}")
+}
+
+test "shrink absorbs the specks, keeps the warning, and reports" with scenarios {
+  with_tool(() => {
+    write_inputs("allow rice -> cotton\nallow cotton -> rice")
+    budget = packed.encode(drawn(cleaned)).size
+    stdout = """
+      bytes: {budget} ({packed.encode(drawn(village)).size} with no merges)
+      merges: 4
+      cells changed: 4 of 60
+
+      class   before  lost  gained  after  drift  allowed
+      rice        29     2       2     29      0        1
+      cotton      30     2       2     30      0        1
+      pest         1     0       0      1      0   locked
+
+      """
+    expect run_command("shrink map --rules rules --budget {budget} -o out")
+      == CommandResult { stdout }
+    expect run_command("unpack out -o back") == CommandResult {}
+    expect read_file_bytes("back") == pgm.format(drawn(cleaned))
+  })
+}
+
+test "shrink says when no permitted merge remains, and leaves the output alone" with scenarios {
+  with_tool(() => {
+    write_inputs("")
+    write_file("out", "yesterday")
+    size = packed.encode(drawn(village)).size
+    expect run_command("shrink map --rules rules --budget 20 -o out") == refused(
+      1,
+      "no permitted merge remains, and the map needs {size} bytes, over the budget of 20",
+    )
+    expect scenarios.read_file("out") == "yesterday"
+  })
+}
+
+test "shrink says what's wrong with its inputs" with scenarios {
+  with_tool(() => {
+    command = "shrink map --rules rules --budget 99 -o"
+    write_inputs("allow pest -> rice")
+    expect run_command("{command} out")
+      == refused(2, "rules: line 4: pest is a warning, and warnings are never added or removed")
+    write_file("rules", [u8(255)])
+    expect run_command("{command} out") == refused(2, "rules: it isn't UTF-8 text")
+    write_file("rules", "other 1 rice\nother 2 cotton")
+    expect run_command("{command} out")
+      == refused(2, "map: it has class 9, which the rules don't list")
+    write_file("map", "P5 9 9 255\n")
+    expect run_command("{command} out") == refused(2, "map: it's cut short")
+    for input in ["map", "rules"] {
+      expect run_command("{command} {input}")
+        == refused(2, "{input}: the output would overwrite an input")
+    }
+
+    expect run_command("shrink map --rules rules --budget=-1 -o out").exit_code == 2
+    expect read_file_bytes("out") is none
+  })
+}
+
+test "whatever fails, the output is the old file or the whole new one" with scenarios {
+  with_tool(() => {
+    write_inputs("")
+    write_file("out", "yesterday")
+    scenarios.check_all_or_nothing("shrink map --rules rules --budget 99 -o out")
+  })
+}
