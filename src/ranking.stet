@@ -2,6 +2,7 @@
 //
 // A merge that would take a crop too far isn't dropped, since a later merge the other way can make
 // room for it. It waits in a line with the others between the same two classes.
+import ./buckets { Buckets }
 import ./grid { Class, class_count }
 import ./rules { Rules }
 
@@ -9,10 +10,10 @@ import ./rules { Rules }
 // prices.stet.
 pub data Merge { seed: Int, saving: i32, size: u8, from: Class, to: Class }
 
-// Among equals, going in the map's order keeps the cells that are read in the cache.
-fn is_better(a: Merge, b: Merge) -> Bool {
-  (b.saving, a.size, a.seed, a.to) < (a.saving, b.size, b.seed, b.to)
-}
+// Of two merges that save the same, the one that changes fewer cells is better.
+fn Merge.priority(self) -> Int { Int(@saving) * 256 - @size }
+
+fn is_better(a: Merge, b: Merge) -> Bool { a.priority() > b.priority() }
 
 // A line has its smallest merge first, so that if that one doesn't fit, none does.
 fn is_smaller(a: Merge, b: Merge) -> Bool {
@@ -29,7 +30,7 @@ fn Balance.has_room(self, gain: Int) -> Bool {
 
 pub type Ranking {
   balances: List<Balance>,
-  ranked: Heap<Merge> = Heap(),
+  ranked: Buckets<Merge> = Buckets(),
   lines: List<Heap<Merge>> = [],
   line_between: Map<(Class, Class), Size> = Map(),
   lines_by_class: List<List<Size>>,
@@ -44,14 +45,14 @@ pub fn Ranking.new(rules: Rules, areas: [Size; class_count]) -> Ranking {
   Ranking { balances, lines_by_class: List.filled(class_count, []) }
 }
 
-pub fn Ranking.add(edit self, merge: Merge) { @ranked.push(merge, is_better) }
+pub fn Ranking.add(edit self, merge: Merge) { @ranked.push(merge.priority(), merge) }
 
 // Removes and returns a merge that there's room for, or returns none if there's no such merge.
 pub fn Ranking.next(edit self) -> Merge? {
   // The waiting merges have already had their turn, so they go first.
   if @next_waiting() is some(merge) { return merge }
   loop {
-    merge = try @ranked.pop(is_better)
+    merge = try @ranked.pop()
     if @has_room(merge) { return merge }
     @make_wait(merge)
   }
