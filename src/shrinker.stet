@@ -30,6 +30,7 @@ fn attempt(draft: Draft) -> Attempt {
 
 pub fn shrink(rules: Rules, original: Grid, budget: Size) -> Shrunk fails Refusal {
   claim if succeeds { audit.obeys(rules, original.cells, result.grid.cells) }
+  claim if succeeds { result.grid.width == original.width }
   claim if succeeds { result.file.size <= budget }
   claim if succeeds { packed.decode(result.file) == result.grid }
 

@@ -56,10 +56,17 @@ test "merging stops once the budget is met" {
   expect merger.merge_next() and merger.draft.grid == shrunk.grid
 }
 
+// A checkerboard is cheap to code, and each merge spoils its pattern.
 test "merges that only make the file larger don't count against the smallest size" {
-  farm = rules_file.parse("crop 0 rice 20\nother 1 fallow\nallow fallow -> rice")
-  checkered = Grid { width: 31, height: 31, cells: List.filled_by(31 * 31, at => u8(at % 2)) }
-  expect smallest_size(farm, checkered) <= packed.encode(checkered).size
+  farm = rules_file.parse("crop 0 rice 12\nother 1 fallow\nallow fallow -> rice")
+  cells = List.filled_by(61 * 61, at => u8(if at < 61 * 30 { 0 } else { at % 2 }))
+  clean = Grid { width: 61, height: 61, cells }
+  var speckled = copy clean
+  speckled.cells[500] = 1
+
+  size = packed.encode(clean).size
+  expect smallest_size(farm, speckled) == size
+  expect shrink(farm, speckled, size).grid == clean
 }
 
 test "a class that the rules don't list is refused, even if the map fits" {
