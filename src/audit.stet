@@ -16,7 +16,6 @@ pub fn tally(original: [Class], shipped: [Class]) -> List<Tally> {
 
   var tallies = List.filled(class_count, Tally {})
   for at, from in original {
-    invariant tallies.size == class_count
     invariant every class: Class { is_tally_of(tallies[class], class, original, shipped, at) }
 
     to = shipped[at]

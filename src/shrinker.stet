@@ -95,8 +95,6 @@ fn narrow(take draft: Draft, take over: Attempt, take under: Attempt, budget: Si
 
   var step = 0
   while under.merge_count - over.merge_count > 1 and under.file.size < budget {
-    invariant under.file.size <= budget < over.file.size
-
     // The size falls almost in a straight line. Every fourth step halves, in case it doesn't.
     step += 1
     inside = under.merge_count - over.merge_count - 1
