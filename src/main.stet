@@ -82,7 +82,17 @@ fn run_shrink(map: cli.File, options: Shrink) {
   }
 
   save_file(options.out, shrunk.file)
-  io.write_stdout(report.format(rules, original, shrunk)) catch e {
+  print_report(report.format(rules, original, shrunk), options.out)
+}
+
+fn print_report(text: Str, out: cli.File) {
+  // If the packed map went to standard output, a report there would become part of it.
+  if out.text() is "/dev/stdout" | "/dev/fd/1" {
+    io.print_error(text.trim_end())
+    return
+  }
+
+  io.write_stdout(text) catch e {
     fail Failure.write_failed("the map was saved, but its report was lost: {e.unquoted()}")
   }
 }

@@ -23,3 +23,11 @@ expect_text err 'no such file or folder'
 
 expect_exit 0 "$PROGRAM" --help
 expect_text out usage
+
+# A packed map can go down a pipe, and the report stays out of it.
+printf 'P5\n2 1\n255\n\1\1' > map.pgm
+echo 'crop 1 rice 2%' > rules
+"$PROGRAM" shrink map.pgm --rules rules --budget 99 -o /dev/stdout 2> report |
+  "$PROGRAM" unpack /dev/stdin -o back.pgm
+cmp map.pgm back.pgm
+expect_text report 'cells changed: 0 of 2'
