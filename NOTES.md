@@ -12,3 +12,15 @@
 4. The file that's written fits the budget, and unpacks to exactly the map that the report describes.
 5. The command gives up on a budget only when no permitted merge remains, and then it says so.
 6. A file that was cut short or damaged on its way is refused, and isn't shown as a different map.
+
+## Other rules that a user would notice
+- Cells make a patch, and patches are neighbors, only where they share a side. A patch is absorbed whole, and may be absorbed again if it's still a speck.
+- A drift in percent is of the crop's original count, rounded down to whole cells. It's from 0% to 100%, with at most two decimal places.
+- Drift holds after every merge, and two merges are never made as a swap. So a crop with a drift of 0 never changes.
+- A merge that drift holds back is made as soon as there's room, with the smallest first between any two classes.
+- Savings are estimates from the original map. Merges that seem to save nothing are tried last, since they may open the way for others.
+- The search is greedy, and measures the size only at some points. So the size in a refusal is a budget that will be met, but a smaller map may exist.
+- A map that already fits isn't changed. The same inputs always give the same file.
+- A rules file that allows a change to or from a warning is refused, and so is an output that's one of the inputs.
+- The packed file has class numbers only, with no names or coordinates. `unpack` writes P5 with a maximum value of 255.
+- With `-o /dev/stdout`, the report goes to standard error.
