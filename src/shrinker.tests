@@ -1,3 +1,4 @@
+import ./reference/shrinker as reference
 import ./rules_file
 import ./samples { Blotches, Farm, drawn }
 
@@ -71,4 +72,33 @@ test "merges that only make the file larger don't count against the smallest siz
 
 test "a class that the rules don't list is refused, even if the map fits" {
   expect shrink(loose.rules(), drawn("107"), 1000) fails :unlisted_class(7)
+}
+
+fn expect_same_as_reference(farm: Rules, original: Grid, budget: Size) {
+  expected = reference.shrink(farm, original, budget) catch :over_budget(size) {
+    _ = shrink(farm, original, budget) catch :over_budget(smallest) {
+      expect smallest == size
+      return
+    }
+
+    panic("the budget should have been missed")
+  }
+
+  shrunk = shrink(farm, original, budget)
+  expect shrunk.file == expected.file
+  expect shrunk.merge_count == expected.merge_count
+  expect shrunk.unmerged_size == expected.unmerged_size
+}
+
+test "the file or the refusal is the reference's" (blotches: Blotches, recipe: Farm, cut: Percent) {
+  original = blotches.grid(5)
+  budget = packed.encode(original).size * (300 - cut) / 300
+  expect_same_as_reference(recipe.rules(), original, budget)
+}
+
+test "a long search ends where the reference's does" {
+  set_time_limit(120s)
+  original = samples.speckled_fields(120)
+  budget = packed.encode(original).size * each(0, 80, 85, 90, 97) / 100
+  expect_same_as_reference(loose.rules(), original, budget)
 }

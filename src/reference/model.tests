@@ -1,0 +1,140 @@
+// Turns a cell into yes-or-no questions, by the six neighbors that are coded before it:
+//
+//           nn
+//       nw  n   ne
+//   ww  w   ?
+//
+// The first questions are guesses: is it the class of w, of n, of ne, of nw? A class is guessed
+// only once. If every guess is wrong, the rest ask for the bits of its number, highest first.
+//
+// Each question has a context, and those with the same context share their odds. A guess's context
+// is its turn, the class that it names, and which neighbors match each other. A bit's context is w
+// and the bits before it.
+import ../grid { Class, Grid, Point }
+
+const guess_count = 4
+const pattern_count = 256
+const guess_contexts = guess_count * pattern_count
+const contexts_per_class = guess_contexts + 256
+
+// The steps right and down from a cell to itself, and to each cell that has it as a neighbor.
+pub const dependents = [(0, 0), (1, 0), (2, 0), (-1, 1), (0, 1), (1, 1), (0, 2)]
+
+// The neighbors of a cell's dependents are no further from it than this.
+pub const reach = Point { x: 3, y: 2 }
+
+// A neighbor that's off the map counts as class 0.
+pub data Neighbors { w: Class, n: Class, ne: Class, nw: Class, ww: Class, nn: Class }
+
+pub inline fn neighbors(grid: Grid, x: Int, y: Int) -> Neighbors {
+  at = y * grid.width + x
+  above = at - grid.width
+  Neighbors {
+    w: if x > 0 { grid.cells[at - 1] } else { 0 },
+    n: if y > 0 { grid.cells[above] } else { 0 },
+    ne: if y > 0 and x + 1 < grid.width { grid.cells[above + 1] } else { 0 },
+    nw: if y > 0 and x > 0 { grid.cells[above - 1] } else { 0 },
+    ww: if x > 1 { grid.cells[at - 2] } else { 0 },
+    nn: if y > 1 { grid.cells[above - grid.width] } else { 0 },
+  }
+}
+
+// Slides along the row that comes after `earlier_rows`, which is quicker than calling `neighbors`
+// for each cell. `visit` gets each x and its neighbors, and returns that cell's class.
+pub inline fn walk_row<E>(
+  earlier_rows: [Class],
+  blank_row: [Class],
+  visit: fn(Int, Neighbors) -> Class fails E,
+) {
+  width = blank_row.size
+  end = earlier_rows.size
+  above = if end >= width { earlier_rows[end - width..] } else { blank_row }
+  two_above = if end >= 2 * width { earlier_rows[end - 2 * width..end - width] } else { blank_row }
+
+  var w: Class = 0, ww: Class = 0, nw: Class = 0, n = above[0]
+  for x in 0..width {
+    ne = if x + 1 < width { above[x + 1] } else { 0 }
+    class = visit(x, Neighbors { w, n, ne, nw, ww, nn: two_above[x] })
+    (ww, w, nw, n) = (w, class, n, ne)
+  }
+}
+
+// A bit for each pair of neighbors that differ.
+inline fn Neighbors.pattern(self) -> Int {
+  Int(@w != @n)
+    | (Int(@w != @ne) << 1)
+    | (Int(@w != @nw) << 2)
+    | (Int(@n != @ne) << 3)
+    | (Int(@n != @nw) << 4)
+    | (Int(@w != @ww) << 5)
+    | (Int(@n != @nn) << 6)
+    | (Int(@ne != @nw) << 7)
+}
+
+// Calls `is_right` with each guess and its context, and returns the first guess that's right.
+inline fn Neighbors.guess<E>(self, is_right: fn(Class, Int) -> Bool fails E) -> Class? {
+  pattern = @pattern()
+  if is_right(@w, guess_context(0, @w, pattern)) { return @w }
+  if @n != @w and is_right(@n, guess_context(1, @n, pattern)) { return @n }
+  if @ne != @w and @ne != @n and is_right(@ne, guess_context(2, @ne, pattern)) { return @ne }
+  is_new = @nw != @w and @nw != @n and @nw != @ne
+  if is_new and is_right(@nw, guess_context(3, @nw, pattern)) { return @nw }
+  none
+}
+
+fn guess_context(turn: Int, guess: Class, pattern: Int) -> Int {
+  Int(guess) * contexts_per_class + pattern * guess_count + turn
+}
+
+// `prefix` is a 1, followed by the bits so far.
+fn bit_context(w: Class, prefix: Int) -> Int {
+  Int(w) * contexts_per_class + guess_contexts + prefix
+}
+
+pub data Model { highest_class: Class }
+
+pub fn Model.context_count(self) -> Size { (Int(@highest_class) + 1) * contexts_per_class }
+
+fn Model.class_bits(self) -> Int { u64(@highest_class).bit_width() }
+
+// Calls `answer` with the context and the answer of each question about one cell.
+pub inline fn Model.describe(self, around: Neighbors, class: Class, answer: fn(Int, Bool)) {
+  guessed = around.guess((guess, context) => {
+    answer(context, guess == class)
+    guess == class
+  })
+
+  if guessed is not none { return }
+
+  var prefix = 1
+  for shift in reverse 0..@class_bits() {
+    bit = (Int(class) >> shift) & 1
+    answer(bit_context(around.w, prefix), bit == 1)
+    prefix = 2 * prefix + bit
+  }
+}
+
+// Describes every cell, in order.
+pub inline fn Model.describe_grid(self, grid: Grid, answer: fn(Int, Bool)) {
+  blank_row = List.filled(grid.width, u8(0))
+  for start in 0..grid.cells.size by grid.width {
+    row = grid.cells[start..start + grid.width]
+    walk_row(grid.cells[..start], blank_row, (x, around) => {
+      @describe(around, row[x], answer)
+      row[x]
+    })
+  }
+}
+
+// Undoes `describe`, by asking its questions. Returns none if the answers spell too high a class.
+pub inline fn Model.identify<E>(self, around: Neighbors, ask: fn(Int) -> Bool fails E) -> Class? {
+  if around.guess((_, context) => ask(context)) is some(class) { return class }
+
+  var prefix = 1
+  for _ in 0..@class_bits() {
+    prefix = 2 * prefix + Int(ask(bit_context(around.w, prefix)))
+  }
+
+  class = u8(prefix - (1 << @class_bits()))
+  if class <= @highest_class { class } else { none }
+}

@@ -1,0 +1,101 @@
+// This folder has the program as it was before it was tuned: a cell at a time, on one core. The
+// tests check that the fast code gives the same bytes. Don't make the two share code.
+//
+// Merges just enough for the packed map to fit its budget.
+//
+// Packing is the only way to learn an exact size, and reads the whole map, so it's done sparingly:
+// at checkpoints until the map fits, and then to find where between the last two it came to fit.
+// Neither the merges nor the checkpoints depend on the budget. So the smallest size that one run
+// reports is a budget that another will meet.
+import ./draft { Draft }
+import ../grid { Class, Grid }
+import ./merger { Merger }
+import ./packed
+import ./prices
+import ../rules { Rules }
+
+// There's a checkpoint each time the estimated savings grow by this part of the original's size.
+const checkpoints_per_map = 6
+
+pub data Shrunk { file: List<u8>, grid: Grid, merge_count: Size, unmerged_size: Size }
+
+pub type Refusal =
+  | unlisted_class(Class)             // It might be a warning, so no guess is safe.
+  | over_budget(smallest_size: Size)  // No permitted merge remains.
+
+// The packed map after some of the merges.
+data Attempt { merge_count: Size, file: List<u8> }
+
+fn attempt(draft: Draft) -> Attempt {
+  Attempt { merge_count: draft.merge_count, file: packed.encode(draft.grid) }
+}
+
+pub fn shrink(rules: Rules, original: Grid, budget: Size) -> Shrunk fails Refusal {
+  for class, area in original.areas() {
+    if area > 0 and rules.classes[class] is none { fail :unlisted_class(u8(class)) }
+  }
+
+  unmerged = Attempt { merge_count: 0, file: packed.encode(original) }
+  chosen = if unmerged.file.size <= budget {
+    unmerged
+  } else {
+    merge_to_fit(rules, original, unmerged, budget)
+  }
+
+  Shrunk {
+    file: chosen.file,
+    grid: packed.decode(chosen.file) catch e { panic("{e.message}") },
+    merge_count: chosen.merge_count,
+    unmerged_size: unmerged.file.size,
+  }
+}
+
+fn merge_to_fit(rules: Rules, original: Grid, unmerged: Attempt, budget: Size) -> Attempt
+    fails Refusal {
+  stride = unmerged.file.size * prices.units_per_byte / checkpoints_per_map
+  var merger = Merger(rules, original), over = copy unmerged, smallest_size: Size = over.file.size
+  while merge_to_checkpoint(edit merger, stride) {
+    latest = attempt(merger.draft)
+    if latest.file.size <= budget { return narrow(merger.into_draft(), over, latest, budget) }
+    smallest_size = min(smallest_size, latest.file.size)
+    over = latest
+  }
+
+  // The last merges cost more than they save, so the map is likely to be smallest before them.
+  var draft = merger.into_draft()
+  draft.wind_to(draft.most_saving_count())
+  best = attempt(draft)
+  if best.file.size <= budget { return narrow(draft, unmerged, best, budget) }
+  fail :over_budget(min(smallest_size, best.file.size))
+}
+
+// Returns false if no merge remained.
+fn merge_to_checkpoint(edit merger: Merger, stride: Int) -> Bool {
+  start = merger.draft.merge_count
+  goal = merger.draft.saving_after(start) + stride
+  while merger.merge_next() and merger.draft.saving_after(merger.draft.merge_count) < goal {}
+  merger.draft.merge_count > start
+}
+
+// Returns an attempt that fills the budget exactly, or that wouldn't fit with one merge fewer.
+fn narrow(take draft: Draft, take over: Attempt, take under: Attempt, budget: Size) -> Attempt {
+  require under.file.size <= budget < over.file.size
+
+  var step = 0
+  while under.merge_count - over.merge_count > 1 and under.file.size < budget {
+    // The size falls almost in a straight line. Every fourth step halves, in case it doesn't.
+    step += 1
+    inside = under.merge_count - over.merge_count - 1
+    skipped = if step % 4 == 0 {
+      inside / 2
+    } else {
+      Int(i128(inside) * (over.file.size - budget) / (over.file.size - under.file.size))
+    }
+
+    draft.wind_to(over.merge_count + 1 + skipped)
+    middle = attempt(draft)
+    if middle.file.size <= budget { under = middle } else { over = middle }
+  }
+
+  under
+}
