@@ -13,6 +13,7 @@
 import ./grid { Class, Grid, Point }
 
 const guess_count = 4
+pub const most_questions = guess_count + 8
 const pattern_count = 256
 const guess_contexts = guess_count * pattern_count
 const contexts_per_class = guess_contexts + 256
@@ -60,15 +61,27 @@ pub inline fn walk_row<E>(
 }
 
 // A bit for each pair of neighbors that differ.
-inline fn Neighbors.pattern(self) -> Int {
-  Int(@w != @n)
-    | (Int(@w != @ne) << 1)
-    | (Int(@w != @nw) << 2)
-    | (Int(@n != @ne) << 3)
-    | (Int(@n != @nw) << 4)
-    | (Int(@w != @ww) << 5)
-    | (Int(@n != @nn) << 6)
-    | (Int(@ne != @nw) << 7)
+pub inline fn Neighbors.pattern(self) -> u8 {
+  bit_if(@w != @n, 1)
+    | bit_if(@w != @ne, 2)
+    | bit_if(@w != @nw, 4)
+    | bit_if(@n != @ne, 8)
+    | bit_if(@n != @nw, 16)
+    | bit_if(@w != @ww, 32)
+    | bit_if(@n != @nn, 64)
+    | bit_if(@ne != @nw, 128)
+}
+
+inline fn bit_if(is_set: Bool, bit: u8) -> u8 {
+  if is_set { bit } else { 0 }
+}
+
+pub type Turn = Int where 0 <= it < guess_count
+
+// Whether this turn's neighbor differs from those of all the earlier turns.
+pub inline fn is_new_guess(turn: Turn, pattern: u8) -> Bool {
+  pairs: [u8; guess_count] = [0, 1, 2 + 8, 4 + 16 + 128]
+  pattern & pairs[turn] == pairs[turn]
 }
 
 // Calls `is_right` with each guess and its context, and returns the first guess that's right.
@@ -82,20 +95,24 @@ inline fn Neighbors.guess<E>(self, is_right: fn(Class, Int) -> Bool fails E) -> 
   none
 }
 
-fn guess_context(turn: Int, guess: Class, pattern: Int) -> Int {
-  Int(guess) * contexts_per_class + pattern * guess_count + turn
+pub inline fn guess_context(turn: Turn, guess: Class, pattern: u8) -> i32 {
+  i32(guess) * contexts_per_class + i32(turn) * pattern_count + i32(pattern)
 }
 
-// `prefix` is a 1, followed by the bits so far.
-fn bit_context(w: Class, prefix: Int) -> Int {
-  Int(w) * contexts_per_class + guess_contexts + prefix
+pub inline fn pattern_of(context: i32) -> u8 { u8(context & (pattern_count - 1)) }
+
+// `prefix` is a 1, followed by the bits so far. It's the context's lowest byte.
+pub inline fn bit_context(w: Class, prefix: u8) -> i32 {
+  i32(w) * contexts_per_class + guess_contexts + i32(prefix)
 }
 
 pub data Model { highest_class: Class }
 
 pub fn Model.context_count(self) -> Size { (Int(@highest_class) + 1) * contexts_per_class }
 
-fn Model.class_bits(self) -> Int { u64(@highest_class).bit_width() }
+pub type ClassBits = Int where 0 <= it <= 8
+
+pub fn Model.class_bits(self) -> ClassBits { u64(@highest_class).bit_width() }
 
 // Calls `answer` with the context and the answer of each question about one cell.
 pub inline fn Model.describe(self, around: Neighbors, class: Class, answer: fn(Int, Bool)) {
@@ -109,7 +126,7 @@ pub inline fn Model.describe(self, around: Neighbors, class: Class, answer: fn(I
   var prefix = 1
   for shift in reverse 0..@class_bits() {
     bit = (Int(class) >> shift) & 1
-    answer(bit_context(around.w, prefix), bit == 1)
+    answer(bit_context(around.w, u8(prefix)), bit == 1)
     prefix = 2 * prefix + bit
   }
 }
@@ -132,7 +149,7 @@ pub inline fn Model.identify<E>(self, around: Neighbors, ask: fn(Int) -> Bool fa
 
   var prefix = 1
   for _ in 0..@class_bits() {
-    prefix = 2 * prefix + Int(ask(bit_context(around.w, prefix)))
+    prefix = 2 * prefix + Int(ask(bit_context(around.w, u8(prefix))))
   }
 
   class = u8(prefix - (1 << @class_bits()))

@@ -11,7 +11,9 @@ import cursor
 import leb128
 import ./grid { Class, Grid }
 import ./model { Model }
-import ./range_coder { Decoder, Encoder, Odds, OutOfInput }
+import ./odds { Answers }
+import ./range_coder { Decoder, Encoder, OutOfInput }
+import ./rows { Rows }
 
 const signature = "CRP1"
 const checksum_size = 4
@@ -24,8 +26,14 @@ pub table Invalid | message: Str {
 
 pub fn encode(grid: Grid) -> List<u8> {
   cell_model = Model { highest_class: grid.highest_class() }
-  var encoder = Encoder(), odds = List.filled(cell_model.context_count(), Odds.even())
-  cell_model.describe_grid(grid, (context, is_yes) => encoder.put(edit odds[context], is_yes))
+  var window = Rows(cell_model, grid.width), answers = Answers {}
+  var encoder = Encoder {}, learned = odds.even_table(cell_model.context_count())
+  for band in grid.cells.chunks(8 * grid.width) {
+    answers.clear()
+    window.describe(band, edit answers)
+    odds.learn(edit learned, edit answers)
+    encoder.put(answers)
+  }
 
   var file = copy signature.bytes
   leb128.put(edit file, u64(grid.width))
@@ -61,12 +69,12 @@ fn decode_body(body: [u8]) -> Grid fails Invalid | cursor.Error | OutOfInput {
     fail Invalid.malformed
   }
 
-  var decoder = Decoder(reader.rest), odds = List.filled(cell_model.context_count(), Odds.even())
+  var decoder = Decoder(reader.rest), learned = odds.even_table(cell_model.context_count())
   blank_row = List.filled(width, u8(0))
   var cells = List<Class>(), row = List.filled(width, u8(0))
   for _ in 0..height {
     model.walk_row(cells, blank_row, (x, around) => {
-      class = cell_model.identify(around, context => decoder.get(edit odds[context]))
+      class = cell_model.identify(around, context => decoder.get(edit learned[context]))
       row[x] = class else fail Invalid.malformed
       row[x]
     })

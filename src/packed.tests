@@ -1,4 +1,5 @@
 import codec
+import ./reference/packed as reference
 import ./samples { Blotches, drawn }
 
 const village = "111122 119122 133322 333302"
@@ -6,6 +7,18 @@ const village = "111122 119122 133322 333302"
 test "unpacking undoes packing" (blotches: Blotches, highest: u8) {
   grid = blotches.grid(Int(highest) + 1)
   expect decode(encode(grid)) == grid
+}
+
+test "the file is the reference's" (blotches: Blotches, highest: u8) {
+  grid = blotches.grid(Int(highest) + 1)
+  expect encode(grid) == reference.encode(grid)
+}
+
+test "rows that end near the end of a vector or a part are packed as the reference does" {
+  grid = samples.district(each(63, 64, 65, 1023, 1024, 1025, 2100), 9, each(3, 14, 256), 1)
+  file = encode(grid)
+  expect file == reference.encode(grid)
+  expect decode(file) == grid
 }
 
 // Phones keep their decoders, so a change to these bytes needs a new signature.

@@ -1,88 +1,134 @@
-// A binary arithmetic coder. It codes a series of yes-or-no answers, each by odds that learn from
-// the earlier answers, so that one that's easy to guess takes a small fraction of a bit.
-
-// Chances are coded in 65,536ths, and no answer's chance is below this.
-const least_chance = 4
+// A binary arithmetic coder. It codes a series of yes-or-no answers, each by its chance, so that
+// one that's easy to guess takes a small fraction of a bit.
+import hint
+import ./odds { Answer, Answers, Mature, Odds, least_chance }
 
 // Each answer takes more than least_chance / 65,536 of a bit, so a byte can't hold this many.
 pub const max_answers_per_byte = 8 * 65_536 / least_chance
 
-// How far the odds move toward an answer, in 65,536ths, by how many they've seen. They begin as a
-// plain average, and after 255 answers they start to forget the old ones.
-const learning_rates: List<u16> = List.filled_by(256, seen => u16(2 * 65_536 / (2 * seen + 3)))
+// Dividing by 2^sure_shift gives the least chance's share.
+const sure_shift = 14
+expect least_chance << sure_shift == 65_536
 
-// The chance of a yes, as a fraction of 2^32.
-pub type Odds { yes: u32, seen: u8 }
+type Word = Int where 0 <= it < 1 << 32
 
-pub fn Odds.even() -> Odds { Odds { yes: 1 << 31, seen: 0 } }
+// The numbers that the answers so far leave open, from `low` to `low + span`, after the leading
+// bytes on which they agree.
+pub data Interval { low: Word = 0, span: Word = 0xffff_ffff }
 
-inline fn Odds.learn(edit self, is_yes: Bool) {
-  // The steps round down, so they only reach a chance if they aim for the middle of it.
-  goal = ((if is_yes { 65_536 - least_chance } else { least_chance }) << 16) + 0x8000
-  @yes = u32(Int(@yes) + (((goal - Int(@yes)) * Int(learning_rates[@seen])) >> 16))
-  if @seen < 255 { @seen += 1 }
-}
+// The top byte is settled once the span is no more than this.
+inline fn Interval.settling_span(self) -> Int { 0xff_ffff - (@low & 0xff_ffff) }
 
-// The numbers that the answers so far leave open, after the leading bytes on which they agree.
-type Interval { low: u32 = 0, high: u32 = 0xffff_ffff }
-
-// Returns the highest number that means yes.
-inline fn Interval.split(self, odds: Odds) -> u32 {
-  @low + u32((u64(@high - @low) * u64(odds.yes >> 16)) >> 16)
-}
-
-inline fn Interval.narrow(edit self, split: u32, is_yes: Bool) {
-  if is_yes { @high = split } else { @low = split + 1 }
-}
-
-inline fn Interval.has_settled_byte(self) -> Bool { (@low >> 24) == (@high >> 24) }
+inline fn Interval.has_settled_byte(self) -> Bool { (@low & 0xff_ffff) + @span <= 0xff_ffff }
 
 inline fn Interval.drop_settled_byte(edit self) {
-  @low = @low <<% 8
-  @high = (@high <<% 8) | 0xff
+  @low = (@low & 0xff_ffff) << 8
+  @span = (@span << 8) + 0xff
 }
 
-pub type Encoder { interval: Interval, output: List<u8> }
+// Takes up to `most` sure yeses, and stops early if a byte is settled. Returns how many it took.
+inline fn Interval.take_sure(edit self, most: Size, least_span: Int) -> Size {
+  // Negated, the span loses its share, rounded up, in just two instructions.
+  var negated = 0 - @span, count: Size = 0
+  while count < most {
+    next = negated - (negated >> sure_shift)
+    if next > 0 - least_span { break }
+    negated = next
+    count += 1
+  }
 
-pub fn Encoder.new() -> Encoder { Encoder { interval: Interval {}, output: [] } }
+  @span = 0 - negated
+  count
+}
 
-pub inline fn Encoder.put(edit self, edit odds: Odds, is_yes: Bool) {
-  @interval.narrow(@interval.split(odds), is_yes)
-  odds.learn(is_yes)
-  while @interval.has_settled_byte() {
-    @output.push(u8(@interval.low >> 24))
-    @interval.drop_settled_byte()
+inline fn Interval.write_settled(edit self, edit output: List<u8>) {
+  while @has_settled_byte() {
+    hint.cold_path()
+    output.push(u8(@low >> 24))
+    @drop_settled_byte()
+  }
+}
+
+pub data Encoder { interval: Interval = Interval {}, output: List<u8> = [] }
+
+// The answers have been through `odds.learn`.
+pub fn Encoder.put(edit self, answers: Answers) {
+  var at: Size = 0
+  for (start, end) in answers.sure {
+    @put_each(answers.items[at..start])
+    @put_sure(end - start)
+    at = end
+  }
+
+  @put_each(answers.items[at..answers.size])
+}
+
+// Each span waits for the last, so packing can't be faster than one product for each answer.
+simd fn Encoder.put_each(edit self, chances: [Answer]) {
+  var interval = @interval
+  for chance in chances {
+    // A yes keeps span * chance / 65,536, rounded down. A no keeps the numbers above those, and
+    // that's the same product with all of the fraction's bits flipped.
+    span = Int(u64(interval.span).mul_high(u64.wrap(Int(chance)).rotate_right(16)))
+    interval.low += (interval.span - span) & (Int(chance) >> 63)
+    interval.span = span
+    interval.write_settled(edit @output)
+  }
+
+  @interval = interval
+}
+
+fn Encoder.put_sure(edit self, count: Size) {
+  var left = count
+  loop {
+    left -= @interval.take_sure(left, @interval.settling_span() + 1)
+    if left == 0 { return }
+    @put_each([65_536 - least_chance])
+    left -= 1
   }
 }
 
 pub fn Encoder.finish(take self) -> List<u8> {
-  @output.put_be32(@interval.low)
+  @output.put_be32(u32(@interval.low))
   @output
 }
 
 // The answers need more bytes than there are.
 pub data OutOfInput {}
 
-pub type Decoder { interval: Interval, number: u32, input: [u8], at: Size }
+// `offset` is how far the input's number is above the interval's lowest.
+pub type Decoder { interval: Interval, offset: Word, input: [u8], at: Size }
 
 pub fn Decoder.new(input: [u8]) -> Decoder {
   number = input.be32(0) else fail OutOfInput {}
-  Decoder { interval: Interval {}, number, input, at: 4 }
+  Decoder { interval: Interval {}, offset: number, input, at: 4 }
 }
 
-pub inline fn Decoder.get(edit self, edit odds: Odds) -> Bool {
-  split = @interval.split(odds)
-  is_yes = @number <= split
-  @interval.narrow(split, is_yes)
-  odds.learn(is_yes)
-  while @interval.has_settled_byte() {
-    byte = @input.get(@at) else fail OutOfInput {}
-    @at += 1
-    @number = (@number <<% 8) | u32(byte)
-    @interval.drop_settled_byte()
+pub inline fn Decoder.get(edit self, edit learned: Odds) -> Bool {
+  split = (@interval.span * odds.chance(learned)) >> 16
+  if @offset <= split {
+    @interval.span = split
+    learned = odds.after(learned, 0)
+    @read_settled()
+    return true
   }
 
-  is_yes
+  @interval.low += split + 1
+  @interval.span -= split + 1
+  @offset -= split + 1
+  learned = odds.after(learned, -1)
+  @read_settled()
+  false
+}
+
+inline fn Decoder.read_settled(edit self) {
+  while @interval.has_settled_byte() {
+    hint.cold_path()
+    byte = @input.get(@at) else fail OutOfInput {}
+    @at += 1
+    @offset = (@offset << 8) + byte
+    @interval.drop_settled_byte()
+  }
 }
 
 pub fn Decoder.is_at_end(self) -> Bool { @at == @input.size }

@@ -40,6 +40,29 @@ pub fn speckled_fields(side: Size) -> Grid {
   Grid { width: side, height: side, cells }
 }
 
+// Ragged fields with specks of all shapes. Class 255 fills the left quarter.
+pub fn district(width: Size, height: Size, class_count: Int, seed: u32) -> Grid {
+  var rng = random.new(seed), cells = List<u8>()
+  fields = List.filled_by(997, _ => u8(rng.below(class_count)))
+  for y in 0..height {
+    for x in 0..width {
+      field = (x + rng.below(9) / 8) / 13 + 41 * ((y + rng.below(9) / 8) / 9)
+      cells.push(if x < width / 4 { 255 } else { fields[field % fields.size] })
+    }
+  }
+
+  for _ in 0..cells.size / 30 {
+    var at = rng.below(cells.size)
+    class = u8(rng.below(class_count))
+    for _ in 0..=rng.below(2) * rng.below(14) {
+      if at % width >= width / 4 { cells[at] = class }
+      at = (at + [-1, 1, 1, 0 - width, width, width][rng.below(6)]).floor_mod(cells.size)
+    }
+  }
+
+  Grid { width, height, cells }
+}
+
 // The recipe for rules about the classes 0 to 4, of which 1 and 2 are crops and 4 is a warning.
 pub data Farm { rice_drift: BasisPoints, cotton_drift: Side, max_speck: Side, seed: u32 }
 

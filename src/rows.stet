@@ -1,0 +1,169 @@
+// Asks model.stet's questions about a whole row at once.
+import masks
+import ./grid { Class }
+import ./model { Model, Neighbors }
+import ./odds { Answer, Answers }
+
+const lanes = 64
+
+// A row is described in parts of this many cells, so that the scratch space stays in the cache.
+const part_size = 1024
+
+// Answers are copied this many at a time, even if fewer are needed.
+const copy_size = 32
+
+// The last three rows of a map. Cell x is at index x + 2, and there are zeros on both sides.
+pub type Rows {
+  model: Model,
+  width: Size,
+  two_above: List<Class>,
+  above: List<Class>,
+  current: List<Class>,
+  first_guesses: List<Answer>,  // for each cell of a part, a yes to its first guess
+  missed: List<u16>,            // the cells of that part whose first guess is wrong
+}
+
+pub fn Rows.new(cell_model: Model, width: Size) -> Rows {
+  blank = List.filled(width.round_up(lanes) + 3, u8(0))
+  Rows {
+    model: cell_model,
+    width,
+    two_above: blank,
+    above: blank,
+    current: blank,
+    first_guesses: List.filled(part_size + copy_size, 0),
+    missed: List.filled(part_size + 12, 0),
+  }
+}
+
+fn Rows.move_down(edit self) {
+  swap(edit @two_above, edit @above)
+  swap(edit @above, edit @current)
+}
+
+// Moves down through some rows, and adds the answers about each of their cells.
+pub fn Rows.describe(edit self, cells: [Class], edit answers: Answers) {
+  for row in cells.chunks(@width) {
+    @move_down()
+    @current[2..2 + @width].copy_from(row)
+    for start in 0..@width by part_size {
+      size = min(part_size, @width - start)
+      answers.items.grow_to(answers.size + size * model.most_questions + copy_size, 0)
+      miss_count = @guess_first(start, size)
+      answers.size += @write_answers(start, size, miss_count, edit answers.items[answers.size..])
+    }
+  }
+}
+
+// Fills in `first_guesses` and `missed`, and returns how many cells were missed.
+simd fn Rows.guess_first(edit self, start: Size, size: Size) -> Size {
+  require size <= part_size
+
+  var miss_count: Size = 0
+  for at in 0..size by lanes {
+    row = @current[start + at..][..lanes + 2]
+    above = @above[start + at..][..lanes + 3]
+    two_above = @two_above[start + at..][..lanes + 2]
+    var patterns = [u8(0); lanes]
+    for k in 0..lanes {
+      patterns[k] = Neighbors {
+        w: row[k + 1],
+        n: above[k + 2],
+        ne: above[k + 3],
+        nw: above[k + 1],
+        ww: row[k],
+        nn: two_above[k + 2],
+      }.pattern()
+    }
+
+    edit guesses = @first_guesses[at..at + lanes]
+    for k in 0..lanes { guesses[k] = model.guess_context(0, row[k + 1], patterns[k]) }
+
+    var misses = masks.bitmask_x64(k => row[k + 1] != row[k + 2])
+    if size - at < lanes { misses &= (u64(1) << (size - at)) - 1 }
+
+    // Twelve at a time is nearly always enough, so this loop is easy to predict.
+    var listed = miss_count
+    miss_count += misses.count_ones()
+    while misses != 0 {
+      edit places = @missed[listed..listed + 12]
+      for k in 0..12 {
+        places[k] = u16(at + masks.first_set_bit(misses))
+        misses = masks.clear_first_set_bit(misses)
+      }
+
+      listed += 12
+    }
+  }
+
+  miss_count
+}
+
+// Copies the right first guesses, with each missed cell's answers between them. Returns how many
+// answers that makes.
+simd fn Rows.write_answers(
+  self,
+  start: Size,
+  size: Size,
+  miss_count: Size,
+  edit out: [Answer],
+) -> Size {
+  (row, above, guesses) = (@current[start..], @above[start..], @first_guesses[..])
+  class_bits = @model.class_bits()
+  var count: Size = 0, done: Size = 0
+  for missed in @missed[..miss_count] {
+    x = Int(missed)
+    copy_roughly(guesses[done..], edit out[count..], x - done)
+    count += x - done
+    done = x + 1
+
+    // Each answer is written whether or not its question is asked, and only counted if it is.
+    (w, class, nw, n, ne) = (row[x + 1], row[x + 2], above[x + 1], above[x + 2], above[x + 3])
+    first = guesses[x]
+    pattern = model.pattern_of(first)
+    edit cell = out[count..count + model.most_questions]
+    cell[0] = ~first
+    var asked = 1, is_unknown = 1
+    add_guess(edit cell, edit asked, edit is_unknown, 1, n, pattern, class)
+    add_guess(edit cell, edit asked, edit is_unknown, 2, ne, pattern, class)
+    add_guess(edit cell, edit asked, edit is_unknown, 3, nw, pattern, class)
+
+    spelling = spellings[(Int(class) << (8 - class_bits)) * 8..][..8]
+    base = model.bit_context(w, 0)
+    edit bits = cell[asked..asked + 8]
+    for k in 0..8 { bits[k] = spelling[k] ^ base }
+    count += asked + is_unknown * class_bits
+  }
+
+  copy_roughly(guesses[done..], edit out[count..], size - done)
+  count + size - done
+}
+
+inline fn add_guess(
+  edit cell: [Answer],
+  edit asked: Int,
+  edit is_unknown: Int,
+  turn: model.Turn,
+  guess: Class,
+  pattern: u8,
+  class: Class,
+) {
+  is_wrong = Int(guess != class)
+  cell[asked] = model.guess_context(turn, guess, pattern) ^ i32(0 - is_wrong)
+  asked += is_unknown & Int(model.is_new_guess(turn, pattern))
+  is_unknown &= is_wrong
+}
+
+// For each byte, the answers about its eight bits, with only the prefix as their context.
+const spellings: List<Answer> = List.filled_by(256 * 8, at => {
+  bits = (256 + at / 8) >> (7 - at % 8)
+  if bits % 2 == 1 { i32(bits / 2) } else { ~i32(bits / 2) }
+})
+
+// Copies `count` answers, and up to `copy_size` more.
+inline fn copy_roughly(from: [Answer], edit to: [Answer], count: Int) {
+  to[..copy_size].copy_from(from[..copy_size])
+  for at in copy_size..count by copy_size {
+    to[at..at + copy_size].copy_from(from[at..at + copy_size])
+  }
+}
