@@ -72,6 +72,12 @@ pub inline fn Neighbors.pattern(self) -> u8 {
     | bit_if(@ne != @nw, 128)
 }
 
+// Returns the pattern with other neighbors on the west, and the same ones above.
+pub inline fn with_west(pattern: u8, w: Class, ww: Class, nw: Class, n: Class, ne: Class) -> u8 {
+  west = Int(w != n) + 2 * Int(w != ne) + 4 * Int(w != nw) + 32 * Int(w != ww)
+  (pattern & (8 + 16 + 64 + 128)) | u8(west)
+}
+
 inline fn bit_if(is_set: Bool, bit: u8) -> u8 {
   if is_set { bit } else { 0 }
 }
@@ -141,17 +147,4 @@ pub inline fn Model.describe_grid(self, grid: Grid, answer: fn(Int, Bool)) {
       row[x]
     })
   }
-}
-
-// Undoes `describe`, by asking its questions. Returns none if the answers spell too high a class.
-pub inline fn Model.identify<E>(self, around: Neighbors, ask: fn(Int) -> Bool fails E) -> Class? {
-  if around.guess((_, context) => ask(context)) is some(class) { return class }
-
-  var prefix = 1
-  for _ in 0..@class_bits() {
-    prefix = 2 * prefix + Int(ask(bit_context(around.w, u8(prefix))))
-  }
-
-  class = u8(prefix - (1 << @class_bits()))
-  if class <= @highest_class { class } else { none }
 }

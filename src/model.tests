@@ -33,16 +33,3 @@ test "sliding along the rows asks the same as looking up each cell" (blotches: B
   Model { highest_class: 6 }.describe_grid(grid, (context, is_yes) => asked.push((context, is_yes)))
   expect asked == expected
 }
-
-test "the answers identify the class" (blotches: Blotches) {
-  grid = blotches.grid(7)
-  for at, class in grid.cells {
-    around = neighbors(grid, at % grid.width, at / grid.width)
-    answers = Map.of_pairs(questions(around, class))
-    found = Model { highest_class: 6 }.identify(
-      around,
-      context => answers.get(context) else panic("it wasn't asked"),
-    )
-    expect found == class
-  }
-}

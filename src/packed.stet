@@ -13,7 +13,7 @@ import ./grid { Class, Grid }
 import ./model { Model }
 import ./odds { Answers }
 import ./range_coder { Decoder, Encoder, OutOfInput }
-import ./rows { Rows }
+import ./rows { ClassTooHigh, Rows }
 
 const signature = "CRP1"
 const checksum_size = 4
@@ -57,7 +57,7 @@ pub fn decode(file: [u8]) -> Grid fails Invalid {
   decode_body(file[signature.size..end]) catch _ { fail :malformed }
 }
 
-fn decode_body(body: [u8]) -> Grid fails Invalid | cursor.Error | OutOfInput {
+fn decode_body(body: [u8]) -> Grid fails Invalid | cursor.Error | OutOfInput | ClassTooHigh {
   var reader = cursor.new(body)
   width = reader.varint_size()
   height = reader.varint_size()
@@ -70,16 +70,10 @@ fn decode_body(body: [u8]) -> Grid fails Invalid | cursor.Error | OutOfInput {
   }
 
   var decoder = Decoder(reader.rest), learned = odds.even_table(cell_model.context_count())
-  blank_row = List.filled(width, u8(0))
-  var cells = List<Class>(), row = List.filled(width, u8(0))
-  for _ in 0..height {
-    model.walk_row(cells, blank_row, (x, around) => {
-      class = cell_model.identify(around, context => decoder.get(edit learned[context]))
-      row[x] = class else fail Invalid.malformed
-      row[x]
-    })
-
-    cells.extend(row)
+  var window = Rows(cell_model, width), cells = List<Class>()
+  for y in 0..height {
+    cells.grow_by(width, 0)
+    window.identify(edit cells[y * width..], edit decoder, edit learned)
   }
 
   if not decoder.is_at_end() { fail Invalid.malformed }

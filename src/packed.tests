@@ -69,6 +69,12 @@ test "forged answers give a map of the stated classes, or are refused" (
   highest: u8,
   answers: List<u8>,
 ) {
-  grid = decode(forged([u8(width), 2, highest] + answers)) catch :malformed { return }
+  file = forged([u8(width), 2, highest] + answers)
+  grid = decode(file) catch :malformed {
+    expect reference.decode(file) fails :malformed
+    return
+  }
+
   expect grid.width == width and grid.highest_class() <= highest
+  expect grid == reference.decode(file)
 }

@@ -26,7 +26,7 @@ inline fn Interval.drop_settled_byte(edit self) {
   @span = (@span << 8) + 0xff
 }
 
-// Takes up to `most` sure yeses, and stops early if a byte is settled. Returns how many it took.
+// Takes up to `most` sure yeses, while they leave at least `least_span`. Returns how many it took.
 inline fn Interval.take_sure(edit self, most: Size, least_span: Int) -> Size {
   // Negated, the span loses its share, rounded up, in just two instructions.
   var negated = 0 - @span, count: Size = 0
@@ -119,6 +119,26 @@ pub inline fn Decoder.get(edit self, edit learned: Odds) -> Bool {
   learned = odds.after(learned, -1)
   @read_settled()
   false
+}
+
+// Takes up to `most` yeses in one context, and returns how many it took. It leaves to `get` any
+// answer that's a no, settles a byte or has young odds.
+pub inline fn Decoder.get_yeses(edit self, edit learned: Odds, most: Size) -> Size {
+  if learned >= 0 { return 0 }
+  least_span = max(@offset, @interval.settling_span() + 1)
+  if odds.is_sure(learned) { return @interval.take_sure(most, least_span) }
+
+  var mature: Mature = learned, count: Size = 0
+  while count < most {
+    split = (@interval.span * odds.mature_chance(mature)) >> 16
+    if split < least_span { break }
+    @interval.span = split
+    mature = odds.after_yes(mature)
+    count += 1
+  }
+
+  learned = mature
+  count
 }
 
 inline fn Decoder.read_settled(edit self) {

@@ -1,8 +1,9 @@
-// Asks model.stet's questions about a whole row at once.
+// Asks model.stet's questions about a whole row at once, to pack it or to unpack it.
 import masks
 import ./grid { Class }
 import ./model { Model, Neighbors }
-import ./odds { Answer, Answers }
+import ./odds { Answer, Answers, Odds }
+import ./range_coder { Decoder, OutOfInput }
 
 const lanes = 64
 
@@ -19,18 +20,20 @@ pub type Rows {
   two_above: List<Class>,
   above: List<Class>,
   current: List<Class>,
+  patterns_above: List<u8>,     // each cell's pattern, if w and ww turn out to match n
   first_guesses: List<Answer>,  // for each cell of a part, a yes to its first guess
   missed: List<u16>,            // the cells of that part whose first guess is wrong
 }
 
 pub fn Rows.new(cell_model: Model, width: Size) -> Rows {
-  blank = List.filled(width.round_up(lanes) + 3, u8(0))
+  blank = List.filled(width + lanes + 3, u8(0))
   Rows {
     model: cell_model,
     width,
     two_above: blank,
     above: blank,
     current: blank,
+    patterns_above: List.filled(width + lanes, 0),
     first_guesses: List.filled(part_size + copy_size, 0),
     missed: List.filled(part_size + 12, 0),
   }
@@ -166,4 +169,122 @@ inline fn copy_roughly(from: [Answer], edit to: [Answer], count: Int) {
   for at in copy_size..count by copy_size {
     to[at..at + copy_size].copy_from(from[at..at + copy_size])
   }
+}
+
+// The answers spell a class that's above the model's highest.
+pub data ClassTooHigh {}
+
+// Undoes `describe`: moves down through some rows, and fills in their cells by asking the decoder.
+pub fn Rows.identify(edit self, edit cells: [Class], edit decoder: Decoder, edit learned: [Odds])
+    fails OutOfInput | ClassTooHigh {
+  for start in 0..cells.size by @width {
+    @move_down()
+    @find_patterns_above()
+    identify_row(
+      @model,
+      @above,
+      @patterns_above,
+      edit @current[2..],
+      @width,
+      edit decoder,
+      edit learned,
+    )
+    @current[2 + @width] = 0
+    cells[start..start + @width].copy_from(@current[2..2 + @width])
+  }
+}
+
+simd fn Rows.find_patterns_above(edit self) {
+  for at in 0..@width by lanes {
+    above = @above[at..at + lanes + 3]
+    two_above = @two_above[at..at + lanes + 2]
+    edit patterns = @patterns_above[at..at + lanes]
+    for k in 0..lanes {
+      n = above[k + 2]
+      around = Neighbors {
+        w: n,
+        n,
+        ne: above[k + 3],
+        nw: above[k + 1],
+        ww: n,
+        nn: two_above[k + 2],
+      }
+
+      patterns[k] = around.pattern()
+    }
+  }
+}
+
+// It may write up to `lanes` cells past the width.
+simd fn identify_row(
+  cell_model: Model,
+  above: [Class],
+  patterns_above: [u8],
+  edit row: [Class],
+  width: Size,
+  edit shared_decoder: Decoder,
+  edit learned: [Odds],
+) fails OutOfInput | ClassTooHigh {
+  require above.size >= width + 3, patterns_above.size >= width + lanes, row.size >= width + lanes
+
+  var decoder = shared_decoder  // A local copy stays in registers.
+  var x: Size = 0, w: Class = 0, ww: Class = 0
+  while x < width {
+    var pattern = patterns_above[x]
+    if (w ^ above[x + 2]) | (w ^ ww) != 0 {
+      pattern = model.with_west(pattern, w, ww, above[x + 1], above[x + 2], above[x + 3])
+    } else if pattern == 0 {
+      // Inside a field, cell after cell has the same context.
+      edges = masks.bitmask_x64(k => patterns_above[x + k] != 0)
+      most = min(masks.first_set_bit(edges), width - x)
+      for k in 0..lanes { row[x + k] = w }
+      count = decoder.get_yeses(edit learned[model.guess_context(0, w, 0)], most)
+      x += count
+      if count == most { continue }
+    }
+
+    ww = w
+    if not decoder.get(edit learned[model.guess_context(0, w, pattern)]) {
+      w = identify_missed(cell_model, w, above[x + 1..x + 4], pattern, edit decoder, edit learned)
+    }
+
+    row[x] = w
+    x += 1
+  }
+
+  shared_decoder = decoder
+}
+
+inline fn identify_missed(
+  cell_model: Model,
+  w: Class,
+  above: [Class],
+  pattern: u8,
+  edit decoder: Decoder,
+  edit learned: [Odds],
+) -> Class fails OutOfInput | ClassTooHigh {
+  (nw, n, ne) = (above[0], above[1], above[2])
+  if is_right(1, n, pattern, edit decoder, edit learned) { return n }
+  if is_right(2, ne, pattern, edit decoder, edit learned) { return ne }
+  if is_right(3, nw, pattern, edit decoder, edit learned) { return nw }
+
+  var prefix = 1
+  end = 1 << cell_model.class_bits()
+  while prefix < end {
+    prefix = 2 * prefix + Int(decoder.get(edit learned[model.bit_context(w, u8(prefix))]))
+  }
+
+  if prefix - end > cell_model.highest_class { fail ClassTooHigh {} }
+  u8(prefix - end)
+}
+
+inline fn is_right(
+  turn: model.Turn,
+  guess: Class,
+  pattern: u8,
+  edit decoder: Decoder,
+  edit learned: [Odds],
+) -> Bool fails OutOfInput {
+  model.is_new_guess(turn, pattern)
+    and decoder.get(edit learned[model.guess_context(turn, guess, pattern)])
 }
