@@ -9,6 +9,12 @@ pub const class_count = 256
 pub data Grid { width: Size, height: Size, cells: List<Class> }
   where width > 0, height > 0, cells.size == width * height
 
+// A map is worked on in bands of whole rows, which are small enough to stay in the cache. A band's
+// height is a power of two, and at least 2, so it has all the neighbors that the next one needs.
+pub fn band_height(width: Size) -> Size { 1 << max(u64(65_536 / width).bit_width() - 1, 1) }
+
+expect [1, 7000, 65_536, 99_999].map(width => band_height(width)) == [65_536, 8, 2, 2]
+
 pub fn Grid.highest_class(self) -> Class { @cells.max() else panic("a grid has a cell") }
 
 pub data Point { x: Int, y: Int }

@@ -1,9 +1,10 @@
 // The command line, and all of the reading and writing of files.
 import cli
+import file_changes
 import io
 import system
-import ./grid { Grid }
-import ./packed
+import ./grid { Class, Grid, band_height }
+import ./packed { Unpacker }
 import ./pgm
 import ./report
 import ./rules { Rules }
@@ -100,8 +101,29 @@ fn print_report(text: Str, out: cli.File) {
 fn run_unpack(file: cli.File, options: Unpack) {
   refuse_to_overwrite(file, options.out)
   contents = read_file(file)
-  grid = packed.decode(contents) catch e { fail invalid(file, e.message) }
-  save_file(options.out, pgm.format(grid))
+  unpack(contents, options.out) catch packed.Invalid(e) { fail invalid(file, e.message) }
+}
+
+fn unpack(contents: [u8], out: cli.File) {
+  // A device can't be written a band at a time, and mustn't get part of a bad map. So if that
+  // fails, the whole map is unpacked before it's saved.
+  save_in_bands(Unpacker(contents), out) catch io.Error(_) {
+    save_file(out, pgm.format(packed.decode(contents)))
+  }
+}
+
+// One core writes bands while another unpacks the next ones.
+fn save_in_bands(take unpacker: Unpacker, out: cli.File) {
+  row_count = band_height(unpacker.width)
+  file_changes.save_by_writer(out.path(), (edit writer) => {
+    writer.add(pgm.header(unpacker.width, unpacker.height))
+    var bands = List.filled(8, List<Class>())
+    _ = bands.pipeline(
+      unpacker.height.ceil_div(row_count),
+      (_, edit band) => unpacker.next_band(row_count, edit band),
+      (_, edit band) => writer.add(band),
+    )
+  })
 }
 
 fn run(command: Command) {

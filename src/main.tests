@@ -1,4 +1,5 @@
 // These tests run the real main on a simulated machine.
+import crc
 import server/scenarios { CommandResult, read_file_bytes, run_command, write_file }
 import ./samples { drawn }
 
@@ -28,6 +29,30 @@ test "unpack says what's wrong, and writes nothing" with scenarios {
     expect run_command("unpack whole -o no/out") == refused(3, "no/out: no such file or folder")
     expect read_file_bytes("out") is none
     expect read_file_bytes("whole") == file
+  })
+}
+
+test "unpack writes nothing if a file turns out to be malformed in its last band" with scenarios {
+  with_tool(() => {
+    file = packed.encode(samples.district(9000, 9, 3, 1))
+    var forged = concat([file[..file.size - 4], [0]])
+    forged.put_be32(crc.crc32(0, forged))
+    write_file("forged", forged)
+    write_file("out", "yesterday")
+    for out in ["out", "no/out"] {
+      expect run_command("unpack forged -o {out}")
+        == refused(2, "forged: its checksum is right, but its contents don't make a map")
+    }
+
+    expect scenarios.read_file("out") == "yesterday"
+  })
+}
+
+test "whatever fails, unpack leaves the old file or the whole new one" with scenarios {
+  with_tool(() => {
+    write_file("map.crop", packed.encode(drawn("112 192")))
+    write_file("out", "yesterday")
+    scenarios.check_all_or_nothing("unpack map.crop -o out")
   })
 }
 

@@ -9,9 +9,9 @@
 import crc
 import cursor
 import leb128
-import ./grid { Class, Grid }
+import ./grid { Class, Grid, band_height }
 import ./model { Model }
-import ./odds { Answers }
+import ./odds { Answers, Odds }
 import ./range_coder { Decoder, Encoder, OutOfInput }
 import ./rows { ClassTooHigh, Rows }
 
@@ -49,15 +49,25 @@ fn with_checksum(take file: List<u8>) -> List<u8> {
   file
 }
 
-pub fn decode(file: [u8]) -> Grid fails Invalid {
+// Unpacks a file a band at a time.
+pub type Unpacker {
+  pub readonly width: Size,
+  pub readonly height: Size,
+  rows_left: Size,
+  window: Rows,
+  decoder: Decoder,
+  learned: List<Odds>,
+}
+
+pub fn Unpacker.new(file: [u8]) -> Unpacker fails Invalid {
   if not file.starts_with(signature) { fail :not_packed }
   end = file.size - checksum_size
   if end < signature.size or file.be32(end) != crc.crc32(0, file[..end]) { fail :damaged }
 
-  decode_body(file[signature.size..end]) catch _ { fail :malformed }
+  open_body(file[signature.size..end]) catch _ { fail :malformed }
 }
 
-fn decode_body(body: [u8]) -> Grid fails Invalid | cursor.Error | OutOfInput | ClassTooHigh {
+fn open_body(body: [u8]) -> Unpacker fails Invalid | cursor.Error | OutOfInput {
   var reader = cursor.new(body)
   width = reader.varint_size()
   height = reader.varint_size()
@@ -69,13 +79,32 @@ fn decode_body(body: [u8]) -> Grid fails Invalid | cursor.Error | OutOfInput | C
     fail Invalid.malformed
   }
 
-  var decoder = Decoder(reader.rest), learned = odds.even_table(cell_model.context_count())
-  var window = Rows(cell_model, width), cells = List<Class>()
-  for y in 0..height {
-    cells.grow_by(width, 0)
-    window.identify(edit cells[y * width..], edit decoder, edit learned)
+  Unpacker {
+    width,
+    height,
+    rows_left: height,
+    decoder: Decoder(reader.rest),
+    window: Rows(cell_model, width),
+    learned: odds.even_table(cell_model.context_count()),
   }
+}
 
-  if not decoder.is_at_end() { fail Invalid.malformed }
-  Grid { width, height, cells }
+// Replaces `cells` by the next `row_count` rows, or as many as are left. Returns false if none is.
+pub fn Unpacker.next_band(edit self, row_count: Size, edit cells: List<Class>) -> Bool
+    fails Invalid {
+  if @rows_left == 0 { return false }
+
+  height = min(row_count, @rows_left)
+  @rows_left -= height
+  cells.truncate(height * @width)
+  cells.grow_to(height * @width, 0)
+  @window.identify(edit cells, edit @decoder, edit @learned) catch _ { fail :malformed }
+  if @rows_left == 0 and not @decoder.is_at_end() { fail :malformed }
+  true
+}
+
+pub fn decode(file: [u8]) -> Grid fails Invalid {
+  var unpacker = Unpacker(file), cells = List<Class>(), band = List<Class>()
+  while unpacker.next_band(band_height(unpacker.width), edit band) { cells.extend(band) }
+  Grid { width: unpacker.width, height: unpacker.height, cells }
 }

@@ -37,9 +37,9 @@ pub fn parse(file: [u8]) -> Grid fails Invalid {
 }
 
 // Writes the binary form.
-pub fn format(grid: Grid) -> List<u8> {
-  concat(["P5\n{grid.width} {grid.height}\n255\n", grid.cells])
-}
+pub fn format(grid: Grid) -> List<u8> { concat([header(grid.width, grid.height), grid.cells]) }
+
+pub fn header(width: Size, height: Size) -> Text { "P5\n{width} {height}\n255\n" }
 
 // Just one blank ends the header, since the first cell may itself look like a blank or a comment.
 fn binary_cells(rest: [u8]) -> List<Class> fails Invalid {

@@ -31,3 +31,7 @@ echo 'crop 1 rice 2%' > rules
   "$PROGRAM" unpack /dev/stdin -o back.pgm
 cmp map.pgm back.pgm
 expect_text report 'cells changed: 0 of 2'
+
+# So can an unpacked one.
+expect_exit 0 "$PROGRAM" shrink map.pgm --rules rules --budget 99 -o map.crop
+"$PROGRAM" unpack map.crop -o /dev/stdout | cmp map.pgm -
