@@ -3,8 +3,9 @@
 // Every merge that the table permits is always in the ranking, because a speck is ranked again
 // whenever it grows or a cell beside it changes. Merges that are out of date stay there too, and
 // are dropped when their turn comes.
-import ./draft { Draft }
+import ./bands { BandedMap }
 import ./grid { Class, Grid, Point }
+import ./history { History }
 import ./prices { Prices }
 import ./ranking { Merge, Ranking }
 import ./rules { Rules }
@@ -41,7 +42,8 @@ fn Appraiser.each_merge(self, grid: Grid, speck: [Point], offer: fn(Merge)) {
 }
 
 pub type Merger {
-  pub readonly draft: Draft,
+  pub readonly grid: Grid,
+  pub readonly history: History,
   appraiser: Appraiser,
   finder: Finder,
   ranking: Ranking,
@@ -56,7 +58,7 @@ pub fn Merger.new(rules: Rules, original: Grid) -> Merger {
     original,
     speck => appraiser.each_merge(original, speck, merge => ranking.add(merge)),
   )
-  Merger { draft: Draft(original), appraiser, finder, ranking }
+  Merger { grid: original, history: History(BandedMap.of(original)), appraiser, finder, ranking }
 }
 
 // Makes the best permitted merge. Returns false if none remains.
@@ -65,17 +67,22 @@ pub fn Merger.merge_next(edit self) -> Bool {
     if not @load(merge) { continue }
 
     // Merges nearby may have made this one worth less than when it was ranked.
-    var trial = @appraiser.prices.trial(@draft.grid, @speck)
+    var trial = @appraiser.prices.trial(@grid, @speck)
     saving = i32(trial.saving(@appraiser.prices, merge.to))
     if saving < merge.saving {
       @ranking.add(Merge { ..merge, saving })
       continue
     }
 
-    @draft.absorb(@speck, merge.to, saving)
+    for point in @speck {
+      @grid.cells[@grid.index(point)] = merge.to
+      @history.change(point, merge.to)
+    }
+
+    @history.end_merge(merge.from, merge.to, merge.size, saving)
     @ranking.record(merge)
-    @finder.each_speck_at(@draft.grid, @rim, speck => {
-      @appraiser.each_merge(@draft.grid, speck, next => @ranking.add(next))
+    @finder.each_speck_at(@grid, @rim, speck => {
+      @appraiser.each_merge(@grid, speck, next => @ranking.add(next))
     })
 
     return true
@@ -86,7 +93,7 @@ pub fn Merger.merge_next(edit self) -> Bool {
 
 // Fills in `speck` and `rim`. Returns false if the merge is out of date.
 fn Merger.load(edit self, merge: Merge) -> Bool {
-  grid = @draft.grid
+  grid = @grid
   if grid.cells[merge.seed] != merge.from { return false }
 
   // A patch grows whenever it changes, so one of the same size still has the same cells.
@@ -104,4 +111,4 @@ fn Merger.load(edit self, merge: Merge) -> Bool {
   @rim.any(point => grid.class_at(point) == merge.to)
 }
 
-pub fn Merger.into_draft(take self) -> Draft { @draft }
+pub fn Merger.into_history(take self) -> History { @history }

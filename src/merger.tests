@@ -8,7 +8,7 @@ fn fully_merged(rules_text: Str, picture: Str) -> Grid {
   original = drawn(picture)
   var merger = Merger(farm, original)
   while merger.merge_next() {}
-  merger.draft.grid
+  merger.grid
 }
 
 const abc = "other 1 a; other 2 b; other 3 c; warning 9 pest"
@@ -60,10 +60,10 @@ test "every step is a permitted merge, and they end only when none remains" (
   original = blotches.grid(5)
   var merger = Merger(farm, original)
   loop {
-    possible = possible_merges(farm, original, merger.draft.grid)
+    possible = possible_merges(farm, original, merger.grid)
     expect merger.merge_next() == not possible.is_empty()
     if possible.is_empty() { break }
-    expect possible.has(merger.draft.grid)
+    expect possible.has(merger.grid)
   }
 }
 
@@ -82,6 +82,6 @@ test "the first merge saves as much as any could" (blotches: Blotches, recipe: F
   savings = possible_merges(farm, original, original).map(grid => saving_of(prices, original, grid))
   var merger = Merger(farm, original)
   if merger.merge_next() {
-    expect savings.max() == saving_of(prices, original, merger.draft.grid)
+    expect savings.max() == saving_of(prices, original, merger.grid)
   }
 }

@@ -9,7 +9,10 @@
 import crc
 import cursor
 import leb128
+import parallel
+import ./bands { BandedMap }
 import ./grid { Class, Grid, band_height }
+import ./history { History, Version }
 import ./model { Model }
 import ./odds { Answers, Odds }
 import ./range_coder { Decoder, Encoder, OutOfInput }
@@ -24,20 +27,39 @@ pub table Invalid | message: Str {
   malformed       | "its checksum is right, but its contents don't make a map"
 }
 
-pub fn encode(grid: Grid) -> List<u8> {
-  cell_model = Model { highest_class: grid.highest_class() }
-  var window = Rows(cell_model, grid.width), answers = Answers {}
-  var encoder = Encoder {}, learned = odds.even_table(cell_model.context_count())
-  for band in grid.cells.chunks(8 * grid.width) {
-    answers.clear()
-    window.describe(band, edit answers)
-    odds.learn(edit learned, edit answers)
-    encoder.put(answers)
+pub fn encode(whole: Grid) -> List<u8> {
+  original = BandedMap.of(whole)
+  history = History(original)
+  pack(Version { original, history, merge_count: 0 })
+}
+
+// The three passes work on three bands at once, if there are cores for them.
+pub fn pack(version: Version) -> List<u8> {
+  map = version.original
+  cell_model = Model { highest_class: version.highest_class() }
+  var cells = List<Class>(), window = Rows(cell_model, map.width)
+  var learned = odds.even_table(cell_model.context_count()), encoder = Encoder {}
+  var to_describe = Answers {}, to_learn = Answers {}, to_code = Answers {}
+  for band in 0..map.band_count() + 2 {
+    _ = parallel.both_complete(
+      () => parallel.both_complete(
+        () => odds.learn(edit learned, edit to_learn),
+        () => {
+          to_describe.clear()
+          if band >= map.band_count() { return }
+          version.read_band(band, edit cells)
+          window.describe(cells, edit to_describe)
+        },
+      ),
+      () => encoder.put(to_code),
+    )
+    swap(edit to_code, edit to_learn)
+    swap(edit to_learn, edit to_describe)
   }
 
   var file = copy signature.bytes
-  leb128.put(edit file, u64(grid.width))
-  leb128.put(edit file, u64(grid.height))
+  leb128.put(edit file, u64(map.width))
+  leb128.put(edit file, u64(map.height))
   file.push(cell_model.highest_class)
   file.append(encoder.finish())
   with_checksum(file)

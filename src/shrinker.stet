@@ -5,8 +5,9 @@
 // Neither the merges nor the checkpoints depend on the budget. So the smallest size that one run
 // reports is a budget that another will meet.
 import ./audit
-import ./draft { Draft }
+import ./bands { BandedMap }
 import ./grid { Class, Grid }
+import ./history { History, Version }
 import ./merger { Merger }
 import ./packed
 import ./prices
@@ -24,8 +25,8 @@ pub type Refusal =
 // The packed map after some of the merges.
 data Attempt { merge_count: Size, file: List<u8> }
 
-fn attempt(draft: Draft) -> Attempt {
-  Attempt { merge_count: draft.merge_count, file: packed.encode(draft.grid) }
+fn attempt(original: BandedMap, history: History, merge_count: Size) -> Attempt {
+  Attempt { merge_count, file: packed.pack(Version { original, history, merge_count }) }
 }
 
 pub fn shrink(rules: Rules, original: Grid, budget: Size) -> Shrunk fails Refusal {
@@ -65,31 +66,51 @@ fn merge_to_fit(rules: Rules, original: Grid, unmerged: Attempt, budget: Size) -
 
   stride = unmerged.file.size * prices.units_per_byte / checkpoints_per_map
   var merger = Merger(rules, original), over = copy unmerged, smallest_size: Size = over.file.size
+  map = BandedMap.of(original)
   while merge_to_checkpoint(edit merger, stride) {
-    latest = attempt(merger.draft)
-    if latest.file.size <= budget { return narrow(merger.into_draft(), over, latest, budget) }
+    latest = attempt(map, merger.history, merger.history.merge_count())
+    if latest.file.size <= budget {
+      return narrow(map, merger.into_history(), over, latest, budget)
+    }
+
     smallest_size = min(smallest_size, latest.file.size)
     over = latest
   }
 
   // The last merges cost more than they save, so the map is likely to be smallest before them.
-  var draft = merger.into_draft()
-  draft.wind_to(draft.most_saving_count())
-  best = attempt(draft)
-  if best.file.size <= budget { return narrow(draft, unmerged, best, budget) }
+  history = merger.into_history()
+  best = attempt(map, history, most_saving_count(history.savings))
+  if best.file.size <= budget { return narrow(map, history, unmerged, best, budget) }
   fail :over_budget(min(smallest_size, best.file.size))
 }
 
 // Returns false if no merge remained.
 fn merge_to_checkpoint(edit merger: Merger, stride: Int) -> Bool {
-  start = merger.draft.merge_count
-  goal = merger.draft.saving_after(start) + stride
-  while merger.merge_next() and merger.draft.saving_after(merger.draft.merge_count) < goal {}
-  merger.draft.merge_count > start
+  start = merger.history.merge_count()
+  goal = merger.history.total_saving + stride
+  while merger.merge_next() and merger.history.total_saving < goal {}
+  merger.history.merge_count() > start
+}
+
+// Returns the number of merges after which the estimated saving is highest.
+fn most_saving_count(savings: [i32]) -> Size {
+  var best: Size = 0, highest = 0, total = 0
+  for at, saving in savings {
+    total += saving
+    if total > highest { (best, highest) = (at + 1, total) }
+  }
+
+  best
 }
 
 // Returns an attempt that fills the budget exactly, or that wouldn't fit with one merge fewer.
-fn narrow(take draft: Draft, take over: Attempt, take under: Attempt, budget: Size) -> Attempt {
+fn narrow(
+  map: BandedMap,
+  history: History,
+  take over: Attempt,
+  take under: Attempt,
+  budget: Size,
+) -> Attempt {
   require under.file.size <= budget < over.file.size
   claim result.file.size <= budget
 
@@ -104,8 +125,7 @@ fn narrow(take draft: Draft, take over: Attempt, take under: Attempt, budget: Si
       Int(i128(inside) * (over.file.size - budget) / (over.file.size - under.file.size))
     }
 
-    draft.wind_to(over.merge_count + 1 + skipped)
-    middle = attempt(draft)
+    middle = attempt(map, history, over.merge_count + 1 + skipped)
     if middle.file.size <= budget { under = middle } else { over = middle }
   }
 

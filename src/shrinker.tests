@@ -53,8 +53,8 @@ test "merging stops once the budget is met" {
 
   var merger = Merger(farm, original)
   for _ in 1..shrunk.merge_count { expect merger.merge_next() }
-  expect shrunk.file.size == budget or packed.encode(merger.draft.grid).size > budget
-  expect merger.merge_next() and merger.draft.grid == shrunk.grid
+  expect shrunk.file.size == budget or packed.encode(merger.grid).size > budget
+  expect merger.merge_next() and merger.grid == shrunk.grid
 }
 
 // A checkerboard is cheap to code, and each merge spoils its pattern.

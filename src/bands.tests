@@ -1,0 +1,22 @@
+import ./samples { Blotches }
+
+fn expect_read_back(whole: Grid, band_height: Size) {
+  map = BandedMap.of(whole, band_height)
+  var all = List<Class>(), cells = List<Class>()
+  for band in 0..map.band_count() {
+    map.read_band(band, edit cells)
+    all.extend(cells)
+  }
+
+  expect all == whole.cells and map.height == whole.height
+  expect map.areas == whole.areas()
+  expect highest_class(map.areas) == whole.highest_class()
+}
+
+test "the bands read back as the map" (blotches: Blotches, highest: u8) {
+  expect_read_back(blotches.grid(Int(highest) % 20 + 1), each(2, 8))
+}
+
+test "so do long runs, and palettes that are just full or too full" {
+  expect_read_back(samples.district(each(64, 65, 300), 11, each(2, 15, 16, 256), 1), 8)
+}

@@ -1,75 +1,0 @@
-// A map that remembers its merges, so that it can be wound to just after any of them.
-import ./grid { Class, Grid, Point }
-
-data Step {
-  from: Class,
-  to: Class,
-  size: u8,
-  start: Size,        // where its cells begin in the draft's `changed`
-  total_saving: Int,  // the estimate for this merge and all those before it
-}
-
-pub type Draft {
-  pub readonly grid: Grid,
-  pub readonly merge_count: Size = 0,  // how many of the steps the grid shows
-  steps: List<Step> = [],
-  changed: List<Int> = [],
-}
-
-pub fn Draft.new(take grid: Grid) -> Draft { Draft { grid } }
-
-pub fn Draft.absorb(edit self, speck: [Point], to: Class, saving: Int) {
-  require @merge_count == @steps.size
-
-  from = @grid.class_at(speck[0])
-  total_saving = @saving_after(@merge_count) + saving
-  @steps.push(Step { from, to, size: u8(speck.size), start: @changed.size, total_saving })
-  for point in speck { @changed.push(@grid.index(point)) }
-  @wind_to(@steps.size)
-}
-
-// Returns the estimated saving of the first merges, in the units of prices.stet.
-pub fn Draft.saving_after(self, merge_count: Size) -> Int {
-  if merge_count == 0 { 0 } else { @steps[merge_count - 1].total_saving }
-}
-
-// Returns the number of merges after which the estimated saving is highest.
-pub fn Draft.most_saving_count(self) -> Size {
-  var best: Size = 0
-  for merge_count in 1..=@steps.size {
-    if @saving_after(merge_count) > @saving_after(best) { best = merge_count }
-  }
-
-  best
-}
-
-pub fn Draft.wind_to(edit self, merge_count: Size) {
-  while @merge_count < merge_count {
-    step = @steps[@merge_count]
-    @paint(step, step.to)
-    @merge_count += 1
-  }
-
-  while @merge_count > merge_count {
-    @merge_count -= 1
-    step = @steps[@merge_count]
-    @paint(step, step.from)
-  }
-}
-
-fn Draft.paint(edit self, step: Step, class: Class) {
-  for at in @changed[step.start..step.start + step.size] { @grid.cells[at] = class }
-}
-
-test "winding goes both ways, through a cell that changed twice" {
-  var draft = Draft(Grid { width: 3, height: 1, cells: [1, 2, 3] })
-  draft.absorb([Point { x: 0, y: 0 }], 2, 10)
-  draft.absorb([Point { x: 0, y: 0 }, Point { x: 1, y: 0 }], 3, 5)
-  expect draft.saving_after(2) == 15
-
-  stages: List<List<Class>> = [[1, 2, 3], [2, 2, 3], [3, 3, 3]]
-  for merge_count in [2, 0, 1, 2, 1] {
-    draft.wind_to(merge_count)
-    expect draft.grid.cells == stages[merge_count]
-  }
-}
