@@ -6,8 +6,9 @@
 import ./bands { BandedMap }
 import ./grid { Class, Grid, Point }
 import ./history { History }
+import ./levels { Merge }
 import ./prices { Prices }
-import ./ranking { Merge, Ranking }
+import ./ranking { Ranking }
 import ./rules { Rules }
 import ./specks { Finder }
 
@@ -53,7 +54,7 @@ pub type Merger {
 
 pub fn Merger.new(rules: Rules, original: Grid) -> Merger {
   appraiser = Appraiser { rules, original, prices: Prices(original) }
-  var finder = Finder(original, rules.max_speck), ranking = Ranking(rules, original.areas())
+  var finder = Finder(original, rules.max_speck), ranking = Ranking(rules, original.areas(), [])
   finder.each_speck(
     original,
     speck => appraiser.each_merge(original, speck, merge => ranking.add(merge)),

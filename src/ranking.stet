@@ -2,16 +2,9 @@
 //
 // A merge that would take a crop too far isn't dropped, since a later merge the other way can make
 // room for it. It waits in a line with the others between the same two classes.
-import ./buckets { Buckets }
 import ./grid { Class, class_count }
+import ./levels { Levels, Merge, Queue }
 import ./rules { Rules }
-
-// The speck that has the cell at index `seed` would change class. The saving is in the units of
-// prices.stet.
-pub data Merge { seed: Int, saving: i32, size: u8, from: Class, to: Class }
-
-// Of two merges that save the same, the one that changes fewer cells is better.
-fn Merge.priority(self) -> Int { Int(@saving) * 256 - @size }
 
 fn is_better(a: Merge, b: Merge) -> Bool { a.priority() > b.priority() }
 
@@ -20,39 +13,38 @@ fn is_smaller(a: Merge, b: Merge) -> Bool {
   if a.size == b.size { is_better(a, b) } else { a.size < b.size }
 }
 
-// How many cells a class has gained on balance, and for a crop, how far that may be from 0.
-data Balance { change: Int = 0, allowance: Size? }
-
-fn Balance.has_room(self, gain: Int) -> Bool {
-  allowance = @allowance else return true
-  (@change + gain).abs() <= allowance
-}
+// How many more cells a class may lose, and how many it may gain.
+data Room { to_lose: Int, to_gain: Int }
 
 pub type Ranking {
-  balances: List<Balance>,
-  ranked: Buckets<Merge> = Buckets(),
+  rooms: [Room; class_count],
+  pub readonly queue: Queue,
   lines: List<Heap<Merge>> = [],
   line_between: Map<(Class, Class), Size> = Map(),
   lines_by_class: List<List<Size>>,
   changed: List<Class> = [],  // classes whose lines may have room since they were last looked at
 }
 
-pub fn Ranking.new(rules: Rules, areas: [Size; class_count]) -> Ranking {
-  balances = List.filled_by(class_count, class => Balance {
-    allowance: rules.drift(u8(class)).map(drift => drift.allowance(areas[class])),
-  })
+pub fn Ranking.new(rules: Rules, areas: [Size; class_count], take parts: List<Levels>) -> Ranking {
+  // A class that isn't a crop may lose or gain the whole map.
+  whole_map = areas.sum(area => Int(area))
+  var rooms = [Room { to_lose: whole_map, to_gain: whole_map }; class_count]
+  for class, area in areas {
+    drift = rules.drift(u8(class)) else continue
+    rooms[class] = Room { to_lose: drift.allowance(area), to_gain: drift.allowance(area) }
+  }
 
-  Ranking { balances, lines_by_class: List.filled(class_count, []) }
+  Ranking { rooms, queue: Queue(parts), lines_by_class: List.filled(class_count, []) }
 }
 
-pub fn Ranking.add(edit self, merge: Merge) { @ranked.push(merge.priority(), merge) }
+pub fn Ranking.add(edit self, merge: Merge) { @queue.push(merge) }
 
 // Removes and returns a merge that there's room for, or returns none if there's no such merge.
 pub fn Ranking.next(edit self) -> Merge? {
   // The waiting merges have already had their turn, so they go first.
   if @next_waiting() is some(merge) { return merge }
   loop {
-    merge = try @ranked.pop()
+    merge = try @queue.pop()
     if @has_room(merge) { return merge }
     @make_wait(merge)
   }
@@ -60,14 +52,18 @@ pub fn Ranking.next(edit self) -> Merge? {
 
 // Counts a merge that `next` has just returned as made.
 pub fn Ranking.record(edit self, merge: Merge) {
-  @balances[merge.from].change -= merge.size
-  @balances[merge.to].change += merge.size
-  @changed.push_unique(merge.from)
-  @changed.push_unique(merge.to)
+  @grow(merge.from, 0 - Int(merge.size))
+  @grow(merge.to, merge.size)
+}
+
+inline fn Ranking.grow(edit self, class: Class, gain: Int) {
+  @rooms[class].to_lose += gain
+  @rooms[class].to_gain -= gain
+  if not @lines.is_empty() { @changed.push_unique(class) }
 }
 
 fn Ranking.has_room(self, merge: Merge) -> Bool {
-  @balances[merge.from].has_room(-Int(merge.size)) and @balances[merge.to].has_room(merge.size)
+  merge.size <= min(@rooms[merge.from].to_lose, @rooms[merge.to].to_gain)
 }
 
 fn Ranking.next_waiting(edit self) -> Merge? {

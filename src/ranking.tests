@@ -3,7 +3,7 @@ import ./rules_file
 // Class 1 may drift by 2 cells, and class 2 by 3.
 fn ranking_of(merges: [Merge]) -> Ranking {
   farm = rules_file.parse("other 0 fallow\ncrop 1 rice 2%\ncrop 2 cotton 3\nother 3 water")
-  var ranking = Ranking(farm, [100; class_count])
+  var ranking = Ranking(farm, [100; class_count], [])
   for merge in merges { ranking.add(merge) }
   ranking
 }
@@ -41,7 +41,7 @@ test "a merge waits until one the other way makes room" {
 type Few = u8 where it <= 3
 
 test "no crop ever drifts too far, and nothing that's left would fit" (
-  offers: List<(i32, Few, Few, Few)>,
+  offers: List<(levels.Saving, Few, Few, Few)>,
 ) {
   var merges = List<Merge>()
   for (saving, extra, from, to) in offers {

@@ -1,0 +1,110 @@
+// A priority queue for millions of merges. They're filed in order of arrival by their whole bits
+// saved, and each such level is sorted only when its turn comes.
+import ./grid { Class }
+
+// In the units of prices.stet. A speck has up to 255 cells, each of which affects 7. Each of those
+// takes up to 12 answers, and no answer is priced at 64 bits.
+const most_saving = 255 * 7 * 12 * 64 * 256
+pub type Saving = i32 where 0 - most_saving <= it <= most_saving
+
+// The speck that has the cell at index `seed` would change class.
+pub data Merge { seed: Size, saving: Saving, size: u8, from: Class, to: Class }
+
+// Of two merges that save the same, the one that changes fewer cells is better.
+pub fn Merge.priority(self) -> Int { Int(@saving) * 256 - @size }
+
+fn Merge.level(self) -> Int { Int(@saving) >> 8 }
+
+// Negative levels take the odd places in a list.
+fn place_of(level: Int) -> Size {
+  if level >= 0 { 2 * level } else { -2 * level - 1 }
+}
+
+// Merges by their level. Each core fills its own.
+pub type Levels { by_place: List<List<Merge>> }
+
+pub fn Levels.new() -> Levels { Levels { by_place: [] } }
+
+pub fn Levels.add(edit self, merge: Merge) {
+  place = place_of(merge.level())
+  if place >= @by_place.size { @by_place.grow_to(place + 1, []) }
+  @by_place[place].push(merge)
+}
+
+// A merge that arrived after its level was sorted.
+data Late { merge: Merge, arrival: Int }
+
+fn is_before(a: Late, b: Late) -> Bool {
+  (a.merge.priority(), a.arrival) > (b.merge.priority(), b.arrival)
+}
+
+pub type Queue {
+  parts: List<Levels>,  // the lower levels, oldest part first
+  level: Int = Int.max_value(),
+  sorted: List<Merge> = [],  // what's left of `level`, with the best last
+  scratch: List<Merge> = [],
+  late: Heap<Late> = Heap(),
+  late_count: Int = 0,
+} where parts.size > 0
+
+pub fn Queue.new(take parts: List<Levels>) -> Queue {
+  parts.push(Levels())
+  Queue { parts }
+}
+
+pub fn Queue.push(edit self, merge: Merge) {
+  if merge.level() < @level {
+    @parts[@parts.size - 1].add(merge)
+  } else {
+    @late_count += 1
+    @late.push(Late { merge, arrival: @late_count }, is_before)
+  }
+}
+
+// Removes the newest merge of the highest priority.
+pub inline fn Queue.pop(edit self) -> Merge? {
+  if @late.peek() is some(first) {
+    if @sorted.last() is some(rival) and rival.priority() > first.merge.priority() {
+      return @sorted.pop()
+    }
+
+    return @late.pop(is_before)?.merge
+  }
+
+  if @sorted.is_empty() { @sort_next_level() }
+  @sorted.pop()
+}
+
+// Returns a merge that's likely to come after about this many others.
+pub inline fn Queue.upcoming(self, distance: Size) -> Merge? {
+  @sorted.get(@sorted.size - 1 - distance)
+}
+
+fn Queue.sort_next_level(edit self) {
+  var reach: Size = 0
+  for part in @parts { reach = max(reach, part.by_place.size / 2 + 1) }
+  @level = min(@level, reach)
+  while @sorted.is_empty() and @level > 0 - reach {
+    @level -= 1
+    for edit part in @parts {
+      if edit part.by_place.get(place_of(@level)) is some(merges) { @sorted.extend(merges.take()) }
+    }
+  }
+
+  @scratch.clear()
+  @scratch.extend(@sorted)
+  sort_by_byte(@sorted, edit @scratch, merge => 255 - merge.size)
+  sort_by_byte(@scratch, edit @sorted, merge => u8(merge.saving & 0xff))
+}
+
+// A stable counting sort.
+inline fn sort_by_byte(merges: [Merge], edit sorted: [Merge], key: fn(Merge) -> u8) {
+  var starts = [0; 256], total = 0
+  for merge in merges { starts[key(merge)] += 1 }
+  for edit start in starts { total += replace(edit start, total) }
+  for merge in merges {
+    edit start = starts[key(merge)]
+    sorted[start] = merge
+    start += 1
+  }
+}
