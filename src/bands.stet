@@ -1,5 +1,6 @@
 // A map that's kept as runs of cells, which for a district is about a sixth of the memory. It's
 // read a band of rows at a time.
+import arrays
 import masks
 import parallel
 import ./grid { Class, Grid, class_count }
@@ -56,11 +57,20 @@ pub fn highest_class(areas: Areas) -> Class {
 
 // Replaces `cells` by those of one band.
 pub fn BandedMap.read_band(self, band: Size, edit cells: List<Class>) {
+  @read_band_as(band, own_numbers, edit cells)
+}
+
+const own_numbers: List<u8> = List.filled_by(class_count, class => u8(class))
+
+// Does the same, with each class's label in place of its number.
+pub fn BandedMap.read_band_as(self, band: Size, labels: [u8], edit cells: List<u8>) {
+  require labels.size == class_count
+
   size = min(@band_height, @height - band * @band_height) * @width
   cells.grow_to(size + longest_run, 0)
   match @bands[band] {
-    :runs(palette, runs) => expand(palette, runs, edit cells)
-    :cells(kept) => cells[..size].copy_from(kept)
+    :runs(palette, runs) => expand(arrays.map(palette, class => labels[class]), runs, edit cells)
+    :cells(kept) => for at, class in kept { cells[at] = labels[class] }
   }
 
   cells.truncate(size)
