@@ -51,6 +51,17 @@ pub fn BandedMap.band_count(self) -> Size { @bands.size }
 // The number of cells in every band but the last.
 pub fn BandedMap.band_size(self) -> Size { @band_height * @width }
 
+// Divides the bands evenly into at most this many ranges.
+pub fn BandedMap.sections(self, most: Size) -> List<(Size, Size)> {
+  count = min(most, @bands.size)
+  var ranges = List<(Size, Size)>()
+  for k in 0..count {
+    ranges.push((k * @bands.size / count, (k + 1) * @bands.size / count))
+  }
+
+  ranges
+}
+
 pub fn highest_class(areas: Areas) -> Class {
   u8(areas.find_last_where(area => area > 0) else panic("a map has a cell"))
 }

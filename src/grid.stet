@@ -19,6 +19,17 @@ pub fn Grid.highest_class(self) -> Class { @cells.max() else panic("a grid has a
 
 pub data Point { x: Int, y: Int }
 
+// Returns the top left and bottom right corners of the smallest rectangle that has all the points.
+pub fn bounds(points: [Point]) -> (Point, Point) {
+  var low = points[0], high = points[0]
+  for point in points[1..] {
+    low = Point { x: min(low.x, point.x), y: min(low.y, point.y) }
+    high = Point { x: max(high.x, point.x), y: max(high.y, point.y) }
+  }
+
+  (low, high)
+}
+
 pub fn Grid.index(self, point: Point) -> Int { point.y * @width + point.x }
 
 pub fn Grid.point(self, index: Int) -> Point { Point { x: index % @width, y: index / @width } }

@@ -4,6 +4,7 @@
 // whenever it grows or a cell beside it changes. Merges that are out of date stay there too, and
 // are dropped when their turn comes.
 import ./bands { BandedMap }
+import ./canvas { Canvas }
 import ./grid { Class, Grid, Point }
 import ./history { History }
 import ./levels { Merge }
@@ -30,14 +31,14 @@ fn Appraiser.targets(self, grid: Grid, speck: [Point]) -> List<Class> {
   targets
 }
 
-fn Appraiser.each_merge(self, grid: Grid, speck: [Point], offer: fn(Merge)) {
+fn Appraiser.each_merge(self, map: Canvas, grid: Grid, speck: [Point], offer: fn(Merge)) {
   targets = @targets(grid, speck)
   if targets.is_empty() { return }
 
   seed = grid.index(speck[0])
-  var trial = @prices.trial(grid, speck)
+  trial = @prices.trial(map, speck)
   for to in targets {
-    saving = i32(trial.saving(@prices, to))
+    saving = i32(trial.saving(@prices, map.palette.codes[to]))
     offer(Merge { seed, saving, size: u8(speck.size), from: grid.cells[seed], to })
   }
 }
@@ -45,6 +46,7 @@ fn Appraiser.each_merge(self, grid: Grid, speck: [Point], offer: fn(Merge)) {
 pub type Merger {
   pub readonly grid: Grid,
   pub readonly history: History,
+  map: Canvas,
   appraiser: Appraiser,
   finder: Finder,
   ranking: Ranking,
@@ -53,13 +55,15 @@ pub type Merger {
 }
 
 pub fn Merger.new(rules: Rules, original: Grid) -> Merger {
-  appraiser = Appraiser { rules, original, prices: Prices(original) }
+  banded = BandedMap.of(original)
+  map = Canvas(banded)
+  appraiser = Appraiser { rules, original, prices: Prices(banded, map.palette) }
   var finder = Finder(original, rules.max_speck), ranking = Ranking(rules, original.areas(), [])
   finder.each_speck(
     original,
-    speck => appraiser.each_merge(original, speck, merge => ranking.add(merge)),
+    speck => appraiser.each_merge(map, original, speck, merge => ranking.add(merge)),
   )
-  Merger { grid: original, history: History(BandedMap.of(original)), appraiser, finder, ranking }
+  Merger { grid: original, history: History(banded), map, appraiser, finder, ranking }
 }
 
 // Makes the best permitted merge. Returns false if none remains.
@@ -68,8 +72,8 @@ pub fn Merger.merge_next(edit self) -> Bool {
     if not @load(merge) { continue }
 
     // Merges nearby may have made this one worth less than when it was ranked.
-    var trial = @appraiser.prices.trial(@grid, @speck)
-    saving = i32(trial.saving(@appraiser.prices, merge.to))
+    trial = @appraiser.prices.trial(@map, @speck)
+    saving = i32(trial.saving(@appraiser.prices, @map.palette.codes[merge.to]))
     if saving < merge.saving {
       @ranking.add(Merge { ..merge, saving })
       continue
@@ -77,13 +81,14 @@ pub fn Merger.merge_next(edit self) -> Bool {
 
     for point in @speck {
       @grid.cells[@grid.index(point)] = merge.to
+      @map.change(point, @map.palette.codes[merge.from], @map.palette.codes[merge.to])
       @history.change(point, merge.to)
     }
 
     @history.end_merge(merge.from, merge.to, merge.size, saving)
     @ranking.record(merge)
     @finder.each_speck_at(@grid, @rim, speck => {
-      @appraiser.each_merge(@grid, speck, next => @ranking.add(next))
+      @appraiser.each_merge(@map, @grid, speck, next => @ranking.add(next))
     })
 
     return true

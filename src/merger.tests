@@ -1,5 +1,6 @@
 import ./audit
 import ./plain
+import ./reference/prices as reference_prices
 import ./rules_file
 import ./samples { Blotches, Farm, drawn }
 
@@ -67,7 +68,7 @@ test "every step is a permitted merge, and they end only when none remains" (
   }
 }
 
-fn saving_of(prices: Prices, original: Grid, merged: Grid) -> Int {
+fn saving_of(prices: reference_prices.Prices, original: Grid, merged: Grid) -> Int {
   changed = List
     .filled_by(original.cells.size, at => original.point(at))
     .filter(point => merged.class_at(point) != original.class_at(point))
@@ -78,7 +79,7 @@ fn saving_of(prices: Prices, original: Grid, merged: Grid) -> Int {
 test "the first merge saves as much as any could" (blotches: Blotches, recipe: Farm) {
   farm = recipe.rules()
   original = blotches.grid(5)
-  prices = Prices(original)
+  prices = reference_prices.Prices(original)
   savings = possible_merges(farm, original, original).map(grid => saving_of(prices, original, grid))
   var merger = Merger(farm, original)
   if merger.merge_next() {

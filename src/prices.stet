@@ -2,25 +2,114 @@
 //
 // Each answer has a fixed price, from how often the original map gives it in that context. The real
 // coder learns as it goes, so only packing gives an exact size.
-import ./grid { Class, Grid, Point }
-import ./model { Model }
+import masks
+import parallel
+import ./bands { BandedMap }
+import ./blocks { Block, Shape }
+import ./canvas { Canvas, Code, Palette }
+import ./grid { Point, class_count }
+import ./model { Model, Neighbors, dependents }
+import ./odds { Answer, Answers }
+import ./rows { Rows }
 
 // Prices are in 256ths of a bit.
 pub const units_per_byte = 8 * units_per_bit
 const units_per_bit = 256
 
-// For each context, the price of a no and then that of a yes.
-pub type Prices { model: Model, by_answer: List<u16> }
+const counting_parts = 12
 
-pub fn Prices.new(grid: Grid) -> Prices {
-  cell_model = Model { highest_class: grid.highest_class() }
-  var counts = List.filled(2 * cell_model.context_count(), 0)
-  cell_model.describe_grid(grid, (context, is_yes) => { counts[slot(context, is_yes)] += 1 })
-  by_answer = List.filled_by(counts.size, at => price(counts[at], counts[at ^ 1]))
-  Prices { model: cell_model, by_answer }
+// The contexts here are made from the canvas's codes, and not from classes.
+pub type Prices {
+  guesses: List<u16>,    // by `slot`, with 0 for a guess that's never made
+  spellings: List<u32>,  // by w and then the cell's own code, the price of all of its class's bits
 }
 
-fn slot(context: Int, is_yes: Bool) -> Int { 2 * context + Int(is_yes) }
+inline fn slot(context: i32, is_no: Bool) -> Int { 2 * Int(context) + Int(is_no) }
+
+pub fn Prices.new(map: BandedMap, palette: Palette) -> Prices {
+  code_model = Model { highest_class: u8(palette.classes.size - 1) }
+  counts = count_answers(map, palette, code_model)
+  guesses = List.filled_by(counts.size, at => {
+    if model.is_guess_made(i32(at / 2)) { price(counts[at], counts[at ^ 1]) } else { 0 }
+  })
+
+  class_bits = Model { highest_class: bands.highest_class(map.areas) }.class_bits()
+  var spellings = List.filled(palette.classes.size * class_count, u32(0))
+  for w in 0..palette.classes.size {
+    // The count for a code's last bit says how often it was spelled.
+    spelled = List.filled_by(palette.classes.size, code => {
+      prefix = ((1 << code_model.class_bits()) + code) / 2
+      counts[slot(model.bit_context(u8(w), u8(prefix)), code % 2 == 0)]
+    })
+
+    price_spellings(palette, class_bits, spelled, edit spellings.chunk(w, class_count))
+  }
+
+  Prices { guesses, spellings }
+}
+
+fn count_answers(map: BandedMap, palette: Palette, code_model: Model) -> List<Int> {
+  parts = map.sections(counting_parts)
+  parallel.fold(
+    parts.size,
+    counting_parts,
+    List.filled(2 * code_model.context_count(), 0),
+    (edit counts, part) => {
+      (first, end) = parts[part]
+      var window = Rows(code_model, map.width), codes = List<Code>(), answers = Answers {}
+      for band in max(first - 1, 0)..end {
+        map.read_band_as(band, palette.codes, edit codes)
+        if band < first {
+          window.skip(codes)
+          continue
+        }
+
+        answers.clear()
+        window.describe(codes, edit answers)
+        add_counts(answers.items[..answers.size], edit counts)
+      }
+    },
+    (edit counts, take more) => {
+      for at, count in more { counts[at] += count }
+    },
+  )
+}
+
+// Adds a run of equal answers at once, since each addition would wait for the last.
+simd fn add_counts(answers: [Answer], edit counts: [Int]) {
+  for at in 0..answers.size by 64 {
+    block = answers[at..]
+    ends = if block.size > 64 {
+      masks.bitmask_x64(k => block[k] != block[k + 1]) | blocks.only(63)
+    } else {
+      u64.max_value() >> (64 - block.size)
+    }
+
+    var done = -1
+    blocks.each_place(ends, last => {
+      answer = Int(block[last])
+      counts[(2 * answer) ^ (answer >> 63)] += last - done
+      done = last
+    })
+  }
+}
+
+fn price_spellings(palette: Palette, class_bits: Int, spelled: [Int], edit prices: [u32]) {
+  // How many spellings begin with some bits, which are written after a 1.
+  var counts = [0; 2 * class_count]
+  for code, class in palette.classes {
+    for shift in 0..class_bits {
+      counts[((1 << class_bits) + Int(class)) >> shift] += spelled[code]
+    }
+  }
+
+  for code, class in palette.classes {
+    for shift in 0..class_bits {
+      bits = ((1 << class_bits) + Int(class)) >> shift
+      prices[code] += u32(price(counts[bits], counts[bits ^ 1]))
+    }
+  }
+}
 
 // Half a count is added to each answer, so that one that was never given still has a price.
 fn price(count: Int, opposite_count: Int) -> u16 {
@@ -29,73 +118,127 @@ fn price(count: Int, opposite_count: Int) -> u16 {
   u16((bits * F64(units_per_bit)).round().to_int() else panic("a price is finite"))
 }
 
-// A copy of the part of the map around one speck, on which to try out merges.
-pub type Trial {
-  window: Grid,
-  speck: List<Point>,
-  affected: List<Point>,  // the cells whose questions or answers depend on the speck
-  price_before: Int,
-}
+// A block's cells, and each one's neighbors at the same place, in the order of `dependents`.
+pub data Scene { cells: Block, w: Block, ww: Block, ne: Block, n: Block, nw: Block, nn: Block }
 
-pub fn Prices.trial(self, grid: Grid, speck: [Point]) -> Trial {
-  (window, corner) = cut_window(grid, speck)
-  moved = speck.map(point => Point { x: point.x - corner.x, y: point.y - corner.y })
-  affected = affected_by(window, moved)
-  price_before = @total(window, affected)
-  Trial { window, speck: moved, affected, price_before }
-}
+// Where each of a scene's blocks shows a speck.
+pub type Covers = [Shape; 7]
 
-// Returns how much cheaper the map is if the speck becomes this class. It may be negative.
-pub fn Trial.saving(edit self, prices: Prices, class: Class) -> Int {
-  for point in @speck { @window.cells[@window.index(point)] = class }
-  @price_before - prices.total(@window, @affected)
-}
-
-fn Prices.total(self, grid: Grid, points: [Point]) -> Int {
-  var total = 0
-  for point in points {
-    around = model.neighbors(grid, point.x, point.y)
-    @model.describe(around, grid.class_at(point), (context, is_yes) => {
-      total += @by_answer[slot(context, is_yes)]
-    })
+pub inline fn Scene.new(map: Canvas, corner: Point) -> Scene {
+  Point { x, y } = corner
+  here = map.rows<80>(Point { x, y: y - 2 })
+  west = map.rows<80>(Point { x: x - 1, y: y - 2 })
+  Scene {
+    cells: from_row(here, 2),
+    w: from_row(west, 2),
+    ww: map.block(Point { x: x - 2, y }),
+    ne: map.block(Point { x: x + 1, y: y - 1 }),
+    n: from_row(here, 1),
+    nw: from_row(west, 1),
+    nn: from_row(here, 0),
   }
+}
+
+inline fn from_row(tall: [Code; 80], row: Size) -> Block {
+  var block = [u8(0); 64]
+  for place in 0..64 { block[place] = tall[row * blocks.side + place] }
+  block
+}
+
+pub inline fn Scene.painted(self, covers: Covers, code: Code) -> Scene {
+  Scene {
+    cells: blocks.painted(@cells, covers[0], code),
+    w: blocks.painted(@w, covers[1], code),
+    ww: blocks.painted(@ww, covers[2], code),
+    ne: blocks.painted(@ne, covers[3], code),
+    n: blocks.painted(@n, covers[4], code),
+    nw: blocks.painted(@nw, covers[5], code),
+    nn: blocks.painted(@nn, covers[6], code),
+  }
+}
+
+// A speck in this part of a block has its dependents, and the cells beside it, in the block too.
+pub const core: Shape = 0x0000_3e3e_3e3e_3e00
+
+pub inline fn covers_of(speck: Shape) -> Covers {
+  require speck & ~core == 0
+
+  [speck, speck << 1, speck << 2, speck << 7, speck << 8, speck << 9, speck << 16]
+}
+
+// The cells whose questions or answers depend on the speck.
+pub inline fn affected_by(covers: Covers) -> Shape {
+  covers[0] | covers[1] | covers[2] | covers[3] | covers[4] | covers[5] | covers[6]
+}
+
+// Returns the price of some of a scene's cells.
+pub inline fn Prices.total(self, scene: Scene, shape: Shape) -> Int {
+  Scene { cells, w, ww, ne, n, nw, nn } = scene
+  var patterns = [u8(0); 64]
+  for k in 0..64 {
+    patterns[k] =
+      Neighbors { w: w[k], n: n[k], ne: ne[k], nw: nw[k], ww: ww[k], nn: nn[k] }.pattern()
+  }
+
+  missed = masks.bitmask_x64(k => cells[k] != w[k])
+  var total = 0
+  blocks.each_place(shape & ~missed, k => { total += @of_guess(0, w[k], patterns[k], false) })
+  blocks.each_place(shape & missed, k => {
+    // From the last question back to the first, each counts only if the one before it was missed.
+    (code, pattern) = (cells[k], patterns[k])
+    var rest = Int(@spellings[Int(w[k]) * class_count + code])
+    rest = @of_guess(3, nw[k], pattern, nw[k] != code) + rest * Int(nw[k] != code)
+    rest = @of_guess(2, ne[k], pattern, ne[k] != code) + rest * Int(ne[k] != code)
+    rest = @of_guess(1, n[k], pattern, n[k] != code) + rest * Int(n[k] != code)
+    total += @of_guess(0, w[k], pattern, true) + rest
+  })
 
   total
 }
 
-// Returns a rectangle with the affected cells and all their neighbors, and its top left corner.
-fn cut_window(grid: Grid, speck: [Point]) -> (Grid, Point) {
-  var low = speck[0], high = speck[0]
-  for point in speck[1..] {
-    low = Point { x: min(low.x, point.x), y: min(low.y, point.y) }
-    high = Point { x: max(high.x, point.x), y: max(high.y, point.y) }
-  }
-
-  corner = Point { x: max(low.x - model.reach.x, 0), y: max(low.y - model.reach.y, 0) }
-  width = min(high.x + model.reach.x + 1, grid.width) - corner.x
-  height = min(high.y + model.reach.y + 1, grid.height) - corner.y
-  var cells = List<Class>()
-  cells.reserve(width * height)
-  for row in 0..height {
-    start = grid.index(corner) + row * grid.width
-    cells.extend(grid.cells[start..start + width])
-  }
-
-  (Grid { width, height, cells }, corner)
+inline fn Prices.of_guess(self, turn: model.Turn, guess: Code, pattern: u8, is_no: Bool) -> Int {
+  @guesses[slot(model.guess_context(turn, guess, pattern), is_no)]
 }
 
-fn affected_by(window: Grid, speck: [Point]) -> List<Point> {
-  var affected = List<Point>(), is_listed = List.filled(window.cells.size, false)
-  affected.reserve(speck.size * model.dependents.size)
+// Copies of the blocks around a speck of any shape, on which to try out merges.
+pub type Trial { pieces: List<Piece>, price_before: Int }
+
+data Piece { scene: Scene, covers: Covers, affected: Shape }
+
+pub simd fn Prices.trial(self, map: Canvas, speck: [Point]) -> Trial {
+  (low, high) = grid.bounds(speck)
+  origin = Point { x: low.x - 1, y: low.y }
+  across = (high.x + 2 - origin.x) / blocks.side + 1
+  down = (high.y + 2 - origin.y) / blocks.side + 1
+  var tiles = List.filled(across * down, [u64(0); 7])
   for point in speck {
-    for (right, down) in model.dependents {
-      other = Point { x: point.x + right, y: point.y + down }
-      is_inside = 0 <= other.x < window.width and other.y < window.height
-      if is_inside and not replace(edit is_listed[window.index(other)], true) {
-        affected.push(other)
-      }
+    for k, (right, below) in dependents {
+      x: Size = point.x + right - origin.x
+      y: Size = point.y + below - origin.y
+      tiles[y / 8 * across + x / 8][k] |= blocks.only(y % 8 * 8 + x % 8)
     }
   }
 
-  affected
+  var pieces = List<Piece>(), price_before = 0
+  for at, covers in tiles {
+    corner = Point { x: origin.x + at % across * 8, y: origin.y + at / across * 8 }
+    affected = affected_by(covers) & map.inside(corner)
+    if affected == 0 { continue }
+
+    scene = Scene(map, corner)
+    price_before += @total(scene, affected)
+    pieces.push(Piece { scene, covers, affected })
+  }
+
+  Trial { pieces, price_before }
+}
+
+// Returns how much cheaper the map is if the speck takes this code. It may be negative.
+pub simd fn Trial.saving(self, prices: Prices, code: Code) -> Int {
+  var saving = @price_before
+  for piece in @pieces {
+    saving -= prices.total(piece.scene.painted(piece.covers, code), piece.affected)
+  }
+
+  saving
 }

@@ -44,11 +44,20 @@ fn Rows.move_down(edit self) {
   swap(edit @above, edit @current)
 }
 
+// Moves down through some rows, to start below them.
+pub fn Rows.skip(edit self, cells: [Class]) {
+  for row in cells.last_items(2 * @width).chunks(@width) { @add(row) }
+}
+
+fn Rows.add(edit self, row: [Class]) {
+  @move_down()
+  @current[2..2 + @width].copy_from(row)
+}
+
 // Moves down through some rows, and adds the answers about each of their cells.
 pub fn Rows.describe(edit self, cells: [Class], edit answers: Answers) {
   for row in cells.chunks(@width) {
-    @move_down()
-    @current[2..2 + @width].copy_from(row)
+    @add(row)
     for start in 0..@width by part_size {
       size = min(part_size, @width - start)
       answers.items.grow_to(answers.size + size * model.most_questions + copy_size, 0)
