@@ -21,6 +21,10 @@ pub inline fn point_at(corner: Point, place: Place) -> Point {
   Point { x: corner.x + place % side, y: corner.y + place / side }
 }
 
+pub inline fn place_of(corner: Point, point: Point) -> Place {
+  (point.y - corner.y) * side + point.x - corner.x
+}
+
 // Returns the top left corner of the block that has this point at this place.
 pub inline fn corner_for(point: Point, place: Place) -> Point {
   Point { x: point.x - place % side, y: point.y - place / side }

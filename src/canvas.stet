@@ -39,7 +39,7 @@ pub fn Canvas.new(map: BandedMap) -> Canvas {
   palette = Palette(map)
   pairing = Int(palette.classes.size <= 16)
   stride = map.width + margin
-  var bytes = List.filled((((map.height + 2 * margin) >> pairing) + 1) * stride + margin, u8(0))
+  var bytes = List.filled((((map.height + 2 * margin) >> pairing) + 1) * stride + 64, u8(0))
 
   start = (margin >> pairing) * stride + margin
   end = start + ((map.height + pairing) >> pairing) * stride
@@ -107,6 +107,20 @@ pub inline fn Canvas.rows<size>(self, corner: Point) -> [u8; size] {
 }
 
 pub inline fn Canvas.block(self, corner: Point) -> Block { @rows<64>(corner) }
+
+// Returns 64 cells of a row. Those past its margin may be anything.
+pub inline fn Canvas.line(self, start: Point) -> [Code; 64] {
+  bytes = @bytes[@address(start)..][..64]
+  mask = @code_mask()
+  var cells = [u8(0); 64]
+  if @shift(start.y) == 0 {
+    for k in 0..64 { cells[k] = bytes[k] & mask }
+  } else {
+    for k in 0..64 { cells[k] = bytes[k] >> 4 }
+  }
+
+  cells
+}
 
 // Starts to fetch a block from memory, with the two rows above it.
 pub inline fn Canvas.prefetch(self, corner: Point) {

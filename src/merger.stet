@@ -3,118 +3,192 @@
 // Every merge that the table permits is always in the ranking, because a speck is ranked again
 // whenever it grows or a cell beside it changes. Merges that are out of date stay there too, and
 // are dropped when their turn comes.
+import ./appraiser { Appraiser, CodeSet }
 import ./bands { BandedMap }
+import ./blocks { Block, Shape }
 import ./canvas { Canvas }
-import ./grid { Class, Grid, Point }
+import ./grid { Point }
 import ./history { History }
 import ./levels { Merge }
-import ./prices { Prices }
+import ./prices { Scene }
 import ./ranking { Ranking }
 import ./rules { Rules }
-import ./specks { Finder }
+import ./specks { Tracer }
 
-// What decides whether a merge is permitted, and what it's worth. None of it changes.
-type Appraiser { rules: read Rules, original: read Grid, prices: Prices }
-
-// Returns the classes beside a speck that all of its cells may become.
-fn Appraiser.targets(self, grid: Grid, speck: [Point]) -> List<Class> {
-  from = grid.class_at(speck[0])
-  var targets = List<Class>()
-  for point in speck {
-    grid.each_beside(point, beside => {
-      if grid.class_at(beside) != from { targets.push_unique(grid.class_at(beside)) }
-    })
-  }
-
-  // A speck that has absorbed others has cells of several original classes.
-  targets.retain(to => speck.all(point => @rules.permits(@original.class_at(point), to)))
-  targets
-}
-
-fn Appraiser.each_merge(self, map: Canvas, grid: Grid, speck: [Point], offer: fn(Merge)) {
-  targets = @targets(grid, speck)
-  if targets.is_empty() { return }
-
-  seed = grid.index(speck[0])
-  trial = @prices.trial(map, speck)
-  for to in targets {
-    saving = i32(trial.saving(@prices, map.palette.codes[to]))
-    offer(Merge { seed, saving, size: u8(speck.size), from: grid.cells[seed], to })
-  }
-}
+// The best merges are all over the map, so their cells are fetched this many turns early.
+const prefetch_distance = 6
 
 pub type Merger {
-  pub readonly grid: Grid,
+  pub readonly map: Canvas,
   pub readonly history: History,
-  map: Canvas,
   appraiser: Appraiser,
-  finder: Finder,
+  tracer: Tracer,
   ranking: Ranking,
+  // A speck that has absorbed others has cells of several original classes. If that narrows what it
+  // may become, it's listed here by the index of its first cell.
+  narrowed: Map<Size, CodeSet> = Map(),
   speck: List<Point> = [],  // the cells of the merge in hand
   rim: List<Point> = [],    // the cells beside those, some more than once
+  offers: List<Merge> = [],
 }
 
-pub fn Merger.new(rules: Rules, original: Grid) -> Merger {
-  banded = BandedMap.of(original)
-  map = Canvas(banded)
-  appraiser = Appraiser { rules, original, prices: Prices(banded, map.palette) }
-  var finder = Finder(original, rules.max_speck), ranking = Ranking(rules, original.areas(), [])
-  finder.each_speck(
-    original,
-    speck => appraiser.each_merge(map, original, speck, merge => ranking.add(merge)),
-  )
-  Merger { grid: original, history: History(banded), map, appraiser, finder, ranking }
+pub fn Merger.new(rules: Rules, original: BandedMap) -> Merger {
+  map = Canvas(original)
+  judge = Appraiser(rules, original, map.palette)
+  Merger {
+    ranking: Ranking(rules, original.areas, judge.all_merges(map)),
+    map,
+    history: History(original),
+    appraiser: judge,
+    tracer: Tracer(rules.max_speck),
+  }
 }
 
 // Makes the best permitted merge. Returns false if none remains.
 pub fn Merger.merge_next(edit self) -> Bool {
   while @ranking.next() is some(merge) {
-    if not @load(merge) { continue }
-
-    // Merges nearby may have made this one worth less than when it was ranked.
-    trial = @appraiser.prices.trial(@map, @speck)
-    saving = i32(trial.saving(@appraiser.prices, @map.palette.codes[merge.to]))
-    if saving < merge.saving {
-      @ranking.add(Merge { ..merge, saving })
-      continue
+    if @ranking.queue.upcoming(prefetch_distance) is some(later) {
+      @map.prefetch(blocks.corner_for(@map.point(later.seed), later.place))
     }
 
-    for point in @speck {
-      @grid.cells[@grid.index(point)] = merge.to
-      @map.change(point, @map.palette.codes[merge.from], @map.palette.codes[merge.to])
-      @history.change(point, merge.to)
+    seed = @map.point(merge.seed)
+    if @map.code_at(seed) != @map.palette.codes[merge.from] { continue }
+    if (if merge.is_compact() { @try_compact(merge, seed) } else { @try_traced(merge, seed) }) {
+      return true
     }
-
-    @history.end_merge(merge.from, merge.to, merge.size, saving)
-    @ranking.record(merge)
-    @finder.each_speck_at(@grid, @rim, speck => {
-      @appraiser.each_merge(@map, @grid, speck, next => @ranking.add(next))
-    })
-
-    return true
   }
 
   false
 }
 
-// Fills in `speck` and `rim`. Returns false if the merge is out of date.
-fn Merger.load(edit self, merge: Merge) -> Bool {
-  grid = @grid
-  if grid.cells[merge.seed] != merge.from { return false }
+// Makes a merge, unless it's out of date.
+fn Merger.try_traced(edit self, merge: Merge, seed: Point) -> Bool {
+  to = @map.palette.codes[merge.to]
+  @trace(seed)
 
   // A patch grows whenever it changes, so one of the same size still has the same cells.
-  @speck.clear()
-  @finder.each_speck_at(grid, [grid.point(merge.seed)], speck => @speck.extend(speck))
-  if @speck.size != merge.size { return false }
+  if @speck.size != merge.size or not @rim.any(point => @map.code_at(point) == to) { return false }
 
-  @rim.clear()
-  for point in @speck {
-    grid.each_beside(point, beside => {
-      if grid.class_at(beside) != merge.from { @rim.push(beside) }
-    })
+  saving = i32(@appraiser.prices.trial(@map, @speck).saving(@appraiser.prices, to))
+  if @put_back_if_worse(merge, saving) { return false }
+
+  for at in 0..@speck.size { @change(@speck[at], merge) }
+  @record(merge, saving)
+  @rank_rim(merge)
+  true
+}
+
+// Does the same in one block.
+simd fn Merger.try_compact(edit self, merge: Merge, seed: Point) -> Bool {
+  (from, to) = (@map.palette.codes[merge.from], @map.palette.codes[merge.to])
+  corner = blocks.corner_for(seed, merge.place)
+  scene = Scene(@map, corner)
+  inside = @map.inside(corner)
+  region = blocks.matching(scene.cells, from) & inside
+  shape = blocks.flood(blocks.only(merge.place), region, merge.size)
+  rim = blocks.grown(shape) & ~shape & inside
+  if shape.count_ones() != merge.size or rim & blocks.matching(scene.cells, to) == 0 {
+    return false
   }
 
-  @rim.any(point => grid.class_at(point) == merge.to)
+  covers = prices.covers_of(shape)
+  affected = prices.affected_by(covers) & inside
+  after = scene.painted(covers, to)
+  saving = i32(@appraiser.prices.total(scene, affected) - @appraiser.prices.total(after, affected))
+  if @put_back_if_worse(merge, saving) { return false }
+
+  // Usually all the patches beside it are large. Otherwise tracing gives the order to rank them in.
+  unsure = @maybe_in_specks(corner, after.cells, inside, rim)
+  if unsure != 0 {
+    @trace(seed)
+    @rim.retain(point => unsure & blocks.only(blocks.place_of(corner, point)) != 0)
+  }
+
+  blocks.each_place(shape, place => @change(blocks.point_at(corner, place), merge))
+  @record(merge, saving)
+  if unsure != 0 { @rank_rim(merge) }
+  true
+}
+
+// Returns the cells of a rim, apart from those that the block shows to be in a large patch.
+inline fn Merger.maybe_in_specks(
+  self,
+  corner: Point,
+  cells: Block,
+  inside: Shape,
+  rim: Shape,
+) -> Shape {
+  limit = @appraiser.max_speck
+  var left = rim, unsure: Shape = 0
+  while left != 0 {
+    place = left.trailing_zeros()
+    patch = blocks.flood(blocks.only(place), blocks.matching(cells, cells[place]) & inside, 64)
+    left &= ~patch
+
+    // The canvas doesn't have this merge yet, but a patch that's large stays large.
+    if patch.count_ones() <= limit
+        and not specks.is_plainly_large(@map, blocks.point_at(corner, place), limit) {
+      unsure |= patch & rim
+    }
+  }
+
+  unsure
+}
+
+// Fills in `speck` and `rim`. They're empty if the patch is large.
+fn Merger.trace(edit self, seed: Point) {
+  @speck.clear()
+  @tracer.each_speck_at(@map, [seed], cells => @speck.extend(cells))
+
+  @rim.clear()
+  code = @map.code_at(seed)
+  for point in @speck {
+    @map.each_beside(point, beside => {
+      if @map.code_at(beside) != code { @rim.push(beside) }
+    })
+  }
+}
+
+// Merges nearby may have made this one worth less than when it was ranked.
+inline fn Merger.put_back_if_worse(edit self, merge: Merge, saving: i32) -> Bool {
+  if saving < merge.saving { @ranking.add(Merge { ..merge, saving }) }
+  saving < merge.saving
+}
+
+inline fn Merger.change(edit self, point: Point, merge: Merge) {
+  @map.change(point, @map.palette.codes[merge.from], @map.palette.codes[merge.to])
+  @history.change(point, merge.to)
+}
+
+inline fn Merger.record(edit self, merge: Merge, saving: i32) {
+  @history.end_merge(merge.from, merge.to, merge.size, saving)
+  @ranking.record(merge)
+}
+
+// Ranks the specks in `rim` again, after a merge.
+fn Merger.rank_rim(edit self, merge: Merge) {
+  @offers.clear()
+  @tracer.each_speck_at(@map, @rim, cells => {
+    code = @map.code_at(cells[0])
+    var first = @map.index(cells[0]), allowed = @appraiser.permitted[code]
+    for point in cells { first = min(first, @map.index(point)) }
+
+    if code == @map.palette.codes[merge.to] {
+      // This is the speck that has just grown.
+      allowed.keep_only(@appraiser.permitted[@map.palette.codes[merge.from]])
+      for point in cells {
+        if @narrowed.swap_remove(@map.index(point)) is some(codes) { allowed.keep_only(codes) }
+      }
+
+      if allowed != @appraiser.permitted[code] { @narrowed[first] = allowed }
+    } else if @narrowed.get(first) is some(codes) {
+      allowed = codes
+    }
+
+    @appraiser.add_merges(@map, cells, allowed, edit @offers)
+  })
+
+  for offer in @offers { @ranking.add(offer) }
 }
 
 pub fn Merger.into_history(take self) -> History { @history }

@@ -1,5 +1,7 @@
 import ./audit
+import ./grid { Grid }
 import ./plain
+import ./reference/merger as reference
 import ./reference/prices as reference_prices
 import ./rules_file
 import ./samples { Blotches, Farm, drawn }
@@ -7,9 +9,9 @@ import ./samples { Blotches, Farm, drawn }
 fn fully_merged(rules_text: Str, picture: Str) -> Grid {
   farm = rules_file.parse(rules_text.replace(";", "\n"))
   original = drawn(picture)
-  var merger = Merger(farm, original)
+  var merger = Merger(farm, BandedMap.of(original))
   while merger.merge_next() {}
-  merger.grid
+  plain.grid_of(merger.map)
 }
 
 const abc = "other 1 a; other 2 b; other 3 c; warning 9 pest"
@@ -59,12 +61,12 @@ test "every step is a permitted merge, and they end only when none remains" (
   set_time_limit(120s)
   farm = recipe.rules()
   original = blotches.grid(5)
-  var merger = Merger(farm, original)
+  var merger = Merger(farm, BandedMap.of(original))
   loop {
-    possible = possible_merges(farm, original, merger.grid)
+    possible = possible_merges(farm, original, plain.grid_of(merger.map))
     expect merger.merge_next() == not possible.is_empty()
     if possible.is_empty() { break }
-    expect possible.has(merger.grid)
+    expect possible.has(plain.grid_of(merger.map))
   }
 }
 
@@ -81,8 +83,33 @@ test "the first merge saves as much as any could" (blotches: Blotches, recipe: F
   original = blotches.grid(5)
   prices = reference_prices.Prices(original)
   savings = possible_merges(farm, original, original).map(grid => saving_of(prices, original, grid))
-  var merger = Merger(farm, original)
+  var merger = Merger(farm, BandedMap.of(original))
   if merger.merge_next() {
-    expect savings.max() == saving_of(prices, original, merger.grid)
+    expect savings.max() == saving_of(prices, original, plain.grid_of(merger.map))
   }
+}
+
+fn expect_same_merges(farm: Rules, original: Grid) {
+  var merger = Merger(farm, BandedMap.of(original, 4)), expected = reference.Merger(farm, original)
+  while expected.merge_next() {
+    expect merger.merge_next()
+    expect merger.history.total_saving == expected.draft.saving_after(expected.draft.merge_count)
+    expect plain.grid_of(merger.map) == expected.draft.grid
+  }
+
+  expect not merger.merge_next()
+}
+
+test "the merges are the reference's, with ties in the same order" (
+  blotches: Blotches,
+  recipe: Farm,
+) {
+  expect_same_merges(recipe.rules(), blotches.grid(5))
+}
+
+test "so are those of a district, with few classes or many, and specks small or large" {
+  set_time_limit(120s)
+  class_count = each(3, 14, 40)
+  farm = samples.district_rules(class_count, u8(each(8, 30, 255)))
+  expect_same_merges(farm, samples.district(70, 40, class_count, 1))
 }

@@ -1,5 +1,12 @@
 // Slow and obvious versions of SPEC.md's ideas, for the other tests to compare with.
+import ./canvas { Canvas }
 import ./grid { Grid }
+
+pub fn grid_of(map: Canvas) -> Grid {
+  cells =
+    List.filled_by(map.width * map.height, at => map.palette.classes[map.code_at(map.point(at))])
+  Grid { width: map.width, height: map.height, cells }
+}
 
 pub fn cells_beside(grid: Grid, at: Int) -> List<Int> {
   (x, y) = (at % grid.width, at / grid.width)

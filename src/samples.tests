@@ -83,3 +83,16 @@ pub fn Farm.rules(self) -> Rules {
 
   Rules { classes, max_speck: u8(@max_speck) }
 }
+
+// Rules for `district`, in which the odd classes are crops, and five changes in six are allowed.
+pub fn district_rules(class_count: Size, max_speck: u8) -> Rules {
+  var rng = random.new(1), classes: List<ClassRule?> = List.filled(256, none)
+  for class in 0..class_count {
+    may_become = List.filled_by(class_count, to => u8(to)).filter(_ => rng.below(6) > 0)
+    kind: Kind = if class % 2 == 1 { :crop(:share(500)) } else { :other }
+    classes[class] = ClassRule { name: "class{class}", kind, may_become }
+  }
+
+  classes[255] = ClassRule { name: "outside", kind: :other }
+  Rules { classes, max_speck }
+}

@@ -65,8 +65,8 @@ fn merge_to_fit(rules: Rules, original: Grid, unmerged: Attempt, budget: Size) -
   claim if succeeds { result.file.size <= budget }
 
   stride = unmerged.file.size * prices.units_per_byte / checkpoints_per_map
-  var merger = Merger(rules, original), over = copy unmerged, smallest_size: Size = over.file.size
   map = BandedMap.of(original)
+  var merger = Merger(rules, map), over = copy unmerged, smallest_size: Size = over.file.size
   while merge_to_checkpoint(edit merger, stride) {
     latest = attempt(map, merger.history, merger.history.merge_count())
     if latest.file.size <= budget {

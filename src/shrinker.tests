@@ -1,3 +1,4 @@
+import ./plain
 import ./reference/shrinker as reference
 import ./rules_file
 import ./samples { Blotches, Farm, drawn }
@@ -51,10 +52,10 @@ test "merging stops once the budget is met" {
   shrunk = shrink(farm, original, budget)
   expect_rules_kept(loose, original, shrunk.grid)
 
-  var merger = Merger(farm, original)
+  var merger = Merger(farm, BandedMap.of(original))
   for _ in 1..shrunk.merge_count { expect merger.merge_next() }
-  expect shrunk.file.size == budget or packed.encode(merger.grid).size > budget
-  expect merger.merge_next() and merger.grid == shrunk.grid
+  expect shrunk.file.size == budget or packed.encode(plain.grid_of(merger.map)).size > budget
+  expect merger.merge_next() and plain.grid_of(merger.map) == shrunk.grid
 }
 
 // A checkerboard is cheap to code, and each merge spoils its pattern.

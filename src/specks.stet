@@ -1,67 +1,129 @@
 // Finds specks. A patch is all the cells of one class that are joined side to side, and a speck is
 // a small patch.
 //
-// Patches aren't labeled. A speck is cheap to trace again whenever it's needed, and the rest of the
-// map needs only a byte for each cell, to say that it's in a large patch. That stays true as long
-// as the only changes are specks being absorbed, since those never shrink another patch.
-import ./grid { Grid, Point }
+// Patches aren't labeled, since a speck is cheap to find again whenever it's needed. Most are found
+// in one block, all at once. The rest are traced cell by cell.
+import masks
+import ./blocks { Place, Shape }
+import ./canvas { Canvas }
+import ./grid { Point }
+import ./prices
 import ./rules { SpeckSize }
 
-// Cells are only `traced` during a call.
+// A speck that fits in the core of the block with this corner.
+pub data Compact { corner: Point, shape: Shape }
+
+const core_side = 5
+expect prices.core == blocks.rectangle(1, 1, 1 + core_side, 1 + core_side)
+
+// Returns the corner of the block that has these bounds in the middle of its core, if they fit.
+inline fn centered(low: Point, high: Point) -> Point? {
+  (extra_width, extra_height) = (high.x - low.x, high.y - low.y)
+  if max(extra_width, extra_height) >= core_side { return none }
+  Point { x: low.x - 3 + extra_width / 2, y: low.y - 3 + extra_height / 2 }
+}
+
+pub fn compact(speck: [Point]) -> Compact? {
+  (low, high) = grid.bounds(speck)
+  corner = try centered(low, high)
+  var shape: Shape = 0
+  for point in speck { shape |= blocks.only(blocks.place_of(corner, point)) }
+  Compact { corner, shape }
+}
+
+// Returns as much of the patch at this place as can be reached inside the block, up to a limit.
+inline fn patch_in_block(map: Canvas, corner: Point, place: Place, max_size: SpeckSize) -> Shape {
+  block = map.block(corner)
+  region = blocks.matching(block, block[place]) & map.inside(corner)
+  blocks.flood(blocks.only(place), region, max_size)
+}
+
+// It may miss a large patch that's thin here.
+pub inline fn is_plainly_large(map: Canvas, point: Point, max_size: SpeckSize) -> Bool {
+  middle = 3 * blocks.side + 3
+  patch_in_block(map, blocks.corner_for(point, middle), middle, max_size).count_ones() > max_size
+}
+
+// What one block shows of the patch that may have its first cell, in reading order, at a point.
+pub type Glance = no_new_speck | compact(Compact) | needs_tracing
+
+pub inline fn glance(map: Canvas, first: Point, max_size: SpeckSize) -> Glance {
+  place = blocks.side + 3
+  corner = blocks.corner_for(first, place)
+  shape = patch_in_block(map, corner, place, max_size)
+  if (shape.count_ones() > max_size) | (shape.trailing_zeros() < place) { return :no_new_speck }
+  if shape & blocks.border != 0 { return :needs_tracing }
+
+  columns = u64(blocks.columns(shape))
+  low = Point { x: corner.x + columns.trailing_zeros(), y: first.y }
+  high = Point { x: corner.x + columns.bit_width() - 1, y: corner.y + (shape.bit_width() - 1) / 8 }
+  moved = centered(low, high) else return :needs_tracing
+  moved_shape = (shape >> blocks.place_of(corner, low)) << blocks.place_of(moved, low)
+  :compact(Compact { corner: moved, shape: moved_shape })
+}
+
+// Lists the cells of a row that may be the first of a patch. Those differ from the cells to their
+// left and above, and aren't joined to the row above by the next few.
+pub simd fn list_firsts(map: Canvas, y: Size, edit firsts: List<Size>) {
+  firsts.clear()
+  for x in 0..map.width by 64 {
+    row = map.line(Point { x, y })
+    left = map.line(Point { x: x - 1, y })
+    above = map.line(Point { x, y: y - 1 })
+    inside = u64.max_value() >> max(x + 64 - map.width, 0)
+    joins_left = masks.bitmask_x64(k => row[k] == left[k]) & inside & ~u64(Int(x == 0))
+    var joins_above = if y == 0 { 0 } else { masks.bitmask_x64(k => row[k] == above[k]) }
+    for _ in 0..4 { joins_above |= (joins_above & joins_left) >> 1 }
+    blocks.each_place(inside & ~(joins_left | joins_above), k => firsts.push(x + k))
+  }
+}
+
+// Cells are only marked during a call.
 type Mark = unknown | traced | large
 
-pub type Finder { max_size: SpeckSize, marks: List<Mark>, traced: List<Point> }
+// The marks are for a square that wraps around, and has room for a speck and those beside it.
+pub type Tracer { max_size: SpeckSize, side: Size, marks: List<Mark>, traced: List<Point> }
 
-pub fn Finder.new(grid: Grid, max_size: SpeckSize) -> Finder {
-  Finder { max_size, marks: List.filled(grid.cells.size, Mark.unknown), traced: [] }
+pub fn Tracer.new(max_size: SpeckSize) -> Tracer {
+  side = 1 << u64(3 * Int(max_size) + 8).bit_width()
+  Tracer { max_size, side, marks: List.filled(side * side, Mark.unknown), traced: [] }
 }
 
-// Visits the cells of every speck.
-pub fn Finder.each_speck(edit self, grid: Grid, visit: fn([Point])) {
-  for y in 0..grid.height {
-    for x in 0..grid.width {
-      at = y * grid.width + x
-      if @marks[at] is not :unknown { continue }
-
-      // Most cells just continue a large patch from the left, and need no tracing.
-      if x > 0 and @marks[at - 1] is :large and grid.cells[at - 1] == grid.cells[at] {
-        @marks[at] = :large
-      } else if @trace(grid, Point { x, y }) {
-        visit(@traced)
-        @traced.clear()
-      }
-    }
-  }
-
-  for edit mark in @marks {
-    if mark is :traced { mark = :unknown }
-  }
+inline fn Tracer.spot(self, point: Point) -> Size {
+  (point.y & (@side - 1)) * @side + (point.x & (@side - 1))
 }
 
-// Visits the cells of each speck that has any of the seeds, once.
-pub fn Finder.each_speck_at(edit self, grid: Grid, seeds: [Point], visit: fn([Point])) {
+// Visits the cells of the speck that has its first cell here, if there's one.
+pub inline fn Tracer.speck_from(edit self, map: Canvas, first: Point, visit: fn([Point])) {
+  if @trace(map, first, map.index(first)) { visit(@traced) }
+  @forget()
+}
+
+// Visits the cells of each speck that has any of the seeds, once. They're in or beside one speck.
+pub inline fn Tracer.each_speck_at(edit self, map: Canvas, seeds: [Point], visit: fn([Point])) {
   for seed in seeds {
     start = @traced.size
-    if @marks[grid.index(seed)] is :unknown and @trace(grid, seed) { visit(@traced[start..]) }
+    if @marks[@spot(seed)] is :unknown and @trace(map, seed, 0) { visit(@traced[start..]) }
   }
 
-  @retire(grid, 0, :unknown)
+  @forget()
 }
 
-// Adds the seed's patch to `traced` and returns true, if it's a speck.
-fn Finder.trace(edit self, grid: Grid, seed: Point) -> Bool {
-  class = grid.class_at(seed)
+// Adds cells of the seed's patch to `traced`, nearest first. Returns true if that was all of a
+// speck, and none has an index below `least_index`.
+simd fn Tracer.trace(edit self, map: Canvas, seed: Point, least_index: Size) -> Bool {
+  code = map.code_at(seed)
   start = @traced.size
-  @marks[grid.index(seed)] = :traced
+  @marks[@spot(seed)] = :traced
   @traced.push(seed)
 
   var next = start, joins_large = false
   while next < @traced.size {
     point = @traced[next]
     next += 1
-    grid.each_beside(point, beside => {
-      at = grid.index(beside)
-      if grid.cells[at] != class { return }
+    map.each_beside(point, beside => {
+      if map.code_at(beside) != code { return }
+      at = @spot(beside)
       match @marks[at] {
         :unknown => {
           @marks[at] = :traced
@@ -72,8 +134,8 @@ fn Finder.trace(edit self, grid: Grid, seed: Point) -> Bool {
       }
     })
 
-    if joins_large or @traced.size - start > @max_size {
-      @retire(grid, start, :large)
+    if joins_large or @traced.size - start > @max_size or map.index(point) < least_index {
+      for traced in @traced[start..] { @marks[@spot(traced)] = :large }
       return false
     }
   }
@@ -81,8 +143,7 @@ fn Finder.trace(edit self, grid: Grid, seed: Point) -> Bool {
   true
 }
 
-// Marks the traced cells from `start` on, and forgets them.
-fn Finder.retire(edit self, grid: Grid, start: Size, mark: Mark) {
-  for point in @traced[start..] { @marks[grid.index(point)] = mark }
-  @traced.truncate(start)
+fn Tracer.forget(edit self) {
+  for point in @traced { @marks[@spot(point)] = :unknown }
+  @traced.clear()
 }

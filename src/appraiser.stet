@@ -1,0 +1,158 @@
+// Decides which merges a speck may make, and what each is worth.
+import parallel
+import ./bands { BandedMap }
+import ./blocks
+import ./canvas { Canvas, Code, Palette }
+import ./grid { Point }
+import ./levels { Levels, Merge }
+import ./prices { Prices, Scene }
+import ./rules { Rules, SpeckSize }
+import ./specks { Compact, Tracer }
+
+const scanning_parts = 16
+
+// A bit for each code.
+pub data CodeSet { bits: [u64; 4] = [0; 4] }
+
+pub inline fn CodeSet.has(self, code: Code) -> Bool { (@bits[code / 64] >> (code % 64)) & 1 == 1 }
+
+pub fn CodeSet.keep_only(edit self, other: CodeSet) {
+  for k in 0..4 { @bits[k] &= other.bits[k] }
+}
+
+// None of this changes, so all cores share it.
+pub type Appraiser {
+  pub readonly max_speck: SpeckSize,
+  pub readonly permitted: List<CodeSet>,  // what a cell may become, by its original code
+  pub readonly prices: Prices,
+}
+
+pub fn Appraiser.new(rules: Rules, original: BandedMap, palette: Palette) -> Appraiser {
+  permitted = palette.classes.map(from => {
+    var codes = CodeSet {}
+    for code, to in palette.classes {
+      if rules.permits(from, to) { codes.bits[code / 64] |= blocks.only(code % 64) }
+    }
+
+    codes
+  })
+
+  Appraiser { max_speck: rules.max_speck, permitted, prices: Prices(original, palette) }
+}
+
+// Returns the merges of every speck in a map that has had none yet, in reading order.
+pub fn Appraiser.all_merges(self, map: Canvas) -> List<Levels> {
+  count = (map.width * map.height / 65_536).clamp(1, scanning_parts)
+  parallel.filled_by(count, part => {
+    var found = Levels(), tracer = Tracer(@max_speck), firsts = List<Size>(), merges = List<Merge>()
+    for y in part * map.height / count..(part + 1) * map.height / count {
+      specks.list_firsts(map, y, edit firsts)
+      merges.clear()
+      @add_for_row(map, y, firsts, edit tracer, edit merges)
+      for merge in merges { found.add(merge) }
+    }
+
+    found
+  })
+}
+
+simd fn Appraiser.add_for_row(
+  self,
+  map: Canvas,
+  y: Size,
+  firsts: [Size],
+  edit tracer: Tracer,
+  edit merges: List<Merge>,
+) {
+  for x in firsts {
+    first = Point { x, y }
+    glance = specks.glance(map, first, @max_speck)
+    if glance is :no_new_speck { continue }
+
+    allowed = @permitted[map.code_at(first)]
+    if glance is :compact(speck) and @add_for_compact(map, first, speck, allowed, edit merges) {
+      continue
+    }
+
+    tracer.speck_from(map, first, cells => @add_merges(map, cells, allowed, edit merges))
+  }
+}
+
+// Adds a merge for each allowed class that's beside a speck.
+pub fn Appraiser.add_merges(
+  self,
+  map: Canvas,
+  cells: [Point],
+  allowed: CodeSet,
+  edit merges: List<Merge>,
+) {
+  seed = cells[0]
+  if specks.compact(cells) is some(speck)
+      and @add_for_compact(map, seed, speck, allowed, edit merges) {
+    return
+  }
+
+  from = map.code_at(seed)
+  var targets = List<Code>()
+  for point in cells {
+    map.each_beside(point, beside => {
+      to = map.code_at(beside)
+      if to != from and allowed.has(to) { targets.push_unique(to) }
+    })
+  }
+
+  if targets.is_empty() { return }
+  trial = @prices.trial(map, cells)
+  for to in targets {
+    merges.push(Merge {
+      seed: map.index(seed),
+      saving: i32(trial.saving(@prices, to)),
+      size: u8(cells.size),
+      from: map.palette.classes[from],
+      to: map.palette.classes[to],
+    })
+  }
+}
+
+// Does the same in one block. But if two merges save the same, it adds none and returns false,
+// since that tie is broken by the order in which tracing comes to their classes.
+simd fn Appraiser.add_for_compact(
+  self,
+  map: Canvas,
+  seed: Point,
+  speck: Compact,
+  allowed: CodeSet,
+  edit merges: List<Merge>,
+) -> Bool {
+  scene = Scene(map, speck.corner)
+  inside = map.inside(speck.corner)
+  covers = prices.covers_of(speck.shape)
+  affected = prices.affected_by(covers) & inside
+  price_before = @prices.total(scene, affected)
+  place = blocks.place_of(speck.corner, seed)
+
+  start = merges.size
+  var rim = blocks.grown(speck.shape) & ~speck.shape & inside
+  while rim != 0 {
+    to = scene.cells[rim.trailing_zeros()]
+    rim &= ~blocks.matching(scene.cells, to)
+    if not allowed.has(to) { continue }
+
+    saving = i32(price_before - @prices.total(scene.painted(covers, to), affected))
+    if merges[start..].any(other => other.saving == saving) {
+      merges.truncate(start)
+      return false
+    }
+
+    merges.push(Merge {
+      seed: map.index(seed),
+      saving,
+      size: u8(speck.shape.count_ones()),
+      from: map.palette.classes[scene.cells[place]],
+      to: map.palette.classes[to],
+      place: u8(place),
+    })
+  }
+
+  true
+}
