@@ -1,33 +1,79 @@
 // Compares a finished map with its original. It knows nothing of patches or merges, so a mistake in
 // those can't get past it.
+import masks
 import ./grid { Class, class_count }
 import ./rules { Drift, Rules }
 
 // What happened to one class, in cells.
 pub data Tally { before: Int = 0, after: Int = 0, lost: Int = 0, gained: Int = 0 }
 
-// Returns a tally for each class.
-pub fn tally(original: [Class], shipped: [Class]) -> List<Tally> {
+// What has changed in the cells that have been compared so far.
+pub type Audit {
+  lost: [Int; class_count] = [0; class_count],
+  gained: [Int; class_count] = [0; class_count],
+  // For each class, a bit for each other class that one of its cells became.
+  became: [[u64; 4]; class_count] = [[0; 4]; class_count],
+}
+
+pub fn Audit.new() -> Audit { Audit {} }
+
+pub simd fn Audit.compare(edit self, original: [Class], shipped: [Class]) {
   require original.size == shipped.size
-  claim result.size == class_count
-  claim every class: Class {
-    is_tally_of(result[class], class, original, shipped, original.size)
-  }
 
-  var tallies = List.filled(class_count, Tally {})
-  for at, from in original {
-    invariant every class: Class { is_tally_of(tallies[class], class, original, shipped, at) }
-
-    to = shipped[at]
-    tallies[from].before += 1
-    tallies[to].after += 1
-    if from != to {
-      tallies[from].lost += 1
-      tallies[to].gained += 1
+  whole_blocks = original.size - original.size % 64
+  for at in 0..whole_blocks by 64 {
+    var changed = masks.bitmask_x64(k => original[at + k] != shipped[at + k])
+    while changed != 0 {
+      k = masks.first_set_bit(changed)
+      changed = masks.clear_first_set_bit(changed)
+      @count_change(original[at + k], shipped[at + k])
     }
   }
 
-  tallies
+  for at in whole_blocks..original.size {
+    if original[at] != shipped[at] { @count_change(original[at], shipped[at]) }
+  }
+}
+
+inline fn Audit.count_change(edit self, from: Class, to: Class) {
+  @lost[from] += 1
+  @gained[to] += 1
+  @became[from][to / 64] |= u64(1) << (to % 64)
+}
+
+// Adds the audit of another part of the map.
+pub fn Audit.join(edit self, other: Audit) {
+  for class in 0..class_count {
+    @lost[class] += other.lost[class]
+    @gained[class] += other.gained[class]
+    for word in 0..4 { @became[class][word] |= other.became[class][word] }
+  }
+}
+
+// Returns a tally for each class, given the original's areas.
+pub fn Audit.tallies(self, areas: [Size; class_count]) -> List<Tally> {
+  claim result.size == class_count
+
+  List.filled_by(class_count, class => {
+    (before, lost, gained) = (areas[class], @lost[class], @gained[class])
+    Tally { before, after: before - lost + gained, lost, gained }
+  })
+}
+
+pub fn Audit.is_acceptable(self, rules: Rules, areas: [Size; class_count]) -> Bool {
+  for from, counts in @tallies(areas) {
+    if rules.drift(u8(from)) is some(drift) {
+      if (counts.after - counts.before).abs() > drift.allowance(areas[from]) { return false }
+    }
+
+    if counts.lost == 0 { continue }
+    for to in 0..class_count {
+      happened = (@became[from][to / 64] >> (to % 64)) & 1 == 1
+      if happened and not rules.permits(u8(from), u8(to)) { return false }
+    }
+  }
+
+  true
 }
 
 // Whether the counts are right for the cells before `end`.
@@ -48,23 +94,6 @@ pub spec fn is_tally_of(
 }
 
 pub spec fn area(cells: [Class], class: Class) -> Int { cells.count(cell => cell == class) }
-
-pub fn is_acceptable(rules: Rules, original: [Class], shipped: [Class]) -> Bool {
-  claim result == obeys(rules, original, shipped)
-
-  if shipped.size != original.size { return false }
-  for at, from in original {
-    if not rules.permits(from, shipped[at]) { return false }
-  }
-
-  tallies = tally(original, shipped)
-  for class, counts in tallies {
-    drift = rules.drift(u8(class)) else continue
-    if (counts.after - counts.before).abs() > drift.allowance(counts.before) { return false }
-  }
-
-  true
-}
 
 // The three rules of SPEC.md. They read the table directly, and share no code with the check.
 pub spec fn obeys(rules: Rules, original: [Class], shipped: [Class]) -> Bool {

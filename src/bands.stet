@@ -71,6 +71,17 @@ pub fn BandedMap.read_band(self, band: Size, edit cells: List<Class>) {
   @read_band_as(band, own_numbers, edit cells)
 }
 
+// Returns the whole map at once, for tests and claims.
+pub fn BandedMap.whole(self) -> Grid {
+  var cells = List<Class>(), band_cells = List<Class>()
+  for band in 0..@bands.size {
+    @read_band(band, edit band_cells)
+    cells.extend(band_cells)
+  }
+
+  Grid { width: @width, height: @height, cells }
+}
+
 const own_numbers: List<u8> = List.filled_by(class_count, class => u8(class))
 
 // Does the same, with each class's label in place of its number.

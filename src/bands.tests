@@ -2,13 +2,7 @@ import ./samples { Blotches }
 
 fn expect_read_back(whole: Grid, band_height: Size) {
   map = BandedMap.of(whole, band_height)
-  var all = List<Class>(), cells = List<Class>()
-  for band in 0..map.band_count() {
-    map.read_band(band, edit cells)
-    all.extend(cells)
-  }
-
-  expect all == whole.cells and map.height == whole.height
+  expect map.whole() == whole
   expect map.areas == whole.areas()
   expect highest_class(map.areas) == whole.highest_class()
 }

@@ -3,6 +3,7 @@ import cli
 import file_changes
 import io
 import system
+import ./bands { BandedMap }
 import ./grid { Class, Grid, band_height }
 import ./packed { Unpacker }
 import ./pgm
@@ -72,7 +73,7 @@ fn run_shrink(map: cli.File, options: Shrink) {
   refuse_to_overwrite(map, options.out)
   refuse_to_overwrite(options.rules, options.out)
   rules = read_rules(options.rules)
-  original = read_map(map)
+  original = BandedMap.of(read_map(map))
   shrunk = shrinker.shrink(rules, original, options.budget) catch refusal {
     fail match refusal {
       :unlisted_class(class) => invalid(map, "it has class {class}, which the rules don't list")
@@ -83,7 +84,7 @@ fn run_shrink(map: cli.File, options: Shrink) {
   }
 
   save_file(options.out, shrunk.file)
-  print_report(report.format(rules, original, shrunk), options.out)
+  print_report(report.format(rules, shrunk), options.out)
 }
 
 fn print_report(text: Str, out: cli.File) {

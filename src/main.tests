@@ -1,6 +1,7 @@
 // These tests run the real main on a simulated machine.
 import crc
 import server/scenarios { CommandResult, read_file_bytes, run_command, write_file }
+import ./packer
 import ./samples { drawn }
 
 fn with_tool(scene: fn()) { scenarios.run(main, autostart: false, scene) }
@@ -11,7 +12,7 @@ fn refused(exit_code: u8, message: Str) -> CommandResult {
 
 test "unpack writes the map as a PGM file" with scenarios {
   with_tool(() => {
-    write_file("map.crop", packed.encode(drawn("112 192")))
+    write_file("map.crop", packer.encode(drawn("112 192")))
     expect run_command("unpack map.crop -o map.pgm") == CommandResult {}
     expect read_file_bytes("map.pgm") == concat(["P5\n3 2\n255\n", [1, 1, 2, 1, 9, 2]])
   })
@@ -19,7 +20,7 @@ test "unpack writes the map as a PGM file" with scenarios {
 
 test "unpack says what's wrong, and writes nothing" with scenarios {
   with_tool(() => {
-    file = packed.encode(drawn("112 192"))
+    file = packer.encode(drawn("112 192"))
     write_file("whole", file)
     write_file("cut", file[..file.size - 1])
     expect run_command("unpack cut -o out") == refused(2, "cut: it's damaged or cut short")
@@ -34,7 +35,7 @@ test "unpack says what's wrong, and writes nothing" with scenarios {
 
 test "unpack writes nothing if a file turns out to be malformed in its last band" with scenarios {
   with_tool(() => {
-    file = packed.encode(samples.district(9000, 9, 3, 1))
+    file = packer.encode(samples.district(9000, 9, 3, 1))
     var forged = concat([file[..file.size - 4], [0]])
     forged.put_be32(crc.crc32(0, forged))
     write_file("forged", forged)
@@ -50,7 +51,7 @@ test "unpack writes nothing if a file turns out to be malformed in its last band
 
 test "whatever fails, unpack leaves the old file or the whole new one" with scenarios {
   with_tool(() => {
-    write_file("map.crop", packed.encode(drawn("112 192")))
+    write_file("map.crop", packer.encode(drawn("112 192")))
     write_file("out", "yesterday")
     scenarios.check_all_or_nothing("unpack map.crop -o out")
   })
@@ -67,9 +68,9 @@ fn write_inputs(permissions: Str) {
 test "shrink absorbs the specks, keeps the warning, and reports" with scenarios {
   with_tool(() => {
     write_inputs("allow rice -> cotton\nallow cotton -> rice")
-    budget = packed.encode(drawn(cleaned)).size
+    budget = packer.encode(drawn(cleaned)).size
     stdout = """
-      bytes: {budget} ({packed.encode(drawn(village)).size} with no merges)
+      bytes: {budget} ({packer.encode(drawn(village)).size} with no merges)
       merges: 4
       cells changed: 4 of 60
 
@@ -90,7 +91,7 @@ test "shrink says when no permitted merge remains, and leaves the output alone" 
   with_tool(() => {
     write_inputs("")
     write_file("out", "yesterday")
-    size = packed.encode(drawn(village)).size
+    size = packer.encode(drawn(village)).size
     expect run_command("shrink map --rules rules --budget 20 -o out") == refused(
       1,
       "no permitted merge remains, and the map needs {size} bytes, over the budget of 20",

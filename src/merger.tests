@@ -45,9 +45,9 @@ fn possible_merges(farm: Rules, original: Grid, grid: Grid) -> List<Grid> {
     for class in Set.of(beside.map(at => grid.cells[at])) {
       var merged = copy grid
       for at in patch { merged.cells[at] = class }
-      if merged != grid and audit.is_acceptable(farm, original.cells, merged.cells) {
-        results.push(merged)
-      }
+      var changes = audit.Audit()
+      changes.compare(original.cells, merged.cells)
+      if merged != grid and changes.is_acceptable(farm, original.areas()) { results.push(merged) }
     }
   }
 

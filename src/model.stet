@@ -16,7 +16,7 @@ const guess_count = 4
 pub const most_questions = guess_count + 8
 const pattern_count = 256
 const guess_contexts = guess_count * pattern_count
-const contexts_per_class = guess_contexts + 256
+pub const contexts_per_class = guess_contexts + 256
 
 // The steps right and down from a cell to itself, and to each cell that has it as a neighbor.
 pub const dependents = [(0, 0), (1, 0), (2, 0), (-1, 1), (0, 1), (1, 1), (0, 2)]

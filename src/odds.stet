@@ -26,6 +26,14 @@ pub type Odds = Int where 0 - yes_goal <= it < 255 << 32
 
 pub fn even_table(context_count: Size) -> List<Odds> { List.filled(context_count, 0) }
 
+// The contexts of a table that have seen an answer, and their odds.
+pub type SavedOdds = List<(Size, Odds)>
+
+// The table has to be new.
+pub fn restore(edit learned: [Odds], saved: SavedOdds) {
+  for (context, odds) in saved { learned[context] = odds }
+}
+
 pub inline fn mature_chance(odds: Mature) -> Chance { (odds + yes_goal) >> 16 }
 
 pub inline fn chance(odds: Odds) -> Chance {

@@ -9,13 +9,10 @@
 import crc
 import cursor
 import leb128
-import parallel
-import ./bands { BandedMap }
 import ./grid { Class, Grid, band_height }
-import ./history { History, Version }
 import ./model { Model }
-import ./odds { Answers, Odds }
-import ./range_coder { Decoder, Encoder, OutOfInput }
+import ./odds { Odds, SavedOdds }
+import ./range_coder { Decoder, OutOfInput, Position }
 import ./rows { ClassTooHigh, Rows }
 
 const signature = "CRP1"
@@ -27,45 +24,15 @@ pub table Invalid | message: Str {
   malformed       | "its checksum is right, but its contents don't make a map"
 }
 
-pub fn encode(whole: Grid) -> List<u8> {
-  original = BandedMap.of(whole)
-  history = History(original)
-  pack(Version { original, history, merge_count: 0 })
-}
-
-// The three passes work on three bands at once, if there are cores for them.
-pub fn pack(version: Version) -> List<u8> {
-  map = version.original
-  cell_model = Model { highest_class: version.highest_class() }
-  var cells = List<Class>(), window = Rows(cell_model, map.width)
-  var learned = odds.even_table(cell_model.context_count()), encoder = Encoder {}
-  var to_describe = Answers {}, to_learn = Answers {}, to_code = Answers {}
-  for band in 0..map.band_count() + 2 {
-    _ = parallel.both_complete(
-      () => parallel.both_complete(
-        () => odds.learn(edit learned, edit to_learn),
-        () => {
-          to_describe.clear()
-          if band >= map.band_count() { return }
-          version.read_band(band, edit cells)
-          window.describe(cells, edit to_describe)
-        },
-      ),
-      () => encoder.put(to_code),
-    )
-    swap(edit to_code, edit to_learn)
-    swap(edit to_learn, edit to_describe)
-  }
-
+pub fn header(width: Size, height: Size, cell_model: Model) -> List<u8> {
   var file = copy signature.bytes
-  leb128.put(edit file, u64(map.width))
-  leb128.put(edit file, u64(map.height))
+  leb128.put(edit file, u64(width))
+  leb128.put(edit file, u64(height))
   file.push(cell_model.highest_class)
-  file.append(encoder.finish())
-  with_checksum(file)
+  file
 }
 
-fn with_checksum(take file: List<u8>) -> List<u8> {
+pub fn with_checksum(take file: List<u8>) -> List<u8> {
   checksum = crc.crc32(0, file)
   file.put_be32(checksum)
   file
@@ -77,8 +44,8 @@ pub type Unpacker {
   pub readonly height: Size,
   rows_left: Size,
   window: Rows,
-  decoder: Decoder,
-  learned: List<Odds>,
+  pub readonly decoder: Decoder,
+  pub readonly learned: List<Odds>,
 }
 
 pub fn Unpacker.new(file: [u8]) -> Unpacker fails Invalid {
@@ -86,11 +53,11 @@ pub fn Unpacker.new(file: [u8]) -> Unpacker fails Invalid {
   end = file.size - checksum_size
   if end < signature.size or file.be32(end) != crc.crc32(0, file[..end]) { fail :damaged }
 
-  open_body(file[signature.size..end]) catch _ { fail :malformed }
+  open_checked(file[..end]) catch _ { fail :malformed }
 }
 
-fn open_body(body: [u8]) -> Unpacker fails Invalid | cursor.Error | OutOfInput {
-  var reader = cursor.new(body)
+fn open_checked(file: [u8]) -> Unpacker fails Invalid | cursor.Error | OutOfInput {
+  var reader = cursor.new(file[signature.size..])
   width = reader.varint_size()
   height = reader.varint_size()
   cell_model = Model { highest_class: reader.u8() }
@@ -105,10 +72,18 @@ fn open_body(body: [u8]) -> Unpacker fails Invalid | cursor.Error | OutOfInput {
     width,
     height,
     rows_left: height,
-    decoder: Decoder(reader.rest),
+    decoder: Decoder(file, Position { size: file.size - reader.remaining() }),
     window: Rows(cell_model, width),
     learned: odds.even_table(cell_model.context_count()),
   }
+}
+
+// Has a new unpacker start at row y, with the rows above it and the state that it would have there.
+pub fn Unpacker.jump(edit self, y: Size, above: [Class], position: Position, saved: SavedOdds) {
+  @rows_left = @height - y
+  @window.skip(above)
+  @decoder.jump(position)
+  odds.restore(edit @learned, saved)
 }
 
 // Replaces `cells` by the next `row_count` rows, or as many as are left. Returns false if none is.

@@ -1,4 +1,5 @@
 import codec
+import ./packer { encode }
 import ./reference/packed as reference
 import ./samples { Blotches, drawn }
 

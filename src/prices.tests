@@ -1,5 +1,5 @@
 import ./grid { Class, Grid }
-import ./packed
+import ./packer
 import ./plain
 import ./reference/prices as reference
 import ./samples { Blotches, drawn }
@@ -70,7 +70,7 @@ test "a rare kind of speck saves more than a common one" {
 // Prices leave out the few hundred bytes that the coder spends on learning its odds.
 test "a large map's price is within 3% of its packed size" {
   whole = samples.speckled_fields(600)
-  size = packed.encode(whole).size
+  size = packer.encode(whole).size
   Priced { map, prices } = Priced(whole)
   expect (prices.of_whole(map) / units_per_byte - size).abs() <= size * 3 / 100
 }

@@ -49,6 +49,9 @@ inline fn Interval.write_settled(edit self, edit output: List<u8>) {
   }
 }
 
+// Where a coder is, after reading or writing this many bytes.
+pub data Position { interval: Interval = Interval {}, size: Size }
+
 pub data Encoder { interval: Interval = Interval {}, output: List<u8> = [] }
 
 // The answers have been through `odds.learn`.
@@ -88,6 +91,8 @@ fn Encoder.put_sure(edit self, count: Size) {
   }
 }
 
+pub fn Encoder.position(self) -> Position { Position { interval: @interval, size: @output.size } }
+
 pub fn Encoder.finish(take self) -> List<u8> {
   @output.put_be32(u32(@interval.low))
   @output
@@ -99,10 +104,18 @@ pub data OutOfInput {}
 // `offset` is how far the input's number is above the interval's lowest.
 pub type Decoder { interval: Interval, offset: Word, input: [u8], at: Size }
 
-pub fn Decoder.new(input: [u8]) -> Decoder {
-  number = input.be32(0) else fail OutOfInput {}
-  Decoder { interval: Interval {}, offset: number, input, at: 4 }
+pub fn Decoder.new(input: [u8], start: Position = Position { size: 0 }) -> Decoder {
+  var decoder = Decoder { interval: Interval {}, offset: 0, input, at: 0 }
+  decoder.jump(start)
+  decoder
 }
+
+pub fn Decoder.jump(edit self, to: Position) {
+  number = @input.be32(to.size) else fail OutOfInput {}
+  (@interval, @offset, @at) = (to.interval, Int(number) - to.interval.low, to.size + 4)
+}
+
+pub fn Decoder.position(self) -> Position { Position { interval: @interval, size: @at - 4 } }
 
 pub inline fn Decoder.get(edit self, edit learned: Odds) -> Bool {
   split = (@interval.span * odds.chance(learned)) >> 16

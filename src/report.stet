@@ -1,14 +1,13 @@
 // Says how much smaller a map became, and how much of each class's area changed.
 import unicode { Align }
 import ./audit { Tally }
-import ./grid { Grid }
 import ./rules { ClassRule, Rules }
 import ./shrinker { Shrunk }
 
 const headings: List<Text> = ["class", "before", "lost", "gained", "after", "drift", "allowed"]
 
-pub fn format(rules: Rules, original: Grid, shrunk: Shrunk) -> Text {
-  tallies = audit.tally(original.cells, shrunk.grid.cells)
+pub fn format(rules: Rules, shrunk: Shrunk) -> Text {
+  tallies = shrunk.tallies
   var rows: List<List<Text>> = [headings]
   for class, listed in rules.classes {
     if listed is some(rule) { rows.push(row(rule, tallies[class])) }
@@ -17,10 +16,11 @@ pub fn format(rules: Rules, original: Grid, shrunk: Shrunk) -> Text {
   alignments =
     List.filled_by(headings.size, column => if column == 0 { Align.left } else { Align.right })
   changed = tallies.sum(tally => tally.lost)
+  cell_count = tallies.sum(tally => tally.before)
   """
     bytes: {shrunk.file.size.with_commas()} ({shrunk.unmerged_size.with_commas()} with no merges)
     merges: {shrunk.merge_count.with_commas()}
-    cells changed: {changed.with_commas()} of {original.cells.size.with_commas()}
+    cells changed: {changed.with_commas()} of {cell_count.with_commas()}
 
     {unicode.format_table(rows, alignments)}
     """

@@ -3,14 +3,17 @@ import ./samples { drawn }
 
 test "a report, worked by hand" {
   farm = rules_file.parse("other 0 fallow\ncrop 1 rice 50%\ncrop 2 cotton 1200\nwarning 9 pest")
+  original = drawn("1111 0009")
+  var changes = audit.Audit()
+  changes.compare(original.cells, drawn("0011 1009").cells)
   shrunk = Shrunk {
     file: List.filled(20, 0),
-    grid: drawn("0011 1009"),
+    tallies: changes.tallies(original.areas()),
     merge_count: 2,
     unmerged_size: 1500,
   }
 
-  expect format(farm, drawn("1111 0009"), shrunk) == """
+  expect format(farm, shrunk) == """
     bytes: 20 (1,500 with no merges)
     merges: 2
     cells changed: 3 of 8

@@ -4,84 +4,121 @@
 // at checkpoints until the map fits, and then to find where between the last two it came to fit.
 // Neither the merges nor the checkpoints depend on the budget. So the smallest size that one run
 // reports is a budget that another will meet.
-import ./audit
+import parallel
+import ./audit { Audit, Tally }
 import ./bands { BandedMap }
-import ./grid { Class, Grid }
+import ./grid { Class }
 import ./history { History, Version }
 import ./merger { Merger }
 import ./packed
+import ./packer { Packing }
 import ./prices
 import ./rules { Rules }
 
 // There's a checkpoint each time the estimated savings grow by this part of the original's size.
 const checkpoints_per_map = 6
 
-pub data Shrunk { file: List<u8>, grid: Grid, merge_count: Size, unmerged_size: Size }
+pub data Shrunk { file: List<u8>, tallies: List<Tally>, merge_count: Size, unmerged_size: Size }
 
 pub type Refusal =
   | unlisted_class(Class)             // It might be a warning, so no guess is safe.
   | over_budget(smallest_size: Size)  // No permitted merge remains.
 
 // The packed map after some of the merges.
-data Attempt { merge_count: Size, file: List<u8> }
+data Attempt { merge_count: Size, packing: Packing }
 
 fn attempt(original: BandedMap, history: History, merge_count: Size) -> Attempt {
-  Attempt { merge_count, file: packed.pack(Version { original, history, merge_count }) }
+  Attempt { merge_count, packing: packer.pack(Version { original, history, merge_count }) }
 }
 
-pub fn shrink(rules: Rules, original: Grid, budget: Size) -> Shrunk fails Refusal {
-  claim if succeeds { audit.obeys(rules, original.cells, result.grid.cells) }
-  claim if succeeds { result.grid.width == original.width }
+pub fn shrink(rules: Rules, original: BandedMap, budget: Size) -> Shrunk fails Refusal {
   claim if succeeds { result.file.size <= budget }
-  claim if succeeds { packed.decode(result.file) == result.grid }
+  tested claim if succeeds { is_faithful(rules, original, result) }
 
-  for class, area in original.areas() {
+  for class, area in original.areas {
     if area > 0 and rules.classes[class] is none { fail :unlisted_class(u8(class)) }
   }
 
-  unmerged = Attempt { merge_count: 0, file: packed.encode(original) }
-  chosen = if unmerged.file.size <= budget {
-    unmerged
-  } else {
-    merge_to_fit(rules, original, unmerged, budget)
+  unmerged = attempt(original, History(original), 0)
+  if unmerged.packing.file.size <= budget {
+    return audited(rules, original, History(original), unmerged, unmerged.packing.file.size)
   }
 
-  // The audit is of what a phone will see, so it covers the coder as well as the merges.
-  grid = packed.decode(chosen.file) catch e { panic("the packed map is unreadable: {e.message}") }
-  if grid.width != original.width or not audit.is_acceptable(rules, original.cells, grid.cells) {
-    panic("the packed map breaks the rules")
-  }
-
-  Shrunk {
-    file: chosen.file,
-    grid,
-    merge_count: chosen.merge_count,
-    unmerged_size: unmerged.file.size,
-  }
+  (history, chosen) = merge_to_fit(rules, original, unmerged, budget)
+  audited(rules, original, history, chosen, unmerged.packing.file.size)
 }
 
-fn merge_to_fit(rules: Rules, original: Grid, unmerged: Attempt, budget: Size) -> Attempt
-    fails Refusal {
-  claim if succeeds { result.file.size <= budget }
+// Whether the file unpacks to a map of the same shape that keeps the rules, and has these tallies.
+spec fn is_faithful(rules: Rules, original: BandedMap, shrunk: Shrunk) -> Bool {
+  shipped = packed.decode(shrunk.file) catch _ { return false }
+  cells = original.whole().cells
+  shipped.width == original.width
+    and audit.obeys(rules, cells, shipped.cells)
+    and (every class: Class {
+      audit.is_tally_of(shrunk.tallies[class], class, cells, shipped.cells, cells.size)
+    })
+}
 
-  stride = unmerged.file.size * prices.units_per_byte / checkpoints_per_map
-  map = BandedMap.of(original)
-  var merger = Merger(rules, map), over = copy unmerged, smallest_size: Size = over.file.size
-  while merge_to_checkpoint(edit merger, stride) {
-    latest = attempt(map, merger.history, merger.history.merge_count())
-    if latest.file.size <= budget {
-      return narrow(map, merger.into_history(), over, latest, budget)
+// The audit is of what a phone will see, so it covers the coder as well as the merges.
+fn audited(
+  rules: Rules,
+  original: BandedMap,
+  history: History,
+  chosen: Attempt,
+  unmerged_size: Size,
+) -> Shrunk {
+  claim result.file == chosen.packing.file
+
+  Attempt { merge_count, packing } = chosen
+  parts = parallel.filled_by(packing.section_count(), section => {
+    var part = Audit(), before = List<Class>()
+    packing.unpack_section(section, Version { original, history, merge_count }, (band, shipped) => {
+      original.read_band(band, edit before)
+      part.compare(before, shipped)
+    }) catch _ {
+      panic("the packed map doesn't read back")
     }
 
-    smallest_size = min(smallest_size, latest.file.size)
+    part
+  })
+
+  var whole = Audit()
+  for part in parts { whole.join(part) }
+  if not whole.is_acceptable(rules, original.areas) { panic("the packed map breaks the rules") }
+  Shrunk { file: packing.file, tallies: whole.tallies(original.areas), merge_count, unmerged_size }
+}
+
+fn merge_to_fit(
+  rules: Rules,
+  original: BandedMap,
+  unmerged: Attempt,
+  budget: Size,
+) -> (History, Attempt) fails Refusal {
+  claim if succeeds { result.1.packing.file.size <= budget }
+
+  stride = unmerged.packing.file.size * prices.units_per_byte / checkpoints_per_map
+  var merger = Merger(rules, original)
+  var over = copy unmerged
+  var smallest_size: Size = over.packing.file.size
+  while merge_to_checkpoint(edit merger, stride) {
+    latest = attempt(original, merger.history, merger.history.merge_count())
+    if latest.packing.file.size <= budget {
+      history = merger.into_history()
+      return (history, narrow(original, history, over, latest, budget))
+    }
+
+    smallest_size = min(smallest_size, latest.packing.file.size)
     over = latest
   }
 
   // The last merges cost more than they save, so the map is likely to be smallest before them.
   history = merger.into_history()
-  best = attempt(map, history, most_saving_count(history.savings))
-  if best.file.size <= budget { return narrow(map, history, unmerged, best, budget) }
-  fail :over_budget(min(smallest_size, best.file.size))
+  best = attempt(original, history, most_saving_count(history.savings))
+  if best.packing.file.size <= budget {
+    return (history, narrow(original, history, unmerged, best, budget))
+  }
+
+  fail :over_budget(min(smallest_size, best.packing.file.size))
 }
 
 // Returns false if no merge remained.
@@ -105,28 +142,31 @@ fn most_saving_count(savings: [i32]) -> Size {
 
 // Returns an attempt that fills the budget exactly, or that wouldn't fit with one merge fewer.
 fn narrow(
-  map: BandedMap,
+  original: BandedMap,
   history: History,
   take over: Attempt,
   take under: Attempt,
   budget: Size,
 ) -> Attempt {
-  require under.file.size <= budget < over.file.size
-  claim result.file.size <= budget
+  require under.packing.file.size <= budget < over.packing.file.size
+  claim result.packing.file.size <= budget
 
   var step = 0
-  while under.merge_count - over.merge_count > 1 and under.file.size < budget {
+  while under.merge_count - over.merge_count > 1 and under.packing.file.size < budget {
     // The size falls almost in a straight line. Every fourth step halves, in case it doesn't.
     step += 1
     inside = under.merge_count - over.merge_count - 1
     skipped = if step % 4 == 0 {
       inside / 2
     } else {
-      Int(i128(inside) * (over.file.size - budget) / (over.file.size - under.file.size))
+      Int(
+        i128(inside) * (over.packing.file.size - budget)
+          / (over.packing.file.size - under.packing.file.size)
+      )
     }
 
-    middle = attempt(map, history, over.merge_count + 1 + skipped)
-    if middle.file.size <= budget { under = middle } else { over = middle }
+    middle = attempt(original, history, over.merge_count + 1 + skipped)
+    if middle.packing.file.size <= budget { under = middle } else { over = middle }
   }
 
   under

@@ -1,3 +1,4 @@
+import ./grid { Grid }
 import ./plain
 import ./reference/shrinker as reference
 import ./rules_file
@@ -5,8 +6,11 @@ import ./samples { Blotches, Farm, drawn }
 
 type Percent = Int where 0 <= it <= 100
 
+// Even a small map has several of these bands.
+fn banded(whole: Grid) -> BandedMap { BandedMap.of(whole, 4) }
+
 fn smallest_size(farm: Rules, original: Grid) -> Size {
-  _ = shrink(farm, original, 0) catch :over_budget(size) { return size }
+  _ = shrink(farm, banded(original), 0) catch :over_budget(size) { return size }
   panic("a map can't fit in no bytes")
 }
 
@@ -31,31 +35,31 @@ test "every budget from the smallest reported is met, within the rules" (
 ) {
   (farm, original) = (recipe.rules(), blotches.grid(5))
   smallest = smallest_size(farm, original)
-  budget = smallest + (packed.encode(original).size - smallest) * slack / 100
-  shrunk = shrink(farm, original, budget)
+  budget = smallest + (packer.encode(original).size - smallest) * slack / 100
+  shrunk = shrink(farm, banded(original), budget)
   expect shrunk.file.size <= budget
   expect_rules_kept(recipe, original, packed.decode(shrunk.file))
-  expect shrink(farm, original, smallest - 1) fails :over_budget(_)
+  expect shrink(farm, banded(original), smallest - 1) fails :over_budget(_)
 }
 
 const loose = Farm { rice_drift: 100, cotton_drift: 10, max_speck: 8, seed: 2 }
 
 test "a map that already fits isn't changed" {
   original = samples.speckled_fields(40)
-  shrunk = shrink(loose.rules(), original, packed.encode(original).size)
-  expect shrunk.grid == original and shrunk.merge_count == 0
+  shrunk = shrink(loose.rules(), banded(original), packer.encode(original).size)
+  expect packed.decode(shrunk.file) == original and shrunk.merge_count == 0
 }
 
 test "merging stops once the budget is met" {
   (farm, original) = (loose.rules(), samples.speckled_fields(120))
-  budget = packed.encode(original).size - each(1, 2, 3, 50, 51, 52, 300)
-  shrunk = shrink(farm, original, budget)
-  expect_rules_kept(loose, original, shrunk.grid)
+  budget = packer.encode(original).size - each(1, 2, 3, 50, 51, 52, 300)
+  shrunk = shrink(farm, banded(original), budget)
+  expect_rules_kept(loose, original, packed.decode(shrunk.file))
 
   var merger = Merger(farm, BandedMap.of(original))
   for _ in 1..shrunk.merge_count { expect merger.merge_next() }
-  expect shrunk.file.size == budget or packed.encode(plain.grid_of(merger.map)).size > budget
-  expect merger.merge_next() and plain.grid_of(merger.map) == shrunk.grid
+  expect shrunk.file.size == budget or packer.encode(plain.grid_of(merger.map)).size > budget
+  expect merger.merge_next() and plain.grid_of(merger.map) == packed.decode(shrunk.file)
 }
 
 // A checkerboard is cheap to code, and each merge spoils its pattern.
@@ -66,18 +70,18 @@ test "merges that only make the file larger don't count against the smallest siz
   var speckled = copy clean
   speckled.cells[500] = 1
 
-  size = packed.encode(clean).size
+  size = packer.encode(clean).size
   expect smallest_size(farm, speckled) == size
-  expect shrink(farm, speckled, size).grid == clean
+  expect packed.decode(shrink(farm, banded(speckled), size).file) == clean
 }
 
 test "a class that the rules don't list is refused, even if the map fits" {
-  expect shrink(loose.rules(), drawn("107"), 1000) fails :unlisted_class(7)
+  expect shrink(loose.rules(), banded(drawn("107")), 1000) fails :unlisted_class(7)
 }
 
 fn expect_same_as_reference(farm: Rules, original: Grid, budget: Size) {
   expected = reference.shrink(farm, original, budget) catch :over_budget(size) {
-    _ = shrink(farm, original, budget) catch :over_budget(smallest) {
+    _ = shrink(farm, banded(original), budget) catch :over_budget(smallest) {
       expect smallest == size
       return
     }
@@ -85,7 +89,7 @@ fn expect_same_as_reference(farm: Rules, original: Grid, budget: Size) {
     panic("the budget should have been missed")
   }
 
-  shrunk = shrink(farm, original, budget)
+  shrunk = shrink(farm, banded(original), budget)
   expect shrunk.file == expected.file
   expect shrunk.merge_count == expected.merge_count
   expect shrunk.unmerged_size == expected.unmerged_size
@@ -93,13 +97,13 @@ fn expect_same_as_reference(farm: Rules, original: Grid, budget: Size) {
 
 test "the file or the refusal is the reference's" (blotches: Blotches, recipe: Farm, cut: Percent) {
   original = blotches.grid(5)
-  budget = packed.encode(original).size * (300 - cut) / 300
+  budget = packer.encode(original).size * (300 - cut) / 300
   expect_same_as_reference(recipe.rules(), original, budget)
 }
 
 test "a long search ends where the reference's does" {
   set_time_limit(120s)
   original = samples.speckled_fields(120)
-  budget = packed.encode(original).size * each(0, 80, 85, 90, 97) / 100
+  budget = packer.encode(original).size * each(0, 80, 85, 90, 97) / 100
   expect_same_as_reference(loose.rules(), original, budget)
 }
