@@ -4,7 +4,7 @@ import file_changes
 import io
 import system
 import ./bands { BandedMap }
-import ./grid { Class, Grid, band_height }
+import ./grid { Class, band_height }
 import ./packed { Unpacker }
 import ./pgm
 import ./report
@@ -56,10 +56,40 @@ fn refuse_to_overwrite(input: cli.File, out: cli.File) {
   if is_same { fail invalid(out, "the output would overwrite an input") }
 }
 
-fn read_map(file: cli.File) -> Grid {
-  contents = read_file(file)
-  pgm.parse(contents) catch e { fail invalid(file, e.message) }
+fn read_map(file: cli.File) -> BandedMap {
+  read_pgm(io.reader(file.path())) catch e {
+    fail match e {
+      io.Error(reason) => Failure.bad_input("{reason.unquoted()}")
+      pgm.Invalid(reason) => invalid(file, reason.message)
+    }
+  }
 }
+
+const bands_per_read = 16
+
+// A binary file of just the right size is never in memory all at once.
+fn read_pgm(take input: io.Reader) -> BandedMap {
+  _ = input.fill(4096)
+  header = pgm.parse_header(input.buffered()) catch _ { return read_whole_pgm(input) }
+  cell_count = input.size().map(size => size - header.size) else return read_whole_pgm(input)
+  if not header.is_binary or header.width.checked_mul(header.height) != cell_count {
+    return read_whole_pgm(input)
+  }
+
+  input.skip(header.size)
+  var map = BandedMap(header.width, band_height(header.width))
+  while map.height < header.height {
+    size = min(bands_per_read * map.band_height, header.height - map.height) * map.width
+    if input.fill(size) < size { fail pgm.Invalid.cut_short }
+    map.add_rows(input.buffered()[..size])
+    input.skip(size)
+  }
+
+  if bands.highest_class(map.areas) > header.maximum { fail pgm.Invalid.above_maximum }
+  map
+}
+
+fn read_whole_pgm(take input: io.Reader) -> BandedMap { BandedMap.of(pgm.parse(input.read_all())) }
 
 fn read_rules(file: cli.File) -> Rules {
   text = read_file(file).into_text() else fail invalid(file, "it isn't UTF-8 text")
@@ -73,7 +103,7 @@ fn run_shrink(map: cli.File, options: Shrink) {
   refuse_to_overwrite(map, options.out)
   refuse_to_overwrite(options.rules, options.out)
   rules = read_rules(options.rules)
-  original = BandedMap.of(read_map(map))
+  original = read_map(map)
   shrunk = shrinker.shrink(rules, original, options.budget) catch refusal {
     fail match refusal {
       :unlisted_class(class) => invalid(map, "it has class {class}, which the rules don't list")
@@ -117,9 +147,9 @@ fn unpack(contents: [u8], out: cli.File) {
 fn save_in_bands(take unpacker: Unpacker, out: cli.File) {
   row_count = band_height(unpacker.width)
   file_changes.save_by_writer(out.path(), (edit writer) => {
-    writer.add(pgm.header(unpacker.width, unpacker.height))
-    var bands = List.filled(8, List<Class>())
-    _ = bands.pipeline(
+    writer.add(pgm.format_header(unpacker.width, unpacker.height))
+    var buffers = List.filled(8, List<Class>())
+    _ = buffers.pipeline(
       unpacker.height.ceil_div(row_count),
       (_, edit band) => unpacker.next_band(row_count, edit band),
       (_, edit band) => writer.add(band),

@@ -113,6 +113,12 @@ test "shrink says what's wrong with its inputs" with scenarios {
       == refused(2, "map: it has class 9, which the rules don't list")
     write_file("map", "P5 9 9 255\n")
     expect run_command("{command} out") == refused(2, "map: it's cut short")
+    write_file("map", "P5 2 1 97\nab")
+    expect run_command("{command} out")
+      == refused(2, "map: a cell is above the file's maximum value")
+    write_file("map", "P5 2 1 255\nabc")
+    expect run_command("{command} out")
+      == refused(2, "map: it has more cells than its width and height allow")
     for input in ["map", "rules"] {
       expect run_command("{command} {input}")
         == refused(2, "{input}: the output would overwrite an input")
@@ -120,6 +126,15 @@ test "shrink says what's wrong with its inputs" with scenarios {
 
     expect run_command("shrink map --rules rules --budget=-1 -o out").exit_code == 2
     expect read_file_bytes("out") is none
+  })
+}
+
+test "a header that's too long for the first read gives the same file" with scenarios {
+  with_tool(() => {
+    write_inputs("")
+    write_file("map", concat(["P5 {"#".repeat(70_000)}\n10 6 9\n", drawn(village).cells]))
+    expect run_command("shrink map --rules rules --budget 99 -o out").exit_code == 0
+    expect read_file_bytes("out") == packer.encode(drawn(village))
   })
 }
 

@@ -16,8 +16,14 @@ pub table Invalid | message: Str {
 const digits = ascii_set("0123456789")
 const line_ends = ascii_set("\r\n")
 
-// Reads the binary form (P5) or the text form (P2).
-pub fn parse(file: [u8]) -> Grid fails Invalid {
+// `size` counts the bytes before the first cell.
+pub data Header { is_binary: Bool, width: Size, height: Size, maximum: Class, size: Size }
+  where width > 0, height > 0
+
+// If it succeeds on the start of a binary file, it gives the same for the whole file.
+pub fn parse_header(file: [u8]) -> Header fails Invalid {
+  claim if succeeds { result.size <= file.size }
+
   is_binary = file.starts_with("P5")
   if not is_binary and not file.starts_with("P2") { fail :not_pgm }
 
@@ -28,25 +34,33 @@ pub fn parse(file: [u8]) -> Grid fails Invalid {
   if width == 0 or height == 0 { fail :no_cells }
   if not (1 <= maximum <= 255) { fail :bad_maximum }
 
-  cells = if is_binary { binary_cells(file[at..]) } else { text_cells(file[at..]) }
-  size = width.checked_mul(height) else fail :cut_short
-  if cells.size < size { fail :cut_short }
-  if cells.size > size { fail :too_long }
+  // Just one blank ends the header, since the first cell may itself look like a blank or a comment.
+  if is_binary {
+    separator = file.get(at) else fail :cut_short
+    if not separator.is_space() { fail :bad_number }
+    at += 1
+  }
+
+  Header { is_binary, width, height, maximum: u8(maximum), size: at }
+}
+
+// Reads the binary form (P5) or the text form (P2).
+pub fn parse(file: [u8]) -> Grid fails Invalid {
+  Header { is_binary, width, height, maximum, size } = parse_header(file)
+  cells = if is_binary { copy file[size..] } else { text_cells(file[size..]) }
+  cell_count = width.checked_mul(height) else fail :cut_short
+  if cells.size < cell_count { fail :cut_short }
+  if cells.size > cell_count { fail :too_long }
   if cells.any(cell => cell > maximum) { fail :above_maximum }
   Grid { width, height, cells }
 }
 
 // Writes the binary form.
-pub fn format(grid: Grid) -> List<u8> { concat([header(grid.width, grid.height), grid.cells]) }
-
-pub fn header(width: Size, height: Size) -> Text { "P5\n{width} {height}\n255\n" }
-
-// Just one blank ends the header, since the first cell may itself look like a blank or a comment.
-fn binary_cells(rest: [u8]) -> List<Class> fails Invalid {
-  separator = rest.first() else fail :cut_short
-  if not separator.is_space() { fail :bad_number }
-  copy rest[1..]
+pub fn format(grid: Grid) -> List<u8> {
+  concat([format_header(grid.width, grid.height), grid.cells])
 }
+
+pub fn format_header(width: Size, height: Size) -> Text { "P5\n{width} {height}\n255\n" }
 
 fn text_cells(text: [u8]) -> List<Class> fails Invalid {
   var cells = List<Class>(), at = skip_blanks(text, 0)
