@@ -24,7 +24,8 @@ pub type Mature = Int where 0 - yes_goal <= it < 0
 // table is all zeros, and only takes memory where it's used.
 pub type Odds = Int where 0 - yes_goal <= it < 255 << 32
 
-pub fn even_table(context_count: Size) -> List<Odds> { List.filled(context_count, 0) }
+// It has one spare entry at the end.
+pub fn even_table(context_count: Size) -> List<Odds> { List.filled(context_count + 1, 0) }
 
 // The contexts of a table that have seen an answer, and their odds.
 pub type SavedOdds = List<(Size, Odds)>
@@ -110,12 +111,43 @@ inline fn is_all(block: [Answer], answer: Answer) -> Bool {
   differences == 0
 }
 
+// Most answers repeat the context of a yes just before them, and reading back what was just stored
+// is slow. So they take their odds from a register, and their *source* is the table's spare entry.
 simd fn learn_each(edit learned: [Odds], edit answers: [Answer]) {
   hint.no_inline()
-  for edit answer in answers {
-    if_no = Int(answer) >> 63
-    edit odds = learned[Int(answer) ^ if_no]
-    answer = i32(chance(odds) ^ if_no)
-    odds = after(odds, if_no)
+  spare = i32(learned.size - 1)
+  var sources = [i32(0); 1024]
+  for start in 0..answers.size by sources.size {
+    edit batch = answers[start..min(start + sources.size, answers.size)]
+    sources[0] = max(batch[0], ~batch[0])
+    for k in 1..batch.size {
+      context = max(batch[k], ~batch[k])
+      sources[k] = if context == batch[k - 1] { spare } else { context }
+    }
+
+    learn_batch(edit learned, sources[..batch.size], edit batch)
+  }
+}
+
+fn learn_batch(edit learned: [Odds], sources: [i32], edit batch: [Answer]) {
+  require sources.size == batch.size
+
+  hint.no_inline()
+  var carried: Odds = 0
+  for k in 0..batch.size {
+    answer = Int(batch[k])
+    if_no = answer >> 63
+    stored = learned[sources[k]]
+    odds = if sources[k] == learned.size - 1 { carried } else { stored }
+    if odds < 0 {
+      batch[k] = i32(mature_chance(odds) ^ if_no)
+      learned[answer ^ if_no] = after(odds, if_no)
+      carried = after_yes(odds)
+    } else {
+      hint.cold_path()
+      batch[k] = i32(chance(odds) ^ if_no)
+      carried = after(odds, if_no)
+      learned[answer ^ if_no] = carried
+    }
   }
 }

@@ -41,54 +41,55 @@ inline fn Interval.take_sure(edit self, most: Size, least_span: Int) -> Size {
   count
 }
 
-inline fn Interval.write_settled(edit self, edit output: List<u8>) {
-  while @has_settled_byte() {
-    hint.cold_path()
-    output.push(u8(@low >> 24))
-    @drop_settled_byte()
-  }
-}
-
 // Where a coder is, after reading or writing this many bytes.
 pub data Position { interval: Interval = Interval {}, size: Size }
 
 pub data Encoder { interval: Interval = Interval {}, output: List<u8> = [] }
 
+const most_bytes_per_answer = 4
+const batch_size = 2048
+
 // The answers have been through `odds.learn`.
 pub fn Encoder.put(edit self, answers: Answers) {
-  var at: Size = 0
-  for (start, end) in answers.sure {
-    @put_each(answers.items[at..start])
-    @put_sure(end - start)
-    at = end
-  }
+  var bytes = [u8(0); most_bytes_per_answer * batch_size], interval = @interval, at: Size = 0
+  for k in 0..=answers.sure.size {
+    (start, end) = answers.sure.get(k) else (answers.size, answers.size)
+    for chances in answers.items[at..start].chunks(batch_size) {
+      size = interval.put_each(chances, edit bytes)
+      @output.extend(bytes[..size])
+    }
 
-  @put_each(answers.items[at..answers.size])
-}
-
-// Each span waits for the last, so packing can't be faster than one product for each answer.
-simd fn Encoder.put_each(edit self, chances: [Answer]) {
-  var interval = @interval
-  for chance in chances {
-    // A yes keeps span * chance / 65,536, rounded down. A no keeps the numbers above those, and
-    // that's the same product with all of the fraction's bits flipped.
-    span = Int(u64(interval.span).mul_high(u64.wrap(Int(chance)).rotate_right(16)))
-    interval.low += (interval.span - span) & (Int(chance) >> 63)
-    interval.span = span
-    interval.write_settled(edit @output)
+    at = start + interval.take_sure(end - start, interval.settling_span() + 1)
+    while at < end {
+      size = interval.put_each([65_536 - least_chance], edit bytes)
+      @output.extend(bytes[..size])
+      at += 1 + interval.take_sure(end - at - 1, interval.settling_span() + 1)
+    }
   }
 
   @interval = interval
 }
 
-fn Encoder.put_sure(edit self, count: Size) {
-  var left = count
-  loop {
-    left -= @interval.take_sure(left, @interval.settling_span() + 1)
-    if left == 0 { return }
-    @put_each([65_536 - least_chance])
-    left -= 1
+// Returns how many bytes it wrote. Each span waits for the last, so packing can't be faster than
+// one product for each answer.
+simd fn Interval.put_each(edit self, chances: [Answer], edit bytes: [u8]) -> Size {
+  var interval = self, size: Size = 0
+  for chance in chances {
+    // A yes keeps span * chance / 65,536, rounded down. A no keeps the numbers above those, and
+    // that's the same product with all of the fraction's bits flipped.
+    span = Int(u64.wrap(Int(chance)).rotate_right(16).mul_high(u64(interval.span)))
+    interval.low += (interval.span - span) & (Int(chance) >> 63)
+    interval.span = span
+    while interval.has_settled_byte() {
+      hint.cold_path()
+      bytes[size] = u8(interval.low >> 24)
+      size += 1
+      interval.drop_settled_byte()
+    }
   }
+
+  self = interval
+  size
 }
 
 pub fn Encoder.position(self) -> Position { Position { interval: @interval, size: @output.size } }

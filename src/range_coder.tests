@@ -25,7 +25,7 @@ test "a sure answer is almost free, but a byte never holds more than its limit" 
 test "both answers have room in the narrowest interval" (chance: u16) {
   for (answer, number) in [(i32(chance), 0x00ff_ffff), (~i32(chance), 0x0100_0000)] {
     var encoder = Encoder { interval: Interval { low: 0x00ff_ffff, span: 1 } }
-    encoder.put_each([answer])
+    encoder.put(Answers { items: [answer], size: 1 })
     expect encoder.output.be32(0) == u32(number)
   }
 }

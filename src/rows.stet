@@ -1,4 +1,5 @@
 // Asks model.stet's questions about a whole row at once, to pack it or to unpack it.
+import hint
 import masks
 import ./grid { Class }
 import ./model { Model, Neighbors }
@@ -20,9 +21,12 @@ pub type Rows {
   two_above: List<Class>,
   above: List<Class>,
   current: List<Class>,
-  patterns_above: List<u8>,     // each cell's pattern, if w and ww turn out to match n
-  first_guesses: List<Answer>,  // for each cell of a part, a yes to its first guess
-  missed: List<u16>,            // the cells of that part whose first guess is wrong
+  patterns_above: List<u8>,  // each cell's pattern, if w and ww turn out to match n
+  // for each cell of a part, a yes to its first guess
+  first_guesses: [Answer; part_size + copy_size] = [0; part_size + copy_size],
+  turns: [Outcome; part_size] = [0; part_size],  // which of its other guesses is right
+  // the cells of that part whose first guess is wrong
+  missed: [u16; part_size + 12] = [0; part_size + 12],
 }
 
 pub fn Rows.new(cell_model: Model, width: Size) -> Rows {
@@ -34,8 +38,6 @@ pub fn Rows.new(cell_model: Model, width: Size) -> Rows {
     above: blank,
     current: blank,
     patterns_above: List.filled(width + lanes, 0),
-    first_guesses: List.filled(part_size + copy_size, 0),
-    missed: List.filled(part_size + 12, 0),
   }
 }
 
@@ -67,7 +69,7 @@ pub fn Rows.describe(edit self, cells: [Class], edit answers: Answers) {
   }
 }
 
-// Fills in `first_guesses` and `missed`, and returns how many cells were missed.
+// Fills in `first_guesses`, `turns` and `missed`, and returns how many cells were missed.
 simd fn Rows.guess_first(edit self, start: Size, size: Size) -> Size {
   require size <= part_size
 
@@ -90,6 +92,13 @@ simd fn Rows.guess_first(edit self, start: Size, size: Size) -> Size {
 
     edit guesses = @first_guesses[at..at + lanes]
     for k in 0..lanes { guesses[k] = model.guess_context(0, row[k + 1], patterns[k]) }
+
+    edit turns = @turns[at..at + lanes]
+    for k in 0..lanes {
+      class = row[k + 2]
+      later: Outcome = if above[k + 1] == class { 3 } else { spelled }
+      turns[k] = if above[k + 2] == class { 1 } else if above[k + 3] == class { 2 } else { later }
+    }
 
     var misses = masks.bitmask_x64(k => row[k + 1] != row[k + 2])
     if size - at < lanes { misses &= (u64(1) << (size - at)) - 1 }
@@ -120,7 +129,10 @@ simd fn Rows.write_answers(
   miss_count: Size,
   edit out: [Answer],
 ) -> Size {
-  (row, above, guesses) = (@current[start..], @above[start..], @first_guesses[..])
+  require size <= part_size
+
+  (row, above) = (@current[start..][..size + 3], @above[start..][..size + 3])
+  (guesses, turns) = (@first_guesses[..], @turns[..])
   class_bits = @model.class_bits()
   var count: Size = 0, done: Size = 0
   for missed in @missed[..miss_count] {
@@ -129,42 +141,45 @@ simd fn Rows.write_answers(
     count += x - done
     done = x + 1
 
-    // Each answer is written whether or not its question is asked, and only counted if it is.
+    // Every guess is written as a no, then the right one as a yes, and then the bits. Whatever
+    // isn't asked is covered by a later write, so there's no branch to predict.
     (w, class, nw, n, ne) = (row[x + 1], row[x + 2], above[x + 1], above[x + 2], above[x + 3])
     first = guesses[x]
     pattern = model.pattern_of(first)
+    places = answer_places[pattern]
     edit cell = out[count..count + model.most_questions]
     cell[0] = ~first
-    var asked = 1, is_unknown = 1
-    add_guess(edit cell, edit asked, edit is_unknown, 1, n, pattern, class)
-    add_guess(edit cell, edit asked, edit is_unknown, 2, ne, pattern, class)
-    add_guess(edit cell, edit asked, edit is_unknown, 3, nw, pattern, class)
+    cell[1] = ~model.guess_context(1, n, pattern)
+    cell[places[2]] = ~model.guess_context(2, ne, pattern)
+    cell[places[3]] = ~model.guess_context(3, nw, pattern)
+    turn = Int(turns[x])
+    cell[places[turn]] = model.guess_context(turn % spelled, class, pattern)
 
     spelling = spellings[(Int(class) << (8 - class_bits)) * 8..][..8]
     base = model.bit_context(w, 0)
-    edit bits = cell[asked..asked + 8]
+    edit bits = cell[places[spelled]..][..8]
     for k in 0..8 { bits[k] = spelling[k] ^ base }
-    count += asked + is_unknown * class_bits
+    count += Int(places[turn]) + 1 + turn / spelled * (class_bits - 1)
   }
 
   copy_roughly(guesses[done..], edit out[count..], size - done)
   count + size - done
 }
 
-inline fn add_guess(
-  edit cell: [Answer],
-  edit asked: Int,
-  edit is_unknown: Int,
-  turn: model.Turn,
-  guess: Class,
-  pattern: u8,
-  class: Class,
-) {
-  is_wrong = Int(guess != class)
-  cell[asked] = model.guess_context(turn, guess, pattern) ^ i32(0 - is_wrong)
-  asked += is_unknown & Int(model.is_new_guess(turn, pattern))
-  is_unknown &= is_wrong
-}
+// This stands for the turn of a cell that no guess finds.
+const spelled = 4
+
+type Outcome = u8 where it <= spelled
+
+// For each pattern, how many guesses are made before each turn, and before the bits.
+const answer_places: List<[Outcome; 8]> = List.filled_by(256, pattern => {
+  var places: [Outcome; 8] = [0; 8]
+  for turn in 0..spelled {
+    places[turn + 1] = places[turn] + u8(Int(model.is_new_guess(turn, u8(pattern))))
+  }
+
+  places
+})
 
 // For each byte, the answers about its eight bits, with only the prefix as their context.
 const spellings: List<Answer> = List.filled_by(256 * 8, at => {
@@ -175,8 +190,11 @@ const spellings: List<Answer> = List.filled_by(256 * 8, at => {
 // Copies `count` answers, and up to `copy_size` more.
 inline fn copy_roughly(from: [Answer], edit to: [Answer], count: Int) {
   to[..copy_size].copy_from(from[..copy_size])
-  for at in copy_size..count by copy_size {
+  var at = copy_size
+  while at < count {
+    hint.cold_path()
     to[at..at + copy_size].copy_from(from[at..at + copy_size])
+    at += copy_size
   }
 }
 
