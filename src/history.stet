@@ -51,6 +51,16 @@ pub fn History.end_merge(edit self, from: Class, to: Class, size: Size, saving: 
   }
 }
 
+// Returns the first band that differs between two versions, or the last if none does.
+pub fn History.first_changed_band(self, fewer: Size, more: Size) -> Size {
+  page = @pages.find_where(changes => {
+    next = changes.partition_point(change => change < fewer << 24)
+    next < changes.size and changes[next] < more << 24
+  })
+
+  (page else (@pages.size - 1)) / @pages_per_band
+}
+
 // A map as it was after some of its merges.
 pub data Version { original: read BandedMap, history: read History, merge_count: Size }
 

@@ -1,6 +1,11 @@
 import ./reference/packed as reference
 import ./samples
 
+fn packing_of(version: Version) -> Packing {
+  :fits(packing) = pack(version, Int.max_value()) else panic("there's no budget")
+  packing
+}
+
 fn Packing.reads_back(self, version: Version) -> Bool {
   var cells = List<Class>()
   for section in 0..@section_count() {
@@ -16,7 +21,7 @@ test "a map of many bands is packed as the reference does, and reads back by sec
   original = BandedMap.of(whole, 2)
   history = History(original)
   version = Version { original, history, merge_count: 0 }
-  packing = pack(version)
+  packing = packing_of(version)
   expect packing.file == reference.encode(whole)
   expect packing.reads_back(version)
 }
@@ -25,7 +30,7 @@ test "a wrong bookmark, or the file of another map, doesn't read back" {
   original = BandedMap.of(samples.district(50, 12, 14, 1), 4)
   history = History(original)
   version = Version { original, history, merge_count: 0 }
-  var packing = pack(version)
+  var packing = packing_of(version)
   match each(0..4) {
     0 => packing.bookmarks[2].learned[0].1 += 1
     1 => packing.bookmarks[2].position.interval.span -= 1
@@ -34,4 +39,30 @@ test "a wrong bookmark, or the file of another map, doesn't read back" {
   }
 
   expect not packing.reads_back(version)
+}
+
+test "a file that's over the budget is still measured exactly" {
+  original = BandedMap.of(samples.district(50, 12, 14, 1), 4)
+  history = History(original)
+  version = Version { original, history, merge_count: 0 }
+  size = packing_of(version).file.size
+  expect pack(version, each(0, size / 2, size - 1)) == :over(size)
+  expect pack(version, size) is :fits(_)
+}
+
+// With class 9, the later version loses its highest class, and so has another header.
+test "repacking from a bookmark gives the same as starting again" {
+  var whole = samples.speckled_fields(12)
+  (point, class) = (grid.Point { x: 5, y: each(0..12) }, u8(each(4, 9)))
+  whole.cells[whole.index(point)] = class
+  original = BandedMap.of(whole, 2)
+  var history = History(original)
+  history.change(point, 0)
+  history.end_merge(class, 0, 1, 0)
+
+  band = history.first_changed_band(0, 1)
+  expect band == point.y / 2
+  earlier = Version { original, history, merge_count: 0 }
+  later = packing_of(Version { original, history, merge_count: 1 })
+  expect later.repack(band, earlier, 999) == pack(earlier, 999)
 }

@@ -11,7 +11,7 @@ import ./grid { Class }
 import ./history { History, Version }
 import ./merger { Merger }
 import ./packed
-import ./packer { Packing }
+import ./packer { Packed, Packing }
 import ./prices
 import ./rules { Rules }
 
@@ -24,11 +24,15 @@ pub type Refusal =
   | unlisted_class(Class)             // It might be a warning, so no guess is safe.
   | over_budget(smallest_size: Size)  // No permitted merge remains.
 
-// The packed map after some of the merges.
-data Attempt { merge_count: Size, packing: Packing }
+// The packed map after some of the merges, if it fits the budget, and its size if it doesn't.
+data Under { merge_count: Size, packing: Packing }
+data Over { merge_count: Size, size: Size }
 
-fn attempt(original: BandedMap, history: History, merge_count: Size) -> Attempt {
-  Attempt { merge_count, packing: packer.pack(Version { original, history, merge_count }) }
+fn pack_unmerged(original: BandedMap, budget: Size) -> Packed {
+  claim if result is :fits(packing) { packing.file.size <= budget }
+
+  history = History(original)
+  packer.pack(Version { original, history, merge_count: 0 }, budget)
 }
 
 pub fn shrink(rules: Rules, original: BandedMap, budget: Size) -> Shrunk fails Refusal {
@@ -39,13 +43,19 @@ pub fn shrink(rules: Rules, original: BandedMap, budget: Size) -> Shrunk fails R
     if area > 0 and rules.classes[class] is none { fail :unlisted_class(u8(class)) }
   }
 
-  unmerged = attempt(original, History(original), 0)
-  if unmerged.packing.file.size <= budget {
-    return audited(rules, original, History(original), unmerged, unmerged.packing.file.size)
+  match pack_unmerged(original, budget) {
+    :fits(packing) => audited(
+      rules,
+      original,
+      History(original),
+      Under { merge_count: 0, packing },
+      packing.file.size,
+    )
+    :over(size) => {
+      (history, over, under) = merge_to_fit(rules, original, Over { merge_count: 0, size }, budget)
+      audited(rules, original, history, narrow(original, history, over, under, budget), size)
+    }
   }
-
-  (history, chosen) = merge_to_fit(rules, original, unmerged, budget)
-  audited(rules, original, history, chosen, unmerged.packing.file.size)
 }
 
 // Whether the file unpacks to a map of the same shape that keeps the rules, and has these tallies.
@@ -64,12 +74,12 @@ fn audited(
   rules: Rules,
   original: BandedMap,
   history: History,
-  chosen: Attempt,
+  chosen: Under,
   unmerged_size: Size,
 ) -> Shrunk {
   claim result.file == chosen.packing.file
 
-  Attempt { merge_count, packing } = chosen
+  Under { merge_count, packing } = chosen
   parts = parallel.filled_by(packing.section_count(), section => {
     var part = Audit(), before = List<Class>()
     packing.unpack_section(section, Version { original, history, merge_count }, (band, shipped) => {
@@ -91,34 +101,28 @@ fn audited(
 fn merge_to_fit(
   rules: Rules,
   original: BandedMap,
-  unmerged: Attempt,
+  unmerged: Over,
   budget: Size,
-) -> (History, Attempt) fails Refusal {
-  claim if succeeds { result.1.packing.file.size <= budget }
-
-  stride = unmerged.packing.file.size * prices.units_per_byte / checkpoints_per_map
-  var merger = Merger(rules, original)
-  var over = copy unmerged
-  var smallest_size: Size = over.packing.file.size
+) -> (History, Over, Under) fails Refusal {
+  stride = unmerged.size * prices.units_per_byte / checkpoints_per_map
+  var merger = Merger(rules, original), over = unmerged, smallest_size = over.size
   while merge_to_checkpoint(edit merger, stride) {
-    latest = attempt(original, merger.history, merger.history.merge_count())
-    if latest.packing.file.size <= budget {
-      history = merger.into_history()
-      return (history, narrow(original, history, over, latest, budget))
+    merge_count = merger.history.merge_count()
+    match packer.pack(Version { original, history: merger.history, merge_count }, budget) {
+      :fits(packing) => return (merger.into_history(), over, Under { merge_count, packing })
+      :over(size) => over = Over { merge_count, size }
     }
 
-    smallest_size = min(smallest_size, latest.packing.file.size)
-    over = latest
+    smallest_size = min(smallest_size, over.size)
   }
 
   // The last merges cost more than they save, so the map is likely to be smallest before them.
   history = merger.into_history()
-  best = attempt(original, history, most_saving_count(history.savings))
-  if best.packing.file.size <= budget {
-    return (history, narrow(original, history, unmerged, best, budget))
+  merge_count = most_saving_count(history.savings)
+  match packer.pack(Version { original, history, merge_count }, budget) {
+    :fits(packing) => (history, unmerged, Under { merge_count, packing })
+    :over(size) => fail :over_budget(min(smallest_size, size))
   }
-
-  fail :over_budget(min(smallest_size, best.packing.file.size))
 }
 
 // Returns false if no merge remained.
@@ -140,15 +144,15 @@ fn most_saving_count(savings: [i32]) -> Size {
   best
 }
 
-// Returns an attempt that fills the budget exactly, or that wouldn't fit with one merge fewer.
+// Returns a map that fills the budget exactly, or that wouldn't fit with one merge fewer.
 fn narrow(
   original: BandedMap,
   history: History,
-  take over: Attempt,
-  take under: Attempt,
+  take over: Over,
+  take under: Under,
   budget: Size,
-) -> Attempt {
-  require under.packing.file.size <= budget < over.packing.file.size
+) -> Under {
+  require under.packing.file.size <= budget < over.size
   claim result.packing.file.size <= budget
 
   var step = 0
@@ -159,14 +163,15 @@ fn narrow(
     skipped = if step % 4 == 0 {
       inside / 2
     } else {
-      Int(
-        i128(inside) * (over.packing.file.size - budget)
-          / (over.packing.file.size - under.packing.file.size)
-      )
+      Int(i128(inside) * (over.size - budget) / (over.size - under.packing.file.size))
     }
 
-    middle = attempt(original, history, over.merge_count + 1 + skipped)
-    if middle.packing.file.size <= budget { under = middle } else { over = middle }
+    merge_count = over.merge_count + 1 + skipped
+    band = history.first_changed_band(merge_count, under.merge_count)
+    match under.packing.repack(band, Version { original, history, merge_count }, budget) {
+      :fits(packing) => under = Under { merge_count, packing }
+      :over(size) => over = Over { merge_count, size }
+    }
   }
 
   under
