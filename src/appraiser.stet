@@ -27,7 +27,8 @@ pub type Appraiser {
   pub readonly prices: Prices,
 }
 
-pub fn Appraiser.new(rules: Rules, original: BandedMap, palette: Palette) -> Appraiser {
+pub fn Appraiser.new(rules: Rules, original: BandedMap) -> Appraiser {
+  palette = Palette(original)
   permitted = palette.classes.map(from => {
     var codes = CodeSet {}
     for code, to in palette.classes {

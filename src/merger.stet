@@ -32,9 +32,8 @@ pub type Merger {
   offers: List<Merge> = [],
 }
 
-pub fn Merger.new(rules: Rules, original: BandedMap) -> Merger {
+pub fn Merger.new(rules: Rules, original: BandedMap, take judge: Appraiser) -> Merger {
   map = Canvas(original)
-  judge = Appraiser(rules, original, map.palette)
   Merger {
     ranking: Ranking(rules, original.areas, judge.all_merges(map)),
     map,

@@ -6,10 +6,15 @@ import ./reference/prices as reference_prices
 import ./rules_file
 import ./samples { Blotches, Farm, drawn }
 
+fn merger_of(farm: Rules, original: Grid) -> Merger {
+  banded = BandedMap.of(original, 4)
+  Merger(farm, banded, Appraiser(farm, banded))
+}
+
 fn fully_merged(rules_text: Str, picture: Str) -> Grid {
   farm = rules_file.parse(rules_text.replace(";", "\n"))
   original = drawn(picture)
-  var merger = Merger(farm, BandedMap.of(original))
+  var merger = merger_of(farm, original)
   while merger.merge_next() {}
   plain.grid_of(merger.map)
 }
@@ -61,7 +66,7 @@ test "every step is a permitted merge, and they end only when none remains" (
   set_time_limit(120s)
   farm = recipe.rules()
   original = blotches.grid(5)
-  var merger = Merger(farm, BandedMap.of(original))
+  var merger = merger_of(farm, original)
   loop {
     possible = possible_merges(farm, original, plain.grid_of(merger.map))
     expect merger.merge_next() == not possible.is_empty()
@@ -83,14 +88,14 @@ test "the first merge saves as much as any could" (blotches: Blotches, recipe: F
   original = blotches.grid(5)
   prices = reference_prices.Prices(original)
   savings = possible_merges(farm, original, original).map(grid => saving_of(prices, original, grid))
-  var merger = Merger(farm, BandedMap.of(original))
+  var merger = merger_of(farm, original)
   if merger.merge_next() {
     expect savings.max() == saving_of(prices, original, plain.grid_of(merger.map))
   }
 }
 
 fn expect_same_merges(farm: Rules, original: Grid) {
-  var merger = Merger(farm, BandedMap.of(original, 4)), expected = reference.Merger(farm, original)
+  var merger = merger_of(farm, original), expected = reference.Merger(farm, original)
   while expected.merge_next() {
     expect merger.merge_next()
     expect merger.history.total_saving == expected.draft.saving_after(expected.draft.merge_count)

@@ -20,6 +20,7 @@ const counting_parts = 12
 
 // The contexts here are made from the canvas's codes, and not from classes.
 pub type Prices {
+  pub readonly whole_map: Size,
   guesses: List<u16>,    // by `slot`, with 0 for a guess that's never made
   spellings: List<u32>,  // by w and then the cell's own code, the price of all of its class's bits
 }
@@ -35,6 +36,8 @@ pub fn Prices.new(map: BandedMap, palette: Palette) -> Prices {
 
   class_bits = Model { highest_class: bands.highest_class(map.areas) }.class_bits()
   var spellings = List.filled(palette.classes.size * class_count, u32(0))
+  var whole_map = 0
+  for at, count in counts { whole_map += count * guesses[at] }
   for w in 0..palette.classes.size {
     // The count for a code's last bit says how often it was spelled.
     spelled = List.filled_by(palette.classes.size, code => {
@@ -43,9 +46,10 @@ pub fn Prices.new(map: BandedMap, palette: Palette) -> Prices {
     })
 
     price_spellings(palette, class_bits, spelled, edit spellings.chunk(w, class_count))
+    for code, count in spelled { whole_map += count * spellings[w * class_count + code] }
   }
 
-  Prices { guesses, spellings }
+  Prices { whole_map, guesses, spellings }
 }
 
 fn count_answers(map: BandedMap, palette: Palette, code_model: Model) -> List<Int> {

@@ -72,5 +72,6 @@ test "a large map's price is within 3% of its packed size" {
   whole = samples.speckled_fields(600)
   size = packer.encode(whole).size
   Priced { map, prices } = Priced(whole)
+  expect prices.whole_map == prices.of_whole(map)
   expect (prices.of_whole(map) / units_per_byte - size).abs() <= size * 3 / 100
 }

@@ -1,39 +1,18 @@
 // Merges just enough for the packed map to fit its budget.
-//
-// Packing is the only way to learn an exact size, and reads the whole map, so it's done sparingly:
-// at checkpoints until the map fits, and then to find where between the last two it came to fit.
-// Neither the merges nor the checkpoints depend on the budget. So the smallest size that one run
-// reports is a budget that another will meet.
 import parallel
 import ./audit { Audit, Tally }
 import ./bands { BandedMap }
+import ./checkpoints { Over, Reached, Under }
 import ./grid { Class }
 import ./history { History, Version }
-import ./merger { Merger }
 import ./packed
-import ./packer { Packed, Packing }
-import ./prices
 import ./rules { Rules }
-
-// There's a checkpoint each time the estimated savings grow by this part of the original's size.
-const checkpoints_per_map = 6
 
 pub data Shrunk { file: List<u8>, tallies: List<Tally>, merge_count: Size, unmerged_size: Size }
 
 pub type Refusal =
   | unlisted_class(Class)             // It might be a warning, so no guess is safe.
   | over_budget(smallest_size: Size)  // No permitted merge remains.
-
-// The packed map after some of the merges, if it fits the budget, and its size if it doesn't.
-data Under { merge_count: Size, packing: Packing }
-data Over { merge_count: Size, size: Size }
-
-fn pack_unmerged(original: BandedMap, budget: Size) -> Packed {
-  claim if result is :fits(packing) { packing.file.size <= budget }
-
-  history = History(original)
-  packer.pack(Version { original, history, merge_count: 0 }, budget)
-}
 
 pub fn shrink(rules: Rules, original: BandedMap, budget: Size) -> Shrunk fails Refusal {
   claim if succeeds { result.file.size <= budget }
@@ -43,19 +22,13 @@ pub fn shrink(rules: Rules, original: BandedMap, budget: Size) -> Shrunk fails R
     if area > 0 and rules.classes[class] is none { fail :unlisted_class(u8(class)) }
   }
 
-  match pack_unmerged(original, budget) {
-    :fits(packing) => audited(
-      rules,
-      original,
-      History(original),
-      Under { merge_count: 0, packing },
-      packing.file.size,
-    )
-    :over(size) => {
-      (history, over, under) = merge_to_fit(rules, original, Over { merge_count: 0, size }, budget)
-      audited(rules, original, history, narrow(original, history, over, under, budget), size)
-    }
+  reached = checkpoints.reach(rules, original, budget) catch e {
+    fail :over_budget(e.smallest_size)
   }
+
+  Reached { history, unmerged_size, over, under } = take reached
+  chosen = if over is some(last) { narrow(original, history, last, under, budget) } else { under }
+  audited(rules, original, history, chosen, unmerged_size)
 }
 
 // Whether the file unpacks to a map of the same shape that keeps the rules, and has these tallies.
@@ -98,64 +71,18 @@ fn audited(
   Shrunk { file: packing.file, tallies: whole.tallies(original.areas), merge_count, unmerged_size }
 }
 
-fn merge_to_fit(
-  rules: Rules,
-  original: BandedMap,
-  unmerged: Over,
-  budget: Size,
-) -> (History, Over, Under) fails Refusal {
-  stride = unmerged.size * prices.units_per_byte / checkpoints_per_map
-  var merger = Merger(rules, original), over = unmerged, smallest_size = over.size
-  while merge_to_checkpoint(edit merger, stride) {
-    merge_count = merger.history.merge_count()
-    match packer.pack(Version { original, history: merger.history, merge_count }, budget) {
-      :fits(packing) => return (merger.into_history(), over, Under { merge_count, packing })
-      :over(size) => over = Over { merge_count, size }
-    }
-
-    smallest_size = min(smallest_size, over.size)
-  }
-
-  // The last merges cost more than they save, so the map is likely to be smallest before them.
-  history = merger.into_history()
-  merge_count = most_saving_count(history.savings)
-  match packer.pack(Version { original, history, merge_count }, budget) {
-    :fits(packing) => (history, unmerged, Under { merge_count, packing })
-    :over(size) => fail :over_budget(min(smallest_size, size))
-  }
-}
-
-// Returns false if no merge remained.
-fn merge_to_checkpoint(edit merger: Merger, stride: Int) -> Bool {
-  start = merger.history.merge_count()
-  goal = merger.history.total_saving + stride
-  while merger.merge_next() and merger.history.total_saving < goal {}
-  merger.history.merge_count() > start
-}
-
-// Returns the number of merges after which the estimated saving is highest.
-fn most_saving_count(savings: [i32]) -> Size {
-  var best: Size = 0, highest = 0, total = 0
-  for at, saving in savings {
-    total += saving
-    if total > highest { (best, highest) = (at + 1, total) }
-  }
-
-  best
-}
-
 // Returns a map that fills the budget exactly, or that wouldn't fit with one merge fewer.
 fn narrow(
   original: BandedMap,
   history: History,
-  take over: Over,
+  first_over: Over,
   take under: Under,
   budget: Size,
 ) -> Under {
-  require under.packing.file.size <= budget < over.size
+  require under.packing.file.size <= budget < first_over.size
   claim result.packing.file.size <= budget
 
-  var step = 0
+  var over = first_over, step = 0
   while under.merge_count - over.merge_count > 1 and under.packing.file.size < budget {
     // The size falls almost in a straight line. Every fourth step halves, in case it doesn't.
     step += 1

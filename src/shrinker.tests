@@ -1,5 +1,6 @@
 import ./grid { Grid }
-import ./plain
+import ./packer
+import ./reference/merger { Merger }
 import ./reference/shrinker as reference
 import ./rules_file
 import ./samples { Blotches, Farm, drawn }
@@ -56,10 +57,10 @@ test "merging stops once the budget is met" {
   shrunk = shrink(farm, banded(original), budget)
   expect_rules_kept(loose, original, packed.decode(shrunk.file))
 
-  var merger = Merger(farm, BandedMap.of(original))
+  var merger = Merger(farm, original)
   for _ in 1..shrunk.merge_count { expect merger.merge_next() }
-  expect shrunk.file.size == budget or packer.encode(plain.grid_of(merger.map)).size > budget
-  expect merger.merge_next() and plain.grid_of(merger.map) == packed.decode(shrunk.file)
+  expect shrunk.file.size == budget or packer.encode(merger.draft.grid).size > budget
+  expect merger.merge_next() and merger.draft.grid == packed.decode(shrunk.file)
 }
 
 // A checkerboard is cheap to code, and each merge spoils its pattern.
