@@ -6,6 +6,7 @@ import ./checkpoints { Over, Reached, Under }
 import ./grid { Class }
 import ./history { History, Version }
 import ./packed
+import ./packer { Packed }
 import ./rules { Rules }
 
 pub data Shrunk { file: List<u8>, tallies: List<Tally>, merge_count: Size, unmerged_size: Size }
@@ -82,24 +83,60 @@ fn narrow(
   require under.packing.file.size <= budget < first_over.size
   claim result.packing.file.size <= budget
 
-  var over = first_over, step = 0
+  var over = first_over, step = 0, was_under = true
+  var ahead: (Size, Packed)? = none
   while under.merge_count - over.merge_count > 1 and under.packing.file.size < budget {
     // The size falls almost in a straight line. Every fourth step halves, in case it doesn't.
     step += 1
-    inside = under.merge_count - over.merge_count - 1
-    skipped = if step % 4 == 0 {
-      inside / 2
+    merge_count = if step % 4 == 0 {
+      halfway(over.merge_count, under.merge_count)
     } else {
-      Int(i128(inside) * (over.size - budget) / (over.size - under.packing.file.size))
+      inside = under.merge_count - over.merge_count - 1
+      skipped = i128(inside) * (over.size - budget) / (over.size - under.packing.file.size)
+      over.merge_count + 1 + Int(skipped)
     }
 
-    merge_count = over.merge_count + 1 + skipped
-    band = history.first_changed_band(merge_count, under.merge_count)
-    match under.packing.repack(band, Version { original, history, merge_count }, budget) {
+    // Steps tend to land on the same side, so the next halving can be guessed and packed meanwhile.
+    (low, high) = if was_under {
+      (over.merge_count, merge_count)
+    } else {
+      (merge_count, under.merge_count)
+    }
+
+    middle = if ahead.take() is some((count, guessed)) and count == merge_count {
+      guessed
+    } else if step % 4 == 3 and high - low > 1 {
+      (current, next) = parallel.both_complete(
+        () => repack(original, history, under, merge_count, budget),
+        () => repack(original, history, under, halfway(low, high), budget),
+      )
+      ahead = (halfway(low, high), next)
+      current
+    } else {
+      repack(original, history, under, merge_count, budget)
+    }
+
+    was_under = middle is :fits(_)
+    match take middle {
       :fits(packing) => under = Under { merge_count, packing }
       :over(size) => over = Over { merge_count, size }
     }
   }
 
   under
+}
+
+fn halfway(low: Size, high: Size) -> Size { low + 1 + (high - low - 1) / 2 }
+
+fn repack(
+  original: BandedMap,
+  history: History,
+  later: Under,
+  merge_count: Size,
+  budget: Size,
+) -> Packed {
+  claim if result is :fits(packing) { packing.file.size <= budget }
+
+  band = history.first_changed_band(merge_count, later.merge_count)
+  later.packing.repack(band, Version { original, history, merge_count }, budget)
 }
