@@ -1,9 +1,10 @@
 // Decides which merges a speck may make, and what each is worth.
 import parallel
+import cpu/simd512
 import ./bands { BandedMap }
 import ./blocks
 import ./canvas { Canvas, Code, Palette }
-import ./grid { Point }
+import ./grid { Class, Point }
 import ./levels { Levels, Merge }
 import ./prices { Prices, Scene }
 import ./rules { Rules, SpeckSize }
@@ -42,15 +43,24 @@ pub fn Appraiser.new(rules: Rules, original: BandedMap) -> Appraiser {
 }
 
 // Returns the merges of every speck in a map that has had none yet, in reading order.
-pub fn Appraiser.all_merges(self, map: Canvas) -> List<Levels> {
-  count = (map.width * map.height / 65_536).clamp(1, scanning_parts)
-  parallel.filled_by(count, part => {
+pub fn Appraiser.all_merges(self, original: BandedMap, map: Canvas) -> List<Levels> {
+  parallel.map(original.sections(scanning_parts), ((first, end)) => {
     var found = Levels(), tracer = Tracer(@max_speck), firsts = List<Size>(), merges = List<Merge>()
-    for y in part * map.height / count..(part + 1) * map.height / count {
-      specks.list_firsts(map, y, edit firsts)
-      merges.clear()
-      @add_for_row(map, y, firsts, edit tracer, edit merges)
-      for merge in merges { found.add(merge) }
+    var cells = List<Class>(), above = List<Class>(), y = first * original.band_height
+    if first > 0 { original.read_band(first - 1, edit cells) }
+    above.extend(cells.last_items(map.width))
+    for band in first..end {
+      original.read_band(band, edit cells)
+      for row in cells.chunks(map.width) {
+        if y % 8 == 0 { map.prefetch_rows(y + 16) }
+        specks.list_firsts(above, row, edit firsts)
+        merges.clear()
+        @add_for_row(map, y, firsts, edit tracer, edit merges)
+        for merge in merges { found.add(merge) }
+        above.clear()
+        above.extend(row)
+        y += 1
+      }
     }
 
     found
@@ -65,6 +75,7 @@ simd fn Appraiser.add_for_row(
   edit tracer: Tracer,
   edit merges: List<Merge>,
 ) {
+  simd512.enable()
   for x in firsts {
     first = Point { x, y }
     glance = specks.glance(map, first, @max_speck)
@@ -125,6 +136,7 @@ simd fn Appraiser.add_for_compact(
   allowed: CodeSet,
   edit merges: List<Merge>,
 ) -> Bool {
+  simd512.enable()
   scene = Scene(map, speck.corner)
   inside = map.inside(speck.corner)
   covers = prices.covers_of(speck.shape)

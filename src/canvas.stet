@@ -20,49 +20,60 @@ pub fn Palette.new(map: BandedMap) -> Palette {
   Palette { classes, codes }
 }
 
-// There are this many cells of code 0 on every side.
+// There are at least this many cells of code 0 on every side.
 const margin = 8
+
+// The map is filled in about this many cells at a time.
+const batch_size = 1 << 20
 
 type Bit = Int where 0 <= it <= 1
 
+// The map is cut into columns of 8 cells across. Each has a word for each row, from the top down,
+// so that a block is in just a few cache lines.
 pub type Canvas {
   pub readonly width: Size,
   pub readonly height: Size,
   pub readonly palette: Palette,
-  // With up to 16 codes, this is 1, and two rows share their bytes. The upper has the low halves.
+  // With up to 16 codes, this is 1, and two columns share their words. The left one has the low
+  // half of each byte.
   pairing: Bit,
   stride: Size,
-  bytes: List<u8>,
-} where width > 0
+  words: List<u64>,
+} where width > 0, stride > 0
 
 pub fn Canvas.new(map: BandedMap) -> Canvas {
   palette = Palette(map)
   pairing = Int(palette.classes.size <= 16)
-  stride = map.width + margin
-  var bytes = List.filled((((map.height + 2 * margin) >> pairing) + 1) * stride + 64, u8(0))
+  stride = (map.height + 2 * margin) | 8  // A power of two would crowd a few of the cache's sets.
+  column_count = (margin + map.width) / 8 + 3
+  var words = List.filled(((column_count >> pairing) + pairing) * stride, u64(0))
 
-  start = (margin >> pairing) * stride + margin
-  end = start + ((map.height + pairing) >> pairing) * stride
-  band_bytes = (map.band_height >> pairing) * stride
-  bytes[start..end].parallel_chunks(band_bytes, (at, edit band) => {
-    var codes = List<Code>()
-    map.read_band_as(at / band_bytes, palette.codes, edit codes)
-    for y in 0..codes.size / map.width {
-      edit row = band.chunk(y >> pairing, stride)[..map.width]
-      add_row(codes.chunk(y, map.width), y & pairing == 1, edit row)
-    }
-  })
+  batch_bands = min(batch_size.ceil_div(map.band_size()), map.band_count())
+  var batch = List.filled(batch_bands, List<Code>())
+  for first in 0..map.band_count() by batch_bands {
+    batch.truncate(map.band_count() - first)
+    batch.parallel_each((k, edit codes) => map.read_band_as(first + k, palette.codes, edit codes))
+    words.parallel_chunks(stride, (start, edit column) => {
+      x = ((start / stride) << pairing) * 8 - margin
+      for k, codes in batch {
+        edit rows = column[margin + (first + k) * map.band_height..][..codes.size / map.width]
+        add_column(codes, map.width, x, 0, edit rows)
+        if pairing == 1 { add_column(codes, map.width, x + 8, 4, edit rows) }
+      }
+    })
+  }
 
-  Canvas { width: map.width, height: map.height, palette, pairing, stride, bytes }
+  Canvas { width: map.width, height: map.height, palette, pairing, stride, words }
 }
 
-simd fn add_row(codes: [Code], is_high: Bool, edit bytes: [u8]) {
-  require codes.size == bytes.size
-
-  if is_high {
-    for x in 0..codes.size { bytes[x] |= (codes[x] & 0xf) << 4 }
+inline fn add_column(codes: [Code], width: Size, x: Int, shift: Int, edit rows: [u64]) {
+  if x < 0 or x >= width { return }
+  if x + 8 <= width {
+    for y in 0..rows.size { rows[y] |= codes.load_le64(y * width + x) << shift }
   } else {
-    bytes.copy_from(codes)
+    for y in 0..rows.size {
+      rows[y] |= codes.chunk(y, width)[x..].load_le64_padded() << shift
+    }
   }
 }
 
@@ -72,63 +83,85 @@ pub inline fn Canvas.point(self, index: Size) -> Point {
   Point { x: index % @width, y: index / @width }
 }
 
+// Returns the index of the word that has this cell.
 inline fn Canvas.address(self, point: Point) -> Int {
-  ((point.y + margin) >> @pairing) * @stride + point.x + margin
+  ((point.x + margin) >> (3 + @pairing)) * @stride + point.y + margin
 }
 
-inline fn Canvas.shift(self, y: Int) -> Int { 4 * (y & @pairing) }
+// Returns how far up in each byte the column that has this x is.
+inline fn Canvas.half(self, x: Int) -> Int { 4 * (((x + margin) >> 3) & @pairing) }
 
-inline fn Canvas.code_mask(self) -> u8 { u8(0xff) >> (4 * @pairing) }
+inline fn Canvas.shift(self, x: Int) -> Int { 8 * (x & 7) + @half(x) }
+
+inline fn Canvas.code_mask(self) -> u64 { u64(0xff) >> (4 * @pairing) }
 
 pub inline fn Canvas.code_at(self, point: Point) -> Code {
-  (@bytes[@address(point)] >> @shift(point.y)) & @code_mask()
+  u8((@words[@address(point)] >> @shift(point.x)) & @code_mask())
 }
 
 pub inline fn Canvas.change(edit self, point: Point, from: Code, to: Code) {
-  @bytes[@address(point)] ^= (from ^ to) << @shift(point.y)
+  @words[@address(point)] ^= u64(from ^ to) << @shift(point.x)
 }
 
-// Returns rows of 8 cells, from this corner down. There's an even number of them.
-pub inline fn Canvas.rows<size>(self, corner: Point) -> [u8; size] {
-  mask = u64(@code_mask()) * 0x0101_0101_0101_0101
-  (shift, next_shift) = (@shift(corner.y), @shift(corner.y + 1))
-  two_down = (2 * @stride) >> @pairing
-  one_down = @stride * Int(next_shift == 0)
-  first: Size = @address(corner)
+// Eight rows of eight cells.
+type Rows = [u64; 8]
 
-  var cells = [u8(0); size]
-  for pair in 0..size / 16 {
-    at = first + pair * two_down
-    cells.store_le64(16 * pair, (@bytes.load_le64(at) >> shift) & mask)
-    cells.store_le64(16 * pair + 8, (@bytes.load_le64(at + one_down) >> next_shift) & mask)
+// Returns the rows from this cell down, of the whole column that has it.
+inline fn Canvas.column(self, x: Int, y: Int) -> Rows {
+  at = @address(Point { x, y })
+  words = @words[at..at + 8]
+  (half, mask) = (@half(x), @code_mask() * 0x0101_0101_0101_0101)
+  var rows = [u64(0); 8]
+  for k in 0..8 { rows[k] = (words[k] >> half) & mask }
+  rows
+}
+
+type Offset = Int where 0 <= it < 8
+
+// Returns the rows that start some cells into `left`, and carry on into `right`.
+inline fn slid(left: Rows, right: Rows, offset: Offset) -> Rows {
+  var rows = [u64(0); 8]
+  for k in 0..8 {
+    rows[k] = (left[k] >> (8 * offset)) | ((right[k] <<% 8) <<% (56 - 8 * offset))
   }
 
-  cells
+  rows
 }
 
-pub inline fn Canvas.block(self, corner: Point) -> Block { @rows<64>(corner) }
-
-// Returns 64 cells of a row. Those past its margin may be anything.
-pub inline fn Canvas.line(self, start: Point) -> [Code; 64] {
-  bytes = @bytes[@address(start)..][..64]
-  mask = @code_mask()
-  var cells = [u8(0); 64]
-  if @shift(start.y) == 0 {
-    for k in 0..64 { cells[k] = bytes[k] & mask }
-  } else {
-    for k in 0..64 { cells[k] = bytes[k] >> 4 }
-  }
-
-  cells
+inline fn as_block(rows: Rows) -> Block {
+  var block = [u8(0); 64]
+  for k in 0..8 { block.store_le64(8 * k, rows[k]) }
+  block
 }
 
-// Starts to fetch a block from memory, with the two rows above it.
+pub inline fn Canvas.block(self, corner: Point) -> Block {
+  Point { x, y } = corner
+  as_block(slid(@column(x, y), @column(x + 8, y), x & 7))
+}
+
+// Two blocks side by side.
+pub type Wide { left: Rows, right: Rows }
+
+pub inline fn Canvas.wide(self, corner: Point) -> Wide {
+  Point { x, y } = corner
+  middle = @column(x + 8, y)
+  Wide { left: slid(@column(x, y), middle, x & 7), right: slid(middle, @column(x + 16, y), x & 7) }
+}
+
+pub inline fn Wide.block(self, offset: Offset) -> Block { as_block(slid(@left, @right, offset)) }
+
+// Starts to fetch a block from memory, with its cells' neighbors.
 pub inline fn Canvas.prefetch(self, corner: Point) {
-  first = @address(Point { x: corner.x, y: corner.y - 2 })
-  for row in 0..10 - 4 * @pairing {
-    @bytes.prefetch(first + row * @stride - 2)
-    @bytes.prefetch(first + row * @stride + blocks.side)
+  for x in [corner.x - 2, corner.x + 14] {
+    at = @address(Point { x, y: corner.y })
+    @words.prefetch(at - 2)
+    @words.prefetch(at + 7)
   }
+}
+
+// Starts to fetch about eight whole rows.
+pub fn Canvas.prefetch_rows(self, y: Int) {
+  for at in y + margin..@words.size by @stride { @words.prefetch(at) }
 }
 
 // The part of a block that's on the map.

@@ -35,10 +35,21 @@ pub fn History.merge_count(self) -> Size { @savings.size }
 
 // Adds a cell to the merge that's under way.
 pub inline fn History.change(edit self, point: Point, to: Class) {
+  (page, place) = @locate(point)
+  @pages[page].push((@savings.size << 24) + (place << 8) + to)
+}
+
+// Starts to fetch the memory that a change here would be written to.
+pub inline fn History.prefetch(self, point: Point) {
+  changes = @pages[@locate(point).0]
+  changes.prefetch(changes.size + 4)
+}
+
+// Returns a cell's page, and its place there.
+inline fn History.locate(self, point: Point) -> (Int, Int) {
   band = point.y >> @band_shift
   at: Size = (point.y - (band << @band_shift)) * @width + point.x
-  change = (@savings.size << 24) + ((at % page_size) << 8) + to
-  @pages[band * @pages_per_band + at / page_size].push(change)
+  (band * @pages_per_band + at / page_size, at % page_size)
 }
 
 pub fn History.end_merge(edit self, from: Class, to: Class, size: Size, saving: i32) {

@@ -3,6 +3,7 @@
 // Every merge that the table permits is always in the ranking, because a speck is ranked again
 // whenever it grows or a cell beside it changes. Merges that are out of date stay there too, and
 // are dropped when their turn comes.
+import cpu/simd512
 import ./appraiser { Appraiser, CodeSet }
 import ./bands { BandedMap }
 import ./blocks { Block, Shape }
@@ -35,7 +36,7 @@ pub type Merger {
 pub fn Merger.new(rules: Rules, original: BandedMap, take judge: Appraiser) -> Merger {
   map = Canvas(original)
   Merger {
-    ranking: Ranking(rules, original.areas, judge.all_merges(map)),
+    ranking: Ranking(rules, original.areas, judge.all_merges(original, map)),
     map,
     history: History(original),
     appraiser: judge,
@@ -47,7 +48,9 @@ pub fn Merger.new(rules: Rules, original: BandedMap, take judge: Appraiser) -> M
 pub fn Merger.merge_next(edit self) -> Bool {
   while @ranking.next() is some(merge) {
     if @ranking.queue.upcoming(prefetch_distance) is some(later) {
-      @map.prefetch(blocks.corner_for(@map.point(later.seed), later.place))
+      point = @map.point(later.seed)
+      @map.prefetch(blocks.corner_for(point, later.place))
+      @history.prefetch(point)
     }
 
     seed = @map.point(merge.seed)
@@ -79,6 +82,7 @@ fn Merger.try_traced(edit self, merge: Merge, seed: Point) -> Bool {
 
 // Does the same in one block.
 simd fn Merger.try_compact(edit self, merge: Merge, seed: Point) -> Bool {
+  simd512.enable()
   (from, to) = (@map.palette.codes[merge.from], @map.palette.codes[merge.to])
   corner = blocks.corner_for(seed, merge.place)
   scene = Scene(@map, corner)

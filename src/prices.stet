@@ -130,23 +130,17 @@ pub type Covers = [Shape; 7]
 
 pub inline fn Scene.new(map: Canvas, corner: Point) -> Scene {
   Point { x, y } = corner
-  here = map.rows<80>(Point { x, y: y - 2 })
-  west = map.rows<80>(Point { x: x - 1, y: y - 2 })
+  here = map.wide(Point { x: x - 2, y })
+  above = map.wide(Point { x: x - 2, y: y - 1 })
   Scene {
-    cells: from_row(here, 2),
-    w: from_row(west, 2),
-    ww: map.block(Point { x: x - 2, y }),
-    ne: map.block(Point { x: x + 1, y: y - 1 }),
-    n: from_row(here, 1),
-    nw: from_row(west, 1),
-    nn: from_row(here, 0),
+    cells: here.block(2),
+    w: here.block(1),
+    ww: here.block(0),
+    ne: above.block(3),
+    n: above.block(2),
+    nw: above.block(1),
+    nn: map.wide(Point { x: x - 2, y: y - 2 }).block(2),
   }
-}
-
-inline fn from_row(tall: [Code; 80], row: Size) -> Block {
-  var block = [u8(0); 64]
-  for place in 0..64 { block[place] = tall[row * blocks.side + place] }
-  block
 }
 
 pub inline fn Scene.painted(self, covers: Covers, code: Code) -> Scene {

@@ -4,9 +4,10 @@
 // Patches aren't labeled, since a speck is cheap to find again whenever it's needed. Most are found
 // in one block, all at once. The rest are traced cell by cell.
 import masks
+import cpu/simd512
 import ./blocks { Place, Shape }
 import ./canvas { Canvas }
-import ./grid { Point }
+import ./grid { Class, Point }
 import ./prices
 import ./rules { SpeckSize }
 
@@ -64,17 +65,24 @@ pub inline fn glance(map: Canvas, first: Point, max_size: SpeckSize) -> Glance {
 
 // Lists the cells of a row that may be the first of a patch. Those differ from the cells to their
 // left and above, and aren't joined to the row above by the next few.
-pub simd fn list_firsts(map: Canvas, y: Size, edit firsts: List<Size>) {
+// `above` is empty for the top row.
+pub simd fn list_firsts(above: [Class], row: [Class], edit firsts: List<Size>) {
+  simd512.enable()
   firsts.clear()
-  for x in 0..map.width by 64 {
-    row = map.line(Point { x, y })
-    left = map.line(Point { x: x - 1, y })
-    above = map.line(Point { x, y: y - 1 })
-    inside = u64.max_value() >> max(x + 64 - map.width, 0)
-    joins_left = masks.bitmask_x64(k => row[k] == left[k]) & inside & ~u64(Int(x == 0))
-    var joins_above = if y == 0 { 0 } else { masks.bitmask_x64(k => row[k] == above[k]) }
+  var x: Size = 0
+  while x < row.size {
+    if x == 0 or x + 64 > above.size {
+      if row.get(x - 1) != row[x] and above.get(x) != row[x] { firsts.push(x) }
+      x += 1
+      continue
+    }
+
+    (cells, cells_above) = (row[x - 1..x + 64], above[x..x + 64])
+    joins_left = masks.bitmask_x64(k => cells[k + 1] == cells[k])
+    var joins_above = masks.bitmask_x64(k => cells[k + 1] == cells_above[k])
     for _ in 0..4 { joins_above |= (joins_above & joins_left) >> 1 }
-    blocks.each_place(inside & ~(joins_left | joins_above), k => firsts.push(x + k))
+    blocks.each_place(~(joins_left | joins_above), k => firsts.push(x + k))
+    x += 64
   }
 }
 

@@ -11,7 +11,8 @@ fn all_specks(whole: Grid, max_size: SpeckSize) -> List<List<Int>> {
   map = Canvas(BandedMap.of(whole))
   var found = List<List<Int>>(), tracer = Tracer(max_size), firsts = List<Size>()
   for y in 0..whole.height {
-    list_firsts(map, y, edit firsts)
+    above = whole.cells[..y * whole.width].last_items(whole.width)
+    list_firsts(above, whole.cells.chunk(y, whole.width), edit firsts)
     for x in firsts {
       match glance(map, Point { x, y }, max_size) {
         :no_new_speck => {}
