@@ -1,5 +1,6 @@
 // The chance of a yes in each context, which is learned from the earlier answers there.
 import hint
+import cpu/simd512
 
 // In 65,536ths. No answer's chance is below `least_chance`.
 pub type Chance = Int where 0 <= it < 65_536
@@ -67,87 +68,95 @@ pub inline fn after(odds: Odds, if_no: NoMask) -> Odds {
 // A context or a chance. All of its bits are flipped if the answer was no.
 pub type Answer = i32
 
-pub const block_size = 64
+const block_size = 64
 
-// A run of answers on its way to the coder.
+// Some blocks of yeses in the same context as the answer before them.
+pub data Run { start: Size, end: Size }
+
+// A series of answers on its way to the coder.
 pub data Answers {
   items: List<Answer> = [],  // Those from `size` on are spare room.
   size: Size = 0,
-  sure: List<(Size, Size)> = [],  // ranges of sure yeses, whose items aren't turned into chances
+  long_runs: List<Run> = [],
 }
 
 pub fn Answers.clear(edit self) {
   @size = 0
-  @sure.clear()
+  @long_runs.clear()
 }
 
-// Replaces each answer's context by its chance, and learns from it.
-pub simd fn learn(edit learned: [Odds], edit answers: Answers) {
-  var start: Size = 0
-  for at in 0..answers.size - block_size + 1 by block_size {
-    context = answers.items[at]
-    if context < 0 or not is_all(answers.items[at..at + block_size], context) { continue }
+// Most answers repeat the context of a yes just before them, and reading back odds that were just
+// stored is slow. So this gives them the table's spare context, and they use a register instead.
+pub simd fn Answers.mark_repeats(edit self, spare: Answer) {
+  simd512.enable()
+  var end = @size
+  while end > block_size {
+    edit block = @items[end - block_size - 1..end]
+    var marked = [i32(0); block_size], others: i32 = 0
+    for k in 0..block_size { marked[k] = mark_repeat(block[k], block[k + 1], spare) }
+    for k in 0..block_size { block[k + 1] = marked[k] }
+    for k in 0..block_size { others |= marked[k] ^ spare }
+    end -= block_size
+    if others != 0 { continue }
 
-    if start < at { learn_each(edit learned, edit answers.items[start..at]) }
-    start = at
-    if not is_sure(learned[context]) { continue }
-
-    start = at + block_size
-    if edit answers.sure.last() is some(range) and range.1 == at {
-      range.1 = start
+    if edit @long_runs.last() is some(run) and run.start == end + block_size {
+      run.start = end
     } else {
-      answers.sure.push((at, start))
+      @long_runs.push(Run { start: end, end: end + block_size })
     }
   }
 
-  learn_each(edit learned, edit answers.items[start..answers.size])
+  for at in reverse 1..end { @items[at] = mark_repeat(@items[at - 1], @items[at], spare) }
+  @long_runs.reverse()
 }
 
-inline fn is_all(block: [Answer], answer: Answer) -> Bool {
-  require block.size == block_size
-
-  var differences: i32 = 0
-  for k in 0..block_size { differences |= block[k] ^ answer }
-  differences == 0
+inline fn mark_repeat(last: Answer, answer: Answer, spare: Answer) -> Answer {
+  if_no = answer >> 31
+  if answer ^ if_no == last { spare ^ if_no } else { answer }
 }
 
-// Most answers repeat the context of a yes just before them, and reading back what was just stored
-// is slow. So they take their odds from a register, and their *source* is the table's spare entry.
-simd fn learn_each(edit learned: [Odds], edit answers: [Answer]) {
-  hint.no_inline()
-  spare = i32(learned.size - 1)
-  var sources = [i32(0); 1024]
-  for start in 0..answers.size by sources.size {
-    edit batch = answers[start..min(start + sources.size, answers.size)]
-    sources[0] = max(batch[0], ~batch[0])
-    for k in 1..batch.size {
-      context = max(batch[k], ~batch[k])
-      sources[k] = if context == batch[k - 1] { spare } else { context }
+// Replaces each answer's context by its chance, and learns from it. It leaves out the part of each
+// long run whose odds are sure, and cuts the run down to that part.
+pub fn learn(edit learned: [Odds], edit answers: Answers) {
+  var done: Size = 0, context = 0
+  for edit run in answers.long_runs {
+    loop {
+      context = learn_each(edit learned, context, edit answers.items[done..run.start])
+      if run.start == run.end or is_sure(learned[context]) { break }
+      done = run.start
+      run.start += block_size
     }
 
-    learn_batch(edit learned, sources[..batch.size], edit batch)
+    done = run.end
   }
+
+  _ = learn_each(edit learned, context, edit answers.items[done..answers.size])
 }
 
-fn learn_batch(edit learned: [Odds], sources: [i32], edit batch: [Answer]) {
-  require sources.size == batch.size
+// Takes the context before these answers, and returns the last one's.
+fn learn_each(edit learned: [Odds], last_context: Int, edit answers: [Answer]) -> Int {
+  require 0 <= last_context < learned.size
 
   hint.no_inline()
-  var carried: Odds = 0
-  for k in 0..batch.size {
-    answer = Int(batch[k])
-    if_no = answer >> 63
-    stored = learned[sources[k]]
-    odds = if sources[k] == learned.size - 1 { carried } else { stored }
+  var context = last_context, carried: Odds = learned[context]
+  for edit answer in answers {
+    if_no = Int(answer) >> 63
+    source = Int(answer) ^ if_no
+    stored = learned[source]
+    is_repeat = source == learned.size - 1
+    odds = if is_repeat { carried } else { stored }
+    context = if is_repeat { context } else { source }
     if odds < 0 {
-      batch[k] = i32(mature_chance(odds) ^ if_no)
-      learned[answer ^ if_no] = after(odds, if_no)
+      answer = i32(mature_chance(odds) ^ if_no)
+      learned[context] = after(odds, if_no)
       carried = after_yes(odds)
     } else {
       hint.cold_path()
-      batch[k] = i32(chance(odds) ^ if_no)
+      answer = i32(chance(odds) ^ if_no)
       carried = after(odds, if_no)
-      learned[answer ^ if_no] = carried
+      learned[context] = carried
     }
   }
+
+  context
 }

@@ -75,6 +75,7 @@ fn pack_rest(take begun: Packing, version: Version, budget: Int) -> Packed {
   var encoder = Encoder { interval: first.position.interval, output: take begun.file }
   var dropped_size: Size = 0
 
+  spare = i32(learned.size - 1)
   var to_describe = Answers {}, to_learn = Answers {}, to_code = Answers {}
   for band in first.band..map.band_count() + 2 {
     if dropped_size == 0 and starts.any(start => start == band - 1) {
@@ -97,6 +98,7 @@ fn pack_rest(take begun: Packing, version: Version, budget: Int) -> Packed {
           if band >= map.band_count() { return }
           version.read_band(band, edit cells)
           window.describe(cells, edit to_describe)
+          to_describe.mark_repeats(spare)
         },
       ),
       () => encoder.put(to_code),

@@ -1,7 +1,7 @@
 // A binary arithmetic coder. It codes a series of yes-or-no answers, each by its chance, so that
 // one that's easy to guess takes a small fraction of a bit.
 import hint
-import ./odds { Answer, Answers, Mature, Odds, least_chance }
+import ./odds { Answer, Answers, Mature, Odds, Run, least_chance }
 
 // Each answer takes more than least_chance / 65,536 of a bit, so a byte can't hold this many.
 pub const max_answers_per_byte = 8 * 65_536 / least_chance
@@ -51,23 +51,26 @@ const batch_size = 2048
 
 // The answers have been through `odds.learn`.
 pub fn Encoder.put(edit self, answers: Answers) {
-  var bytes = [u8(0); most_bytes_per_answer * batch_size], interval = @interval, at: Size = 0
-  for k in 0..=answers.sure.size {
-    (start, end) = answers.sure.get(k) else (answers.size, answers.size)
-    for chances in answers.items[at..start].chunks(batch_size) {
-      size = interval.put_each(chances, edit bytes)
-      @output.extend(bytes[..size])
-    }
-
-    at = start + interval.take_sure(end - start, interval.settling_span() + 1)
-    while at < end {
-      size = interval.put_each([65_536 - least_chance], edit bytes)
-      @output.extend(bytes[..size])
-      at += 1 + interval.take_sure(end - at - 1, interval.settling_span() + 1)
+  var bytes = [u8(0); most_bytes_per_answer * batch_size], at: Size = 0
+  for run in answers.long_runs {
+    @put_batches(answers.items[at..run.start], edit bytes)
+    at = run.start
+    loop {
+      at += @interval.take_sure(run.end - at, @interval.settling_span() + 1)
+      if at == run.end { break }
+      @put_batches([65_536 - least_chance], edit bytes)
+      at += 1
     }
   }
 
-  @interval = interval
+  @put_batches(answers.items[at..answers.size], edit bytes)
+}
+
+fn Encoder.put_batches(edit self, chances: [Answer], edit bytes: [u8]) {
+  for batch in chances.chunks(batch_size) {
+    size = @interval.put_each(batch, edit bytes)
+    @output.extend(bytes[..size])
+  }
 }
 
 // Returns how many bytes it wrote. Each span waits for the last, so packing can't be faster than

@@ -3,6 +3,7 @@ import ./reference/range_coder as reference
 fn encoded(answers: [Bool]) -> List<u8> {
   var encoder = Encoder {}, learned = odds.even_table(1)
   var batch = Answers { items: answers.map(is_yes => i32(Int(is_yes) - 1)), size: answers.size }
+  batch.mark_repeats(1)
   odds.learn(edit learned, edit batch)
   encoder.put(batch)
   encoder.finish()

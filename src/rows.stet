@@ -257,10 +257,10 @@ simd fn identify_row(
   var decoder = shared_decoder  // A local copy stays in registers.
   var x: Size = 0, w: Class = 0, ww: Class = 0
   while x < width {
-    var pattern = patterns_above[x]
-    if (w ^ above[x + 2]) | (w ^ ww) != 0 {
-      pattern = model.with_west(pattern, w, ww, above[x + 1], above[x + 2], above[x + 3])
-    } else if pattern == 0 {
+    var pattern: u8 = 0
+    if (w ^ above[x + 2]) | (w ^ ww) | patterns_above[x] != 0 {
+      pattern = model.with_west(patterns_above[x], w, ww, above[x + 1], above[x + 2], above[x + 3])
+    } else {
       // Inside a field, cell after cell has the same context.
       edges = masks.bitmask_x64(k => patterns_above[x + k] != 0)
       most = min(masks.first_set_bit(edges), width - x)
