@@ -41,10 +41,10 @@ pub fn Levels.add(edit self, merge: Merge) {
 }
 
 // A merge that arrived after its level was sorted.
-data Late { merge: Merge, arrival: Int }
+data Late { merge: Merge, arrival: Size }
 
 fn is_before(a: Late, b: Late) -> Bool {
-  (a.merge.priority(), a.arrival) > (b.merge.priority(), b.arrival)
+  a.merge.priority() + Int(a.arrival > b.arrival) > b.merge.priority()
 }
 
 pub type Queue {
@@ -53,7 +53,7 @@ pub type Queue {
   sorted: List<Merge> = [],  // what's left of `level`, with the best last
   scratch: List<Merge> = [],
   late: Heap<Late> = Heap(),
-  late_count: Int = 0,
+  late_count: Size = 0,
 } where parts.size > 0
 
 pub fn Queue.new(take parts: List<Levels>) -> Queue {
@@ -84,10 +84,8 @@ pub inline fn Queue.pop(edit self) -> Merge? {
   @sorted.pop()
 }
 
-// Returns a merge that's likely to come after about this many others.
-pub inline fn Queue.upcoming(self, distance: Size) -> Merge? {
-  @sorted.get(@sorted.size - 1 - distance)
-}
+// Returns a merge that's likely to come after about a dozen others.
+pub inline fn Queue.upcoming(self) -> Merge? { @sorted.get(@sorted.size - 12) }
 
 fn Queue.sort_next_level(edit self) {
   var reach: Size = 0

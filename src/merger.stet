@@ -16,9 +16,6 @@ import ./ranking { Ranking }
 import ./rules { Rules }
 import ./specks { Tracer }
 
-// The best merges are all over the map, so their cells are fetched this many turns early.
-const prefetch_distance = 6
-
 pub type Merger {
   pub readonly map: Canvas,
   pub readonly history: History,
@@ -47,7 +44,8 @@ pub fn Merger.new(rules: Rules, original: BandedMap, take judge: Appraiser) -> M
 // Makes the best permitted merge. Returns false if none remains.
 pub fn Merger.merge_next(edit self) -> Bool {
   while @ranking.next() is some(merge) {
-    if @ranking.queue.upcoming(prefetch_distance) is some(later) {
+    // The best merges are all over the map, so their cells are fetched some turns early.
+    if @ranking.take_hint() is some(later) {
       point = @map.point(later.seed)
       @map.prefetch(blocks.corner_for(point, later.place))
       @history.prefetch(point)

@@ -6,22 +6,29 @@ import ./grid { Class, class_count }
 import ./levels { Levels, Merge, Queue }
 import ./rules { Rules }
 
-fn is_better(a: Merge, b: Merge) -> Bool { a.priority() > b.priority() }
-
 // A line has its smallest merge first, so that if that one doesn't fit, none does.
 fn is_smaller(a: Merge, b: Merge) -> Bool {
-  if a.size == b.size { is_better(a, b) } else { a.size < b.size }
+  (Int(a.size) << 32) - a.saving < (Int(b.size) << 32) - b.saving
 }
 
 // How many more cells a class may lose, and how many it may gain.
 data Room { to_lose: Int, to_gain: Int }
 
+// What's needed of the first merge in a line, to choose among the lines. Of two that are as good,
+// the later line's ranks higher, since its number is the rank's low 16 bits.
+data Front { rank: Int = no_rank, size: u8 = 0, from: Class = 0, to: Class = 0 }
+
+const no_rank = Int.min_value()
+
 pub type Ranking {
   rooms: [Room; class_count],
-  pub readonly queue: Queue,
+  queue: Queue,
   lines: List<Heap<Merge>> = [],
-  line_between: Map<(Class, Class), Size> = Map(),
+  fronts: List<Front> = [],
+  // by the two classes, 1 more than the line's number, if there's one
+  line_between: List<u16> = [],
   lines_by_class: List<List<Size>>,
+  moved_up: Merge? = none,    // a merge that has just come to the front of its line
   changed: List<Class> = [],  // classes whose lines may have room since they were last looked at
 }
 
@@ -45,7 +52,7 @@ pub fn Ranking.next(edit self) -> Merge? {
   if @next_waiting() is some(merge) { return merge }
   loop {
     merge = try @queue.pop()
-    if @has_room(merge) { return merge }
+    if @has_room(merge.from, merge.to, merge.size) { return merge }
     @make_wait(merge)
   }
 }
@@ -62,36 +69,61 @@ inline fn Ranking.grow(edit self, class: Class, gain: Int) {
   if not @lines.is_empty() { @changed.push_unique(class) }
 }
 
-fn Ranking.has_room(self, merge: Merge) -> Bool {
-  merge.size <= min(@rooms[merge.from].to_lose, @rooms[merge.to].to_gain)
+inline fn Ranking.has_room(self, from: Class, to: Class, size: u8) -> Bool {
+  size <= min(@rooms[from].to_lose, @rooms[to].to_gain)
 }
+
+// Returns a merge that may come soon, so that its cells can be fetched early.
+pub inline fn Ranking.take_hint(edit self) -> Merge? { @moved_up.take() else @queue.upcoming() }
 
 fn Ranking.next_waiting(edit self) -> Merge? {
   loop {
-    if @best_line(try @changed.last()) is some(line) { return @lines[line].pop(is_smaller) }
+    if @best_line(try @changed.last()) is some(line) {
+      merge = @lines[line].pop(is_smaller)
+      @update_front(line)
+      @moved_up = @lines[line].peek()
+      return merge
+    }
+
     _ = @changed.pop()
   }
 }
 
 // Returns the line, to or from this class, whose first merge is the best of those with room.
 fn Ranking.best_line(self, class: Class) -> Size? {
-  var best: (Size, Merge)? = none
+  var best = no_rank
   for line in @lines_by_class[class] {
-    first = @lines[line].peek() else continue
-    if best is some((_, rival)) and is_better(rival, first) { continue }
-    if @has_room(first) { best = (line, first) }
+    Front { rank, size, from, to } = @fronts[line]
+    best = max(best, if @has_room(from, to, size) { rank } else { no_rank })
   }
 
-  (try best).0
+  if best == no_rank { none } else { best & 0xffff }
 }
 
 fn Ranking.make_wait(edit self, merge: Merge) {
-  line: Size = @line_between.get_or_insert((merge.from, merge.to), @lines.size)
-  if line == @lines.size {
+  @line_between.grow_to((Int(merge.from) + 1) * class_count, 0)
+  pair = Int(merge.from) * class_count + merge.to
+  if @line_between[pair] == 0 {
+    for class in [merge.from, merge.to] { @lines_by_class[class].push(@lines.size) }
     @lines.push(Heap())
-    @lines_by_class[merge.from].push(line)
-    @lines_by_class[merge.to].push(line)
+    @fronts.push(Front {})
+    @line_between[pair] = u16(@lines.size)
   }
 
+  line = Int(@line_between[pair]) - 1
   @lines[line].push(merge, is_smaller)
+  @update_front(line)
+}
+
+fn Ranking.update_front(edit self, line: Size) {
+  @fronts[line] = if @lines[line].peek() is some(first) {
+    Front {
+      rank: first.priority() * 65_536 + line,
+      size: first.size,
+      from: first.from,
+      to: first.to,
+    }
+  } else {
+    Front {}
+  }
 }
