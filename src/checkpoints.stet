@@ -42,7 +42,7 @@ pub fn reach(rules: Rules, original: BandedMap, budget: Size) -> Reached fails O
   if early is some(:fits(packing)) { return unchanged(original, packing) }
 
   var merger = Merger(rules, original, judge)
-  likely_goal = (max(estimate - budget, 0) * units_per_byte).round_up(stride(estimate) + 1)
+  likely_goal = likely_need(estimate, budget).round_up(stride(estimate) + 1)
   (unmerged, _) = parallel.both_complete(
     () => early else pack_unmerged(original, budget),
     () => while merger.history.total_saving < likely_goal and merger.merge_next() {},
@@ -55,6 +55,11 @@ pub fn reach(rules: Rules, original: BandedMap, budget: Size) -> Reached fails O
 }
 
 fn stride(unmerged_size: Size) -> Int { unmerged_size * units_per_byte / checkpoints_per_map }
+
+// Merges save a little more than their estimates, since the coder learns that specks are rarer.
+fn likely_need(unmerged_size: Size, budget: Size) -> Int {
+  max(unmerged_size - budget, 0) * units_per_byte * 15 / 16
+}
 
 fn pack_unmerged(original: BandedMap, budget: Size) -> Packed {
   history = History(original)
@@ -88,7 +93,7 @@ fn try_checkpoints(
       is_last_round = not latest.advance(edit merger, stride(unmerged_size))
       if is_last_round { break }
       counts.push(latest.merge_count)
-      if latest.saving / units_per_byte >= unmerged_size - budget { break }
+      if latest.saving >= likely_need(unmerged_size, budget) { break }
     }
 
     // The last merges cost more than they save, so the map is likely to be smallest before them.

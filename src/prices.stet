@@ -27,9 +27,12 @@ pub type Prices {
 
 inline fn slot(context: i32, is_no: Bool) -> Int { 2 * Int(context) + Int(is_no) }
 
+inline fn slot_of(answer: Answer) -> Int { (2 * Int(answer)) ^ (Int(answer) >> 63) }
+
 pub fn Prices.new(map: BandedMap, palette: Palette) -> Prices {
   code_model = Model { highest_class: u8(palette.classes.size - 1) }
-  counts = count_answers(map, palette, code_model)
+  var counts = count_answers(map, palette, code_model)
+  add_inside_fields(map, palette, code_model, edit counts)
   guesses = List.filled_by(counts.size, at => {
     if model.is_guess_made(i32(at / 2)) { price(counts[at], counts[at ^ 1]) } else { 0 }
   })
@@ -39,12 +42,8 @@ pub fn Prices.new(map: BandedMap, palette: Palette) -> Prices {
   var whole_map = 0
   for at, count in counts { whole_map += count * guesses[at] }
   for w in 0..palette.classes.size {
-    // The count for a code's last bit says how often it was spelled.
-    spelled = List.filled_by(palette.classes.size, code => {
-      prefix = ((1 << code_model.class_bits()) + code) / 2
-      counts[slot(model.bit_context(u8(w), u8(prefix)), code % 2 == 0)]
-    })
-
+    spelled =
+      List.filled_by(palette.classes.size, code => counts[spelling_slot(code_model, w, code)])
     price_spellings(palette, class_bits, spelled, edit spellings.chunk(w, class_count))
     for code, count in spelled { whole_map += count * spellings[w * class_count + code] }
   }
@@ -79,23 +78,42 @@ fn count_answers(map: BandedMap, palette: Palette, code_model: Model) -> List<In
   )
 }
 
-// Adds a run of equal answers at once, since each addition would wait for the last.
+// It leaves out each yes inside a field, where the pattern is 0. Those are most of the answers, and
+// can be worked out from the rest.
 simd fn add_counts(answers: [Answer], edit counts: [Int]) {
-  for at in 0..answers.size by 64 {
-    block = answers[at..]
-    ends = if block.size > 64 {
-      masks.bitmask_x64(k => block[k] != block[k + 1]) | blocks.only(63)
-    } else {
-      u64.max_value() >> (64 - block.size)
+  whole_blocks = answers.size - answers.size % 64
+  for at in 0..whole_blocks by 64 {
+    block = answers[at..at + 64]
+    counted = masks.bitmask_x64(k => not is_inside_field(block[k]))
+    blocks.each_place(counted, k => { counts[slot_of(block[k])] += 1 })
+  }
+
+  for answer in answers[whole_blocks..] {
+    counts[slot_of(answer)] += Int(not is_inside_field(answer))
+  }
+}
+
+inline fn is_inside_field(answer: Answer) -> Bool { answer & (i32.min_value() + 0xff) == 0 }
+
+// Every cell is either guessed or spelled, so those that haven't been counted were inside a field.
+fn add_inside_fields(map: BandedMap, palette: Palette, code_model: Model, edit counts: [Int]) {
+  for code, class in palette.classes {
+    var left = map.areas[class]
+    for w in 0..palette.classes.size { left -= counts[spelling_slot(code_model, w, code)] }
+    for turn in 0..4 {
+      for pattern in 0..256 {
+        left -= counts[slot(model.guess_context(turn, u8(code), u8(pattern)), false)]
+      }
     }
 
-    var done = -1
-    blocks.each_place(ends, last => {
-      answer = Int(block[last])
-      counts[(2 * answer) ^ (answer >> 63)] += last - done
-      done = last
-    })
+    counts[slot(model.guess_context(0, u8(code), 0), false)] = left
   }
+}
+
+// The count for a code's last bit says how often it was spelled.
+fn spelling_slot(code_model: Model, w: Int, code: Int) -> Int {
+  prefix = ((1 << code_model.class_bits()) + code) / 2
+  slot(model.bit_context(u8(w), u8(prefix)), code % 2 == 0)
 }
 
 fn price_spellings(palette: Palette, class_bits: Int, spelled: [Int], edit prices: [u32]) {
