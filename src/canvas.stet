@@ -77,6 +77,9 @@ inline fn add_column(codes: [Code], width: Size, x: Int, shift: Int, edit rows: 
   }
 }
 
+// After this, reading a cell panics.
+pub fn Canvas.discard_cells(edit self) { @words = [] }
+
 pub inline fn Canvas.index(self, point: Point) -> Size { point.y * @width + point.x }
 
 pub inline fn Canvas.point(self, index: Size) -> Point {

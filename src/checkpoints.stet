@@ -102,6 +102,7 @@ fn try_checkpoints(
       counts.push_unique(most_saving_count(merger.history.savings))
     }
 
+    merger.pause()
     var results = parallel.map(counts, merge_count => {
       packer.pack(Version { original, history: merger.history, merge_count }, budget)
     })

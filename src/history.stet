@@ -6,13 +6,25 @@ import ./grid { Class, Point }
 // Each band has one page, unless it's very wide.
 const page_size = 65_536
 
+const merges_per_segment = 16_384
+
+// `merge` counts from the first of its segment, and `place` from the start of its page.
+data Change { merge: u16, place: u16, to: Class }
+
+// The changes of some merges, sorted by page and then by merge. `starts` says where each page's
+// are.
+data Segment { first_merge: Size, changes: List<Change>, starts: List<u32> }
+
+fn Segment.in_page(self, page: Size) -> [Change] { @changes[@starts[page]..@starts[page + 1]] }
+
 pub type History {
   width: Size,
   band_shift: Size,
   pages_per_band: Size,
-  // Each change has the number of merges before it, 16 bits for its cell's place in the page, and
-  // 8 for the new class.
-  pages: List<List<Int>>,
+  page_count: Size,
+  segments: List<Segment> = [],
+  pub readonly filed_count: Size = 0,    // how many merges those have
+  recent: List<(Size, Change)> = [],     // the changes since then, each with its page
   pub readonly savings: List<i32> = [],  // each merge's estimate, in the units of prices.stet
   pub readonly total_saving: Int = 0,
   areas: Areas,
@@ -25,7 +37,7 @@ pub fn History.new(original: BandedMap) -> History {
     width: original.width,
     band_shift: original.band_height.trailing_zeros(),
     pages_per_band,
-    pages: List.filled(original.band_count() * pages_per_band, []),
+    page_count: original.band_count() * pages_per_band,
     areas: original.areas,
     highest_classes: [(0, bands.highest_class(original.areas))],
   }
@@ -35,21 +47,10 @@ pub fn History.merge_count(self) -> Size { @savings.size }
 
 // Adds a cell to the merge that's under way.
 pub inline fn History.change(edit self, point: Point, to: Class) {
-  (page, place) = @locate(point)
-  @pages[page].push((@savings.size << 24) + (place << 8) + to)
-}
-
-// Starts to fetch the memory that a change here would be written to.
-pub inline fn History.prefetch(self, point: Point) {
-  changes = @pages[@locate(point).0]
-  changes.prefetch(changes.size + 4)
-}
-
-// Returns a cell's page, and its place there.
-inline fn History.locate(self, point: Point) -> (Int, Int) {
   band = point.y >> @band_shift
   at: Size = (point.y - (band << @band_shift)) * @width + point.x
-  (band * @pages_per_band + at / page_size, at % page_size)
+  change = Change { merge: u16(@savings.size - @filed_count), place: u16(at % page_size), to }
+  @recent.push((band * @pages_per_band + at / page_size, change))
 }
 
 pub fn History.end_merge(edit self, from: Class, to: Class, size: Size, saving: i32) {
@@ -60,16 +61,41 @@ pub fn History.end_merge(edit self, from: Class, to: Class, size: Size, saving: 
   if @areas[from] == 0 {
     @highest_classes.push((@savings.size, bands.highest_class(@areas)))
   }
+
+  if @savings.size - @filed_count == merges_per_segment { @file_recent() }
+}
+
+// A merge has to be filed before a version can show it.
+pub fn History.file_recent(edit self) {
+  if @recent.is_empty() { return }
+
+  var starts = List.filled(@page_count + 1, u32(0))
+  for (page, _) in @recent { starts[page] += 1 }
+  for page in 1..starts.size { starts[page] += starts[page - 1] }
+  var changes = List.filled(@recent.size, Change { merge: 0, place: 0, to: 0 })
+  for (page, change) in reverse @recent {
+    starts[page] -= 1
+    changes[starts[page]] = change
+  }
+
+  @segments.push(Segment { first_merge: @filed_count, changes, starts })
+  @filed_count = @savings.size
+  @recent.clear()
 }
 
 // Returns the first band that differs between two versions, or the last if none does.
 pub fn History.first_changed_band(self, fewer: Size, more: Size) -> Size {
-  page = @pages.find_where(changes => {
-    next = changes.partition_point(change => change < fewer << 24)
-    next < changes.size and changes[next] < more << 24
-  })
+  require more <= @filed_count
 
-  (page else (@pages.size - 1)) / @pages_per_band
+  var first = @page_count - 1
+  for segment in @segments {
+    (low, high) = (fewer - segment.first_merge, more - segment.first_merge)
+    if high <= 0 or low >= merges_per_segment { continue }
+    at = segment.changes.find_where(change => low <= change.merge < high) else continue
+    first = min(first, segment.starts.partition_point(start => start <= at) - 1)
+  }
+
+  first / @pages_per_band
 }
 
 // A map as it was after some of its merges.
@@ -82,12 +108,19 @@ pub fn Version.highest_class(self) -> Class {
 
 // Replaces `cells` by those of one band.
 pub fn Version.read_band(self, band: Size, edit cells: List<Class>) {
+  require @merge_count <= @history.filed_count
+
   @original.read_band(band, edit cells)
-  end = @merge_count << 24
-  for number, changes in @history.pages.chunk(band, @history.pages_per_band) {
-    for change in changes {
-      if change >= end { break }
-      cells[number * page_size + ((change >> 8) & (page_size - 1))] = u8(change & 0xff)
+  first_page = band * @history.pages_per_band
+  for segment in @history.segments { segment.in_page(first_page).prefetch(0) }
+  for number in 0..cells.size.ceil_div(page_size) {
+    edit page = cells.chunk_up_to(number, page_size)
+    for segment in @history.segments {
+      end = @merge_count - segment.first_merge
+      for change in segment.in_page(first_page + number) {
+        if change.merge >= end { break }
+        page[change.place] = change.to
+      }
     }
   }
 }

@@ -17,6 +17,7 @@ test "any version can be read, through a cell that changed twice" {
   history.end_merge(3, 2, 1, 10)
   for y in [1, 2] { history.change(Point { x: 0, y }, 1) }
   history.end_merge(2, 1, 2, 5)
+  history.file_recent()
   expect history.total_saving == 15
 
   stages: List<List<Class>> = [[1, 2, 3], [1, 2, 2], [1, 1, 1]]
@@ -37,5 +38,25 @@ test "a very wide band has several pages" {
   }
 
   history.end_merge(1, 0, 6, 0)
+  history.file_recent()
   expect Version { original, history, merge_count: 1 }.cells() == cells
+}
+
+test "versions on both sides of a segment's end can be read and compared" {
+  count = merges_per_segment + 2
+  original = BandedMap.of(Grid { width: 1, height: count, cells: List.filled(count, u8(1)) }, 4096)
+  var history = History(original)
+  for y in reverse 0..count {
+    history.change(Point { x: 0, y }, 0)
+    history.end_merge(1, 0, 1, 0)
+  }
+
+  history.file_recent()
+  for merge_count in count - 3..=count {
+    expect Version { original, history, merge_count }.cells()
+      == List.filled_by(count, y => u8(Int(y < count - merge_count)))
+  }
+
+  expect history.first_changed_band(0, 2) == 4 and history.first_changed_band(0, 3) == 3
+  expect history.first_changed_band(count - 1, count) == 0
 }

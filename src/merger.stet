@@ -28,6 +28,7 @@ pub type Merger {
   speck: List<Point> = [],  // the cells of the merge in hand
   rim: List<Point> = [],    // the cells beside those, some more than once
   offers: List<Merge> = [],
+  is_finished: Bool = false,
 }
 
 pub fn Merger.new(rules: Rules, original: BandedMap, take judge: Appraiser) -> Merger {
@@ -46,9 +47,7 @@ pub fn Merger.merge_next(edit self) -> Bool {
   while @ranking.next() is some(merge) {
     // The best merges are all over the map, so their cells are fetched some turns early.
     if @ranking.take_hint() is some(later) {
-      point = @map.point(later.seed)
-      @map.prefetch(blocks.corner_for(point, later.place))
-      @history.prefetch(point)
+      @map.prefetch(blocks.corner_for(@map.point(later.seed), later.place))
     }
 
     seed = @map.point(merge.seed)
@@ -58,6 +57,7 @@ pub fn Merger.merge_next(edit self) -> Bool {
     }
   }
 
+  @is_finished = true
   false
 }
 
@@ -190,6 +190,12 @@ fn Merger.rank_rim(edit self, merge: Merge) {
   })
 
   for offer in @offers { @ranking.add(offer) }
+}
+
+// Lets the versions so far be read. If no merge remains, it also frees the map.
+pub fn Merger.pause(edit self) {
+  @history.file_recent()
+  if @is_finished { @map.discard_cells() }
 }
 
 pub fn Merger.into_history(take self) -> History { @history }

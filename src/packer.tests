@@ -59,6 +59,7 @@ test "repacking from a bookmark gives the same as starting again" {
   var history = History(original)
   history.change(point, 0)
   history.end_merge(class, 0, 1, 0)
+  history.file_recent()
 
   band = history.first_changed_band(0, 1)
   expect band == point.y / 2
