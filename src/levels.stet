@@ -24,20 +24,53 @@ pub fn Merge.priority(self) -> Int { Int(@saving) * 256 - @size }
 
 fn Merge.level(self) -> Int { Int(@saving) >> 8 }
 
-// Negative levels take the odd places in a list.
-fn place_of(level: Int) -> Size {
+// Negative levels take the odd slots in a list.
+fn slot_of(level: Int) -> Size {
   if level >= 0 { 2 * level } else { -2 * level - 1 }
 }
 
-// Merges by their level. Each core fills its own.
-pub type Levels { by_place: List<List<Merge>> }
+// A level's merges are packed into a word each. From the lowest byte, that has the size, `from`,
+// `to`, the place, the saving's low byte, and three bytes for the distance from the last seed. A
+// word with a size of 0 has a whole seed instead, for when that distance won't fit.
+data Level { words: List<u64> = [], last_seed: Size = 0 }
 
-pub fn Levels.new() -> Levels { Levels { by_place: [] } }
+fn Level.add(edit self, merge: Merge) {
+  if not (0 <= merge.seed - @last_seed < 1 << 24) {
+    @words.push(u64(merge.seed) << 8)
+    @last_seed = merge.seed
+  }
+
+  var word = u64(merge.seed - @last_seed)
+  for byte in [u8(merge.saving & 0xff), merge.place, merge.to, merge.from, merge.size] {
+    word = (word << 8) | u64(byte)
+  }
+
+  @words.push(word)
+  @last_seed = merge.seed
+}
+
+fn Level.unpack(self, level: Int, edit merges: List<Merge>) {
+  var seed: Size = 0
+  for word in @words {
+    [size, from, to, place, low_saving, ..] = word.le_bytes()
+    if size == 0 {
+      seed = Int(word >> 8)
+    } else {
+      seed += Int(word >> 40)
+      merges.push(Merge { seed, saving: i32(level * 256 + low_saving), size, from, to, place })
+    }
+  }
+}
+
+// Merges by their level. Each core fills its own.
+pub type Levels { by_slot: List<Level> }
+
+pub fn Levels.new() -> Levels { Levels { by_slot: [] } }
 
 pub fn Levels.add(edit self, merge: Merge) {
-  place = place_of(merge.level())
-  if place >= @by_place.size { @by_place.grow_to(place + 1, []) }
-  @by_place[place].push(merge)
+  slot = slot_of(merge.level())
+  if slot >= @by_slot.size { @by_slot.grow_to(slot + 1, Level {}) }
+  @by_slot[slot].add(merge)
 }
 
 // A merge that arrived after its level was sorted.
@@ -89,12 +122,14 @@ pub inline fn Queue.upcoming(self) -> Merge? { @sorted.get(@sorted.size - 12) }
 
 fn Queue.sort_next_level(edit self) {
   var reach: Size = 0
-  for part in @parts { reach = max(reach, part.by_place.size / 2 + 1) }
+  for part in @parts { reach = max(reach, part.by_slot.size / 2 + 1) }
   @level = min(@level, reach)
   while @sorted.is_empty() and @level > 0 - reach {
     @level -= 1
     for edit part in @parts {
-      if edit part.by_place.get(place_of(@level)) is some(merges) { @sorted.extend(merges.take()) }
+      if edit part.by_slot.get(slot_of(@level)) is some(filed) {
+        replace(edit filed, Level {}).unpack(@level, edit @sorted)
+      }
     }
   }
 

@@ -26,3 +26,14 @@ test "it matches a list that's kept sorted" (steps: List<(Few, Few, Bool)?>) {
     }
   }
 }
+
+test "a merge comes back whole, however far its seed is from the last" (sample: Merge) {
+  merges = [0, (1 << 24) - 1, (1 << 25) - 1, 5, 1 << 50].map(seed => {
+    Merge { ..sample, seed, size: max(sample.size, 1) }
+  })
+
+  var level = Level {}, unpacked = List<Merge>()
+  for merge in merges { level.add(merge) }
+  level.unpack(sample.level(), edit unpacked)
+  expect unpacked == merges
+}

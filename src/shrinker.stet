@@ -48,12 +48,12 @@ fn audited(
   rules: Rules,
   original: BandedMap,
   history: History,
-  chosen: Under,
+  take chosen: Under,
   unmerged_size: Size,
 ) -> Shrunk {
-  claim result.file == chosen.packing.file
+  claim result.file == old chosen.packing.file
 
-  Under { merge_count, packing } = chosen
+  Under { merge_count, packing } = take chosen
   parts = parallel.filled_by(packing.section_count(), section => {
     var part = Audit(), before = List<Class>()
     packing.unpack_section(section, Version { original, history, merge_count }, (band, shipped) => {
