@@ -5,7 +5,6 @@ import ./bands { BandedMap }
 import ./checkpoints { Over, Reached, Under }
 import ./grid { Class }
 import ./history { History, Version }
-import ./packed
 import ./packer { Packed }
 import ./rules { Rules }
 
@@ -17,7 +16,6 @@ pub type Refusal =
 
 pub fn shrink(rules: Rules, original: BandedMap, budget: Size) -> Shrunk fails Refusal {
   claim if succeeds { result.file.size <= budget }
-  tested claim if succeeds { is_faithful(rules, original, result) }
 
   for class, area in original.areas {
     if area > 0 and rules.classes[class] is none { fail :unlisted_class(u8(class)) }
@@ -30,17 +28,6 @@ pub fn shrink(rules: Rules, original: BandedMap, budget: Size) -> Shrunk fails R
   Reached { history, unmerged_size, over, under } = take reached
   chosen = if over is some(last) { narrow(original, history, last, under, budget) } else { under }
   audited(rules, original, history, chosen, unmerged_size)
-}
-
-// Whether the file unpacks to a map of the same shape that keeps the rules, and has these tallies.
-spec fn is_faithful(rules: Rules, original: BandedMap, shrunk: Shrunk) -> Bool {
-  shipped = packed.decode(shrunk.file) catch _ { return false }
-  cells = original.whole().cells
-  shipped.width == original.width
-    and audit.obeys(rules, cells, shipped.cells)
-    and (every class: Class {
-      audit.is_tally_of(shrunk.tallies[class], class, cells, shipped.cells, cells.size)
-    })
 }
 
 // The audit is of what a phone will see, so it covers the coder as well as the merges.

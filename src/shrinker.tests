@@ -1,4 +1,5 @@
 import ./grid { Grid }
+import ./packed
 import ./packer
 import ./reference/merger { Merger }
 import ./reference/shrinker as reference
@@ -7,11 +8,26 @@ import ./samples { Blotches, Farm, drawn }
 
 type Percent = Int where 0 <= it <= 100
 
-// Even a small map has several of these bands.
-fn banded(whole: Grid) -> BandedMap { BandedMap.of(whole, 4) }
+// The bands are low, so that even a small map has several.
+fn shrink_grid(rules: Rules, original: Grid, budget: Size) -> Shrunk fails Refusal {
+  tested claim if succeeds { is_faithful(rules, original, result) }
+
+  shrink(rules, BandedMap.of(original, 4), budget)
+}
+
+// Whether the file unpacks to a map of the same shape that keeps the rules, and has these tallies.
+spec fn is_faithful(rules: Rules, original: Grid, shrunk: Shrunk) -> Bool {
+  shipped = packed.decode(shrunk.file) catch _ { return false }
+  cells = original.cells
+  shipped.width == original.width
+    and audit.obeys(rules, cells, shipped.cells)
+    and (every class: Class {
+      audit.is_tally_of(shrunk.tallies[class], class, cells, shipped.cells, cells.size)
+    })
+}
 
 fn smallest_size(farm: Rules, original: Grid) -> Size {
-  _ = shrink(farm, banded(original), 0) catch :over_budget(size) { return size }
+  _ = shrink_grid(farm, original, 0) catch :over_budget(size) { return size }
   panic("a map can't fit in no bytes")
 }
 
@@ -37,24 +53,24 @@ test "every budget from the smallest reported is met, within the rules" (
   (farm, original) = (recipe.rules(), blotches.grid(5))
   smallest = smallest_size(farm, original)
   budget = smallest + (packer.encode(original).size - smallest) * slack / 100
-  shrunk = shrink(farm, banded(original), budget)
+  shrunk = shrink_grid(farm, original, budget)
   expect shrunk.file.size <= budget
   expect_rules_kept(recipe, original, packed.decode(shrunk.file))
-  expect shrink(farm, banded(original), smallest - 1) fails :over_budget(_)
+  expect shrink_grid(farm, original, smallest - 1) fails :over_budget(_)
 }
 
 const loose = Farm { rice_drift: 100, cotton_drift: 10, max_speck: 8, seed: 2 }
 
 test "a map that already fits isn't changed" {
   original = samples.speckled_fields(40)
-  shrunk = shrink(loose.rules(), banded(original), packer.encode(original).size)
+  shrunk = shrink_grid(loose.rules(), original, packer.encode(original).size)
   expect packed.decode(shrunk.file) == original and shrunk.merge_count == 0
 }
 
 test "merging stops once the budget is met" {
   (farm, original) = (loose.rules(), samples.speckled_fields(120))
   budget = packer.encode(original).size - each(1, 2, 3, 50, 51, 52, 300)
-  shrunk = shrink(farm, banded(original), budget)
+  shrunk = shrink_grid(farm, original, budget)
   expect_rules_kept(loose, original, packed.decode(shrunk.file))
 
   var merger = Merger(farm, original)
@@ -73,16 +89,16 @@ test "merges that only make the file larger don't count against the smallest siz
 
   size = packer.encode(clean).size
   expect smallest_size(farm, speckled) == size
-  expect packed.decode(shrink(farm, banded(speckled), size).file) == clean
+  expect packed.decode(shrink_grid(farm, speckled, size).file) == clean
 }
 
 test "a class that the rules don't list is refused, even if the map fits" {
-  expect shrink(loose.rules(), banded(drawn("107")), 1000) fails :unlisted_class(7)
+  expect shrink_grid(loose.rules(), drawn("107"), 1000) fails :unlisted_class(7)
 }
 
 fn expect_same_as_reference(farm: Rules, original: Grid, budget: Size) {
   expected = reference.shrink(farm, original, budget) catch :over_budget(size) {
-    _ = shrink(farm, banded(original), budget) catch :over_budget(smallest) {
+    _ = shrink_grid(farm, original, budget) catch :over_budget(smallest) {
       expect smallest == size
       return
     }
@@ -90,7 +106,7 @@ fn expect_same_as_reference(farm: Rules, original: Grid, budget: Size) {
     panic("the budget should have been missed")
   }
 
-  shrunk = shrink(farm, banded(original), budget)
+  shrunk = shrink_grid(farm, original, budget)
   expect shrunk.file == expected.file
   expect shrunk.merge_count == expected.merge_count
   expect shrunk.unmerged_size == expected.unmerged_size
