@@ -1,6 +1,5 @@
 // Decides which merges a speck may make, and what each is worth.
 import parallel
-import cpu/simd512
 import ./bands { BandedMap }
 import ./blocks
 import ./canvas { Canvas, Code, Palette }
@@ -75,7 +74,6 @@ simd fn Appraiser.add_for_row(
   edit tracer: Tracer,
   edit merges: List<Merge>,
 ) {
-  simd512.enable()
   for x in firsts {
     first = Point { x, y }
     glance = specks.glance(map, first, @max_speck)
@@ -136,7 +134,6 @@ simd fn Appraiser.add_for_compact(
   allowed: CodeSet,
   edit merges: List<Merge>,
 ) -> Bool {
-  simd512.enable()
   scene = Scene(map, speck.corner)
   inside = map.inside(speck.corner)
   covers = prices.covers_of(speck.shape)

@@ -1,6 +1,5 @@
 // A map that's kept as runs of cells, which for a district is about a sixth of the memory. It's
 // read a band of rows at a time.
-import arrays
 import masks
 import parallel
 import ./grid { Class, Grid, class_count }
@@ -91,7 +90,7 @@ pub fn BandedMap.read_band_as(self, band: Size, labels: [u8], edit cells: List<u
   size = min(@band_height, @height - band * @band_height) * @width
   cells.grow_to(size + longest_run, 0)
   match @bands[band] {
-    :runs(palette, runs) => expand(arrays.map(palette, class => labels[class]), runs, edit cells)
+    :runs(palette, runs) => expand(palette, labels, runs, edit cells)
     :cells(kept) => for at, class in kept { cells[at] = labels[class] }
   }
 
@@ -140,9 +139,9 @@ fn count_areas(cells: [Class]) -> Areas {
 }
 
 // Each run is written at the longest length, and the next covers the excess.
-simd fn expand(palette: [Class; palette_size], runs: [u8], edit cells: [Class]) {
+simd fn expand(palette: [Class; palette_size], labels: [u8], runs: [u8], edit cells: [Class]) {
   var longest = [[u8(0); longest_run]; palette_size], at: Size = 0
-  for place, class in palette { longest[place] = [class; longest_run] }
+  for place, class in palette { longest[place] = [labels[class]; longest_run] }
   for run in runs {
     cells[at..at + longest_run].copy_from(longest[run % palette_size])
     at += Int(run / palette_size) + 1

@@ -3,7 +3,6 @@
 // Every merge that the table permits is always in the ranking, because a speck is ranked again
 // whenever it grows or a cell beside it changes. Merges that are out of date stay there too, and
 // are dropped when their turn comes.
-import cpu/simd512
 import ./appraiser { Appraiser, CodeSet }
 import ./bands { BandedMap }
 import ./blocks { Block, Shape }
@@ -80,7 +79,6 @@ fn Merger.try_traced(edit self, merge: Merge, seed: Point) -> Bool {
 
 // Does the same in one block.
 simd fn Merger.try_compact(edit self, merge: Merge, seed: Point) -> Bool {
-  simd512.enable()
   (from, to) = (@map.palette.codes[merge.from], @map.palette.codes[merge.to])
   corner = blocks.corner_for(seed, merge.place)
   scene = Scene(@map, corner)

@@ -1,6 +1,4 @@
 // The chance of a yes in each context, which is learned from the earlier answers there.
-import hint
-import cpu/simd512
 
 // In 65,536ths. No answer's chance is below `least_chance`.
 pub type Chance = Int where 0 <= it < 65_536
@@ -40,7 +38,6 @@ pub inline fn mature_chance(odds: Mature) -> Chance { (odds + yes_goal) >> 16 }
 
 pub inline fn chance(odds: Odds) -> Chance {
   if odds < 0 { return mature_chance(odds) }
-  hint.cold_path()
   ((odds ^ half) >> 16) & 0xffff
 }
 
@@ -57,7 +54,6 @@ pub inline fn after(odds: Odds, if_no: NoMask) -> Odds {
     return (odds * (65_536 - mature_rate) + if_no * ((yes_goal - no_goal) * mature_rate)) >> 16
   }
 
-  hint.cold_path()
   seen = odds >> 32
   fraction = (odds & 0xffff_ffff) ^ half
   goal = yes_goal + if_no * (yes_goal - no_goal)
@@ -88,7 +84,6 @@ pub fn Answers.clear(edit self) {
 // Most answers repeat the context of a yes just before them, and reading back odds that were just
 // stored is slow. So this gives them the table's spare context, and they use a register instead.
 pub simd fn Answers.mark_repeats(edit self, spare: Answer) {
-  simd512.enable()
   var end = @size
   while end > block_size {
     edit block = @items[end - block_size - 1..end]
@@ -137,7 +132,6 @@ pub fn learn(edit learned: [Odds], edit answers: Answers) {
 fn learn_each(edit learned: [Odds], last_context: Int, edit answers: [Answer]) -> Int {
   require 0 <= last_context < learned.size
 
-  hint.no_inline()
   var context = last_context, carried: Odds = learned[context]
   for edit answer in answers {
     if_no = Int(answer) >> 63
@@ -151,7 +145,6 @@ fn learn_each(edit learned: [Odds], last_context: Int, edit answers: [Answer]) -
       learned[context] = after(odds, if_no)
       carried = after_yes(odds)
     } else {
-      hint.cold_path()
       answer = i32(chance(odds) ^ if_no)
       carried = after(odds, if_no)
       learned[context] = carried

@@ -1,6 +1,5 @@
 // A binary arithmetic coder. It codes a series of yes-or-no answers, each by its chance, so that
 // one that's easy to guess takes a small fraction of a bit.
-import hint
 import ./odds { Answer, Answers, Mature, Odds, Run, least_chance }
 
 // Each answer takes more than least_chance / 65,536 of a bit, so a byte can't hold this many.
@@ -84,7 +83,6 @@ simd fn Interval.put_each(edit self, chances: [Answer], edit bytes: [u8]) -> Siz
     interval.low += (interval.span - span) & (Int(chance) >> 63)
     interval.span = span
     while interval.has_settled_byte() {
-      hint.cold_path()
       bytes[size] = u8(interval.low >> 24)
       size += 1
       interval.drop_settled_byte()
@@ -160,7 +158,6 @@ pub inline fn Decoder.get_yeses(edit self, edit learned: Odds, most: Size) -> Si
 
 inline fn Decoder.read_settled(edit self) {
   while @interval.has_settled_byte() {
-    hint.cold_path()
     byte = @input.get(@at) else fail OutOfInput {}
     @at += 1
     @offset = (@offset << 8) + byte

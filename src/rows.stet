@@ -1,5 +1,4 @@
 // Asks model.stet's questions about a whole row at once, to pack it or to unpack it.
-import hint
 import masks
 import ./grid { Class }
 import ./model { Model, Neighbors }
@@ -192,7 +191,6 @@ inline fn copy_roughly(from: [Answer], edit to: [Answer], count: Int) {
   to[..copy_size].copy_from(from[..copy_size])
   var at = copy_size
   while at < count {
-    hint.cold_path()
     to[at..at + copy_size].copy_from(from[at..at + copy_size])
     at += copy_size
   }

@@ -4,7 +4,6 @@
 // Patches aren't labeled, since a speck is cheap to find again whenever it's needed. Most are found
 // in one block, all at once. The rest are traced cell by cell.
 import masks
-import cpu/simd512
 import ./blocks { Place, Shape }
 import ./canvas { Canvas }
 import ./grid { Class, Point }
@@ -67,7 +66,6 @@ pub inline fn glance(map: Canvas, first: Point, max_size: SpeckSize) -> Glance {
 // left and above, and aren't joined to the row above by the next few.
 // `above` is empty for the top row.
 pub simd fn list_firsts(above: [Class], row: [Class], edit firsts: List<Size>) {
-  simd512.enable()
   firsts.clear()
   var x: Size = 0
   while x < row.size {
