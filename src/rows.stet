@@ -13,6 +13,9 @@ const part_size = 1024
 // Answers are copied this many at a time, even if fewer are needed.
 const copy_size = 32
 
+// Missed cells are listed this many at a time, which is nearly always all of a vector's.
+const list_size = 12
+
 // The last three rows of a map. Cell x is at index x + 2, and there are zeros on both sides.
 pub type Rows {
   model: Model,
@@ -21,11 +24,13 @@ pub type Rows {
   above: List<Class>,
   current: List<Class>,
   patterns_above: List<u8>,  // each cell's pattern, if w and ww turn out to match n
-  // for each cell of a part, a yes to its first guess
+
+  // For each cell of a part, a yes to its first guess, and which of its other guesses is right.
   first_guesses: [Answer; part_size + copy_size] = [0; part_size + copy_size],
-  turns: [Outcome; part_size] = [0; part_size],  // which of its other guesses is right
-  // the cells of that part whose first guess is wrong
-  missed: [u16; part_size + 12] = [0; part_size + 12],
+  turns: [Outcome; part_size] = [0; part_size],
+
+  // The cells of that part whose first guess is wrong.
+  missed: [u16; part_size + list_size] = [0; part_size + list_size],
 }
 
 pub fn Rows.new(cell_model: Model, width: Size) -> Rows {
@@ -102,17 +107,16 @@ simd fn Rows.guess_first(edit self, start: Size, size: Size) -> Size {
     var misses = masks.bitmask_x64(k => row[k + 1] != row[k + 2])
     if size - at < lanes { misses &= (u64(1) << (size - at)) - 1 }
 
-    // Twelve at a time is nearly always enough, so this loop is easy to predict.
     var listed = miss_count
     miss_count += misses.count_ones()
     while misses != 0 {
-      edit places = @missed[listed..listed + 12]
-      for k in 0..12 {
+      edit places = @missed[listed..listed + list_size]
+      for k in 0..list_size {
         places[k] = u16(at + masks.first_set_bit(misses))
         misses = masks.clear_first_set_bit(misses)
       }
 
-      listed += 12
+      listed += list_size
     }
   }
 
