@@ -4,6 +4,7 @@
 - **Should specks be ranked by bits saved, or by bits saved for each cell changed?** SPEC.md says bits saved, so that's the ranking. It takes a ragged patch of eight cells before a lone cell. The other would meet a budget with fewer cells changed.
 - **Should a map that misses its budget still be written?** SPEC.md only has the command say so. It isn't written, so that a script can't send it by mistake. The message gives a budget that can be met.
 - **Is drift the net change in a crop's cells?** It's taken to be, since SPEC.md speaks of the count. A crop that loses 100 cells and gains 100 elsewhere hasn't drifted. The report shows both numbers.
+- **May the packed format, or the search for the last merge, change for speed?** Tuning kept every output byte, so neither did. But the format is one stream that can't be split among cores, and the search packs the map about ten times. Those are most of the time that's left.
 
 ## Rules that must always hold
 1. A warning is on the phone's map exactly where it was on the original: none is added, removed or turned into another.

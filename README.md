@@ -37,22 +37,29 @@ A map is a PGM file (P2 or P5) whose gray levels, from 0 to 255, are the classes
 Every class in the map has to be listed.
 
 ## Speed
-These are for halving the packed size, on one core.
+These are for a whole district of 7,000 by 7,000 cells in 14 classes, which takes 2.2 MB with no merges.
 
-| Map | Cells | Time | Memory |
+| Job | Four cores | One core | Memory |
 |-|-:|-:|-:|
-| The example district | 4 million | 0.3 s | 17 MB |
-| The example district | 25 million | 2.4 s | 100 MB |
-| The example district | 100 million | 11 s | 380 MB |
-| Pure noise in four classes | 4 million | 10 s | 210 MB |
+| Shrink it to 60% | 1.0 s | 2.7 s | 70 MB |
+| Unpack that | 0.2 s | 0.2 s | 5 MB |
+| Miss a budget | 0.45 s | 1.5 s | 65 MB |
+
+    python3 bench/whole_district.py 7000 > tmp/whole.pgm
+    sh bench/time.sh tmp/cropmap tmp/whole.pgm
+
+Most of a shrink is spent packing the map about ten times, to find just where it comes to fit. Pure noise is far slower: 4 million cells take 3 s and 180 MB. A map takes more memory if it has over 16 classes, is in the text form, or comes from a pipe. `STET_CORES` limits the cores, and doesn't change the file.
 
 ## What's proved, checked and tested
-**Proved.** `shrink` never saves a file that's over the budget. No PGM file can crash its reader, short of running out of memory. The counts of each class's cells before, lost, gained and after are exact. Laying them out in the report is only tested.
+**Proved.** `shrink` never saves a file that's over the budget. A release also proves that no file can crash the parser of PGM headers and whole PGM files, short of running out of memory. Reading a binary map in pieces, and keeping it as runs, are only tested.
 
-**Checked on every run.** Before it saves, `shrink` unpacks its own bytes and audits them against the original: no warning was added or removed, every changed cell made a permitted change from its original class, and every crop is within its drift. It's proved that the audit accepts exactly the maps that keep those rules, and that the shrinker returns no map that fails it. A failed audit would be a bug, and ends the run with nothing saved.
+**Checked on every run.** Before it saves, `shrink` unpacks its own bytes and audits them against the original: no warning was added or removed, every changed cell made a permitted change from its original class, and every crop is within its drift. A failed audit would be a bug, and ends the run with nothing saved.
 
 **Only tested.**
-- The merges pass that audit, and end only when no permitted merge remains. Each step is compared with a search of all possible merges, on generated maps.
+- The audit accepts exactly the maps that keep those rules, and the shrinker returns no map that breaks them.
+- The report's counts of each class's cells before, lost, gained and after are exact, and are laid out correctly.
+- The merges pass the audit, and end only when no permitted merge remains. Each step is compared with a search of all possible merges, on generated maps.
+- The savings, the order of merges, the file and the size in a refusal are those of the plain version in src/reference.
 - The estimates of bits saved, the ranking, and that merging stops once the map fits.
 - Unpacking undoes packing, and refuses a file that's damaged or cut short.
 - Maps and rules are read as they were written, and a failed save leaves the old file whole.
