@@ -1,7 +1,9 @@
 // Compares a finished map with its original. It knows nothing of patches or merges, so a mistake in
 // those can't get past it.
+part proofs/audit
+
 import masks
-import ./grid { Class, class_count }
+import ./grid { Areas, Class, are_areas_of, area, class_count }
 import ./rules { Drift, Rules }
 
 // What happened to one class, in cells.
@@ -9,40 +11,119 @@ pub data Tally { before: Int = 0, after: Int = 0, lost: Int = 0, gained: Int = 0
 
 // What has changed in the cells that have been compared so far.
 pub type Audit {
+  changes: Changes = Changes {},
+  pub readonly original: ProofOnly<List<Class>> = proof_only([]),
+  pub readonly shipped: ProofOnly<List<Class>> = proof_only([]),
+}
+  claim @shipped.size == @original.size
+  claim @changes.are_of(paired(@original, @shipped, @original.size))
+
+data Changes {
   lost: [Int; class_count] = [0; class_count],
   gained: [Int; class_count] = [0; class_count],
   // For each class, a bit for each other class that one of its cells became.
   became: [[u64; 4]; class_count] = [[0; 4]; class_count],
 }
 
-pub fn Audit.new() -> Audit { Audit {} }
+pub fn Audit.new() -> Audit {
+  claim result.original == [] and result.shipped == []
 
-pub simd fn Audit.compare(edit self, original: [Class], shipped: [Class]) {
+  Audit {}
+}
+
+pub fn Audit.compare(edit self, original: [Class], shipped: [Class]) {
   require original.size == shipped.size
+  claim @original == old @original + original and @shipped == old @shipped + shipped
 
-  whole_blocks = original.size - original.size % 64
-  for at in 0..whole_blocks by 64 {
+  proof pairs_join(@original, @shipped, original, shipped)
+  @changes.count_all(original, shipped, proof_only(paired(@original, @shipped, @original.size)))
+  (@original, @shipped) = (proof_only(@original + original), proof_only(@shipped + shipped))
+}
+
+simd fn Changes.count_all(edit self, original: [Class], shipped: [Class], seen: ProofOnly<Pairs>) {
+  require original.size == shipped.size
+  proved require @are_of(seen)
+  claim @are_of(seen + paired(original, shipped, original.size))
+
+  block_count = original.size / 64
+  for block in 0..block_count {
+    invariant @are_of(seen + paired(original, shipped, 64 * block))
+
+    at = 64 * block
     var changed = masks.bitmask_x64(k => original[at + k] != shipped[at + k])
+    spec var done = 0
     while changed != 0 {
+      invariant 0 <= done <= 64
+      invariant every k in 0..64 {
+        has_bit(changed, k) == (k >= done and original[at + k] != shipped[at + k])
+      }
+
+      invariant @are_of(seen + paired(original, shipped, at + done))
+
       k = masks.first_set_bit(changed)
+      prove every i in at + done..at + k {
+        not has_bit(changed, i - at) and original[i] == shipped[i]
+      }
+
+      proof skip_unchanged(self, seen, original, shipped, at + done, at + k)
       changed = masks.clear_first_set_bit(changed)
-      @count_change(original[at + k], shipped[at + k])
+      @count(
+        original[at + k],
+        shipped[at + k],
+        proof_only(seen + paired(original, shipped, at + k)),
+      )
+      spec done = k + 1
     }
+
+    prove every i in at + done..at + 64 {
+      not has_bit(changed, i - at) and original[i] == shipped[i]
+    }
+
+    proof skip_unchanged(self, seen, original, shipped, at + done, at + 64)
   }
 
-  for at in whole_blocks..original.size {
-    if original[at] != shipped[at] { @count_change(original[at], shipped[at]) }
+  for at in 64 * block_count..original.size {
+    invariant @are_of(seen + paired(original, shipped, at))
+
+    proof if original[at] == shipped[at] {
+      skip_unchanged(self, seen, original, shipped, at, at + 1)
+    }
+
+    if original[at] != shipped[at] {
+      @count(original[at], shipped[at], proof_only(seen + paired(original, shipped, at)))
+    }
   }
 }
 
-inline fn Audit.count_change(edit self, from: Class, to: Class) {
+inline fn Changes.count(edit self, from: Class, to: Class, seen: ProofOnly<Pairs>) {
+  proved require from != to, @are_of(seen)
+  claim @are_of(seen + [(from, to)])
+
+  spec before = self
   @lost[from] += 1
   @gained[to] += 1
   @became[from][to / 64] |= u64(1) << (to % 64)
+  prove every a: Class {
+    every b: Class { @has(a, b) == (before.has(a, b) or (a == from and b == to)) }
+  }
 }
 
-// Adds the audit of another part of the map.
-pub fn Audit.join(edit self, other: Audit) {
+fn Changes.has(self, from: Class, to: Class) -> Bool {
+  (@became[from][to / 64] >> (to % 64)) & 1 == 1
+}
+
+fn Changes.add(edit self, other: Changes) {
+  claim every class: Class {
+    @lost[class] == (old @lost)[class] + other.lost[class]
+      and @gained[class] == (old @gained)[class] + other.gained[class]
+  }
+
+  claim every from: Class {
+    every to: Class {
+      @has(from, to) == ((old self).has(from, to) or other.has(from, to))
+    }
+  }
+
   for class in 0..class_count {
     @lost[class] += other.lost[class]
     @gained[class] += other.gained[class]
@@ -50,30 +131,96 @@ pub fn Audit.join(edit self, other: Audit) {
   }
 }
 
+// Adds the audit of the next part of the map.
+pub fn Audit.join(edit self, other: Audit) {
+  claim @original == old @original + other.original and @shipped == old @shipped + other.shipped
+
+  proof pairs_join(@original, @shipped, other.original, other.shipped)
+  @changes.add(other.changes)
+  @original = proof_only(@original + other.original)
+  @shipped = proof_only(@shipped + other.shipped)
+}
+
 // Returns a tally for each class, given the original's areas.
-pub fn Audit.tallies(self, areas: [Size; class_count]) -> List<Tally> {
+pub fn Audit.tallies(self, areas: Areas) -> List<Tally> {
   claim result.size == class_count
+  claim if are_areas_of(areas, @original) { are_tallies_of(result, @original, @shipped) }
+
+  prove every class: Class {
+    @changes.lost[class] == range_list(0, @original.size)
+        .count(at => @original[at] == class and @shipped[at] != class)
+      and area(@shipped, class)
+        == area(@original, class) - @changes.lost[class] + @changes.gained[class]
+  } by {
+    pairs_balance(@original, @shipped, @original.size, class)
+  }
 
   List.filled_by(class_count, class => {
-    (before, lost, gained) = (areas[class], @lost[class], @gained[class])
+    (before, lost, gained) = (areas[class], @changes.lost[class], @changes.gained[class])
     Tally { before, after: before - lost + gained, lost, gained }
   })
 }
 
-pub fn Audit.is_acceptable(self, rules: Rules, areas: [Size; class_count]) -> Bool {
-  for from, counts in @tallies(areas) {
-    if rules.drift(u8(from)) is some(drift) {
-      if (counts.after - counts.before).abs() > drift.allowance(areas[from]) { return false }
+pub fn Audit.is_acceptable(self, rules: Rules, areas: Areas) -> Bool {
+  // It accepts all the maps that obey the three rules, and no others.
+  claim if are_areas_of(areas, @original) { result == obeys(rules, @original, @shipped) }
+
+  @keeps_areas(rules, areas) and @has_only_permitted(rules)
+}
+
+fn Audit.keeps_areas(self, rules: Rules, areas: Areas) -> Bool {
+  claim if are_areas_of(areas, @original) {
+    result == every class: Class { keeps_area(rules, class, @original, @shipped) }
+  }
+
+  for at, counts in @tallies(areas) {
+    invariant if are_areas_of(areas, @original) {
+      every class: Class { class >= at or keeps_area(rules, class, @original, @shipped) }
     }
 
-    if counts.lost == 0 { continue }
-    for to in 0..class_count {
-      happened = (@became[from][to / 64] >> (to % 64)) & 1 == 1
-      if happened and not rules.permits(u8(from), u8(to)) { return false }
+    prove if are_areas_of(areas, @original) {
+      is_tally_of(counts, u8(at), @original, @shipped, @original.size)
+    }
+
+    drift = rules.drift(u8(at)) else continue
+    if (counts.after - counts.before).abs() > drift.allowance(areas[at]) {
+      prove if are_areas_of(areas, @original) { not keeps_area(rules, u8(at), @original, @shipped) }
+      return false
     }
   }
 
   true
+}
+
+fn Audit.has_only_permitted(self, rules: Rules) -> Bool {
+  claim result == every at in 0..@original.size { may_change(rules, @original[at], @shipped[at]) }
+
+  spec pairs = paired(@original, @shipped, @original.size)
+  for from in 0..class_count {
+    invariant every pair in pairs { pair.0 >= from or may_change(rules, pair.0, pair.1) }
+
+    prove @changes.lost[from] == losses(pairs, u8(from))
+    if @changes.lost[from] == 0 { continue }
+    for to in 0..class_count {
+      invariant every pair in pairs {
+        pair.0 != from or pair.1 >= to or may_change(rules, pair.0, pair.1)
+      }
+
+      if @changes.has(u8(from), u8(to)) and not rules.permits(u8(from), u8(to)) { return false }
+    }
+  }
+
+  prove every at in 0..pairs.size {
+    pairs[at] == (@original[at], @shipped[at]) and may_change(rules, @original[at], @shipped[at])
+  }
+
+  true
+}
+
+pub spec fn are_tallies_of(tallies: [Tally], original: [Class], shipped: [Class]) -> Bool {
+  tallies.size == class_count and every class: Class {
+    is_tally_of(tallies[class], class, original, shipped, original.size)
+  }
 }
 
 // Whether the counts are right for the cells before `end`.
@@ -93,14 +240,16 @@ pub spec fn is_tally_of(
     and counts.gained == counts.after - counts.before + counts.lost
 }
 
-pub spec fn area(cells: [Class], class: Class) -> Int { cells.count(cell => cell == class) }
-
 // The three rules of SPEC.md. They read the table directly, and share no code with the check.
 pub spec fn obeys(rules: Rules, original: [Class], shipped: [Class]) -> Bool {
   shipped.size == original.size
     and (every at in 0..original.size { keeps_warning(rules, original[at], shipped[at]) })
     and (every at in 0..original.size { is_permitted(rules, original[at], shipped[at]) })
     and (every class: Class { keeps_area(rules, class, original, shipped) })
+}
+
+pub spec fn may_change(rules: Rules, from: Class, to: Class) -> Bool {
+  keeps_warning(rules, from, to) and is_permitted(rules, from, to)
 }
 
 pub spec fn keeps_warning(rules: Rules, from: Class, to: Class) -> Bool {

@@ -2,9 +2,7 @@
 // read a band of rows at a time.
 import masks
 import parallel
-import ./grid { Class, Grid, class_count }
-
-pub type Areas = [Size; class_count]
+import ./grid { Areas, Class, Grid, class_count }
 
 const longest_run = 16
 const palette_size = 16

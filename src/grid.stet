@@ -45,9 +45,17 @@ pub inline fn Grid.each_beside(self, point: Point, visit: fn(Point)) {
   if y + 1 < @height { visit(Point { x, y: y + 1 }) }
 }
 
-// Returns how many cells each class has.
-pub fn Grid.areas(self) -> [Size; class_count] {
-  var areas: [Size; class_count] = [0; class_count]
+// How many cells each class has.
+pub type Areas = [Size; class_count]
+
+pub spec fn are_areas_of(areas: Areas, cells: [Class]) -> Bool {
+  every class: Class { areas[class] == area(cells, class) }
+}
+
+pub spec fn area(cells: [Class], class: Class) -> Int { cells.count(cell => cell == class) }
+
+pub fn Grid.areas(self) -> Areas {
+  var areas: Areas = [0; class_count]
   for class in @cells { areas[class] += 1 }
   areas
 }

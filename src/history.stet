@@ -1,7 +1,7 @@
 // Remembers the merges that a map has been through, so that it can be read as it was after any of
 // them, by several cores at once.
-import ./bands { Areas, BandedMap }
-import ./grid { Class, Point }
+import ./bands { BandedMap }
+import ./grid { Areas, Class, Point }
 
 // Each band has one page, unless it's very wide.
 const page_size = 65_536
