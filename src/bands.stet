@@ -20,7 +20,7 @@ pub type BandedMap {
   pub readonly areas: Areas = [0; class_count],  // how many cells each class has
   bands: List<Band> = [],
   pub readonly cells: ProofOnly<List<Class>> = proof_only([]),  // all that `add_rows` was given
-} where width > 0, band_height >= 2
+} where width > 0, band_height >= 2, band_height * width <= 1 << 57
   claim @cells.size == @height * @width
   claim (@bands.size - 1) * @band_height < @height <= @bands.size * @band_height
   // The areas and the runs are exactly those of the cells.
@@ -41,7 +41,7 @@ pub spec fn BandedMap.cells_in(self, first: Int, end: Int) -> [Class] {
 
 // Returns a map with no rows yet. The bands' height is a power of two.
 pub fn BandedMap.new(width: Size, band_height: Size) -> BandedMap {
-  require width > 0, band_height >= 2
+  require width > 0, band_height >= 2, band_height * width <= 1 << 57
 
   BandedMap { width, band_height }
 }
@@ -57,11 +57,13 @@ pub fn BandedMap.of(whole: Grid, band_height: Size? = none) -> BandedMap {
 // Only the last call may end in the middle of a band.
 pub fn BandedMap.add_rows(edit self, cells: [Class]) {
   require @height % @band_height == 0, cells.size % @width == 0
+  proved require @cells.size + cells.size <= 1 << 56
+  claim never panics
   claim @cells == old @cells + cells
   claim @height == old @height + cells.size / @width
   claim @width == old @width and @band_height == old @band_height
 
-  size = @band_size()
+  size = @band_height * @width
   proof whole_bands(@bands.size, @band_height, @height, @width)
   add_bands(edit @bands, edit @areas, cells, size, proof_only(@cells))
   @height += cells.size / @width
@@ -73,16 +75,20 @@ fn add_bands(
   edit bands: List<Band>,
   edit areas: Areas,
   cells: [Class],
-  size: Size,
+  size: Int,
   earlier: ProofOnly<List<Class>>,
 ) {
   require size > 0
-  proved require earlier.size == bands.size * size
+  proved require earlier.size == bands.size * size, earlier.size + cells.size <= 1 << 56
   proved require are_bands_of(bands, earlier, size), are_areas_of(areas, earlier)
+  claim never panics
   claim are_bands_of(bands, earlier + cells, size), are_areas_of(areas, earlier + cells)
   claim (bands.size - 1) * size < earlier.size + cells.size <= bands.size * size
 
-  added = parallel.filled_by(cells.size.ceil_div(size), k => compress(cells.chunk_up_to(k, size)))
+  added = parallel.filled_by(
+    cells.size.ceil_div(size),
+    k => compress(cells[k * size..].first_items(size)),
+  )
   prove every k in 0..added.size {
     added[k].0.holds(chunk_of(cells, size, k))
       and are_areas_of(added[k].1, chunk_of(cells, size, k))
@@ -125,6 +131,16 @@ pub fn BandedMap.sections(self, most: Size) -> List<(Size, Size)> {
   }
 
   ranges
+}
+
+pub fn BandedMap.highest_class(self) -> Class {
+  require @height > 0
+  claim @cells.has(result) and every class in @cells { class <= result }
+  claim never panics
+
+  prove every class in @cells { @areas[class] > 0 }
+  prove @areas[@cells[0]] > 0
+  highest_class(@areas)
 }
 
 pub fn highest_class(areas: Areas) -> Class {

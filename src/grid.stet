@@ -11,7 +11,12 @@ pub data Grid { width: Size, height: Size, cells: List<Class> }
 
 // A map is worked on in bands of whole rows, which are small enough to stay in the cache. A band's
 // height is a power of two, and at least 2, so it has all the neighbors that the next one needs.
-pub fn band_height(width: Size) -> Size { 1 << max(u64(65_536 / width).bit_width() - 1, 1) }
+pub fn band_height(width: Size) -> Size {
+  require width > 0
+  claim 2 <= result <= 65_536 and result * width <= max(65_536, 2 * width)
+
+  1 << max(u64(65_536 / width).bit_width() - 1, 1)
+}
 
 expect [1, 7000, 65_536, 99_999].map(width => band_height(width)) == [65_536, 8, 2, 2]
 

@@ -5,6 +5,7 @@ import io
 import system
 import ./bands { BandedMap }
 import ./grid { Class, band_height }
+import ./map_file
 import ./packed { Unpacker }
 import ./pgm
 import ./report
@@ -57,39 +58,13 @@ fn refuse_to_overwrite(input: cli.File, out: cli.File) {
 }
 
 fn read_map(file: cli.File) -> BandedMap {
-  read_pgm(io.reader(file.path())) catch e {
+  map_file.read(file.path()) catch e {
     fail match e {
       io.Error(reason) => Failure.bad_input("{reason.unquoted()}")
       pgm.Invalid(reason) => invalid(file, reason.message)
     }
   }
 }
-
-const bands_per_read = 16
-
-// A binary file of just the right size is never in memory all at once.
-fn read_pgm(take input: io.Reader) -> BandedMap {
-  _ = input.fill(4096)
-  header = pgm.parse_header(input.buffered()) catch _ { return read_whole_pgm(input) }
-  cell_count = input.size().map(size => size - header.size) else return read_whole_pgm(input)
-  if not header.is_binary or header.width.checked_mul(header.height) != cell_count {
-    return read_whole_pgm(input)
-  }
-
-  input.skip(header.size)
-  var map = BandedMap(header.width, band_height(header.width))
-  while map.height < header.height {
-    size = min(bands_per_read * map.band_height, header.height - map.height) * map.width
-    if input.fill(size) < size { fail pgm.Invalid.cut_short }
-    map.add_rows(input.buffered()[..size])
-    input.skip(size)
-  }
-
-  if bands.highest_class(map.areas) > header.maximum { fail pgm.Invalid.above_maximum }
-  map
-}
-
-fn read_whole_pgm(take input: io.Reader) -> BandedMap { BandedMap.of(pgm.parse(input.read_all())) }
 
 fn read_rules(file: cli.File) -> Rules {
   text = read_file(file).into_text() else fail invalid(file, "it isn't UTF-8 text")

@@ -1,6 +1,8 @@
 // Reads and writes maps as PGM pictures, in which each gray level is a class.
 must only panic explicitly
 
+part proofs/pgm
+
 import ./grid { Class, Grid }
 
 pub table Invalid | message: Str {
@@ -20,8 +22,13 @@ const line_ends = ascii_set("\r\n")
 pub data Header { is_binary: Bool, width: Size, height: Size, maximum: Class, size: Size }
   where width > 0, height > 0
 
-// If it succeeds on the start of a binary file, it gives the same for the whole file.
+pub spec fn Header.suits(self, cells: [Class]) -> Bool {
+  cells.size == @width * @height and every cell in cells { cell <= @maximum }
+}
+
 pub fn parse_header(file: [u8]) -> Header fails Invalid {
+  claim never panics
+  claim terminates
   claim if succeeds { result.size <= file.size }
 
   is_binary = file.starts_with("P5")
@@ -44,8 +51,37 @@ pub fn parse_header(file: [u8]) -> Header fails Invalid {
   Header { is_binary, width, height, maximum: u8(maximum), size: at }
 }
 
+pub spec fn has_header(file: [u8], header: Header) -> Bool {
+  parse_header(file) returns found and found == header
+}
+
+// If the start of a binary file has a header, the whole file has the same one.
+pub proof fn header_ignores_the_rest(start: [u8], file: [u8], header: Header) {
+  require start.is_prefix_of(file), header.is_binary
+  require has_header(start, header)
+  claim has_header(file, header)
+
+  if number_at(start, 2) returns (_, a) {
+    number_ignores_the_rest(start, file, 2)
+    if number_at(start, a) returns (_, b) {
+      number_ignores_the_rest(start, file, a)
+      number_ignores_the_rest(start, file, b)
+    }
+  }
+}
+
 // Reads the binary form (P5) or the text form (P2).
 pub fn parse(file: [u8]) -> Grid fails Invalid {
+  claim never panics
+  claim terminates
+
+  // A binary file's cells are the bytes after its header, and it's accepted if they suit that.
+  claim if parse_header(file) returns header and header.is_binary {
+    cells = file[header.size..]
+    succeeds == header.suits(cells)
+      and if succeeds { result.width == header.width and result.cells == cells }
+  }
+
   Header { is_binary, width, height, maximum, size } = parse_header(file)
   cells = if is_binary { copy file[size..] } else { text_cells(file[size..]) }
   cell_count = width.checked_mul(height) else fail :cut_short
@@ -75,6 +111,8 @@ fn text_cells(text: [u8]) -> List<Class> fails Invalid {
 fn read_number(text: [u8], edit at: Size) -> Size fails Invalid {
   require at <= text.size
   claim at <= text.size
+  claim succeeds == (number_at(text, old at) succeeds)
+  claim if succeeds { number_at(text, old at) == (result, at) }
 
   start = skip_blanks(text, at)
   if start == text.size { fail :cut_short }
@@ -85,10 +123,14 @@ fn read_number(text: [u8], edit at: Size) -> Size fails Invalid {
 
 // Returns where a run of white space and comments ends.
 fn skip_blanks(text: [u8], start: Size) -> Size {
-  claim result <= text.size
+  require start <= text.size
+  claim start <= result <= text.size
+  claim result == blanks_end(text, start, false)
 
   var is_in_comment = false
   for at in start..text.size {
+    invariant blanks_end(text, at, is_in_comment) == blanks_end(text, start, false)
+
     is_in_comment = text[at] == '#' or (is_in_comment and not line_ends.has(text[at]))
     if not is_in_comment and not text[at].is_space() { return at }
   }

@@ -16,6 +16,8 @@ type Mistake { message: Text }
 type Percent = Decimal(2)
 
 pub fn parse(text: Str) -> Rules fails Invalid {
+  claim never panics
+
   var parsed = Rules { classes: List.filled(class_count, none) }
   var max_speck: SpeckSize? = none
   each_line(text, words => match words {
