@@ -42,13 +42,18 @@ pub fn with_checksum(take file: List<u8>) -> List<u8> {
 pub type Unpacker {
   pub readonly width: Size,
   pub readonly height: Size,
-  rows_left: Size,
+  pub readonly rows_left: Size,
   window: Rows,
   pub readonly decoder: Decoder,
   pub readonly learned: List<Odds>,
 }
 
 pub fn Unpacker.new(file: [u8]) -> Unpacker fails Invalid {
+  // Nothing is unpacked unless the file ends with the checksum of all the rest.
+  claim if succeeds {
+    file.size >= 4 and file.be32(file.size - 4) == crc.crc32(0, file[..file.size - 4])
+  }
+
   if not file.starts_with(signature) { fail :not_packed }
   end = file.size - checksum_size
   if end < signature.size or file.be32(end) != crc.crc32(0, file[..end]) { fail :damaged }
@@ -86,22 +91,86 @@ pub fn Unpacker.jump(edit self, y: Size, above: [Class], position: Position, sav
   odds.restore(edit @learned, saved)
 }
 
+fn Unpacker.read_row(edit self) fails Invalid {
+  claim @rows_left == old @rows_left - 1
+
+  @rows_left -= 1
+  @window.identify_next(edit @decoder, edit @learned) catch _ { fail :malformed }
+  if @rows_left == 0 and not @decoder.is_at_end() { fail :malformed }
+}
+
+// Does the same to a copy, for claims.
+fn Unpacker.after_row(self) -> (List<Class>, Unpacker)? {
+  var next = copy self
+  next.read_row() catch _ { return none }
+  (copy next.window.last(), next)
+}
+
+// The cells that it has yet to unpack, or none if it will refuse the file.
+pub spec fn Unpacker.remaining(self) -> List<Class>? {
+  opaque
+
+  decreases @rows_left
+  claim if @rows_left == 0 { result == some([]) }
+
+  if @rows_left == 0 { return some([]) }
+  (row, next) = try @after_row()
+  row + try next.remaining()
+}
+
+// Whether unpacking from `start` gives these cells, and then whatever `end` gives.
+pub spec fn leads_to(start: List<Class>?, cells: [Class], end: List<Class>?) -> Bool {
+  if end is some(rest) { start == some(cells + rest) } else { start is none }
+}
+
 // Replaces `cells` by the next `row_count` rows, or as many as are left. Returns false if none is.
 pub fn Unpacker.next_band(edit self, row_count: Size, edit cells: List<Class>) -> Bool
     fails Invalid {
-  if @rows_left == 0 { return false }
+  require row_count > 0
 
-  height = min(row_count, @rows_left)
-  @rows_left -= height
-  cells.truncate(height * @width)
-  cells.grow_to(height * @width, 0)
-  @window.identify(edit cells, edit @decoder, edit @learned) catch _ { fail :malformed }
-  if @rows_left == 0 and not @decoder.is_at_end() { fail :malformed }
+  // However the rows are divided into bands, they're the same rows.
+  claim if succeeds { leads_to((old self).remaining(), cells, @remaining()) }
+  claim if fails { (old self).remaining() is none }
+  claim if succeeds { result == (old @rows_left > 0) }
+  claim @width == old @width and @height == old @height
+
+  cells.clear()
+  if @rows_left == 0 { return false }
+  for _ in 0..min(row_count, @rows_left) {
+    invariant leads_to((old self).remaining(), cells, @remaining())
+
+    @add_row(edit cells)
+  }
+
   true
 }
 
+fn Unpacker.add_row(edit self, edit cells: List<Class>) fails Invalid {
+  claim if succeeds { cells == old cells + @window.last() }
+  claim if succeeds {
+    leads_to((old self).remaining(), @window.last(), @remaining())
+  }
+
+  claim if fails { (old self).remaining() is none }
+
+  proof unfold @remaining()
+  @read_row()
+  cells.extend(@window.last())
+}
+
 pub fn decode(file: [u8]) -> Grid fails Invalid {
+  claim if Unpacker(file) returns start and start.remaining() is some(cells) {
+    succeeds and result.width == start.width and result.cells == cells
+  }
+
   var unpacker = Unpacker(file), cells = List<Class>(), band = List<Class>()
-  while unpacker.next_band(band_height(unpacker.width), edit band) { cells.extend(band) }
+  spec start = unpacker
+  while unpacker.next_band(band_height(unpacker.width), edit band) {
+    invariant leads_to(start.remaining(), cells, unpacker.remaining())
+    invariant unpacker.width == start.width
+
+    cells.extend(band)
+  }
+
   Grid { width: unpacker.width, height: unpacker.height, cells }
 }

@@ -203,25 +203,24 @@ inline fn copy_roughly(from: [Answer], edit to: [Answer], count: Int) {
 // The answers spell a class that's above the model's highest.
 pub data ClassTooHigh {}
 
-// Undoes `describe`: moves down through some rows, and fills in their cells by asking the decoder.
-pub fn Rows.identify(edit self, edit cells: [Class], edit decoder: Decoder, edit learned: [Odds])
+// Undoes `describe`: moves down a row, and fills in its cells by asking the decoder.
+pub fn Rows.identify_next(edit self, edit decoder: Decoder, edit learned: [Odds])
     fails OutOfInput | ClassTooHigh {
-  for start in 0..cells.size by @width {
-    @move_down()
-    @find_patterns_above()
-    identify_row(
-      @model,
-      @above,
-      @patterns_above,
-      edit @current[2..],
-      @width,
-      edit decoder,
-      edit learned,
-    )
-    @current[2 + @width] = 0
-    cells[start..start + @width].copy_from(@current[2..2 + @width])
-  }
+  @move_down()
+  @find_patterns_above()
+  identify_row(
+    @model,
+    @above,
+    @patterns_above,
+    edit @current[2..],
+    @width,
+    edit decoder,
+    edit learned,
+  )
+  @current[2 + @width..][..lanes].fill(0)
 }
+
+pub fn Rows.last(self) -> [Class] { @current[2..2 + @width] }
 
 simd fn Rows.find_patterns_above(edit self) {
   for at in 0..@width by lanes {
