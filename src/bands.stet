@@ -39,6 +39,11 @@ pub spec fn BandedMap.cells_in(self, first: Int, end: Int) -> [Class] {
   @cells[@start_of(first)..max(@start_of(first), @start_of(end))]
 }
 
+pub proof fn cells_join(map: BandedMap, first: Int, middle: Int, end: Int) {
+  require first <= middle <= end
+  claim map.cells_in(first, middle) + map.cells_in(middle, end) == map.cells_in(first, end)
+}
+
 // Returns a map with no rows yet. The bands' height is a power of two.
 pub fn BandedMap.new(width: Size, band_height: Size) -> BandedMap {
   require width > 0, band_height >= 2, band_height * width <= 1 << 57
@@ -117,7 +122,11 @@ fn add_areas(edit areas: Areas, more: Areas) {
   for class, count in more { areas[class] += count }
 }
 
-pub fn BandedMap.band_count(self) -> Size { @bands.size }
+pub fn BandedMap.band_count(self) -> Size {
+  claim @start_of(result) == @cells.size
+
+  @bands.size
+}
 
 // The number of cells in every band but the last.
 pub fn BandedMap.band_size(self) -> Size { @band_height * @width }

@@ -11,7 +11,7 @@ import ./pgm
 import ./report
 import ./rules { Rules }
 import ./rules_file
-import ./shrinker
+import ./shrinker { Shrunk }
 
 // Shrinks maps of crop classes for slow phones.
 type Command =
@@ -71,9 +71,34 @@ fn read_rules(file: cli.File) -> Rules {
   rules_file.parse(text) catch e { fail invalid(file, "line {e.line_number}: {e.message}") }
 }
 
+spec fn is_faithful(map: cli.File, options: Shrink, shrunk: Shrunk) -> Bool {
+  any read_rules(file) returned rules {
+    any map_file.read(path) returned original {
+      identical(file, options.rules)
+        and path == map.path()
+        and shrinker.is_faithful(rules, original, shrunk.file, shrunk.tallies)
+    }
+  }
+}
+
 fn run_shrink(map: cli.File, options: Shrink) {
   // Nothing that's over the budget is ever saved.
   claim before io.save(_, contents, _) { contents.size <= options.budget }
+
+  // What's saved unpacks to a map that keeps the rules that were read, for the map that was read.
+  claim before io.save(_, contents, _) {
+    any shrinker.shrink returned shrunk {
+      shrunk.file == contents and is_faithful(map, options, shrunk)
+    }
+  }
+
+  // The report is made from that file's tallies, once it's saved.
+  claim before report.format(_, shrunk) {
+    is_faithful(map, options, shrunk)
+      and any io.save(_, contents, _) returned _ { contents == shrunk.file }
+  }
+
+  claim never uses files except [files.read, io.save]
 
   refuse_to_overwrite(map, options.out)
   refuse_to_overwrite(options.rules, options.out)

@@ -86,7 +86,7 @@ fn open_checked(file: [u8]) -> Unpacker fails Invalid | cursor.Error | OutOfInpu
 // Has a new unpacker start at row y, with the rows above it and the state that it would have there.
 pub fn Unpacker.jump(edit self, y: Size, above: [Class], position: Position, saved: SavedOdds) {
   @rows_left = @height - y
-  @window.skip(above)
+  @window.resume(above)
   @decoder.jump(position)
   odds.restore(edit @learned, saved)
 }
@@ -158,9 +158,17 @@ fn Unpacker.add_row(edit self, edit cells: List<Class>) fails Invalid {
   cells.extend(@window.last())
 }
 
+// The width and the cells that a phone gets, by reading a file row by row from its start.
+pub spec fn unpacked(file: [u8]) -> (Size, List<Class>)? {
+  start = Unpacker(file) catch _ { return none }
+  (start.width, try start.remaining())
+}
+
 pub fn decode(file: [u8]) -> Grid fails Invalid {
-  claim if Unpacker(file) returns start and start.remaining() is some(cells) {
-    succeeds and result.width == start.width and result.cells == cells
+  claim if succeeds {
+    unpacked(file) == some((result.width, result.cells))
+  } else {
+    unpacked(file) is none
   }
 
   var unpacker = Unpacker(file), cells = List<Class>(), band = List<Class>()

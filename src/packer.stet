@@ -12,11 +12,13 @@ import ./rows { Rows }
 const most_sections = 16
 
 // The state of packing as it comes to a band.
-data Bookmark { band: Size, learned: SavedOdds, position: Position }
+pub data Bookmark { band: Size, learned: SavedOdds, position: Position }
 
-pub type Packing { pub readonly file: List<u8>, model: Model, bookmarks: List<Bookmark> }
-
-pub fn Packing.section_count(self) -> Size { @bookmarks.size }
+pub type Packing {
+  pub readonly file: List<u8>,
+  model: Model,
+  pub readonly bookmarks: List<Bookmark>,
+}
 
 // A file that's over the budget is only measured.
 pub type Packed = fits(Packing) | over(Size)
@@ -129,32 +131,4 @@ fn save(learned: [Odds], map: BandedMap) -> SavedOdds {
 
   saved.shrink_to_fit()
   saved
-}
-
-// The file doesn't unpack to the version that was packed.
-pub data Mismatch {}
-
-// Unpacks a section from its bookmark, and visits each band. It fails unless they're the version's
-// and it ends at the next bookmark. So if no section fails, the whole file unpacks to those bands.
-pub fn Packing.unpack_section(self, section: Size, version: Version, visit: fn(Size, [Class])) {
-  map = version.original
-  start = @bookmarks[section]
-  next: read Bookmark? = @bookmarks.get(section + 1)
-  var unpacker = Unpacker(@file), cells = List<Class>(), expected = List<Class>()
-  if unpacker.width != map.width or unpacker.height != map.height { fail Mismatch {} }
-  if section > 0 {
-    version.read_band(start.band - 1, edit expected)
-    unpacker.jump(start.band * map.band_height, expected, start.position, start.learned)
-  }
-
-  for band in start.band..(next?.band else map.band_count()) {
-    version.read_band(band, edit expected)
-    if not unpacker.next_band(map.band_height, edit cells) or cells != expected { fail Mismatch {} }
-    visit(band, cells)
-  }
-
-  end = next else return
-  if unpacker.decoder.position() != end.position or save(unpacker.learned, map) != end.learned {
-    fail Mismatch {}
-  }
 }

@@ -1,3 +1,4 @@
+import ./readback
 import ./reference/packed as reference
 import ./samples
 
@@ -7,12 +8,8 @@ fn packing_of(version: Version) -> Packing {
 }
 
 fn Packing.reads_back(self, version: Version) -> Bool {
-  var cells = List<Class>()
-  for section in 0..@section_count() {
-    @unpack_section(section, version, (_, band) => cells.extend(band)) catch _ { return false }
-  }
-
-  expect cells == packed.decode(@file).cells
+  if readback.audit_file(self, version) is none { return false }
+  expect packed.decode(@file) == version.original.whole()
   true
 }
 
@@ -31,10 +28,15 @@ test "a wrong bookmark, or the file of another map, doesn't read back" {
   history = History(original)
   version = Version { original, history, merge_count: 0 }
   var packing = packing_of(version)
-  match each(0..4) {
+  match each(0..9) {
     0 => packing.bookmarks[2].learned[0].1 += 1
     1 => packing.bookmarks[2].position.interval.span -= 1
     2 => packing.file = encode(samples.district(50, 12, 14, 2))
+    3 => packing.file = encode(samples.district(50, 13, 14, 1))
+    4 => packing.file = encode(Grid { width: 25, height: 24, cells: original.whole().cells })
+    5 => packing.bookmarks.swap(1, 2)
+    6 => packing.bookmarks[2].band += 1
+    7 => packing.bookmarks.clear()
     else => packing.file = encode(samples.district(50, 11, 14, 1))
   }
 

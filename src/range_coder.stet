@@ -100,7 +100,7 @@ pub fn Encoder.finish(take self) -> List<u8> {
   @output
 }
 
-// The answers need more bytes than there are.
+// The answers, or a position, need bytes that the input doesn't have.
 pub data OutOfInput {}
 
 // `offset` is how far the input's number is above the interval's lowest.
@@ -114,7 +114,8 @@ pub fn Decoder.new(input: [u8], start: Position = Position { size: 0 }) -> Decod
 
 pub fn Decoder.jump(edit self, to: Position) {
   number = @input.be32(to.size) else fail OutOfInput {}
-  (@interval, @offset, @at) = (to.interval, Int(number) - to.interval.low, to.size + 4)
+  offset = Word.of(Int(number) - to.interval.low) else fail OutOfInput {}
+  (@interval, @offset, @at) = (to.interval, offset, to.size + 4)
 }
 
 pub fn Decoder.position(self) -> Position { Position { interval: @interval, size: @at - 4 } }

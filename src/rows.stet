@@ -55,6 +55,12 @@ pub fn Rows.skip(edit self, cells: [Class]) {
   for row in cells.last_items(2 * @width).chunks(@width) { @add(row) }
 }
 
+// Leaves a new window just as `identify_next` would, after the rows that end with these.
+pub fn Rows.resume(edit self, cells: [Class]) {
+  for row in cells.last_items(3 * @width).chunks(@width) { @add(row) }
+  @find_patterns_above()
+}
+
 fn Rows.add(edit self, row: [Class]) {
   @move_down()
   @current[2..2 + @width].copy_from(row)
@@ -217,6 +223,8 @@ pub fn Rows.identify_next(edit self, edit decoder: Decoder, edit learned: [Odds]
     edit decoder,
     edit learned,
   )
+
+  // All the excess is cleared, so that windows on the same rows are equal.
   @current[2 + @width..][..lanes].fill(0)
 }
 

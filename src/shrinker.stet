@@ -5,7 +5,9 @@ import ./bands { BandedMap }
 import ./checkpoints { Over, Reached, Under }
 import ./grid { Class }
 import ./history { History, Version }
+import ./packed
 import ./packer { Packed }
+import ./readback
 import ./rules { Rules }
 
 pub data Shrunk { file: List<u8>, tallies: List<Tally>, merge_count: Size, unmerged_size: Size }
@@ -14,8 +16,19 @@ pub type Refusal =
   | unlisted_class(Class)             // It might be a warning, so no guess is safe.
   | over_budget(smallest_size: Size)  // No permitted merge remains.
 
+// Whether the file unpacks, from its start, to a map of the original's shape that keeps the three
+// rules and has these tallies.
+pub spec fn is_faithful(rules: Rules, original: BandedMap, file: [u8], tallies: [Tally]) -> Bool {
+  packed.unpacked(file) is some((width, shipped))
+    and width == original.width
+    and audit.obeys(rules, original.cells, shipped)
+    and audit.are_tallies_of(tallies, original.cells, shipped)
+}
+
 pub fn shrink(rules: Rules, original: BandedMap, budget: Size) -> Shrunk fails Refusal {
   claim if succeeds { result.file.size <= budget }
+
+  claim if succeeds { is_faithful(rules, original, result.file, result.tallies) }
 
   for class, area in original.areas {
     if area > 0 and rules.classes[class] is none { fail :unlisted_class(u8(class)) }
@@ -39,22 +52,13 @@ fn audited(
   unmerged_size: Size,
 ) -> Shrunk {
   claim result.file == old chosen.packing.file
+  claim is_faithful(rules, original, result.file, result.tallies)
 
   Under { merge_count, packing } = take chosen
-  parts = parallel.filled_by(packing.section_count(), section => {
-    var part = Audit(), before = List<Class>()
-    packing.unpack_section(section, Version { original, history, merge_count }, (band, shipped) => {
-      original.read_band(band, edit before)
-      part.compare(before, shipped)
-    }) catch _ {
-      panic("the packed map doesn't read back")
-    }
+  whole = readback.audit_file(packing, Version { original, history, merge_count }) else {
+    panic("the packed map doesn't read back")
+  }
 
-    part
-  })
-
-  var whole = Audit()
-  for part in parts { whole.join(part) }
   if not whole.is_acceptable(rules, original.areas) { panic("the packed map breaks the rules") }
   Shrunk { file: packing.file, tallies: whole.tallies(original.areas), merge_count, unmerged_size }
 }

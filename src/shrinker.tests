@@ -1,5 +1,4 @@
 import ./grid { Grid }
-import ./packed
 import ./packer
 import ./reference/merger { Merger }
 import ./reference/shrinker as reference
@@ -10,13 +9,13 @@ type Percent = Int where 0 <= it <= 100
 
 // The bands are low, so that even a small map has several.
 fn shrink_grid(rules: Rules, original: Grid, budget: Size) -> Shrunk fails Refusal {
-  tested claim if succeeds { is_faithful(rules, original, result) }
+  tested claim if succeeds { unpacks_faithfully(rules, original, result) }
 
   shrink(rules, BandedMap.of(original, 4), budget)
 }
 
 // Whether the file unpacks to a map of the same shape that keeps the rules, and has these tallies.
-spec fn is_faithful(rules: Rules, original: Grid, shrunk: Shrunk) -> Bool {
+spec fn unpacks_faithfully(rules: Rules, original: Grid, shrunk: Shrunk) -> Bool {
   shipped = packed.decode(shrunk.file) catch _ { return false }
   cells = original.cells
   shipped.width == original.width
