@@ -9,6 +9,7 @@
 import parallel
 import ./appraiser { Appraiser }
 import ./bands { BandedMap }
+import ./dead_end
 import ./history { History, Version }
 import ./merger { Merger }
 import ./packer { Packed, Packing }
@@ -50,7 +51,7 @@ pub fn reach(rules: Rules, original: BandedMap, budget: Size) -> Reached fails O
 
   match take unmerged {
     :fits(packing) => unchanged(original, packing)
-    :over(size) => try_checkpoints(merger, original, size, budget)
+    :over(size) => try_checkpoints(merger, rules, original, size, budget)
   }
 }
 
@@ -80,6 +81,7 @@ data Checkpoint { merge_count: Size = 0, saving: Int = 0 }
 
 fn try_checkpoints(
   take merger: Merger,
+  rules: Rules,
   original: BandedMap,
   unmerged_size: Size,
   budget: Size,
@@ -121,6 +123,8 @@ fn try_checkpoints(
     }
   }
 
+  last = Version { original, history: merger.history, merge_count: merger.history.merge_count() }
+  if not dead_end.is_reached(rules, last) { panic("the merges didn't end where the rules do") }
   fail OverBudget { smallest_size }
 }
 

@@ -1,4 +1,3 @@
-import ./audit
 import ./grid { Grid }
 import ./plain
 import ./reference/merger as reference
@@ -44,19 +43,7 @@ test "losses and gains take turns within a tight drift" {
 
 // Returns each map that one permitted merge could make, by trying them all.
 fn possible_merges(farm: Rules, original: Grid, grid: Grid) -> List<Grid> {
-  var results = List<Grid>()
-  for patch in plain.patches(grid).filter(each => each.size <= farm.max_speck) {
-    beside = patch.flat_map(at => plain.cells_beside(grid, at))
-    for class in Set.of(beside.map(at => grid.cells[at])) {
-      var merged = copy grid
-      for at in patch { merged.cells[at] = class }
-      var changes = audit.Audit()
-      changes.compare(original.cells, merged.cells)
-      if merged != grid and changes.is_acceptable(farm, original.areas()) { results.push(merged) }
-    }
-  }
-
-  results
+  plain.permitted_merges(farm, original, grid).map(merge => merge.applied_to(grid))
 }
 
 test "every step is a permitted merge, and they end only when none remains" (

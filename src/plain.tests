@@ -1,6 +1,7 @@
 // Slow and obvious versions of SPEC.md's ideas, for the other tests to compare with.
 import ./canvas { Canvas }
-import ./grid { Grid }
+import ./grid { Class, Grid }
+import ./rules { Rules }
 
 pub fn grid_of(map: Canvas) -> Grid {
   cells =
@@ -34,4 +35,44 @@ pub fn patches(grid: Grid) -> List<List<Int>> {
   var by_label = Map<Int, List<Int>>()
   for at, label in labels { by_label.get_or_insert(label, []).push(at) }
   by_label.values()
+}
+
+pub data Merge { patch: List<Int>, to: Class }
+
+pub fn Merge.applied_to(self, take grid: Grid) -> Grid {
+  for at in @patch { grid.cells[at] = @to }
+  grid
+}
+
+// Returns each merge that keeps the rules, by trying them all. It reads the table directly.
+pub fn permitted_merges(farm: Rules, original: Grid, grid: Grid) -> List<Merge> {
+  (before, now) = (original.areas(), grid.areas())
+  var merges = List<Merge>()
+  for patch in patches(grid).filter(each => each.size <= farm.max_speck) {
+    from = grid.cells[patch[0]]
+    beside = patch.flat_map(at => cells_beside(grid, at))
+    for to in Set.of(beside.map(at => grid.cells[at])) {
+      if to != from
+          and patch.all(at => may_change(farm, original.cells[at], to))
+          and is_within_drift(farm, from, before[from], now[from] - patch.size)
+          and is_within_drift(farm, to, before[to], now[to] + patch.size) {
+        merges.push(Merge { patch, to })
+      }
+    }
+  }
+
+  merges
+}
+
+fn may_change(farm: Rules, from: Class, to: Class) -> Bool {
+  (some(source), some(target)) = (farm.classes[from], farm.classes[to]) else return false
+  from == to or (source.kind != :warning and target.kind != :warning and source.may_become.has(to))
+}
+
+fn is_within_drift(farm: Rules, class: Class, before: Int, after: Int) -> Bool {
+  match farm.classes[class]?.kind {
+    some(:crop(:cells(cells))) => (after - before).abs() <= cells
+    some(:crop(:share(points))) => (after - before).abs() * 10_000 <= before * points
+    else => true
+  }
 }

@@ -1,0 +1,79 @@
+import ./appraiser { Appraiser }
+import ./bands { BandedMap }
+import ./grid { Grid, Point }
+import ./history { History }
+import ./merger { Merger }
+import ./plain
+import ./rules_file
+import ./samples { Blotches, Farm, drawn }
+
+fn is_stuck(rules_text: Str, whole: Grid, changes: [(Point, Class)] = []) -> Bool {
+  original = BandedMap.of(whole, 2)
+  var history = History(original)
+  for (point, to) in changes {
+    history.change(point, to)
+    history.end_merge(whole.class_at(point), to, 1, 0)
+  }
+
+  history.file_recent()
+  farm = rules_file.parse(rules_text.replace(";", "\n"))
+  is_reached(farm, Version { original, history, merge_count: changes.size })
+}
+
+const two = "other 1 a; other 2 b; allow b -> a"
+
+// A field of class 1, with these cells in class 2.
+fn field(width: Size, height: Size, patch: [Int]) -> Grid {
+  var cells = List.filled(width * height, u8(1))
+  for at in patch { cells[at] = 2 }
+  Grid { width, height, cells }
+}
+
+test "a lone speck is found at the edges of the map, of a vector and of a window" {
+  at = each(0, 1, 15, 16, 18) * 130 + each(0, 1, 64, 65, 128, 129)
+  expect not is_stuck(two, field(130, 19, [at]))
+}
+
+test "the tallest speck is found across windows, and a patch that's one larger isn't" {
+  (size, top) = (each(8, 255), each(0, 15, 255))
+  column = List.filled_by(size + 1, k => (top + k) * 3 + 1)
+  expect not is_stuck("{two}; speck {size}", field(3, 520, column[..size]))
+  expect is_stuck("{two}; speck {size}", field(3, 520, column))
+}
+
+test "the end of a row isn't beside the start of the next" {
+  expect not is_stuck("{two}; speck 1", drawn("112 211"))
+  expect is_stuck("{two}; warning 9 pest", drawn(each("992 199", "991 299")))
+}
+
+test "a merge needs room in both crops' drifts" {
+  (a, b) = (each(1, 2), each(1, 2))
+  farm = "crop 1 a {a}; crop 2 b {b}; allow b -> a"
+  expect is_stuck(farm, drawn("1221")) == (min(a, b) < 2)
+}
+
+test "a merge has to be permitted from each cell's original class" {
+  farm = "{two}; other 3 c; allow c -> b"
+  changes = [(Point { x: 0, y: 0 }, u8(2))]
+  expect is_stuck(farm, drawn("321"), changes)
+  expect not is_stuck("{farm}; allow c -> a", drawn("321"), changes)
+}
+
+test "a map that has already broken a rule isn't a dead end" {
+  expect is_stuck("{two}; warning 9 pest", drawn("191"))
+  expect not is_stuck("{two}; warning 9 pest", drawn("191"), [(Point { x: 1, y: 0 }, 1)])
+}
+
+test "it agrees with a search of all merges, after each merge" (blotches: Blotches, recipe: Farm) {
+  set_time_limit(120s)
+  (farm, whole) = (recipe.rules(), blotches.grid(5))
+  original = BandedMap.of(whole, 2)
+  var merger = Merger(farm, original, Appraiser(farm, original))
+  loop {
+    merger.pause()
+    merge_count = merger.history.merge_count()
+    expect is_reached(farm, Version { original, history: merger.history, merge_count })
+      == plain.permitted_merges(farm, whole, plain.grid_of(merger.map)).is_empty()
+    if not merger.merge_next() { break }
+  }
+}
