@@ -3,6 +3,7 @@
 import masks
 import parallel
 import ./audit { Audit, Tally }
+import ./bands
 import ./grid { Class }
 import ./history { Version }
 import ./rules { Rules }
@@ -11,14 +12,18 @@ const least_bands_per_window = 8
 
 // Whether this version keeps the rules, and would break them with any further merge.
 pub fn is_reached(rules: Rules, version: Version) -> Bool {
+  claim if result {
+    audit.obeys(rules, version.original.cells, version.all_cells())
+  }
+
   map = version.original
-  step = max(least_bands_per_window, bands_below(rules, version))
-  count = map.band_count().ceil_div(step)
-  whole = audit_all(version, step, count)
+  cuts = window_cuts(map.band_count(), max(least_bands_per_window, bands_below(rules, version)))
+  whole = audit_all(version, cuts)
   if not whole.is_acceptable(rules, map.areas) { return false }
 
   rooms = rooms_left(rules, whole.tallies(map.areas))
-  found = parallel.filled_by(count, k => has_merge(rules, rooms, version, k * step, (k + 1) * step))
+  found =
+    parallel.filled_by(cuts.size - 1, k => has_merge(rules, rooms, version, cuts[k], cuts[k + 1]))
   not found.has(true)
 }
 
@@ -27,19 +32,52 @@ fn bands_below(rules: Rules, version: Version) -> Size {
   Int(rules.max_speck).ceil_div(version.original.band_height)
 }
 
-fn audit_all(version: Version, step: Size, count: Size) -> Audit {
-  parts = parallel.filled_by(count, k => audit_bands(version, k * step, (k + 1) * step))
+// Returns each window's first band, and then the number of bands.
+fn window_cuts(band_count: Size, step: Size) -> List<Size> {
+  require step > 0
+  claim are_cuts_of(result, band_count)
+
+  List.filled_by(band_count.ceil_div(step) + 1, k => min(k * step, band_count))
+}
+
+spec fn are_cuts_of(cuts: [Size], band_count: Size) -> Bool {
+  cuts.size > 0
+    and cuts[0] == 0
+    and cuts[cuts.size - 1] == band_count
+    and every k in 1..cuts.size { cuts[k - 1] <= cuts[k] <= band_count }
+}
+
+fn audit_all(version: Version, cuts: [Size]) -> Audit {
+  proved require are_cuts_of(cuts, version.original.band_count())
+  claim result.original == version.original.cells and result.shipped == version.all_cells()
+
+  parts = parallel.filled_by(cuts.size - 1, k => audit_bands(version, cuts[k], cuts[k + 1]))
   var whole = Audit()
-  for part in parts { whole.join(part) }
+  for k, part in parts {
+    invariant whole.original == version.original.cells_in(0, cuts[k])
+    invariant whole.shipped == version.cells_in(0, cuts[k])
+
+    proof bands.cells_join(version.original, 0, cuts[k], cuts[k + 1])
+    proof history.cells_join(version, 0, cuts[k], cuts[k + 1])
+    whole.join(part)
+  }
+
   whole
 }
 
 fn audit_bands(version: Version, first: Size, end: Size) -> Audit {
-  var part = Audit(), original = List<Class>(), merged = List<Class>()
-  for band in first..min(end, version.original.band_count()) {
+  require first <= end
+  claim result.original == version.original.cells_in(first, end)
+  claim result.shipped == version.cells_in(first, end)
+
+  var part = Audit(), original = List<Class>()
+  for band in first..end {
+    invariant part.original == version.original.cells_in(first, band)
+    invariant part.shipped == version.cells_in(first, band)
+
+    proof bands.cells_join(version.original, first, band, band + 1)
     version.original.read_band(band, edit original)
-    version.read_band(band, edit merged)
-    part.compare(original, merged)
+    part.compare(original, version.band(band) else panic("the original has this band"))
   }
 
   part

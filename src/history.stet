@@ -109,6 +109,7 @@ pub fn Version.highest_class(self) -> Class {
 // Replaces `cells` by those of one band.
 pub fn Version.read_band(self, band: Size, edit cells: List<Class>) {
   require @merge_count <= @history.filed_count
+  claim cells.size == @original.cells_in(band, band + 1).size
 
   @original.read_band(band, edit cells)
   first_page = band * @history.pages_per_band
@@ -123,4 +124,36 @@ pub fn Version.read_band(self, band: Size, edit cells: List<Class>) {
       }
     }
   }
+}
+
+// Returns none if there's no such band.
+pub fn Version.band(self, band: Size) -> List<Class>? {
+  claim if result is some(cells) { cells.size == @original.cells_in(band, band + 1).size }
+
+  if band >= @original.band_count() { return none }
+  var cells = List<Class>()
+  @read_band(band, edit cells)
+  cells
+}
+
+// The cells of the bands from `first` up to `end`.
+pub spec fn Version.cells_in(self, first: Size, end: Size) -> List<Class> {
+  decreases end
+  claim if first <= end {
+    result.size == @original.start_of(end) - @original.start_of(first)
+  }
+
+  if end <= first { return [] }
+  @cells_in(first, end - 1) + (@band(end - 1) else @original.cells_in(end - 1, end))
+}
+
+pub spec fn Version.all_cells(self) -> List<Class> { @cells_in(0, @original.band_count()) }
+
+pub proof fn cells_join(version: Version, first: Size, middle: Size, end: Size) {
+  require first <= middle <= end
+  decreases end
+  claim version.cells_in(first, middle) + version.cells_in(middle, end)
+    == version.cells_in(first, end)
+
+  if middle < end { cells_join(version, first, middle, end - 1) }
 }
