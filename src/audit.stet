@@ -262,9 +262,12 @@ pub spec fn is_permitted(rules: Rules, from: Class, to: Class) -> Bool {
 }
 
 pub spec fn keeps_area(rules: Rules, class: Class, original: [Class], shipped: [Class]) -> Bool {
+  is_within_drift(rules, class, area(original, class), area(shipped, class))
+}
+
+pub spec fn is_within_drift(rules: Rules, class: Class, before: Int, after: Int) -> Bool {
   rule = rules.classes[class] else return true
-  before = area(original, class)
-  moved = max(area(shipped, class) - before, before - area(shipped, class))
+  moved = max(after - before, before - after)
   match rule.kind {
     :crop(:cells(cells)) => moved <= cells
     :crop(:share(points)) => moved * 10_000 <= before * points

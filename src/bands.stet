@@ -128,6 +128,12 @@ pub fn BandedMap.band_count(self) -> Size {
   @bands.size
 }
 
+pub fn BandedMap.first_cell(self, band: Size) -> Size {
+  claim result == @start_of(band)
+
+  min(band * @band_size(), @height * @width)
+}
+
 // The number of cells in every band but the last.
 pub fn BandedMap.band_size(self) -> Size { @band_height * @width }
 

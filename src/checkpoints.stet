@@ -29,7 +29,18 @@ pub data Reached { history: History, unmerged_size: Size, over: Over?, under: Un
 // No permitted merge remains.
 pub data OverBudget { smallest_size: Size }
 
+// Whether a version of this map was searched, and has no permitted merge.
+pub spec fn has_met_dead_end(rules: Rules, original: BandedMap) -> Bool {
+  any dead_end.is_reached(_, last) returned _ {
+    identical(last.original, original)
+      and last.merge_count == last.history.merge_count()
+      and dead_end.draft_of(rules, last).is_dead_end()
+  }
+}
+
 pub fn reach(rules: Rules, original: BandedMap, budget: Size) -> Reached fails OverBudget {
+  claim if fails { has_met_dead_end(rules, original) }
+
   // Few maps need a bit for each cell.
   var early = pack_unmerged_if(original.width * original.height / 8 <= budget, original, budget)
   if early is some(:fits(packing)) { return unchanged(original, packing) }
@@ -86,6 +97,8 @@ fn try_checkpoints(
   unmerged_size: Size,
   budget: Size,
 ) -> Reached fails OverBudget {
+  claim if fails { has_met_dead_end(rules, original) }
+
   unmerged = Over { merge_count: 0, size: unmerged_size }
   var latest = Checkpoint {}, over = unmerged, smallest_size = unmerged_size, is_last_round = false
   while not is_last_round {

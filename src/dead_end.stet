@@ -1,14 +1,22 @@
 // Confirms that no permitted merge remains, by searching the whole map again. It shares no code
 // with the merger, so a speck that was overlooked there can't get past it.
+part proofs/dead_end
+
 import masks
 import parallel
 import ./audit { Audit, Tally }
 import ./bands
-import ./grid { Class }
+import ./grid { Class, area, class_count }
 import ./history { Version }
+import ./patches { Draft, includes, is_beside, is_joined, is_whole, painted, touches }
 import ./rules { Rules }
 
 const least_bands_per_window = 8
+
+pub spec fn draft_of(rules: Rules, version: Version) -> Draft {
+  map = version.original
+  Draft { rules, width: map.width, original: map.cells, cells: version.all_cells() }
+}
 
 // Whether this version keeps the rules, and would break them with any further merge.
 pub fn is_reached(rules: Rules, version: Version) -> Bool {
@@ -16,15 +24,32 @@ pub fn is_reached(rules: Rules, version: Version) -> Bool {
     audit.obeys(rules, version.original.cells, version.all_cells())
   }
 
+  claim if result { draft_of(rules, version).is_dead_end() }
+
   map = version.original
+  spec draft = draft_of(rules, version)
   cuts = window_cuts(map.band_count(), max(least_bands_per_window, bands_below(rules, version)))
   whole = audit_all(version, cuts)
   if not whole.is_acceptable(rules, map.areas) { return false }
 
-  rooms = rooms_left(rules, whole.tallies(map.areas))
+  tallies = whole.tallies(map.areas)
+  rooms = rooms_left(rules, tallies)
+  prove every class: Class { has_room(draft, class, rooms[class]) } by {
+    prove audit.is_tally_of(tallies[class], class, draft.original, draft.cells, draft.original.size)
+    prove tallies[class].before == area(draft.original, class)
+    prove tallies[class].after == area(draft.cells, class)
+  }
+
   found =
     parallel.filled_by(cuts.size - 1, k => has_merge(rules, rooms, version, cuts[k], cuts[k + 1]))
-  not found.has(true)
+  for k, is_found in found {
+    invariant every at in 0..map.start_of(cuts[k]) { is_stuck_at(draft, at) }
+
+    if is_found { return false }
+  }
+
+  proof stuck_everywhere(draft)
+  true
 }
 
 // How far down a speck and the cells beside it can reach.
@@ -87,10 +112,18 @@ fn audit_bands(version: Version, first: Size, end: Size) -> Audit {
 data Room { to_lose: Int, to_gain: Int }
 
 fn rooms_left(rules: Rules, tallies: [Tally]) -> List<Room> {
-  List.filled_by(tallies.size, class => room_left(rules, u8(class), tallies[class]))
+  require tallies.size == class_count
+  claim result.size == class_count
+  claim every class: Class {
+    is_room_for(rules, class, tallies[class].before, tallies[class].after, result[class])
+  }
+
+  List.filled_by(class_count, class => room_left(rules, u8(class), tallies[class]))
 }
 
 fn room_left(rules: Rules, class: Class, tally: Tally) -> Room {
+  claim is_room_for(rules, class, tally.before, tally.after, result)
+
   drift = rules.drift(class) else return Room { to_lose: rules.max_speck, to_gain: rules.max_speck }
   (allowance, gain) = (drift.allowance(tally.before), tally.after - tally.before)
   Room { to_lose: allowance + gain, to_gain: allowance - gain }
@@ -98,51 +131,88 @@ fn room_left(rules: Rules, class: Class, tally: Tally) -> Room {
 
 // Whether a speck whose first cell is in these bands may be absorbed.
 fn has_merge(rules: Rules, rooms: [Room], version: Version, first: Size, end: Size) -> Bool {
+  spec draft = draft_of(rules, version)
+  proved require first <= end <= version.original.band_count(), has_rooms(draft, rooms)
+  claim if not result {
+    every at in version.original.start_of(first)..version.original.start_of(end) {
+      is_stuck_at(draft, at)
+    }
+  }
+
   map = version.original
-  window =
-    Window(version, max(first - 1, 0), min(end + bands_below(rules, version), map.band_count()))
-  window.has_merge(
-    rules,
-    rooms,
-    first * map.band_size(),
-    min(end * map.band_size(), window.cell_count),
-  )
+  bottom = min(end + bands_below(rules, version), map.band_count())
+  window = Window(rules, rooms, version, max(first - 1, 0), bottom)
+  window.has_merge(map.first_cell(first), map.first_cell(end))
 }
 
 // Some of a version's bands, from the cell at index `start`. All indexes are into the whole map.
 type Window {
+  rules: read Rules,
+  rooms: [Room],
   width: Size,
   cell_count: Size,
   start: Size,
   original: List<Class>,
   merged: List<Class>,
+  draft: ProofOnly<Draft>,
+} where width > 0
+  claim identical(@draft.rules, @rules) and @draft.width == @width and has_rooms(@draft, @rooms)
+  claim @draft.cells.size == @cell_count
+  claim is_part_of(@draft.original, @start, @original) and is_part_of(@draft.cells, @start, @merged)
+
+spec fn is_part_of(cells: [Class], start: Size, part: [Class]) -> Bool {
+  start + part.size <= cells.size and part == cells[start..start + part.size]
 }
 
-fn Window.new(version: Version, first: Size, end: Size) -> Window {
+fn Window.new(rules: Rules, rooms: [Room], version: Version, first: Size, end: Size) -> Window {
+  proved require first <= end <= version.original.band_count()
+  proved require has_rooms(draft_of(rules, version), rooms)
+  claim result.draft == draft_of(rules, version)
+
   map = version.original
+  start = map.first_cell(first)
   var original = List<Class>(), merged = List<Class>(), cells = List<Class>()
-  original.reserve((end - first) * map.band_size())
-  merged.reserve((end - first) * map.band_size())
+  original.reserve(map.first_cell(end) - start)
+  merged.reserve(map.first_cell(end) - start)
   for band in first..end {
+    invariant original == map.cells_in(first, band) and merged == version.cells_in(first, band)
+
+    proof bands.cells_join(map, first, band, band + 1)
     map.read_band(band, edit cells)
     original.extend(cells)
-    version.read_band(band, edit cells)
-    merged.extend(cells)
+    merged.extend(version.band(band) else panic("the original has this band"))
   }
 
+  proof history.cells_join(version, 0, first, end)
+  proof history.cells_join(version, 0, end, map.band_count())
+  prove is_part_of(version.all_cells(), start, merged)
+  cell_count = map.first_cell(map.band_count())
   Window {
+    rules,
+    rooms,
     width: map.width,
-    cell_count: map.width * map.height,
-    start: first * map.band_size(),
+    cell_count,
+    start,
     original,
     merged,
+    draft: proof_only(draft_of(rules, version)),
   }
 }
 
-inline fn Window.class_at(self, at: Int) -> Class { @merged[at - @start] }
+inline fn Window.class_at(self, at: Size) -> Class {
+  claim at < @cell_count and result == @draft.cells[at]
+
+  @merged[at - @start]
+}
 
 // At the edge of the map, the cell itself stands in for the missing one.
-inline fn Window.beside(self, at: Int) -> [Int; 4] {
+inline fn Window.beside(self, at: Size) -> [Size; 4] {
+  claim every other in result { other == at or is_beside(@width, at, other) }
+  claim every other in 0..@cell_count {
+    if is_beside(@width, at, other) { result.has(other) }
+  }
+
+  proof along_a_row(@width, at, 1)
   x = at % @width
   [
     if at >= @width { at - @width } else { at },
@@ -153,79 +223,176 @@ inline fn Window.beside(self, at: Int) -> [Int; 4] {
 }
 
 // A speck's first cell differs from those to its left and above, which rules out most cells.
-simd fn Window.has_merge(self, rules: Rules, rooms: [Room], first: Size, end: Size) -> Bool {
+simd fn Window.has_merge(self, first: Size, end: Size) -> Bool {
+  claim if not result {
+    every at in first..end { is_stuck_at(@draft, at) }
+  }
+
   var traced = Traced { start: @start, marks: List.filled(@merged.size, false) }, at = first
   while at < end {
+    invariant every done in first..at { is_stuck_at(@draft, done) }
+
     x = at % @width
-    is_block = at >= @width and x > 0 and x + 64 <= @width
-    var firsts = if is_block { @unlike_left_and_above(at) } else { 1 }
+    count = if at >= @width and x > 0 and x + 64 <= @width { 64 } else { 1 }
+    var firsts = if count == 64 { @unlike_left_and_above(at) } else { 1 }
     while firsts != 0 {
-      seed = at + masks.first_set_bit(firsts)
-      firsts = masks.clear_first_set_bit(firsts)
-      if @trace(seed, rules.max_speck, edit traced) and @may_absorb(rules, rooms, traced.cells) {
-        return true
+      invariant every each in at..at + count {
+        has_bit(firsts, each - at) or is_stuck_at(@draft, each)
       }
+
+      if @has_merge_at(at + masks.first_set_bit(firsts), edit traced) { return true }
+      firsts = masks.clear_first_set_bit(firsts)
     }
 
-    at += if is_block { 64 } else { 1 }
+    at += count
   }
 
   false
 }
 
 inline fn Window.unlike_left_and_above(self, at: Size) -> u64 {
+  proved require at % @width > 0, at % @width + 64 <= @width
+  claim every each in at..at + 64 { has_bit(result, each - at) or is_stuck_at(@draft, each) }
+
   row = @merged[at - @start - 1..][..65]
   above = @merged[at - @start - @width..][..64]
-  masks.bitmask_x64(k => row[k + 1] != row[k]) & masks.bitmask_x64(k => row[k + 1] != above[k])
+  unlike = masks.bitmask_x64(k => (row[k + 1] != row[k]) & (row[k + 1] != above[k]))
+  prove every each in at..at + 64 { has_bit(unlike, each - at) or is_stuck_at(@draft, each) } by {
+    along_a_row(@width, at, each - at)
+    stuck_if_like_earlier(@draft, each, each - 1)
+    stuck_if_like_earlier(@draft, each, each - @width)
+  }
+
+  unlike
+}
+
+inline fn Window.has_merge_at(self, first: Size, edit traced: Traced) -> Bool {
+  claim result or is_stuck_at(@draft, first)
+
+  if not @trace(first, edit traced) {
+    proof stuck_if_no_speck(@draft, traced.cells, first)
+    return false
+  }
+
+  if @may_absorb(traced.cells) { return true }
+  proof stuck_if_refused(@draft, @rooms, traced.cells)
+  false
 }
 
 // A set of cells in a window.
-type Traced { start: Size, marks: List<Bool>, cells: List<Int> = [] }
+type Traced { start: Size, marks: List<Bool>, cells: List<Size> = [] }
+  claim every k, is_marked in @marks { is_marked == includes(@cells, @start + k) }
 
-inline fn Traced.has(self, at: Int) -> Bool { @marks[at - @start] }
+inline fn Traced.has(self, at: Size) -> Bool {
+  claim result == @cells.has(at)
 
-inline fn Traced.add(edit self, at: Int) {
+  @marks[at - @start]
+}
+
+inline fn Traced.add(edit self, at: Size) {
+  claim @cells == old @cells + [at]
+
   @marks[at - @start] = true
   @cells.push(at)
 }
 
 inline fn Traced.clear(edit self) {
-  for at in @cells { @marks[at - @start] = false }
+  claim @cells == []
+
+  for done, at in @cells {
+    invariant every k, is_marked in @marks {
+      if is_marked { includes(@cells[done..], @start + k) }
+    }
+
+    @marks[at - @start] = false
+  }
+
   @cells.clear()
 }
 
 // Finds the speck that has its first cell here. Returns false if there's none.
-inline fn Window.trace(self, first: Int, max_size: Int, edit traced: Traced) -> Bool {
+inline fn Window.trace(self, first: Size, edit traced: Traced) -> Bool {
+  claim is_joined(@width, @draft.cells, traced.cells) and traced.cells[0] == first
+  claim if result {
+    is_whole(@width, @draft.cells, traced.cells)
+  } else {
+    rules_out_speck(@draft, traced.cells)
+  }
+
   class = @class_at(first)
   traced.clear()
   traced.add(first)
   var next: Size = 0
   while next < traced.cells.size {
-    for other in @beside(traced.cells[next]) {
-      if @class_at(other) != class or traced.has(other) { continue }
-      if other < first or traced.cells.size >= max_size { return false }
-      traced.add(other)
-    }
+    invariant is_joined(@width, @draft.cells, traced.cells) and traced.cells[0] == first
+    invariant next <= traced.cells.size
+    invariant every k in 0..next { is_enclosed(@draft, traced.cells, traced.cells[k]) }
 
+    if not @spread(traced.cells[next], class, edit traced) { return false }
     next += 1
   }
 
   true
 }
 
-fn Window.may_absorb(self, rules: Rules, rooms: [Room], speck: [Int]) -> Bool {
-  from = @class_at(speck[0])
-  if speck.size > rooms[from].to_lose { return false }
-  for at in speck {
-    for other in @beside(at) {
-      to = @class_at(other)
-      if to != from
-          and speck.size <= rooms[to].to_gain
-          and speck.all(each => rules.permits(@original[each - @start], to)) {
-        return true
+// Adds the cells of its class that are beside this one. Returns false once they rule out a speck.
+inline fn Window.spread(self, at: Size, class: Class, edit traced: Traced) -> Bool {
+  proved require is_joined(@width, @draft.cells, traced.cells), traced.cells.has(at)
+  proved require @draft.cells[traced.cells[0]] == class
+  claim is_joined(@width, @draft.cells, traced.cells)
+    and (old traced.cells).is_prefix_of(traced.cells)
+  claim if result {
+    is_enclosed(@draft, traced.cells, at)
+  } else {
+    rules_out_speck(@draft, traced.cells)
+  }
+
+  others = @beside(at)
+  for done, other in others {
+    invariant is_joined(@width, @draft.cells, traced.cells)
+    invariant (old traced.cells).is_prefix_of(traced.cells) and traced.cells.has(at)
+    invariant every k in 0..done {
+      @draft.cells.get(others[k]) != class or traced.cells.has(others[k])
+    }
+
+    if @class_at(other) != class or traced.has(other) { continue }
+    proof joins_one_more(@width, @draft.cells, traced.cells, at, other)
+    traced.add(other)
+    if other < traced.cells[0] or traced.cells.size > @rules.max_speck { return false }
+  }
+
+  true
+}
+
+fn Window.may_absorb(self, speck: [Size]) -> Bool {
+  claim if not result {
+    every at in speck { is_refused(@draft, @rooms, speck, at) }
+  }
+
+  for done, at in speck {
+    invariant every k in 0..done { is_refused(@draft, @rooms, speck, speck[k]) }
+
+    others = @beside(at)
+    for tried, other in others {
+      invariant every k in 0..tried {
+        others[k] < @cell_count and not passes(@draft, @rooms, speck, @draft.cells[others[k]])
       }
+
+      if @may_become(speck, @class_at(other)) { return true }
     }
   }
 
   false
+}
+
+inline fn Window.may_become(self, speck: [Size], to: Class) -> Bool {
+  claim result == passes(@draft, @rooms, speck, to)
+
+  from = @class_at(speck[0])
+  if to == from or speck.size > min(@rooms[from].to_lose, @rooms[to].to_gain) { return false }
+  for at in speck {
+    if not @rules.permits(@original[at - @start], to) { return false }
+  }
+
+  true
 }

@@ -30,6 +30,9 @@ pub fn shrink(rules: Rules, original: BandedMap, budget: Size) -> Shrunk fails R
 
   claim if succeeds { is_faithful(rules, original, result.file, result.tallies) }
 
+  // It only gives up once its merges have left a map in which no permitted merge remains.
+  claim if fails :over_budget(_) { checkpoints.has_met_dead_end(rules, original) }
+
   for class, area in original.areas {
     if area > 0 and rules.classes[class] is none { fail :unlisted_class(u8(class)) }
   }

@@ -1,0 +1,202 @@
+// Why the search can't miss a merge: it traces each speck from its first cell.
+part of dead_end
+
+spec fn is_first_of(speck: [Size], first: Int) -> Bool {
+  includes(speck, first) and every at in speck { first <= at }
+}
+
+// Whether no speck that has its first cell here may merge.
+spec fn is_stuck_at(draft: Draft, first: Int) -> Bool {
+  opaque
+
+  every speck: List<Size> {
+    every neighbor: Size {
+      not (is_first_of(speck, first) and draft.may_merge(speck, neighbor))
+    }
+  }
+}
+
+spec fn is_room_for(rules: Rules, class: Class, before: Int, now: Int, room: Room) -> Bool {
+  opaque
+
+  every size in 1..rules.max_speck + 1 {
+    (size <= room.to_lose or not audit.is_within_drift(rules, class, before, now - size))
+      and (size <= room.to_gain or not audit.is_within_drift(rules, class, before, now + size))
+  }
+}
+
+spec fn has_room(draft: Draft, class: Class, room: Room) -> Bool {
+  is_room_for(draft.rules, class, area(draft.original, class), area(draft.cells, class), room)
+}
+
+spec fn has_rooms(draft: Draft, rooms: [Room]) -> Bool {
+  rooms.size == class_count and every class: Class { has_room(draft, class, rooms[class]) }
+}
+
+// What `may_become` asks of a class that's beside a speck.
+spec fn passes(draft: Draft, rooms: [Room], speck: [Size], to: Class) -> Bool {
+  rooms.size == class_count
+    and speck.size > 0
+    and draft.cells.get(speck[0]) is some(from)
+    and to != from
+    and speck.size <= min(rooms[from].to_lose, rooms[to].to_gain)
+    and every at in speck {
+      at < draft.original.size and audit.may_change(draft.rules, draft.original[at], to)
+    }
+}
+
+spec fn is_refused(draft: Draft, rooms: [Room], speck: [Size], at: Size) -> Bool {
+  every other in 0..draft.cells.size {
+    not (is_beside(draft.width, at, other) and passes(draft, rooms, speck, draft.cells[other]))
+  }
+}
+
+// Whether the traced cells have all those of its class that are beside this one.
+spec fn is_enclosed(draft: Draft, traced: [Size], at: Size) -> Bool {
+  every other in 0..draft.cells.size {
+    if is_beside(draft.width, at, other) and draft.cells.get(at) == draft.cells[other] {
+      includes(traced, other)
+    }
+  }
+}
+
+// A patch that's too large, or has an earlier cell, isn't a speck that starts at the first of
+// these.
+spec fn rules_out_speck(draft: Draft, traced: [Size]) -> Bool {
+  traced.size > draft.rules.max_speck or (traced.last() is some(last) and last < traced[0])
+}
+
+// Joined cells are all inside a whole patch, or all outside it.
+proof fn on_one_side(width: Int, cells: [Class], joined: [Size], whole: [Size], k: Int) {
+  require is_joined(width, cells, joined), is_whole(width, cells, whole), 0 <= k < joined.size
+  decreases k
+  claim whole.has(joined[k]) == whole.has(joined[0])
+
+  if k > 0 {
+    prove touches(width, joined[..k], joined[k])
+    if joined[..k].find_where(at => is_beside(width, at, joined[k])) is some(earlier) {
+      on_one_side(width, cells, joined, whole, earlier)
+      prove is_beside(width, joined[k], joined[earlier])
+    }
+  }
+}
+
+proof fn is_inside(width: Int, cells: [Class], joined: [Size], whole: [Size], both: Size) {
+  require is_joined(width, cells, joined), is_whole(width, cells, whole)
+  require joined.has(both), whole.has(both)
+  claim every at in joined { whole.has(at) }
+  claim joined.size <= whole.size
+
+  prove every k in 0..joined.size { whole.has(joined[k]) == whole.has(joined[0]) } by {
+    on_one_side(width, cells, joined, whole, k)
+  }
+
+  pigeonhole(joined, at => at, whole)
+}
+
+proof fn joins_one_more(width: Int, cells: [Class], patch: [Size], at: Size, other: Size) {
+  require is_joined(width, cells, patch), patch.has(at), not patch.has(other)
+  require other < cells.size, is_beside(width, at, other), cells[other] == cells[patch[0]]
+  claim is_joined(width, cells, patch + [other])
+
+  grown = patch + [other]
+  prove every k in 1..grown.size { touches(width, grown[..k], grown[k]) } by {
+    prove grown[..k] == patch[..k]
+  }
+}
+
+proof fn stuck_if_no_speck(draft: Draft, traced: [Size], first: Size) {
+  require is_joined(draft.width, draft.cells, traced), traced[0] == first
+  require rules_out_speck(draft, traced)
+  claim is_stuck_at(draft, first)
+
+  prove every speck: List<Size> {
+    if is_first_of(speck, first) and is_whole(draft.width, draft.cells, speck) {
+      speck.size > draft.rules.max_speck
+    }
+  } by {
+    is_inside(draft.width, draft.cells, traced, speck, first)
+  }
+}
+
+proof fn stuck_if_like_earlier(draft: Draft, at: Int, earlier: Int) {
+  require 0 <= earlier < at < draft.cells.size, is_beside(draft.width, at, earlier)
+  claim if draft.cells[at] == draft.cells[earlier] { is_stuck_at(draft, at) }
+}
+
+proof fn painted_area(cells: [Class], patch: [Size], from: Class, to: Class) {
+  require from != to, patch.all_distinct(at => at), every at in patch { cells.get(at) == from }
+  decreases patch.size
+  claim area(painted(cells, patch, to), from) == area(cells, from) - patch.size
+  claim area(painted(cells, patch, to), to) == area(cells, to) + patch.size
+
+  if patch.last() is some(last) {
+    others = patch[..patch.size - 1]
+    painted_area(cells, others, from, to)
+    prove not others.has(last)
+    prove painted(cells, others, to)[last] == from
+  }
+}
+
+proof fn permitted_merge_passes(
+  draft: Draft,
+  rooms: [Room],
+  traced: [Size],
+  speck: [Size],
+  neighbor: Size,
+) {
+  require has_rooms(draft, rooms), draft.may_merge(speck, neighbor)
+  require is_joined(draft.width, draft.cells, traced), is_whole(draft.width, draft.cells, traced)
+  require speck.has(traced[0])
+  claim touches(draft.width, traced, neighbor)
+    and passes(draft, rooms, traced, draft.cells[neighbor])
+
+  (from, to) = (draft.cells[traced[0]], draft.cells[neighbor])
+  is_inside(draft.width, draft.cells, traced, speck, traced[0])
+  is_inside(draft.width, draft.cells, speck, traced, traced[0])
+  prove from != to
+  painted_area(draft.cells, speck, from, to)
+  merged = painted(draft.cells, speck, to)
+  prove audit.keeps_area(draft.rules, from, draft.original, merged)
+  prove audit.keeps_area(draft.rules, to, draft.original, merged)
+  prove has_room(draft, from, rooms[from]) and has_room(draft, to, rooms[to])
+  prove speck.size <= rooms[from].to_lose
+  prove speck.size <= rooms[to].to_gain
+  prove every at in traced {
+    merged[at] == to and audit.may_change(draft.rules, draft.original[at], to)
+  }
+}
+
+proof fn stuck_if_refused(draft: Draft, rooms: [Room], traced: [Size]) {
+  require has_rooms(draft, rooms)
+  require is_joined(draft.width, draft.cells, traced), is_whole(draft.width, draft.cells, traced)
+  require every at in traced { is_refused(draft, rooms, traced, at) }
+  claim is_stuck_at(draft, traced[0])
+
+  prove every speck: List<Size> {
+    every neighbor: Size {
+      not (speck.has(traced[0]) and draft.may_merge(speck, neighbor))
+    }
+  } by {
+    permitted_merge_passes(draft, rooms, traced, speck, neighbor)
+  }
+}
+
+proof fn stuck_everywhere(draft: Draft) {
+  require every at in 0..draft.cells.size { is_stuck_at(draft, at) }
+  claim draft.is_dead_end()
+
+  prove every speck: List<Size> {
+    every neighbor: Size { not draft.may_merge(speck, neighbor) }
+  } by {
+    if speck.min() is some(first) and first < draft.cells.size {
+      prove is_first_of(speck, first) and is_stuck_at(draft, first)
+      unfold is_stuck_at(draft, first)
+    }
+  }
+}
+
+proof fn along_a_row(width: Int, at: Int, steps: Int) {
+  require width > 0, at >= 0, 0 <= steps, at % width + steps <= width
+  claim (at + steps) % width == if at % width + steps == width { 0 } else { at % width + steps }
+}
