@@ -34,6 +34,7 @@ pub spec fn has_met_dead_end(rules: Rules, original: BandedMap) -> Bool {
   any dead_end.is_reached(_, last) returned _ {
     identical(last.original, original)
       and last.merge_count == last.history.merge_count()
+      and dead_end.draft_of(rules, last).keeps_rules()
       and dead_end.draft_of(rules, last).is_dead_end()
   }
 }

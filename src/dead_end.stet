@@ -20,14 +20,10 @@ pub spec fn draft_of(rules: Rules, version: Version) -> Draft {
 
 // Whether this version keeps the rules, and would break them with any further merge.
 pub fn is_reached(rules: Rules, version: Version) -> Bool {
-  claim if result {
-    audit.obeys(rules, version.original.cells, version.all_cells())
-  }
-
-  claim if result { draft_of(rules, version).is_dead_end() }
+  spec draft = draft_of(rules, version)
+  claim result == (draft.keeps_rules() and draft.is_dead_end())
 
   map = version.original
-  spec draft = draft_of(rules, version)
   cuts = window_cuts(map.band_count(), max(least_bands_per_window, bands_below(rules, version)))
   whole = audit_all(version, cuts)
   if not whole.is_acceptable(rules, map.areas) { return false }
@@ -133,6 +129,7 @@ fn room_left(rules: Rules, class: Class, tally: Tally) -> Room {
 fn has_merge(rules: Rules, rooms: [Room], version: Version, first: Size, end: Size) -> Bool {
   spec draft = draft_of(rules, version)
   proved require first <= end <= version.original.band_count(), has_rooms(draft, rooms)
+  claim if result { not draft.is_dead_end() }
   claim if not result {
     every at in version.original.start_of(first)..version.original.start_of(end) {
       is_stuck_at(draft, at)
@@ -224,6 +221,7 @@ inline fn Window.beside(self, at: Size) -> [Size; 4] {
 
 // A speck's first cell differs from those to its left and above, which rules out most cells.
 simd fn Window.has_merge(self, first: Size, end: Size) -> Bool {
+  claim if result { not @draft.is_dead_end() }
   claim if not result {
     every at in first..end { is_stuck_at(@draft, at) }
   }
@@ -267,7 +265,7 @@ inline fn Window.unlike_left_and_above(self, at: Size) -> u64 {
 }
 
 inline fn Window.has_merge_at(self, first: Size, edit traced: Traced) -> Bool {
-  claim result or is_stuck_at(@draft, first)
+  claim if result { not @draft.is_dead_end() } else { is_stuck_at(@draft, first) }
 
   if not @trace(first, edit traced) {
     proof stuck_if_no_speck(@draft, traced.cells, first)
@@ -313,11 +311,7 @@ inline fn Traced.clear(edit self) {
 // Finds the speck that has its first cell here. Returns false if there's none.
 inline fn Window.trace(self, first: Size, edit traced: Traced) -> Bool {
   claim is_joined(@width, @draft.cells, traced.cells) and traced.cells[0] == first
-  claim if result {
-    is_whole(@width, @draft.cells, traced.cells)
-  } else {
-    rules_out_speck(@draft, traced.cells)
-  }
+  claim if result { @draft.is_speck(traced.cells) } else { rules_out_speck(@draft, traced.cells) }
 
   class = @class_at(first)
   traced.clear()
@@ -325,7 +319,7 @@ inline fn Window.trace(self, first: Size, edit traced: Traced) -> Bool {
   var next: Size = 0
   while next < traced.cells.size {
     invariant is_joined(@width, @draft.cells, traced.cells) and traced.cells[0] == first
-    invariant next <= traced.cells.size
+    invariant next <= traced.cells.size <= @rules.max_speck
     invariant every k in 0..next { is_enclosed(@draft, traced.cells, traced.cells[k]) }
 
     if not @spread(traced.cells[next], class, edit traced) { return false }
@@ -338,11 +332,11 @@ inline fn Window.trace(self, first: Size, edit traced: Traced) -> Bool {
 // Adds the cells of its class that are beside this one. Returns false once they rule out a speck.
 inline fn Window.spread(self, at: Size, class: Class, edit traced: Traced) -> Bool {
   proved require is_joined(@width, @draft.cells, traced.cells), traced.cells.has(at)
-  proved require @draft.cells[traced.cells[0]] == class
+  proved require @draft.cells[traced.cells[0]] == class, traced.cells.size <= @rules.max_speck
   claim is_joined(@width, @draft.cells, traced.cells)
     and (old traced.cells).is_prefix_of(traced.cells)
   claim if result {
-    is_enclosed(@draft, traced.cells, at)
+    is_enclosed(@draft, traced.cells, at) and traced.cells.size <= @rules.max_speck
   } else {
     rules_out_speck(@draft, traced.cells)
   }
@@ -350,6 +344,7 @@ inline fn Window.spread(self, at: Size, class: Class, edit traced: Traced) -> Bo
   others = @beside(at)
   for done, other in others {
     invariant is_joined(@width, @draft.cells, traced.cells)
+    invariant traced.cells.size <= @rules.max_speck
     invariant (old traced.cells).is_prefix_of(traced.cells) and traced.cells.has(at)
     invariant every k in 0..done {
       @draft.cells.get(others[k]) != class or traced.cells.has(others[k])
@@ -365,6 +360,8 @@ inline fn Window.spread(self, at: Size, class: Class, edit traced: Traced) -> Bo
 }
 
 fn Window.may_absorb(self, speck: [Size]) -> Bool {
+  proved require @draft.is_speck(speck)
+  claim if result { not @draft.is_dead_end() }
   claim if not result {
     every at in speck { is_refused(@draft, @rooms, speck, at) }
   }
@@ -378,7 +375,10 @@ fn Window.may_absorb(self, speck: [Size]) -> Bool {
         others[k] < @cell_count and not passes(@draft, @rooms, speck, @draft.cells[others[k]])
       }
 
-      if @may_become(speck, @class_at(other)) { return true }
+      if @may_become(speck, @class_at(other)) {
+        proof passing_merge_is_permitted(@draft, @rooms, speck, other)
+        return true
+      }
     }
   }
 

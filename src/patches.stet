@@ -52,11 +52,17 @@ pub spec fn painted(cells: [Class], patch: [Size], to: Class) -> List<Class> {
 // A map after some merges.
 pub spec data Draft { rules: Rules, width: Int, original: List<Class>, cells: List<Class> }
 
+pub spec fn Draft.keeps_rules(self) -> Bool { audit.obeys(@rules, @original, @cells) }
+
+pub spec fn Draft.is_speck(self, patch: [Size]) -> Bool {
+  patch.size <= @rules.max_speck
+    and is_joined(@width, @cells, patch)
+    and is_whole(@width, @cells, patch)
+}
+
 // Whether this is a speck, and the three rules would hold if it took the class of a cell beside it.
 pub spec fn Draft.may_merge(self, speck: [Size], neighbor: Size) -> Bool {
-  speck.size <= @rules.max_speck
-    and is_joined(@width, @cells, speck)
-    and is_whole(@width, @cells, speck)
+  @is_speck(speck)
     and neighbor < @cells.size
     and touches(@width, speck, neighbor)
     and not speck.has(neighbor)
@@ -64,6 +70,8 @@ pub spec fn Draft.may_merge(self, speck: [Size], neighbor: Size) -> Bool {
 }
 
 pub spec fn Draft.is_dead_end(self) -> Bool {
+  opaque
+
   every speck: List<Size> {
     every neighbor: Size { not @may_merge(speck, neighbor) }
   }

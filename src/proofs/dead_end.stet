@@ -19,9 +19,11 @@ spec fn is_stuck_at(draft: Draft, first: Int) -> Bool {
 spec fn is_room_for(rules: Rules, class: Class, before: Int, now: Int, room: Room) -> Bool {
   opaque
 
-  every size in 1..rules.max_speck + 1 {
-    (size <= room.to_lose or not audit.is_within_drift(rules, class, before, now - size))
-      and (size <= room.to_gain or not audit.is_within_drift(rules, class, before, now + size))
+  if audit.is_within_drift(rules, class, before, now) {
+    every size in 1..rules.max_speck + 1 {
+      (size <= room.to_lose) == audit.is_within_drift(rules, class, before, now - size)
+        and (size <= room.to_gain) == audit.is_within_drift(rules, class, before, now + size)
+    }
   }
 }
 
@@ -30,7 +32,9 @@ spec fn has_room(draft: Draft, class: Class, room: Room) -> Bool {
 }
 
 spec fn has_rooms(draft: Draft, rooms: [Room]) -> Bool {
-  rooms.size == class_count and every class: Class { has_room(draft, class, rooms[class]) }
+  draft.keeps_rules()
+    and rooms.size == class_count
+    and every class: Class { has_room(draft, class, rooms[class]) }
 }
 
 // What `may_become` asks of a class that's beside a speck.
@@ -124,15 +128,16 @@ proof fn stuck_if_like_earlier(draft: Draft, at: Int, earlier: Int) {
   claim if draft.cells[at] == draft.cells[earlier] { is_stuck_at(draft, at) }
 }
 
-proof fn painted_area(cells: [Class], patch: [Size], from: Class, to: Class) {
+proof fn painted_area(cells: [Class], patch: [Size], from: Class, to: Class, class: Class) {
   require from != to, patch.all_distinct(at => at), every at in patch { cells.get(at) == from }
   decreases patch.size
-  claim area(painted(cells, patch, to), from) == area(cells, from) - patch.size
-  claim area(painted(cells, patch, to), to) == area(cells, to) + patch.size
+  claim area(painted(cells, patch, to), class)
+    == area(cells, class)
+      + if class == to { patch.size } else if class == from { -patch.size } else { 0 }
 
   if patch.last() is some(last) {
     others = patch[..patch.size - 1]
-    painted_area(cells, others, from, to)
+    painted_area(cells, others, from, to, class)
     prove not others.has(last)
     prove painted(cells, others, to)[last] == from
   }
@@ -155,7 +160,8 @@ proof fn permitted_merge_passes(
   is_inside(draft.width, draft.cells, traced, speck, traced[0])
   is_inside(draft.width, draft.cells, speck, traced, traced[0])
   prove from != to
-  painted_area(draft.cells, speck, from, to)
+  painted_area(draft.cells, speck, from, to, from)
+  painted_area(draft.cells, speck, from, to, to)
   merged = painted(draft.cells, speck, to)
   prove audit.keeps_area(draft.rules, from, draft.original, merged)
   prove audit.keeps_area(draft.rules, to, draft.original, merged)
@@ -165,6 +171,23 @@ proof fn permitted_merge_passes(
   prove every at in traced {
     merged[at] == to and audit.may_change(draft.rules, draft.original[at], to)
   }
+}
+
+proof fn passing_merge_is_permitted(draft: Draft, rooms: [Room], speck: [Size], neighbor: Size) {
+  require has_rooms(draft, rooms), draft.is_speck(speck), touches(draft.width, speck, neighbor)
+  require neighbor < draft.cells.size, passes(draft, rooms, speck, draft.cells[neighbor])
+  claim not draft.is_dead_end()
+
+  (from, to) = (draft.cells[speck[0]], draft.cells[neighbor])
+  merged = painted(draft.cells, speck, to)
+  prove every class: Class { audit.keeps_area(draft.rules, class, draft.original, merged) } by {
+    painted_area(draft.cells, speck, from, to, class)
+    prove audit.keeps_area(draft.rules, class, draft.original, draft.cells)
+    prove has_room(draft, class, rooms[class])
+  }
+
+  prove every at, class in merged { audit.may_change(draft.rules, draft.original[at], class) }
+  prove draft.may_merge(speck, neighbor)
 }
 
 proof fn stuck_if_refused(draft: Draft, rooms: [Room], traced: [Size]) {
