@@ -1,3 +1,4 @@
+import random
 import ./grid { Grid }
 import ./plain
 import ./reference/merger as reference
@@ -60,6 +61,30 @@ test "every step is a permitted merge, and they end only when none remains" (
     if possible.is_empty() { break }
     expect possible.has(plain.grid_of(merger.map))
   }
+}
+
+// Sizes come from the seed, since generated ones would mostly be small.
+test "so it is on a district with warnings, any number of classes and specks of any size" (
+  seed: u32,
+) {
+  set_time_limit(120s)
+  var rng = random.new(seed)
+  class_count = [5, 15, 16, 40, 255][rng.below(5)]
+  farm = samples.district_rules(
+    class_count,
+    u8([1, 8, 30, 255][rng.below(4)]),
+    [100, 1000, 10_000][rng.below(3)],
+    seed,
+  )
+  original = samples.district(20 + rng.below(60), 10 + rng.below(15), class_count, seed)
+  var merger = merger_of(farm, original), before = copy original
+  while merger.merge_next() {
+    after = plain.grid_of(merger.map)
+    expect plain.is_one_merge(farm, original, before, after)
+    before = after
+  }
+
+  expect plain.permitted_merges(farm, original, before) == []
 }
 
 fn saving_of(prices: reference_prices.Prices, original: Grid, merged: Grid) -> Int {

@@ -1,6 +1,6 @@
 // Slow and obvious versions of SPEC.md's ideas, for the other tests to compare with.
 import ./canvas { Canvas }
-import ./grid { Class, Grid }
+import ./grid { Areas, Class, Grid }
 import ./rules { Rules }
 
 pub fn grid_of(map: Canvas) -> Grid {
@@ -44,26 +44,61 @@ pub fn Merge.applied_to(self, take grid: Grid) -> Grid {
   grid
 }
 
-// Returns each merge that keeps the rules, by trying them all. It reads the table directly.
+// Returns each merge that keeps the rules, by trying them all.
 pub fn permitted_merges(farm: Rules, original: Grid, grid: Grid) -> List<Merge> {
   (before, now) = (original.areas(), grid.areas())
+  patches(grid).flat_map(patch => merges_of(farm, original, grid, before, now, patch))
+}
+
+// Whether one permitted merge turns `grid` into `merged`.
+pub fn is_one_merge(farm: Rules, original: Grid, grid: Grid, merged: Grid) -> Bool {
+  for at, class in grid.cells {
+    if class == merged.cells[at] { continue }
+    merges = merges_of(farm, original, grid, original.areas(), grid.areas(), patch_at(grid, at))
+    return merges.any(merge => merge.applied_to(grid) == merged)
+  }
+
+  false
+}
+
+fn patch_at(grid: Grid, seed: Int) -> List<Int> {
+  var patch: List<Int> = [seed], done = 0
+  while done < patch.size {
+    for other in cells_beside(grid, patch[done]) {
+      if grid.cells[other] == grid.cells[seed] { patch.push_unique(other) }
+    }
+
+    done += 1
+  }
+
+  patch
+}
+
+fn merges_of(
+  farm: Rules,
+  original: Grid,
+  grid: Grid,
+  before: Areas,
+  now: Areas,
+  patch: [Int],
+) -> List<Merge> {
+  if patch.size > farm.max_speck { return [] }
+  from = grid.cells[patch[0]]
+  beside = patch.flat_map(at => cells_beside(grid, at))
   var merges = List<Merge>()
-  for patch in patches(grid).filter(each => each.size <= farm.max_speck) {
-    from = grid.cells[patch[0]]
-    beside = patch.flat_map(at => cells_beside(grid, at))
-    for to in Set.of(beside.map(at => grid.cells[at])) {
-      if to != from
-          and patch.all(at => may_change(farm, original.cells[at], to))
-          and is_within_drift(farm, from, before[from], now[from] - patch.size)
-          and is_within_drift(farm, to, before[to], now[to] + patch.size) {
-        merges.push(Merge { patch, to })
-      }
+  for to in Set.of(beside.map(at => grid.cells[at])) {
+    if to != from
+        and patch.all(at => may_change(farm, original.cells[at], to))
+        and is_within_drift(farm, from, before[from], now[from] - patch.size)
+        and is_within_drift(farm, to, before[to], now[to] + patch.size) {
+      merges.push(Merge { patch, to })
     }
   }
 
   merges
 }
 
+// These two read the table directly, and share no code with the program.
 fn may_change(farm: Rules, from: Class, to: Class) -> Bool {
   (some(source), some(target)) = (farm.classes[from], farm.classes[to]) else return false
   from == to or (source.kind != :warning and target.kind != :warning and source.may_become.has(to))

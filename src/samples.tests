@@ -84,12 +84,25 @@ pub fn Farm.rules(self) -> Rules {
   Rules { classes, max_speck: u8(@max_speck) }
 }
 
-// Rules for `district`, in which the odd classes are crops, and five changes in six are allowed.
-pub fn district_rules(class_count: Size, max_speck: u8) -> Rules {
-  var rng = random.new(1), classes: List<ClassRule?> = List.filled(256, none)
+// Rules for `district`, in which every fifth class is a warning, and the other odd ones are crops.
+// Five changes in six are allowed, even to and from the warnings.
+pub fn district_rules(
+  class_count: Size,
+  max_speck: u8,
+  drift: BasisPoints = 500,
+  seed: u32 = 1,
+) -> Rules {
+  var rng = random.new(seed), classes: List<ClassRule?> = List.filled(256, none)
   for class in 0..class_count {
     may_become = List.filled_by(class_count, to => u8(to)).filter(_ => rng.below(6) > 0)
-    kind: Kind = if class % 2 == 1 { :crop(:share(500)) } else { :other }
+    kind: Kind = if class % 5 == 4 {
+      :warning
+    } else if class % 2 == 1 {
+      :crop(:share(drift))
+    } else {
+      :other
+    }
+
     classes[class] = ClassRule { name: "class{class}", kind, may_become }
   }
 

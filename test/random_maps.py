@@ -1,0 +1,101 @@
+#!/usr/bin/env python3
+"""Shrinks made-up maps of every shape as far as they go, and checks the rules from outside.
+
+A merge that breaks a rule, a merge that's overlooked and a file that doesn't unpack are each a
+panic in the program, so this is also a search for those. To search for longer, give it the first
+seed and the last: PROGRAM=tmp/cropmap python3 test/random_maps.py 1000 9000
+"""
+import os
+import pathlib
+import random
+import re
+import subprocess
+import sys
+import tempfile
+from collections import Counter
+
+# Some are just around the size of a vector, a part of a row or a page of the history.
+WIDTHS = [1, 2, 3, 8, 63, 64, 65, 130, 333, 1023, 1025, 4100, 33_000, 66_000]
+
+
+def made_up_map(rng, classes):
+    width = rng.choice(WIDTHS)
+    height = rng.choice([500, 20_000, 200_000]) // width + rng.randint(1, 5)
+    across, down = rng.choice([1, 3, 12, 200]), rng.choice([1, 3, 12, 200])
+    cells = bytearray()
+    for y in range(height):
+        if y % down == 0:
+            fields = rng.choices(classes, k=width // across + 3)
+            row = b"".join(bytes([kind]) * across for kind in fields)
+        cells += row[rng.randrange(2):][:width]
+
+    # Each blot is a random walk, and some of them wander mostly one way.
+    steps = [-1, 1, -width, width]
+    for _ in range(len(cells) // rng.choice([60, 600])):
+        at, kind, ways = rng.randrange(len(cells)), rng.choice(classes), rng.choices(steps, k=4)
+        for step in rng.choices(ways, k=rng.choice([1, 1, 1, 2, 3, 5, 9, 30, 300])):
+            cells[at] = kind
+            at = (at + step) % len(cells)
+
+    return b"P5\n%d %d\n255\n" % (width, height), bytes(cells)
+
+
+class Rules:
+    def __init__(self, rng, classes):
+        self.warnings = set(classes[2::5])
+        others = [kind for kind in classes if kind not in self.warnings]
+        self.percents = {kind: rng.choice([0, 1, 5, 100]) for kind in others[1::3]}
+        self.counts = {kind: rng.choice([1, 7, 300]) for kind in others[2::3]}
+        share = rng.choice([0.3, 0.7, 1])
+        self.changes = {(old, new) for old in others for new in others if rng.random() < share}
+
+        lines = [f"speck {rng.choice([1, 2, 8, 30, 100, 255])}"]
+        lines += [f"warning {kind} c{kind}" for kind in self.warnings]
+        lines += [f"other {kind} c{kind}" for kind in others[::3]]
+        lines += [f"crop {kind} c{kind} {percent}%" for kind, percent in self.percents.items()]
+        lines += [f"crop {kind} c{kind} {count}" for kind, count in self.counts.items()]
+        lines += [f"allow c{old} -> c{new}" for old, new in self.changes]
+        self.text = "\n".join(lines)
+
+    def check(self, original, shipped):
+        for old, new in set(zip(original, shipped, strict=True)):
+            assert old == new or ((old, new) in self.changes and not {old, new} & self.warnings)
+
+        before, after = Counter(original), Counter(shipped)
+        for kind, percent in self.percents.items():
+            assert abs(after[kind] - before[kind]) * 100 <= before[kind] * percent
+        for kind, count in self.counts.items():
+            assert abs(after[kind] - before[kind]) <= count
+
+
+def run(folder, exit_code, command):
+    arguments = [os.path.abspath(os.environ["PROGRAM"]), *command.split()]
+    done = subprocess.run(arguments, cwd=folder, capture_output=True, text=True, timeout=120)
+    assert done.returncode == exit_code, done
+    return done
+
+
+def check_seed(folder, seed):
+    rng = random.Random(seed)
+    classes = rng.sample(range(256), rng.choice([2, 3, 5, 15, 16, 17, 40, 70, 256]))
+    header, cells = made_up_map(rng, classes)
+    rules = Rules(rng, classes)
+    (folder / "map").write_bytes(header + cells)
+    (folder / "rules").write_text(rules.text)
+
+    shrink = "shrink map --rules rules -o packed --budget"
+    smallest = int(re.search(r"needs (\d+)", run(folder, 1, f"{shrink} 0").stderr)[1])
+    for budget in [smallest, smallest + smallest // 20]:
+        run(folder, 0, f"{shrink} {budget}")
+        assert (folder / "packed").stat().st_size <= budget
+        run(folder, 0, "unpack packed -o phone")
+        phone = (folder / "phone").read_bytes()
+        assert phone.startswith(header)
+        rules.check(cells, phone[len(header):])
+
+
+first, last = map(int, sys.argv[1:] or [1, 100])
+with tempfile.TemporaryDirectory(dir=".") as name:
+    for seed in range(first, last + 1):
+        print("seed", seed, flush=True)
+        check_seed(pathlib.Path(name), seed)
