@@ -62,6 +62,8 @@ pub fn Merger.merge_next(edit self) -> Bool {
 
 // Makes a merge, unless it's out of date.
 fn Merger.try_traced(edit self, merge: Merge, seed: Point) -> Bool {
+  proved require @ranking.has_room_for(merge)
+
   to = @map.palette.codes[merge.to]
   @trace(seed)
 
@@ -79,6 +81,8 @@ fn Merger.try_traced(edit self, merge: Merge, seed: Point) -> Bool {
 
 // Does the same in one block.
 simd fn Merger.try_compact(edit self, merge: Merge, seed: Point) -> Bool {
+  proved require @ranking.has_room_for(merge)
+
   (from, to) = (@map.palette.codes[merge.from], @map.palette.codes[merge.to])
   corner = blocks.corner_for(seed, merge.place)
   scene = Scene(@map, corner)
@@ -160,6 +164,8 @@ inline fn Merger.change(edit self, point: Point, merge: Merge) {
 }
 
 inline fn Merger.record(edit self, merge: Merge, saving: i32) {
+  proved require @ranking.has_room_for(merge)
+
   @history.end_merge(merge.from, merge.to, merge.size, saving)
   @ranking.record(merge)
 }
