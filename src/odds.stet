@@ -64,6 +64,16 @@ pub inline fn after(odds: Odds, if_no: NoMask) -> Odds {
 // A context or a chance. All of its bits are flipped if the answer was no.
 pub type Answer = i32
 
+pub spec fn value_of(answer: Answer) -> Int {
+  if answer >= 0 { answer } else { -1 - Int(answer) }
+}
+
+pub spec fn are_chances(answers: [Answer]) -> Bool {
+  every answer in answers { value_of(answer) < 65_536 }
+}
+
+pub const sure_yes: Answer = 65_536 - least_chance
+
 const block_size = 64
 
 // Some blocks of yeses in the same context as the answer before them.
@@ -74,6 +84,32 @@ pub data Answers {
   items: List<Answer> = [],  // Those from `size` on are spare room.
   size: Size = 0,
   long_runs: List<Run> = [],
+}
+
+pub spec fn Answers.has_runs_in_order(self) -> Bool {
+  @size <= @items.size
+    and (every run in @long_runs { run.start <= run.end <= @size })
+    and every j, later in @long_runs {
+      every i in 0..j { @long_runs[i].end <= later.start }
+    }
+}
+
+pub spec fn is_in_a_run(runs: [Run], at: Int) -> Bool {
+  any run in runs { run.start <= at < run.end }
+}
+
+// What they stand for, once they've been through `learn`.
+pub spec fn Answers.chances(self) -> List<Answer> {
+  opaque
+
+  claim result.size == @size
+  claim every at, chance in result { chance == @chance_at(at) }
+
+  range_list(0, @size).map(at => @chance_at(at))
+}
+
+pub spec fn Answers.chance_at(self, at: Int) -> Answer {
+  if is_in_a_run(@long_runs, at) { sure_yes } else { @items.get(at) else 0 }
 }
 
 pub fn Answers.clear(edit self) {

@@ -1,6 +1,8 @@
 // A binary arithmetic coder. It codes a series of yes-or-no answers, each by its chance, so that
 // one that's easy to guess takes a small fraction of a bit.
-import ./odds { Answer, Answers, Mature, Odds, Run, least_chance }
+part proofs/range_coder
+
+import ./odds { Answer, Answers, Mature, Odds, are_chances, least_chance, sure_yes, value_of }
 
 // Each answer takes more than least_chance / 65,536 of a bit, so a byte can't hold this many.
 pub const max_answers_per_byte = 8 * 65_536 / least_chance
@@ -27,9 +29,15 @@ inline fn Interval.drop_settled_byte(edit self) {
 
 // Takes up to `most` sure yeses, while they leave at least `least_span`. Returns how many it took.
 inline fn Interval.take_sure(edit self, most: Size, least_span: Int) -> Size {
+  claim result <= most and @low == old @low and @span == sure_span(old @span, result)
+  claim result == 0 or @span >= least_span
+
   // Negated, the span loses its share, rounded up, in just two instructions.
   var negated = 0 - @span, count: Size = 0
   while count < most {
+    invariant count <= most and 0 - negated == sure_span(@span, count)
+    invariant count == 0 or 0 - negated >= least_span
+
     next = negated - (negated >> sure_shift)
     if next > 0 - least_span { break }
     negated = next
@@ -48,42 +56,132 @@ pub data Encoder { interval: Interval = Interval {}, output: List<u8> = [] }
 const most_bytes_per_answer = 4
 const batch_size = 2048
 
+pub spec fn Encoder.coded(self) -> Coded { @interval.coded(@output) }
+
 // The answers have been through `odds.learn`.
 pub fn Encoder.put(edit self, answers: Answers) {
+  spec chances = answers.chances()
+  spec start = (old self).coded()
+  spec is_sound = start.is_ready() and answers.has_runs_in_order() and are_chances(chances)
+
+  // With all its shortcuts, it writes what the plain encoder does.
+  claim if is_sound { @coded() == start.after_all(chances) }
+
   var bytes = [u8(0); most_bytes_per_answer * batch_size], at: Size = 0
-  for run in answers.long_runs {
-    @put_batches(answers.items[at..run.start], edit bytes)
-    at = run.start
-    loop {
-      at += @interval.take_sure(run.end - at, @interval.settling_span() + 1)
-      if at == run.end { break }
-      @put_batches([65_536 - least_chance], edit bytes)
-      at += 1
+  for done, run in answers.long_runs {
+    invariant at == if done == 0 { 0 } else { answers.long_runs[done - 1].end }
+    invariant if is_sound {
+      at <= chances.size and @coded() == start.after_all(chances[..at])
     }
+
+    proof if is_sound {
+      between_runs(answers, done, at, run.start)
+      coded_up_to(start, chances, at, run.start)
+    }
+
+    @put_batches(answers.items[at..run.start], edit bytes)
+    proof if is_sound {
+      prove every i in run.start..run.end { odds.is_in_a_run(answers.long_runs, i) }
+      prove chances[run.start..run.end] == sure_yeses(run.end - run.start)
+      coded_up_to(start, chances, run.start, run.end)
+    }
+
+    @put_sure(run.end - run.start, edit bytes)
+    at = run.end
+  }
+
+  proof if is_sound {
+    between_runs(answers, answers.long_runs.size, at, answers.size)
+    coded_up_to(start, chances, at, answers.size)
   }
 
   @put_batches(answers.items[at..answers.size], edit bytes)
 }
 
+inline fn Encoder.put_sure(edit self, count: Size, edit bytes: [u8]) {
+  spec start = (old self).coded()
+  claim if start.is_ready() { @coded() == start.after_all(sure_yeses(count)) }
+
+  var done: Size = 0
+  loop {
+    invariant if start.is_ready() { @coded() == start.after_all(sure_yeses(done)) }
+
+    spec before = @coded()
+    taken = @interval.take_sure(count - done, @interval.settling_span() + 1)
+    proof if start.is_ready() {
+      prove before.is_ready()
+      coded_sure(before, sure_yeses(taken))
+      more_sure_yeses(start, done, taken)
+      more_sure_yeses(start, done + taken, 1)
+      prove sure_yeses(1) == [sure_yes]
+    }
+
+    done += taken
+    if done == count { return }
+    @put_batches([sure_yes], edit bytes)
+    done += 1
+  }
+}
+
 fn Encoder.put_batches(edit self, chances: [Answer], edit bytes: [u8]) {
-  for batch in chances.chunks(batch_size) {
-    size = @interval.put_each(batch, edit bytes)
+  spec start = (old self).coded()
+  spec is_sound = start.is_ready() and are_chances(chances)
+  claim if is_sound { @coded() == start.after_all(chances) }
+
+  var at: Size = 0
+  while at < chances.size {
+    invariant at <= chances.size
+    invariant if is_sound { @coded() == start.after_all(chances[..at]) }
+
+    end = min(at + batch_size, chances.size)
+    proof if is_sound { coded_up_to(start, chances, at, end) }
+    size = @interval.put_each(chances[at..end], edit bytes, proof_only(@output))
     @output.extend(bytes[..size])
+    at = end
   }
 }
 
 // Returns how many bytes it wrote. Each span waits for the last, so packing can't be faster than
 // one product for each answer.
-simd fn Interval.put_each(edit self, chances: [Answer], edit bytes: [u8]) -> Size {
+simd fn Interval.put_each(
+  edit self,
+  chances: [Answer],
+  edit bytes: [u8],
+  earlier: ProofOnly<List<u8>>,
+) -> Size {
+  spec start = (old self).coded(earlier)
+  spec is_sound = start.is_ready() and are_chances(chances)
+  claim result <= bytes.size
+  claim if is_sound {
+    @coded(earlier + bytes[..result]) == start.after_all(chances)
+  }
+
   var interval = self, size: Size = 0
-  for chance in chances {
-    // A yes keeps span * chance / 65,536, rounded down. A no keeps the numbers above those, and
-    // that's the same product with all of the fraction's bits flipped.
-    span = Int(u64.wrap(Int(chance)).rotate_right(16).mul_high(u64(interval.span)))
-    interval.low += (interval.span - span) & (Int(chance) >> 63)
-    interval.span = span
+  for done, chance in chances {
+    invariant size <= bytes.size
+    invariant if is_sound {
+      interval.coded(earlier + bytes[..size]) == start.after_all(chances[..done])
+    }
+
+    spec next = start.after_all(chances[..done + 1])
+    proof if is_sound {
+      coded_up_to(start, chances, done, done + 1)
+      prove next == start.after_all(chances[..done]).after(chance) by {
+        unfold start.after_all(chances[..done + 1])
+      }
+    }
+
+    interval.narrow(chance)
     while interval.has_settled_byte() {
+      spec now = interval.coded(earlier + bytes[..size])
+
+      invariant size <= bytes.size
+      invariant if is_sound { now.spot.is_valid() and now.settled() == next }
+
+      spec written = earlier + bytes[..size]
       bytes[size] = u8(interval.low >> 24)
+      prove earlier + bytes[..size + 1] == written + [bytes[size]]
+      proof if is_sound { settles_a_byte(interval.coded(written)) }
       size += 1
       interval.drop_settled_byte()
     }
@@ -93,9 +191,27 @@ simd fn Interval.put_each(edit self, chances: [Answer], edit bytes: [u8]) -> Siz
   size
 }
 
+inline fn Interval.narrow(edit self, chance: Answer) {
+  claim if old @span > 0 and value_of(chance) < 65_536 {
+    @at(0) == (old self).at(0).narrowed(chance)
+  }
+
+  // A yes keeps span * chance / 65,536, rounded down. A no keeps the numbers above those, and
+  // that's the same product with all of the fraction's bits flipped.
+  fraction = u64.wrap(Int(chance)).rotate_right(16)
+  prove if 0 <= chance < 65_536 { fraction == Int(chance) << 48 } by bits
+  prove if -65_536 <= chance < 0 { fraction == ((Int(chance) + 65_537) << 48) - 1 } by bits
+  span = Int(fraction.mul_high(u64(@span)))
+  proof if @span > 0 and value_of(chance) < 65_536 { both_spans(@span, value_of(chance)) }
+  @low += (@span - span) & (Int(chance) >> 63)
+  @span = span
+}
+
 pub fn Encoder.position(self) -> Position { Position { interval: @interval, size: @output.size } }
 
 pub fn Encoder.finish(take self) -> List<u8> {
+  claim @coded().ends_as(result)
+
   @output.put_be32(u32(@interval.low))
   @output
 }

@@ -1,0 +1,227 @@
+// Why decoding undoes encoding. The proof runs backward: if the finished bytes suit the encoder's
+// interval after an answer, they suit the one before it, on that answer's side.
+part of range_coder
+
+// A `Position` whose numbers have no limits.
+pub spec data Spot { low: Int, span: Int, size: Int }
+
+spec fn Interval.at(self, size: Int) -> Spot { Spot { low: @low, span: @span, size } }
+
+spec fn Spot.is_valid(self) -> Bool { @low >= 0 and @span >= 0 and @low + @span < 1 << 32 }
+
+spec fn number_at(file: [u8], at: Int) -> Int {
+  if at < 0 or at + 4 > file.size { return -1 }
+  ((Int(file[at]) * 256 + file[at + 1]) * 256 + file[at + 2]) * 256 + file[at + 3]
+}
+
+spec fn Spot.suits(self, file: [u8]) -> Bool {
+  @is_valid() and @low <= number_at(file, @size) <= @low + @span
+}
+
+spec fn yes_span(span: Int, chance: Int) -> Int {
+  claim if span > 0 and 0 <= chance < 65_536 { 0 <= result < span }
+
+  span * chance / 65_536
+}
+
+spec fn Spot.narrowed(self, answer: Answer) -> Spot {
+  split = yes_span(@span, value_of(answer))
+  if answer >= 0 { return Spot { ..self, span: split } }
+  Spot { ..self, low: @low + split + 1, span: @span - split - 1 }
+}
+
+spec fn Spot.has_settled_byte(self) -> Bool { @low % 0x100_0000 + @span <= 0xff_ffff }
+
+spec fn Spot.is_ready(self) -> Bool { @is_valid() and not @has_settled_byte() }
+
+spec fn Spot.shifted(self) -> Spot {
+  Spot { low: @low % 0x100_0000 * 256, span: @span * 256 + 255, size: @size + 1 }
+}
+
+spec fn Spot.settled(self) -> Spot {
+  decreases max(0x100_0000 - @span, 0)
+  claim result.size >= @size
+  claim if @is_valid() { result.is_ready() }
+
+  if @is_valid() and @has_settled_byte() { @shifted().settled() } else { self }
+}
+
+// Whether the rest of the file codes just these answers.
+spec fn Spot.gives(self, file: [u8], chances: [Answer]) -> Bool {
+  opaque
+
+  decreases chances.size
+  claim if result { @suits(file) }
+
+  if not @suits(file) { return false }
+  first = chances.first() else return @size + 4 == file.size
+  @narrowed(first).suits(file) and @narrowed(first).settled().gives(file, chances[1..])
+}
+
+spec fn settled_bytes(spot: Spot) -> List<u8> {
+  decreases max(0x100_0000 - spot.span, 0)
+  claim spot.settled().size == spot.size + result.size
+
+  if not spot.is_valid() or not spot.has_settled_byte() { return [] }
+  [u8(spot.low / 0x100_0000)] + settled_bytes(spot.shifted())
+}
+
+proof fn suits_before_settling(spot: Spot, file: [u8], written: [u8]) {
+  require spot.is_valid(), written.size == spot.size, spot.settled().suits(file)
+  require (written + settled_bytes(spot)).is_prefix_of(file)
+  decreases max(0x100_0000 - spot.span, 0)
+  claim spot.suits(file)
+
+  if spot.has_settled_byte() {
+    byte = u8(spot.low / 0x100_0000)
+    prove written + settled_bytes(spot) == written + [byte] + settled_bytes(spot.shifted())
+    suits_before_settling(spot.shifted(), file, written + [byte])
+    prove file[spot.size] == byte
+  }
+}
+
+// A plain encoder, which takes one answer at a time.
+pub spec data Coded { spot: Spot, output: List<u8> }
+
+pub spec fn Coded.is_ready(self) -> Bool { @spot.is_ready() and @spot.size == @output.size }
+
+spec fn Interval.coded(self, output: [u8]) -> Coded { Coded { spot: @at(output.size), output } }
+
+spec fn Coded.settled(self) -> Coded {
+  Coded { spot: @spot.settled(), output: @output + settled_bytes(@spot) }
+}
+
+spec fn Coded.after(self, answer: Answer) -> Coded {
+  Coded { ..self, spot: @spot.narrowed(answer) }.settled()
+}
+
+pub spec fn Coded.ends_as(self, file: [u8]) -> Bool {
+  @output.is_prefix_of(file)
+    and file.size == @output.size + 4
+    and number_at(file, @output.size) == @spot.low
+}
+
+proof fn settles_a_byte(coded: Coded) {
+  require coded.spot.is_valid(), coded.spot.has_settled_byte()
+
+  spec output = coded.output + [u8(coded.spot.low / 0x100_0000)]
+  claim Coded { spot: coded.spot.shifted(), output }.settled() == coded.settled()
+}
+
+pub spec fn Coded.after_all(self, chances: [Answer]) -> Coded {
+  opaque
+
+  claim if @is_ready() and are_chances(chances) { result.is_ready() }
+
+  last = chances.last() else return self
+  @after_all(chances[..chances.size - 1]).after(last)
+}
+
+proof fn coded_in_parts(start: Coded, first: [Answer], second: [Answer]) {
+  decreases second.size
+  claim start.after_all(first).after_all(second) == start.after_all(first + second)
+
+  if second.size > 0 {
+    coded_in_parts(start, first, second[..second.size - 1])
+    prove (first + second)[..first.size + second.size - 1] == first + second[..second.size - 1]
+    unfold start.after_all(first + second)
+  }
+
+  unfold start.after_all(first).after_all(second)
+}
+
+proof fn gives_what_was_coded(start: Coded, chances: [Answer], file: [u8], rest: [Answer]) {
+  spec end = start.after_all(chances)
+
+  require start.is_ready(), are_chances(chances)
+  require end.output.is_prefix_of(file), end.spot.gives(file, rest)
+  decreases chances.size
+
+  claim start.spot.gives(file, chances + rest)
+
+  unfold start.after_all(chances)
+  if chances.last() is some(last) {
+    earlier = chances[..chances.size - 1]
+    middle = start.after_all(earlier)
+    prove middle.is_ready() and value_of(last) < 65_536
+    suits_before_settling(middle.spot.narrowed(last), file, middle.output)
+    prove ([last] + rest)[1..] == rest
+    unfold middle.spot.gives(file, [last] + rest)
+    gives_what_was_coded(start, earlier, file, [last] + rest)
+    prove earlier + ([last] + rest) == chances + rest
+  }
+}
+
+pub proof fn finished_file_gives(start: Coded, chances: [Answer], file: [u8]) {
+  require start.is_ready(), are_chances(chances), start.after_all(chances).ends_as(file)
+  claim start.spot.gives(file, chances)
+
+  unfold start.after_all(chances).spot.gives(file, [])
+  gives_what_was_coded(start, chances, file, [])
+}
+
+// The span after some yeses that are sure, and settle no byte.
+spec fn sure_span(span: Int, count: Int) -> Int {
+  decreases count
+  claim if span >= 0 { 0 <= result <= span }
+
+  if count <= 0 { span } else { yes_span(sure_span(span, count - 1), sure_yes) }
+}
+
+proof fn coded_sure(start: Coded, chances: [Answer]) {
+  spec spot = Spot { ..start.spot, span: sure_span(start.spot.span, chances.size) }
+
+  require start.is_ready(), spot.is_ready(), every chance in chances { chance == sure_yes }
+  decreases chances.size
+
+  claim start.after_all(chances) == Coded { spot, output: start.output }
+
+  if chances.size > 0 { coded_sure(start, chances[..chances.size - 1]) }
+  unfold start.after_all(chances)
+}
+
+spec fn sure_yeses(count: Int) -> List<Answer> {
+  decreases count
+  claim result.size == max(count, 0) and every chance in result { chance == sure_yes }
+
+  if count <= 0 { [] } else { sure_yeses(count - 1) + [sure_yes] }
+}
+
+proof fn more_sure_yeses(start: Coded, count: Int, more: Int) {
+  require count >= 0, more >= 0, start.is_ready()
+  claim start.after_all(sure_yeses(count)).is_ready()
+  claim start.after_all(sure_yeses(count)).after_all(sure_yeses(more))
+    == start.after_all(sure_yeses(count + more))
+
+  coded_in_parts(start, sure_yeses(count), sure_yeses(more))
+  prove sure_yeses(count) + sure_yeses(more) == sure_yeses(count + more)
+}
+
+proof fn coded_up_to(start: Coded, chances: [Answer], at: Int, end: Int) {
+  require 0 <= at <= end <= chances.size, start.is_ready(), are_chances(chances)
+  claim start.after_all(chances[..at]).is_ready() and are_chances(chances[at..end])
+  claim start.after_all(chances[..at]).after_all(chances[at..end])
+    == start.after_all(chances[..end])
+
+  coded_in_parts(start, chances[..at], chances[at..end])
+  prove chances[..at] + chances[at..end] == chances[..end]
+}
+
+proof fn between_runs(answers: Answers, done: Int, start: Int, end: Int) {
+  spec runs = answers.long_runs
+
+  require answers.has_runs_in_order(), 0 <= done <= runs.size
+  require start == if done == 0 { 0 } else { runs[done - 1].end }
+  require end == if done == runs.size { answers.size } else { runs[done].start }
+
+  claim start <= end <= answers.size and answers.chances()[start..end] == answers.items[start..end]
+
+  prove every run in runs { run.end <= start or run.start >= end }
+  prove every at in start..end { not odds.is_in_a_run(runs, at) }
+}
+
+proof fn both_spans(span: Int, chance: Int) {
+  require 0 < span < 1 << 32, 0 <= chance < 65_536
+  claim (chance << 48) * span / (1 << 64) == yes_span(span, chance)
+  claim ((1 << 64) - 1 - (chance << 48)) * span / (1 << 64) == span - yes_span(span, chance) - 1
+}
