@@ -37,6 +37,8 @@ pub fn restore(edit learned: [Odds], saved: SavedOdds) {
 pub inline fn mature_chance(odds: Mature) -> Chance { (odds + yes_goal) >> 16 }
 
 pub inline fn chance(odds: Odds) -> Chance {
+  claim result == chance_by(odds)
+
   if odds < 0 { return mature_chance(odds) }
   ((odds ^ half) >> 16) & 0xffff
 }
@@ -50,6 +52,8 @@ pub inline fn is_sure(odds: Odds) -> Bool { 0 - 65_536 / mature_rate <= odds < 0
 pub type NoMask = Int where -1 <= it <= 0
 
 pub inline fn after(odds: Odds, if_no: NoMask) -> Odds {
+  claim result == moved(odds, if_no == 0)
+
   if odds < 0 {
     return (odds * (65_536 - mature_rate) + if_no * ((yes_goal - no_goal) * mature_rate)) >> 16
   }
@@ -58,7 +62,34 @@ pub inline fn after(odds: Odds, if_no: NoMask) -> Odds {
   fraction = (odds & 0xffff_ffff) ^ half
   goal = yes_goal + if_no * (yes_goal - no_goal)
   next = fraction + (((goal - fraction) * Int(young_rates[seen])) >> 16)
+  prove fraction == (odds + half) % (1 << 32)
+  prove 0 <= next < 1 << 32
+  prove next ^ half == (next + half) % (1 << 32)
   if seen + 1 == young_rates.size { next - yes_goal } else { ((seen + 1) << 32) + (next ^ half) }
+}
+
+// The same rules in plain arithmetic, for claims.
+pub spec fn chance_by(odds: Int) -> Int {
+  claim 0 <= result < 65_536
+
+  (odds + if odds < 0 { yes_goal } else { half }).floor_div(65_536).floor_mod(65_536)
+}
+
+pub spec fn moved(odds: Int, is_yes: Bool) -> Int {
+  goal = if is_yes { yes_goal } else { no_goal }
+  if odds < 0 {
+    return odds + ((goal - yes_goal - odds) * mature_rate).floor_div(65_536)
+  }
+
+  (seen, fraction) = (odds / (1 << 32), (odds + half) % (1 << 32))
+  next = fraction + ((goal - fraction) * (young_rates.get(min(seen, 255)) else 0)).floor_div(65_536)
+  if seen == 254 { next - yes_goal } else { (seen + 1) * (1 << 32) + (next + half) % (1 << 32) }
+}
+
+pub spec fn after_yeses(odds: Int, count: Int) -> Int {
+  decreases count
+
+  if count <= 0 { odds } else { moved(after_yeses(odds, count - 1), true) }
 }
 
 // A context or a chance. All of its bits are flipped if the answer was no.
@@ -70,6 +101,10 @@ pub spec fn value_of(answer: Answer) -> Int {
 
 pub spec fn are_chances(answers: [Answer]) -> Bool {
   every answer in answers { value_of(answer) < 65_536 }
+}
+
+pub spec fn answer_by(odds: Int, is_yes: Bool) -> Answer {
+  i32(if is_yes { chance_by(odds) } else { -1 - chance_by(odds) })
 }
 
 pub const sure_yes: Answer = 65_536 - least_chance

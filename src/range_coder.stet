@@ -51,6 +51,10 @@ inline fn Interval.take_sure(edit self, most: Size, least_span: Int) -> Size {
 // Where a coder is, after reading or writing this many bytes.
 pub data Position { interval: Interval = Interval {}, size: Size }
 
+pub spec fn Position.gives(self, file: [u8], chances: [Answer]) -> Bool {
+  @interval.at(@size).is_ready() and @interval.at(@size).gives(file, chances)
+}
+
 pub data Encoder { interval: Interval = Interval {}, output: List<u8> = [] }
 
 const most_bytes_per_answer = 4
@@ -222,7 +226,16 @@ pub data OutOfInput {}
 // `offset` is how far the input's number is above the interval's lowest.
 pub type Decoder { interval: Interval, offset: Word, input: [u8], at: Size }
 
+// Whether what's left of its input codes just these answers, by these chances.
+pub spec fn Decoder.will_give(self, chances: [Answer]) -> Bool {
+  @is_in_step() and @spot().is_ready() and @spot().gives(@input, chances)
+}
+
 pub fn Decoder.new(input: [u8], start: Position = Position { size: 0 }) -> Decoder {
+  claim every chances: List<Answer> {
+    if start.gives(input, chances) { succeeds and result.will_give(chances) }
+  }
+
   var decoder = Decoder { interval: Interval {}, offset: 0, input, at: 0 }
   decoder.jump(start)
   decoder
@@ -237,10 +250,30 @@ pub fn Decoder.jump(edit self, to: Position) {
 pub fn Decoder.position(self) -> Position { Position { interval: @interval, size: @at - 4 } }
 
 pub inline fn Decoder.get(edit self, edit learned: Odds) -> Bool {
+  // With the odds that the encoder had, it gets the answer that the encoder was given.
+  claim every chances: List<Answer> {
+    if (old self).will_give(chances) and are_by(chances, old learned, 1) {
+      succeeds and result == (chances[0] >= 0) and @will_give(chances[1..])
+    }
+  }
+
+  claim if succeeds { learned == odds.moved(old learned, result) }
+
   split = (@interval.span * odds.chance(learned)) >> 16
+  spec is_yes = @offset <= split
+  spec answer = odds.answer_by(learned, is_yes)
+  prove every chances: List<Answer> {
+    if @will_give(chances) and are_by(chances, learned, 1) {
+      chances[0] == answer and @spot().narrowed(answer).leads_on(@input, chances[1..])
+    }
+  } by {
+    unfold @spot().gives(@input, chances)
+  }
+
   if @offset <= split {
     @interval.span = split
     learned = odds.after(learned, 0)
+    prove @spot() == (old self).spot().narrowed(answer)
     @read_settled()
     return true
   }
@@ -249,6 +282,7 @@ pub inline fn Decoder.get(edit self, edit learned: Odds) -> Bool {
   @interval.span -= split + 1
   @offset -= split + 1
   learned = odds.after(learned, -1)
+  prove @spot() == (old self).spot().narrowed(answer)
   @read_settled()
   false
 }
@@ -256,15 +290,36 @@ pub inline fn Decoder.get(edit self, edit learned: Odds) -> Bool {
 // Takes up to `most` yeses in one context, and returns how many it took. It leaves to `get` any
 // answer that's a no, settles a byte or has young odds.
 pub inline fn Decoder.get_yeses(edit self, edit learned: Odds, most: Size) -> Size {
+  claim result <= most and learned == odds.after_yeses(old learned, result)
+  claim takes_yeses(old self, old learned, result, self)
+
   if learned >= 0 { return 0 }
   least_span = max(@offset, @interval.settling_span() + 1)
-  if odds.is_sure(learned) { return @interval.take_sure(most, least_span) }
+  count = if odds.is_sure(learned) {
+    @interval.take_sure(most, least_span)
+  } else {
+    @interval.take_mature(edit learned, most, least_span)
+  }
+
+  proof if odds.is_sure(old learned) { sure_odds_stay(old @interval.span, old learned, count) }
+  proof took_yeses(old self, old learned, count, self)
+  count
+}
+
+inline fn Interval.take_mature(edit self, edit learned: Odds, most: Size, least_span: Int) -> Size {
+  claim result <= most and learned == odds.after_yeses(old learned, result)
+  claim @low == old @low and @span == span_after_yeses(old @span, old learned, result)
+  claim result == 0 or @span >= least_span
 
   var mature: Mature = learned, count: Size = 0
   while count < most {
-    split = (@interval.span * odds.mature_chance(mature)) >> 16
+    invariant count <= most and mature == odds.after_yeses(learned, count)
+    invariant @span == span_after_yeses(old @span, learned, count)
+    invariant count == 0 or @span >= least_span
+
+    split = (@span * odds.mature_chance(mature)) >> 16
     if split < least_span { break }
-    @interval.span = split
+    @span = split
     mature = odds.after_yes(mature)
     count += 1
   }
@@ -274,7 +329,18 @@ pub inline fn Decoder.get_yeses(edit self, edit learned: Odds, most: Size) -> Si
 }
 
 inline fn Decoder.read_settled(edit self) {
+  spec end = (old self).spot().settled()
+  spec is_sound =
+    (old self).is_in_step() and (old self).spot().suits(old @input) and end.suits(old @input)
+  claim @input == old @input
+  claim if is_sound { succeeds and @is_in_step() and @spot() == end }
+
   while @interval.has_settled_byte() {
+    invariant if is_sound {
+      @is_in_step() and @spot().suits(@input) and @spot().settled() == end
+    }
+
+    proof unfold @spot().settled()
     byte = @input.get(@at) else fail OutOfInput {}
     @at += 1
     @offset = (@offset << 8) + byte
@@ -282,4 +348,8 @@ inline fn Decoder.read_settled(edit self) {
   }
 }
 
-pub fn Decoder.is_at_end(self) -> Bool { @at == @input.size }
+pub fn Decoder.is_at_end(self) -> Bool {
+  claim if @will_give([]) { result }
+
+  @at == @input.size
+}

@@ -225,3 +225,83 @@ proof fn both_spans(span: Int, chance: Int) {
   claim (chance << 48) * span / (1 << 64) == yes_span(span, chance)
   claim ((1 << 64) - 1 - (chance << 48)) * span / (1 << 64) == span - yes_span(span, chance) - 1
 }
+
+spec fn Decoder.spot(self) -> Spot { @interval.at(@at - 4) }
+
+spec fn Decoder.is_in_step(self) -> Bool { @offset == number_at(@input, @at - 4) - @interval.low }
+
+spec fn Spot.leads_on(self, file: [u8], chances: [Answer]) -> Bool {
+  @suits(file) and @settled().gives(file, chances)
+}
+
+// Whether the first `count` answers have the chances that these odds give to a run of yeses.
+pub spec fn are_by(chances: [Answer], learned: Int, count: Int) -> Bool {
+  count <= chances.size and every k in 0..count {
+    value_of(chances[k]) == odds.chance_by(odds.after_yeses(learned, k))
+  }
+}
+
+// Whether the answers between two states of a decoder, if they were coded by these odds, were
+// yeses.
+pub spec fn takes_yeses(start: Decoder, learned: Int, count: Size, end: Decoder) -> Bool {
+  every chances: List<Answer> {
+    if start.will_give(chances) and are_by(chances, learned, count) {
+      end.will_give(chances[count..]) and every k in 0..count { chances[k] >= 0 }
+    }
+  }
+}
+
+spec fn span_after_yeses(span: Int, learned: Int, count: Int) -> Int {
+  decreases count
+  claim if span >= 0 { 0 <= result <= span }
+
+  if count <= 0 { return span }
+  yes_span(
+    span_after_yeses(span, learned, count - 1),
+    odds.chance_by(odds.after_yeses(learned, count - 1)),
+  )
+}
+
+proof fn sure_odds_stay(span: Int, learned: Odds, count: Int) {
+  require odds.is_sure(learned)
+  decreases count
+  claim odds.after_yeses(learned, count) == learned
+  claim span_after_yeses(span, learned, count) == sure_span(span, count)
+
+  if count > 0 { sure_odds_stay(span, learned, count - 1) }
+}
+
+proof fn gives_after_yeses(start: Spot, file: [u8], chances: [Answer], learned: Int, count: Int) {
+  spec end = Spot { ..start, span: span_after_yeses(start.span, learned, count) }
+
+  require count >= 0, start.gives(file, chances), are_by(chances, learned, count)
+  require end.is_ready(), end.suits(file)
+  decreases count
+
+  claim end.gives(file, chances[count..]) and every k in 0..count { chances[k] >= 0 }
+
+  if count > 0 {
+    earlier = Spot { ..start, span: span_after_yeses(start.span, learned, count - 1) }
+    prove end.span == yes_span(earlier.span, value_of(chances[count - 1]))
+    gives_after_yeses(start, file, chances, learned, count - 1)
+    unfold earlier.gives(file, chances[count - 1..])
+    prove chances[count - 1..][1..] == chances[count..]
+    prove earlier.narrowed(chances[count - 1]) == end
+  }
+}
+
+proof fn took_yeses(start: Decoder, learned: Int, count: Size, end: Decoder) {
+  require end.input == start.input, end.offset == start.offset
+  require end.spot()
+    == Spot { ..start.spot(), span: span_after_yeses(start.interval.span, learned, count) }
+  require count == 0 or (end.interval.span >= end.offset and not end.spot().has_settled_byte())
+  claim takes_yeses(start, learned, count, end)
+
+  prove every chances: List<Answer> {
+    if start.will_give(chances) and are_by(chances, learned, count) {
+      end.will_give(chances[count..]) and every k in 0..count { chances[k] >= 0 }
+    }
+  } by {
+    gives_after_yeses(start.spot(), start.input, chances, learned, count)
+  }
+}
