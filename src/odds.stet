@@ -1,4 +1,5 @@
 // The chance of a yes in each context, which is learned from the earlier answers there.
+part proofs/odds
 
 // In 65,536ths. No answer's chance is below `least_chance`.
 pub type Chance = Int where 0 <= it < 65_536
@@ -119,6 +120,7 @@ pub data Answers {
   items: List<Answer> = [],  // Those from `size` on are spare room.
   size: Size = 0,
   long_runs: List<Run> = [],
+  asked: ProofOnly<List<Answer>> = proof_only([]),  // the items before they were marked
 }
 
 pub spec fn Answers.has_runs_in_order(self) -> Bool {
@@ -155,28 +157,88 @@ pub fn Answers.clear(edit self) {
 // Most answers repeat the context of a yes just before them, and reading back odds that were just
 // stored is slow. So this gives them the table's spare context, and they use a register instead.
 pub simd fn Answers.mark_repeats(edit self, spare: Answer) {
+  require @size <= @items.size, @long_runs.is_empty()
+  spec asked = (old @items)[..old @size]
+  claim @asked == asked and @are_marked(asked, spare, 0)
+
+  @asked = proof_only(asked)
   var end = @size
   while end > block_size {
-    edit block = @items[end - block_size - 1..end]
-    var marked = [i32(0); block_size], others: i32 = 0
-    for k in 0..block_size { marked[k] = mark_repeat(block[k], block[k + 1], spare) }
-    for k in 0..block_size { block[k + 1] = marked[k] }
-    for k in 0..block_size { others |= marked[k] ^ spare }
-    end -= block_size
-    if others != 0 { continue }
+    invariant end <= @size and is_marked_from(@items, asked, spare, end)
+    invariant are_runs_back_to(@long_runs, asked, spare, end)
 
-    if edit @long_runs.last() is some(run) and run.start == end + block_size {
-      run.start = end
-    } else {
-      @long_runs.push(Run { start: end, end: end + block_size })
+    end -= block_size
+    if mark_block(edit @items, end, spare, proof_only(asked)) {
+      add_block(edit @long_runs, end, spare, proof_only(asked))
     }
   }
 
-  for at in reverse 1..end { @items[at] = mark_repeat(@items[at - 1], @items[at], spare) }
+  for at in reverse 1..end {
+    invariant is_marked_from(@items, asked, spare, at)
+
+    @items[at] = mark_repeat(@items[at - 1], @items[at], spare)
+  }
+
   @long_runs.reverse()
 }
 
+// Returns true if they're all yeses that repeat.
+inline fn mark_block(
+  edit items: [Answer],
+  start: Size,
+  spare: Answer,
+  asked: ProofOnly<List<Answer>>,
+) -> Bool {
+  spec end = start + block_size
+  proved require start > 0, end <= asked.size, is_marked_from(items, asked, spare, end)
+  claim is_marked_from(items, asked, spare, start)
+  claim if result {
+    every at in start..end { marked(asked, at, spare) == spare }
+  }
+
+  edit block = items[start - 1..start + block_size]
+  var changed = [i32(0); block_size], others: i32 = 0
+  for k in 0..block_size {
+    invariant every i in 0..k { changed[i] == marked(asked, start + i, spare) }
+
+    changed[k] = mark_repeat(block[k], block[k + 1], spare)
+  }
+
+  block[1..].copy_from(changed)
+  for k in 0..block_size {
+    invariant if others == 0 {
+      every i in 0..k { changed[i] == spare }
+    }
+
+    others |= changed[k] ^ spare
+  }
+
+  prove every at in start..end { changed[at - start] == marked(asked, at, spare) }
+  others == 0
+}
+
+inline fn add_block(
+  edit runs: List<Run>,
+  start: Size,
+  _spare: Answer,
+  asked: ProofOnly<List<Answer>>,
+) {
+  proved require start + block_size <= asked.size
+  proved require are_runs_back_to(runs, asked, _spare, start + block_size)
+  proved require every at in start..start + block_size { marked(asked, at, _spare) == _spare }
+  claim are_runs_back_to(runs, asked, _spare, start)
+
+  if edit runs.last() is some(run) and run.start == start + block_size {
+    run.start = start
+  } else {
+    runs.push(Run { start, end: start + block_size })
+  }
+}
+
 inline fn mark_repeat(last: Answer, answer: Answer, spare: Answer) -> Answer {
+  claim result
+    == if value_of(answer) != last { answer } else if answer >= 0 { spare } else { -1 - spare }
+
   if_no = answer >> 31
   if answer ^ if_no == last { spare ^ if_no } else { answer }
 }
@@ -184,42 +246,120 @@ inline fn mark_repeat(last: Answer, answer: Answer, spare: Answer) -> Answer {
 // Replaces each answer's context by its chance, and learns from it. It leaves out the part of each
 // long run whose odds are sure, and cuts the run down to that part.
 pub fn learn(edit learned: [Odds], edit answers: Answers) {
-  var done: Size = 0, context = 0
-  for edit run in answers.long_runs {
-    loop {
-      context = learn_each(edit learned, context, edit answers.items[done..run.start])
-      if run.start == run.end or is_sure(learned[context]) { break }
-      done = run.start
-      run.start += block_size
-    }
+  spec lesson = Lesson { table: old learned, asked: old answers.asked }
+  spec is_sound =
+    lesson.fits_table() and (old answers).are_marked(lesson.asked, old learned.size - 1, 0)
 
-    done = run.end
+  // The odds and the chances are those of learning each answer in turn.
+  claim if is_sound {
+    learned == lesson.table_at(lesson.asked.size) and answers.are_chances_of(lesson)
   }
 
-  _ = learn_each(edit learned, context, edit answers.items[done..answers.size])
+  var done: Size = 0, context = 0
+  for k in 0..answers.long_runs.size {
+    invariant if is_sound {
+      lesson.is_at(done, learned, context) and answers.are_learned(lesson, k, done)
+    }
+
+    loop {
+      invariant if is_sound {
+        lesson.is_at(done, learned, context) and answers.are_learned(lesson, k, done)
+      }
+
+      Run { start, end } = answers.long_runs[k]
+      spec before = answers
+      context =
+        learn_each(edit learned, context, edit answers.items[done..start], proof_only(lesson), done)
+      proof if is_sound {
+        learned_between_runs(lesson, before, answers, k, done, start)
+      }
+
+      if start == end or is_sure(learned[context]) {
+        proof if is_sound {
+          sure_run_teaches_nothing(lesson, start, end, learned, context)
+          passes_a_run(lesson, answers, k)
+        }
+
+        break
+      }
+
+      done = start
+      spec uncut = answers
+      answers.long_runs[k].start += block_size
+      proof if is_sound { cuts_a_run(lesson, uncut, answers, k) }
+    }
+
+    done = answers.long_runs[k].end
+  }
+
+  spec before = answers
+  _ = learn_each(
+    edit learned,
+    context,
+    edit answers.items[done..answers.size],
+    proof_only(lesson),
+    done,
+  )
+  proof if is_sound {
+    learned_between_runs(lesson, before, answers, answers.long_runs.size, done, answers.size)
+  }
 }
 
 // Takes the context before these answers, and returns the last one's.
-fn learn_each(edit learned: [Odds], last_context: Int, edit answers: [Answer]) -> Int {
+fn learn_each(
+  edit learned: [Odds],
+  last_context: Int,
+  edit answers: [Answer],
+  lesson: ProofOnly<Lesson>,
+  _start: Size,
+) -> Int {
   require 0 <= last_context < learned.size
+  spec is_sound =
+    lesson.is_at(_start, old learned, last_context) and lesson.has_marked(_start, old answers)
+  claim if is_sound { lesson.is_at(_start + answers.size, learned, result) }
+  claim if is_sound {
+    every k, answer in answers { answer == lesson.chance(_start + k) }
+  }
 
   var context = last_context, carried: Odds = learned[context]
-  for edit answer in answers {
-    if_no = Int(answer) >> 63
-    source = Int(answer) ^ if_no
+  for done in 0..answers.size {
+    spec at = _start + done
+
+    invariant if is_sound { lesson.is_at(at, learned, context) }
+    invariant if is_sound and lesson.answer(at - 1) >= 0 { carried == learned[context] }
+    invariant if is_sound {
+      every k in 0..done { answers[k] == lesson.chance(_start + k) }
+    }
+
+    invariant every k in done..answers.size { answers[k] == (old answers)[k] }
+
+    prove if is_sound { answers[done] == marked(lesson.asked, at, lesson.spare()) }
+    if_no = Int(answers[done]) >> 63
+    source = Int(answers[done]) ^ if_no
+    prove source == value_of(answers[done]) and (if_no == 0) == (answers[done] >= 0)
     stored = learned[source]
     is_repeat = source == learned.size - 1
     odds = if is_repeat { carried } else { stored }
     context = if is_repeat { context } else { source }
+    prove if is_sound {
+      context == value_of(lesson.answer(at))
+        and odds == learned[context]
+        and (if_no == 0) == (lesson.answer(at) >= 0)
+    }
+
     if odds < 0 {
-      answer = i32(mature_chance(odds) ^ if_no)
+      answers[done] = i32(mature_chance(odds) ^ if_no)
       learned[context] = after(odds, if_no)
       carried = after_yes(odds)
     } else {
-      answer = i32(chance(odds) ^ if_no)
+      answers[done] = i32(chance(odds) ^ if_no)
       carried = after(odds, if_no)
       learned[context] = carried
     }
+
+    prove answers[done] == answer_by(odds, if_no == 0)
+    prove if is_sound { answers[done] == lesson.chance(at) } by { unfold lesson.chance(at) }
+    prove if is_sound { learned == lesson.table_at(at + 1) } by { unfold lesson.table_at(at + 1) }
   }
 
   context
