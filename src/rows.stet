@@ -1,8 +1,11 @@
 // Asks model.stet's questions about a whole row at once, to pack it or to unpack it.
+part proofs/describe
+
 import masks
 import ./grid { Class }
 import ./model { Model, Neighbors }
 import ./odds { Answer, Answers, Odds }
+import ./questions { Cell, Strip, class_in }
 import ./range_coder { Decoder, OutOfInput }
 
 const lanes = 64
@@ -45,6 +48,10 @@ pub fn Rows.new(cell_model: Model, width: Size) -> Rows {
   }
 }
 
+pub spec fn Rows.strip(self) -> Strip {
+  Strip { model: @model, two_above: @two_above, above: @above, row: @current }
+}
+
 fn Rows.move_down(edit self) {
   swap(edit @two_above, edit @above)
   swap(edit @above, edit @current)
@@ -70,63 +77,169 @@ fn Rows.add(edit self, row: [Class]) {
 pub fn Rows.describe(edit self, cells: [Class], edit answers: Answers) {
   for row in cells.chunks(@width) {
     @add(row)
-    for start in 0..@width by part_size {
-      size = min(part_size, @width - start)
-      answers.items.grow_to(answers.size + size * model.most_questions + copy_size, 0)
-      miss_count = @guess_first(start, size)
-      answers.size += @write_answers(start, size, miss_count, edit answers.items[answers.size..])
+    @describe_last(edit answers)
+  }
+}
+
+pub fn Rows.describe_last(edit self, edit answers: Answers) {
+  require answers.size <= answers.items.size
+  spec strip = (old self).strip()
+  spec earlier = (old answers.items)[..old answers.size]
+  claim answers.size <= answers.items.size
+  claim if strip.is_in_model() {
+    answers.items[..answers.size] == earlier + strip.answers(0, @width)
+  }
+
+  var start: Size = 0
+  while start < @width {
+    invariant start <= @width and answers.size <= answers.items.size
+    invariant if strip.is_in_model() {
+      answers.items[..answers.size] == earlier + strip.answers(0, start)
     }
+
+    size = min(part_size, @width - start)
+    spec done = answers.items[..answers.size]
+    answers.items.grow_to(answers.size + size * model.most_questions + copy_size, 0)
+    miss_count = @guess_first(start, size)
+    count = @write_answers(start, size, miss_count, edit answers.items[answers.size..])
+    prove answers.items[..answers.size + count] == done + answers.items[answers.size..][..count]
+    answers.size += count
+    proof questions.answers_join(strip, 0, start, start + size)
+    start += size
   }
 }
 
 // Fills in `first_guesses`, `turns` and `missed`, and returns how many cells were missed.
 simd fn Rows.guess_first(edit self, start: Size, size: Size) -> Size {
   require size <= part_size
+  claim @has_guessed(start, size, result)
 
-  var miss_count: Size = 0
-  for at in 0..size by lanes {
+  spec strip = @strip()
+  var miss_count: Size = 0, at: Size = 0
+  while at < size {
+    invariant @has_guessed(start, min(at, size), miss_count)
+
     row = @current[start + at..][..lanes + 2]
     above = @above[start + at..][..lanes + 3]
     two_above = @two_above[start + at..][..lanes + 2]
-    var patterns = [u8(0); lanes]
-    for k in 0..lanes {
-      patterns[k] = Neighbors {
-        w: row[k + 1],
-        n: above[k + 2],
-        ne: above[k + 3],
-        nw: above[k + 1],
-        ww: row[k],
-        nn: two_above[k + 2],
-      }.pattern()
-    }
-
-    edit guesses = @first_guesses[at..at + lanes]
-    for k in 0..lanes { guesses[k] = model.guess_context(0, row[k + 1], patterns[k]) }
-
-    edit turns = @turns[at..at + lanes]
-    for k in 0..lanes {
-      class = row[k + 2]
-      later: Outcome = if above[k + 1] == class { 3 } else { spelled }
-      turns[k] = if above[k + 2] == class { 1 } else if above[k + 3] == class { 2 } else { later }
+    spec near = Strip { model: @model, two_above, above, row }
+    prove every k in 0..lanes { near.cell(k) == strip.cell(start + at + k) }
+    guess_vector(
+      two_above,
+      above,
+      row,
+      edit @first_guesses[at..at + lanes],
+      edit @turns[at..at + lanes],
+      proof_only(near),
+    )
+    prove every x in at..at + lanes {
+      @first_guesses[x] == first_guess_at(strip, start + x)
+        and @turns[x] == turn_at(strip, start + x)
+    } by {
+      prove near.cell(x - at) == strip.cell(start + x)
+      prove @first_guesses[at..at + lanes][x - at] == first_guess_at(near, x - at)
+      prove @turns[at..at + lanes][x - at] == turn_at(near, x - at)
     }
 
     var misses = masks.bitmask_x64(k => row[k + 1] != row[k + 2])
     if size - at < lanes { misses &= (u64(1) << (size - at)) - 1 }
-
-    var listed = miss_count
-    miss_count += misses.count_ones()
-    while misses != 0 {
-      edit places = @missed[listed..listed + list_size]
-      for k in 0..list_size {
-        places[k] = u16(at + masks.first_set_bit(misses))
-        misses = masks.clear_first_set_bit(misses)
-      }
-
-      listed += list_size
-    }
+    miss_count = list_missed(
+      edit @missed,
+      miss_count,
+      misses,
+      at,
+      proof_only(Part { strip, start, end: min(at + lanes, size) }),
+    )
+    at += lanes
   }
 
   miss_count
+}
+
+inline fn guess_vector(
+  two_above: [Class],
+  above: [Class],
+  row: [Class],
+  edit guesses: [Answer],
+  edit turns: [Outcome],
+  near: ProofOnly<Strip>,
+) {
+  proved require near.two_above == two_above, near.above == above, near.row == row
+  claim are_first_guesses(guesses, near, 0, lanes) and are_turns(turns, near, 0, lanes)
+
+  var patterns = [u8(0); lanes]
+  for k in 0..lanes {
+    invariant every x in 0..k { patterns[x] == near.cell(x).around.pattern() }
+
+    patterns[k] = Neighbors {
+      w: row[k + 1],
+      n: above[k + 2],
+      ne: above[k + 3],
+      nw: above[k + 1],
+      ww: row[k],
+      nn: two_above[k + 2],
+    }.pattern()
+  }
+
+  for k in 0..lanes {
+    invariant are_first_guesses(guesses, near, 0, k)
+
+    guesses[k] = model.guess_context(0, row[k + 1], patterns[k])
+  }
+
+  for k in 0..lanes {
+    invariant are_turns(turns, near, 0, k)
+
+    class = row[k + 2]
+    later: Outcome = if above[k + 1] == class { 3 } else { spelled }
+    turns[k] = if above[k + 2] == class { 1 } else if above[k + 3] == class { 2 } else { later }
+  }
+}
+
+// Adds a vector's missed cells to the `count` that are listed, and returns how many that makes.
+inline fn list_missed(
+  edit missed: [u16],
+  count: Size,
+  misses: u64,
+  at: Size,
+  part: ProofOnly<Part>,
+) -> Size {
+  spec strip = part.strip
+  spec start = part.start
+  spec end = part.end
+  proved require count <= missed.size,
+    are_missed(missed[..count], strip, start, at),
+    at <= end <= at + lanes
+  proved require every k in 0..lanes {
+    has_bit(misses, k) == (at + k < end and is_missed(strip, start + at + k))
+  }
+
+  claim result <= missed.size and are_missed(missed[..result], strip, start, end)
+
+  total = count + misses.count_ones()
+  var left = misses, listed = count
+  spec var done = at
+  while left != 0 {
+    invariant is_listing(missed, min(listed, total), total, left, at, done, part)
+
+    for k in 0..list_size {
+      invariant is_listing(missed, min(listed + k, total), total, left, at, done, part)
+
+      spec before = missed
+      missed[listed + k] = u16(at + masks.first_set_bit(left))
+      proof lists_one_more(before, missed, listed + k, total, left, at, done, part)
+      spec done = if left == 0 { done } else { at + masks.first_set_bit(left) + 1 }
+      left = masks.clear_first_set_bit(left)
+    }
+
+    listed += list_size
+  }
+
+  prove every x in done..end {
+    not has_bit(left, x - at) and not is_missed(strip, start + x)
+  }
+
+  total
 }
 
 // Copies the right first guesses, with each missed cell's answers between them. Returns how many
@@ -139,40 +252,101 @@ simd fn Rows.write_answers(
   edit out: [Answer],
 ) -> Size {
   require size <= part_size
+  proved require @has_guessed(start, size, miss_count)
+  spec strip = @strip()
+  claim result <= out.size
+  claim if strip.is_in_model() { out[..result] == strip.answers(start, start + size) }
 
   (row, above) = (@current[start..][..size + 3], @above[start..][..size + 3])
-  (guesses, turns) = (@first_guesses[..], @turns[..])
+  (guesses, turns, listed) = (@first_guesses[..], @turns[..], @missed[..miss_count])
   class_bits = @model.class_bits()
   var count: Size = 0, done: Size = 0
-  for missed in @missed[..miss_count] {
+  for k, missed in listed {
+    invariant count <= out.size and done == if k == 0 { 0 } else { listed[k - 1] + 1 }
+    invariant if strip.is_in_model() { out[..count] == strip.answers(start, start + done) }
+
     x = Int(missed)
-    copy_roughly(guesses[done..], edit out[count..], x - done)
-    count += x - done
+    proof none_missed_between(listed, strip, start, size, k, done, x)
+    proof right_first_guesses(guesses, strip, start, done, x)
+    copy_roughly(guesses[done..], x - done, edit out, edit count)
+    prove if strip.is_in_model() { out[..count] == strip.answers(start, start + x) }
     done = x + 1
 
-    // Every guess is written as a no, then the right one as a yes, and then the bits. Whatever
-    // isn't asked is covered by a later write, so there's no branch to predict.
-    (w, class, nw, n, ne) = (row[x + 1], row[x + 2], above[x + 1], above[x + 2], above[x + 3])
-    first = guesses[x]
-    pattern = model.pattern_of(first)
-    places = answer_places[pattern]
-    edit cell = out[count..count + model.most_questions]
-    cell[0] = ~first
-    cell[1] = ~model.guess_context(1, n, pattern)
-    cell[places[2]] = ~model.guess_context(2, ne, pattern)
-    cell[places[3]] = ~model.guess_context(3, nw, pattern)
-    turn = Int(turns[x])
-    cell[places[turn]] = model.guess_context(turn % spelled, class, pattern)
-
-    spelling = spellings[(Int(class) << (8 - class_bits)) * 8..][..8]
-    base = model.bit_context(w, 0)
-    edit bits = cell[places[spelled]..][..8]
-    for k in 0..8 { bits[k] = spelling[k] ^ base }
-    count += Int(places[turn]) + 1 + turn / spelled * (class_bits - 1)
+    spec (cell, earlier) = (strip.cell(start + x), out[..count])
+    edit room = out[count..count + model.most_questions]
+    asked = write_missed(
+      row[x + 1..x + 3],
+      above[x + 1..x + 4],
+      guesses[x],
+      turns[x],
+      class_bits,
+      edit room,
+      proof_only(cell),
+    )
+    spec added = room[..asked]
+    prove out[..count + asked] == earlier + added
+    count += asked
+    proof unfold strip.answers(start, start + done)
   }
 
-  copy_roughly(guesses[done..], edit out[count..], size - done)
-  count + size - done
+  proof none_missed_between(listed, strip, start, size, miss_count, done, size)
+  proof right_first_guesses(guesses, strip, start, done, size)
+  copy_roughly(guesses[done..], size - done, edit out, edit count)
+  count
+}
+
+// Every guess is written as a no, then the right one as a yes, and then the bits. Whatever isn't
+// asked is covered by a later write, so there's no branch to predict. Returns how many are asked.
+inline fn write_missed(
+  row: [Class],
+  above: [Class],
+  first: Answer,
+  outcome: Outcome,
+  class_bits: model.ClassBits,
+  edit out: [Answer],
+  cell: ProofOnly<Cell>,
+) -> Size {
+  proved require row == [cell.around.w, cell.class],
+    above == [cell.around.nw, cell.around.n, cell.around.ne]
+  proved require first == first_guess_of(cell), outcome == turn_of(cell)
+  proved require class_bits == cell.model.class_bits(), cell.class != cell.around.w
+  claim result <= out.size
+  claim if cell.is_in_model() { out[..result] == cell.answers() }
+
+  (w, class, nw, n, ne) = (row[0], row[1], above[0], above[1], above[2])
+  pattern = model.pattern_of(first)
+  prove pattern == cell.around.pattern()
+  proof places_count_new_guesses(pattern)
+  proof new_guesses(cell.around)
+  places = answer_places[pattern]
+  out[0] = ~first
+  out[1] = ~model.guess_context(1, n, pattern)
+  out[places[2]] = ~model.guess_context(2, ne, pattern)
+  out[places[3]] = ~model.guess_context(3, nw, pattern)
+  turn = Int(outcome)
+  out[places[turn]] = model.guess_context(turn % spelled, class, pattern)
+  spec guessed = out[..places[spelled]]
+  proof guesses_are_written(cell, guessed)
+  write_spelling(w, class, class_bits, edit out[places[spelled]..][..8])
+  prove out[..places[spelled] + class_bits] == guessed + out[places[spelled]..][..8][..class_bits]
+  Int(places[turn]) + 1 + turn / spelled * (class_bits - 1)
+}
+
+inline fn write_spelling(w: Class, class: Class, class_bits: model.ClassBits, edit out: [Answer]) {
+  require out.size == 8
+  claim if Int(class) < 1 << class_bits {
+    out[..class_bits] == questions.about_bits(w, (1 << class_bits) + Int(class), class_bits)
+  }
+
+  spelling = spellings[(Int(class) << (8 - class_bits)) * 8..][..8]
+  base = model.bit_context(w, 0)
+  for k in 0..8 { out[k] = spelling[k] ^ base }
+  prove every k in 0..class_bits {
+    Int(class) >= 1 << class_bits
+      or out[k] == questions.about_bit(w, ((1 << class_bits) + Int(class)) >> (class_bits - 1 - k))
+  } by {
+    spells_a_bit(w, class, class_bits, k)
+  }
 }
 
 // This stands for the turn of a cell that no guess finds.
@@ -196,14 +370,23 @@ const spellings: List<Answer> = List.filled_by(256 * 8, at => {
   if bits % 2 == 1 { i32(bits / 2) } else { ~i32(bits / 2) }
 })
 
-// Copies `count` answers, and up to `copy_size` more.
-inline fn copy_roughly(from: [Answer], edit to: [Answer], count: Int) {
+// Adds `count` answers after the first `size`, and writes up to `copy_size` more.
+inline fn copy_roughly(from: [Answer], count: Size, edit out: [Answer], edit size: Size) {
+  claim size <= out.size
+    and count <= from.size
+    and out[..size] == (old out)[..old size] + from[..count]
+
+  edit to = out[size..]
   to[..copy_size].copy_from(from[..copy_size])
   var at = copy_size
   while at < count {
+    invariant at <= min(to.size, from.size) and to[..at] == from[..at]
+
     to[at..at + copy_size].copy_from(from[at..at + copy_size])
     at += copy_size
   }
+
+  size += count
 }
 
 // The answers spell a class that's above the model's highest.
