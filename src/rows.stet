@@ -1,10 +1,10 @@
 // Asks model.stet's questions about a whole row at once, to pack it or to unpack it.
-part proofs/describe
+part proofs/describe, proofs/identify
 
 import masks
 import ./grid { Class }
 import ./model { Model, Neighbors }
-import ./odds { Answer, Answers, Odds }
+import ./odds { Answer, Answers, Lesson, Odds, value_of }
 import ./questions { Cell, Strip, class_in }
 import ./range_coder { Decoder, OutOfInput }
 
@@ -414,11 +414,18 @@ pub fn Rows.identify_next(edit self, edit decoder: Decoder, edit learned: [Odds]
 pub fn Rows.last(self) -> [Class] { @current[2..2 + @width] }
 
 simd fn Rows.find_patterns_above(edit self) {
-  for at in 0..@width by lanes {
+  claim are_patterns_above(@patterns_above, @two_above, @above, @width)
+
+  for vector in 0..@width.ceil_div(lanes) {
+    invariant are_patterns_above(@patterns_above, @two_above, @above, vector * lanes)
+
+    at = vector * lanes
     above = @above[at..at + lanes + 3]
     two_above = @two_above[at..at + lanes + 2]
     edit patterns = @patterns_above[at..at + lanes]
     for k in 0..lanes {
+      invariant every x in at..at + k { patterns[x - at] == pattern_above(@two_above, @above, x) }
+
       n = above[k + 2]
       around = Neighbors {
         w: n,
@@ -429,6 +436,7 @@ simd fn Rows.find_patterns_above(edit self) {
         nn: two_above[k + 2],
       }
 
+      proof unfold pattern_above(@two_above, @above, at + k)
       patterns[k] = around.pattern()
     }
   }
@@ -445,28 +453,63 @@ simd fn identify_row(
   edit learned: [Odds],
 ) fails OutOfInput | ClassTooHigh {
   require above.size >= width + 3, patterns_above.size >= width + lanes, row.size >= width + lanes
+  spec start = Start {
+    model: cell_model,
+    above,
+    patterns_above,
+    width,
+    decoder: old shared_decoder,
+    learned: old learned,
+  }
+
+  claim every next: NextRow {
+    if start.has(next) {
+      succeeds and next.starts_with(row, width) and will_answer(shared_decoder, learned, next.rest)
+    }
+  }
 
   var decoder = shared_decoder  // A local copy stays in registers.
   var x: Size = 0, w: Class = 0, ww: Class = 0
   while x < width {
+    invariant x <= width
+    invariant every next: NextRow {
+      if start.has(next) {
+        next.starts_with(row, x)
+          and next.has_west(x, w, ww)
+          and next.is_due(x, width, decoder, learned)
+      }
+    }
+
     var pattern: u8 = 0
     if (w ^ above[x + 2]) | (w ^ ww) | patterns_above[x] != 0 {
       pattern = model.with_west(patterns_above[x], w, ww, above[x + 1], above[x + 2], above[x + 3])
     } else {
       // Inside a field, cell after cell has the same context.
+      prove w == above[x + 2] and w == ww
       edges = masks.bitmask_x64(k => patterns_above[x + k] != 0)
       most = min(masks.first_set_bit(edges), width - x)
-      for k in 0..lanes { row[x + k] = w }
-      count = decoder.get_yeses(edit learned[model.guess_context(0, w, 0)], most)
+      prove every at in x..x + most { not has_bit(edges, at - x) and patterns_above[at] == 0 }
+      row[x..x + lanes].fill(w)
+      count = cross_field(w, most, edit decoder, edit learned, proof_only((x, width)))
       x += count
       if count == most { continue }
     }
 
-    ww = w
-    if not decoder.get(edit learned[model.guess_context(0, w, pattern)]) {
-      w = identify_missed(cell_model, w, above[x + 1..x + 4], pattern, edit decoder, edit learned)
+    prove every next: NextRow {
+      if start.has(next) {
+        next.starts_with(row, x)
+          and next.has_west(x, w, ww)
+          and next.cell_at(x, width).is_after(cell_model, w)
+          and next.cell_at(x, width).is_below(above[x + 1..x + 4], pattern)
+          and next.cell_at(x, width).is_due(0, decoder, learned)
+      }
+    } by {
+      pattern_with_west(next.strip, x)
+      first_cell_is_due(next, x, width)
     }
 
+    ww = w
+    w = identify_cell(cell_model, w, above[x + 1..x + 4], pattern, edit decoder, edit learned)
     row[x] = w
     x += 1
   }
@@ -474,7 +517,47 @@ simd fn identify_row(
   shared_decoder = decoder
 }
 
-inline fn identify_missed(
+// Returns how many of the next cells, up to `most`, are quickly found to be in the same field.
+inline fn cross_field(
+  w: Class,
+  most: Size,
+  edit decoder: Decoder,
+  edit learned: [Odds],
+  place: ProofOnly<(Size, Size)>,
+) -> Size {
+  spec x = place.0
+  spec width = place.1
+  proved require x + most <= width
+  claim result <= most
+  claim every next: NextRow {
+    if next.is_due(x, width, old decoder, old learned) and next.is_in_field(x, most, w) {
+      next.is_due(x + result, width, decoder, learned)
+        and class_in(next.strip.above, x + result) == w
+        and every at in x - 2..x + result { class_in(next.strip.row, at) == w }
+    }
+  }
+
+  context = model.guess_context(0, w, 0)
+  count = decoder.get_yeses(edit learned[context], most)
+  prove every next: NextRow {
+    if next.is_due(x, width, old decoder, old learned) and next.is_in_field(x, most, w) {
+      next.is_due(x + count, width, decoder, learned)
+        and class_in(next.strip.above, x + count) == w
+        and every at in x - 2..x + count { class_in(next.strip.row, at) == w }
+    }
+  } by {
+    lesson = Lesson { table: old learned, asked: next.strip.answers(x, width) + next.rest }
+    field_goes_on(next, x, width, w, old learned, old decoder, count, decoder, count)
+    yeses_in_a_row(lesson, context, count)
+    odds.rest_of_lesson(lesson, count)
+    prove (old decoder).will_give(lesson.chances()) and learned == lesson.table_at(count)
+    prove decoder.will_give(lesson.chances()[count..])
+  }
+
+  count
+}
+
+inline fn identify_cell(
   cell_model: Model,
   w: Class,
   above: [Class],
@@ -482,19 +565,75 @@ inline fn identify_missed(
   edit decoder: Decoder,
   edit learned: [Odds],
 ) -> Class fails OutOfInput | ClassTooHigh {
+  claim every next: NextCell {
+    if next.is_after(cell_model, w)
+        and next.is_below(above, pattern)
+        and next.is_due(0, old decoder, old learned) {
+      succeeds and result == next.cell.class and will_answer(decoder, learned, next.rest)
+    }
+  }
+
+  if is_right(0, w, pattern, edit decoder, edit learned) { return w }
   (nw, n, ne) = (above[0], above[1], above[2])
   if is_right(1, n, pattern, edit decoder, edit learned) { return n }
   if is_right(2, ne, pattern, edit decoder, edit learned) { return ne }
   if is_right(3, nw, pattern, edit decoder, edit learned) { return nw }
+  read_spelling(cell_model, w, edit decoder, edit learned)
+}
 
-  var prefix = 1
-  end = 1 << cell_model.class_bits()
-  while prefix < end {
-    prefix = 2 * prefix + Int(decoder.get(edit learned[model.bit_context(w, u8(prefix))]))
+inline fn read_spelling(
+  cell_model: Model,
+  w: Class,
+  edit decoder: Decoder,
+  edit learned: [Odds],
+) -> Class fails OutOfInput | ClassTooHigh {
+  claim every next: NextCell {
+    if next.is_after(cell_model, w) and next.is_due(spelled, old decoder, old learned) {
+      succeeds and result == next.cell.class and will_answer(decoder, learned, next.rest)
+    }
   }
 
-  if prefix - end > cell_model.highest_class { fail ClassTooHigh {} }
-  u8(prefix - end)
+  var prefix = 1
+  class_bits = cell_model.class_bits()
+  for done in 0..class_bits {
+    spec left = class_bits - done
+
+    invariant every next: NextCell {
+      if next.is_after(cell_model, w) and next.is_due(spelled, old decoder, old learned) {
+        next.is_spelled(left, prefix, decoder, learned)
+      }
+    }
+
+    prefix = read_bit(w, prefix, edit decoder, edit learned, proof_only(left))
+  }
+
+  class = prefix - (1 << class_bits)
+  if class > cell_model.highest_class { fail ClassTooHigh {} }
+  u8(class)
+}
+
+inline fn read_bit(
+  w: Class,
+  prefix: Int,
+  edit decoder: Decoder,
+  edit learned: [Odds],
+  left: ProofOnly<Int>,
+) -> Int fails OutOfInput {
+  proved require 1 <= left <= 8
+  claim every next: NextCell {
+    if next.cell.around.w == w and next.is_spelled(left, prefix, old decoder, old learned) {
+      succeeds and next.is_spelled(left - 1, result, decoder, learned)
+    }
+  }
+
+  prove every next: NextCell {
+    asked = questions.about_bits(w, next.bits(), left) + next.rest
+    asked[0] == questions.about_bit(w, next.bits() >> (left - 1))
+      and asked[1..] == questions.about_bits(w, next.bits(), left - 1) + next.rest
+      and (next.bits() >> (left - 1)) / 2 == next.bits() >> left
+  }
+
+  2 * prefix + Int(ask(model.bit_context(w, u8(prefix)), edit decoder, edit learned))
 }
 
 inline fn is_right(
@@ -504,6 +643,59 @@ inline fn is_right(
   edit decoder: Decoder,
   edit learned: [Odds],
 ) -> Bool fails OutOfInput {
+  claim every next: NextCell {
+    if next.cell.guess(turn) == guess
+        and next.cell.around.pattern() == pattern
+        and next.is_due(turn, old decoder, old learned) {
+      succeeds
+        and if result {
+          next.cell.class == guess and will_answer(decoder, learned, next.rest)
+        } else {
+          next.is_due(turn + 1, decoder, learned)
+        }
+    }
+  }
+
+  prove every next: NextCell {
+    answers_from(next.cell, turn) == next.cell.after_guess(turn, answers_from(next.cell, turn + 1))
+  }
+
   model.is_new_guess(turn, pattern)
-    and decoder.get(edit learned[model.guess_context(turn, guess, pattern)])
+    and ask(model.guess_context(turn, guess, pattern), edit decoder, edit learned)
+}
+
+inline fn ask(context: i32, edit decoder: Decoder, edit learned: [Odds]) -> Bool fails OutOfInput {
+  require 0 <= context < learned.size
+  claim every asked: List<Answer> {
+    if will_answer(old decoder, old learned, asked)
+        and asked.size > 0
+        and value_of(asked[0]) == context {
+      succeeds and result == (asked[0] >= 0) and will_answer(decoder, learned, asked[1..])
+    }
+  }
+
+  prove every asked: List<Answer> {
+    if will_answer(decoder, learned, asked) and asked.size > 0 and value_of(asked[0]) == context {
+      chances = Lesson { table: learned, asked }.chances()
+      decoder.will_give(chances) and range_coder.are_by(chances, learned[context], 1)
+    }
+  } by {
+    first_answer(learned, asked, context)
+  }
+
+  is_yes = decoder.get(edit learned[context])
+  prove every asked: List<Answer> {
+    if will_answer(old decoder, old learned, asked)
+        and asked.size > 0
+        and value_of(asked[0]) == context {
+      is_yes == (asked[0] >= 0) and will_answer(decoder, learned, asked[1..])
+    }
+  } by {
+    first_answer(old learned, asked, context)
+    chances = Lesson { table: old learned, asked }.chances()
+    prove decoder.will_give(chances[1..]) and is_yes == (asked[0] >= 0)
+    prove chances[1..] == Lesson { table: learned, asked: asked[1..] }.chances()
+  }
+
+  is_yes
 }

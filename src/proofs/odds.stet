@@ -30,6 +30,48 @@ pub spec fn Lesson.chance(self, at: Int) -> Answer {
   answer_by(@table_at(at).get(value_of(@answer(at))) else 0, @answer(at) >= 0)
 }
 
+pub spec fn Lesson.chances(self) -> List<Answer> {
+  opaque
+
+  claim result.size == @asked.size
+  claim every at, chance in result { chance == @chance(at) }
+
+  range_list(0, @asked.size).map(at => @chance(at))
+}
+
+pub spec fn as_table(learned: [Odds]) -> List<Int> { learned }
+
+pub spec fn Lesson.from(self, start: Int) -> Lesson {
+  require 0 <= start <= @asked.size
+
+  Lesson { table: @table_at(start), asked: @asked[start..] }
+}
+
+pub proof fn rest_of_lesson(lesson: Lesson, start: Int) {
+  require 0 <= start <= lesson.asked.size
+  claim lesson.from(start).chances() == lesson.chances()[start..]
+
+  prove every k in 0..lesson.asked.size - start {
+    lesson.from(start).chance(k) == lesson.chance(start + k)
+  } by {
+    later_table(lesson, start, k)
+    unfold lesson.from(start).chance(k)
+    unfold lesson.chance(start + k)
+  }
+}
+
+proof fn later_table(lesson: Lesson, start: Int, count: Int) {
+  require 0 <= start <= lesson.asked.size, count >= 0
+  decreases count
+  claim lesson.from(start).table_at(count) == lesson.table_at(start + count)
+
+  unfold lesson.from(start).table_at(count)
+  if count > 0 {
+    later_table(lesson, start, count - 1)
+    unfold lesson.table_at(start + count)
+  }
+}
+
 spec fn Lesson.spare(self) -> Int { @table.size - 1 }
 
 pub spec fn Lesson.fits_table(self) -> Bool {

@@ -245,8 +245,9 @@ pub spec fn are_by(chances: [Answer], learned: Int, count: Int) -> Bool {
 // yeses.
 pub spec fn takes_yeses(start: Decoder, learned: Int, count: Size, end: Decoder) -> Bool {
   every chances: List<Answer> {
-    if start.will_give(chances) and are_by(chances, learned, count) {
-      end.will_give(chances[count..]) and every k in 0..count { chances[k] >= 0 }
+    if start.will_give(chances) {
+      (not are_by(chances, learned, count) or end.will_give(chances[count..]))
+        and every k in 0..count { not are_by(chances, learned, k + 1) or chances[k] >= 0 }
     }
   }
 }
@@ -260,6 +261,14 @@ spec fn span_after_yeses(span: Int, learned: Int, count: Int) -> Int {
     span_after_yeses(span, learned, count - 1),
     odds.chance_by(odds.after_yeses(learned, count - 1)),
   )
+}
+
+proof fn spans_shrink(span: Int, learned: Int, fewer: Int, more: Int) {
+  require span >= 0, 0 <= fewer <= more
+  decreases more
+  claim span_after_yeses(span, learned, more) <= span_after_yeses(span, learned, fewer)
+
+  if fewer < more { spans_shrink(span, learned, fewer, more - 1) }
 }
 
 proof fn sure_odds_stay(span: Int, learned: Odds, count: Int) {
@@ -303,5 +312,14 @@ proof fn took_yeses(start: Decoder, learned: Int, count: Size, end: Decoder) {
     }
   } by {
     gives_after_yeses(start.spot(), start.input, chances, learned, count)
+  }
+
+  prove every chances: List<Answer> {
+    every k in 0..count {
+      if start.will_give(chances) and are_by(chances, learned, k + 1) { chances[k] >= 0 }
+    }
+  } by {
+    spans_shrink(start.interval.span, learned, k + 1, count)
+    gives_after_yeses(start.spot(), start.input, chances, learned, k + 1)
   }
 }
