@@ -113,3 +113,111 @@ pub proof fn answers_join(strip: Strip, start: Int, middle: Int, end: Int) {
     unfold strip.answers(middle, end)
   }
 }
+
+// How many zeros follow a row's cells.
+pub const padding = 65
+
+pub spec fn padded(cells: [Class]) -> List<Class> {
+  repeated_byte(0, 2) + cells + repeated_byte(0, padding)
+}
+
+pub spec fn is_padded(row: [Class], width: Int) -> Bool {
+  row.size == 2 + width + padding and every at, class in row { 2 <= at < 2 + width or class == 0 }
+}
+
+pub spec fn blank_strip(cell_model: Model, width: Int) -> Strip {
+  blank = repeated_byte(0, 2 + width + padding)
+  Strip { model: cell_model, two_above: blank, above: blank, row: blank }
+}
+
+pub spec fn Strip.below(self, cells: [Class]) -> Strip {
+  Strip { model: @model, two_above: @above, above: @row, row: padded(cells) }
+}
+
+// Some rows, and the strip that's just above them.
+pub spec data Sheet { top: Strip, width: Int, cells: List<Class> }
+
+pub spec fn Sheet.is_in_model(self) -> Bool {
+  @top.has_only_model_classes() and every class in @cells { class <= @top.model.highest_class }
+}
+
+pub spec fn Strip.has_only_model_classes(self) -> Bool {
+  @is_in_model() and every class in @above { class <= @model.highest_class }
+}
+
+pub spec fn Sheet.height(self) -> Int {
+  if @width > 0 { @cells.size / @width } else { 0 }
+}
+
+pub spec fn Sheet.row(self, y: Int) -> List<Class> {
+  claim if 0 <= y < @height() { result.size == @width }
+
+  if 0 <= y < @height() { @cells[y * @width..(y + 1) * @width] } else { [] }
+}
+
+// The strip after moving down through `count` of the rows.
+pub spec fn Sheet.strip(self, count: Int) -> Strip {
+  opaque
+
+  decreases count
+  claim result.model == @top.model
+  claim if count <= 0 { result == @top }
+  claim if @is_in_model() { result.has_only_model_classes() }
+
+  if count <= 0 { @top } else { @strip(count - 1).below(@row(count - 1)) }
+}
+
+pub spec fn Sheet.answers_from(self, y: Int) -> List<Answer> {
+  opaque
+
+  decreases @height() - y
+  claim if y >= @height() { result == [] }
+
+  if y >= @height() { [] } else { @strip(y + 1).answers(0, @width) + @answers_from(y + 1) }
+}
+
+pub proof fn next_row(sheet: Sheet, y: Int) {
+  require 0 <= y < sheet.height()
+  claim sheet.strip(y + 1) == sheet.strip(y).below(sheet.row(y))
+  claim sheet.answers_from(y)
+    == sheet.strip(y + 1).answers(0, sheet.width) + sheet.answers_from(y + 1)
+}
+
+pub spec fn are_in_model(answers: [Answer], cell_model: Model) -> Bool {
+  every each in answers { odds.value_of(each) < cell_model.context_count() }
+}
+
+pub proof fn contexts_are_in_model(sheet: Sheet, y: Int) {
+  require sheet.is_in_model(), y >= 0
+  decreases sheet.height() - y
+  claim are_in_model(sheet.answers_from(y), sheet.top.model)
+
+  if y < sheet.height() {
+    next_row(sheet, y)
+    row_is_in_model(sheet.strip(y + 1), sheet.width)
+    contexts_are_in_model(sheet, y + 1)
+  }
+}
+
+proof fn row_is_in_model(strip: Strip, end: Int) {
+  require strip.has_only_model_classes()
+  decreases end
+  claim are_in_model(strip.answers(0, end), strip.model)
+
+  if end > 0 {
+    row_is_in_model(strip, end - 1)
+    cell_is_in_model(strip.cell(end - 1))
+    unfold strip.answers(0, end)
+  }
+}
+
+proof fn cell_is_in_model(cell: Cell) {
+  require cell.is_in_model(), every turn in 0..4 { cell.guess(turn) <= cell.model.highest_class }
+  claim are_in_model(cell.answers(), cell.model)
+
+  prove cell.guess(0) <= cell.model.highest_class
+  prove are_in_model(cell.spelling(), cell.model)
+  prove are_in_model(cell.after_guess(3, cell.spelling()), cell.model)
+  prove are_in_model(cell.after_guess(2, cell.after_guess(3, cell.spelling())), cell.model)
+  prove are_in_model(cell.later_answers(), cell.model)
+}

@@ -5,7 +5,7 @@ import masks
 import ./grid { Class }
 import ./model { Model, Neighbors }
 import ./odds { Answer, Answers, Lesson, Odds, value_of }
-import ./questions { Cell, Strip, class_in }
+import ./questions { Cell, Sheet, Strip, class_in }
 import ./range_coder { Decoder, OutOfInput }
 
 const lanes = 64
@@ -22,7 +22,7 @@ const list_size = 12
 // The last three rows of a map. Cell x is at index x + 2, and there are zeros on both sides.
 pub type Rows {
   model: Model,
-  width: Size,
+  pub readonly width: Size,
   two_above: List<Class>,
   above: List<Class>,
   current: List<Class>,
@@ -37,6 +37,8 @@ pub type Rows {
 }
 
 pub fn Rows.new(cell_model: Model, width: Size) -> Rows {
+  claim result.strip() == questions.blank_strip(cell_model, width) and result.is_padded()
+
   blank = List.filled(width + lanes + 3, u8(0))
   Rows {
     model: cell_model,
@@ -50,6 +52,19 @@ pub fn Rows.new(cell_model: Model, width: Size) -> Rows {
 
 pub spec fn Rows.strip(self) -> Strip {
   Strip { model: @model, two_above: @two_above, above: @above, row: @current }
+}
+
+pub spec fn Rows.is_padded(self) -> Bool {
+  questions.is_padded(@two_above, @width)
+    and questions.is_padded(@above, @width)
+    and questions.is_padded(@current, @width)
+}
+
+// Whether this strip is one row further down.
+pub spec fn Rows.is_above(self, strip: Strip) -> Bool {
+  strip == Strip { model: @model, two_above: @above, above: @current, row: strip.row }
+    and questions.is_padded(strip.row, @width)
+    and strip.is_in_model()
 }
 
 fn Rows.move_down(edit self) {
@@ -69,14 +84,29 @@ pub fn Rows.resume(edit self, cells: [Class]) {
 }
 
 fn Rows.add(edit self, row: [Class]) {
+  claim if (old self).is_padded() { @is_padded() and @strip() == (old self).strip().below(row) }
+
   @move_down()
   @current[2..2 + @width].copy_from(row)
 }
 
 // Moves down through some rows, and adds the answers about each of their cells.
 pub fn Rows.describe(edit self, cells: [Class], edit answers: Answers) {
-  for row in cells.chunks(@width) {
-    @add(row)
+  require answers.size <= answers.items.size, cells.size % @width == 0
+  spec sheet = Sheet { top: (old self).strip(), width: old @width, cells }
+  spec is_sound = (old self).is_padded() and sheet.is_in_model()
+  spec all = (old answers.items)[..old answers.size] + sheet.answers_from(0)
+  claim answers.size <= answers.items.size
+  claim if is_sound { answers.items[..answers.size] == all }
+  claim if is_sound { @is_padded() and @strip() == sheet.strip(sheet.height()) }
+
+  for y in 0..cells.size / @width {
+    invariant answers.size <= answers.items.size
+    invariant if is_sound { @is_padded() and @strip() == sheet.strip(y) }
+    invariant if is_sound { answers.items[..answers.size] + sheet.answers_from(y) == all }
+
+    proof questions.next_row(sheet, y)
+    @add(cells.chunk(y, @width))
     @describe_last(edit answers)
   }
 }
@@ -395,6 +425,17 @@ pub data ClassTooHigh {}
 // Undoes `describe`: moves down a row, and fills in its cells by asking the decoder.
 pub fn Rows.identify_next(edit self, edit decoder: Decoder, edit learned: [Odds])
     fails OutOfInput | ClassTooHigh {
+  claim every next: NextRow {
+    if (old self).is_padded()
+        and (old self).is_above(next.strip)
+        and next.is_due(0, @width, old decoder, old learned) {
+      succeeds
+        and @is_padded()
+        and @strip() == next.strip
+        and will_answer(decoder, learned, next.rest)
+    }
+  }
+
   @move_down()
   @find_patterns_above()
   identify_row(
@@ -408,7 +449,7 @@ pub fn Rows.identify_next(edit self, edit decoder: Decoder, edit learned: [Odds]
   )
 
   // All the excess is cleared, so that windows on the same rows are equal.
-  @current[2 + @width..][..lanes].fill(0)
+  @current[2 + @width..][..lanes + 1].fill(0)
 }
 
 pub fn Rows.last(self) -> [Class] { @current[2..2 + @width] }
