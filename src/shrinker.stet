@@ -32,8 +32,18 @@ pub fn shrink(rules: Rules, original: BandedMap, budget: Size) -> Shrunk fails R
 
   // It only gives up once its merges have left a map in which no permitted merge remains.
   claim if fails :over_budget(_) { checkpoints.has_met_dead_end(rules, original) }
+  claim if fails :unlisted_class(class) {
+    original.cells.has(class) and rules.classes[class] is none
+  } else {
+    every class in original.cells { rules.classes[class] is not none }
+  }
 
+  prove every class: Class { (original.areas[class] > 0) == original.cells.has(class) }
   for class, area in original.areas {
+    invariant every each: Class {
+      each >= class or original.areas[each] == 0 or rules.classes[each] is not none
+    }
+
     if area > 0 and rules.classes[class] is none { fail :unlisted_class(u8(class)) }
   }
 
