@@ -13,6 +13,14 @@ test "what's written reads back" (first: u8, others: List<u8>) {
   expect parse(format(grid)) == grid
 }
 
+test "so does the text form, whatever is between its numbers" (first: u8, others: List<u8>) {
+  row = [first] + others
+  grid = Grid { width: row.size, height: 2, cells: row + row.reversed() }
+  words: List<Text> = ["P2", "{row.size}", "2", "255"]
+  gap = each(" ", "\r\n", "\t# 7\n", "#\r")
+  expect parse((words + grid.cells.map(cell => "{cell}")).join(gap)) == grid
+}
+
 test "each kind of bad file is refused" {
   expect parse("") fails :not_pgm
   expect parse("P6 1 1 255\nabc") fails :not_pgm

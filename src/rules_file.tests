@@ -60,3 +60,38 @@ test "the size of a speck" {
   expect mistake_in(each("speck 0", "speck 256")) == "a speck has from 1 to 255 cells"
   expect parse("speck 1\nspeck 2") fails Invalid { line_number: 2, message: "speck is given twice" }
 }
+
+fn declaration(class: Int, kind: Kind) -> Text {
+  match kind {
+    :crop(:cells(cells)) => "crop {class} c{class} {cells}"
+    :crop(:share(points)) => "crop {class} c{class} {points / 100}.{(points % 100).zero_pad(2)}%"
+    :warning => "warning {class} c{class}"
+    :other => "other {class} c{class}"
+  }
+}
+
+// Every proof about the rules starts from what's read here.
+test "any rules read back, in either order" (
+  kinds: List<(Class, Kind)>,
+  changes: List<(u8, u8)>,
+  max_speck: SpeckSize,
+) {
+  var expected = Rules { classes: List.filled(class_count, none), max_speck }
+  var lines: List<Text> = ["speck {max_speck}"], changeable = List<Class>(), permissions = ""
+  for (class, kind) in kinds {
+    if expected.classes[class] is not none { continue }
+    expected.classes[class] = ClassRule { name: "c{class}", kind }
+    lines.push(declaration(class, kind))
+    if kind is not :warning { changeable.push(class) }
+  }
+
+  for (a, b) in changes {
+    if changeable.is_empty() { break }
+    (from, to) = (changeable[Int(a) % changeable.size], changeable[Int(b) % changeable.size])
+    if edit expected.classes[from] is some(rule) { rule.may_become.push(to) }
+    permissions.add("allow c{from} -> c{to}\n")
+  }
+
+  expect parse("{lines.join("\n")}\n{permissions}") == expected
+  expect parse(permissions + lines.reversed().join("\n")) == expected
+}
