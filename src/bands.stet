@@ -73,7 +73,6 @@ pub fn BandedMap.add_rows(edit self, cells: [Class]) {
   add_bands(edit @bands, edit @areas, cells, size, proof_only(@cells))
   @height += cells.size / @width
   @cells = proof_only(@cells + cells)
-  proof rows_in_bands(@bands.size, @band_height, @height, @width)
 }
 
 fn add_bands(
@@ -154,7 +153,6 @@ pub fn BandedMap.highest_class(self) -> Class {
   claim never panics
 
   prove every class in @cells { @areas[class] > 0 }
-  prove @areas[@cells[0]] > 0
   highest_class(@areas)
 }
 
@@ -190,17 +188,11 @@ pub fn BandedMap.read_band_as(self, band: Size, labels: [u8], edit cells: List<u
 
   size = min(@band_height, @height - band * @band_height) * @width
   cells.grow_to(size + longest_run, 0)
-  prove if band < @bands.size { size == classes.size and @bands[band].holds(classes) } by {
-    rows_of_band(@cells, @width, @height, @band_height, band)
-  }
+  prove if band < @bands.size { size == classes.size and @bands[band].holds(classes) }
 
   match @bands[band] {
     :runs(palette, runs) => expand(palette, labels, runs, edit cells)
-    :cells(kept) => for at, class in kept {
-      invariant every i in 0..at { cells[i] == labels[kept[i]] }
-
-      cells[at] = labels[class]
-    }
+    :cells(kept) => for at, class in kept { cells[at] = labels[class] }
   }
 
   cells.truncate(size)
@@ -232,7 +224,6 @@ simd fn compress(cells: [Class]) -> (Band, Areas) {
       invariant are_areas_of(areas, cells[..at + start])
 
       last = masks.first_set_bit(ends)
-      prove every k in start..last { not has_bit(ends, k) and not ends_run(block, k) }
       proof is_one_run(block, start, last)
       ends = masks.clear_first_set_bit(ends)
       class = block[last]
@@ -244,12 +235,9 @@ simd fn compress(cells: [Class]) -> (Band, Areas) {
         used += 1
       }
 
-      prove is_index_of(places, palette, used)
       spec earlier = runs[..count]
-      prove spells(palette, used, earlier, cells[..at + start])
       runs[count] = u8((last - start) * palette_size + places[class])
       proof spells_one_more(palette, used, earlier, cells[..at + start], runs[count])
-      prove runs[..count + 1] == earlier + [runs[count]]
       count += 1
       prove every other: Class {
         area(cells[..at + last + 1], other)
@@ -263,7 +251,6 @@ simd fn compress(cells: [Class]) -> (Band, Areas) {
     }
 
     prove ends_run(block, min(64, block.size) - 1) and not has_bit(ends, min(64, block.size) - 1)
-    prove start == min(64, block.size)
   }
 
   (:runs(palette, runs[..count]), areas)
@@ -282,11 +269,7 @@ fn count_areas(cells: [Class]) -> Areas {
   claim are_areas_of(result, cells)
 
   var areas: Areas = [0; class_count]
-  for at, class in cells {
-    invariant are_areas_of(areas, cells[..at])
-
-    areas[class] += 1
-  }
+  for class in cells { areas[class] += 1 }
 
   areas
 }
@@ -298,21 +281,11 @@ simd fn expand(palette: [Class; palette_size], labels: [u8], runs: [u8], edit ce
   claim every at, place in places_in(runs) { cells[at] == labels[palette[place]] }
 
   var longest = [[u8(0); longest_run]; palette_size], at: Size = 0
-  for place, class in palette {
-    invariant every k in 0..place {
-      every i in 0..longest_run { longest[k][i] == labels[palette[k]] }
-    }
-
-    longest[place] = [labels[class]; longest_run]
-  }
+  for place, class in palette { longest[place] = [labels[class]; longest_run] }
 
   for count, run in runs {
     invariant at == places_in(runs[..count]).size and at <= cells.size
     invariant every i, place in places_in(runs[..count]) { cells[i] == labels[palette[place]] }
-
-    prove places_in(runs[..count + 1]) == places_in(runs[..count]) + places_of(run) by {
-      unfold places_in(runs[..count + 1])
-    }
 
     cells[at..at + longest_run].copy_from(longest[run % palette_size])
     at += Int(run / palette_size) + 1

@@ -1,5 +1,5 @@
-// Confirms that no permitted merge remains, by searching the whole map again. It shares no code
-// with the merger, so a speck that was overlooked there can't get past it.
+// Confirms that no permitted merge remains, by searching the whole map again. It knows nothing of
+// the merger's ranking, so a speck that was overlooked there can't get past it.
 part proofs/dead_end
 
 import masks
@@ -94,9 +94,7 @@ fn audit_bands(version: Version, first: Size, end: Size) -> Audit {
   var part = Audit(), original = List<Class>()
   for band in first..end {
     invariant part.original == version.original.cells_in(first, band)
-    invariant part.shipped == version.cells_in(first, band)
 
-    proof bands.cells_join(version.original, first, band, band + 1)
     version.original.read_band(band, edit original)
     part.compare(original, version.band(band) else panic("the original has this band"))
   }
@@ -174,7 +172,6 @@ fn Window.new(rules: Rules, rooms: [Room], version: Version, first: Size, end: S
   for band in first..end {
     invariant original == map.cells_in(first, band) and merged == version.cells_in(first, band)
 
-    proof bands.cells_join(map, first, band, band + 1)
     map.read_band(band, edit cells)
     original.extend(cells)
     merged.extend(version.band(band) else panic("the original has this band"))
@@ -182,7 +179,6 @@ fn Window.new(rules: Rules, rooms: [Room], version: Version, first: Size, end: S
 
   proof history.cells_join(version, 0, first, end)
   proof history.cells_join(version, 0, end, map.band_count())
-  prove is_part_of(version.all_cells(), start, merged)
   cell_count = map.first_cell(map.band_count())
   Window {
     rules,
@@ -209,7 +205,6 @@ inline fn Window.beside(self, at: Size) -> [Size; 4] {
     if is_beside(@width, at, other) { result.has(other) }
   }
 
-  proof along_a_row(@width, at, 1)
   x = at % @width
   [
     if at >= @width { at - @width } else { at },
@@ -228,8 +223,6 @@ simd fn Window.has_merge(self, first: Size, end: Size) -> Bool {
 
   var traced = Traced { start: @start, marks: List.filled(@merged.size, false) }, at = first
   while at < end {
-    invariant every done in first..at { is_stuck_at(@draft, done) }
-
     x = at % @width
     count = if at >= @width and x > 0 and x + 64 <= @width { 64 } else { 1 }
     var firsts = if count == 64 { @unlike_left_and_above(at) } else { 1 }
@@ -256,7 +249,6 @@ inline fn Window.unlike_left_and_above(self, at: Size) -> u64 {
   above = @merged[at - @start - @width..][..64]
   unlike = masks.bitmask_x64(k => (row[k + 1] != row[k]) & (row[k + 1] != above[k]))
   prove every each in at..at + 64 { has_bit(unlike, each - at) or is_stuck_at(@draft, each) } by {
-    along_a_row(@width, at, each - at)
     stuck_if_like_earlier(@draft, each, each - 1)
     stuck_if_like_earlier(@draft, each, each - @width)
   }
@@ -318,8 +310,8 @@ inline fn Window.trace(self, first: Size, edit traced: Traced) -> Bool {
   traced.add(first)
   var next: Size = 0
   while next < traced.cells.size {
+    // All the traced cells are in one patch, and those before `next` have no neighbor left to add.
     invariant is_joined(@width, @draft.cells, traced.cells) and traced.cells[0] == first
-    invariant next <= traced.cells.size <= @rules.max_speck
     invariant every k in 0..next { is_enclosed(@draft, traced.cells, traced.cells[k]) }
 
     if not @spread(traced.cells[next], class, edit traced) { return false }
@@ -342,14 +334,7 @@ inline fn Window.spread(self, at: Size, class: Class, edit traced: Traced) -> Bo
   }
 
   others = @beside(at)
-  for done, other in others {
-    invariant is_joined(@width, @draft.cells, traced.cells)
-    invariant traced.cells.size <= @rules.max_speck
-    invariant (old traced.cells).is_prefix_of(traced.cells) and traced.cells.has(at)
-    invariant every k in 0..done {
-      @draft.cells.get(others[k]) != class or traced.cells.has(others[k])
-    }
-
+  for other in others {
     if @class_at(other) != class or traced.has(other) { continue }
     proof joins_one_more(@width, @draft.cells, traced.cells, at, other)
     traced.add(other)
@@ -366,9 +351,7 @@ fn Window.may_absorb(self, speck: [Size]) -> Bool {
     every at in speck { is_refused(@draft, @rooms, speck, at) }
   }
 
-  for done, at in speck {
-    invariant every k in 0..done { is_refused(@draft, @rooms, speck, speck[k]) }
-
+  for at in speck {
     others = @beside(at)
     for tried, other in others {
       invariant every k in 0..tried {

@@ -164,20 +164,13 @@ pub simd fn Answers.mark_repeats(edit self, spare: Answer) {
   @asked = proof_only(asked)
   var end = @size
   while end > block_size {
-    invariant end <= @size and is_marked_from(@items, asked, spare, end)
-    invariant are_runs_back_to(@long_runs, asked, spare, end)
-
     end -= block_size
     if mark_block(edit @items, end, spare, proof_only(asked)) {
       add_block(edit @long_runs, end, spare, proof_only(asked))
     }
   }
 
-  for at in reverse 1..end {
-    invariant is_marked_from(@items, asked, spare, at)
-
-    @items[at] = mark_repeat(@items[at - 1], @items[at], spare)
-  }
+  for at in reverse 1..end { @items[at] = mark_repeat(@items[at - 1], @items[at], spare) }
 
   @long_runs.reverse()
 }
@@ -198,11 +191,7 @@ inline fn mark_block(
 
   edit block = items[start - 1..start + block_size]
   var changed = [i32(0); block_size], others: i32 = 0
-  for k in 0..block_size {
-    invariant every i in 0..k { changed[i] == marked(asked, start + i, spare) }
-
-    changed[k] = mark_repeat(block[k], block[k + 1], spare)
-  }
+  for k in 0..block_size { changed[k] = mark_repeat(block[k], block[k + 1], spare) }
 
   block[1..].copy_from(changed)
   for k in 0..block_size {
@@ -213,7 +202,6 @@ inline fn mark_block(
     others |= changed[k] ^ spare
   }
 
-  prove every at in start..end { changed[at - start] == marked(asked, at, spare) }
   others == 0
 }
 
@@ -267,32 +255,24 @@ pub fn learn(edit learned: [Odds], edit answers: Answers) {
       }
 
       Run { start, end } = answers.long_runs[k]
-      spec before = answers
       context =
         learn_each(edit learned, context, edit answers.items[done..start], proof_only(lesson), done)
-      proof if is_sound {
-        learned_between_runs(lesson, before, answers, k, done, start)
-      }
 
       if start == end or is_sure(learned[context]) {
         proof if is_sound {
           sure_run_teaches_nothing(lesson, start, end, learned, context)
-          passes_a_run(lesson, answers, k)
         }
 
         break
       }
 
       done = start
-      spec uncut = answers
       answers.long_runs[k].start += block_size
-      proof if is_sound { cuts_a_run(lesson, uncut, answers, k) }
     }
 
     done = answers.long_runs[k].end
   }
 
-  spec before = answers
   _ = learn_each(
     edit learned,
     context,
@@ -300,9 +280,6 @@ pub fn learn(edit learned: [Odds], edit answers: Answers) {
     proof_only(lesson),
     done,
   )
-  proof if is_sound {
-    learned_between_runs(lesson, before, answers, answers.long_runs.size, done, answers.size)
-  }
 }
 
 // Takes the context before these answers, and returns the last one's.
@@ -331,9 +308,6 @@ fn learn_each(
       every k in 0..done { answers[k] == lesson.chance(_start + k) }
     }
 
-    invariant every k in done..answers.size { answers[k] == (old answers)[k] }
-
-    prove if is_sound { answers[done] == marked(lesson.asked, at, lesson.spare()) }
     if_no = Int(answers[done]) >> 63
     source = Int(answers[done]) ^ if_no
     prove source == value_of(answers[done]) and (if_no == 0) == (answers[done] >= 0)
@@ -341,11 +315,6 @@ fn learn_each(
     is_repeat = source == learned.size - 1
     odds = if is_repeat { carried } else { stored }
     context = if is_repeat { context } else { source }
-    prove if is_sound {
-      context == value_of(lesson.answer(at))
-        and odds == learned[context]
-        and (if_no == 0) == (lesson.answer(at) >= 0)
-    }
 
     if odds < 0 {
       answers[done] = i32(mature_chance(odds) ^ if_no)
@@ -358,8 +327,6 @@ fn learn_each(
     }
 
     prove answers[done] == answer_by(odds, if_no == 0)
-    prove if is_sound { answers[done] == lesson.chance(at) } by { unfold lesson.chance(at) }
-    prove if is_sound { learned == lesson.table_at(at + 1) } by { unfold lesson.table_at(at + 1) }
   }
 
   context

@@ -153,7 +153,6 @@ fn Unpacker.add_row(edit self, edit cells: List<Class>) fails Invalid {
 
   claim if fails { (old self).remaining() is none }
 
-  proof unfold @remaining()
   @read_row()
   cells.extend(@window.last())
 }
@@ -175,7 +174,6 @@ pub fn decode(file: [u8]) -> Grid fails Invalid {
   spec start = unpacker
   while unpacker.next_band(band_height(unpacker.width), edit band) {
     invariant leads_to(start.remaining(), cells, unpacker.remaining())
-    invariant unpacker.width == start.width
 
     cells.extend(band)
   }

@@ -5,7 +5,7 @@ import ./grid { Class, Grid }
 import ./history { History, Version }
 import ./model { Model, contexts_per_class }
 import ./odds { Answers, Odds, SavedOdds }
-import ./packed { Unpacker }
+import ./packed
 import ./range_coder { Encoder, Position }
 import ./rows { Rows }
 

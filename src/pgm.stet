@@ -63,10 +63,7 @@ pub proof fn header_ignores_the_rest(start: [u8], file: [u8], header: Header) {
 
   if number_at(start, 2) returns (_, a) {
     number_ignores_the_rest(start, file, 2)
-    if number_at(start, a) returns (_, b) {
-      number_ignores_the_rest(start, file, a)
-      number_ignores_the_rest(start, file, b)
-    }
+    if number_at(start, a) returns (_, b) { number_ignores_the_rest(start, file, b) }
   }
 }
 
@@ -129,8 +126,6 @@ fn skip_blanks(text: [u8], start: Size) -> Size {
 
   var is_in_comment = false
   for at in start..text.size {
-    invariant blanks_end(text, at, is_in_comment) == blanks_end(text, start, false)
-
     is_in_comment = text[at] == '#' or (is_in_comment and not line_ends.has(text[at]))
     if not is_in_comment and not text[at].is_space() { return at }
   }

@@ -107,11 +107,7 @@ pub proof fn answers_join(strip: Strip, start: Int, middle: Int, end: Int) {
   decreases end - middle
   claim strip.answers(start, middle) + strip.answers(middle, end) == strip.answers(start, end)
 
-  if middle < end {
-    answers_join(strip, start, middle, end - 1)
-    unfold strip.answers(start, end)
-    unfold strip.answers(middle, end)
-  }
+  if middle < end { answers_join(strip, start, middle, end - 1) }
 }
 
 // How many zeros follow a row's cells.
@@ -193,7 +189,6 @@ pub proof fn contexts_are_in_model(sheet: Sheet, y: Int) {
   claim are_in_model(sheet.answers_from(y), sheet.top.model)
 
   if y < sheet.height() {
-    next_row(sheet, y)
     row_is_in_model(sheet.strip(y + 1), sheet.width)
     contexts_are_in_model(sheet, y + 1)
   }
@@ -207,7 +202,6 @@ proof fn row_is_in_model(strip: Strip, end: Int) {
   if end > 0 {
     row_is_in_model(strip, end - 1)
     cell_is_in_model(strip.cell(end - 1))
-    unfold strip.answers(0, end)
   }
 }
 
@@ -215,9 +209,6 @@ proof fn cell_is_in_model(cell: Cell) {
   require cell.is_in_model(), every turn in 0..4 { cell.guess(turn) <= cell.model.highest_class }
   claim are_in_model(cell.answers(), cell.model)
 
-  prove cell.guess(0) <= cell.model.highest_class
   prove are_in_model(cell.spelling(), cell.model)
   prove are_in_model(cell.after_guess(3, cell.spelling()), cell.model)
-  prove are_in_model(cell.after_guess(2, cell.after_guess(3, cell.spelling())), cell.model)
-  prove are_in_model(cell.later_answers(), cell.model)
 }

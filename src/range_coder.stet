@@ -35,9 +35,6 @@ inline fn Interval.take_sure(edit self, most: Size, least_span: Int) -> Size {
   // Negated, the span loses its share, rounded up, in just two instructions.
   var negated = 0 - @span, count: Size = 0
   while count < most {
-    invariant count <= most and 0 - negated == sure_span(@span, count)
-    invariant count == 0 or 0 - negated >= least_span
-
     next = negated - (negated >> sure_shift)
     if next > 0 - least_span { break }
     negated = next
@@ -73,7 +70,6 @@ pub fn Encoder.put(edit self, answers: Answers) {
 
   var bytes = [u8(0); most_bytes_per_answer * batch_size], at: Size = 0
   for done, run in answers.long_runs {
-    invariant at == if done == 0 { 0 } else { answers.long_runs[done - 1].end }
     invariant if is_sound {
       at <= chances.size and @coded() == start.after_all(chances[..at])
     }
@@ -85,7 +81,6 @@ pub fn Encoder.put(edit self, answers: Answers) {
 
     @put_batches(answers.items[at..run.start], edit bytes)
     proof if is_sound {
-      prove every i in run.start..run.end { odds.is_in_a_run(answers.long_runs, i) }
       prove chances[run.start..run.end] == sure_yeses(run.end - run.start)
       coded_up_to(start, chances, run.start, run.end)
     }
@@ -113,11 +108,9 @@ inline fn Encoder.put_sure(edit self, count: Size, edit bytes: [u8]) {
     spec before = @coded()
     taken = @interval.take_sure(count - done, @interval.settling_span() + 1)
     proof if start.is_ready() {
-      prove before.is_ready()
       coded_sure(before, sure_yeses(taken))
       more_sure_yeses(start, done, taken)
       more_sure_yeses(start, done + taken, 1)
-      prove sure_yeses(1) == [sure_yes]
     }
 
     done += taken
@@ -134,9 +127,6 @@ fn Encoder.put_batches(edit self, chances: [Answer], edit bytes: [u8]) {
 
   var at: Size = 0
   while at < chances.size {
-    invariant at <= chances.size
-    invariant if is_sound { @coded() == start.after_all(chances[..at]) }
-
     end = min(at + batch_size, chances.size)
     proof if is_sound { coded_up_to(start, chances, at, end) }
     size = @interval.put_each(chances[at..end], edit bytes, proof_only(@output))
@@ -162,29 +152,20 @@ simd fn Interval.put_each(
 
   var interval = self, size: Size = 0
   for done, chance in chances {
-    invariant size <= bytes.size
     invariant if is_sound {
       interval.coded(earlier + bytes[..size]) == start.after_all(chances[..done])
     }
 
     spec next = start.after_all(chances[..done + 1])
-    proof if is_sound {
-      coded_up_to(start, chances, done, done + 1)
-      prove next == start.after_all(chances[..done]).after(chance) by {
-        unfold start.after_all(chances[..done + 1])
-      }
-    }
 
     interval.narrow(chance)
     while interval.has_settled_byte() {
       spec now = interval.coded(earlier + bytes[..size])
 
-      invariant size <= bytes.size
       invariant if is_sound { now.spot.is_valid() and now.settled() == next }
 
       spec written = earlier + bytes[..size]
       bytes[size] = u8(interval.low >> 24)
-      prove earlier + bytes[..size + 1] == written + [bytes[size]]
       proof if is_sound { settles_a_byte(interval.coded(written)) }
       size += 1
       interval.drop_settled_byte()
@@ -204,7 +185,6 @@ inline fn Interval.narrow(edit self, chance: Answer) {
   // that's the same product with all of the fraction's bits flipped.
   fraction = u64.wrap(Int(chance)).rotate_right(16)
   prove if 0 <= chance < 65_536 { fraction == Int(chance) << 48 } by bits
-  prove if -65_536 <= chance < 0 { fraction == ((Int(chance) + 65_537) << 48) - 1 } by bits
   span = Int(fraction.mul_high(u64(@span)))
   proof if @span > 0 and value_of(chance) < 65_536 { both_spans(@span, value_of(chance)) }
   @low += (@span - span) & (Int(chance) >> 63)
@@ -266,14 +246,11 @@ pub inline fn Decoder.get(edit self, edit learned: Odds) -> Bool {
     if @will_give(chances) and are_by(chances, learned, 1) {
       chances[0] == answer and @spot().narrowed(answer).leads_on(@input, chances[1..])
     }
-  } by {
-    unfold @spot().gives(@input, chances)
   }
 
   if @offset <= split {
     @interval.span = split
     learned = odds.after(learned, 0)
-    prove @spot() == (old self).spot().narrowed(answer)
     @read_settled()
     return true
   }
@@ -282,7 +259,6 @@ pub inline fn Decoder.get(edit self, edit learned: Odds) -> Bool {
   @interval.span -= split + 1
   @offset -= split + 1
   learned = odds.after(learned, -1)
-  prove @spot() == (old self).spot().narrowed(answer)
   @read_settled()
   false
 }
@@ -313,10 +289,6 @@ inline fn Interval.take_mature(edit self, edit learned: Odds, most: Size, least_
 
   var mature: Mature = learned, count: Size = 0
   while count < most {
-    invariant count <= most and mature == odds.after_yeses(learned, count)
-    invariant @span == span_after_yeses(old @span, learned, count)
-    invariant count == 0 or @span >= least_span
-
     split = (@span * odds.mature_chance(mature)) >> 16
     if split < least_span { break }
     @span = split
@@ -340,7 +312,6 @@ inline fn Decoder.read_settled(edit self) {
       @is_in_step() and @spot().suits(@input) and @spot().settled() == end
     }
 
-    proof unfold @spot().settled()
     byte = @input.get(@at) else fail OutOfInput {}
     @at += 1
     @offset = (@offset << 8) + byte

@@ -81,10 +81,6 @@ pub fn Ranking.new(rules: Rules, areas: Areas, take parts: List<Levels>) -> Rank
   whole_map = areas.sum(area => Int(area))
   var rooms = [Room { to_lose: whole_map, to_gain: whole_map }; class_count]
   for class, area in areas {
-    invariant every each: Class {
-      rooms[each].suits(ledger, each) or (each >= class and rules.drift(each) is not none)
-    }
-
     drift = rules.drift(u8(class)) else continue
     rooms[class] = Room { to_lose: drift.allowance(area), to_gain: drift.allowance(area) }
   }
@@ -157,8 +153,6 @@ fn Ranking.best_line(self, class: Class) -> Size? {
 
   var best = no_rank
   for line in @lines_by_class[class] {
-    invariant best == no_rank or @has_room_at(best & 0xffff)
-
     Front { rank, size, from, to } = @fronts[line]
     best = max(best, if @has_room(from, to, size) { rank } else { no_rank })
   }

@@ -71,6 +71,8 @@ fn audit_bands(edit unpacker: Unpacker, version: Version, first: Size, end: Size
   var compared = Audit(), shipped = List<Class>(), cells = List<Class>()
   for band in first..end {
     invariant compared.original == map.cells_in(first, band)
+
+    // What has been compared, and what's left to unpack, make up what was left at the start.
     invariant leads_to((old unpacker).remaining(), compared.shipped, unpacker.remaining())
 
     _ = unpacker.next_band(map.band_height, edit shipped) catch _ { return none }
@@ -78,7 +80,6 @@ fn audit_bands(edit unpacker: Unpacker, version: Version, first: Size, end: Size
     if shipped != cells { return none }
     map.read_band(band, edit cells)
     compared.compare(cells, shipped)
-    proof bands.cells_join(map, first, band, band + 1)
   }
 
   compared

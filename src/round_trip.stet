@@ -19,7 +19,6 @@ pub fn holds(cell_model: Model, width: Size, cells: [Class]) -> Bool {
   var window = Rows(cell_model, width), learned = odds.even_table(cell_model.context_count())
   var decoder = Decoder(file)
   for y in 0..cells.size / width {
-    invariant window.width == width
     invariant if sheet.is_in_model() {
       window.is_padded()
         and window.strip() == sheet.strip(y)
@@ -36,7 +35,6 @@ pub fn holds(cell_model: Model, width: Size, cells: [Class]) -> Bool {
     if window.last() != cells.chunk(y, width) { return false }
   }
 
-  prove Lesson { table: learned, asked: [] }.chances() == []
   decoder.is_at_end()
 }
 
@@ -61,7 +59,6 @@ fn pack(cell_model: Model, width: Size, cells: [Class]) -> List<u8> {
   window.describe(cells, edit answers)
   proof if sheet.is_in_model() { questions.contexts_are_in_model(sheet, 0) }
   answers.mark_repeats(i32(learned.size - 1))
-  prove if sheet.is_in_model() { answers.asked == lesson.asked and lesson.fits_table() }
   odds.learn(edit learned, edit answers)
   prove if sheet.is_in_model() {
     answers.chances() == lesson.chances() and odds.are_chances(lesson.chances())

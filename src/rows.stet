@@ -101,7 +101,6 @@ pub fn Rows.describe(edit self, cells: [Class], edit answers: Answers) {
   claim if is_sound { @is_padded() and @strip() == sheet.strip(sheet.height()) }
 
   for y in 0..cells.size / @width {
-    invariant answers.size <= answers.items.size
     invariant if is_sound { @is_padded() and @strip() == sheet.strip(y) }
     invariant if is_sound { answers.items[..answers.size] + sheet.answers_from(y) == all }
 
@@ -122,17 +121,10 @@ pub fn Rows.describe_last(edit self, edit answers: Answers) {
 
   var start: Size = 0
   while start < @width {
-    invariant start <= @width and answers.size <= answers.items.size
-    invariant if strip.is_in_model() {
-      answers.items[..answers.size] == earlier + strip.answers(0, start)
-    }
-
     size = min(part_size, @width - start)
-    spec done = answers.items[..answers.size]
     answers.items.grow_to(answers.size + size * model.most_questions + copy_size, 0)
     miss_count = @guess_first(start, size)
     count = @write_answers(start, size, miss_count, edit answers.items[answers.size..])
-    prove answers.items[..answers.size + count] == done + answers.items[answers.size..][..count]
     answers.size += count
     proof questions.answers_join(strip, 0, start, start + size)
     start += size
@@ -153,7 +145,6 @@ simd fn Rows.guess_first(edit self, start: Size, size: Size) -> Size {
     above = @above[start + at..][..lanes + 3]
     two_above = @two_above[start + at..][..lanes + 2]
     spec near = Strip { model: @model, two_above, above, row }
-    prove every k in 0..lanes { near.cell(k) == strip.cell(start + at + k) }
     guess_vector(
       two_above,
       above,
@@ -253,8 +244,6 @@ inline fn list_missed(
     invariant is_listing(missed, min(listed, total), total, left, at, done, part)
 
     for k in 0..list_size {
-      invariant is_listing(missed, min(listed + k, total), total, left, at, done, part)
-
       spec before = missed
       missed[listed + k] = u16(at + masks.first_set_bit(left))
       proof lists_one_more(before, missed, listed + k, total, left, at, done, part)
@@ -292,14 +281,12 @@ simd fn Rows.write_answers(
   class_bits = @model.class_bits()
   var count: Size = 0, done: Size = 0
   for k, missed in listed {
-    invariant count <= out.size and done == if k == 0 { 0 } else { listed[k - 1] + 1 }
     invariant if strip.is_in_model() { out[..count] == strip.answers(start, start + done) }
 
     x = Int(missed)
     proof none_missed_between(listed, strip, start, size, k, done, x)
     proof right_first_guesses(guesses, strip, start, done, x)
     copy_roughly(guesses[done..], x - done, edit out, edit count)
-    prove if strip.is_in_model() { out[..count] == strip.answers(start, start + x) }
     done = x + 1
 
     spec (cell, earlier) = (strip.cell(start + x), out[..count])
@@ -313,13 +300,9 @@ simd fn Rows.write_answers(
       edit room,
       proof_only(cell),
     )
-    spec added = room[..asked]
-    prove out[..count + asked] == earlier + added
     count += asked
-    proof unfold strip.answers(start, start + done)
   }
 
-  proof none_missed_between(listed, strip, start, size, miss_count, done, size)
   proof right_first_guesses(guesses, strip, start, done, size)
   copy_roughly(guesses[done..], size - done, edit out, edit count)
   count
@@ -347,7 +330,6 @@ inline fn write_missed(
   pattern = model.pattern_of(first)
   prove pattern == cell.around.pattern()
   proof places_count_new_guesses(pattern)
-  proof new_guesses(cell.around)
   places = answer_places[pattern]
   out[0] = ~first
   out[1] = ~model.guess_context(1, n, pattern)
@@ -358,7 +340,6 @@ inline fn write_missed(
   spec guessed = out[..places[spelled]]
   proof guesses_are_written(cell, guessed)
   write_spelling(w, class, class_bits, edit out[places[spelled]..][..8])
-  prove out[..places[spelled] + class_bits] == guessed + out[places[spelled]..][..8][..class_bits]
   Int(places[turn]) + 1 + turn / spelled * (class_bits - 1)
 }
 
@@ -410,8 +391,6 @@ inline fn copy_roughly(from: [Answer], count: Size, edit out: [Answer], edit siz
   to[..copy_size].copy_from(from[..copy_size])
   var at = copy_size
   while at < count {
-    invariant at <= min(to.size, from.size) and to[..at] == from[..at]
-
     to[at..at + copy_size].copy_from(from[at..at + copy_size])
     at += copy_size
   }
@@ -465,8 +444,6 @@ simd fn Rows.find_patterns_above(edit self) {
     two_above = @two_above[at..at + lanes + 2]
     edit patterns = @patterns_above[at..at + lanes]
     for k in 0..lanes {
-      invariant every x in at..at + k { patterns[x - at] == pattern_above(@two_above, @above, x) }
-
       n = above[k + 2]
       around = Neighbors {
         w: n,
@@ -477,7 +454,6 @@ simd fn Rows.find_patterns_above(edit self) {
         nn: two_above[k + 2],
       }
 
-      proof unfold pattern_above(@two_above, @above, at + k)
       patterns[k] = around.pattern()
     }
   }
@@ -512,7 +488,6 @@ simd fn identify_row(
   var decoder = shared_decoder  // A local copy stays in registers.
   var x: Size = 0, w: Class = 0, ww: Class = 0
   while x < width {
-    invariant x <= width
     invariant every next: NextRow {
       if start.has(next) {
         next.starts_with(row, x)
@@ -591,8 +566,6 @@ inline fn cross_field(
     field_goes_on(next, x, width, w, old learned, old decoder, count, decoder, count)
     yeses_in_a_row(lesson, context, count)
     odds.rest_of_lesson(lesson, count)
-    prove (old decoder).will_give(lesson.chances()) and learned == lesson.table_at(count)
-    prove decoder.will_give(lesson.chances()[count..])
   }
 
   count
@@ -697,10 +670,6 @@ inline fn is_right(
     }
   }
 
-  prove every next: NextCell {
-    answers_from(next.cell, turn) == next.cell.after_guess(turn, answers_from(next.cell, turn + 1))
-  }
-
   model.is_new_guess(turn, pattern)
     and ask(model.guess_context(turn, guess, pattern), edit decoder, edit learned)
 }
@@ -725,18 +694,6 @@ inline fn ask(context: i32, edit decoder: Decoder, edit learned: [Odds]) -> Bool
   }
 
   is_yes = decoder.get(edit learned[context])
-  prove every asked: List<Answer> {
-    if will_answer(old decoder, old learned, asked)
-        and asked.size > 0
-        and value_of(asked[0]) == context {
-      is_yes == (asked[0] >= 0) and will_answer(decoder, learned, asked[1..])
-    }
-  } by {
-    first_answer(old learned, asked, context)
-    chances = Lesson { table: old learned, asked }.chances()
-    prove decoder.will_give(chances[1..]) and is_yes == (asked[0] >= 0)
-    prove chances[1..] == Lesson { table: learned, asked: asked[1..] }.chances()
-  }
 
   is_yes
 }

@@ -49,7 +49,6 @@ proof fn skip_unchanged(
   if start < end {
     skip_unchanged(changes, seen, original, shipped, start, end - 1)
     skip_one(changes, seen + paired(original, shipped, end - 1), original[end - 1])
-    unfold paired(original, shipped, end)
   }
 }
 
@@ -62,20 +61,4 @@ proof fn pairs_join(a: [Class], b: [Class], more_a: [Class], more_b: [Class]) {
   require a.size == b.size, more_a.size == more_b.size
   claim paired(a + more_a, b + more_b, a.size + more_a.size)
     == paired(a, b, a.size) + paired(more_a, more_b, more_a.size)
-}
-
-proof fn pairs_balance(original: [Class], shipped: [Class], end: Int, class: Class) {
-  require 0 <= end <= original.size, original.size == shipped.size
-  decreases end
-
-  spec pairs = paired(original, shipped, end)
-  claim losses(pairs, class)
-    == range_list(0, end).count(at => original[at] == class and shipped[at] != class)
-  claim area(shipped[..end], class)
-    == area(original[..end], class) - losses(pairs, class) + gains(pairs, class)
-
-  if end > 0 {
-    pairs_balance(original, shipped, end - 1, class)
-    unfold paired(original, shipped, end)
-  }
 }

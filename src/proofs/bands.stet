@@ -59,10 +59,7 @@ proof fn is_one_run(cells: [Class], start: Int, last: Int) {
   claim start / longest_run == last / longest_run
   claim every at in start..last + 1 { cells[at] == cells[last] }
 
-  if start < last {
-    prove not ends_run(cells, start)
-    is_one_run(cells, start + 1, last)
-  }
+  if start < last { is_one_run(cells, start + 1, last) }
 }
 
 proof fn spells_one_more(
@@ -79,10 +76,6 @@ proof fn spells_one_more(
     runs + [run],
     cells + repeated_byte(palette[run % palette_size], run / palette_size + 1),
   )
-
-  prove places_in(runs + [run]) == places_in(runs) + places_of(run) by {
-    unfold places_in(runs + [run])
-  }
 }
 
 proof fn area_of_run(class: Class, size: Int, other: Class) {
@@ -94,38 +87,10 @@ proof fn bands_join(bands: [Band], cells: [Class], more: [Band], more_cells: [Cl
   require size > 0, cells.size == bands.size * size
   require are_bands_of(bands, cells, size), are_bands_of(more, more_cells, size)
   claim are_bands_of(bands + more, cells + more_cells, size)
-
-  prove every k in 0..bands.size + more.size {
-    (bands + more)[k].holds(chunk_of(cells + more_cells, size, k))
-  } by {
-    if k < bands.size {
-      prove (k + 1) * size <= cells.size
-      prove chunk_of(cells + more_cells, size, k) == chunk_of(cells, size, k)
-    } else {
-      prove k * size >= cells.size
-      prove chunk_of(cells + more_cells, size, k) == chunk_of(more_cells, size, k - bands.size)
-    }
-  }
 }
 
 proof fn whole_bands(count: Int, band_height: Int, height: Int, width: Int) {
   require band_height > 0, height >= 0, height % band_height == 0
   require (count - 1) * band_height < height <= count * band_height
   claim height * width == count * (band_height * width)
-
-  prove height / band_height == count
-}
-
-proof fn rows_in_bands(count: Int, band_height: Int, height: Int, width: Int) {
-  require width > 0
-  require (count - 1) * (band_height * width) < height * width <= count * (band_height * width)
-  claim (count - 1) * band_height < height <= count * band_height
-}
-
-proof fn rows_of_band(cells: [Class], width: Int, height: Int, band_height: Int, band: Int) {
-  require width > 0, band_height > 0, cells.size == height * width, 0 <= band * band_height < height
-  claim chunk_of(cells, band_height * width, band).size
-    == min(band_height, height - band * band_height) * width
-
-  cases (band + 1) * band_height <= height
 }

@@ -77,10 +77,8 @@ proof fn on_one_side(width: Int, cells: [Class], joined: [Size], whole: [Size], 
   claim whole.has(joined[k]) == whole.has(joined[0])
 
   if k > 0 {
-    prove touches(width, joined[..k], joined[k])
     if joined[..k].find_where(at => is_beside(width, at, joined[k])) is some(earlier) {
       on_one_side(width, cells, joined, whole, earlier)
-      prove is_beside(width, joined[k], joined[earlier])
     }
   }
 }
@@ -102,11 +100,6 @@ proof fn joins_one_more(width: Int, cells: [Class], patch: [Size], at: Size, oth
   require is_joined(width, cells, patch), patch.has(at), not patch.has(other)
   require other < cells.size, is_beside(width, at, other), cells[other] == cells[patch[0]]
   claim is_joined(width, cells, patch + [other])
-
-  grown = patch + [other]
-  prove every k in 1..grown.size { touches(width, grown[..k], grown[k]) } by {
-    prove grown[..k] == patch[..k]
-  }
 }
 
 proof fn stuck_if_no_speck(draft: Draft, traced: [Size], first: Size) {
@@ -138,8 +131,6 @@ proof fn painted_area(cells: [Class], patch: [Size], from: Class, to: Class, cla
   if patch.last() is some(last) {
     others = patch[..patch.size - 1]
     painted_area(cells, others, from, to, class)
-    prove not others.has(last)
-    prove painted(cells, others, to)[last] == from
   }
 }
 
@@ -182,7 +173,6 @@ proof fn passing_merge_is_permitted(draft: Draft, rooms: [Room], speck: [Size], 
   merged = painted(draft.cells, speck, to)
   prove every class: Class { audit.keeps_area(draft.rules, class, draft.original, merged) } by {
     painted_area(draft.cells, speck, from, to, class)
-    prove audit.keeps_area(draft.rules, class, draft.original, draft.cells)
     prove has_room(draft, class, rooms[class])
   }
 
@@ -214,12 +204,6 @@ proof fn stuck_everywhere(draft: Draft) {
   } by {
     if speck.min() is some(first) and first < draft.cells.size {
       prove is_first_of(speck, first) and is_stuck_at(draft, first)
-      unfold is_stuck_at(draft, first)
     }
   }
-}
-
-proof fn along_a_row(width: Int, at: Int, steps: Int) {
-  require width > 0, at >= 0, 0 <= steps, at % width + steps <= width
-  claim (at + steps) % width == if at % width + steps == width { 0 } else { at % width + steps }
 }

@@ -114,13 +114,7 @@ proof fn lists_one_more(
 
   (strip, start) = (part.strip, part.start)
   one_bit_fewer(left)
-  if left == 0 {
-    prove after[..total] == before[..total]
-  } else {
-    prove every x in done..next {
-      not has_bit(left, x - at) and not is_missed(strip, start + x)
-    }
-
+  if left == 0 {} else {
     one_more_missed(before[..place], strip, start, done, u16(next))
     prove after[..place + 1] == before[..place] + [u16(next)]
   }
@@ -170,9 +164,6 @@ proof fn none_missed_between(
   require from == if k == 0 { 0 } else { missed[k - 1] + 1 }
   require to == if k == missed.size { size } else { missed[k] }
   claim from <= to <= size and every x in from..to { not is_missed(strip, start + x) }
-
-  prove every x in missed { x < from or x >= to }
-  prove every x in from..to { not missed.has(u16(x)) }
 }
 
 proof fn right_first_guesses(guesses: [Answer], strip: Strip, start: Int, from: Int, to: Int) {
@@ -183,9 +174,7 @@ proof fn right_first_guesses(guesses: [Answer], strip: Strip, start: Int, from: 
 
   if from < to {
     right_first_guesses(guesses, strip, start, from, to - 1)
-    prove not is_missed(strip, start + (to - 1))
     prove strip.cell(start + to - 1).answers() == [guesses[to - 1]]
-    unfold strip.answers(start, start + to)
   }
 }
 
@@ -225,17 +214,7 @@ proof fn spells_a_bit(w: Class, class: Class, class_bits: model.ClassBits, k: In
   claim at < spellings.size
     and spellings[at] ^ model.bit_context(w, 0) == questions.about_bit(w, bits)
 
-  prove at < 256 * 8 and (256 + at / 8) >> (7 - at % 8) == bits and bits < 512 by {
-    cases class_bits, k
-  }
+  prove at < 256 * 8 and (256 + at / 8) >> (7 - at % 8) == bits and bits < 512
 
   spellings_are_right(at)
-  adds_a_prefix(w, spellings[at])
-}
-
-proof fn adds_a_prefix(w: Class, answer: Answer) {
-  require -256 <= answer < 256
-
-  spec base = model.bit_context(w, 0)
-  claim answer ^ base == if answer >= 0 { answer + base } else { answer - base } by bits
 }

@@ -110,12 +110,6 @@ proof fn first_cell_is_due(next: NextRow, x: Int, width: Int) {
 
   spec first = next.cell_at(x, width)
   claim next.strip.answers(x, width) + next.rest == answers_from(first.cell, 0) + first.rest
-
-  questions.answers_join(next.strip, x, x + 1, width)
-  prove next.strip.answers(x, x + 1) == first.cell.answers()
-  prove answers_from(first.cell, 0) == first.cell.answers() by {
-    unfold answers_from(first.cell, 0) 5
-  }
 }
 
 proof fn pattern_with_west(strip: Strip, x: Int) {
@@ -124,8 +118,6 @@ proof fn pattern_with_west(strip: Strip, x: Int) {
   claim model.with_west(above, near.w, near.ww, near.nw, near.n, near.ne) == near.pattern()
   claim if above == 0 { near.ne == near.n and near.nw == near.n }
   claim if above == 0 and near.w == near.n and near.w == near.ww { near.pattern() == 0 }
-
-  unfold pattern_above(strip.two_above, strip.above, x)
 }
 
 proof fn first_answer(learned: [Odds], asked: [Answer], context: Int) {
@@ -142,8 +134,6 @@ proof fn first_answer(learned: [Odds], asked: [Answer], context: Int) {
 
   lesson = Lesson { table: learned, asked }
   odds.rest_of_lesson(lesson, 1)
-  unfold lesson.table_at(1) 2
-  unfold lesson.chance(0)
 }
 
 // Inside a field, each yes leaves the next cell with the same context. So if the decoder took
@@ -178,18 +168,12 @@ proof fn field_goes_on(
     first_cell_is_due(next, x + last, width)
     pattern_with_west(strip, x + last)
     cell = strip.cell(x + last)
-    prove cell.around.w == w and cell.around.ww == w and cell.around.pattern() == 0
     prove answers_from(cell, 0) == cell.after_guess(0, answers_from(cell, 1))
     prove last < asked.size and asked[last..][0] == questions.answer(context, cell.class == w)
     yeses_in_a_row(lesson, context, last)
     prove range_coder.are_by(lesson.chances(), learned[context], done) by {
       unfold lesson.chance(last)
     }
-
-    prove start.will_give(lesson.chances())
-    prove lesson.chances()[last] >= 0
-    prove cell.class == w by { unfold lesson.chance(last) }
-    prove asked[done..] == asked[last..][1..]
   }
 }
 
@@ -201,9 +185,5 @@ proof fn yeses_in_a_row(lesson: Lesson, context: Int, count: Int) {
     == lesson.table.with_item_at(context, odds.after_yeses(lesson.table[context], count))
   claim range_coder.are_by(lesson.chances(), lesson.table[context], count)
 
-  unfold lesson.table_at(count)
-  if count > 0 {
-    yeses_in_a_row(lesson, context, count - 1)
-    unfold lesson.chance(count - 1)
-  }
+  if count > 0 { yeses_in_a_row(lesson, context, count - 1) }
 }

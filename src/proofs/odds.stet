@@ -55,8 +55,6 @@ pub proof fn rest_of_lesson(lesson: Lesson, start: Int) {
     lesson.from(start).chance(k) == lesson.chance(start + k)
   } by {
     later_table(lesson, start, k)
-    unfold lesson.from(start).chance(k)
-    unfold lesson.chance(start + k)
   }
 }
 
@@ -65,11 +63,7 @@ proof fn later_table(lesson: Lesson, start: Int, count: Int) {
   decreases count
   claim lesson.from(start).table_at(count) == lesson.table_at(start + count)
 
-  unfold lesson.from(start).table_at(count)
-  if count > 0 {
-    later_table(lesson, start, count - 1)
-    unfold lesson.table_at(start + count)
-  }
+  if count > 0 { later_table(lesson, start, count - 1) }
 }
 
 spec fn Lesson.spare(self) -> Int { @table.size - 1 }
@@ -154,67 +148,5 @@ proof fn sure_run_teaches_nothing(
 
   if start < end {
     sure_run_teaches_nothing(lesson, start, end - 1, learned, context)
-    prove marked(lesson.asked, end - 1, lesson.spare()) == lesson.spare()
-    prove lesson.answer(end - 1) == context
-    prove moved(learned[context], true) == learned[context]
-    unfold lesson.table_at(end)
-    unfold lesson.chance(end - 1)
-  }
-}
-
-proof fn learned_between_runs(
-  lesson: Lesson,
-  before: Answers,
-  after: Answers,
-  k: Int,
-  start: Size,
-  end: Size,
-) {
-  spec runs = before.long_runs
-
-  require before.are_learned(lesson, k, start), 0 <= k <= runs.size
-  require end == if k == runs.size { before.size } else { runs[k].start }
-  require after.long_runs == runs, after.size == before.size, after.items.size == before.items.size
-  require every at, item in after.items { start <= at < end or item == before.items[at] }
-  require every i, item in after.items[start..end] { item == lesson.chance(start + i) }
-
-  claim after.are_learned(lesson, k, end)
-
-  prove every run in runs { run.end <= start or run.start >= end }
-  prove every at in start..end {
-    not is_in_a_run(runs, at) and after.items[start..end][at - start] == lesson.chance(at)
-  }
-
-  prove every at in 0..start { after.chance_at(at) == before.chance_at(at) }
-}
-
-proof fn passes_a_run(lesson: Lesson, answers: Answers, k: Int) {
-  require 0 <= k < answers.long_runs.size
-
-  spec run = answers.long_runs[k]
-
-  require answers.are_learned(lesson, k, run.start)
-  require every at in run.start..run.end { lesson.chance(at) == sure_yes }
-
-  claim answers.are_learned(lesson, k + 1, run.end)
-
-  prove every at in run.start..run.end { is_in_a_run(answers.long_runs, at) }
-}
-
-proof fn cuts_a_run(lesson: Lesson, before: Answers, after: Answers, k: Int) {
-  require 0 <= k < before.long_runs.size, after.long_runs.size == before.long_runs.size
-
-  spec run = before.long_runs[k]
-  spec cut = after.long_runs[k]
-
-  require before.are_learned(lesson, k, run.start), run.start != run.end
-  require cut.start == run.start + block_size, cut.end == run.end
-  require after.long_runs == before.long_runs.with_item_at(k, cut)
-  require after.items == before.items, after.size == before.size
-
-  claim after.are_learned(lesson, k, run.start)
-
-  prove every at in 0..run.start {
-    is_in_a_run(after.long_runs, at) == is_in_a_run(before.long_runs, at)
   }
 }

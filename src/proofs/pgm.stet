@@ -45,8 +45,5 @@ proof fn number_ignores_the_rest(start: [u8], file: [u8], at: Int) {
 
   if number_at(start, at) returns (_, end) and end < start.size {
     blanks_ignore_the_rest(start, file, at, false)
-    first = blanks_end(start, at, false)
-    prove file.skip(first, digits) == end
-    prove file[first..end] == start[first..end]
   }
 }

@@ -74,9 +74,7 @@ proof fn suits_before_settling(spot: Spot, file: [u8], written: [u8]) {
 
   if spot.has_settled_byte() {
     byte = u8(spot.low / 0x100_0000)
-    prove written + settled_bytes(spot) == written + [byte] + settled_bytes(spot.shifted())
     suits_before_settling(spot.shifted(), file, written + [byte])
-    prove file[spot.size] == byte
   }
 }
 
@@ -117,19 +115,6 @@ pub spec fn Coded.after_all(self, chances: [Answer]) -> Coded {
   @after_all(chances[..chances.size - 1]).after(last)
 }
 
-proof fn coded_in_parts(start: Coded, first: [Answer], second: [Answer]) {
-  decreases second.size
-  claim start.after_all(first).after_all(second) == start.after_all(first + second)
-
-  if second.size > 0 {
-    coded_in_parts(start, first, second[..second.size - 1])
-    prove (first + second)[..first.size + second.size - 1] == first + second[..second.size - 1]
-    unfold start.after_all(first + second)
-  }
-
-  unfold start.after_all(first).after_all(second)
-}
-
 proof fn gives_what_was_coded(start: Coded, chances: [Answer], file: [u8], rest: [Answer]) {
   spec end = start.after_all(chances)
 
@@ -139,16 +124,11 @@ proof fn gives_what_was_coded(start: Coded, chances: [Answer], file: [u8], rest:
 
   claim start.spot.gives(file, chances + rest)
 
-  unfold start.after_all(chances)
   if chances.last() is some(last) {
     earlier = chances[..chances.size - 1]
     middle = start.after_all(earlier)
-    prove middle.is_ready() and value_of(last) < 65_536
     suits_before_settling(middle.spot.narrowed(last), file, middle.output)
-    prove ([last] + rest)[1..] == rest
-    unfold middle.spot.gives(file, [last] + rest)
     gives_what_was_coded(start, earlier, file, [last] + rest)
-    prove earlier + ([last] + rest) == chances + rest
   }
 }
 
@@ -156,7 +136,6 @@ pub proof fn finished_file_gives(start: Coded, chances: [Answer], file: [u8]) {
   require start.is_ready(), are_chances(chances), start.after_all(chances).ends_as(file)
   claim start.spot.gives(file, chances)
 
-  unfold start.after_all(chances).spot.gives(file, [])
   gives_what_was_coded(start, chances, file, [])
 }
 
@@ -177,7 +156,6 @@ proof fn coded_sure(start: Coded, chances: [Answer]) {
   claim start.after_all(chances) == Coded { spot, output: start.output }
 
   if chances.size > 0 { coded_sure(start, chances[..chances.size - 1]) }
-  unfold start.after_all(chances)
 }
 
 spec fn sure_yeses(count: Int) -> List<Answer> {
@@ -192,9 +170,6 @@ proof fn more_sure_yeses(start: Coded, count: Int, more: Int) {
   claim start.after_all(sure_yeses(count)).is_ready()
   claim start.after_all(sure_yeses(count)).after_all(sure_yeses(more))
     == start.after_all(sure_yeses(count + more))
-
-  coded_in_parts(start, sure_yeses(count), sure_yeses(more))
-  prove sure_yeses(count) + sure_yeses(more) == sure_yeses(count + more)
 }
 
 proof fn coded_up_to(start: Coded, chances: [Answer], at: Int, end: Int) {
@@ -202,9 +177,6 @@ proof fn coded_up_to(start: Coded, chances: [Answer], at: Int, end: Int) {
   claim start.after_all(chances[..at]).is_ready() and are_chances(chances[at..end])
   claim start.after_all(chances[..at]).after_all(chances[at..end])
     == start.after_all(chances[..end])
-
-  coded_in_parts(start, chances[..at], chances[at..end])
-  prove chances[..at] + chances[at..end] == chances[..end]
 }
 
 proof fn between_runs(answers: Answers, done: Int, start: Int, end: Int) {
@@ -215,9 +187,6 @@ proof fn between_runs(answers: Answers, done: Int, start: Int, end: Int) {
   require end == if done == runs.size { answers.size } else { runs[done].start }
 
   claim start <= end <= answers.size and answers.chances()[start..end] == answers.items[start..end]
-
-  prove every run in runs { run.end <= start or run.start >= end }
-  prove every at in start..end { not odds.is_in_a_run(runs, at) }
 }
 
 proof fn both_spans(span: Int, chance: Int) {
@@ -294,8 +263,6 @@ proof fn gives_after_yeses(start: Spot, file: [u8], chances: [Answer], learned: 
     prove end.span == yes_span(earlier.span, value_of(chances[count - 1]))
     gives_after_yeses(start, file, chances, learned, count - 1)
     unfold earlier.gives(file, chances[count - 1..])
-    prove chances[count - 1..][1..] == chances[count..]
-    prove earlier.narrowed(chances[count - 1]) == end
   }
 }
 
@@ -305,14 +272,6 @@ proof fn took_yeses(start: Decoder, learned: Int, count: Size, end: Decoder) {
     == Spot { ..start.spot(), span: span_after_yeses(start.interval.span, learned, count) }
   require count == 0 or (end.interval.span >= end.offset and not end.spot().has_settled_byte())
   claim takes_yeses(start, learned, count, end)
-
-  prove every chances: List<Answer> {
-    if start.will_give(chances) and are_by(chances, learned, count) {
-      end.will_give(chances[count..]) and every k in 0..count { chances[k] >= 0 }
-    }
-  } by {
-    gives_after_yeses(start.spot(), start.input, chances, learned, count)
-  }
 
   prove every chances: List<Answer> {
     every k in 0..count {
