@@ -43,7 +43,7 @@ These are for a whole district of 7,000 by 7,000 cells in 14 classes, which take
 |-|-:|-:|-:|
 | Shrink it to 60% | 1.0 s | 2.7 s | 70 MB |
 | Unpack that | 0.2 s | 0.2 s | 5 MB |
-| Miss a budget | 0.45 s | 1.5 s | 65 MB |
+| Miss a budget | 0.5 s | 1.6 s | 65 MB |
 
     python3 bench/whole_district.py 7000 > tmp/whole.pgm
     sh bench/time.sh tmp/cropmap tmp/whole.pgm
@@ -51,15 +51,25 @@ These are for a whole district of 7,000 by 7,000 cells in 14 classes, which take
 Most of a shrink is spent packing the map about ten times, to find just where it comes to fit. Pure noise is far slower: 4 million cells take 3 s and 180 MB. A map takes more memory if it has over 16 classes, is in the text form, or comes from a pipe. `STET_CORES` limits the cores, and doesn't change the file.
 
 ## What's proved, checked and tested
-**Proved.** `shrink` never saves a file that's over the budget. A release also proves that no file can crash the parser of PGM headers and whole PGM files, short of running out of memory. Reading a binary map in pieces, and keeping it as runs, are only tested.
+`stet prove` checks the proofs. Unless one says that nothing can crash, it's about the runs that don't.
 
-**Checked on every run.** Before it saves, `shrink` unpacks its own bytes and audits them against the original: no warning was added or removed, every changed cell made a permitted change from its original class, and every crop is within its drift. A failed audit would be a bug, and ends the run with nothing saved.
+### Checked on every run, by checks that are proved
+A failed check would be a bug, and ends the run with a panic and nothing saved. The proofs show that the checks are right and can't be skipped, and not that they always pass.
+- **Before it saves,** `shrink` unpacks its own bytes and audits them against the cells that it read. So any file that it saves fits the budget, and when it's read from its start, gives a map of the original's shape in which no warning was added or removed, every changed cell made a permitted change from its original class, and every crop is within its drift. The audit reads the file in sections, but that's proved to give the same map, whatever the packer's bookmarks say.
+- **The audit** accepts just the maps that keep those three rules. Its counts of each class's cells before, lost, gained and after are exact, and they're what the report is given.
+- **Before it gives up,** `shrink` searches the map that all its merges leave. The search passes just when that map keeps the rules and has no permitted merge, as src/patches.stet defines one. It gets that map from the history of merges, which is only tested.
 
-**Only tested.**
-- The audit accepts exactly the maps that keep those rules, and the shrinker returns no map that breaks them.
-- The report's counts of each class's cells before, lost, gained and after are exact, and are laid out correctly.
-- The merges pass the audit, and end only when no permitted merge remains. Each step is compared with a search of all possible merges, on generated maps.
-- The savings, the order of merges, the file and the size in a refusal are those of the plain version in src/reference.
+### Proved
+- **Reading.** No map file can crash its reader, whole or in pieces, and no rules file can crash its parser, short of running out of memory. Reading a map in pieces accepts the same files as parsing it whole, and gives the same cells, if the file doesn't change meanwhile. A binary map's cells are the bytes after its header.
+- **Keeping the map.** The runs read back as the cells that were read, and the areas are theirs. A map is refused for its classes just when it has one that the rules don't list.
+- **Drift.** No merge is made that would take a crop past its drift, by the ranking's own counts. That a merge changes just the cells that it counts is only tested.
+- **Coding.** Unpacking undoes packing, for any rows that are packed as one band (src/round_trip.stet). That covers the tuned code that asks about the cells, learns the odds and codes the answers, in both directions. It stops short of a whole file: the header, the passing of bands between cores, and repacking from a bookmark are only tested, and checked by the audit.
+- **Unpacking.** A file gives the same rows whatever bands it's read in, and none unless its checksum is right.
+
+### Only tested
+- Every merge is a permitted one and none is overlooked, so the checks above pass. Each step is compared with a plain search that shares no code with the merger or the audit, on generated maps with warnings, up to 255 classes and `speck 255`. test/random_maps.py also shrinks maps of many shapes, of up to about 500,000 cells, as far as they go.
+- The savings, the order of merges, the file and the size in a refusal are those of the plain version in src/reference. So is the packed format, which the proofs take from this program's own unpacker.
 - The estimates of bits saved, the ranking, and that merging stops once the map fits.
-- Unpacking undoes packing, and refuses a file that's damaged or cut short.
-- Maps and rules are read as they were written, and a failed save leaves the old file whole.
+- A file that's damaged or cut short is refused, and `unpack` writes the rows that it gets.
+- The rules, a map's header and the cells of a text map mean what was written.
+- The report is laid out correctly, and a failed save leaves the old file whole.
