@@ -40,6 +40,21 @@ pub fn speckled_fields(side: Size) -> Grid {
   Grid { width: side, height: side, cells }
 }
 
+// Four square fields of the classes 0 to 3. Most have a second class planted in a pattern.
+pub fn orchards(side: Size, seed: Int) -> Grid {
+  var rng = random.new(seed), cells = List<u8>()
+  fields = List.filled_by(4, _ => (u8(rng.below(4)), u8(rng.below(4)), rng.below(4)))
+  for y in 0..side {
+    for x in 0..side {
+      (ground, tree, pattern) = fields[2 * (2 * y / side) + 2 * x / side]
+      has_tree = [false, (x + y) % 2 == 0, x % 2 + y % 2 == 0, x % 3 + y % 3 == 0][pattern]
+      cells.push(if has_tree != (rng.below(100) == 0) { tree } else { ground })
+    }
+  }
+
+  Grid { width: side, height: side, cells }
+}
+
 // Ragged fields with specks of all shapes. Class 255 fills the left quarter.
 pub fn district(width: Size, height: Size, class_count: Int, seed: u32) -> Grid {
   var rng = random.new(seed), cells = List<u8>()

@@ -91,6 +91,14 @@ test "merges that only make the file larger don't count against the smallest siz
   expect packed.decode(shrink_grid(farm, speckled, size).file) == clean
 }
 
+fn orchard_rules(seed: Int) -> Rules {
+  Farm { rice_drift: 3000, cotton_drift: 14, max_speck: 1, seed: u32(seed) }.rules()
+}
+
+test "a budget is met if clearing an orchard meets it, though later merges add to the size" {
+  expect shrink_grid(orchard_rules(13), samples.orchards(60, 13), 110).file.size <= 110
+}
+
 test "a class that the rules don't list is refused, even if the map fits" {
   expect shrink_grid(loose.rules(), drawn("107"), 1000) fails :unlisted_class(7)
 }
