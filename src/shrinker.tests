@@ -99,6 +99,16 @@ test "a budget is met if clearing an orchard meets it, though later merges add t
   expect shrink_grid(orchard_rules(13), samples.orchards(60, 13), 110).file.size <= 110
 }
 
+// The size wobbles by a byte from one merge to the next, and no search is asked to follow that.
+test "a budget is met if the map is under it after any of the merges" {
+  set_time_limit(120s)
+  seed = each(0..60)
+  (farm, original) = (orchard_rules(seed), samples.orchards(60, seed))
+  var merger = Merger(farm, original), least = packer.encode(original).size
+  while merger.merge_next() { least = min(least, packer.encode(merger.draft.grid).size) }
+  expect shrink_grid(farm, original, least + 1).file.size <= least + 1
+}
+
 test "a class that the rules don't list is refused, even if the map fits" {
   expect shrink_grid(loose.rules(), drawn("107"), 1000) fails :unlisted_class(7)
 }
