@@ -20,7 +20,7 @@
 - Drift holds after every merge, and two merges are never made as a swap. So a crop with a drift of 0 never changes.
 - A merge that drift holds back is made as soon as there's room, with the smallest first between any two classes.
 - Savings are estimates from the original map. Merges that seem to save nothing are tried last, since they may open the way for others.
-- The search is greedy, and measures the size only at some points. So the size in a refusal is a budget that will be met, but a smaller map may exist.
+- The search is greedy, and measures the size only at some points. Before it gives up, it closes in on the smallest that it sees among the last merges. So the size in a refusal is a budget that will be met, but a smaller map may exist, even between two of those points.
 - A map that already fits isn't changed. The same inputs always give the same file.
 - A rules file that allows a change to or from a warning is refused, and so is an output that's one of the inputs.
 - The packed file has class numbers only, with no names or coordinates. `unpack` writes P5 with a maximum value of 255.

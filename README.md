@@ -43,7 +43,7 @@ These are for a whole district of 7,000 by 7,000 cells in 14 classes, which take
 |-|-:|-:|-:|
 | Shrink it to 60% | 1.0 s | 2.7 s | 70 MB |
 | Unpack that | 0.2 s | 0.2 s | 5 MB |
-| Miss a budget | 0.5 s | 1.6 s | 65 MB |
+| Miss a budget | 1.0 s | 3.3 s | 65 MB |
 
     python3 bench/whole_district.py 7000 > tmp/whole.pgm
     sh bench/time.sh tmp/cropmap tmp/whole.pgm

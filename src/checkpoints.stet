@@ -19,6 +19,10 @@ import ./rules { Rules }
 // There's a checkpoint each time the estimated savings grow by this part of the original's size.
 const checkpoints_per_map = 6
 
+// The last merges are searched in this many parts, until sizes differ by under 1 in `flatness`.
+const tail_parts = 8
+const flatness = 256
+
 // The packed map after some of the merges, if it fits the budget, and its size if it doesn't.
 pub data Under { merge_count: Size, packing: Packing }
 pub data Over { merge_count: Size, size: Size }
@@ -101,7 +105,7 @@ fn try_checkpoints(
   claim if fails { has_met_dead_end(rules, original) }
 
   unmerged = Over { merge_count: 0, size: unmerged_size }
-  var latest = Checkpoint {}, over = unmerged, smallest_size = unmerged_size, is_last_round = false
+  var latest = Checkpoint {}, misses: List<Over> = [unmerged], is_last_round = false
   while not is_last_round {
     // All the checkpoints up to the first that's likely to fit are packed at once.
     var counts = List<Size>()
@@ -112,34 +116,68 @@ fn try_checkpoints(
       if latest.saving >= likely_need(unmerged_size, budget) { break }
     }
 
-    // The last merges cost more than they save, so the map is likely to be smallest before them.
-    checkpoint_count = counts.size
-    if is_last_round {
-      counts.push_unique(most_saving_count(merger.history.savings))
-    }
-
     merger.pause()
-    var results = parallel.map(counts, merge_count => {
-      packer.pack(Version { original, history: merger.history, merge_count }, budget)
-    })
-
-    for at, merge_count in counts {
-      if at == checkpoint_count { over = unmerged }
-      match results.remove(0) {
-        :over(size) => over = Over { merge_count, size }
-        :fits(packing) => {
-          under = Under { merge_count, packing }
-          return Reached { history: merger.into_history(), unmerged_size, over, under }
-        }
-      }
-
-      smallest_size = min(smallest_size, over.size)
+    if first_to_fit(original, merger.history, counts, budget, edit misses) is some(under) {
+      return Reached { history: merger.into_history(), unmerged_size, over: misses.last(), under }
     }
+  }
+
+  // The search goes back over the merges, from the start.
+  misses.push(unmerged)
+  if search_tail(original, merger.history, budget, edit misses) is some(under) {
+    return Reached { history: merger.into_history(), unmerged_size, over: misses.last(), under }
   }
 
   last = Version { original, history: merger.history, merge_count: merger.history.merge_count() }
   if not dead_end.is_reached(rules, last) { panic("the merges didn't end where the rules do") }
-  fail OverBudget { smallest_size }
+  fail OverBudget { smallest_size: misses.map(over => over.size).min() else unmerged_size }
+}
+
+// Packs the map after each number of merges. Those before the first that fits go in `misses`.
+fn first_to_fit(
+  original: BandedMap,
+  history: History,
+  counts: [Size],
+  budget: Size,
+  edit misses: List<Over>,
+) -> Under? {
+  var results = parallel.map(counts, merge_count => {
+    packer.pack(Version { original, history, merge_count }, budget)
+  })
+
+  for merge_count in counts {
+    match results.remove(0) {
+      :over(size) => misses.push(Over { merge_count, size })
+      :fits(packing) => return Under { merge_count, packing }
+    }
+  }
+
+  none
+}
+
+// The last merges seem to cost more than they save, so they have no checkpoint before their end.
+// Yet the map can be smallest anywhere among them: taking one tree from an orchard spoils its
+// pattern, but taking them all leaves a plain field. So this closes in on the smallest that it
+// sees.
+fn search_tail(
+  original: BandedMap,
+  history: History,
+  budget: Size,
+  edit misses: List<Over>,
+) -> Under? {
+  var low = most_saving_count(history.savings), high = history.merge_count()
+  loop {
+    var counts = List.filled_by(tail_parts + 1, k => Size(low + (high - low) * k / tail_parts))
+    counts.dedup()
+    if first_to_fit(original, history, counts, budget, edit misses) is some(under) { return under }
+
+    sizes = misses.last_items(counts.size).map(over => over.size)
+    best = sizes.find_min_by(size => size) else panic("at least one version was packed")
+    (before, after) = (max(best - 1, 0), min(best + 1, sizes.size - 1))
+    rise = max(sizes[before], sizes[after]) - sizes[best]
+    if high - low <= tail_parts or rise * flatness < sizes[best] { return none }
+    (low, high) = (counts[before], counts[after])
+  }
 }
 
 // Moves to the next checkpoint, and makes any merges up to it. Returns false if no merge remained.

@@ -1,5 +1,5 @@
-// This folder has the program as it was before it was tuned: a cell at a time, on one core. The
-// tests check that the fast code gives the same bytes. Don't make the two share code.
+// This folder has a plain version of the program: a cell at a time, on one core. The tests
+// check that the fast code gives the same bytes. Don't make the two share code.
 //
 // Merges just enough for the packed map to fit its budget.
 //
@@ -61,12 +61,38 @@ fn merge_to_fit(rules: Rules, original: Grid, unmerged: Attempt, budget: Size) -
     over = latest
   }
 
-  // The last merges cost more than they save, so the map is likely to be smallest before them.
-  var draft = merger.into_draft()
-  draft.wind_to(draft.most_saving_count())
-  best = attempt(draft)
-  if best.file.size <= budget { return narrow(draft, unmerged, best, budget) }
-  fail :over_budget(min(smallest_size, best.file.size))
+  search_tail(merger.into_draft(), unmerged, smallest_size, budget)
+}
+
+// Looks among the merges that seem to cost more than they save, in eighths, ever more closely.
+fn search_tail(
+  take draft: Draft,
+  take over: Attempt,
+  take smallest_size: Size,
+  budget: Size,
+) -> Attempt fails Refusal {
+  var low = draft.most_saving_count(), high = draft.merge_count
+  loop {
+    var seen = List<Attempt>(), best = 0
+    for eighths in 0..=8 {
+      draft.wind_to(low + (high - low) * eighths / 8)
+      if seen.any(earlier => earlier.merge_count == draft.merge_count) { continue }
+      latest = attempt(draft)
+      if latest.file.size <= budget { return narrow(draft, over, latest, budget) }
+      seen.push(latest)
+      if latest.file.size < seen[best].file.size { best = seen.size - 1 }
+      over = latest
+    }
+
+    size = seen[best].file.size
+    smallest_size = min(smallest_size, size)
+    around = seen[max(best - 1, 0)..min(best + 2, seen.size)]
+    if high - low <= 8 or around.all(near => near.file.size * 256 < size * 257) {
+      fail :over_budget(smallest_size)
+    }
+
+    (low, high) = (around[0].merge_count, around[around.size - 1].merge_count)
+  }
 }
 
 // Returns false if no merge remained.
