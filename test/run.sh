@@ -35,3 +35,6 @@ expect_text report 'cells changed: 0 of 2'
 # So can an unpacked one.
 expect_exit 0 "$PROGRAM" shrink map.pgm --rules rules --budget 99 -o map.crop
 "$PROGRAM" unpack map.crop -o /dev/stdout | cmp map.pgm -
+
+ln -s loop loop
+expect_exit 3 "$PROGRAM" unpack map.crop -o loop
