@@ -36,5 +36,12 @@ expect_text report 'cells changed: 0 of 2'
 expect_exit 0 "$PROGRAM" shrink map.pgm --rules rules --budget 99 -o map.crop
 "$PROGRAM" unpack map.crop -o /dev/stdout | cmp map.pgm -
 
+# Whatever is wrong with a path, the exit code says whether it was an input or the output.
 ln -s loop loop
-expect_exit 3 "$PROGRAM" unpack map.crop -o loop
+for bad in loop . missing/file map.pgm/file "$(printf '%0300d' 0)"; do
+  expect_exit 2 "$PROGRAM" unpack "$bad" -o new
+  expect_exit 2 "$PROGRAM" shrink "$bad" --rules rules --budget 99 -o new
+  expect_exit 2 "$PROGRAM" shrink map.pgm --rules "$bad" --budget 99 -o new
+  expect_exit 3 "$PROGRAM" unpack map.crop -o "$bad"
+  expect_exit 3 "$PROGRAM" shrink map.pgm --rules rules --budget 99 -o "$bad"
+done
