@@ -50,11 +50,11 @@ fn save_file(file: cli.File, contents: [u8]) {
 fn invalid(file: cli.File, message: Str) -> Failure { :bad_input("{file.text()}: {message}") }
 
 fn refuse_to_overwrite(input: cli.File, out: cli.File) {
-  is_same = io.is_same_file(input.path(), out.path()) catch e {
-    fail Failure.bad_input("{e.unquoted()}")
+  source = io.stat(input.path()) catch e { fail Failure.bad_input("{e.unquoted()}") }
+  target = io.stat(out.path()) catch e { fail Failure.write_failed("{e.unquoted()}") }
+  if (source, target) is (some(first), some(second)) and first.is_same_file(second) {
+    fail invalid(out, "the output would overwrite an input")
   }
-
-  if is_same { fail invalid(out, "the output would overwrite an input") }
 }
 
 fn read_map(file: cli.File) -> BandedMap {
