@@ -36,6 +36,8 @@ expect_text report 'cells changed: 0 of 2'
 expect_exit 0 "$PROGRAM" shrink map.pgm --rules rules --budget 99 -o map.crop
 "$PROGRAM" unpack map.crop -o /dev/stdout | cmp map.pgm -
 
+"$PROGRAM" shrink map.pgm --rules rules --budget 99 -o /dev/fd/3 3>&1 2> report | cmp map.crop -
+
 # Whatever is wrong with a path, the exit code says whether it was an input or the output.
 ln -s loop loop
 for bad in loop . missing/file map.pgm/file "$(printf '%0300d' 0)"; do
