@@ -36,7 +36,21 @@ expect_text report 'cells changed: 0 of 2'
 expect_exit 0 "$PROGRAM" shrink map.pgm --rules rules --budget 99 -o map.crop
 "$PROGRAM" unpack map.crop -o /dev/stdout | cmp map.pgm -
 
-"$PROGRAM" shrink map.pgm --rules rules --budget 99 -o /dev/fd/3 3>&1 2> report | cmp map.crop -
+# By whatever name the map goes to standard output, it arrives alone, and the report isn't lost.
+shrink_to() { "$PROGRAM" shrink map.pgm --rules rules --budget 99 -o "$1" 3>&1 2> report; }
+for name in /dev/stdout /dev/fd/1 /dev/fd/3; do
+  shrink_to "$name" | cmp map.crop -
+  expect_text report 'cells changed: 0 of 2'
+done
+for name in /dev/stdout /dev/fd/1 /dev/fd/3 sent; do
+  shrink_to "$name" > sent
+  cmp map.crop sent
+  expect_text report 'cells changed: 0 of 2'
+done
+
+# A run that throws both away is silent.
+shrink_to /dev/null > /dev/null
+cmp report /dev/null
 
 # Whatever is wrong with a path, the exit code says whether it was an input or the output.
 ln -s loop loop
