@@ -24,4 +24,4 @@
 - A map that already fits isn't changed. The same inputs always give the same file.
 - A rules file that allows a change to or from a warning is refused, and so is an output that's one of the inputs.
 - The packed file has class numbers only, with no names or coordinates. `unpack` writes P5 with a maximum value of 255.
-- With `-o /dev/stdout`, the report goes to standard error.
+- If the output is standard output, as with `-o /dev/stdout`, the report goes to standard error.

@@ -113,13 +113,22 @@ fn run_shrink(map: cli.File, options: Shrink) {
     }
   }
 
+  is_stdout_taken = is_standard_output(options.out)
   save_file(options.out, shrunk.file)
-  print_report(report.format(rules, shrunk), options.out)
+  print_report(report.format(rules, shrunk), is_stdout_taken)
 }
 
-fn print_report(text: Str, out: cli.File) {
+fn is_standard_output(out: cli.File) -> Bool {
+  match out.text() {
+    "/dev/stdout" | "/dev/fd/1" => true
+    "/dev/null" => false
+    else => io.is_same_file(out.path(), "/dev/stdout") catch _ { false }
+  }
+}
+
+fn print_report(text: Str, is_stdout_taken: Bool) {
   // If the packed map went to standard output, a report there would become part of it.
-  if out.text() is "/dev/stdout" | "/dev/fd/1" {
+  if is_stdout_taken {
     io.print_error(text.trim_end())
     return
   }
