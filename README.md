@@ -64,6 +64,7 @@ A failed check would be a bug, and ends the run with a panic and nothing saved. 
 - **Keeping the map.** The runs read back as the cells that were read, and the areas are theirs. A map is refused for its classes just when it has one that the rules don't list.
 - **Drift.** The ranking hands out no merge that would take a crop past its drift, by its own counts. That the merger records each merge there, and changes just those cells, is only tested.
 - **Coding.** Unpacking undoes packing, for any rows that are packed as one band (src/round_trip.stet). That covers the tuned code that asks about the cells, learns the odds and codes the answers, in both directions. It stops short of a whole file: the header, the passing of bands between cores, and repacking from a bookmark are only tested, and checked by the audit.
+- **Saving.** A shrink doesn't succeed without saving a map to the output. The exit codes are only tested.
 - **Unpacking.** A file gives the same rows whatever bands it's read in, and none unless its checksum is right.
 
 ### Only tested

@@ -92,6 +92,11 @@ fn run_shrink(map: cli.File, options: Shrink) {
     }
   }
 
+  // It doesn't succeed without saving a map to the output.
+  claim if succeeds {
+    any io.save(path, _, _) returned _ { path == options.out.path() }
+  }
+
   // The report is made from that file's tallies, once it's saved.
   claim before report.format(_, shrunk) {
     is_faithful(map, options, shrunk)
