@@ -48,7 +48,7 @@ These are for a whole district of 7,000 by 7,000 cells in 14 classes, which take
     python3 bench/whole_district.py 7000 > tmp/whole.pgm
     sh bench/time.sh tmp/cropmap tmp/whole.pgm
 
-Most of a shrink is spent packing the map about ten times, to find just where it comes to fit. Pure noise is far slower: 4 million cells take 3 s and 180 MB. A map takes more memory if it has over 16 classes, is in the text form, or comes from a pipe. `STET_CORES` limits the cores, and doesn't change the file.
+Most of a shrink is spent packing the map about ten times, to find just where it comes to fit. Pure noise is far slower: 4 million cells take 3 s and 180 MB in 4 classes, and 20 s and 820 MB in 14, or over a minute with `speck 255`. A map takes more memory if it has over 16 classes, is in the text form, or comes from a pipe. `STET_CORES` limits the cores, and doesn't change the file.
 
 ## What's proved, checked and tested
 `stet prove` checks the proofs. Unless one says that nothing can crash, it's about the runs that don't.
@@ -57,7 +57,7 @@ Most of a shrink is spent packing the map about ten times, to find just where it
 A failed check would be a bug, and ends the run with a panic and nothing saved. The proofs show that the checks are right and can't be skipped, and not that they always pass.
 - **Before it saves,** `shrink` unpacks its own bytes and audits them against the cells that it read. So any file that it saves fits the budget, and when it's read from its start, gives a map of the original's shape in which no warning was added or removed, every changed cell made a permitted change from its original class, and every crop is within its drift. The audit reads the file in sections, but that's proved to give the same map, whatever the packer's bookmarks say.
 - **The audit** accepts just the maps that keep those three rules. Its counts of each class's cells before, lost, gained and after are exact, and they're what the report is given.
-- **Before it gives up,** `shrink` searches the map that all its merges leave. The search passes just when that map keeps the rules and has no permitted merge, as src/patches.stet defines one. It gets that map from the history of merges, which is only tested.
+- **Before it gives up,** `shrink` searches the map that all its merges leave. The search passes just when that map keeps the rules and has no permitted merge, as src/patches.stet defines one. It gets that map from the history of merges, which is only tested. Nothing proves that the map was over the budget all along, and it may not have been, since it's only measured after some of the merges.
 
 ### Proved
 - **Reading.** No map file can crash its reader, whole or in pieces, and no rules file can crash its parser, short of running out of memory. Reading a map in pieces accepts the same files as parsing it whole, and gives the same cells, if the file doesn't change meanwhile. A binary map's cells are the bytes after its header.
@@ -71,6 +71,7 @@ A failed check would be a bug, and ends the run with a panic and nothing saved. 
 - Every merge is a permitted one and none is overlooked, so the checks above pass. Each step is compared with a plain search that shares no code with the merger or the audit, on generated maps with warnings, up to 255 classes and `speck 255`. test/random_maps.py also shrinks maps of many shapes, of up to about 500,000 cells, as far as they go.
 - The savings, the order of merges, the file and the size in a refusal are those of the plain version in src/reference. So is the packed format, which the proofs take from this program's own unpacker.
 - The estimates of bits saved, the ranking, and that merging stops once the map fits.
-- A file that's damaged or cut short is refused, and `unpack` writes the rows that it gets.
+- On 60 small maps of orchards, the search comes within a byte of the least size after any merge. On other maps it can miss by more.
+- A file that's damaged or cut short is refused, and `unpack` writes the rows that it gets. Nothing proves that a forged file can't crash it.
 - The rules, a map's header and the cells of a text map mean what was written.
-- The report is laid out correctly, and a failed save leaves the old file whole.
+- The report is laid out correctly, an input is never overwritten, and a failed save leaves the old file whole.
