@@ -1,32 +1,32 @@
 # Notes
 
 ## Open questions
-- **Should specks be ranked by bits saved, or by bits saved for each cell changed?** SPEC.md says bits saved, so that's the ranking. It takes a ragged patch of eight cells before a lone cell. The other would meet a budget with fewer cells changed.
-- **Should a map that misses its budget still be written?** SPEC.md only has the command say so. It isn't written, so that a script can't send it by mistake. The message gives a budget that can be met.
-- **Is drift the net change in a crop's cells?** It's taken to be, since SPEC.md speaks of the count. A crop that loses 100 cells and gains 100 elsewhere hasn't drifted. The report shows both numbers.
-- **May the packed format, or the search for the last merge, change for speed?** Tuning kept every output byte, so neither did. But the format is one stream that can't be split among cores, and the search packs the map about ten times. Those are most of the time that's left.
-- **How long should the search go on before it gives up?** It usually packs a few dozen versions or fewer, to stay within seconds. On a map of regular patterns it can miss a narrow dip in size, by 10% or more, and refuse a budget that it passed by. To be sure, it would have to pack the map after every merge.
-- **Must a map of pure noise also take seconds?** It's taken that real maps are mostly fields. README.md has the times for noise, most of which go to merges that wait for room in a drift.
-- **Should `unpack` have a largest map?** It has none, since SPEC.md gives none. So a forged file of 1 KB can make it take 370 MB, and a larger one more. A limit would be needed to unpack files from strangers.
+None.
 
 ## Rules that must always hold
 1. A warning is on the phone's map exactly where it was on the original: none is added, removed or turned into another.
 2. Every cell that changed made a permitted change from its original class, however many merges it went through.
-3. Each crop's cell count stays within its allowed drift.
+3. Each crop's cell count stays within its allowed drift in every zone, and in the whole map.
 4. The file that's written fits the budget, and unpacks to exactly the map that the report describes.
-5. The command gives up on a budget only when no permitted merge remains, and then it says so.
+5. The command gives up on a budget only when no merge remains that the rules and the zones permit, and then it says so.
 6. A file that was cut short or damaged on its way is refused, and isn't shown as a different map.
+7. A zone's file has every cell of that zone, warnings included, exactly as the district's file has it.
 
 ## Other rules that a user would notice
 - Cells make a patch, and patches are neighbors, only where they share a side. A patch is absorbed whole, and may be absorbed again if it's still a speck.
+- Specks are ranked by bits saved, however many cells they change.
+- Drift is net. A crop that loses 100 cells and gains 100 others hasn't drifted, in the whole map or in a zone that has them all.
 - A drift in percent is of the crop's original count, rounded down to whole cells. It's from 0% to 100%, with at most two decimal places.
+- In a zone, a percent is of the crop's original count there, and a number of cells applies as written. So a crop with a percent can't enter a zone that had none of it. Cells in no zone count only toward the whole map.
+- Borders don't split patches. A speck across borders is absorbed whole or not at all, and needs room in each zone for its cells there. Its neighbor may be in any zone.
 - Drift holds after every merge, and two merges are never made as a swap. So a crop with a drift of 0 never changes.
-- A merge that drift holds back is made as soon as there's room, with the smallest first between any two classes.
+- A merge that drift holds back is made as soon as there's room, with the smallest first between any two classes. One that a zone holds back holds up no other. Of those that have room again, the smallest goes first and then the one that saves most, ahead of those that the whole map held back.
 - Savings are estimates from the original map. Merges that seem to save nothing are tried last, since they may open the way for others.
 - The search is greedy, and measures the size only at some points. Before it gives up, it closes in on the smallest that it sees among the last merges. So the size in a refusal is a budget that will be met, but a smaller map may exist, even between two of those points.
+- A missed budget writes nothing.
 - A map that already fits isn't changed. The same inputs always give the same file.
 - A rules file that allows a change to or from a warning is refused, and so is an output that's one of the inputs.
 - The output can't be a named pipe or a shell's `>(…)`. To use a pipe, write to /dev/stdout.
 - A text map needn't end with a blank, so one that's cut inside its last number is read with that cell wrong.
-- The packed file has class numbers only, with no names or coordinates. `unpack` writes P5 with a maximum value of 255.
-- If the output is standard output, as with `-o /dev/stdout`, the report goes to standard error.
+- The packed file has class numbers only, with no names or coordinates. So only the line that `cut` prints says where a piece belongs. All of that line's numbers have commas, as the report's do. `unpack` writes P5 with a maximum value of 255.
+- If the output is standard output, as with `-o /dev/stdout`, the report or `cut`'s line goes to standard error.
