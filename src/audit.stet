@@ -4,7 +4,7 @@ part proofs/audit
 
 import masks
 import ./grid { Areas, Class, are_areas_of, area, class_count }
-import ./rules { Drift, Rules }
+import ./rules { Drift, Rules, Scope }
 
 // What happened to one class, in cells.
 pub data Tally { before: Int = 0, after: Int = 0, lost: Int = 0, gained: Int = 0 }
@@ -158,7 +158,7 @@ fn Audit.keeps_areas(self, rules: Rules, areas: Areas) -> Bool {
   }
 
   for at, counts in @tallies(areas) {
-    drift = rules.drift(u8(at)) else continue
+    drift = rules.drift(:whole_map, u8(at)) else continue
     if (counts.after - counts.before).abs() > drift.allowance(areas[at]) { return false }
   }
 
@@ -231,15 +231,21 @@ pub spec fn is_permitted(rules: Rules, from: Class, to: Class) -> Bool {
 }
 
 pub spec fn keeps_area(rules: Rules, class: Class, original: [Class], shipped: [Class]) -> Bool {
-  is_within_drift(rules, class, area(original, class), area(shipped, class))
+  is_within_drift(rules, :whole_map, class, area(original, class), area(shipped, class))
 }
 
-pub spec fn is_within_drift(rules: Rules, class: Class, before: Int, after: Int) -> Bool {
-  rule = rules.classes[class] else return true
+pub spec fn is_within_drift(
+  rules: Rules,
+  scope: Scope,
+  class: Class,
+  before: Int,
+  after: Int,
+) -> Bool {
+  some(:crop(whole_map, zone)) = rules.classes[class]?.kind else return true
+  drift = if scope is :zone { zone } else { whole_map }
   moved = max(after - before, before - after)
-  match rule.kind {
-    :crop(:cells(cells)) => moved <= cells
-    :crop(:share(points)) => moved * 10_000 <= before * points
-    :warning | :other => true
+  match drift {
+    :cells(cells) => moved <= cells
+    :share(points) => moved * 10_000 <= before * points
   }
 }

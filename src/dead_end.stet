@@ -118,7 +118,8 @@ fn rooms_left(rules: Rules, tallies: [Tally]) -> List<Room> {
 fn room_left(rules: Rules, class: Class, tally: Tally) -> Room {
   claim is_room_for(rules, class, tally.before, tally.after, result)
 
-  drift = rules.drift(class) else return Room { to_lose: rules.max_speck, to_gain: rules.max_speck }
+  drift = rules.drift(:whole_map, class)
+    else return Room { to_lose: rules.max_speck, to_gain: rules.max_speck }
   (allowance, gain) = (drift.allowance(tally.before), tally.after - tally.before)
   Room { to_lose: allowance + gain, to_gain: allowance - gain }
 }

@@ -106,8 +106,8 @@ fn may_change(farm: Rules, from: Class, to: Class) -> Bool {
 
 fn is_within_drift(farm: Rules, class: Class, before: Int, after: Int) -> Bool {
   match farm.classes[class]?.kind {
-    some(:crop(:cells(cells))) => (after - before).abs() <= cells
-    some(:crop(:share(points))) => (after - before).abs() * 10_000 <= before * points
+    some(:crop(:cells(cells), _)) => (after - before).abs() <= cells
+    some(:crop(:share(points), _)) => (after - before).abs() * 10_000 <= before * points
     else => true
   }
 }

@@ -44,7 +44,7 @@ pub spec data Ledger { rules: Rules, before: List<Int>, now: List<Int> }
 
 pub spec fn Ledger.is_within_drift(self) -> Bool {
   @before.size == class_count and @now.size == class_count and every class: Class {
-    audit.is_within_drift(@rules, class, @before[class], @now[class])
+    audit.is_within_drift(@rules, :whole_map, class, @before[class], @now[class])
   }
 }
 
@@ -60,8 +60,8 @@ pub spec fn Ledger.after(self, merge: Merge) -> Ledger {
 spec fn Room.suits(self, ledger: Ledger, class: Class) -> Bool {
   (some(before), some(now)) = (ledger.before.get(class), ledger.now.get(class)) else return false
   min(@to_lose, @to_gain) >= 0
-    and audit.is_within_drift(ledger.rules, class, before, now - @to_lose)
-    and audit.is_within_drift(ledger.rules, class, before, now + @to_gain)
+    and audit.is_within_drift(ledger.rules, :whole_map, class, before, now - @to_lose)
+    and audit.is_within_drift(ledger.rules, :whole_map, class, before, now + @to_gain)
 }
 
 spec fn Front.shows(self, line: Int, first: Merge?) -> Bool {
@@ -81,7 +81,7 @@ pub fn Ranking.new(rules: Rules, areas: Areas, take parts: List<Levels>) -> Rank
   whole_map = areas.sum(area => Int(area))
   var rooms = [Room { to_lose: whole_map, to_gain: whole_map }; class_count]
   for class, area in areas {
-    drift = rules.drift(u8(class)) else continue
+    drift = rules.drift(:whole_map, u8(class)) else continue
     rooms[class] = Room { to_lose: drift.allowance(area), to_gain: drift.allowance(area) }
   }
 

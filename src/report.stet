@@ -29,7 +29,7 @@ pub fn format(rules: Rules, shrunk: Shrunk) -> Text {
 fn row(rule: ClassRule, tally: Tally) -> List<Text> {
   drift = tally.after - tally.before
   allowed: Text = match rule.kind {
-    :crop(limit) => limit.allowance(tally.before).with_commas()
+    :crop(limit, _) => limit.allowance(tally.before).with_commas()
     :warning => "locked"
     :other => "any"
   }

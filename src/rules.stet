@@ -7,8 +7,11 @@ pub type BasisPoints = Int where 0 <= it <= 10_000
 // How far a crop's cell count may move, up or down.
 pub type Drift = cells(Size) | share(BasisPoints)
 
+// A drift holds in the whole map, or in each zone.
+pub type Scope = whole_map | zone
+
 // Only a crop's area is protected. `other` is for the likes of fallow land and water.
-pub type Kind = crop(Drift) | warning | other
+pub type Kind = crop(whole_map: Drift, zone: Drift) | warning | other
 
 pub data ClassRule { name: Text, kind: Kind, may_become: List<Class> = [] }
 
@@ -34,13 +37,21 @@ pub fn Drift.allowance(self, count: Size) -> Size {
   }
 }
 
+pub fn Scope.choose(self, whole_map: Drift, zone: Drift) -> Drift {
+  match self {
+    :whole_map => whole_map
+    :zone => zone
+  }
+}
+
 pub fn Rules.is_warning(self, class: Class) -> Bool {
   @classes[class] is some(rule) and rule.kind is :warning
 }
 
 // Returns none for a class that isn't a crop.
-pub fn Rules.drift(self, class: Class) -> Drift? {
-  if @classes[class] is some(rule) and rule.kind is :crop(drift) { drift } else { none }
+pub fn Rules.drift(self, scope: Scope, class: Class) -> Drift? {
+  :crop(whole_map, zone) = (try @classes[class]).kind else return none
+  scope.choose(whole_map, zone)
 }
 
 // Whether a cell that began as `original` may end as `class`. Permissions don't chain.

@@ -1,6 +1,7 @@
 // Reads the rules from text. The lines may come in any order, and # begins a comment.
 //
 //   crop 1 rice 2%        a crop's number, name and drift, as a share or a count of cells
+//   crop 2 tea 9 zone 5%  the same, with a different drift for each zone
 //   warning 9 pest
 //   other 0 fallow
 //   allow fallow -> rice  one class, and each that it may become
@@ -21,7 +22,10 @@ pub fn parse(text: Str) -> Rules fails Invalid {
   var parsed = Rules { classes: List.filled(class_count, none) }
   var max_speck: SpeckSize? = none
   each_line(text, words => match words {
-    ["crop", number, name, drift] => declare(edit parsed, number, name, :crop(parse_drift(drift)))
+    ["crop", number, name, drift] => declare(edit parsed, number, name, parse_crop(drift, drift))
+    ["crop", number, name, drift, "zone", zone_drift] => {
+      declare(edit parsed, number, name, parse_crop(drift, zone_drift))
+    }
     ["warning", number, name] => declare(edit parsed, number, name, :warning)
     ["other", number, name] => declare(edit parsed, number, name, :other)
     ["speck", size] => {
@@ -43,7 +47,7 @@ pub fn parse(text: Str) -> Rules fails Invalid {
 }
 
 table expected_form(keyword: Str) -> Str {
-  "crop"    => "crop NUMBER NAME DRIFT"
+  "crop"    => "crop NUMBER NAME DRIFT [zone DRIFT]"
   "warning" => "warning NUMBER NAME"
   "other"   => "other NUMBER NAME"
   "allow"   => "allow NAME -> NAME..."
@@ -89,6 +93,10 @@ fn find(parsed: Rules, name: Str) -> Class? {
 fn parse_class(text: Str) -> Class? { u8.of(try text.parse_digits(10)) }
 
 fn parse_speck(text: Str) -> SpeckSize? { SpeckSize.of(try u8.of(try text.parse_digits(10))) }
+
+fn parse_crop(whole_map: Str, zone: Str) -> Kind {
+  :crop(parse_drift(whole_map), parse_drift(zone))
+}
 
 fn parse_drift(text: Str) -> Drift {
   drift = if text.strip_suffix("%") is some(number) {

@@ -4,15 +4,16 @@ const sample = """
 
   other 0 fallow
   crop 1 rice 2.5%
-  crop 2 cotton 40
+  crop 2 cotton 40 zone 5%
   warning 255 कीट
   """
 
 test "each kind of line" {
   parsed = parse(sample)
   expect parsed.classes[0] == ClassRule { name: "fallow", kind: :other, may_become: [1, 2] }
-  expect parsed.classes[1] == ClassRule { name: "rice", kind: :crop(:share(250)), may_become: [0] }
-  expect parsed.classes[2] == ClassRule { name: "cotton", kind: :crop(:cells(40)) }
+  expect parsed.classes[1]
+    == ClassRule { name: "rice", kind: :crop(:share(250), :share(250)), may_become: [0] }
+  expect parsed.classes[2] == ClassRule { name: "cotton", kind: :crop(:cells(40), :share(500)) }
   expect parsed.classes[255] == ClassRule { name: "कीट", kind: :warning }
   expect parsed.classes.count(rule => rule is not none) == 4
 }
@@ -39,7 +40,11 @@ fn mistake_in(line: Str) -> Text {
 
 test "mistakes are named, with their line" {
   expect mistake_in("rice 1") == "expected crop, warning, other, allow or speck"
-  expect mistake_in("crop 3 wheat") == "expected crop NUMBER NAME DRIFT"
+  expect mistake_in(
+    "crop 3 wheat {each("", "zone 5", "2% zone", "2% 5%", "2% zones 5", "2 zone 5 zone 6")}"
+  ) == "expected crop NUMBER NAME DRIFT [zone DRIFT]"
+  expect mistake_in("other 3 sea zone 5") == "expected other NUMBER NAME"
+  expect mistake_in("warning 3 blight zone 5") == "expected warning NUMBER NAME"
   expect mistake_in("allow rice ->") == "expected allow NAME -> NAME..."
   expect mistake_in("other 256 sea") == "256 isn't a number from 0 to 255"
   expect mistake_in("other 255 sea") == "class 255 is listed twice"
@@ -52,6 +57,7 @@ test "mistakes are named, with their line" {
 test "a drift that makes no sense is refused" {
   drift = each("-1", "1.5", "-1%", "100.01%", "0.001%", "%", "99999999999999999999")
   expect mistake_in("crop 3 wheat {drift}").starts_with("a drift is")
+  expect mistake_in("crop 3 wheat 2% zone {drift}").starts_with("a drift is")
 }
 
 test "the size of a speck" {
@@ -61,10 +67,17 @@ test "the size of a speck" {
   expect parse("speck 1\nspeck 2") fails Invalid { line_number: 2, message: "speck is given twice" }
 }
 
+fn written(drift: Drift) -> Text {
+  match drift {
+    :cells(cells) => "{cells}"
+    :share(points) => "{points / 100}.{(points % 100).zero_pad(2)}%"
+  }
+}
+
 fn declaration(class: Int, kind: Kind) -> Text {
   match kind {
-    :crop(:cells(cells)) => "crop {class} c{class} {cells}"
-    :crop(:share(points)) => "crop {class} c{class} {points / 100}.{(points % 100).zero_pad(2)}%"
+    :crop(drift, zone) if drift == zone => "crop {class} c{class} {written(drift)}"
+    :crop(drift, zone) => "crop {class} c{class} {written(drift)} zone {written(zone)}"
     :warning => "warning {class} c{class}"
     :other => "other {class} c{class}"
   }

@@ -85,8 +85,8 @@ pub data Farm { rice_drift: BasisPoints, cotton_drift: Side, max_speck: Side, se
 pub fn Farm.rules(self) -> Rules {
   kinds: List<Kind> = [
     :other,
-    :crop(:share(@rice_drift)),
-    :crop(:cells(@cotton_drift)),
+    :crop(:share(@rice_drift), :share(@rice_drift)),
+    :crop(:cells(@cotton_drift), :cells(@cotton_drift)),
     :other,
     :warning,
   ]
@@ -113,7 +113,7 @@ pub fn district_rules(
     kind: Kind = if class % 5 == 4 {
       :warning
     } else if class % 2 == 1 {
-      :crop(:share(drift))
+      :crop(:share(drift), :share(drift))
     } else {
       :other
     }

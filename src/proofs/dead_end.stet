@@ -19,10 +19,11 @@ spec fn is_stuck_at(draft: Draft, first: Int) -> Bool {
 spec fn is_room_for(rules: Rules, class: Class, before: Int, now: Int, room: Room) -> Bool {
   opaque
 
-  if audit.is_within_drift(rules, class, before, now) {
+  if audit.is_within_drift(rules, :whole_map, class, before, now) {
     every size in 1..rules.max_speck + 1 {
-      (size <= room.to_lose) == audit.is_within_drift(rules, class, before, now - size)
-        and (size <= room.to_gain) == audit.is_within_drift(rules, class, before, now + size)
+      (size <= room.to_lose) == audit.is_within_drift(rules, :whole_map, class, before, now - size)
+        and (size <= room.to_gain)
+          == audit.is_within_drift(rules, :whole_map, class, before, now + size)
     }
   }
 }

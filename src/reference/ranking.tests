@@ -39,7 +39,7 @@ pub type Ranking {
 
 pub fn Ranking.new(rules: Rules, areas: [Size; class_count]) -> Ranking {
   balances = List.filled_by(class_count, class => Balance {
-    allowance: rules.drift(u8(class)).map(drift => drift.allowance(areas[class])),
+    allowance: rules.drift(:whole_map, u8(class)).map(drift => drift.allowance(areas[class])),
   })
 
   Ranking { balances, lines_by_class: List.filled(class_count, []) }
