@@ -167,9 +167,10 @@ pub fn BandedMap.read_band(self, band: Size, edit cells: List<Class>) {
   @read_band_as(band, own_numbers, edit cells)
 }
 
-// Returns the whole map at once, for tests and claims.
+// Returns the whole map at once.
 pub fn BandedMap.whole(self) -> Grid {
   var cells = List<Class>(), band_cells = List<Class>()
+  cells.reserve(@width * @height)
   for band in 0..@bands.size {
     @read_band(band, edit band_cells)
     cells.extend(band_cells)

@@ -5,6 +5,9 @@ pub type Class = u8
 
 pub const class_count = 256
 
+// A zone's number. In a map of zones, 0 marks the cells that are in none.
+pub type Zone = u8 where it >= 1, "zones are numbered from 1 to 255"
+
 // The cells go row by row, from the top left.
 pub data Grid { width: Size, height: Size, cells: List<Class> }
   where width > 0, height > 0, cells.size == width * height
@@ -40,6 +43,8 @@ pub fn Grid.index(self, point: Point) -> Int { point.y * @width + point.x }
 pub fn Grid.point(self, index: Int) -> Point { Point { x: index % @width, y: index / @width } }
 
 pub fn Grid.class_at(self, point: Point) -> Class { @cells[@index(point)] }
+
+pub fn Grid.row(self, y: Size) -> [Class] { @cells.chunk(y, @width) }
 
 // Visits the cells that share a side with this one.
 pub inline fn Grid.each_beside(self, point: Point, visit: fn(Point)) {

@@ -4,10 +4,11 @@ import file_changes
 import io
 import system
 import ./bands { BandedMap }
-import ./grid { Class, band_height }
+import ./grid { Class, Grid, Zone, band_height }
 import ./map_file
 import ./packed { Unpacker }
 import ./pgm
+import ./piece
 import ./report
 import ./rules { Rules }
 import ./rules_file
@@ -17,6 +18,7 @@ import ./shrinker { Shrunk }
 type Command =
   | shrink(map: cli.File, Shrink)   // pack a PGM map, absorbing specks until it fits
   | unpack(file: cli.File, Unpack)  // turn a packed map back into a PGM file
+  | cut(file: cli.File, Cut)        // pack one zone of a packed map by itself
 
 data Shrink {
   rules: cli.File,  // the classes, their drifts and the permitted changes
@@ -28,6 +30,12 @@ data Unpack {
   out: cli.File,  // where to write the PGM file
 }
 
+data Cut {
+  zones: cli.File,  // a PGM file whose gray levels are zone numbers
+  zone: Zone,       // the zone to cut out
+  out: cli.File,    // where to write the packed piece
+}
+
 Command is cli.Cli
 
 Shrink is cli.Cli {
@@ -35,6 +43,10 @@ Shrink is cli.Cli {
 }
 
 Unpack is cli.Cli { out as "-o --out FILE" }
+
+Cut is cli.Cli {
+  zones as "--zones FILE", zone as "--zone N", out as "-o --out FILE"
+}
 
 // Each case holds the message for the user.
 type Failure = over_budget(Text) | bad_input(Text) | write_failed(Text)
@@ -64,6 +76,15 @@ fn read_map(file: cli.File) -> BandedMap {
       pgm.Invalid(reason) => invalid(file, reason.message)
     }
   }
+}
+
+fn read_zones(file: cli.File, width: Size, height: Size) -> Grid {
+  map = read_map(file)
+  if map.width != width or map.height != height {
+    fail invalid(file, "it's {map.width} by {map.height} cells, but the map is {width} by {height}")
+  }
+
+  map.whole()
 }
 
 fn read_rules(file: cli.File) -> Rules {
@@ -171,10 +192,25 @@ fn save_in_bands(take unpacker: Unpacker, out: cli.File) {
   })
 }
 
+fn run_cut(file: cli.File, options: Cut) {
+  refuse_to_overwrite(file, options.out)
+  refuse_to_overwrite(options.zones, options.out)
+  contents = read_file(file)
+  district = packed.decode(contents) catch e { fail invalid(file, e.message) }
+  zones = read_zones(options.zones, district.width, district.height)
+  part = piece.cut(district, zones, options.zone)
+    else fail invalid(options.zones, "zone {options.zone} has no cells")
+
+  is_stdout_taken = is_standard_output(options.out)
+  save_file(options.out, part.file)
+  print_report(report.format_piece(options.zone, part), is_stdout_taken)
+}
+
 fn run(command: Command) {
   match command {
     :shrink(map, options) => run_shrink(map, options)
     :unpack(file, options) => run_unpack(file, options)
+    :cut(file, options) => run_cut(file, options)
   }
 }
 

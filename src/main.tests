@@ -145,3 +145,64 @@ test "whatever fails, the output is the old file or the whole new one" with scen
     scenarios.check_all_or_nothing("shrink map --rules rules --budget 99 -o out")
   })
 }
+
+const two_blocks = """
+  1111111111111111 1111111111111111 1111111122222222 1111111122222222
+  1111111112222222 1111111112222222 1111111111222222 1111111111222222
+  """
+
+const shrunk_blocks = """
+  2222211111111111 2222211111111111 2222211111111111 2222211111112111
+  1111111111111111 1111111171111111 1111111111111133 1111111111111133
+  """
+
+fn write_inputs_to_cut() {
+  write_file("map.crop", packer.encode(drawn(shrunk_blocks)))
+  write_file("zones", pgm.format(drawn(two_blocks)))
+}
+
+test "cut packs a zone's rectangle, with the warning that's in it" with scenarios {
+  with_tool(() => {
+    write_inputs_to_cut()
+    expect run_command("cut map.crop --zones zones --zone 2 -o out")
+      == CommandResult { stdout: "zone 2: 8 by 6 cells at column 8 and row 2 in 22 bytes\n" }
+    expect run_command("unpack out -o back") == CommandResult {}
+    expect read_file_bytes("back")
+      == pgm.format(drawn("11111111 11112111 11111111 71111111 11111133 11111133"))
+  })
+}
+
+test "cut says what's wrong, and writes nothing" with scenarios {
+  with_tool(() => {
+    write_inputs_to_cut()
+    command = "cut map.crop --zones zones --zone"
+    expect run_command("{command} 3 -o out") == refused(2, "zones: zone 3 has no cells")
+    for zone in [0, 256] { expect run_command("{command} {zone} -o out").exit_code == 2 }
+    for input in ["map.crop", "zones"] {
+      expect run_command("{command} 1 -o ./{input}")
+        == refused(2, "./{input}: the output would overwrite an input")
+    }
+
+    expect run_command("{command} 1 -o no/out") == refused(3, "no/out: no such file or folder")
+    write_file("zones", "P2 16 8 1 {"0 1 ".repeat(64)}")
+    expect run_command("{command} 0 -o out").exit_code == 2
+    write_file("zones", "P2 8 16 1 {"1 ".repeat(128)}")
+    expect run_command("{command} 1 -o out")
+      == refused(2, "zones: it's 8 by 16 cells, but the map is 16 by 8")
+    write_file("zones", "P5 16 8 255\n")
+    expect run_command("{command} 1 -o out") == refused(2, "zones: it's cut short")
+
+    write_inputs_to_cut()
+    write_file("map.crop", packer.encode(drawn(shrunk_blocks))[..20])
+    expect run_command("{command} 1 -o out") == refused(2, "map.crop: it's damaged or cut short")
+    expect read_file_bytes("out") is none
+  })
+}
+
+test "whatever fails, cut leaves the old file or the whole new one" with scenarios {
+  with_tool(() => {
+    write_inputs_to_cut()
+    write_file("out", "yesterday")
+    scenarios.check_all_or_nothing("cut map.crop --zones zones --zone 2 -o out")
+  })
+}

@@ -1,6 +1,9 @@
-// Says how much smaller a map became, and how much of each class's area changed.
+// Says how much smaller a map became, and how much of each class's area changed, or what was cut
+// from it.
 import unicode { Align }
 import ./audit { Tally }
+import ./grid { Zone }
+import ./piece { Piece }
 import ./rules { ClassRule, Rules }
 import ./shrinker { Shrunk }
 
@@ -43,4 +46,11 @@ fn row(rule: ClassRule, tally: Tally) -> List<Text> {
     if drift > 0 { "+{drift.with_commas()}" } else { drift.with_commas() },
     allowed,
   ]
+}
+
+pub fn format_piece(zone: Zone, part: Piece) -> Text {
+  frame = part.frame
+  shape = "{frame.width().with_commas()} by {frame.height().with_commas()} cells"
+  corner = "column {frame.left.with_commas()} and row {frame.top.with_commas()}"
+  "zone {zone}: {shape} at {corner} in {part.file.size.with_commas()} bytes\n"
 }

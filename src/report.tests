@@ -26,3 +26,9 @@ test "a report, worked by hand" {
 
     """
 }
+
+test "a piece's line" {
+  frame = piece.Frame { left: 40, top: 1000, right: 1240, bottom: 1800 }
+  expect format_piece(3, Piece { frame, file: List.filled(21_500, 0) })
+    == "zone 3: 1,200 by 800 cells at column 40 and row 1,000 in 21,500 bytes\n"
+}

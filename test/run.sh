@@ -48,6 +48,13 @@ for name in /dev/stdout /dev/fd/1 /dev/fd/3 sent; do
   expect_text report 'cells changed: 0 of 2'
 done
 
+# The same goes for a piece. Here the map is its own zones, so zone 1 is all of it.
+cut_to() { "$PROGRAM" cut map.crop --zones map.pgm --zone 1 -o "$1"; }
+for name in /dev/stdout /dev/fd/3; do
+  cut_to "$name" 3>&1 2> report | cmp map.crop -
+  expect_text report 'zone 1: 2 by 1 cells at column 0 and row 0 in'
+done
+
 # A run that throws both away is silent.
 shrink_to /dev/null > /dev/null
 cmp report /dev/null
@@ -60,4 +67,7 @@ for bad in loop . missing/file map.pgm/file "$(printf '%0300d' 0)"; do
   expect_exit 2 "$PROGRAM" shrink map.pgm --rules "$bad" --budget 99 -o new
   expect_exit 3 "$PROGRAM" unpack map.crop -o "$bad"
   expect_exit 3 "$PROGRAM" shrink map.pgm --rules rules --budget 99 -o "$bad"
+  expect_exit 2 "$PROGRAM" cut "$bad" --zones map.pgm --zone 1 -o new
+  expect_exit 2 "$PROGRAM" cut map.crop --zones "$bad" --zone 1 -o new
+  expect_exit 3 cut_to "$bad"
 done
