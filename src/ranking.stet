@@ -2,18 +2,15 @@
 //
 // A merge that would take a crop too far isn't dropped, since a later merge the other way can make
 // room for it. It waits in a line with the others between the same two classes.
-import ./audit
 import ./grid { Areas, Class, class_count }
 import ./levels { Levels, Merge, Queue }
+import ./rooms { Ledger, Rooms }
 import ./rules { Rules }
 
 // A line has its smallest merge first, so that if that one doesn't fit, none does.
 fn is_smaller(a: Merge, b: Merge) -> Bool {
   (Int(a.size) << 32) - a.saving < (Int(b.size) << 32) - b.saving
 }
-
-// How many more cells a class may lose, and how many it may gain.
-data Room { to_lose: Int, to_gain: Int }
 
 // What's needed of the first merge in a line, to choose among the lines. Of two that are as good,
 // the later line's ranks higher, since its number is the rank's low 16 bits.
@@ -22,7 +19,7 @@ data Front { rank: Int = no_rank, size: u8 = 0, from: Class = 0, to: Class = 0 }
 const no_rank = Int.min_value()
 
 pub type Ranking {
-  rooms: [Room; class_count],
+  pub readonly rooms: Rooms,
   queue: Queue,
   lines: List<Heap<Merge>> = [],
   fronts: List<Front> = [],
@@ -31,38 +28,9 @@ pub type Ranking {
   lines_by_class: List<List<Size>>,
   moved_up: Merge? = none,    // a merge that has just come to the front of its line
   changed: List<Class> = [],  // classes whose lines may have room since they were last looked at
-  pub readonly ledger: ProofOnly<Ledger>,
 }
-  // After every merge, each crop is within its drift.
-  claim @ledger.is_within_drift()
-  claim every class: Class { @rooms[class].suits(@ledger, class) }
   claim @fronts.size == @lines.size <= 65_536
   claim every line, front in @fronts { front.shows(line, @lines[line].peek()) }
-
-// Each class's area at first, and after the merges that have been recorded.
-pub spec data Ledger { rules: Rules, before: List<Int>, now: List<Int> }
-
-pub spec fn Ledger.is_within_drift(self) -> Bool {
-  @before.size == class_count and @now.size == class_count and every class: Class {
-    audit.is_within_drift(@rules, :whole_map, class, @before[class], @now[class])
-  }
-}
-
-pub spec fn Ledger.after(self, merge: Merge) -> Ledger {
-  require @now.size == class_count
-
-  var now = @now
-  now[merge.from] -= merge.size
-  now[merge.to] += merge.size
-  Ledger { ..self, now }
-}
-
-spec fn Room.suits(self, ledger: Ledger, class: Class) -> Bool {
-  (some(before), some(now)) = (ledger.before.get(class), ledger.now.get(class)) else return false
-  min(@to_lose, @to_gain) >= 0
-    and audit.is_within_drift(ledger.rules, :whole_map, class, before, now - @to_lose)
-    and audit.is_within_drift(ledger.rules, :whole_map, class, before, now + @to_gain)
-}
 
 spec fn Front.shows(self, line: Int, first: Merge?) -> Bool {
   merge = first else return @rank == no_rank
@@ -70,26 +38,16 @@ spec fn Front.shows(self, line: Int, first: Merge?) -> Bool {
 }
 
 pub spec fn Ranking.has_room_for(self, merge: Merge) -> Bool {
-  merge.size <= min(@rooms[merge.from].to_lose, @rooms[merge.to].to_gain)
+  @rooms.allow(merge.from, merge.to, merge.size)
 }
 
 pub fn Ranking.new(rules: Rules, areas: Areas, take parts: List<Levels>) -> Ranking {
-  spec ledger = Ledger { rules, before: areas, now: areas }
-  claim result.ledger == ledger
-
-  // A class that isn't a crop may lose or gain the whole map.
-  whole_map = areas.sum(area => Int(area))
-  var rooms = [Room { to_lose: whole_map, to_gain: whole_map }; class_count]
-  for class, area in areas {
-    drift = rules.drift(:whole_map, u8(class)) else continue
-    rooms[class] = Room { to_lose: drift.allowance(area), to_gain: drift.allowance(area) }
-  }
+  claim result.rooms.ledger == Ledger { rules, scope: :whole_map, before: areas, now: areas }
 
   Ranking {
-    rooms,
+    rooms: Rooms(rules, :whole_map, areas),
     queue: Queue(parts),
     lines_by_class: List.filled(class_count, []),
-    ledger: proof_only(ledger),
   }
 }
 
@@ -103,7 +61,7 @@ pub fn Ranking.next(edit self) -> Merge? {
   if @next_waiting() is some(merge) { return merge }
   loop {
     merge = try @queue.pop()
-    if @has_room(merge.from, merge.to, merge.size) { return merge }
+    if @rooms.allow(merge.from, merge.to, merge.size) { return merge }
     @make_wait(merge)
   }
 }
@@ -111,22 +69,11 @@ pub fn Ranking.next(edit self) -> Merge? {
 // Counts a merge that `next` has just returned as made.
 pub fn Ranking.record(edit self, merge: Merge) {
   proved require @has_room_for(merge)
-  claim @ledger == (old @ledger).after(merge)
+  claim @rooms.ledger == (old @rooms.ledger).after(merge.from, merge.to, merge.size)
 
-  @rooms[merge.from].grow(0 - Int(merge.size))
-  @rooms[merge.to].grow(merge.size)
-  @ledger = proof_only(@ledger.after(merge))
+  @rooms.record(merge.from, merge.to, merge.size)
   if @lines.is_empty() { return }
   for class in [merge.from, merge.to] { @changed.push_unique(class) }
-}
-
-inline fn Room.grow(edit self, gain: Int) {
-  @to_lose += gain
-  @to_gain -= gain
-}
-
-inline fn Ranking.has_room(self, from: Class, to: Class, size: u8) -> Bool {
-  size <= min(@rooms[from].to_lose, @rooms[to].to_gain)
 }
 
 // Returns a merge that may come soon, so that its cells can be fetched early.
@@ -154,7 +101,7 @@ fn Ranking.best_line(self, class: Class) -> Size? {
   var best = no_rank
   for line in @lines_by_class[class] {
     Front { rank, size, from, to } = @fronts[line]
-    best = max(best, if @has_room(from, to, size) { rank } else { no_rank })
+    best = max(best, if @rooms.allow(from, to, size) { rank } else { no_rank })
   }
 
   if best == no_rank { none } else { best & 0xffff }
