@@ -1,0 +1,161 @@
+// Keeps every crop within its drift in each zone, by holding merges back until they have room.
+//
+// Merges that need just the same room share a line, so that only the first has to be looked at. It
+// waits for one thing that it lacks. Once it has that, it's released, or waits for another.
+import ./grid { Areas, Class }
+import ./levels { Merge }
+import ./rooms { Room, Rooms }
+import ./rules { Rules }
+import ./zones { Shares }
+
+data Need { from: Class, to: Class, size: u8, shares: Shares }
+
+data Held { merge: Merge, line: Size, arrival: Size }
+
+// The smallest goes first, as it does in the ranking's lines.
+fn is_before(a: Held, b: Held) -> Bool {
+  (a.merge.size, b.merge.saving, a.arrival) < (b.merge.size, a.merge.saving, b.arrival)
+}
+
+type Way = lose | gain
+
+// Room for a class to lose or gain some cells in a zone, or in the whole map if the zone is 0.
+data Lack { zone: u8, class: Class, way: Way, size: u8 }
+
+fn Lack.is_met_by(self, left: Rooms) -> Bool {
+  match @way {
+    :lose => @size <= left.by_class[@class].to_lose
+    :gain => @size <= left.by_class[@class].to_gain
+  }
+}
+
+// Returns what a merge lacks in a zone that has this many of its cells.
+fn lack_in(zone: u8, left: Rooms, merge: Merge, size: u8) -> Lack? {
+  loss = Lack { zone, class: merge.from, way: :lose, size }
+  gain = Lack { zone, class: merge.to, way: :gain, size }
+  if not loss.is_met_by(left) { loss } else if not gain.is_met_by(left) { gain } else { none }
+}
+
+// The first merge that was waiting for a lack when it was met.
+data Turn { lack: Lack, first: Held }
+
+fn is_earlier(a: Turn, b: Turn) -> Bool { is_before(a.first, b.first) }
+
+pub type ZoneLines {
+  pub readonly rooms: List<Rooms>,  // by the zone's number
+  lines: Map<Need, Heap<Held>> = Map(),
+  // This has the first merge of every line, and some that have since been overtaken.
+  waiting: Map<Lack, Heap<Held>> = Map(),
+  // This has a turn for every lack that's met and waited for, and some that are out of date.
+  turns: Heap<Turn> = Heap(),
+  held_count: Size = 0,
+}
+
+pub fn ZoneLines.new(rules: Rules, areas: [Areas]) -> ZoneLines {
+  ZoneLines { rooms: areas.map(in_zone => Rooms(rules, :zone, in_zone)) }
+}
+
+pub spec fn ZoneLines.has_room_for(self, merge: Merge, shares: Shares) -> Bool {
+  every share in shares.items {
+    share.zone < @rooms.size and @rooms[share.zone].allow(merge.from, merge.to, share.size)
+  }
+}
+
+// Returns false if the zones have room for the merge. Otherwise `next` returns it once they do.
+pub fn ZoneLines.hold_back(edit self, merge: Merge, shares: Shares) -> Bool {
+  lack = @first_lack(merge, shares) else return false
+  need = Need { from: merge.from, to: merge.to, size: merge.size, shares }
+  held = Held { merge, line: @lines.position_or_insert(need, Heap()), arrival: @held_count }
+  @held_count += 1
+
+  edit line = @lines.value_at(held.line)
+  line.push(held, is_before)
+  if line.peek() == held { @wait_for(lack, held) }
+  true
+}
+
+// Removes and returns the first merge of those that have room in their zones and in the whole map.
+pub fn ZoneLines.next(edit self, whole_map: Rooms) -> Merge? {
+  while @turns.pop(is_earlier) is some(turn) {
+    Turn { lack, first } = turn
+    is_met = if lack.zone == 0 {
+      lack.is_met_by(whole_map)
+    } else {
+      lack.is_met_by(@rooms[lack.zone])
+    }
+
+    if not is_met { continue }
+
+    edit waiting = @waiting[lack]
+    if waiting.peek() != first { continue }
+    waiting.pop(is_before)
+    is_released = @try_release(turn, whole_map)
+    @give_turn(lack)
+    if is_released { return first.merge }
+  }
+
+  none
+}
+
+fn ZoneLines.try_release(edit self, turn: Turn, whole_map: Rooms) -> Bool {
+  Held { merge, line, .. } = turn.first
+  if @lines.value_at(line).peek() != turn.first { return false }
+
+  lack =
+    @first_lack(merge, @lines.key_at(line).shares) else lack_in(0, whole_map, merge, merge.size)
+  if lack is some(another) {
+    @wait_for(another, turn.first)
+    return false
+  }
+
+  @lines.value_at(line).pop(is_before)
+  if @lines.value_at(line).peek() is some(second) { @wait_for(turn.lack, second) }
+  true
+}
+
+// Counts a merge as made. `whole_map` has already counted it.
+pub fn ZoneLines.record(edit self, merge: Merge, shares: Shares, whole_map: Rooms) {
+  proved require @has_room_for(merge, shares)
+
+  for share in shares.items { @rooms[share.zone].record(merge.from, merge.to, share.size) }
+
+  if @lines.is_empty() { return }
+  @give_turns(0, merge, merge.size, way_back(whole_map, merge))
+  for share in shares.items {
+    @give_turns(share.zone, merge, share.size, way_back(@rooms[share.zone], merge))
+  }
+}
+
+// A merge makes room for its new class to lose cells, and for its old class to gain them.
+fn way_back(left: Rooms, merge: Merge) -> Room {
+  Room { to_lose: left.by_class[merge.to].to_lose, to_gain: left.by_class[merge.from].to_gain }
+}
+
+// Gives a turn for each lack that a merge has just met, by changing some cells of a zone.
+fn ZoneLines.give_turns(edit self, zone: u8, merge: Merge, changed: u8, back: Room) {
+  for less in 0..Int(changed) {
+    if u8.of(back.to_lose - less) is some(size) {
+      @give_turn(Lack { zone, class: merge.to, way: :lose, size })
+    }
+
+    if u8.of(back.to_gain - less) is some(size) {
+      @give_turn(Lack { zone, class: merge.from, way: :gain, size })
+    }
+  }
+}
+
+fn ZoneLines.give_turn(edit self, lack: Lack) {
+  if @waiting.get(lack)?.peek() is some(first) { @turns.push(Turn { lack, first }, is_earlier) }
+}
+
+fn ZoneLines.wait_for(edit self, lack: Lack, held: Held) {
+  @waiting.get_or_insert(lack, Heap()).push(held, is_before)
+}
+
+fn ZoneLines.first_lack(self, merge: Merge, shares: Shares) -> Lack? {
+  for share in shares.items {
+    if lack_in(share.zone, @rooms[share.zone], merge, share.size) is some(lack) { return lack }
+  }
+
+  none
+}
