@@ -15,6 +15,7 @@ import ./merger { Merger }
 import ./packer { Packed, Packing }
 import ./prices { units_per_byte }
 import ./rules { Rules }
+import ./zones { Zones }
 
 // There's a checkpoint each time the estimated savings grow by this part of the original's size.
 const checkpoints_per_map = 6
@@ -58,7 +59,8 @@ pub fn reach(rules: Rules, original: BandedMap, budget: Size) -> Reached fails O
 
   if early is some(:fits(packing)) { return unchanged(original, packing) }
 
-  var merger = Merger(rules, original, judge)
+  zones = Zones()
+  var merger = Merger(rules, zones, original, judge)
   likely_goal = likely_need(estimate, budget).round_up(stride(estimate) + 1)
   (unmerged, _) = parallel.both_complete(
     () => early else pack_unmerged(original, budget),

@@ -6,6 +6,7 @@ import ./merger { Merger }
 import ./plain
 import ./rules_file
 import ./samples { Blotches, Farm, drawn }
+import ./zones { Zones }
 
 fn is_stuck(rules_text: Str, whole: Grid, changes: [(Point, Class)] = []) -> Bool {
   original = BandedMap.of(whole, 2)
@@ -68,12 +69,13 @@ test "it agrees with a search of all merges, after each merge" (blotches: Blotch
   set_time_limit(120s)
   (farm, whole) = (recipe.rules(), blotches.grid(5))
   original = BandedMap.of(whole, 2)
-  var merger = Merger(farm, original, Appraiser(farm, original))
+  zones = Zones()
+  var merger = Merger(farm, zones, original, Appraiser(farm, original))
   loop {
     merger.pause()
     merge_count = merger.history.merge_count()
     expect is_reached(farm, Version { original, history: merger.history, merge_count })
-      == plain.permitted_merges(farm, whole, plain.grid_of(merger.map)).is_empty()
+      == plain.permitted_merges(farm, zones.cells, whole, plain.grid_of(merger.map)).is_empty()
     if not merger.merge_next() { break }
   }
 }

@@ -2,7 +2,8 @@
 //
 // Every merge that the table permits is always in the ranking, because a speck is ranked again
 // whenever it grows or a cell beside it changes. Merges that are out of date stay there too, and
-// are dropped when their turn comes.
+// are dropped when their turn comes. The ranking only knows the whole map's drifts, so a merge that
+// it hands out may yet be held back by a zone, and then it's in the zones' lines instead.
 import ./appraiser { Appraiser, CodeSet }
 import ./bands { BandedMap }
 import ./blocks { Block, Shape }
@@ -14,6 +15,8 @@ import ./prices { Scene }
 import ./ranking { Ranking }
 import ./rules { Rules }
 import ./specks { Tracer }
+import ./zone_lines { ZoneLines }
+import ./zones { Shares, Zones }
 
 pub type Merger {
   pub readonly map: Canvas,
@@ -21,19 +24,31 @@ pub type Merger {
   appraiser: Appraiser,
   tracer: Tracer,
   ranking: Ranking,
+  zones: read Zones,
+  zone_lines: ZoneLines,
   // A speck that has absorbed others has cells of several original classes. If that narrows what it
   // may become, it's listed here by the index of its first cell.
   narrowed: Map<Size, CodeSet> = Map(),
-  speck: List<Point> = [],  // the cells of the merge in hand
-  rim: List<Point> = [],    // the cells beside those, some more than once
+  speck: List<Point> = [],    // the cells of the merge in hand
+  rim: List<Point> = [],      // the cells beside those, some more than once
+  shares: Shares = Shares(),  // how many of the speck's cells are in each zone
   offers: List<Merge> = [],
   is_finished: Bool = false,
 }
 
-pub fn Merger.new(rules: Rules, original: BandedMap, take judge: Appraiser) -> Merger {
+pub fn Merger.new(
+  rules: Rules,
+  zones: Zones,
+  original: BandedMap,
+  take judge: Appraiser,
+) -> Merger {
+  from zones
+
   map = Canvas(original)
   Merger {
     ranking: Ranking(rules, original.areas, judge.all_merges(original, map)),
+    zones,
+    zone_lines: ZoneLines(rules, zones.areas(original)),
     map,
     history: History(original),
     appraiser: judge,
@@ -43,7 +58,7 @@ pub fn Merger.new(rules: Rules, original: BandedMap, take judge: Appraiser) -> M
 
 // Makes the best permitted merge. Returns false if none remains.
 pub fn Merger.merge_next(edit self) -> Bool {
-  while @ranking.next() is some(merge) {
+  while @next_with_room() is some(merge) {
     // The best merges are all over the map, so their cells are fetched some turns early.
     if @ranking.take_hint() is some(later) {
       @map.prefetch(blocks.corner_for(@map.point(later.seed), later.place))
@@ -60,7 +75,12 @@ pub fn Merger.merge_next(edit self) -> Bool {
   false
 }
 
-// Makes a merge, unless it's out of date.
+inline fn Merger.next_with_room(edit self) -> Merge? {
+  if not @zones.is_empty() and @zone_lines.next(@ranking.rooms) is some(merge) { return merge }
+  @ranking.next()
+}
+
+// Makes a merge, unless it's out of date or a zone has no room for it.
 fn Merger.try_traced(edit self, merge: Merge, seed: Point) -> Bool {
   proved require @ranking.has_room_for(merge)
 
@@ -69,6 +89,11 @@ fn Merger.try_traced(edit self, merge: Merge, seed: Point) -> Bool {
 
   // A patch grows whenever it changes, so one of the same size still has the same cells.
   if @speck.size != merge.size or not @rim.any(point => @map.code_at(point) == to) { return false }
+  if not @zones.is_empty() {
+    @shares.clear()
+    for point in @speck { @shares.add(@zones.cells[@map.index(point)]) }
+    if @zone_lines.hold_back(merge, @shares) { return false }
+  }
 
   saving = i32(@appraiser.prices.trial(@map, @speck).saving(@appraiser.prices, to))
   if @put_back_if_worse(merge, saving) { return false }
@@ -92,6 +117,15 @@ simd fn Merger.try_compact(edit self, merge: Merge, seed: Point) -> Bool {
   rim = blocks.grown(shape) & ~shape & inside
   if shape.count_ones() != merge.size or rim & blocks.matching(scene.cells, to) == 0 {
     return false
+  }
+
+  if not @zones.is_empty() {
+    @shares.clear()
+    blocks.each_place(shape, place => {
+      @shares.add(@zones.cells[@map.index(blocks.point_at(corner, place))])
+    })
+
+    if @zone_lines.hold_back(merge, @shares) { return false }
   }
 
   covers = prices.covers_of(shape)
@@ -165,9 +199,11 @@ inline fn Merger.change(edit self, point: Point, merge: Merge) {
 
 inline fn Merger.record(edit self, merge: Merge, saving: i32) {
   proved require @ranking.has_room_for(merge)
+  proved require @zones.is_empty() or @zone_lines.has_room_for(merge, @shares)
 
   @history.end_merge(merge.from, merge.to, merge.size, saving)
   @ranking.record(merge)
+  if not @zones.is_empty() { @zone_lines.record(merge, @shares, @ranking.rooms) }
 }
 
 // Ranks the specks in `rim` again, after a merge.

@@ -6,15 +6,16 @@ import ./reference/prices as reference_prices
 import ./rules_file
 import ./samples { Blotches, Farm, drawn }
 
-fn merger_of(farm: Rules, original: Grid) -> Merger {
+fn merger_of(farm: Rules, zones: Zones, original: Grid) -> Merger {
   banded = BandedMap.of(original, 4)
-  Merger(farm, banded, Appraiser(farm, banded))
+  Merger(farm, zones, banded, Appraiser(farm, banded))
 }
 
-fn fully_merged(rules_text: Str, picture: Str) -> Grid {
+fn fully_merged(rules_text: Str, picture: Str, zoning: Str = "") -> Grid {
   farm = rules_file.parse(rules_text.replace(";", "\n"))
   original = drawn(picture)
-  var merger = merger_of(farm, original)
+  zones = if zoning.is_empty() { Zones() } else { Zones(drawn(zoning).cells) }
+  var merger = merger_of(farm, zones, original)
   while merger.merge_next() {}
   plain.grid_of(merger.map)
 }
@@ -42,9 +43,30 @@ test "losses and gains take turns within a tight drift" {
     == drawn("11111112222222 11111112222222 11111112222222")
 }
 
+test "losses in one zone aren't made up for by gains in another" {
+  farm = "crop 1 a 9 zone 1; other 2 b; allow a -> b; allow b -> a; speck 2"
+  picture = "11112222 12212112 11112222"
+  expect fully_merged(farm, picture) == drawn("11112222 11112222 11112222")
+  expect fully_merged(farm, picture, "11112222 11112222 11112222") == drawn(picture)
+  expect fully_merged(farm, picture, "11110000 11110000 11110000")
+    == drawn("11112222 12212222 11112222")
+}
+
+test "borders don't split patches, and a speck's neighbor may be in any zone" {
+  farm = "other 1 a; crop 2 b 9 zone 1; allow b -> a; speck 3"
+  expect fully_merged(farm, "1222", "1234") == drawn("1111")
+  expect fully_merged(farm, "1222", "1233") == drawn("1222")
+  expect fully_merged(farm, "12222", "12345") == drawn("12222")
+}
+
+test "a crop with a percent doesn't enter a zone that had none of it" {
+  expect fully_merged("crop 1 a 100%; other 2 b; allow b -> a", "112", "112") == drawn("112")
+  expect fully_merged("crop 1 a 1; other 2 b; allow b -> a", "112", "112") == drawn("111")
+}
+
 // Returns each map that one permitted merge could make, by trying them all.
-fn possible_merges(farm: Rules, original: Grid, grid: Grid) -> List<Grid> {
-  plain.permitted_merges(farm, original, grid).map(merge => merge.applied_to(grid))
+fn possible_merges(farm: Rules, zones: Zones, original: Grid, grid: Grid) -> List<Grid> {
+  plain.permitted_merges(farm, zones.cells, original, grid).map(merge => merge.applied_to(grid))
 }
 
 test "every step is a permitted merge, and they end only when none remains" (
@@ -54,9 +76,10 @@ test "every step is a permitted merge, and they end only when none remains" (
   set_time_limit(120s)
   farm = recipe.rules()
   original = blotches.grid(5)
-  var merger = merger_of(farm, original)
+  zones = Zones(samples.zoning(original, each(0, 3), recipe.seed))
+  var merger = merger_of(farm, zones, original)
   loop {
-    possible = possible_merges(farm, original, plain.grid_of(merger.map))
+    possible = possible_merges(farm, zones, original, plain.grid_of(merger.map))
     expect merger.merge_next() == not possible.is_empty()
     if possible.is_empty() { break }
     expect possible.has(plain.grid_of(merger.map))
@@ -77,14 +100,15 @@ test "so it is on a district with warnings, any number of classes and specks of 
     seed,
   )
   original = samples.district(20 + rng.below(60), 10 + rng.below(15), class_count, seed)
-  var merger = merger_of(farm, original), before = copy original
+  zones = Zones(samples.zoning(original, each(0, 3), seed))
+  var merger = merger_of(farm, zones, original), before = copy original
   while merger.merge_next() {
     after = plain.grid_of(merger.map)
-    expect plain.is_one_merge(farm, original, before, after)
+    expect plain.is_one_merge(farm, zones.cells, original, before, after)
     before = after
   }
 
-  expect plain.permitted_merges(farm, original, before) == []
+  expect plain.permitted_merges(farm, zones.cells, original, before) == []
 }
 
 fn saving_of(prices: reference_prices.Prices, original: Grid, merged: Grid) -> Int {
@@ -98,16 +122,19 @@ fn saving_of(prices: reference_prices.Prices, original: Grid, merged: Grid) -> I
 test "the first merge saves as much as any could" (blotches: Blotches, recipe: Farm) {
   farm = recipe.rules()
   original = blotches.grid(5)
+  zones = Zones(samples.zoning(original, each(0, 3), recipe.seed))
   prices = reference_prices.Prices(original)
-  savings = possible_merges(farm, original, original).map(grid => saving_of(prices, original, grid))
-  var merger = merger_of(farm, original)
+  savings =
+    possible_merges(farm, zones, original, original).map(grid => saving_of(prices, original, grid))
+  var merger = merger_of(farm, zones, original)
   if merger.merge_next() {
     expect savings.max() == saving_of(prices, original, plain.grid_of(merger.map))
   }
 }
 
-fn expect_same_merges(farm: Rules, original: Grid) {
-  var merger = merger_of(farm, original), expected = reference.Merger(farm, original)
+fn expect_same_merges(farm: Rules, zones: Zones, original: Grid) {
+  var merger = merger_of(farm, zones, original)
+  var expected = reference.Merger(farm, original, zones.cells)
   while expected.merge_next() {
     expect merger.merge_next()
     expect merger.history.total_saving == expected.draft.saving_after(expected.draft.merge_count)
@@ -121,12 +148,19 @@ test "the merges are the reference's, with ties in the same order" (
   blotches: Blotches,
   recipe: Farm,
 ) {
-  expect_same_merges(recipe.rules(), blotches.grid(5))
+  original = blotches.grid(5)
+  zones = Zones(samples.zoning(original, each(0, 3), recipe.seed))
+  expect_same_merges(recipe.rules(), zones, original)
 }
 
 test "so are those of a district, with few classes or many, and specks small or large" {
   set_time_limit(120s)
   class_count = each(3, 14, 40)
   farm = samples.district_rules(class_count, u8(each(8, 30, 255)))
-  expect_same_merges(farm, samples.district(70, 40, class_count, 1))
+  original = samples.district(70, 40, class_count, 1)
+  expect_same_merges(
+    farm,
+    Zones(samples.zoning(original, each(0, 2, 255), u32(class_count))),
+    original,
+  )
 }

@@ -1,7 +1,7 @@
 // Slow and obvious versions of SPEC.md's ideas, for the other tests to compare with.
 import ./canvas { Canvas }
 import ./grid { Areas, Class, Grid }
-import ./rules { Rules }
+import ./rules { Rules, Scope }
 
 pub fn grid_of(map: Canvas) -> Grid {
   cells =
@@ -45,16 +45,17 @@ pub fn Merge.applied_to(self, take grid: Grid) -> Grid {
 }
 
 // Returns each merge that keeps the rules, by trying them all.
-pub fn permitted_merges(farm: Rules, original: Grid, grid: Grid) -> List<Merge> {
+pub fn permitted_merges(farm: Rules, zones: [u8], original: Grid, grid: Grid) -> List<Merge> {
   (before, now) = (original.areas(), grid.areas())
-  patches(grid).flat_map(patch => merges_of(farm, original, grid, before, now, patch))
+  patches(grid).flat_map(patch => merges_of(farm, zones, original, grid, before, now, patch))
 }
 
 // Whether one permitted merge turns `grid` into `merged`.
-pub fn is_one_merge(farm: Rules, original: Grid, grid: Grid, merged: Grid) -> Bool {
+pub fn is_one_merge(farm: Rules, zones: [u8], original: Grid, grid: Grid, merged: Grid) -> Bool {
   for at, class in grid.cells {
     if class == merged.cells[at] { continue }
-    merges = merges_of(farm, original, grid, original.areas(), grid.areas(), patch_at(grid, at))
+    merges =
+      merges_of(farm, zones, original, grid, original.areas(), grid.areas(), patch_at(grid, at))
     return merges.any(merge => merge.applied_to(grid) == merged)
   }
 
@@ -76,6 +77,7 @@ fn patch_at(grid: Grid, seed: Int) -> List<Int> {
 
 fn merges_of(
   farm: Rules,
+  zones: [u8],
   original: Grid,
   grid: Grid,
   before: Areas,
@@ -89,13 +91,42 @@ fn merges_of(
   for to in Set.of(beside.map(at => grid.cells[at])) {
     if to != from
         and patch.all(at => may_change(farm, original.cells[at], to))
-        and is_within_drift(farm, from, before[from], now[from] - patch.size)
-        and is_within_drift(farm, to, before[to], now[to] + patch.size) {
+        and is_within_drift(farm, :whole_map, from, before[from], now[from] - patch.size)
+        and is_within_drift(farm, :whole_map, to, before[to], now[to] + patch.size)
+        and suits_zones(farm, zones, original, grid, Merge { patch, to }) {
       merges.push(Merge { patch, to })
     }
   }
 
   merges
+}
+
+fn suits_zones(farm: Rules, zones: [u8], original: Grid, grid: Grid, merge: Merge) -> Bool {
+  if zones.is_empty() { return true }
+  merged = merge.applied_to(grid)
+  Set.of(merge.patch.map(at => zones[at]))
+    .all(zone => keeps_zone(farm, zones, zone, original, merged))
+}
+
+// Whether each crop is within its drift in one zone.
+pub fn keeps_zone(farm: Rules, zones: [u8], zone: u8, original: Grid, grid: Grid) -> Bool {
+  if zone == 0 { return true }
+  (before, after) = (areas_in(zones, zone, original), areas_in(zones, zone, grid))
+  for class, area in before {
+    if after[class] == area { continue }
+    if not is_within_drift(farm, :zone, u8(class), area, after[class]) { return false }
+  }
+
+  true
+}
+
+pub fn areas_in(zones: [u8], zone: u8, grid: Grid) -> Areas {
+  var areas: Areas = [0; 256]
+  for at, each in zones {
+    if each == zone { areas[grid.cells[at]] += 1 }
+  }
+
+  areas
 }
 
 // These two read the table directly, and share no code with the program.
@@ -104,10 +135,10 @@ fn may_change(farm: Rules, from: Class, to: Class) -> Bool {
   from == to or (source.kind != :warning and target.kind != :warning and source.may_become.has(to))
 }
 
-fn is_within_drift(farm: Rules, class: Class, before: Int, after: Int) -> Bool {
-  match farm.classes[class]?.kind {
-    some(:crop(:cells(cells), _)) => (after - before).abs() <= cells
-    some(:crop(:share(points), _)) => (after - before).abs() * 10_000 <= before * points
-    else => true
+fn is_within_drift(farm: Rules, scope: Scope, class: Class, before: Int, after: Int) -> Bool {
+  some(:crop(whole_map, zone)) = farm.classes[class]?.kind else return true
+  match (if scope == :whole_map { whole_map } else { zone }) {
+    :cells(cells) => (after - before).abs() <= cells
+    :share(points) => (after - before).abs() * 10_000 <= before * points
   }
 }

@@ -27,6 +27,19 @@ pub fn Blotches.grid(self, class_count: Int) -> Grid {
   Grid { width: @width, height: @height, cells }
 }
 
+// Puts a map's cells in some zones or in none, by tiles that may be as small as a cell. With a
+// count of 0, the map is given no zones at all.
+pub fn zoning(map: Grid, zone_count: Int, seed: u32) -> List<u8> {
+  if zone_count == 0 { return [] }
+  var rng = random.new(seed)
+  (across, down) = (1 << rng.below(5), 1 << rng.below(5))
+  tiles = List.filled_by(997, _ => u8(rng.below(zone_count + 1)))
+  List.filled_by(map.cells.size, at => {
+    point = map.point(at)
+    tiles[(point.x / across + 41 * (point.y / down)) % tiles.size]
+  })
+}
+
 // A square of slanted fields of the classes 0 to 3, in which one cell in 12 is any of 0 to 4.
 pub fn speckled_fields(side: Size) -> Grid {
   var rng = random.new(1), cells = List<u8>()
@@ -79,14 +92,21 @@ pub fn district(width: Size, height: Size, class_count: Int, seed: u32) -> Grid 
 }
 
 // The recipe for rules about the classes 0 to 4, of which 1 and 2 are crops and 4 is a warning.
-pub data Farm { rice_drift: BasisPoints, cotton_drift: Side, max_speck: Side, seed: u32 }
+pub data Farm {
+  rice_drift: BasisPoints,
+  cotton_drift: Side,
+  max_speck: Side,
+  seed: u32,
+  rice_zone_drift: Side = 2,
+  cotton_zone_drift: BasisPoints = 1000,
+}
 
 // Two changes in three are allowed, even to and from the warning, which no rules file can say.
 pub fn Farm.rules(self) -> Rules {
   kinds: List<Kind> = [
     :other,
-    :crop(:share(@rice_drift), :share(@rice_drift)),
-    :crop(:cells(@cotton_drift), :cells(@cotton_drift)),
+    :crop(:share(@rice_drift), :cells(@rice_zone_drift)),
+    :crop(:cells(@cotton_drift), :share(@cotton_zone_drift)),
     :other,
     :warning,
   ]

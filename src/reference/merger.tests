@@ -9,6 +9,7 @@ import ./prices { Prices }
 import ./ranking { Merge, Ranking }
 import ../rules { Rules }
 import ./specks { Finder }
+import ./zoning { Zoning }
 
 // What decides whether a merge is permitted, and what it's worth. None of it changes.
 type Appraiser { rules: read Rules, original: read Grid, prices: Prices }
@@ -45,24 +46,31 @@ pub type Merger {
   appraiser: Appraiser,
   finder: Finder,
   ranking: Ranking,
+  zoning: Zoning,
   speck: List<Point> = [],  // the cells of the merge in hand
   rim: List<Point> = [],    // the cells beside those, some more than once
 }
 
-pub fn Merger.new(rules: Rules, original: Grid) -> Merger {
+pub fn Merger.new(rules: Rules, original: Grid, zones: [u8] = []) -> Merger {
   appraiser = Appraiser { rules, original, prices: Prices(original) }
   var finder = Finder(original, rules.max_speck), ranking = Ranking(rules, original.areas())
   finder.each_speck(
     original,
     speck => appraiser.each_merge(original, speck, merge => ranking.add(merge)),
   )
-  Merger { draft: Draft(original), appraiser, finder, ranking }
+  Merger {
+    draft: Draft(original),
+    appraiser,
+    finder,
+    ranking,
+    zoning: Zoning(rules, original, zones),
+  }
 }
 
 // Makes the best permitted merge. Returns false if none remains.
 pub fn Merger.merge_next(edit self) -> Bool {
-  while @ranking.next() is some(merge) {
-    if not @load(merge) { continue }
+  while (@zoning.release(@ranking) else @ranking.next()) is some(merge) {
+    if not @load(merge) or @zoning.hold_back(merge, @speck) { continue }
 
     // Merges nearby may have made this one worth less than when it was ranked.
     var trial = @appraiser.prices.trial(@draft.grid, @speck)
@@ -74,6 +82,7 @@ pub fn Merger.merge_next(edit self) -> Bool {
 
     @draft.absorb(@speck, merge.to, saving)
     @ranking.record(merge)
+    @zoning.record(merge, @speck)
     @finder.each_speck_at(@draft.grid, @rim, speck => {
       @appraiser.each_merge(@draft.grid, speck, next => @ranking.add(next))
     })

@@ -16,14 +16,14 @@ fn Merge.priority(self) -> Int { Int(@saving) * 256 - @size }
 fn is_better(a: Merge, b: Merge) -> Bool { a.priority() > b.priority() }
 
 // A line has its smallest merge first, so that if that one doesn't fit, none does.
-fn is_smaller(a: Merge, b: Merge) -> Bool {
+pub fn is_smaller(a: Merge, b: Merge) -> Bool {
   if a.size == b.size { is_better(a, b) } else { a.size < b.size }
 }
 
 // How many cells a class has gained on balance, and for a crop, how far that may be from 0.
-data Balance { change: Int = 0, allowance: Size? }
+pub data Balance { change: Int = 0, allowance: Size? }
 
-fn Balance.has_room(self, gain: Int) -> Bool {
+pub fn Balance.has_room(self, gain: Int) -> Bool {
   allowance = @allowance else return true
   (@change + gain).abs() <= allowance
 }
@@ -66,7 +66,7 @@ pub fn Ranking.record(edit self, merge: Merge) {
   @changed.push_unique(merge.to)
 }
 
-fn Ranking.has_room(self, merge: Merge) -> Bool {
+pub fn Ranking.has_room(self, merge: Merge) -> Bool {
   @balances[merge.from].has_room(-Int(merge.size)) and @balances[merge.to].has_room(merge.size)
 }
 
