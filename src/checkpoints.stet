@@ -36,7 +36,7 @@ pub data OverBudget { smallest_size: Size }
 
 // Whether a version of this map was searched, and has no permitted merge.
 pub spec fn has_met_dead_end(rules: Rules, original: BandedMap) -> Bool {
-  any dead_end.is_reached(_, last) returned _ {
+  any dead_end.is_reached(_, _, last) returned _ {
     identical(last.original, original)
       and last.merge_count == last.history.merge_count()
       and dead_end.draft_of(rules, last).keeps_rules()
@@ -131,7 +131,10 @@ fn try_checkpoints(
   }
 
   last = Version { original, history: merger.history, merge_count: merger.history.merge_count() }
-  if not dead_end.is_reached(rules, last) { panic("the merges didn't end where the rules do") }
+  if not dead_end.is_reached(rules, Zones(), last) {
+    panic("the merges didn't end where the rules do")
+  }
+
   fail OverBudget { smallest_size: misses.map(over => over.size).min() else unmerged_size }
 }
 

@@ -9,7 +9,9 @@ import ./bands
 import ./grid { Class, area, class_count }
 import ./history { Version }
 import ./patches { Draft, includes, is_beside, is_joined, is_whole, painted, touches }
-import ./rules { Rules }
+import ./rules { Rules, Scope }
+import ./zone_audit { ZoneTallies }
+import ./zones { Zones }
 
 const least_bands_per_window = 8
 
@@ -19,7 +21,7 @@ pub spec fn draft_of(rules: Rules, version: Version) -> Draft {
 }
 
 // Whether this version keeps the rules, and would break them with any further merge.
-pub fn is_reached(rules: Rules, version: Version) -> Bool {
+pub fn is_reached(rules: Rules, zones: Zones, version: Version) -> Bool {
   spec draft = draft_of(rules, version)
   claim result == (draft.keeps_rules() and draft.is_dead_end())
 
@@ -27,6 +29,9 @@ pub fn is_reached(rules: Rules, version: Version) -> Bool {
   cuts = window_cuts(map.band_count(), max(least_bands_per_window, bands_below(rules, version)))
   whole = audit_all(version, cuts)
   if not whole.is_acceptable(rules, map.areas) { return false }
+
+  zoning = Zoning { zones: zones.cells, tallies: zone_audit.tally(zones, version) }
+  if not zone_audit.is_acceptable(rules, zoning.tallies) { return false }
 
   tallies = whole.tallies(map.areas)
   rooms = rooms_left(rules, tallies)
@@ -36,8 +41,10 @@ pub fn is_reached(rules: Rules, version: Version) -> Bool {
     prove tallies[class].after == area(draft.cells, class)
   }
 
-  found =
-    parallel.filled_by(cuts.size - 1, k => has_merge(rules, rooms, version, cuts[k], cuts[k + 1]))
+  found = parallel.filled_by(
+    cuts.size - 1,
+    k => has_merge(rules, rooms, zoning, version, cuts[k], cuts[k + 1]),
+  )
   for k, is_found in found {
     invariant every at in 0..map.start_of(cuts[k]) { is_stuck_at(draft, at) }
 
@@ -109,23 +116,57 @@ fn rooms_left(rules: Rules, tallies: [Tally]) -> List<Room> {
   require tallies.size == class_count
   claim result.size == class_count
   claim every class: Class {
-    is_room_for(rules, class, tallies[class].before, tallies[class].after, result[class])
+    is_room_for(
+      rules,
+      :whole_map,
+      class,
+      tallies[class].before,
+      tallies[class].after,
+      result[class],
+    )
   }
 
-  List.filled_by(class_count, class => room_left(rules, u8(class), tallies[class]))
+  List.filled_by(class_count, class => room_left(rules, :whole_map, u8(class), tallies[class]))
 }
 
-fn room_left(rules: Rules, class: Class, tally: Tally) -> Room {
-  claim is_room_for(rules, class, tally.before, tally.after, result)
+fn room_left(rules: Rules, scope: Scope, class: Class, tally: Tally) -> Room {
+  claim is_room_for(rules, scope, class, tally.before, tally.after, result)
 
-  drift = rules.drift(:whole_map, class)
+  drift = rules.drift(scope, class)
     else return Room { to_lose: rules.max_speck, to_gain: rules.max_speck }
   (allowance, gain) = (drift.allowance(tally.before), tally.after - tally.before)
   Room { to_lose: allowance + gain, to_gain: allowance - gain }
 }
 
+// Each cell's zone, and what has become of each zone's classes.
+data Zoning { zones: [u8], tallies: ZoneTallies }
+
+// Whether each zone has room for the cells that a speck has there.
+fn Zoning.has_room(self, rules: Rules, speck: [Size], from: Class, to: Class) -> Bool {
+  if @tallies.is_empty() { return true }
+
+  var sizes = [u8(0); 256]
+  for at in speck { sizes[@zones[at]] += 1 }
+  for at in speck {
+    zone = @zones[at]
+    if zone == 0 { continue }
+    to_lose = room_left(rules, :zone, from, @tallies[zone][from]).to_lose
+    to_gain = room_left(rules, :zone, to, @tallies[zone][to]).to_gain
+    if sizes[zone] > min(to_lose, to_gain) { return false }
+  }
+
+  true
+}
+
 // Whether a speck whose first cell is in these bands may be absorbed.
-fn has_merge(rules: Rules, rooms: [Room], version: Version, first: Size, end: Size) -> Bool {
+fn has_merge(
+  rules: Rules,
+  rooms: [Room],
+  zoning: Zoning,
+  version: Version,
+  first: Size,
+  end: Size,
+) -> Bool {
   spec draft = draft_of(rules, version)
   proved require first <= end <= version.original.band_count(), has_rooms(draft, rooms)
   claim if result { not draft.is_dead_end() }
@@ -137,7 +178,7 @@ fn has_merge(rules: Rules, rooms: [Room], version: Version, first: Size, end: Si
 
   map = version.original
   bottom = min(end + bands_below(rules, version), map.band_count())
-  window = Window(rules, rooms, version, max(first - 1, 0), bottom)
+  window = Window(rules, rooms, zoning, version, max(first - 1, 0), bottom)
   window.has_merge(map.first_cell(first), map.first_cell(end))
 }
 
@@ -145,6 +186,7 @@ fn has_merge(rules: Rules, rooms: [Room], version: Version, first: Size, end: Si
 type Window {
   rules: read Rules,
   rooms: [Room],
+  zoning: read Zoning,
   width: Size,
   cell_count: Size,
   start: Size,
@@ -160,7 +202,14 @@ spec fn is_part_of(cells: [Class], start: Size, part: [Class]) -> Bool {
   start + part.size <= cells.size and part == cells[start..start + part.size]
 }
 
-fn Window.new(rules: Rules, rooms: [Room], version: Version, first: Size, end: Size) -> Window {
+fn Window.new(
+  rules: Rules,
+  rooms: [Room],
+  zoning: Zoning,
+  version: Version,
+  first: Size,
+  end: Size,
+) -> Window {
   proved require first <= end <= version.original.band_count()
   proved require has_rooms(draft_of(rules, version), rooms)
   claim result.draft == draft_of(rules, version)
@@ -184,6 +233,7 @@ fn Window.new(rules: Rules, rooms: [Room], version: Version, first: Size, end: S
   Window {
     rules,
     rooms,
+    zoning,
     width: map.width,
     cell_count,
     start,
@@ -378,5 +428,5 @@ inline fn Window.may_become(self, speck: [Size], to: Class) -> Bool {
     if not @rules.permits(@original[at - @start], to) { return false }
   }
 
-  true
+  @zoning.has_room(@rules, speck, from, to)
 }

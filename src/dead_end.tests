@@ -6,9 +6,13 @@ import ./merger { Merger }
 import ./plain
 import ./rules_file
 import ./samples { Blotches, Farm, drawn }
-import ./zones { Zones }
 
-fn is_stuck(rules_text: Str, whole: Grid, changes: [(Point, Class)] = []) -> Bool {
+fn is_stuck(
+  rules_text: Str,
+  whole: Grid,
+  changes: [(Point, Class)] = [],
+  zones: [u8] = [],
+) -> Bool {
   original = BandedMap.of(whole, 2)
   var history = History(original)
   for (point, to) in changes {
@@ -18,7 +22,7 @@ fn is_stuck(rules_text: Str, whole: Grid, changes: [(Point, Class)] = []) -> Boo
 
   history.file_recent()
   farm = rules_file.parse(rules_text.replace(";", "\n"))
-  is_reached(farm, Version { original, history, merge_count: changes.size })
+  is_reached(farm, Zones(zones), Version { original, history, merge_count: changes.size })
 }
 
 const two = "other 1 a; other 2 b; allow b -> a"
@@ -65,16 +69,28 @@ test "a map that has already broken a rule isn't a dead end" {
   expect not is_stuck("{two}; warning 9 pest", drawn("191"), [(Point { x: 1, y: 0 }, 1)])
 }
 
+test "a merge needs room in each zone for its cells there" {
+  farm = "crop 1 a 9 zone {each("1; other 2 b", "9; crop 2 b 9 zone 1")}; allow b -> a"
+  expect is_stuck(farm, drawn("1222"), zones: drawn(each("1111", "0122", "0101")).cells)
+  expect not is_stuck(farm, drawn("1222"), zones: drawn(each("1123", "0000", "1001")).cells)
+}
+
+test "a map that has already broken a zone's drift isn't a dead end" {
+  (farm, changes) = ("other 1 a; crop 2 b 1 zone 0; allow b -> a", [(Point { x: 1, y: 0 }, u8(1))])
+  expect is_stuck(farm, drawn("121"), changes, [1, 0, 1])
+  expect not is_stuck(farm, drawn("121"), changes, [1, 1, 1])
+}
+
 test "it agrees with a search of all merges, after each merge" (blotches: Blotches, recipe: Farm) {
   set_time_limit(120s)
   (farm, whole) = (recipe.rules(), blotches.grid(5))
   original = BandedMap.of(whole, 2)
-  zones = Zones()
+  zones = Zones(samples.zoning(whole, each(0, 3), recipe.seed))
   var merger = Merger(farm, zones, original, Appraiser(farm, original))
   loop {
     merger.pause()
     merge_count = merger.history.merge_count()
-    expect is_reached(farm, Version { original, history: merger.history, merge_count })
+    expect is_reached(farm, zones, Version { original, history: merger.history, merge_count })
       == plain.permitted_merges(farm, zones.cells, whole, plain.grid_of(merger.map)).is_empty()
     if not merger.merge_next() { break }
   }

@@ -16,20 +16,33 @@ spec fn is_stuck_at(draft: Draft, first: Int) -> Bool {
   }
 }
 
-spec fn is_room_for(rules: Rules, class: Class, before: Int, now: Int, room: Room) -> Bool {
+spec fn is_room_for(
+  rules: Rules,
+  scope: Scope,
+  class: Class,
+  before: Int,
+  now: Int,
+  room: Room,
+) -> Bool {
   opaque
 
-  if audit.is_within_drift(rules, :whole_map, class, before, now) {
+  if audit.is_within_drift(rules, scope, class, before, now) {
     every size in 1..rules.max_speck + 1 {
-      (size <= room.to_lose) == audit.is_within_drift(rules, :whole_map, class, before, now - size)
-        and (size <= room.to_gain)
-          == audit.is_within_drift(rules, :whole_map, class, before, now + size)
+      (size <= room.to_lose) == audit.is_within_drift(rules, scope, class, before, now - size)
+        and (size <= room.to_gain) == audit.is_within_drift(rules, scope, class, before, now + size)
     }
   }
 }
 
 spec fn has_room(draft: Draft, class: Class, room: Room) -> Bool {
-  is_room_for(draft.rules, class, area(draft.original, class), area(draft.cells, class), room)
+  is_room_for(
+    draft.rules,
+    :whole_map,
+    class,
+    area(draft.original, class),
+    area(draft.cells, class),
+    room,
+  )
 }
 
 spec fn has_rooms(draft: Draft, rooms: [Room]) -> Bool {
