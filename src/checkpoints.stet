@@ -44,7 +44,8 @@ pub spec fn has_met_dead_end(rules: Rules, original: BandedMap) -> Bool {
   }
 }
 
-pub fn reach(rules: Rules, original: BandedMap, budget: Size) -> Reached fails OverBudget {
+pub fn reach(rules: Rules, zones: Zones, original: BandedMap, budget: Size) -> Reached
+    fails OverBudget {
   claim if fails { has_met_dead_end(rules, original) }
 
   // Few maps need a bit for each cell.
@@ -59,7 +60,6 @@ pub fn reach(rules: Rules, original: BandedMap, budget: Size) -> Reached fails O
 
   if early is some(:fits(packing)) { return unchanged(original, packing) }
 
-  zones = Zones()
   var merger = Merger(rules, zones, original, judge)
   likely_goal = likely_need(estimate, budget).round_up(stride(estimate) + 1)
   (unmerged, _) = parallel.both_complete(
@@ -69,7 +69,7 @@ pub fn reach(rules: Rules, original: BandedMap, budget: Size) -> Reached fails O
 
   match take unmerged {
     :fits(packing) => unchanged(original, packing)
-    :over(size) => try_checkpoints(merger, rules, original, size, budget)
+    :over(size) => try_checkpoints(merger, rules, zones, original, size, budget)
   }
 }
 
@@ -100,6 +100,7 @@ data Checkpoint { merge_count: Size = 0, saving: Int = 0 }
 fn try_checkpoints(
   take merger: Merger,
   rules: Rules,
+  zones: Zones,
   original: BandedMap,
   unmerged_size: Size,
   budget: Size,
@@ -131,7 +132,7 @@ fn try_checkpoints(
   }
 
   last = Version { original, history: merger.history, merge_count: merger.history.merge_count() }
-  if not dead_end.is_reached(rules, Zones(), last) {
+  if not dead_end.is_reached(rules, zones, last) {
     panic("the merges didn't end where the rules do")
   }
 

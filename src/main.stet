@@ -13,6 +13,7 @@ import ./report
 import ./rules { Rules }
 import ./rules_file
 import ./shrinker { Shrunk }
+import ./zones { Zones }
 
 // Shrinks maps of crop classes for slow phones.
 type Command =
@@ -21,9 +22,10 @@ type Command =
   | cut(file: cli.File, Cut)        // pack one zone of a packed map by itself
 
 data Shrink {
-  rules: cli.File,  // the classes, their drifts and the permitted changes
-  budget: Size,     // the most bytes that the packed map may take
-  out: cli.File,    // where to write the packed map
+  rules: cli.File,   // the classes, their drifts and the permitted changes
+  zones: cli.File?,  // a PGM file of zone numbers, to keep the drifts in each zone too
+  budget: Size,      // the most bytes that the packed map may take
+  out: cli.File,     // where to write the packed map
 }
 
 data Unpack {
@@ -39,7 +41,10 @@ data Cut {
 Command is cli.Cli
 
 Shrink is cli.Cli {
-  rules as "--rules FILE", budget as "--budget BYTES", out as "-o --out FILE"
+  rules as "--rules FILE",
+  zones as "--zones FILE",
+  budget as "--budget BYTES",
+  out as "-o --out FILE"
 }
 
 Unpack is cli.Cli { out as "-o --out FILE" }
@@ -87,6 +92,11 @@ fn read_zones(file: cli.File, width: Size, height: Size) -> Grid {
   map.whole()
 }
 
+fn zones_for(option: cli.File?, map: BandedMap) -> Zones {
+  file = option else return Zones()
+  Zones(read_zones(file, map.width, map.height).cells)
+}
+
 fn read_rules(file: cli.File) -> Rules {
   text = read_file(file).into_text() else fail invalid(file, "it isn't UTF-8 text")
   rules_file.parse(text) catch e { fail invalid(file, "line {e.line_number}: {e.message}") }
@@ -128,9 +138,11 @@ fn run_shrink(map: cli.File, options: Shrink) {
 
   refuse_to_overwrite(map, options.out)
   refuse_to_overwrite(options.rules, options.out)
+  if options.zones is some(file) { refuse_to_overwrite(file, options.out) }
   rules = read_rules(options.rules)
   original = read_map(map)
-  shrunk = shrinker.shrink(rules, original, options.budget) catch refusal {
+  zones = zones_for(options.zones, original)
+  shrunk = shrinker.shrink(rules, zones, original, options.budget) catch refusal {
     fail match refusal {
       :unlisted_class(class) => invalid(map, "it has class {class}, which the rules don't list")
       :over_budget(size) => Failure.over_budget(

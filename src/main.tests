@@ -156,6 +156,157 @@ const shrunk_blocks = """
   1111111111111111 1111111171111111 1111111111111133 1111111111111133
   """
 
+const blocks = """
+  2222211111111111 2222211111111111 2222211111111111 2222211111112111
+  1111111111111111 1121111171111111 1111111111111133 1111111111111133
+  """
+
+const zoned_shrink = "shrink map --rules rules --zones zones --budget"
+
+fn write_blocks() {
+  write_file("map", pgm.format(drawn(blocks)))
+  write_file("zones", pgm.format(drawn(two_blocks)))
+  classes = "crop 1 rice 10%\ncrop 2 cotton 10%\nother 3 water\nwarning 7 pest"
+  write_file("rules", "{classes}\nallow cotton -> rice\nspeck 4")
+}
+
+test "shrink leaves a zone its only cotton, and reports on each zone" with scenarios {
+  with_tool(() => {
+    write_blocks()
+    stdout = """
+      bytes: 26 (27 with no merges)
+      merges: 1
+      cells changed: 1 of 128
+
+      class   before  lost  gained  after  drift  allowed
+      rice       101     0       1    102     +1       10
+      cotton      22     1       0     21     -1        2
+      water        4     0       0      4      0      any
+      pest         1     0       0      1      0   locked
+
+      zone 1: 1 of 86 cells changed
+      class   before  lost  gained  after  drift  allowed
+      rice        64     0       1     65     +1        6
+      cotton      21     1       0     20     -1        2
+      water        0     0       0      0      0      any
+      pest         1     0       0      1      0   locked
+
+      zone 2: 0 of 42 cells changed
+      class   before  lost  gained  after  drift  allowed
+      rice        37     0       0     37      0        3
+      cotton       1     0       0      1      0        0
+      water        4     0       0      4      0      any
+      pest         0     0       0      0      0   locked
+
+      """
+    expect run_command("{zoned_shrink} 26 -o out") == CommandResult { stdout }
+    expect run_command("{zoned_shrink} 25 -o out")
+      == refused(1, "no permitted merge remains, and the map needs 26 bytes, over the budget of 25")
+    expect read_file_bytes("out") == packer.encode(drawn(shrunk_blocks))
+  })
+}
+
+// One speck has three cells in zone 200 and one in zone 4, and the other is in no zone.
+fn write_border_specks(zone_drift: Int) {
+  map = """
+    111111111111 111122111111 111112211111 111111111111
+    111111111111 111111111111 112222111111 111111111111
+    """
+  var zones = drawn("{"222222444444 ".repeat(5)} 000000000000 000000000000 000000000022")
+  for at in 0..zones.cells.size {
+    if zones.cells[at] == 2 { zones.cells[at] = 200 }
+  }
+
+  write_file("map", pgm.format(drawn(map)))
+  write_file("zones", pgm.format(zones))
+  write_file(
+    "rules",
+    "crop 1 rice 20%\ncrop 2 cotton 8 zone {zone_drift}\nallow cotton -> rice\nspeck 4",
+  )
+}
+
+test "a speck across a border is absorbed if each zone has room for its cells there"
+    with scenarios {
+  with_tool(() => {
+    write_border_specks(3)
+    stdout = """
+      bytes: 16 (22 with no merges)
+      merges: 2
+      cells changed: 8 of 96
+
+      class   before  lost  gained  after  drift  allowed
+      rice        88     0       8     96     +8       17
+      cotton       8     8       0      0     -8        8
+
+      zone 4: 1 of 30 cells changed
+      class   before  lost  gained  after  drift  allowed
+      rice        29     0       1     30     +1        5
+      cotton       1     1       0      0     -1        3
+
+      zone 200: 3 of 32 cells changed
+      class   before  lost  gained  after  drift  allowed
+      rice        29     0       3     32     +3        5
+      cotton       3     3       0      0     -3        3
+
+      """
+    expect run_command("{zoned_shrink} 16 -o out") == CommandResult { stdout }
+  })
+}
+
+test "it's left whole if one hasn't, unless no zones are given" with scenarios {
+  with_tool(() => {
+    write_border_specks(2)
+    stdout = """
+      bytes: 20 (22 with no merges)
+      merges: 1
+      cells changed: 4 of 96
+
+      class   before  lost  gained  after  drift  allowed
+      rice        88     0       4     92     +4       17
+      cotton       8     4       0      4     -4        8
+
+      zone 4: 0 of 30 cells changed
+      class   before  lost  gained  after  drift  allowed
+      rice        29     0       0     29      0        5
+      cotton       1     0       0      1      0        2
+
+      zone 200: 0 of 32 cells changed
+      class   before  lost  gained  after  drift  allowed
+      rice        29     0       0     29      0        5
+      cotton       3     0       0      3      0        2
+
+      """
+    expect run_command("{zoned_shrink} 20 -o out") == CommandResult { stdout }
+    expect run_command("{zoned_shrink} 16 -o out").exit_code == 1
+
+    unzoned = run_command("shrink map --rules rules --budget 16 -o out")
+    expect unzoned.exit_code == 0
+    write_file("zones", "P2 12 8 1 {"0 ".repeat(96)}")
+    expect run_command("{zoned_shrink} 16 -o out") == unzoned
+  })
+}
+
+test "shrink says what's wrong with its zones, and writes nothing" with scenarios {
+  with_tool(() => {
+    write_file("map", pgm.format(drawn("111 111")))
+    write_file("rules", "crop 1 rice 2%")
+    command = "{zoned_shrink} 1000 -o"
+    expect run_command("{command} out") == refused(2, "zones: no such file or folder")
+    for (width, height) in [(2, 3), (3, 1), (4, 2)] {
+      write_file("zones", "P2 {width} {height} 255 {"1 ".repeat(width * height)}")
+      expect run_command("{command} out")
+        == refused(2, "zones: it's {width} by {height} cells, but the map is 3 by 2")
+    }
+
+    write_file("zones", "P2 3 2 255 1 1 1 1 1 256")
+    expect run_command("{command} out")
+      == refused(2, "zones: a cell is above the file's maximum value")
+    expect run_command("{command} ./zones")
+      == refused(2, "./zones: the output would overwrite an input")
+    expect read_file_bytes("out") is none
+  })
+}
+
 fn write_inputs_to_cut() {
   write_file("map.crop", packer.encode(drawn(shrunk_blocks)))
   write_file("zones", pgm.format(drawn(two_blocks)))

@@ -4,35 +4,49 @@ import unicode { Align }
 import ./audit { Tally }
 import ./grid { Zone }
 import ./piece { Piece }
-import ./rules { ClassRule, Rules }
+import ./rules { ClassRule, Rules, Scope }
 import ./shrinker { Shrunk }
 
 const headings: List<Text> = ["class", "before", "lost", "gained", "after", "drift", "allowed"]
 
 pub fn format(rules: Rules, shrunk: Shrunk) -> Text {
-  tallies = shrunk.tallies
+  var text = """
+    bytes: {shrunk.file.size.with_commas()} ({shrunk.unmerged_size.with_commas()} with no merges)
+    merges: {shrunk.merge_count.with_commas()}
+    cells changed: {changed_share(shrunk.tallies)}
+
+    {class_table(rules, :whole_map, shrunk.tallies)}
+    """
+  for zone, tallies in shrunk.zone_tallies {
+    if zone == 0 or tallies.all(tally => tally.before == 0) { continue }
+    text.add("\nzone {zone}: {changed_share(tallies)} cells changed\n")
+    text.add(class_table(rules, :zone, tallies))
+  }
+
+  text
+}
+
+fn changed_share(tallies: [Tally]) -> Text {
+  changed = tallies.sum(tally => tally.lost)
+  cell_count = tallies.sum(tally => tally.before)
+  "{changed.with_commas()} of {cell_count.with_commas()}"
+}
+
+fn class_table(rules: Rules, scope: Scope, tallies: [Tally]) -> Text {
   var rows: List<List<Text>> = [headings]
   for class, listed in rules.classes {
-    if listed is some(rule) { rows.push(row(rule, tallies[class])) }
+    if listed is some(rule) { rows.push(row(rule, scope, tallies[class])) }
   }
 
   alignments =
     List.filled_by(headings.size, column => if column == 0 { Align.left } else { Align.right })
-  changed = tallies.sum(tally => tally.lost)
-  cell_count = tallies.sum(tally => tally.before)
-  """
-    bytes: {shrunk.file.size.with_commas()} ({shrunk.unmerged_size.with_commas()} with no merges)
-    merges: {shrunk.merge_count.with_commas()}
-    cells changed: {changed.with_commas()} of {cell_count.with_commas()}
-
-    {unicode.format_table(rows, alignments)}
-    """
+  unicode.format_table(rows, alignments)
 }
 
-fn row(rule: ClassRule, tally: Tally) -> List<Text> {
+fn row(rule: ClassRule, scope: Scope, tally: Tally) -> List<Text> {
   drift = tally.after - tally.before
   allowed: Text = match rule.kind {
-    :crop(limit, _) => limit.allowance(tally.before).with_commas()
+    :crop(whole_map, zone) => scope.choose(whole_map, zone).allowance(tally.before).with_commas()
     :warning => "locked"
     :other => "any"
   }

@@ -9,6 +9,7 @@ test "a report, worked by hand" {
   shrunk = Shrunk {
     file: List.filled(20, 0),
     tallies: changes.tallies(original.areas()),
+    zone_tallies: [],
     merge_count: 2,
     unmerged_size: 1500,
   }

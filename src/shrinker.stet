@@ -9,8 +9,16 @@ import ./packed
 import ./packer { Packed }
 import ./readback
 import ./rules { Rules }
+import ./zone_audit { ZoneTallies }
+import ./zones { Zones }
 
-pub data Shrunk { file: List<u8>, tallies: List<Tally>, merge_count: Size, unmerged_size: Size }
+pub data Shrunk {
+  file: List<u8>,
+  tallies: List<Tally>,
+  zone_tallies: ZoneTallies,
+  merge_count: Size,
+  unmerged_size: Size,
+}
 
 pub type Refusal =
   | unlisted_class(Class)             // It might be a warning, so no guess is safe.
@@ -25,7 +33,9 @@ pub spec fn is_faithful(rules: Rules, original: BandedMap, file: [u8], tallies: 
     and audit.are_tallies_of(tallies, original.cells, shipped)
 }
 
-pub fn shrink(rules: Rules, original: BandedMap, budget: Size) -> Shrunk fails Refusal {
+pub fn shrink(rules: Rules, zones: Zones, original: BandedMap, budget: Size) -> Shrunk
+    fails Refusal {
+  require zones.cells.is_empty() or zones.cells.size == original.width * original.height
   claim if succeeds { result.file.size <= budget }
 
   claim if succeeds { is_faithful(rules, original, result.file, result.tallies) }
@@ -47,18 +57,19 @@ pub fn shrink(rules: Rules, original: BandedMap, budget: Size) -> Shrunk fails R
     if area > 0 and rules.classes[class] is none { fail :unlisted_class(u8(class)) }
   }
 
-  reached = checkpoints.reach(rules, original, budget) catch e {
+  reached = checkpoints.reach(rules, zones, original, budget) catch e {
     fail :over_budget(e.smallest_size)
   }
 
   Reached { history, unmerged_size, over, under } = take reached
   chosen = if over is some(last) { narrow(original, history, last, under, budget) } else { under }
-  audited(rules, original, history, chosen, unmerged_size)
+  audited(rules, zones, original, history, chosen, unmerged_size)
 }
 
 // The audit is of what a phone will see, so it covers the coder as well as the merges.
 fn audited(
   rules: Rules,
+  zones: Zones,
   original: BandedMap,
   history: History,
   take chosen: Under,
@@ -68,12 +79,22 @@ fn audited(
   claim is_faithful(rules, original, result.file, result.tallies)
 
   Under { merge_count, packing } = take chosen
-  whole = readback.audit_file(packing, Version { original, history, merge_count }) else {
-    panic("the packed map doesn't read back")
-  }
+  version = Version { original, history, merge_count }
+  whole = readback.audit_file(packing, version) else { panic("the packed map doesn't read back") }
 
   if not whole.is_acceptable(rules, original.areas) { panic("the packed map breaks the rules") }
-  Shrunk { file: packing.file, tallies: whole.tallies(original.areas), merge_count, unmerged_size }
+  zone_tallies = zone_audit.tally(zones, version)
+  if not zone_audit.is_acceptable(rules, zone_tallies) {
+    panic("the packed map breaks a zone's drift")
+  }
+
+  Shrunk {
+    file: packing.file,
+    tallies: whole.tallies(original.areas),
+    zone_tallies,
+    merge_count,
+    unmerged_size,
+  }
 }
 
 // Returns a map that fills the budget exactly, or that wouldn't fit with one merge fewer.

@@ -1,5 +1,6 @@
 import ./grid { Grid }
 import ./packer
+import ./plain
 import ./reference/merger { Merger }
 import ./reference/shrinker as reference
 import ./rules_file
@@ -8,10 +9,12 @@ import ./samples { Blotches, Farm, drawn }
 type Percent = Int where 0 <= it <= 100
 
 // The bands are low, so that even a small map has several.
-fn shrink_grid(rules: Rules, original: Grid, budget: Size) -> Shrunk fails Refusal {
+fn shrink_grid(rules: Rules, original: Grid, budget: Size, zones: [u8] = []) -> Shrunk
+    fails Refusal {
+  require zones.is_empty() or zones.size == original.cells.size
   tested claim if succeeds { unpacks_faithfully(rules, original, result) }
 
-  shrink(rules, BandedMap.of(original, 4), budget)
+  shrink(rules, Zones(zones), BandedMap.of(original, 4), budget)
 }
 
 // Whether the file unpacks to a map of the same shape that keeps the rules, and has these tallies.
@@ -25,8 +28,8 @@ spec fn unpacks_faithfully(rules: Rules, original: Grid, shrunk: Shrunk) -> Bool
     })
 }
 
-fn smallest_size(farm: Rules, original: Grid) -> Size {
-  _ = shrink_grid(farm, original, 0) catch :over_budget(size) { return size }
+fn smallest_size(farm: Rules, original: Grid, zones: [u8] = []) -> Size {
+  _ = shrink_grid(farm, original, 0, zones) catch :over_budget(size) { return size }
   panic("a map can't fit in no bytes")
 }
 
@@ -56,6 +59,43 @@ test "every budget from the smallest reported is met, within the rules" (
   expect shrunk.file.size <= budget
   expect_rules_kept(recipe, original, packed.decode(shrunk.file))
   expect shrink_grid(farm, original, smallest - 1) fails :over_budget(_)
+}
+
+test "so it is with zones, within each zone's drifts" (
+  blotches: Blotches,
+  recipe: Farm,
+  slack: Percent,
+) {
+  (farm, original) = (recipe.rules(), blotches.grid(5))
+  zones = samples.zoning(original, 3, recipe.seed)
+  smallest = smallest_size(farm, original, zones)
+  budget = smallest + (packer.encode(original).size - smallest) * slack / 100
+  shrunk = shrink_grid(farm, original, budget, zones)
+  expect shrunk.file.size <= budget
+
+  shipped = packed.decode(shrunk.file)
+  expect_rules_kept(recipe, original, shipped)
+  for zone in Set.of(zones.filter(zone => zone != 0)) {
+    (before, after) = (plain.areas_in(zones, zone, original), plain.areas_in(zones, zone, shipped))
+    expect (after[1] - before[1]).abs() <= recipe.rice_zone_drift
+    expect (after[2] - before[2]).abs() * 10_000 <= before[2] * recipe.cotton_zone_drift
+    for class, tally in shrunk.zone_tallies[zone] {
+      expect tally.before == before[class] and tally.after == after[class]
+    }
+  }
+}
+
+test "one zone over the whole map, with no second drifts, changes no file or refusal" (
+  seed: u32,
+  slack: Percent,
+) {
+  set_time_limit(120s)
+  (farm, original) = (samples.district_rules(6, 8, 100, seed), samples.district(40, 30, 6, seed))
+  zones = List.filled(original.cells.size, u8(1 + seed % 255))
+  smallest = smallest_size(farm, original)
+  expect smallest_size(farm, original, zones) == smallest
+  budget = smallest + (packer.encode(original).size - smallest) * slack / 100
+  expect shrink_grid(farm, original, budget, zones).file == shrink_grid(farm, original, budget).file
 }
 
 const loose = Farm { rice_drift: 100, cotton_drift: 10, max_speck: 8, seed: 2 }
@@ -113,9 +153,9 @@ test "a class that the rules don't list is refused, even if the map fits" {
   expect shrink_grid(loose.rules(), drawn("107"), 1000) fails :unlisted_class(7)
 }
 
-fn expect_same_as_reference(farm: Rules, original: Grid, budget: Size) {
-  expected = reference.shrink(farm, original, budget) catch :over_budget(size) {
-    _ = shrink_grid(farm, original, budget) catch :over_budget(smallest) {
+fn expect_same_as_reference(farm: Rules, original: Grid, budget: Size, zones: [u8] = []) {
+  expected = reference.shrink(farm, zones, original, budget) catch :over_budget(size) {
+    _ = shrink_grid(farm, original, budget, zones) catch :over_budget(smallest) {
       expect smallest == size
       return
     }
@@ -123,7 +163,7 @@ fn expect_same_as_reference(farm: Rules, original: Grid, budget: Size) {
     panic("the budget should have been missed")
   }
 
-  shrunk = shrink_grid(farm, original, budget)
+  shrunk = shrink_grid(farm, original, budget, zones)
   expect shrunk.file == expected.file
   expect shrunk.merge_count == expected.merge_count
   expect shrunk.unmerged_size == expected.unmerged_size
@@ -132,7 +172,12 @@ fn expect_same_as_reference(farm: Rules, original: Grid, budget: Size) {
 test "the file or the refusal is the reference's" (blotches: Blotches, recipe: Farm, cut: Percent) {
   original = blotches.grid(5)
   budget = packer.encode(original).size * (300 - cut) / 300
-  expect_same_as_reference(recipe.rules(), original, budget)
+  expect_same_as_reference(
+    recipe.rules(),
+    original,
+    budget,
+    samples.zoning(original, each(0, 3), recipe.seed),
+  )
 }
 
 test "a long search ends where the reference's does" {

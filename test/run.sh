@@ -65,6 +65,7 @@ for bad in loop . missing/file map.pgm/file "$(printf '%0300d' 0)"; do
   expect_exit 2 "$PROGRAM" unpack "$bad" -o new
   expect_exit 2 "$PROGRAM" shrink "$bad" --rules rules --budget 99 -o new
   expect_exit 2 "$PROGRAM" shrink map.pgm --rules "$bad" --budget 99 -o new
+  expect_exit 2 "$PROGRAM" shrink map.pgm --rules rules --zones "$bad" --budget 99 -o new
   expect_exit 3 "$PROGRAM" unpack map.crop -o "$bad"
   expect_exit 3 "$PROGRAM" shrink map.pgm --rules rules --budget 99 -o "$bad"
   expect_exit 2 "$PROGRAM" cut "$bad" --zones map.pgm --zone 1 -o new

@@ -30,7 +30,7 @@ fn attempt(draft: Draft) -> Attempt {
   Attempt { merge_count: draft.merge_count, file: packed.encode(draft.grid) }
 }
 
-pub fn shrink(rules: Rules, original: Grid, budget: Size) -> Shrunk fails Refusal {
+pub fn shrink(rules: Rules, zones: [u8], original: Grid, budget: Size) -> Shrunk fails Refusal {
   for class, area in original.areas() {
     if area > 0 and rules.classes[class] is none { fail :unlisted_class(u8(class)) }
   }
@@ -39,7 +39,7 @@ pub fn shrink(rules: Rules, original: Grid, budget: Size) -> Shrunk fails Refusa
   chosen = if unmerged.file.size <= budget {
     unmerged
   } else {
-    merge_to_fit(rules, original, unmerged, budget)
+    merge_to_fit(rules, zones, original, unmerged, budget)
   }
 
   Shrunk {
@@ -50,10 +50,17 @@ pub fn shrink(rules: Rules, original: Grid, budget: Size) -> Shrunk fails Refusa
   }
 }
 
-fn merge_to_fit(rules: Rules, original: Grid, unmerged: Attempt, budget: Size) -> Attempt
-    fails Refusal {
+fn merge_to_fit(
+  rules: Rules,
+  zones: [u8],
+  original: Grid,
+  unmerged: Attempt,
+  budget: Size,
+) -> Attempt fails Refusal {
   stride = unmerged.file.size * prices.units_per_byte / checkpoints_per_map
-  var merger = Merger(rules, original), over = copy unmerged, smallest_size: Size = over.file.size
+  var merger = Merger(rules, original, zones)
+  var over = copy unmerged
+  var smallest_size: Size = over.file.size
   while merge_to_checkpoint(edit merger, stride) {
     latest = attempt(merger.draft)
     if latest.file.size <= budget { return narrow(merger.into_draft(), over, latest, budget) }
