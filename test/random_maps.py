@@ -12,7 +12,7 @@ import re
 import subprocess
 import sys
 import tempfile
-from collections import Counter
+from collections import Counter, defaultdict
 
 # Some are just around the size of a vector, a part of a row or a page of the history.
 WIDTHS = [1, 2, 3, 8, 63, 64, 65, 130, 333, 1023, 1025, 4100, 33_000, 66_000]
@@ -75,15 +75,9 @@ def run(folder, exit_code, command):
     return done
 
 
-def check_seed(folder, seed):
-    rng = random.Random(seed)
-    classes = rng.sample(range(256), rng.choice([2, 3, 5, 15, 16, 17, 40, 70, 256]))
-    header, cells = made_up_map(rng, classes)
-    rules = Rules(rng, classes)
-    (folder / "map").write_bytes(header + cells)
-    (folder / "rules").write_text(rules.text)
-
-    shrink = "shrink map --rules rules -o packed --budget"
+def shrunk_maps(folder, header, options):
+    """Yields the cells that a phone gets, for the smallest budget and one a little larger."""
+    shrink = f"shrink map --rules rules {options} -o packed --budget"
     smallest = int(re.search(r"needs (\d+)", run(folder, 1, f"{shrink} 0").stderr)[1])
     for budget in [smallest, smallest + smallest // 20]:
         run(folder, 0, f"{shrink} {budget}")
@@ -91,7 +85,48 @@ def check_seed(folder, seed):
         run(folder, 0, "unpack packed -o phone")
         phone = (folder / "phone").read_bytes()
         assert phone.startswith(header)
-        rules.check(cells, phone[len(header):])
+        yield phone[len(header):]
+
+
+def check_seed(folder, seed):
+    rng = random.Random(seed)
+    classes = rng.sample(range(256), rng.choice([2, 3, 5, 15, 16, 17, 40, 70, 256]))
+    header, cells = made_up_map(rng, classes)
+    rules = Rules(rng, classes)
+    (folder / "map").write_bytes(header + cells)
+    (folder / "rules").write_text(rules.text)
+    for shipped in shrunk_maps(folder, header, ""):
+        rules.check(cells, shipped)
+
+    if seed % 4 == 0:
+        check_zones(folder, rng, rules, header, cells)
+
+
+def check_zones(folder, rng, rules, header, cells):
+    width = int(header.split()[1])
+    tiles = rng.choices([0] + rng.sample(range(1, 256), rng.choice([1, 4, 255])), k=997)
+    across, down = rng.choice([1, 3, 50, 400]), rng.choice([1, 3, 50, 400])
+    spots = (at % width // across + at // width // down * 41 for at in range(len(cells)))
+    zones = bytearray(tiles[spot % len(tiles)] for spot in spots)
+    zones[rng.randrange(len(zones))] = chosen = max(tiles)
+    (folder / "zones").write_bytes(header + zones)
+    places = defaultdict(list)
+    for at, zone in enumerate(zones):
+        places[zone].append(at)
+
+    for shipped in shrunk_maps(folder, header, "--zones zones"):
+        rules.check(cells, shipped)
+        for zone in places.keys() - {0}:
+            rules.check([cells[at] for at in places[zone]], [shipped[at] for at in places[zone]])
+
+    # A piece has the bytes that shrink writes for its rectangle.
+    xs, ys = [at % width for at in places[chosen]], [at // width for at in places[chosen]]
+    left, right = min(xs), max(xs) + 1
+    rows = [shipped[y * width + left : y * width + right] for y in range(ys[0], ys[-1] + 1)]
+    (folder / "part").write_bytes(b"P5 %d %d 255 " % (len(rows[0]), len(rows)) + b"".join(rows))
+    run(folder, 0, "shrink part --rules rules -o expected --budget 999999999")
+    run(folder, 0, f"cut packed --zones zones --zone {chosen} -o piece")
+    assert (folder / "piece").read_bytes() == (folder / "expected").read_bytes()
 
 
 first, last = map(int, sys.argv[1:] or [1, 100])

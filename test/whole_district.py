@@ -1,8 +1,12 @@
 #!/usr/bin/env python3
-"""Checks that 49 million cells give the untuned program's answers, on one core and on all."""
+"""Checks that 49 million cells give the untuned program's answers, on one core and on all.
+
+Then it shrinks them in 255 zones, and checks the drifts, the report and some pieces from outside.
+"""
 import hashlib
 import os
 import pathlib
+import re
 import subprocess
 import sys
 
@@ -37,3 +41,34 @@ for cores in [{}, {"STET_CORES": "1"}]:
 
     run(cores, 0, "unpack", "packed", "-o", "out.pgm")
     assert digest("out.pgm") == "bae4a3817874c2d2"
+
+HEADER = b"P5\n7000 7000\n255\n"
+pathlib.Path("zones.pgm").write_bytes(HEADER + b"\7" * 7000**2)
+run({}, 0, *shrink, 1_337_488, "--zones", "zones.pgm")
+run({}, 0, "cut", "packed", "--zones", "zones.pgm", "--zone", 7, "-o", "piece")
+assert digest("packed") == digest("piece") == "d6009fdf8cc9a59e"
+
+with open("zones.pgm", "wb") as file:
+    subprocess.run([sys.executable, BENCH / "blocks.py", "7000"], stdout=file, check=True)
+report = run({}, 0, *shrink, 1_337_488, "--zones", "zones.pgm").stdout.replace(",", "")
+assert os.path.getsize("packed") <= 1_337_488
+run({}, 0, "unpack", "packed", "-o", "out.pgm")
+maps = [pathlib.Path(name).read_bytes().removeprefix(HEADER) for name in ["in.pgm", "out.pgm"]]
+
+for zone, table in zip(range(1, 256), report.split("\n\n")[2:], strict=True):
+    down, across = divmod(zone - 1, 15)
+    xs = [x for x in range(7000) if 15 * x // 7000 == across]
+    starts = [7000 * y + xs[0] for y in range(7000) if 17 * y // 7000 == down]
+    original, shipped = [b"".join(cells[at : at + len(xs)] for at in starts) for cells in maps]
+    assert re.match(rf"zone {zone}: \d+ of {len(original)} cells changed\n", table)
+    for crop in range(1, 9):
+        before, after = original.count(crop), shipped.count(crop)
+        assert abs(after - before) * 50 <= before, (zone, crop)
+        row = table.splitlines()[2 + crop].split()
+        assert [int(row[k]) for k in [1, 4, 6]] == [before, after, before // 50], table
+
+    if zone in [1, 128, 255]:
+        run({}, 0, "cut", "packed", "--zones", "zones.pgm", "--zone", zone, "-o", "piece")
+        run({}, 0, "unpack", "piece", "-o", "piece.pgm")
+        header = b"P5\n%d %d\n255\n" % (len(xs), len(starts))
+        assert pathlib.Path("piece.pgm").read_bytes() == header + shipped
