@@ -4,7 +4,7 @@
 // waits for one thing that it lacks. Once it has that, it's released, or waits for another.
 import ./grid { Areas, Class }
 import ./levels { Merge }
-import ./rooms { Room, Rooms }
+import ./rooms { Ledger, Room, Rooms }
 import ./rules { Rules }
 import ./zones { Shares }
 
@@ -52,6 +52,11 @@ pub type ZoneLines {
 }
 
 pub fn ZoneLines.new(rules: Rules, areas: [Areas]) -> ZoneLines {
+  claim result.rooms.size == areas.size
+  claim every zone, in_zone in areas {
+    result.rooms[zone].ledger == Ledger { rules, scope: :zone, before: in_zone, now: in_zone }
+  }
+
   ZoneLines { rooms: areas.map(in_zone => Rooms(rules, :zone, in_zone)) }
 }
 
@@ -63,6 +68,8 @@ pub spec fn ZoneLines.has_room_for(self, merge: Merge, shares: Shares) -> Bool {
 
 // Returns false if the zones have room for the merge. Otherwise `next` returns it once they do.
 pub fn ZoneLines.hold_back(edit self, merge: Merge, shares: Shares) -> Bool {
+  claim result == not @has_room_for(merge, shares)
+
   lack = @first_lack(merge, shares) else return false
   need = Need { from: merge.from, to: merge.to, size: merge.size, shares }
   held = Held { merge, line: @lines.position_or_insert(need, Heap()), arrival: @held_count }
@@ -76,6 +83,8 @@ pub fn ZoneLines.hold_back(edit self, merge: Merge, shares: Shares) -> Bool {
 
 // Removes and returns the first merge of those that have room in their zones and in the whole map.
 pub fn ZoneLines.next(edit self, whole_map: Rooms) -> Merge? {
+  claim if result is some(merge) { whole_map.allow(merge.from, merge.to, merge.size) }
+
   while @turns.pop(is_earlier) is some(turn) {
     Turn { lack, first } = turn
     is_met = if lack.zone == 0 {
@@ -153,6 +162,8 @@ fn ZoneLines.wait_for(edit self, lack: Lack, held: Held) {
 }
 
 fn ZoneLines.first_lack(self, merge: Merge, shares: Shares) -> Lack? {
+  claim (result is none) == @has_room_for(merge, shares)
+
   for share in shares.items {
     if lack_in(share.zone, @rooms[share.zone], merge, share.size) is some(lack) { return lack }
   }
