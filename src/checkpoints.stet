@@ -35,18 +35,18 @@ pub data Reached { history: History, unmerged_size: Size, over: Over?, under: Un
 pub data OverBudget { smallest_size: Size }
 
 // Whether a version of this map was searched, and has no permitted merge.
-pub spec fn has_met_dead_end(rules: Rules, original: BandedMap) -> Bool {
+pub spec fn has_met_dead_end(rules: Rules, zones: Zones, original: BandedMap) -> Bool {
   any dead_end.is_reached(_, _, last) returned _ {
     identical(last.original, original)
       and last.merge_count == last.history.merge_count()
-      and dead_end.draft_of(rules, last).keeps_rules()
-      and dead_end.draft_of(rules, last).is_dead_end()
+      and dead_end.draft_of(rules, zones.cells, last).keeps_rules()
+      and dead_end.draft_of(rules, zones.cells, last).is_dead_end()
   }
 }
 
 pub fn reach(rules: Rules, zones: Zones, original: BandedMap, budget: Size) -> Reached
     fails OverBudget {
-  claim if fails { has_met_dead_end(rules, original) }
+  claim if fails { has_met_dead_end(rules, zones, original) }
 
   // Few maps need a bit for each cell.
   var early = pack_unmerged_if(original.width * original.height / 8 <= budget, original, budget)
@@ -105,7 +105,7 @@ fn try_checkpoints(
   unmerged_size: Size,
   budget: Size,
 ) -> Reached fails OverBudget {
-  claim if fails { has_met_dead_end(rules, original) }
+  claim if fails { has_met_dead_end(rules, zones, original) }
 
   unmerged = Over { merge_count: 0, size: unmerged_size }
   var latest = Checkpoint {}, misses: List<Over> = [unmerged], is_last_round = false

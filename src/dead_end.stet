@@ -1,28 +1,28 @@
 // Confirms that no permitted merge remains, by searching the whole map again. It knows nothing of
 // the merger's ranking, so a speck that was overlooked there can't get past it.
-part proofs/dead_end
+part proofs/dead_end, proofs/shares
 
 import masks
 import parallel
 import ./audit { Audit, Tally }
 import ./bands
-import ./grid { Class, area, class_count }
+import ./grid { Class, Zone, area, class_count }
 import ./history { Version }
 import ./patches { Draft, includes, is_beside, is_joined, is_whole, painted, touches }
 import ./rules { Rules, Scope }
-import ./zone_audit { ZoneTallies }
+import ./zone_audit { ZoneTallies, area_in, is_in }
 import ./zones { Zones }
 
 const least_bands_per_window = 8
 
-pub spec fn draft_of(rules: Rules, version: Version) -> Draft {
+pub spec fn draft_of(rules: Rules, zones: [u8], version: Version) -> Draft {
   map = version.original
-  Draft { rules, width: map.width, original: map.cells, cells: version.all_cells() }
+  Draft { rules, width: map.width, zones, original: map.cells, cells: version.all_cells() }
 }
 
 // Whether this version keeps the rules, and would break them with any further merge.
 pub fn is_reached(rules: Rules, zones: Zones, version: Version) -> Bool {
-  spec draft = draft_of(rules, version)
+  spec draft = draft_of(rules, zones.cells, version)
   claim result == (draft.keeps_rules() and draft.is_dead_end())
 
   map = version.original
@@ -142,12 +142,32 @@ fn room_left(rules: Rules, scope: Scope, class: Class, tally: Tally) -> Room {
 data Zoning { zones: [u8], tallies: ZoneTallies }
 
 // Whether each zone has room for the cells that a speck has there.
-fn Zoning.has_room(self, rules: Rules, speck: [Size], from: Class, to: Class) -> Bool {
+fn Zoning.has_room(
+  self,
+  rules: Rules,
+  speck: [Size],
+  from: Class,
+  to: Class,
+  draft: ProofOnly<Draft>,
+) -> Bool {
+  proved require @is_of(draft), identical(draft.rules, rules), could_paint(draft, speck, from, to)
+  claim result == draft.suits_zones(painted(draft.cells, speck, to))
+
+  proof suits_zones_if_shares_fit(draft, speck, from, to)
   if @tallies.is_empty() { return true }
 
   var sizes = [u8(0); 256]
-  for at in speck { sizes[@zones[at]] += 1 }
-  for at in speck {
+  for done, at in speck {
+    invariant every zone: u8 { sizes[zone] == share_in(draft.zones, zone, speck[..done]) }
+
+    sizes[@zones[at]] += 1
+  }
+
+  for done, at in speck {
+    invariant every zone: Zone {
+      share_in(draft.zones, zone, speck[..done]) == 0 or share_fits(draft, zone, speck, from, to)
+    }
+
     zone = @zones[at]
     if zone == 0 { continue }
     to_lose = room_left(rules, :zone, from, @tallies[zone][from]).to_lose
@@ -167,8 +187,9 @@ fn has_merge(
   first: Size,
   end: Size,
 ) -> Bool {
-  spec draft = draft_of(rules, version)
+  spec draft = draft_of(rules, zoning.zones, version)
   proved require first <= end <= version.original.band_count(), has_rooms(draft, rooms)
+  proved require zoning.is_of(draft)
   claim if result { not draft.is_dead_end() }
   claim if not result {
     every at in version.original.start_of(first)..version.original.start_of(end) {
@@ -195,7 +216,7 @@ type Window {
   draft: ProofOnly<Draft>,
 } where width > 0
   claim identical(@draft.rules, @rules) and @draft.width == @width and has_rooms(@draft, @rooms)
-  claim @draft.cells.size == @cell_count
+  claim @draft.cells.size == @cell_count and @zoning.is_of(@draft)
   claim is_part_of(@draft.original, @start, @original) and is_part_of(@draft.cells, @start, @merged)
 
 spec fn is_part_of(cells: [Class], start: Size, part: [Class]) -> Bool {
@@ -211,8 +232,9 @@ fn Window.new(
   end: Size,
 ) -> Window {
   proved require first <= end <= version.original.band_count()
-  proved require has_rooms(draft_of(rules, version), rooms)
-  claim result.draft == draft_of(rules, version)
+  proved require has_rooms(draft_of(rules, zoning.zones, version), rooms)
+  proved require zoning.is_of(draft_of(rules, zoning.zones, version))
+  claim result.draft == draft_of(rules, zoning.zones, version)
 
   map = version.original
   start = map.first_cell(first)
@@ -239,7 +261,7 @@ fn Window.new(
     start,
     original,
     merged,
-    draft: proof_only(draft_of(rules, version)),
+    draft: proof_only(draft_of(rules, zoning.zones, version)),
   }
 }
 
@@ -420,6 +442,7 @@ fn Window.may_absorb(self, speck: [Size]) -> Bool {
 }
 
 inline fn Window.may_become(self, speck: [Size], to: Class) -> Bool {
+  proved require @draft.is_speck(speck)
   claim result == passes(@draft, @rooms, speck, to)
 
   from = @class_at(speck[0])
@@ -428,5 +451,5 @@ inline fn Window.may_become(self, speck: [Size], to: Class) -> Bool {
     if not @rules.permits(@original[at - @start], to) { return false }
   }
 
-  @zoning.has_room(@rules, speck, from, to)
+  @zoning.has_room(@rules, speck, from, to, @draft)
 }

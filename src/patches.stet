@@ -2,6 +2,7 @@
 import ./audit
 import ./grid { Class }
 import ./rules { Rules }
+import ./zone_audit { Survey }
 
 // Whether two cells share a side.
 pub spec fn is_beside(width: Int, a: Int, b: Int) -> Bool {
@@ -50,9 +51,28 @@ pub spec fn painted(cells: [Class], patch: [Size], to: Class) -> List<Class> {
 }
 
 // A map after some merges.
-pub spec data Draft { rules: Rules, width: Int, original: List<Class>, cells: List<Class> }
+pub spec data Draft {
+  rules: Rules,
+  width: Int,
+  zones: List<u8>,
+  original: List<Class>,
+  cells: List<Class>,
+}
 
-pub spec fn Draft.keeps_rules(self) -> Bool { audit.obeys(@rules, @original, @cells) }
+pub spec fn Draft.keeps_rules(self) -> Bool {
+  audit.obeys(@rules, @original, @cells) and @suits_zones(@cells)
+}
+
+// Whether every zone's drifts would hold if the map had these cells.
+pub spec fn Draft.suits_zones(self, cells: [Class]) -> Bool {
+  opaque
+
+  @survey(cells).keeps_zones(@rules)
+}
+
+pub spec fn Draft.survey(self, cells: [Class]) -> Survey {
+  Survey { zones: @zones, original: @original, shipped: cells }
+}
 
 pub spec fn Draft.is_speck(self, patch: [Size]) -> Bool {
   patch.size <= @rules.max_speck
@@ -60,13 +80,14 @@ pub spec fn Draft.is_speck(self, patch: [Size]) -> Bool {
     and is_whole(@width, @cells, patch)
 }
 
-// Whether this is a speck, and the three rules would hold if it took the class of a cell beside it.
+// Whether this is a speck, and all the rules would hold if it took the class of a cell beside it.
 pub spec fn Draft.may_merge(self, speck: [Size], neighbor: Size) -> Bool {
   @is_speck(speck)
     and neighbor < @cells.size
     and touches(@width, speck, neighbor)
     and not speck.has(neighbor)
     and audit.obeys(@rules, @original, painted(@cells, speck, @cells[neighbor]))
+    and @suits_zones(painted(@cells, speck, @cells[neighbor]))
 }
 
 pub spec fn Draft.is_dead_end(self) -> Bool {

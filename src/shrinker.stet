@@ -41,7 +41,7 @@ pub fn shrink(rules: Rules, zones: Zones, original: BandedMap, budget: Size) -> 
   claim if succeeds { is_faithful(rules, original, result.file, result.tallies) }
 
   // It only gives up once its merges have left a map in which no permitted merge remains.
-  claim if fails :over_budget(_) { checkpoints.has_met_dead_end(rules, original) }
+  claim if fails :over_budget(_) { checkpoints.has_met_dead_end(rules, zones, original) }
   claim if fails :unlisted_class(class) {
     original.cells.has(class) and rules.classes[class] is none
   } else {

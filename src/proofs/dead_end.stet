@@ -58,9 +58,10 @@ spec fn passes(draft: Draft, rooms: [Room], speck: [Size], to: Class) -> Bool {
     and draft.cells.get(speck[0]) is some(from)
     and to != from
     and speck.size <= min(rooms[from].to_lose, rooms[to].to_gain)
-    and every at in speck {
+    and (every at in speck {
       at < draft.original.size and audit.may_change(draft.rules, draft.original[at], to)
-    }
+    })
+    and draft.suits_zones(painted(draft.cells, speck, to))
 }
 
 spec fn is_refused(draft: Draft, rooms: [Room], speck: [Size], at: Size) -> Bool {
@@ -168,6 +169,7 @@ proof fn permitted_merge_passes(
   painted_area(draft.cells, speck, from, to, from)
   painted_area(draft.cells, speck, from, to, to)
   merged = painted(draft.cells, speck, to)
+  prove merged == painted(draft.cells, traced, to)
   prove audit.keeps_area(draft.rules, from, draft.original, merged)
   prove audit.keeps_area(draft.rules, to, draft.original, merged)
   prove has_room(draft, from, rooms[from]) and has_room(draft, to, rooms[to])
