@@ -169,9 +169,13 @@ pub fn BandedMap.read_band(self, band: Size, edit cells: List<Class>) {
 
 // Returns the whole map at once.
 pub fn BandedMap.whole(self) -> Grid {
+  claim result.width == @width and result.height == @height and result.cells == @cells
+
   var cells = List<Class>(), band_cells = List<Class>()
   cells.reserve(@width * @height)
   for band in 0..@bands.size {
+    invariant cells == @cells_in(0, band)
+
     @read_band(band, edit band_cells)
     cells.extend(band_cells)
   }

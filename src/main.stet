@@ -107,8 +107,26 @@ spec fn is_faithful(map: cli.File, options: Shrink, shrunk: Shrunk) -> Bool {
     any map_file.read(path) returned original {
       identical(file, options.rules)
         and path == map.path()
-        and shrinker.is_faithful(rules, original, shrunk.file, shrunk.tallies)
+        and is_faithful_in_zones(options.zones, rules, original, shrunk)
     }
+  }
+}
+
+spec fn is_faithful_in_zones(
+  option: cli.File?,
+  rules: Rules,
+  original: BandedMap,
+  shrunk: Shrunk,
+) -> Bool {
+  if option is some(file) {
+    any map_file.read(path) returned zones {
+      path == file.path()
+        and zones.width == original.width
+        and zones.height == original.height
+        and shrinker.is_faithful(rules, zones.cells, original, shrunk)
+    }
+  } else {
+    shrinker.is_faithful(rules, [], original, shrunk)
   }
 }
 
@@ -116,7 +134,8 @@ fn run_shrink(map: cli.File, options: Shrink) {
   // Nothing that's over the budget is ever saved.
   claim before io.save(_, contents, _) { contents.size <= options.budget }
 
-  // What's saved unpacks to a map that keeps the rules that were read, for the map that was read.
+  // What's saved unpacks to a map that keeps the rules that were read, for the map and the zones
+  // that were read.
   claim before io.save(_, contents, _) {
     any shrinker.shrink returned shrunk {
       shrunk.file == contents and is_faithful(map, options, shrunk)

@@ -15,6 +15,7 @@ pub fn audit_file(packing: Packing, version: Version) -> Audit? {
   // It compares each cell of the original, once, with the map that's unpacked from the start.
   claim if result is some(whole) {
     whole.original == version.original.cells
+      and whole.shipped == version.all_cells()
       and packed.unpacked(packing.file) == some((version.original.width, whole.shipped))
   }
 
@@ -26,10 +27,17 @@ pub fn audit_file(packing: Packing, version: Version) -> Audit? {
   var whole = Audit()
   for section, part in parts {
     invariant whole.original == version.original.cells_in(0, first_band(packing, version, section))
+    invariant whole.shipped == version.cells_in(0, first_band(packing, version, section))
     invariant leads_to(phone.remaining(), whole.shipped, cells_from(packing, version, section))
 
     prove identical(part, audit_section(packing, version, section))
     whole.join(try part)
+    proof history.cells_join(
+      version,
+      0,
+      first_band(packing, version, section),
+      first_band(packing, version, section + 1),
+    )
   }
 
   whole
@@ -39,7 +47,9 @@ fn audit_section(packing: Packing, version: Version, section: Size) -> Audit? {
   require section < packing.bookmarks.size
   claim if result is some(part) {
     (low, high) = (first_band(packing, version, section), first_band(packing, version, section + 1))
-    low <= high and part.original == version.original.cells_in(low, high)
+    low <= high
+      and part.original == version.original.cells_in(low, high)
+      and part.shipped == version.cells_in(low, high)
   }
 
   claim if result is some(part) {
@@ -64,6 +74,7 @@ fn audit_bands(edit unpacker: Unpacker, version: Version, first: Size, end: Size
   require first <= end
   claim if result is some(part) {
     part.original == version.original.cells_in(first, end)
+      and part.shipped == version.cells_in(first, end)
       and leads_to((old unpacker).remaining(), part.shipped, unpacker.remaining())
   }
 
@@ -71,12 +82,13 @@ fn audit_bands(edit unpacker: Unpacker, version: Version, first: Size, end: Size
   var compared = Audit(), shipped = List<Class>(), cells = List<Class>()
   for band in first..end {
     invariant compared.original == map.cells_in(first, band)
+    invariant compared.shipped == version.cells_in(first, band)
 
     // What has been compared, and what's left to unpack, make up what was left at the start.
     invariant leads_to((old unpacker).remaining(), compared.shipped, unpacker.remaining())
 
     _ = unpacker.next_band(map.band_height, edit shipped) catch _ { return none }
-    version.read_band(band, edit cells)
+    cells = try version.band(band)
     if shipped != cells { return none }
     map.read_band(band, edit cells)
     compared.compare(cells, shipped)

@@ -9,7 +9,7 @@ import ./packed
 import ./packer { Packed }
 import ./readback
 import ./rules { Rules }
-import ./zone_audit { ZoneTallies }
+import ./zone_audit { Survey, ZoneTallies }
 import ./zones { Zones }
 
 pub data Shrunk {
@@ -25,12 +25,15 @@ pub type Refusal =
   | over_budget(smallest_size: Size)  // No permitted merge remains.
 
 // Whether the file unpacks, from its start, to a map of the original's shape that keeps the three
-// rules and has these tallies.
-pub spec fn is_faithful(rules: Rules, original: BandedMap, file: [u8], tallies: [Tally]) -> Bool {
-  packed.unpacked(file) is some((width, shipped))
-    and width == original.width
+// rules and every zone's drifts, and that has these tallies.
+pub spec fn is_faithful(rules: Rules, zones: [u8], original: BandedMap, shrunk: Shrunk) -> Bool {
+  (width, shipped) = packed.unpacked(shrunk.file) else return false
+  survey = Survey { zones, original: original.cells, shipped }
+  width == original.width
     and audit.obeys(rules, original.cells, shipped)
-    and audit.are_tallies_of(tallies, original.cells, shipped)
+    and audit.are_tallies_of(shrunk.tallies, original.cells, shipped)
+    and survey.keeps_zones(rules)
+    and survey.has_tallies(shrunk.zone_tallies)
 }
 
 pub fn shrink(rules: Rules, zones: Zones, original: BandedMap, budget: Size) -> Shrunk
@@ -38,7 +41,7 @@ pub fn shrink(rules: Rules, zones: Zones, original: BandedMap, budget: Size) -> 
   require zones.cells.is_empty() or zones.cells.size == original.width * original.height
   claim if succeeds { result.file.size <= budget }
 
-  claim if succeeds { is_faithful(rules, original, result.file, result.tallies) }
+  claim if succeeds { is_faithful(rules, zones.cells, original, result) }
 
   // It only gives up once its merges have left a map in which no permitted merge remains.
   claim if fails :over_budget(_) { checkpoints.has_met_dead_end(rules, zones, original) }
@@ -76,7 +79,7 @@ fn audited(
   unmerged_size: Size,
 ) -> Shrunk {
   claim result.file == old chosen.packing.file
-  claim is_faithful(rules, original, result.file, result.tallies)
+  claim is_faithful(rules, zones.cells, original, result)
 
   Under { merge_count, packing } = take chosen
   version = Version { original, history, merge_count }
