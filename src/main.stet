@@ -8,7 +8,7 @@ import ./grid { Class, Grid, Zone, band_height }
 import ./map_file
 import ./packed { Unpacker }
 import ./pgm
-import ./piece
+import ./piece { Piece }
 import ./report
 import ./rules { Rules }
 import ./rules_file
@@ -84,6 +84,12 @@ fn read_map(file: cli.File) -> BandedMap {
 }
 
 fn read_zones(file: cli.File, width: Size, height: Size) -> Grid {
+  claim if succeeds {
+    any map_file.read(path) returned found {
+      path == file.path() and result.width == found.width and result.cells == found.cells
+    }
+  }
+
   map = read_map(file)
   if map.width != width or map.height != height {
     fail invalid(file, "it's {map.width} by {map.height} cells, but the map is {width} by {height}")
@@ -223,7 +229,31 @@ fn save_in_bands(take unpacker: Unpacker, out: cli.File) {
   })
 }
 
+spec fn is_piece_of(file: cli.File, options: Cut, part: Piece) -> Bool {
+  any read_file(input) returned contents {
+    any read_zones(zones_file, _, _) returned zones {
+      identical(input, file)
+        and identical(zones_file, options.zones)
+        and packed.decode(contents) returns district
+        and zones.width == district.width
+        and zones.height == district.height
+        and part.is_cut_from(district, zones, options.zone)
+    }
+  }
+}
+
 fn run_cut(file: cli.File, options: Cut) {
+  // What's saved has every cell of the zone, just as the district's file has it.
+  claim before io.save(_, contents, _) {
+    any piece.cut returned some(part) { part.file == contents and is_piece_of(file, options, part) }
+  }
+
+  claim if succeeds {
+    any io.save(path, _, _) returned _ { path == options.out.path() }
+  }
+
+  claim never uses files except [files.read, io.save]
+
   refuse_to_overwrite(file, options.out)
   refuse_to_overwrite(options.zones, options.out)
   contents = read_file(file)
