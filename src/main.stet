@@ -4,7 +4,7 @@ import file_changes
 import io
 import system
 import ./bands { BandedMap }
-import ./grid { Class, Grid, Zone, band_height }
+import ./grid { Class, Grid, band_height }
 import ./map_file
 import ./packed { Unpacker }
 import ./pgm
@@ -32,10 +32,13 @@ data Unpack {
   out: cli.File,  // where to write the PGM file
 }
 
+// A Zone is a byte, so a number that's too high for one would be told that 0 will do.
+type ZoneOption = Int where 1 <= it <= 255
+
 data Cut {
-  zones: cli.File,  // a PGM file whose gray levels are zone numbers
-  zone: Zone,       // the zone to cut out
-  out: cli.File,    // where to write the packed piece
+  zones: cli.File,   // a PGM file whose gray levels are zone numbers
+  zone: ZoneOption,  // the zone to cut out
+  out: cli.File,     // where to write the packed piece
 }
 
 Command is cli.Cli
@@ -237,7 +240,7 @@ spec fn is_piece_of(file: cli.File, options: Cut, part: Piece) -> Bool {
         and packed.decode(contents) returns district
         and zones.width == district.width
         and zones.height == district.height
-        and part.is_cut_from(district, zones, options.zone)
+        and part.is_cut_from(district, zones, u8(options.zone))
     }
   }
 }
@@ -259,12 +262,12 @@ fn run_cut(file: cli.File, options: Cut) {
   contents = read_file(file)
   district = packed.decode(contents) catch e { fail invalid(file, e.message) }
   zones = read_zones(options.zones, district.width, district.height)
-  part = piece.cut(district, zones, options.zone)
+  part = piece.cut(district, zones, u8(options.zone))
     else fail invalid(options.zones, "zone {options.zone} has no cells")
 
   is_stdout_taken = is_standard_output(options.out)
   save_file(options.out, part.file)
-  print_report(report.format_piece(options.zone, part), is_stdout_taken)
+  print_report(report.format_piece(u8(options.zone), part), is_stdout_taken)
 }
 
 fn run(command: Command) {

@@ -328,7 +328,11 @@ test "cut says what's wrong, and writes nothing" with scenarios {
     write_inputs_to_cut()
     command = "cut map.crop --zones zones --zone"
     expect run_command("{command} 3 -o out") == refused(2, "zones: zone 3 has no cells")
-    for zone in [0, 256] { expect run_command("{command} {zone} -o out").exit_code == 2 }
+    for zone in [0, 256] {
+      expect run_command("{command} {zone} -o out")
+        == refused(2, "--zone must be 1 to 255 (see --help)")
+    }
+
     for input in ["map.crop", "zones"] {
       expect run_command("{command} 1 -o ./{input}")
         == refused(2, "./{input}: the output would overwrite an input")
