@@ -57,6 +57,8 @@ fn inside(district: Grid, frame: Frame) -> Grid {
   cells.reserve(frame.width() * frame.height())
   for y in frame.top..frame.bottom {
     invariant cells.size == (y - frame.top) * frame.width()
+
+    // The rows that have been copied are the district's.
     invariant every k in 0..y - frame.top { frame.shows_row(district, cells, k) }
 
     cells.extend(district.row(y)[frame.left..frame.right])

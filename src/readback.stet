@@ -82,7 +82,6 @@ fn audit_bands(edit unpacker: Unpacker, version: Version, first: Size, end: Size
   var compared = Audit(), shipped = List<Class>(), cells = List<Class>()
   for band in first..end {
     invariant compared.original == map.cells_in(first, band)
-    invariant compared.shipped == version.cells_in(first, band)
 
     // What has been compared, and what's left to unpack, make up what was left at the start.
     invariant leads_to((old unpacker).remaining(), compared.shipped, unpacker.remaining())

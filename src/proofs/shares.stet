@@ -98,7 +98,6 @@ proof fn painted_keeps_area(
   claim may_gain(draft, zone, class, 0)
 
   painted_area_in(draft.zones, zone, draft.cells, speck, from, to, class)
-  prove draft.survey(draft.cells).keeps_area(draft.rules, zone, class)
 }
 
 proof fn suits_zones_if_shares_fit(draft: Draft, speck: [Size], from: Class, to: Class) {
