@@ -1,5 +1,5 @@
 # cropmap
-Shrinks a map of crop classes to a budget of bytes, for slow phones. It ranks small patches by the bits saved if a neighbor absorbed them, merges them until the map fits, and codes each cell from its neighbors. Warnings never change, and each crop keeps its area to within a drift that you set.
+Shrinks a map of crop classes to a budget of bytes, for slow phones. It ranks small patches by the bits saved if a neighbor absorbed them, merges them until the map fits, and codes each cell from its neighbors. Warnings never change, and each crop keeps its area to within a drift that you set, in the whole map and in each zone.
 
 ## Try it
     stet build -o tmp/cropmap
@@ -28,6 +28,7 @@ A map is a PGM file (P2 or P5) whose gray levels, from 0 to 255, are the classes
 ## The rules file
     crop 1 rice 2%               # Class 1's cell count may rise or fall by 2%.
     crop 2 cotton 500            # This one's may move by 500 cells.
+    crop 3 soybean 2% zone 5%    # 2% in the whole map, and 5% in each zone.
     other 0 fallow               # Its area isn't protected.
     warning 9 pest               # It's never added or removed.
     allow fallow -> rice cotton  # A cell that began as fallow may end as rice or cotton.
@@ -35,6 +36,22 @@ A map is a PGM file (P2 or P5) whose gray levels, from 0 to 255, are the classes
     speck 8                      # The largest patch to absorb, from 1 to 255 cells. 8 is the default.
 
 Every class in the map has to be listed.
+
+## Zones
+    python3 bench/blocks.py 2000 > tmp/zones.pgm
+    tmp/cropmap shrink tmp/district.pgm --rules example/district.rules --zones tmp/zones.pgm --budget 60000 -o tmp/district.crop
+    tmp/cropmap cut tmp/district.crop --zones tmp/zones.pgm --zone 3 -o tmp/three.crop
+
+The zones are a PGM file of the map's width and height, whose gray levels are zone numbers from 1 to 255. Level 0 is in no zone, and counts only toward the whole map. A zone may have any shape, and several parts.
+
+With `--zones`, each crop's drift holds in every zone as well as in the whole map, and the report has a table for each zone. In a zone, a percent is of the crop's count there, and a number of cells applies as written. A crop's second drift, if it has one, takes the place of its first in the zones.
+
+`cut` packs the smallest rectangle that holds a zone, from any packed map, and prints its size and where its top left cell was, counting from 0. Every cell in it is as in the district's file, whatever its zone, and `unpack` reads it like any other map.
+
+## Limits
+- The search for a map that fits may miss a narrow dip in size, and refuse a budget that its merges passed by. On regular patterns, it can miss by 10% or more.
+- Pure noise is slow, as the times below show.
+- `unpack` and `cut` have no largest map, so give them only your own files. A forged file of 1 KB can make `unpack` take 370 MB, and a larger one more.
 
 ## Speed
 These are for a whole district of 7,000 by 7,000 cells in 14 classes, which takes 2.2 MB with no merges.
@@ -44,6 +61,8 @@ These are for a whole district of 7,000 by 7,000 cells in 14 classes, which take
 | Shrink it to 60% | 1.0 s | 2.7 s | 70 MB |
 | Unpack that | 0.2 s | 0.2 s | 5 MB |
 | Miss a budget | 1.0 s | 3.3 s | 65 MB |
+| Shrink it to 60% in 255 zones | 1.8 s | 3.8 s | 120 MB |
+| Cut one of those zones | 0.3 s | 0.3 s | 110 MB |
 
     python3 bench/whole_district.py 7000 > tmp/whole.pgm
     sh bench/time.sh tmp/cropmap tmp/whole.pgm
@@ -55,21 +74,24 @@ Most of a shrink is spent packing the map about ten times, to find just where it
 
 ### Checked on every run, by checks that are proved
 A failed check would be a bug, and ends the run with a panic and nothing saved. The proofs show that the checks are right and can't be skipped, and not that they always pass.
-- **Before it saves,** `shrink` unpacks its own bytes and audits them against the cells that it read. So any file that it saves fits the budget, and when it's read from its start, gives a map of the original's shape in which no warning was added or removed, every changed cell made a permitted change from its original class, and every crop is within its drift. The audit reads the file in sections, but that's proved to give the same map, whatever the packer's bookmarks say.
-- **The audit** accepts just the maps that keep those three rules. Its counts of each class's cells before, lost, gained and after are exact, and they're what the report is given.
-- **Before it gives up,** `shrink` searches the map that all its merges leave. The search passes just when that map keeps the rules and has no permitted merge, as src/patches.stet defines one. It gets that map from the history of merges, which is only tested. Nothing proves that the map was over the budget all along, and it may not have been, since it's only measured after some of the merges.
+- **Before it saves,** `shrink` unpacks its own bytes and audits them against the cells that it read. So any file that it saves fits the budget, and when it's read from its start, gives a map of the original's shape in which no warning was added or removed, every changed cell made a permitted change from its original class, and every crop is within its drift, in the whole map and in every zone that was read. The audit reads the file in sections, but that's proved to give the same map, whatever the packer's bookmarks say.
+- **The audit** accepts just the maps that keep those three rules. Its counts of each class's cells before, lost, gained and after are exact, for the whole map and for each zone, and they're what the report is given.
+- **Before it gives up,** `shrink` searches the map that all its merges leave. The search passes just when that map keeps the rules and has no permitted merge, as src/patches.stet defines one, which includes having room in the zones. It gets that map from the history of merges, which is only tested. Nothing proves that the map was over the budget all along, and it may not have been, since it's only measured after some of the merges.
+- **Before it saves,** `cut` unpacks its own bytes too. So any file that it saves unpacks to a rectangle of the district's cells, and that rectangle is proved to hold all of the zone.
 
 ### Proved
 - **Reading.** No map file can crash its reader, whole or in pieces, and no rules file can crash its parser, short of running out of memory. Reading a map in pieces accepts the same files as parsing it whole, and gives the same cells, if the file doesn't change meanwhile. A binary map's cells are the bytes after its header.
 - **Keeping the map.** The runs read back as the cells that were read, and the areas are theirs. A map is refused for its classes just when it has one that the rules don't list.
-- **Drift.** The ranking hands out no merge that would take a crop past its drift, by its own counts. That the merger records each merge there, and changes just those cells, is only tested.
+- **Drift.** The ranking hands out no merge that would take a crop past its drift, and none is recorded that would do so in a zone. Both go by their own counts. That the merger counts each zone's cells rightly, records each merge, and changes just those cells, is only tested.
 - **Coding.** Unpacking undoes packing, for any rows that are packed as one band (src/round_trip.stet). That covers the tuned code that asks about the cells, learns the odds and codes the answers, in both directions. It stops short of a whole file: the header, the passing of bands between cores, and repacking from a bookmark are only tested, and checked by the audit.
-- **Saving.** A shrink doesn't succeed without saving a map to the output. The exit codes are only tested.
+- **Saving.** A shrink or a cut doesn't succeed without saving a map to the output. The exit codes are only tested.
 - **Unpacking.** A file gives the same rows whatever bands it's read in, and none unless its checksum is right.
 
 ### Only tested
-- Every merge is a permitted one and none is overlooked, so the checks above pass. Each step is compared with a plain search that shares no code with the merger or the audit, on generated maps with warnings, up to 255 classes and `speck 255`. test/random_maps.py also shrinks maps of many shapes, of up to about 500,000 cells, as far as they go.
+- Every merge is a permitted one and none is overlooked, so the checks above pass. Each step is compared with a plain search that shares no code with the merger or the audit, on generated maps with zones and without, warnings, up to 255 classes and `speck 255`. test/random_maps.py also shrinks maps of many shapes, of up to about 500,000 cells, as far as they go.
 - The savings, the order of merges, the file and the size in a refusal are those of the plain version in src/reference. So is the packed format, which the proofs take from this program's own unpacker.
+- A merge that a zone holds back is made once it has room. One zone over the whole map, with no second drifts, changes no file.
+- A piece is the smallest rectangle around its zone, has the bytes that `shrink` would write for it, and is where `cut` says.
 - The estimates of bits saved, the ranking, and that merging stops once the map fits.
 - On 60 small maps of orchards, the search comes within a byte of the least size after any merge. On other maps it can miss by more.
 - A file that's damaged or cut short is refused, and `unpack` writes the rows that it gets. Nothing proves that a forged file can't crash it.
