@@ -1,7 +1,7 @@
 # Notes
 
 ## Open questions
-None.
+- Should a map that fits as it is be sent unswept, if the sweep takes it over the budget and no later merge brings it back? That can happen where the specks make a regular pattern. The ticket has the sweep run even if the map fits, so for now the budget is refused, and the refusal names a size that's met with the sweep.
 
 ## Rules that must always hold
 1. A warning is on the phone's map exactly where it was on the original: none is added, removed or turned into another.
@@ -11,6 +11,8 @@ None.
 5. The command gives up on a budget only when no merge remains that the rules and the zones permit, and then it says so.
 6. A file that was cut short or damaged on its way is refused, and isn't shown as a different map.
 7. A zone's file has every cell of that zone, warnings included, exactly as the district's file has it.
+8. With `sweep N`, if the swept map fits, no patch of more than N cells is absorbed.
+9. Without `sweep`, files and reports are as they were before the rules could have one.
 
 ## Other rules that a user would notice
 - Cells make a patch, and patches are neighbors, only where they share a side. A patch is absorbed whole, and may be absorbed again if it's still a speck.
@@ -24,7 +26,10 @@ None.
 - Savings are estimates from the original map. Merges that seem to save nothing are tried last, since they may open the way for others.
 - The search is greedy, and measures the size only at some points. Before it gives up, it closes in on the smallest that it sees among the last merges. So the size in a refusal is a budget that will be met, but a smaller map may exist, even between two of those points.
 - A missed budget writes nothing.
-- A map that already fits isn't changed. The same inputs always give the same file.
+- The sweep is over when no speck of N cells or fewer has a permitted merge. It keeps every rule that other merges do, and makes even those that add bytes. None of it is undone to meet a budget.
+- A speck that drift still holds back when the sweep is over may be absorbed later, once a larger one has made room. That merge isn't counted as the sweep's.
+- After a sweep, the larger specks are ranked as they then are. Permissions, drifts and the prices behind the savings still go by the original map.
+- Without a sweep, a map that already fits isn't changed. The same inputs always give the same file.
 - A rules file that allows a change to or from a warning is refused, and so is an output that's one of the inputs.
 - The output can't be a named pipe or a shell's `>(…)`. To use a pipe, write to /dev/stdout.
 - A text map needn't end with a blank, so one that's cut inside its last number is read with that cell wrong.
