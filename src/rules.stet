@@ -21,6 +21,7 @@ pub type SpeckSize = u8 where it >= 1
 pub data Rules {
   classes: List<ClassRule?>,  // A class that the rules don't list is none.
   max_speck: SpeckSize = 8,   // A patch with more cells than this is never absorbed.
+  sweep: SpeckSize? = none,   // Specks of up to this many cells go first, even if the map fits.
 } where classes.size == class_count
 
 // Returns how many cells a crop of this many may gain or lose.

@@ -6,6 +6,7 @@
 //   other 0 fallow
 //   allow fallow -> rice  one class, and each that it may become
 //   speck 8               the most cells that a patch may have and still be absorbed
+//   sweep 2               specks of up to this many cells are absorbed first, even if the map fits
 must only panic explicitly
 
 import ./grid { Class, class_count }
@@ -32,17 +33,19 @@ pub fn parse(text: Str) -> Rules fails Invalid {
       if max_speck is not none { fail Mistake { message: "speck is given twice" } }
       max_speck = parse_speck(size) else fail Mistake { message: "a speck has from 1 to 255 cells" }
     }
-    [] | ["allow", _, "->", _, ..] => {}
+    [] | ["allow", _, "->", _, ..] | ["sweep", _] => {}
     [keyword, ..] => fail Mistake { message: "expected {expected_form(keyword)}" }
   })
 
-  each_line(text, words => {
-    if words is ["allow", from, "->", ..] {
-      for to in words[3..] { allow(edit parsed, from, to) }
-    }
+  if max_speck is some(size) { parsed.max_speck = size }
+
+  // These lines depend on others, which may come after them.
+  each_line(text, words => match words {
+    ["allow", from, "->", ..] => for to in words[3..] { allow(edit parsed, from, to) }
+    ["sweep", size] => set_sweep(edit parsed, size)
+    else => {}
   })
 
-  if max_speck is some(size) { parsed.max_speck = size }
   parsed
 }
 
@@ -52,7 +55,8 @@ table expected_form(keyword: Str) -> Str {
   "other"   => "other NUMBER NAME"
   "allow"   => "allow NAME -> NAME..."
   "speck"   => "speck CELLS"
-  else      => "crop, warning, other, allow or speck"
+  "sweep"   => "sweep CELLS"
+  else      => "crop, warning, other, allow, speck or sweep"
 }
 
 fn each_line(text: Str, handle: fn([Str]) fails Mistake) fails Invalid {
@@ -75,6 +79,15 @@ fn allow(edit parsed: Rules, from_name: Str, to_name: Str) {
   to = find_changeable(parsed, to_name)
   edit rule = parsed.classes[from] else panic("a class with a name is listed")
   rule.may_become.push(to)
+}
+
+fn set_sweep(edit parsed: Rules, text: Str) {
+  if parsed.sweep is not none { fail Mistake { message: "sweep is given twice" } }
+  if parse_speck(text) is some(size) and size <= parsed.max_speck {
+    parsed.sweep = size
+  } else {
+    fail Mistake { message: "sweep is from 1 to the size of a speck, which is {parsed.max_speck}" }
+  }
 }
 
 fn find_changeable(parsed: Rules, name: Str) -> Class {

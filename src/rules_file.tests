@@ -39,7 +39,7 @@ fn mistake_in(line: Str) -> Text {
 }
 
 test "mistakes are named, with their line" {
-  expect mistake_in("rice 1") == "expected crop, warning, other, allow or speck"
+  expect mistake_in("rice 1") == "expected crop, warning, other, allow, speck or sweep"
   expect mistake_in(
     "crop 3 wheat {each("", "zone 5", "2% zone", "2% 5%", "2% zones 5", "2 zone 5 zone 6")}"
   ) == "expected crop NUMBER NAME DRIFT [zone DRIFT]"
@@ -67,6 +67,21 @@ test "the size of a speck" {
   expect parse("speck 1\nspeck 2") fails Invalid { line_number: 2, message: "speck is given twice" }
 }
 
+test "a sweep is from 1 to the size of a speck, wherever that's given" {
+  expect parse(sample).sweep is none
+  expect parse("sweep 1").sweep == 1 and parse("sweep 8").sweep == 8
+  expect parse(each("sweep 255\nspeck 255", "speck 255\nsweep 255")).sweep == 255
+
+  range = "sweep is from 1 to the size of a speck, which is"
+  expect mistake_in("sweep {each("0", "9", "256", "-1", "1.5", "two")}") == "{range} 8"
+  expect mistake_in("sweep 3\nspeck 2") == "{range} 2"
+}
+
+test "a sweep has one size, and is given once" {
+  expect mistake_in(each("sweep", "sweep 1 2")) == "expected sweep CELLS"
+  expect parse("sweep 1\nsweep 1") fails Invalid { line_number: 2, message: "sweep is given twice" }
+}
+
 fn written(drift: Drift) -> Text {
   match drift {
     :cells(cells) => "{cells}"
@@ -88,9 +103,15 @@ test "any rules read back, in either order" (
   kinds: List<(Class, Kind)>,
   changes: List<(u8, u8)>,
   max_speck: SpeckSize,
+  sweep: SpeckSize?,
 ) {
   var expected = Rules { classes: List.filled(class_count, none), max_speck }
   var lines: List<Text> = ["speck {max_speck}"], changeable = List<Class>(), permissions = ""
+  if sweep is some(size) and size <= max_speck {
+    expected.sweep = size
+    lines.push("sweep {size}")
+  }
+
   for (class, kind) in kinds {
     if expected.classes[class] is not none { continue }
     expected.classes[class] = ClassRule { name: "c{class}", kind }
