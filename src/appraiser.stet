@@ -4,6 +4,7 @@ import ./bands { BandedMap }
 import ./blocks
 import ./canvas { Canvas, Code, Palette }
 import ./grid { Class, Point }
+import ./history { Version }
 import ./levels { Levels, Merge }
 import ./prices { Prices, Scene }
 import ./rules { Rules, SpeckSize }
@@ -19,6 +20,13 @@ pub inline fn CodeSet.has(self, code: Code) -> Bool { (@bits[code / 64] >> (code
 pub fn CodeSet.keep_only(edit self, other: CodeSet) {
   for k in 0..4 { @bits[k] &= other.bits[k] }
 }
+
+// A speck that has absorbed others has cells of several original classes. If that narrows what it
+// may become, it's listed here by the index of its first cell.
+pub type Narrowed = Map<Size, CodeSet>
+
+// The sizes of speck to look for.
+pub data Sizes { above: u8 = 0, up_to: SpeckSize }
 
 // None of this changes, so all cores share it.
 pub type Appraiser {
@@ -41,21 +49,31 @@ pub fn Appraiser.new(rules: Rules, original: BandedMap) -> Appraiser {
   Appraiser { max_speck: rules.max_speck, permitted, prices: Prices(original, palette) }
 }
 
-// Returns the merges of every speck in a map that has had none yet, in reading order.
-pub fn Appraiser.all_merges(self, original: BandedMap, map: Canvas) -> List<Levels> {
-  parallel.map(original.sections(scanning_parts), ((first, end)) => {
-    var found = Levels(), tracer = Tracer(@max_speck), firsts = List<Size>(), merges = List<Merge>()
-    var cells = List<Class>(), above = List<Class>(), y = first * original.band_height
-    if first > 0 { original.read_band(first - 1, edit cells) }
+// Returns the merges of every speck of these sizes, in reading order. `map` shows this version.
+pub fn Appraiser.all_merges(
+  self,
+  version: Version,
+  map: Canvas,
+  sizes: Sizes,
+  narrowed: Narrowed,
+) -> List<Levels> {
+  parallel.map(version.original.sections(scanning_parts), ((first, end)) => {
+    var found = Levels(), tracer = Tracer(sizes.up_to)
+    var firsts = List<Size>(), merges = List<Merge>()
+    var cells = List<Class>(), above = List<Class>(), y = first * version.original.band_height
+    if first > 0 { version.read_band(first - 1, edit cells) }
     above.extend(cells.last_items(map.width))
     for band in first..end {
-      original.read_band(band, edit cells)
+      version.read_band(band, edit cells)
       for row in cells.chunks(map.width) {
         if y % 8 == 0 { map.prefetch_rows(y + 16) }
         specks.list_firsts(above, row, edit firsts)
         merges.clear()
-        @add_for_row(map, y, firsts, edit tracer, edit merges)
-        for merge in merges { found.add(merge) }
+        @add_for_row(map, y, firsts, narrowed, edit tracer, edit merges)
+        for merge in merges {
+          if merge.size > sizes.above { found.add(merge) }
+        }
+
         above.clear()
         above.extend(row)
         y += 1
@@ -71,15 +89,16 @@ simd fn Appraiser.add_for_row(
   map: Canvas,
   y: Size,
   firsts: [Size],
+  narrowed: Narrowed,
   edit tracer: Tracer,
   edit merges: List<Merge>,
 ) {
   for x in firsts {
     first = Point { x, y }
-    glance = specks.glance(map, first, @max_speck)
+    glance = specks.glance(map, first, tracer.max_size)
     if glance is :no_new_speck { continue }
 
-    allowed = @permitted[map.code_at(first)]
+    allowed = narrowed.get(map.index(first)) else @permitted[map.code_at(first)]
     if glance is :compact(speck) and @add_for_compact(map, first, speck, allowed, edit merges) {
       continue
     }

@@ -60,7 +60,7 @@ pub fn reach(rules: Rules, zones: Zones, original: BandedMap, budget: Size) -> R
 
   if early is some(:fits(packing)) { return unchanged(original, packing) }
 
-  var merger = Merger(rules, zones, original, judge)
+  var merger = Merger(rules, zones, original, judge, rules.max_speck)
   likely_goal = likely_need(estimate, budget).round_up(stride(estimate) + 1)
   (unmerged, _) = parallel.both_complete(
     () => early else pack_unmerged(original, budget),

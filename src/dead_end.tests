@@ -86,7 +86,7 @@ test "it agrees with a search of all merges, after each merge" (blotches: Blotch
   (farm, whole) = (recipe.rules(), blotches.grid(5))
   original = BandedMap.of(whole, 2)
   zones = Zones(samples.zoning(whole, each(0, 3), recipe.seed))
-  var merger = Merger(farm, zones, original, Appraiser(farm, original))
+  var merger = Merger(farm, zones, original, Appraiser(farm, original), farm.max_speck)
   loop {
     merger.pause()
     merge_count = merger.history.merge_count()

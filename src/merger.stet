@@ -4,16 +4,19 @@
 // whenever it grows or a cell beside it changes. Merges that are out of date stay there too, and
 // are dropped when their turn comes. The ranking only knows the whole map's drifts, so a merge that
 // it hands out may yet be held back by a zone, and then it's in the zones' lines instead.
-import ./appraiser { Appraiser, CodeSet }
+//
+// For a sweep, it begins with only the smaller specks, and treats the rest as large patches until
+// they're admitted. Ranking those again for every lone cell beside them would be slow.
+import ./appraiser { Appraiser, Narrowed, Sizes }
 import ./bands { BandedMap }
 import ./blocks { Block, Shape }
 import ./canvas { Canvas }
 import ./grid { Point }
-import ./history { History }
+import ./history { History, Version }
 import ./levels { Merge }
 import ./prices { Scene }
 import ./ranking { Ranking }
-import ./rules { Rules }
+import ./rules { Rules, SpeckSize }
 import ./specks { Tracer }
 import ./zone_lines { ZoneLines }
 import ./zones { Shares, Zones }
@@ -26,9 +29,8 @@ pub type Merger {
   ranking: Ranking,
   zones: read Zones,
   zone_lines: ZoneLines,
-  // A speck that has absorbed others has cells of several original classes. If that narrows what it
-  // may become, it's listed here by the index of its first cell.
-  narrowed: Map<Size, CodeSet> = Map(),
+  narrowed: Narrowed = Map(),
+  swept: List<Merge> = [],    // the merges made while larger specks wait
   speck: List<Point> = [],    // the cells of the merge in hand
   rim: List<Point> = [],      // the cells beside those, some more than once
   shares: Shares = Shares(),  // how many of the speck's cells are in each zone
@@ -36,27 +38,65 @@ pub type Merger {
   is_finished: Bool = false,
 }
 
+// Specks of more than `max_size` cells wait for `admit_larger_specks`.
 pub fn Merger.new(
   rules: Rules,
   zones: Zones,
   original: BandedMap,
   take judge: Appraiser,
+  max_size: SpeckSize,
 ) -> Merger {
   from zones
 
-  map = Canvas(original)
+  (map, history) = (Canvas(original), History(original))
+  unmerged = Version { original, history, merge_count: 0 }
+  merges = judge.all_merges(unmerged, map, Sizes { up_to: max_size }, Map())
   Merger {
-    ranking: Ranking(rules, original.areas, judge.all_merges(original, map)),
+    ranking: Ranking(rules, original.areas, merges),
     zones,
     zone_lines: ZoneLines(rules, zones.areas(original)),
     map,
-    history: History(original),
+    history,
     appraiser: judge,
-    tracer: Tracer(rules.max_speck),
+    tracer: Tracer(max_size),
   }
 }
 
-// Makes the best permitted merge. Returns false if none remains.
+fn Merger.has_waiting_specks(self) -> Bool { @tracer.max_size < @appraiser.max_speck }
+
+// Ranks the specks that have waited, as they now are. No smaller one may have a merge left.
+pub fn Merger.admit_larger_specks(edit self, original: BandedMap) {
+  if not @has_waiting_specks() { return }
+
+  sizes = Sizes { above: @tracer.max_size, up_to: @appraiser.max_speck }
+  @tracer = Tracer(sizes.up_to)
+  for merge in replace(edit @swept, []) { @narrow_by(merge) }
+
+  @history.file_recent()
+  latest = Version { original, history: @history, merge_count: @history.merge_count() }
+  @ranking.refill(@appraiser.all_merges(latest, @map, sizes, @narrowed))
+}
+
+// The speck that now has a merge's cells may only become what their old class may.
+fn Merger.narrow_by(edit self, merge: Merge) {
+  seed = @map.point(merge.seed)
+  own = @appraiser.permitted[@map.code_at(seed)]
+  var allowed = copy own
+  allowed.keep_only(@appraiser.permitted[@map.palette.codes[merge.from]])
+  if allowed == own { return }
+
+  @tracer.each_speck_at(@map, [seed], cells => {
+    @narrowed.get_or_insert(first_index(@map, cells), own).keep_only(allowed)
+  })
+}
+
+inline fn first_index(map: Canvas, cells: [Point]) -> Size {
+  var first = map.index(cells[0])
+  for point in cells { first = min(first, map.index(point)) }
+  first
+}
+
+// Makes the best permitted merge. Returns false if none remains, apart from the specks that wait.
 pub fn Merger.merge_next(edit self) -> Bool {
   while @next_with_room() is some(merge) {
     // The best merges are all over the map, so their cells are fetched some turns early.
@@ -71,7 +111,7 @@ pub fn Merger.merge_next(edit self) -> Bool {
     }
   }
 
-  @is_finished = true
+  @is_finished = not @has_waiting_specks()
   false
 }
 
@@ -202,6 +242,7 @@ inline fn Merger.record(edit self, merge: Merge, saving: i32) {
   proved require @zones.is_empty() or @zone_lines.has_room_for(merge, @shares)
 
   @history.end_merge(merge.from, merge.to, merge.size, saving)
+  if @has_waiting_specks() { @swept.push(merge) }
   @ranking.record(merge)
   if not @zones.is_empty() { @zone_lines.record(merge, @shares, @ranking.rooms) }
 }
@@ -211,8 +252,8 @@ fn Merger.rank_rim(edit self, merge: Merge) {
   @offers.clear()
   @tracer.each_speck_at(@map, @rim, cells => {
     code = @map.code_at(cells[0])
-    var first = @map.index(cells[0]), allowed = @appraiser.permitted[code]
-    for point in cells { first = min(first, @map.index(point)) }
+    first = first_index(@map, cells)
+    var allowed = @appraiser.permitted[code]
 
     if code == @map.palette.codes[merge.to] {
       // This is the speck that has just grown.

@@ -8,7 +8,7 @@ import ./samples { Blotches, Farm, drawn }
 
 fn merger_of(farm: Rules, zones: Zones, original: Grid) -> Merger {
   banded = BandedMap.of(original, 4)
-  Merger(farm, zones, banded, Appraiser(farm, banded))
+  Merger(farm, zones, banded, Appraiser(farm, banded), farm.sweep else farm.max_speck)
 }
 
 fn fully_merged(rules_text: Str, picture: Str, zoning: Str = "") -> Grid {
@@ -16,6 +16,8 @@ fn fully_merged(rules_text: Str, picture: Str, zoning: Str = "") -> Grid {
   original = drawn(picture)
   zones = if zoning.is_empty() { Zones() } else { Zones(drawn(zoning).cells) }
   var merger = merger_of(farm, zones, original)
+  while merger.merge_next() {}
+  merger.admit_larger_specks(BandedMap.of(original, 4))
   while merger.merge_next() {}
   plain.grid_of(merger.map)
 }
@@ -64,6 +66,18 @@ test "a crop with a percent doesn't enter a zone that had none of it" {
   expect fully_merged("crop 1 a 1; other 2 b; allow b -> a", "112", "112") == drawn("111")
 }
 
+test "a patch that outgrows the sweep remembers what its cells may become" {
+  farm = "{abc}; allow a -> b; allow b -> c; sweep 1"
+  expect fully_merged(farm, each("122233", "212233")) == drawn("222233")
+  expect fully_merged("{farm}; allow a -> c", "12233") == drawn("33333")
+}
+
+test "a speck that the sweep had no room for is absorbed once a larger one makes room" {
+  farm = "other 1 a; crop 2 b {each("1 zone 9", "9 zone 1")}; other 3 c; warning 9 pest"
+  changes = "allow b -> a; allow c -> b; speck 2; sweep 1"
+  expect fully_merged("{farm}; {changes}", "212933222", "111111111") == drawn("111922222")
+}
+
 // Returns each map that one permitted merge could make, by trying them all.
 fn possible_merges(farm: Rules, zones: Zones, original: Grid, grid: Grid) -> List<Grid> {
   plain.permitted_merges(farm, zones.cells, original, grid).map(merge => merge.applied_to(grid))
@@ -78,12 +92,7 @@ test "every step is a permitted merge, and they end only when none remains" (
   original = blotches.grid(5)
   zones = Zones(samples.zoning(original, each(0, 3), recipe.seed))
   var merger = merger_of(farm, zones, original)
-  loop {
-    possible = possible_merges(farm, zones, original, plain.grid_of(merger.map))
-    expect merger.merge_next() == not possible.is_empty()
-    if possible.is_empty() { break }
-    expect possible.has(plain.grid_of(merger.map))
-  }
+  expect_permitted_merges(edit merger, farm, zones, original)
 }
 
 // Sizes come from the seed, since generated ones would mostly be small.
@@ -111,6 +120,32 @@ test "so it is on a district with warnings, any number of classes and specks of 
   expect plain.permitted_merges(farm, zones.cells, original, before) == []
 }
 
+// Makes all the merges that there are, which have to be those that these rules permit.
+fn expect_permitted_merges(edit merger: Merger, farm: Rules, zones: Zones, original: Grid) {
+  loop {
+    possible = possible_merges(farm, zones, original, plain.grid_of(merger.map))
+    expect merger.merge_next() == not possible.is_empty()
+    if possible.is_empty() { break }
+    expect possible.has(plain.grid_of(merger.map))
+  }
+}
+
+test "so it is in a sweep, for specks of its size, and then for all" (
+  blotches: Blotches,
+  recipe: Farm,
+) {
+  set_time_limit(120s)
+  farm = samples.with_sweep(recipe.rules(), blotches.seed)
+  original = blotches.grid(5)
+  zones = Zones(samples.zoning(original, each(0, 3), recipe.seed))
+  var merger = merger_of(farm, zones, original)
+  max_speck = farm.sweep else panic("it has a sweep")
+  expect_permitted_merges(edit merger, Rules { ..farm, max_speck }, zones, original)
+  if max_speck < farm.max_speck { merger.pause() }  // It mustn't free the map while specks wait.
+  merger.admit_larger_specks(BandedMap.of(original, 4))
+  expect_permitted_merges(edit merger, farm, zones, original)
+}
+
 fn saving_of(prices: reference_prices.Prices, original: Grid, merged: Grid) -> Int {
   changed = List
     .filled_by(original.cells.size, at => original.point(at))
@@ -135,6 +170,13 @@ test "the first merge saves as much as any could" (blotches: Blotches, recipe: F
 fn expect_same_merges(farm: Rules, zones: Zones, original: Grid) {
   var merger = merger_of(farm, zones, original)
   var expected = reference.Merger(farm, original, zones.cells)
+  expect_in_step(edit merger, edit expected)
+  merger.admit_larger_specks(BandedMap.of(original, 4))
+  expected.end_sweep()
+  expect_in_step(edit merger, edit expected)
+}
+
+fn expect_in_step(edit merger: Merger, edit expected: reference.Merger) {
   while expected.merge_next() {
     expect merger.merge_next()
     expect merger.history.total_saving == expected.draft.saving_after(expected.draft.merge_count)
@@ -163,4 +205,14 @@ test "so are those of a district, with few classes or many, and specks small or 
     Zones(samples.zoning(original, each(0, 2, 255), u32(class_count))),
     original,
   )
+}
+
+test "so are those of a sweep, and those after it" (seed: u32) {
+  set_time_limit(120s)
+  var rng = random.new(seed)
+  class_count = [3, 14, 40][rng.below(3)]
+  farm = samples.district_rules(class_count, u8([8, 30, 255][rng.below(3)]), seed: seed)
+  original = samples.district(20 + rng.below(60), 10 + rng.below(15), class_count, seed)
+  zones = Zones(samples.zoning(original, each(0, 3), seed))
+  expect_same_merges(samples.with_sweep(farm, seed), zones, original)
 }

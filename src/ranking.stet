@@ -53,6 +53,12 @@ pub fn Ranking.new(rules: Rules, areas: Areas, take parts: List<Levels>) -> Rank
 
 pub fn Ranking.add(edit self, merge: Merge) { @queue.push(merge) }
 
+// Adds many merges at once, after `next` has run out. Those in the lines go on waiting.
+pub fn Ranking.refill(edit self, take parts: List<Levels>) {
+  if @queue.pop() is not none { panic("the ranking is only refilled once it has run out") }
+  @queue = Queue(parts)
+}
+
 // Removes and returns a merge that there's room for, or returns none if there's no such merge.
 pub fn Ranking.next(edit self) -> Merge? {
   claim if result is some(merge) { @has_room_for(merge) }

@@ -119,6 +119,12 @@ pub fn Farm.rules(self) -> Rules {
   Rules { classes, max_speck: u8(@max_speck) }
 }
 
+// Adds a sweep, more often a small one than not, if a speck may be that large.
+pub fn with_sweep(take farm: Rules, seed: u32) -> Rules {
+  farm.sweep = min(u8([1, 2, 1, 3, 9, 255][seed % 6]), farm.max_speck)
+  farm
+}
+
 // Rules for `district`, in which every fifth class is a warning, and the other odd ones are crops.
 // Five changes in six are allowed, even to and from the warnings.
 pub fn district_rules(

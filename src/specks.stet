@@ -88,7 +88,12 @@ pub simd fn list_firsts(above: [Class], row: [Class], edit firsts: List<Size>) {
 type Mark = unknown | traced | large
 
 // The marks are for a square that wraps around, and has room for a speck and those beside it.
-pub type Tracer { max_size: SpeckSize, side: Size, marks: List<Mark>, traced: List<Point> }
+pub type Tracer {
+  pub readonly max_size: SpeckSize,
+  side: Size,
+  marks: List<Mark>,
+  traced: List<Point>,
+}
 
 pub fn Tracer.new(max_size: SpeckSize) -> Tracer {
   side = 1 << u64(3 * Int(max_size) + 8).bit_width()

@@ -53,7 +53,8 @@ pub type Merger {
 
 pub fn Merger.new(rules: Rules, original: Grid, zones: [u8] = []) -> Merger {
   appraiser = Appraiser { rules, original, prices: Prices(original) }
-  var finder = Finder(original, rules.max_speck), ranking = Ranking(rules, original.areas())
+  var finder = Finder(original, rules.sweep else rules.max_speck)
+  var ranking = Ranking(rules, original.areas())
   finder.each_speck(
     original,
     speck => appraiser.each_merge(original, speck, merge => ranking.add(merge)),
@@ -65,6 +66,16 @@ pub fn Merger.new(rules: Rules, original: Grid, zones: [u8] = []) -> Merger {
     ranking,
     zoning: Zoning(rules, original, zones),
   }
+}
+
+// Until this is called, only the specks that the sweep takes are ranked.
+pub fn Merger.end_sweep(edit self) {
+  swept_size = @appraiser.rules.sweep else return
+  @finder = Finder(@draft.grid, @appraiser.rules.max_speck)
+  @finder.each_speck(@draft.grid, speck => {
+    if speck.size <= swept_size { return }
+    @appraiser.each_merge(@draft.grid, speck, merge => @ranking.add(merge))
+  })
 }
 
 // Makes the best permitted merge. Returns false if none remains.
