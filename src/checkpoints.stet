@@ -2,7 +2,7 @@
 //
 // Packing is the only way to learn an exact size, and reads the whole map, so it's done sparingly.
 // Neither the merges nor the checkpoints depend on the budget. So the smallest size that one run
-// reports is a budget that another will meet.
+// reports is a budget that another will meet. A sweep is never undone, so the search starts there.
 //
 // Guesses at what will fit only decide which work is done at the same time. They never change the
 // answer.
@@ -14,7 +14,7 @@ import ./history { History, Version }
 import ./merger { Merger }
 import ./packer { Packed, Packing }
 import ./prices { units_per_byte }
-import ./rules { Rules }
+import ./rules { Rules, SpeckSize }
 import ./zones { Zones }
 
 // There's a checkpoint each time the estimated savings grow by this part of the original's size.
@@ -28,8 +28,14 @@ const flatness = 256
 pub data Under { merge_count: Size, packing: Packing }
 pub data Over { merge_count: Size, size: Size }
 
-// The map came to fit after `over`, unless it needed no merges.
-pub data Reached { history: History, unmerged_size: Size, over: Over?, under: Under }
+// The map came to fit after `over`, unless it needed no merges beyond the sweep's.
+pub data Reached {
+  history: History,
+  unmerged_size: Size,
+  swept_count: Size,
+  over: Over?,
+  under: Under,
+}
 
 // No permitted merge remains.
 pub data OverBudget { smallest_size: Size }
@@ -47,6 +53,8 @@ pub spec fn has_met_dead_end(rules: Rules, zones: Zones, original: BandedMap) ->
 pub fn reach(rules: Rules, zones: Zones, original: BandedMap, budget: Size) -> Reached
     fails OverBudget {
   claim if fails { has_met_dead_end(rules, zones, original) }
+
+  if rules.sweep is some(size) { return sweep_and_reach(rules, zones, original, size, budget) }
 
   // Few maps need a bit for each cell.
   var early = pack_unmerged_if(original.width * original.height / 8 <= budget, original, budget)
@@ -69,16 +77,48 @@ pub fn reach(rules: Rules, zones: Zones, original: BandedMap, budget: Size) -> R
 
   match take unmerged {
     :fits(packing) => unchanged(original, packing)
-    :over(size) => try_checkpoints(merger, rules, zones, original, size, budget)
+    :over(size) => {
+      try_checkpoints(merger, rules, zones, original, size, Over { merge_count: 0, size }, budget)
+    }
+  }
+}
+
+fn sweep_and_reach(
+  rules: Rules,
+  zones: Zones,
+  original: BandedMap,
+  max_size: SpeckSize,
+  budget: Size,
+) -> Reached fails OverBudget {
+  claim if fails { has_met_dead_end(rules, zones, original) }
+
+  var merger = Merger(rules, zones, original, Appraiser(rules, original), max_size)
+  (unmerged_size, _) = parallel.both_complete(
+    () => pack_unmerged(original, budget: 0).size(),
+    () => while merger.merge_next() {},
+  )
+
+  merger.pause()
+  swept_count = merger.history.merge_count()
+  swept =
+    packer.pack(Version { original, history: merger.history, merge_count: swept_count }, budget)
+  match take swept {
+    :fits(packing) => {
+      under = Under { merge_count: swept_count, packing }
+      Reached { history: merger.into_history(), unmerged_size, swept_count, over: none, under }
+    }
+    :over(size) => {
+      merger.admit_larger_specks(original)
+      start = Over { merge_count: swept_count, size }
+      try_checkpoints(merger, rules, zones, original, unmerged_size, start, budget)
+    }
   }
 }
 
 fn stride(unmerged_size: Size) -> Int { unmerged_size * units_per_byte / checkpoints_per_map }
 
 // Merges save a little more than their estimates, since the coder learns that specks are rarer.
-fn likely_need(unmerged_size: Size, budget: Size) -> Int {
-  max(unmerged_size - budget, 0) * units_per_byte * 15 / 16
-}
+fn likely_need(size: Size, budget: Size) -> Int { max(size - budget, 0) * units_per_byte * 15 / 16 }
 
 fn pack_unmerged(original: BandedMap, budget: Size) -> Packed {
   history = History(original)
@@ -92,23 +132,27 @@ fn pack_unmerged_if(is_likely_to_fit: Bool, original: BandedMap, budget: Size) -
 fn unchanged(original: BandedMap, take packing: Packing) -> Reached {
   unmerged_size = packing.file.size
   under = Under { merge_count: 0, packing }
-  Reached { history: History(original), unmerged_size, over: none, under }
+  Reached { history: History(original), unmerged_size, swept_count: 0, over: none, under }
 }
 
-data Checkpoint { merge_count: Size = 0, saving: Int = 0 }
+// The saving is counted from the start of the search.
+data Checkpoint { merge_count: Size, saving: Int = 0 }
 
+// `start` is the swept map, or the original if there's no sweep.
 fn try_checkpoints(
   take merger: Merger,
   rules: Rules,
   zones: Zones,
   original: BandedMap,
   unmerged_size: Size,
+  start: Over,
   budget: Size,
 ) -> Reached fails OverBudget {
   claim if fails { has_met_dead_end(rules, zones, original) }
 
-  unmerged = Over { merge_count: 0, size: unmerged_size }
-  var latest = Checkpoint {}, misses: List<Over> = [unmerged], is_last_round = false
+  swept_count = start.merge_count
+  var latest = Checkpoint { merge_count: swept_count }
+  var misses: List<Over> = [start], is_last_round = false
   while not is_last_round {
     // All the checkpoints up to the first that's likely to fit are packed at once.
     var counts = List<Size>()
@@ -116,19 +160,21 @@ fn try_checkpoints(
       is_last_round = not latest.advance(edit merger, stride(unmerged_size))
       if is_last_round { break }
       counts.push(latest.merge_count)
-      if latest.saving >= likely_need(unmerged_size, budget) { break }
+      if latest.saving >= likely_need(start.size, budget) { break }
     }
 
     merger.pause()
     if first_to_fit(original, merger.history, counts, budget, edit misses) is some(under) {
-      return Reached { history: merger.into_history(), unmerged_size, over: misses.last(), under }
+      history = merger.into_history()
+      return Reached { history, unmerged_size, swept_count, over: misses.last(), under }
     }
   }
 
   // The search goes back over the merges, from the start.
-  misses.push(unmerged)
-  if search_tail(original, merger.history, budget, edit misses) is some(under) {
-    return Reached { history: merger.into_history(), unmerged_size, over: misses.last(), under }
+  misses.push(start)
+  if search_tail(original, merger.history, swept_count, budget, edit misses) is some(under) {
+    history = merger.into_history()
+    return Reached { history, unmerged_size, swept_count, over: misses.last(), under }
   }
 
   last = Version { original, history: merger.history, merge_count: merger.history.merge_count() }
@@ -136,7 +182,7 @@ fn try_checkpoints(
     panic("the merges didn't end where the rules do")
   }
 
-  fail OverBudget { smallest_size: misses.map(over => over.size).min() else unmerged_size }
+  fail OverBudget { smallest_size: misses.map(over => over.size).min() else start.size }
 }
 
 // Packs the map after each number of merges. Those before the first that fits go in `misses`.
@@ -168,10 +214,11 @@ fn first_to_fit(
 fn search_tail(
   original: BandedMap,
   history: History,
+  swept_count: Size,
   budget: Size,
   edit misses: List<Over>,
 ) -> Under? {
-  var low = most_saving_count(history.savings), high = history.merge_count()
+  var low = most_saving_count(history.savings, swept_count), high = history.merge_count()
   loop {
     var counts = List.filled_by(tail_parts + 1, k => Size(low + (high - low) * k / tail_parts))
     counts.dedup()
@@ -197,11 +244,11 @@ fn Checkpoint.advance(edit self, edit merger: Merger, step: Int) -> Bool {
   @merge_count > start
 }
 
-// Returns the number of merges after which the estimated saving is highest.
-fn most_saving_count(savings: [i32]) -> Size {
-  var best: Size = 0, highest = 0, total = 0
-  for at, saving in savings {
-    total += saving
+// Returns the number of merges, from `fewest` up, after which the estimated saving is highest.
+fn most_saving_count(savings: [i32], fewest: Size) -> Size {
+  var best: Size = fewest, highest = 0, total = 0
+  for at in fewest..savings.size {
+    total += savings[at]
     if total > highest { (best, highest) = (at + 1, total) }
   }
 

@@ -11,6 +11,7 @@ test "a report, worked by hand" {
     tallies: changes.tallies(original.areas()),
     zone_tallies: [],
     merge_count: 2,
+    swept_count: 0,
     unmerged_size: 1500,
   }
 

@@ -1,4 +1,4 @@
-// Merges just enough for the packed map to fit its budget.
+// Makes any sweep, and then merges just enough for the packed map to fit its budget.
 import parallel
 import ./audit { Audit, Tally }
 import ./bands { BandedMap }
@@ -17,6 +17,7 @@ pub data Shrunk {
   tallies: List<Tally>,
   zone_tallies: ZoneTallies,
   merge_count: Size,
+  swept_count: Size,  // how many of those merges the sweep made
   unmerged_size: Size,
 }
 
@@ -64,9 +65,9 @@ pub fn shrink(rules: Rules, zones: Zones, original: BandedMap, budget: Size) -> 
     fail :over_budget(e.smallest_size)
   }
 
-  Reached { history, unmerged_size, over, under } = take reached
+  Reached { history, unmerged_size, swept_count, over, under } = take reached
   chosen = if over is some(last) { narrow(original, history, last, under, budget) } else { under }
-  audited(rules, zones, original, history, chosen, unmerged_size)
+  audited(rules, zones, original, history, chosen, swept_count, unmerged_size)
 }
 
 // The audit is of what a phone will see, so it covers the coder as well as the merges.
@@ -76,6 +77,7 @@ fn audited(
   original: BandedMap,
   history: History,
   take chosen: Under,
+  swept_count: Size,
   unmerged_size: Size,
 ) -> Shrunk {
   claim result.file == old chosen.packing.file
@@ -96,6 +98,7 @@ fn audited(
     tallies: whole.tallies(original.areas),
     zone_tallies,
     merge_count,
+    swept_count,
     unmerged_size,
   }
 }

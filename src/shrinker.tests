@@ -166,6 +166,7 @@ fn expect_same_as_reference(farm: Rules, original: Grid, budget: Size, zones: [u
   shrunk = shrink_grid(farm, original, budget, zones)
   expect shrunk.file == expected.file
   expect shrunk.merge_count == expected.merge_count
+  expect shrunk.swept_count == expected.swept_count
   expect shrunk.unmerged_size == expected.unmerged_size
 }
 
@@ -185,4 +186,72 @@ test "a long search ends where the reference's does" {
   original = samples.speckled_fields(120)
   budget = packer.encode(original).size * each(0, 80, 85, 90, 97) / 100
   expect_same_as_reference(loose.rules(), original, budget)
+}
+
+test "a swept map that fits is what merging to the end leaves, if a speck has the sweep's size" (
+  blotches: Blotches,
+  recipe: Farm,
+) {
+  set_time_limit(120s)
+  (farm, original) = (samples.with_sweep(recipe.rules(), blotches.seed), blotches.grid(5))
+  zones = samples.zoning(original, each(0, 3), recipe.seed)
+  small = Rules { ..recipe.rules(), max_speck: farm.sweep else panic("it has a sweep") }
+  var merger = Merger(small, original, zones)
+  while merger.merge_next() {}
+
+  budget = packer.encode(merger.draft.grid).size + each(0, 1000)
+  shrunk = shrink_grid(farm, original, budget, zones)
+  expect packed.decode(shrunk.file) == merger.draft.grid
+  expect shrunk.merge_count == merger.draft.merge_count and shrunk.swept_count == shrunk.merge_count
+  expect shrunk.unmerged_size == packer.encode(original).size
+}
+
+test "a sweep never takes a cell from a larger field, and leaves no speck that it could take" (
+  blotches: Blotches,
+  recipe: Farm,
+) {
+  (farm, original) = (samples.with_sweep(recipe.rules(), blotches.seed), blotches.grid(5))
+  zones = samples.zoning(original, each(0, 3), recipe.seed)
+  max_speck = farm.sweep else panic("it has a sweep")
+  shipped = packed.decode(shrink_grid(farm, original, 1000, zones).file)
+  for patch in plain.patches(original) {
+    expect patch.size <= max_speck or patch.all(at => shipped.cells[at] == original.cells[at])
+  }
+
+  expect_rules_kept(recipe, original, shipped)
+  expect plain.permitted_merges(Rules { ..farm, max_speck }, zones, original, shipped) == []
+}
+
+test "a sweep that spoils a pattern isn't undone, though the map would have fitted without it" {
+  farm = rules_file.parse("crop 0 rice 12\nother 1 fallow\nallow fallow -> rice\nsweep 1")
+  board = Grid { width: 61, height: 61, cells: List.filled_by(61 * 61, at => u8(at % 2)) }
+  expect shrink_grid(farm, board, packer.encode(board).size) fails :over_budget(_)
+  shrunk = shrink_grid(farm, board, smallest_size(farm, board))
+  expect shrunk.merge_count == 12 and shrunk.swept_count == 12
+}
+
+test "with a sweep too, the size in a refusal is met, and the answers are the reference's" (
+  blotches: Blotches,
+  recipe: Farm,
+  slack: Percent,
+) {
+  set_time_limit(120s)
+  (farm, original) = (samples.with_sweep(recipe.rules(), blotches.seed), blotches.grid(5))
+  zones = samples.zoning(original, each(0, 3), recipe.seed)
+  smallest = smallest_size(farm, original, zones)
+  expect shrink_grid(farm, original, smallest, zones).file.size <= smallest
+  for budget in [smallest - 1, smallest + smallest * slack / 400] {
+    expect_same_as_reference(farm, original, budget, zones)
+  }
+}
+
+test "a long search after a sweep ends where the reference's does" {
+  set_time_limit(120s)
+  farm = Rules { ..samples.district_rules(6, 8), sweep: 1 }
+  original = samples.district(120, 90, 6, 1)
+  smallest = smallest_size(farm, original)
+  budget = smallest * each(100, 103, 110) / 100
+  shrunk = shrink_grid(farm, original, budget)
+  expect 0 < shrunk.swept_count < shrunk.merge_count
+  expect_same_as_reference(farm, original, budget)
 }

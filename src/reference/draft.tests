@@ -33,10 +33,10 @@ pub fn Draft.saving_after(self, merge_count: Size) -> Int {
   if merge_count == 0 { 0 } else { @steps[merge_count - 1].total_saving }
 }
 
-// Returns the number of merges after which the estimated saving is highest.
-pub fn Draft.most_saving_count(self) -> Size {
-  var best: Size = 0
-  for merge_count in 1..=@steps.size {
+// Returns the number of merges, from `fewest` up, after which the estimated saving is highest.
+pub fn Draft.most_saving_count(self, fewest: Size) -> Size {
+  var best: Size = fewest
+  for merge_count in fewest..=@steps.size {
     if @saving_after(merge_count) > @saving_after(best) { best = merge_count }
   }
 

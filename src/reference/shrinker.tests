@@ -1,7 +1,7 @@
 // This folder has a plain version of the program: a cell at a time, on one core. The tests
 // check that the fast code gives the same bytes. Don't make the two share code.
 //
-// Merges just enough for the packed map to fit its budget.
+// Makes any sweep, and then merges just enough for the packed map to fit its budget.
 //
 // Packing is the only way to learn an exact size, and reads the whole map, so it's done sparingly:
 // at checkpoints until the map fits, and then to find where between the last two it came to fit.
@@ -17,7 +17,13 @@ import ../rules { Rules }
 // There's a checkpoint each time the estimated savings grow by this part of the original's size.
 const checkpoints_per_map = 6
 
-pub data Shrunk { file: List<u8>, grid: Grid, merge_count: Size, unmerged_size: Size }
+pub data Shrunk {
+  file: List<u8>,
+  grid: Grid,
+  merge_count: Size,
+  swept_count: Size,
+  unmerged_size: Size,
+}
 
 pub type Refusal =
   | unlisted_class(Class)             // It might be a warning, so no guess is safe.
@@ -35,31 +41,34 @@ pub fn shrink(rules: Rules, zones: [u8], original: Grid, budget: Size) -> Shrunk
     if area > 0 and rules.classes[class] is none { fail :unlisted_class(u8(class)) }
   }
 
-  unmerged = Attempt { merge_count: 0, file: packed.encode(original) }
-  chosen = if unmerged.file.size <= budget {
-    unmerged
+  var merger = Merger(rules, original, zones)
+  unmerged = attempt(merger.draft)
+  var swept = copy unmerged
+  if rules.sweep is not none {
+    while merger.merge_next() {}
+    merger.end_sweep()
+    swept = attempt(merger.draft)
+  }
+
+  chosen = if swept.file.size <= budget {
+    swept
   } else {
-    merge_to_fit(rules, zones, original, unmerged, budget)
+    merge_to_fit(merger, unmerged.file.size, swept, budget)
   }
 
   Shrunk {
     file: chosen.file,
     grid: packed.decode(chosen.file) catch e { panic("{e.message}") },
     merge_count: chosen.merge_count,
+    swept_count: swept.merge_count,
     unmerged_size: unmerged.file.size,
   }
 }
 
-fn merge_to_fit(
-  rules: Rules,
-  zones: [u8],
-  original: Grid,
-  unmerged: Attempt,
-  budget: Size,
-) -> Attempt fails Refusal {
-  stride = unmerged.file.size * prices.units_per_byte / checkpoints_per_map
-  var merger = Merger(rules, original, zones)
-  var over = copy unmerged
+fn merge_to_fit(take merger: Merger, unmerged_size: Size, swept: Attempt, budget: Size) -> Attempt
+    fails Refusal {
+  stride = unmerged_size * prices.units_per_byte / checkpoints_per_map
+  var over = copy swept
   var smallest_size: Size = over.file.size
   while merge_to_checkpoint(edit merger, stride) {
     latest = attempt(merger.draft)
@@ -68,7 +77,7 @@ fn merge_to_fit(
     over = latest
   }
 
-  search_tail(merger.into_draft(), unmerged, smallest_size, budget)
+  search_tail(merger.into_draft(), swept, smallest_size, budget)
 }
 
 // Looks among the merges that seem to cost more than they save, in eighths, ever more closely.
@@ -78,7 +87,7 @@ fn search_tail(
   take smallest_size: Size,
   budget: Size,
 ) -> Attempt fails Refusal {
-  var low = draft.most_saving_count(), high = draft.merge_count
+  var low = draft.most_saving_count(over.merge_count), high = draft.merge_count
   loop {
     var seen = List<Attempt>(), best = 0
     for eighths in 0..=8 {
