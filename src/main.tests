@@ -307,6 +307,118 @@ test "shrink says what's wrong with its zones, and writes nothing" with scenario
   })
 }
 
+// The cotton has a field, a plot of six cells and two lone cells.
+const speckled = """
+  2222211111111111 2222211111111211 2222211111111111 2222211122211111
+  1111111122211111 1111111111111111 1121111111111777 1111111111111777
+  """
+
+const swept = """
+  2222211111111111 2222211111111111 2222211111111111 2222211122211111
+  1111111122211111 1111111111111111 1111111111111777 1111111111111777
+  """
+
+const swept_report = """
+  bytes: 25 (28 with no merges)
+  merges: 2 (2 by the sweep)
+  cells changed: 2 of 128
+
+  class   before  lost  gained  after  drift  allowed
+  rice        94     0       2     96     +2       47
+  cotton      28     2       0     26     -2       14
+  pest         6     0       0      6      0   locked
+
+  """
+
+fn write_inputs_to_sweep(picture: Str, last_lines: Str) {
+  write_file("map", pgm.format(drawn(picture)))
+  classes = "crop 1 rice 50%\ncrop 2 cotton 50%\nwarning 7 pest"
+  write_file("rules", "{classes}\nallow cotton -> rice\n{last_lines}")
+}
+
+test "a sweep takes the lone cells and leaves the plot, even if the map fits" with scenarios {
+  with_tool(() => {
+    for (size, budget) in [(1, 1000), (5, 25)] {
+      write_inputs_to_sweep(speckled, "sweep {size}")
+      expect run_command("shrink map --rules rules --budget {budget} -o out")
+        == CommandResult { stdout: swept_report }
+      expect run_command("unpack out -o back") == CommandResult {}
+      expect read_file_bytes("back") == pgm.format(drawn(swept))
+    }
+  })
+}
+
+test "the plot goes too, if the swept map doesn't fit" with scenarios {
+  with_tool(() => {
+    write_inputs_to_sweep(speckled, "sweep 1")
+    stdout = """
+      bytes: 23 (28 with no merges)
+      merges: 3 (2 by the sweep)
+      cells changed: 8 of 128
+
+      class   before  lost  gained  after  drift  allowed
+      rice        94     0       8    102     +8       47
+      cotton      28     8       0     20     -8       14
+      pest         6     0       0      6      0   locked
+
+      """
+    expect run_command("shrink map --rules rules --budget 24 -o out") == CommandResult { stdout }
+  })
+}
+
+test "a sweep's changes are in each zone's table" with scenarios {
+  with_tool(() => {
+    write_inputs_to_sweep(speckled, "sweep 2")
+    write_file("zones", pgm.format(drawn("1111111122222222 ".repeat(8))))
+    stdout = """
+      {swept_report}
+      zone 1: 1 of 64 cells changed
+      class   before  lost  gained  after  drift  allowed
+      rice        43     0       1     44     +1       21
+      cotton      21     1       0     20     -1       10
+      pest         0     0       0      0      0   locked
+
+      zone 2: 1 of 64 cells changed
+      class   before  lost  gained  after  drift  allowed
+      rice        51     0       1     52     +1       25
+      cotton       7     1       0      6     -1        3
+      pest         6     0       0      6      0   locked
+
+      """
+    expect run_command("{zoned_shrink} 1000 -o out") == CommandResult { stdout }
+  })
+}
+
+test "a sweep that finds nothing says so" with scenarios {
+  with_tool(() => {
+    write_inputs_to_sweep("11112222 ".repeat(4), "sweep 12\nspeck 12")
+    stdout = """
+      bytes: 19 (19 with no merges)
+      merges: 0 (0 by the sweep)
+      cells changed: 0 of 32
+
+      class   before  lost  gained  after  drift  allowed
+      rice        16     0       0     16      0        8
+      cotton      16     0       0     16      0        8
+      pest         0     0       0      0      0   locked
+
+      """
+    expect run_command("shrink map --rules rules --budget 1000 -o out") == CommandResult { stdout }
+  })
+}
+
+test "shrink says what's wrong with a sweep, and writes nothing" with scenarios {
+  with_tool(() => {
+    command = "shrink map --rules rules --budget 1000 -o out"
+    write_inputs_to_sweep("11112222 ".repeat(4), "sweep 9")
+    expect run_command(command)
+      == refused(2, "rules: line 5: sweep is from 1 to the size of a speck, which is 8")
+    write_inputs_to_sweep("11112222 ".repeat(4), "sweep 1\nsweep 1")
+    expect run_command(command) == refused(2, "rules: line 6: sweep is given twice")
+    expect read_file_bytes("out") is none
+  })
+}
+
 fn write_inputs_to_cut() {
   write_file("map.crop", packer.encode(drawn(shrunk_blocks)))
   write_file("zones", pgm.format(drawn(two_blocks)))

@@ -10,9 +10,15 @@ import ./shrinker { Shrunk }
 const headings: List<Text> = ["class", "before", "lost", "gained", "after", "drift", "allowed"]
 
 pub fn format(rules: Rules, shrunk: Shrunk) -> Text {
+  swept: Text = if rules.sweep is none {
+    ""
+  } else {
+    " ({shrunk.swept_count.with_commas()} by the sweep)"
+  }
+
   var text = """
     bytes: {shrunk.file.size.with_commas()} ({shrunk.unmerged_size.with_commas()} with no merges)
-    merges: {shrunk.merge_count.with_commas()}
+    merges: {shrunk.merge_count.with_commas()}{swept}
     cells changed: {changed_share(shrunk.tallies)}
 
     {class_table(rules, :whole_map, shrunk.tallies)}

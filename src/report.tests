@@ -29,6 +29,20 @@ test "a report, worked by hand" {
     """
 }
 
+test "the sweep's count has commas too" {
+  shrunk = Shrunk {
+    file: [],
+    tallies: [],
+    zone_tallies: [],
+    merge_count: 41_200,
+    swept_count: 30_150,
+    unmerged_size: 0,
+  }
+
+  expect format(rules_file.parse("sweep 2"), shrunk).lines()[1]
+    == "merges: 41,200 (30,150 by the sweep)"
+}
+
 test "a piece's line" {
   frame = piece.Frame { left: 40, top: 1000, right: 1240, bottom: 1800 }
   expect format_piece(3, Piece { frame, file: List.filled(21_500, 0) })
