@@ -49,7 +49,8 @@ class Rules:
         share = rng.choice([0.3, 0.7, 1])
         self.changes = {(old, new) for old in others for new in others if rng.random() < share}
 
-        lines = [f"speck {rng.choice([1, 2, 8, 30, 100, 255])}"]
+        self.speck = rng.choice([1, 2, 8, 30, 100, 255])
+        lines = [f"speck {self.speck}"]
         lines += [f"warning {kind} c{kind}" for kind in self.warnings]
         lines += [f"other {kind} c{kind}" for kind in others[::3]]
         lines += [f"crop {kind} c{kind} {percent}%" for kind, percent in self.percents.items()]
@@ -101,6 +102,45 @@ def check_seed(folder, seed):
     if seed % 4 == 0:
         check_zones(folder, rng, rules, header, cells)
 
+    if seed % 3 == 0:
+        check_sweep(folder, rng, rules, header, cells)
+
+
+def check_sweep(folder, rng, rules, header, cells):
+    size = min(rng.choice([1, 1, 2, 7, 29, 255]), rules.speck)
+    (folder / "rules").write_text(f"{rules.text}\nsweep {size}")
+    report = run(folder, 0, "shrink map --rules rules -o packed --budget 999999999").stdout
+    assert re.search(r"\nmerges: ([\d,]+) \(\1 by the sweep\)\n", report), report
+    run(folder, 0, "unpack packed -o phone")
+    swept = (folder / "phone").read_bytes()[len(header):]
+    rules.check(cells, swept)
+
+    width = int(header.split()[1])
+    changed = {at for at, kind in enumerate(cells) if swept[at] != kind}
+    while changed:
+        patch = patch_at(cells, width, changed.pop())
+        assert len(patch) <= size
+        changed -= patch
+
+    for shipped in shrunk_maps(folder, header, ""):
+        rules.check(cells, shipped)
+
+    if rng.randrange(3) == 0:
+        check_zones(folder, rng, rules, header, cells)
+
+
+def patch_at(cells, width, first):
+    patch, edge = {first}, [first]
+    while edge:
+        y, x = divmod(edge.pop(), width)
+        for column, row in [(x - 1, y), (x + 1, y), (x, y - 1), (x, y + 1)]:
+            at = row * width + column
+            is_inside = 0 <= column < width and 0 <= at < len(cells)
+            if is_inside and cells[at] == cells[first] and at not in patch:
+                patch.add(at)
+                edge.append(at)
+    return patch
+
 
 def check_zones(folder, rng, rules, header, cells):
     width = int(header.split()[1])
@@ -119,7 +159,8 @@ def check_zones(folder, rng, rules, header, cells):
         for zone in places.keys() - {0}:
             rules.check([cells[at] for at in places[zone]], [shipped[at] for at in places[zone]])
 
-    # A piece has the bytes that shrink writes for its rectangle.
+    # A piece has the bytes that shrink writes for its rectangle, with no sweep.
+    (folder / "rules").write_text(rules.text)
     xs, ys = [at % width for at in places[chosen]], [at // width for at in places[chosen]]
     left, right = min(xs), max(xs) + 1
     rows = [shipped[y * width + left : y * width + right] for y in range(ys[0], ys[-1] + 1)]

@@ -2,6 +2,7 @@
 """Checks that 49 million cells give the untuned program's answers, on one core and on all.
 
 Then it shrinks them in 255 zones, and checks the drifts, the report and some pieces from outside.
+Last, it sweeps them.
 """
 import hashlib
 import os
@@ -72,3 +73,17 @@ for zone, table in zip(range(1, 256), report.split("\n\n")[2:], strict=True):
         run({}, 0, "unpack", "piece", "-o", "piece.pgm")
         header = b"P5\n%d %d\n255\n" % (len(xs), len(starts))
         assert pathlib.Path("piece.pgm").read_bytes() == header + shipped
+
+# A sweep makes the same merges whatever the budget, and however many cores there are.
+pathlib.Path("rules").write_text((BENCH / "whole_district.rules").read_text() + "sweep 2\n")
+sweep = ["shrink", "in.pgm", "--rules", "rules", "--zones", "zones.pgm", "-o", "packed", "--budget"]
+report = run({}, 0, *sweep, 9_999_999).stdout
+swept = re.search(r"\(2,229,148 with no merges\)\nmerges: ([\d,]+) \(\1 by the sweep\)\n", report)[1]
+assert os.path.getsize("packed") < 2_000_000
+
+digests = set()
+for cores in [{}, {"STET_CORES": "1"}]:
+    assert f" ({swept} by the sweep)\n" in run(cores, 0, *sweep, 1_337_488).stdout
+    assert os.path.getsize("packed") <= 1_337_488
+    digests.add(digest("packed"))
+assert len(digests) == 1
