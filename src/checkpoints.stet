@@ -50,9 +50,35 @@ pub spec fn has_met_dead_end(rules: Rules, zones: Zones, original: BandedMap) ->
   }
 }
 
+// Whether the map was packed after `swept_count` merges, none of them larger than `max_size`, and
+// is this file if it fitted the budget.
+pub spec fn is_swept_if_that_fits(
+  original: BandedMap,
+  max_size: SpeckSize,
+  swept_count: Size,
+  budget: Size,
+  file: List<u8>?,
+) -> Bool {
+  any pack_swept(map, history, limit) returned outcome {
+    identical(map, original)
+      and limit == budget
+      and history.merge_count() == swept_count
+      and history.largest_merge <= max_size
+      and if outcome is :fits(packing) { file == packing.file }
+  }
+}
+
+// The file, if there's no search left to make.
+pub spec fn Reached.settled_file(self) -> List<u8>? {
+  if @over is none { @under.packing.file } else { none }
+}
+
 pub fn reach(rules: Rules, zones: Zones, original: BandedMap, budget: Size) -> Reached
     fails OverBudget {
   claim if fails { has_met_dead_end(rules, zones, original) }
+  claim if succeeds and rules.sweep is some(size) {
+    is_swept_if_that_fits(original, size, result.swept_count, budget, result.settled_file())
+  }
 
   if rules.sweep is some(size) { return sweep_and_reach(rules, zones, original, size, budget) }
 
@@ -91,6 +117,9 @@ fn sweep_and_reach(
   budget: Size,
 ) -> Reached fails OverBudget {
   claim if fails { has_met_dead_end(rules, zones, original) }
+  claim if succeeds {
+    is_swept_if_that_fits(original, max_size, result.swept_count, budget, result.settled_file())
+  }
 
   var merger = Merger(rules, zones, original, Appraiser(rules, original), max_size)
   (unmerged_size, _) = parallel.both_complete(
@@ -98,10 +127,11 @@ fn sweep_and_reach(
     () => while merger.merge_next() {},
   )
 
+  if merger.history.largest_merge > max_size { panic("the sweep absorbed too large a patch") }
+
   merger.pause()
   swept_count = merger.history.merge_count()
-  swept =
-    packer.pack(Version { original, history: merger.history, merge_count: swept_count }, budget)
+  swept = pack_swept(original, merger.history, budget)
   match take swept {
     :fits(packing) => {
       under = Under { merge_count: swept_count, packing }
@@ -127,6 +157,10 @@ fn pack_unmerged(original: BandedMap, budget: Size) -> Packed {
 
 fn pack_unmerged_if(is_likely_to_fit: Bool, original: BandedMap, budget: Size) -> Packed? {
   if is_likely_to_fit { pack_unmerged(original, budget) } else { none }
+}
+
+fn pack_swept(original: BandedMap, history: History, budget: Size) -> Packed {
+  packer.pack(Version { original, history, merge_count: history.merge_count() }, budget)
 }
 
 fn unchanged(original: BandedMap, take packing: Packing) -> Reached {

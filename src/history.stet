@@ -27,6 +27,7 @@ pub type History {
   recent: List<(Size, Change)> = [],     // the changes since then, each with its page
   pub readonly savings: List<i32> = [],  // each merge's estimate, in the units of prices.stet
   pub readonly total_saving: Int = 0,
+  pub readonly largest_merge: Size = 0,  // the most cells that any has changed
   areas: Areas,
   highest_classes: List<(Size, Class)>,  // The highest class falls if its last cell is absorbed.
 }
@@ -56,6 +57,7 @@ pub inline fn History.change(edit self, point: Point, to: Class) {
 pub fn History.end_merge(edit self, from: Class, to: Class, size: Size, saving: i32) {
   @savings.push(saving)
   @total_saving += saving
+  @largest_merge = max(@largest_merge, size)
   @areas[from] -= size
   @areas[to] += size
   if @areas[from] == 0 {

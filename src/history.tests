@@ -18,7 +18,7 @@ test "any version can be read, through a cell that changed twice" {
   for y in [1, 2] { history.change(Point { x: 0, y }, 1) }
   history.end_merge(2, 1, 2, 5)
   history.file_recent()
-  expect history.total_saving == 15
+  expect history.total_saving == 15 and history.largest_merge == 2
 
   stages: List<List<Class>> = [[1, 2, 3], [1, 2, 2], [1, 1, 1]]
   for merge_count in [2, 0, 1] {

@@ -44,6 +44,11 @@ pub fn shrink(rules: Rules, zones: Zones, original: BandedMap, budget: Size) -> 
 
   claim if succeeds { is_faithful(rules, zones.cells, original, result) }
 
+  // If the swept map fits, it's the answer, and no larger patch was absorbed.
+  claim if succeeds and rules.sweep is some(size) {
+    checkpoints.is_swept_if_that_fits(original, size, result.swept_count, budget, result.file)
+  }
+
   // It only gives up once its merges have left a map in which no permitted merge remains.
   claim if fails :over_budget(_) { checkpoints.has_met_dead_end(rules, zones, original) }
   claim if fails :unlisted_class(class) {
