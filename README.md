@@ -34,8 +34,14 @@ A map is a PGM file (P2 or P5) whose gray levels, from 0 to 255, are the classes
     allow fallow -> rice cotton  # A cell that began as fallow may end as rice or cotton.
     allow rice -> fallow         # Permissions don't chain, so rice can't become cotton.
     speck 8                      # The largest patch to absorb, from 1 to 255 cells. 8 is the default.
+    sweep 2                      # Absorb the specks of 1 or 2 cells first, even if the map fits.
 
 Every class in the map has to be listed.
+
+## The sweep
+A lone cell is usually a mistake, while a plot of six cells is somebody's field. With `sweep N`, `shrink` begins by absorbing every speck of N cells or fewer that the rules and the zones let it, whatever the budget. Larger specks wait, and are only absorbed if the swept map doesn't fit. The line is optional, and N is from 1 to the size of a speck. The report counts the sweep's changes with the rest, and says how many merges it made:
+
+    merges: 41,200 (30,150 by the sweep)
 
 ## Zones
     python3 bench/blocks.py 2000 > tmp/zones.pgm
@@ -50,6 +56,7 @@ With `--zones`, each crop's drift holds in every zone as well as in the whole ma
 
 ## Limits
 - The search for a map that fits may miss a narrow dip in size, and refuse a budget that its merges passed by. On regular patterns, it can miss by 10% or more.
+- A sweep is never undone, and it can make a regular pattern cost more bytes. So a budget that's met without `sweep` may be missed with it.
 - Pure noise is slow, as the times below show.
 - `unpack` and `cut` have no largest map, so give them only your own files. A forged file of 1 KB can make `unpack` take 370 MB, and a larger one more.
 
@@ -67,6 +74,8 @@ These are for a whole district of 7,000 by 7,000 cells in 14 classes, which take
     python3 bench/whole_district.py 7000 > tmp/whole.pgm
     sh bench/time.sh tmp/cropmap tmp/whole.pgm
 
+With `sweep 2`, that district takes under a second if the swept map fits, and about a third longer than above to shrink to 60%. `speck 255` can take 10 to 20 s, with a sweep or without.
+
 Most of a shrink is spent packing the map about ten times, to find just where it comes to fit. Pure noise is far slower: 4 million cells take 3 s and 180 MB in 4 classes, and 20 s and 820 MB in 14, or over a minute with `speck 255`. A map takes more memory if it has over 16 classes, is in the text form, or comes from a pipe. `STET_CORES` limits the cores, and doesn't change the file.
 
 ## What's proved, checked and tested
@@ -77,6 +86,7 @@ A failed check would be a bug, and ends the run with a panic and nothing saved. 
 - **Before it saves,** `shrink` unpacks its own bytes and audits them against the cells that it read. So any file that it saves fits the budget, and when it's read from its start, gives a map of the original's shape in which no warning was added or removed, every changed cell made a permitted change from its original class, and every crop is within its drift, in the whole map and in every zone that was read. The audit reads the file in sections, but that's proved to give the same map, whatever the packer's bookmarks say.
 - **The audit** accepts just the maps that keep those three rules. Its counts of each class's cells before, lost, gained and after are exact, for the whole map and for each zone, and they're what the report is given.
 - **Before it gives up,** `shrink` searches the map that all its merges leave. The search passes just when that map keeps the rules and has no permitted merge, as src/patches.stet defines one, which includes having room in the zones. It gets that map from the history of merges, which is only tested. Nothing proves that the map was over the budget all along, and it may not have been, since it's only measured after some of the merges.
+- **After a sweep,** `shrink` checks that no merge in its history had more than N cells. If the packer finds that the swept map fits, that file is the one that's saved. That the history has each merge's true size, and that the packer passes every map that fits, are only tested.
 - **Before it saves,** `cut` unpacks its own bytes too. So any file that it saves unpacks to a rectangle of the district's cells, and that rectangle is proved to hold all of the zone.
 
 ### Proved
@@ -91,6 +101,7 @@ A failed check would be a bug, and ends the run with a panic and nothing saved. 
 - Every merge is a permitted one and none is overlooked, so the checks above pass. Each step is compared with a plain search that shares no code with the merger or the audit, on generated maps with zones and without, warnings, up to 255 classes and `speck 255`. test/random_maps.py also shrinks maps of many shapes, of up to about 500,000 cells, as far as they go.
 - The savings, the order of merges, the file and the size in a refusal are those of the plain version in src/reference. So is the packed format, which the proofs take from this program's own unpacker.
 - A merge that a zone holds back is made once it has room. One zone over the whole map, with no second drifts, changes no file.
+- A sweep makes the merges that `speck N` would, ends only when none of them remains, and is never undone. Without `sweep`, the files and reports are those of earlier versions.
 - A piece is the smallest rectangle around its zone, has the bytes that `shrink` would write for it, and is where `cut` says.
 - The estimates of bits saved, the ranking, and that merging stops once the map fits.
 - On 60 small maps of orchards, the search comes within a byte of the least size after any merge. On other maps it can miss by more.
