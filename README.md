@@ -79,32 +79,34 @@ With `sweep 2`, that district takes under a second if the swept map fits, and ab
 Most of a shrink is spent packing the map about ten times, to find just where it comes to fit. Pure noise is far slower: 4 million cells take 3 s and 180 MB in 4 classes, and 20 s and 820 MB in 14, or over a minute with `speck 255`. A map takes more memory if it has over 16 classes, is in the text form, or comes from a pipe. `STET_CORES` limits the cores, and doesn't change the file.
 
 ## What's proved, checked and tested
-`stet prove` checks the proofs. Unless one says that nothing can crash, it's about the runs that don't.
+`stet prove` checks the proofs. Apart from the one about reading, they don't rule out a crash. They take the rules, a map's header and a text map's cells as the program read them. That it reads those as they were written is only tested.
 
 ### Checked on every run, by checks that are proved
-A failed check would be a bug, and ends the run with a panic and nothing saved. The proofs show that the checks are right and can't be skipped, and not that they always pass.
-- **Before it saves,** `shrink` unpacks its own bytes and audits them against the cells that it read. So any file that it saves fits the budget, and when it's read from its start, gives a map of the original's shape in which no warning was added or removed, every changed cell made a permitted change from its original class, and every crop is within its drift, in the whole map and in every zone that was read. The audit reads the file in sections, but that's proved to give the same map, whatever the packer's bookmarks say.
-- **The audit** accepts just the maps that keep those three rules. Its counts of each class's cells before, lost, gained and after are exact, for the whole map and for each zone, and they're what the report is given.
-- **Before it gives up,** `shrink` searches the map that all its merges leave. The search passes just when that map keeps the rules and has no permitted merge, as src/patches.stet defines one, which includes having room in the zones. It gets that map from the history of merges, which is only tested. Nothing proves that the map was over the budget all along, and it may not have been, since it's only measured after some of the merges.
-- **After a sweep,** `shrink` checks that no merge in its history had more than N cells. If the packer finds that the swept map fits, that file is the one that's saved. That the history has each merge's true size, and that the packer passes every map that fits, are only tested.
-- **Before it saves,** `cut` unpacks its own bytes too. So any file that it saves unpacks to a rectangle of the district's cells, and that rectangle is proved to hold all of the zone.
+The proofs show that these checks are right and can't be skipped, and not that they always pass. A failed check is a bug, and ends the run with a panic and nothing saved. One such bug is known, with `sweep 2` or more (see REVIEWS.md).
+- **A saved map keeps the rules.** `shrink` unpacks its own file and compares it with the original before it saves. So the file fits the budget and has the original's shape, no warning was added or removed, every changed cell made a permitted change from its original class, and every crop is within its drift, in the whole map and in every zone. The check accepts every map that keeps those rules.
+- **The report's counts are exact.** Each class's cells before, lost, gained and after are those of the saved map, in the whole map and in each zone. Printing them is only tested, as are the counts of merges and the size with no merges.
+- **A budget is refused only when no permitted merge remains.** `shrink` first searches the map that all its merges leave, for a merge that the rules and the zones permit (src/patches.stet). That doesn't show that the budget couldn't be met, since the size is only measured after some of the merges.
+- **If the swept map fits, it's the one that's saved, and no patch of more than N cells was absorbed.** This check relies on the size that was noted for each merge, and on the packer's word that the map fits or doesn't. Both are only tested. So is that the sweep absorbs anything at all.
+- **A zone's file has every cell of that zone, as the district's file has it.** `cut` unpacks its own file too, and compares it with the district before it saves.
+
+The proofs about refusing and sweeping stop at src/shrinker.stet. That the command hands it your rules, zones and budget unchanged is only tested.
 
 ### Proved
-- **Reading.** No map file can crash its reader, whole or in pieces, and no rules file can crash its parser, short of running out of memory. Reading a map in pieces accepts the same files as parsing it whole, and gives the same cells, if the file doesn't change meanwhile. A binary map's cells are the bytes after its header.
-- **Keeping the map.** The runs read back as the cells that were read, and the areas are theirs. A map is refused for its classes just when it has one that the rules don't list.
-- **Drift.** The ranking hands out no merge that would take a crop past its drift, and none is recorded that would do so in a zone. Both go by their own counts. That the merger counts each zone's cells rightly, records each merge, and changes just those cells, is only tested.
-- **Coding.** Unpacking undoes packing, for any rows that are packed as one band (src/round_trip.stet). That covers the tuned code that asks about the cells, learns the odds and codes the answers, in both directions. It stops short of a whole file: the header, the passing of bands between cores, and repacking from a bookmark are only tested, and checked by the audit.
+- **Reading.** No map file or rules file can crash the code that reads it, short of running out of memory. A binary map's cells are the bytes after its header. Reading a map in pieces gives the same answer as reading it whole, if the file doesn't change meanwhile.
+- **Keeping the map.** The original that's kept in memory has just the cells that were read, and the right area for each class. A map is refused for its classes just when it has one that the rules don't list.
+- **Drift along the way.** No merge takes a crop past its drift, in the whole map or in a zone, going by the program's running counts. That those counts match the map after every merge is only tested.
+- **Coding.** Unpacking undoes packing, for rows that are coded in one go by the program's own coder (src/round_trip.stet). That isn't proved of a whole file, which has a header and is packed in parts on several cores. Whole files are checked on every run, as above.
 - **Saving.** A shrink or a cut doesn't succeed without saving a map to the output. The exit codes are only tested.
-- **Unpacking.** A file gives the same rows whatever bands it's read in, and none unless its checksum is right.
+- **Unpacking.** A file gives no rows unless its checksum is right, and the same rows however many are unpacked at a time.
 
 ### Only tested
-- Every merge is a permitted one and none is overlooked, so the checks above pass. Each step is compared with a plain search that shares no code with the merger or the audit, on generated maps with zones and without, warnings, up to 255 classes and `speck 255`. test/random_maps.py also shrinks maps of many shapes, of up to about 500,000 cells, as far as they go.
+- Every merge is a permitted one and none is overlooked, so the checks above pass. The tests miss the known bug, which breaks this. Each step is compared with a plain search that shares no code with the merger or the audit, on generated maps with zones and without, warnings, up to 255 classes and `speck 255`. test/random_maps.py also shrinks maps of many shapes, of up to about 500,000 cells, as far as they go.
 - The savings, the order of merges, the file and the size in a refusal are those of the plain version in src/reference. So is the packed format, which the proofs take from this program's own unpacker.
+- The size in a refusal is a budget that will be met.
 - A merge that a zone holds back is made once it has room. One zone over the whole map, with no second drifts, changes no file.
 - A sweep makes the merges that `speck N` would, ends only when none of them remains, and is never undone. Without `sweep`, the files and reports are those of earlier versions.
 - A piece is the smallest rectangle around its zone, has the bytes that `shrink` would write for it, and is where `cut` says.
 - The estimates of bits saved, the ranking, and that merging stops once the map fits.
 - On 60 small maps of orchards, the search comes within a byte of the least size after any merge. On other maps it can miss by more.
 - A file that's damaged or cut short is refused, and `unpack` writes the rows that it gets. Nothing proves that a forged file can't crash it.
-- The rules, a map's header and the cells of a text map mean what was written.
 - The report is laid out correctly, an input is never overwritten, and a failed save leaves the old file whole.
