@@ -1,5 +1,51 @@
 # Reviews
 
+## 2027-01-08, at 6dacd4a
+One new bug. The panic that the review below found is still open.
+
+### 1. With a sweep, a small map of a regular pattern can take minutes
+**Input.** An orchard of 1,000 by 1,000 cells. Every second row has mango and pulses by turns, and the rows between are fallow:
+
+    stet build -o tmp/cropmap
+    python3 -c 'import sys; n = 1000
+    sys.stdout.buffer.write(b"P5 %d %d 255 " % (n, n) + (b"\1\2" * (n // 2) + bytes(n)) * (n // 2))' > tmp/orchard.pgm
+    tmp/cropmap shrink tmp/orchard.pgm --rules tmp/orchard.rules --budget 100 -o tmp/orchard.crop
+
+The rules are:
+
+    other 0 fallow
+    other 1 mango
+    other 2 pulses
+    allow mango -> fallow pulses
+    allow pulses -> fallow mango
+    allow fallow -> mango pulses
+    sweep 1
+
+**Right answer.** A file of at most 100 bytes, in a second or two. SPEC.md says that "millions of cells should take seconds", and the ticket keeps that for a sweep. README.md names only pure noise and `speck 255` as slow.
+
+**What it did.** It wrote a file of 100 bytes after 86 s. Twice the side takes about 16 times as long. These are on four cores:
+
+| Side | `sweep 1`, budget 0 | No sweep, budget 0 |
+|-|-:|-:|
+| 250 | 0.4 s | 0.05 s |
+| 500 | 4.9 s | 0.15 s |
+| 1,000 | 75 s | 0.6 s |
+| 2,000 | stopped at 330 s (budget 200) | 2.8 s |
+
+It happens with drifts too. Take example/district.rules, and 1,000 by 1,000 cells whose rows repeat `1 2 2 2 0` and `2 1 2 0 2` by turns. A budget of 0 is refused in 0.5 s, and in 89 s with `sweep 1`. Other patterns are slow with `sweep 2`.
+
+I only saw it where the swept map doesn't fit and nearly the whole map is one pattern. With 10 stray cells the orchard took 12 s, with 100 it took 4 s, and with 1,000 it was quick. The benchmark district wasn't affected.
+
+### For the owner to decide
+- **A sweep can cost far more bytes than the review below saw.** The second map above can be sent in 105 bytes with no sweep, and needs 7,325 with `sweep 1`. That bears on the open question in NOTES.md.
+
+### What I tried
+- 17,000 random maps, about 700 of them of 70,000 to 165,000 cells, with second drifts, zones, sweeps and repeating patterns. A separate checker judged the permissions, the drifts, every count in the report's tables, the size with no merges, and `cut`'s line and cells. The size in each refusal was met, and a byte less was refused. Each map gave the same file and report as text with comments, with its rules shuffled, on one core. All were right.
+- Times for 1,100 small repeating patterns with a sweep, which found the bug.
+- The district in 255 zones with 24 sets of drifts, in over 200 classes, and as text: under 3 s each. With `speck 255` and a sweep it took up to 16 s. Pure noise of 4 million cells in zones took 6 s or more, and I stopped the slowest runs at 15 s.
+- A map replaced or cut short while it's read, four runs saving to one file, runs killed while saving, a limit on file size, and a closed standard output. The output was always whole. A killed run can leave a hidden temporary file beside it.
+- Names in Indian scripts, classes named `zone`, `allow` and `->`, drifts up to 2^56 cells and spelled oddly, and a file name that isn't UTF-8. Nothing was misread.
+
 ## 2027-01-08, at 17c7d08
 One bug.
 
