@@ -419,6 +419,43 @@ test "shrink says what's wrong with a sweep, and writes nothing" with scenarios 
   })
 }
 
+// A sweep can turn rice into cotton, and then both into pond.
+const pond_rules = """
+  other 1 rice
+  other 2 cotton
+  other 3 pond
+  other 4 wheat
+  allow rice -> cotton pond
+  allow cotton -> pond wheat
+  sweep 2
+  """
+
+test "a pond that may not change stays a pond, whatever the sweep added to it" with scenarios {
+  with_tool(() => {
+    write_file("rules", pond_rules)
+    write_file("map", "P2\n7 1\n255\n4 2 1 3 2 2 2\n")
+    expect run_command("shrink map --rules rules --budget 15 -o out")
+      == refused(1, "no permitted merge remains, and the map needs 16 bytes, over the budget of 15")
+
+    write_file("map", "P2\n8 1\n255\n1 4 2 1 3 2 2 2\n")
+    stdout = """
+      bytes: 16 (17 with no merges)
+      merges: 3 (2 by the sweep)
+      cells changed: 5 of 8
+
+      class   before  lost  gained  after  drift  allowed
+      rice         2     1       0      1     -1      any
+      cotton       4     4       0      0     -4      any
+      pond         1     0       5      6     +5      any
+      wheat        1     0       0      1      0      any
+
+      """
+    expect run_command("shrink map --rules rules --budget 16 -o out") == CommandResult { stdout }
+    expect run_command("unpack out -o back") == CommandResult {}
+    expect read_file_bytes("back") == pgm.format(drawn("14333333"))
+  })
+}
+
 fn write_inputs_to_cut() {
   write_file("map.crop", packer.encode(drawn(shrunk_blocks)))
   write_file("zones", pgm.format(drawn(two_blocks)))

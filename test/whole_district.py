@@ -87,3 +87,11 @@ for cores in [{}, {"STET_CORES": "1"}]:
     assert os.path.getsize("packed") <= 1_337_488
     digests.add(digest("packed"))
 assert len(digests) == 1
+
+# If fallow may not change, the specks that it absorbs can go no further.
+table = pathlib.Path("rules").read_text()
+pathlib.Path("rules").write_text(re.sub(r"allow fallow .*", "", table))
+for zones in [[], ["--zones", "zones.pgm"]]:
+    options = ["--rules", "rules", *zones, "--budget", 1_600_000]
+    run({}, 0, "shrink", "in.pgm", *options, "-o", "packed")
+    assert os.path.getsize("packed") <= 1_600_000
