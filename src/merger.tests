@@ -110,7 +110,13 @@ test "so it is on a district with warnings, any number of classes and specks of 
   )
   original = samples.district(20 + rng.below(60), 10 + rng.below(15), class_count, seed)
   zones = Zones(samples.zoning(original, each(0, 3), seed))
-  var merger = merger_of(farm, zones, original), before = copy original
+  var merger = merger_of(farm, zones, original)
+  expect_each_permitted(edit merger, farm, zones, original)
+}
+
+// Makes all the merges that there are. Only the last map is searched, so this suits larger ones.
+fn expect_each_permitted(edit merger: Merger, farm: Rules, zones: Zones, original: Grid) {
+  var before = plain.grid_of(merger.map)
   while merger.merge_next() {
     after = plain.grid_of(merger.map)
     expect plain.is_one_merge(farm, zones.cells, original, before, after)
@@ -144,6 +150,21 @@ test "so it is in a sweep, for specks of its size, and then for all" (
   if max_speck < farm.max_speck { merger.pause() }  // It mustn't free the map while specks wait.
   merger.admit_larger_specks(BandedMap.of(original, 4))
   expect_permitted_merges(edit merger, farm, zones, original)
+}
+
+// In noise, most specks are absorbed several times, during the sweep and after it.
+test "so it is however uneven the table, and however often a cell has changed" (seed: u32) {
+  set_time_limit(120s)
+  var rng = random.new(seed)
+  (class_count, width) = (3 + rng.below(14), [1, 2, 20, 400][rng.below(4)])
+  sweep = u8(each(1, 2, 3, 5))
+  farm = Rules { ..samples.uneven_rules(class_count, seed), max_speck: 4 * sweep, sweep }
+  cells = List.filled_by(400, _ => u8(rng.below(class_count)))
+  original = Grid { width, height: cells.size / width, cells }
+  var merger = merger_of(farm, Zones(), original)
+  expect_each_permitted(edit merger, Rules { ..farm, max_speck: sweep }, Zones(), original)
+  merger.admit_larger_specks(BandedMap.of(original, 4))
+  expect_each_permitted(edit merger, farm, Zones(), original)
 }
 
 fn saving_of(prices: reference_prices.Prices, original: Grid, merged: Grid) -> Int {

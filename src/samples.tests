@@ -150,3 +150,15 @@ pub fn district_rules(
   classes[255] = ClassRule { name: "outside", kind: :other }
   Rules { classes, max_speck }
 }
+
+// Rules in which no area is protected, and each class may make no changes, some of them or all.
+pub fn uneven_rules(class_count: Size, seed: u32) -> Rules {
+  var rng = random.new(seed), classes: List<ClassRule?> = List.filled(256, none)
+  for class in 0..class_count {
+    thirds = rng.below(4)
+    may_become = List.filled_by(class_count, to => u8(to)).filter(_ => rng.below(3) < thirds)
+    classes[class] = ClassRule { name: "class{class}", kind: :other, may_become }
+  }
+
+  Rules { classes }
+}
