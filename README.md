@@ -82,7 +82,7 @@ Most of a shrink is spent packing the map about ten times, to find just where it
 `stet prove` checks the proofs. Apart from the one about reading, they don't rule out a crash. They take the rules, a map's header and a text map's cells as the program read them. That it reads those as they were written is only tested.
 
 ### Checked on every run, by checks that are proved
-The proofs show that these checks are right and can't be skipped, and not that they always pass. A failed check is a bug, and ends the run with a panic and nothing saved. One such bug is known, with `sweep 2` or more (see REVIEWS.md).
+The proofs show that these checks are right and can't be skipped, and not that they always pass. A failed check is a bug, and ends the run with a panic and nothing saved.
 - **A saved map keeps the rules.** `shrink` unpacks its own file and compares it with the original before it saves. So the file fits the budget and has the original's shape, no warning was added or removed, every changed cell made a permitted change from its original class, and every crop is within its drift, in the whole map and in every zone. The check accepts every map that keeps those rules.
 - **The report's counts are exact.** Each class's cells before, lost, gained and after are those of the saved map, in the whole map and in each zone. Printing them is only tested, as are the counts of merges and the size with no merges.
 - **A budget is refused only when no permitted merge remains.** `shrink` first searches the map that all its merges leave, for a merge that the rules and the zones permit (src/patches.stet). That doesn't show that the budget couldn't be met, since the size is only measured after some of the merges.
@@ -100,7 +100,7 @@ The proofs about refusing and sweeping stop at src/shrinker.stet. That the comma
 - **Unpacking.** A file gives no rows unless its checksum is right, and the same rows however many are unpacked at a time.
 
 ### Only tested
-- Every merge is a permitted one and none is overlooked, so the checks above pass. The tests miss the known bug, which breaks this. Each step is compared with a plain search that shares no code with the merger or the audit, on generated maps with zones and without, warnings, up to 255 classes and `speck 255`. test/random_maps.py also shrinks maps of many shapes, of up to about 500,000 cells, as far as they go.
+- Every merge is a permitted one and none is overlooked, so the checks above pass. Each step is compared with a plain search that shares no code with the merger or the audit, on generated maps with zones and without, warnings, sweeps, uneven tables, up to 255 classes and `speck 255`. test/random_maps.py also shrinks maps of many shapes, of up to about 500,000 cells, as far as they go.
 - The savings, the order of merges, the file and the size in a refusal are those of the plain version in src/reference. So is the packed format, which the proofs take from this program's own unpacker.
 - The size in a refusal is a budget that will be met.
 - A merge that a zone holds back is made once it has room. One zone over the whole map, with no second drifts, changes no file.

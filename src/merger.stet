@@ -70,6 +70,9 @@ pub fn Merger.admit_larger_specks(edit self, original: BandedMap) {
 
   sizes = Sizes { above: @tracer.max_size, up_to: @appraiser.max_speck }
   @tracer = Tracer(sizes.up_to)
+
+  // A speck's entry stopped being kept up to date when it outgrew the sweep, so all are made anew.
+  @narrowed.clear()
   for merge in replace(edit @swept, []) { @narrow_by(merge) }
 
   @history.file_recent()
