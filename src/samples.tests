@@ -1,6 +1,6 @@
 // Maps for the other tests.
 import random
-import ./grid { Grid }
+import ./grid { Grid, Point }
 import ./rules { BasisPoints, ClassRule, Kind, Rules }
 
 // Makes a map from rows of digits, with blanks between the rows.
@@ -64,6 +64,15 @@ pub fn orchards(side: Size, seed: Int) -> Grid {
       cells.push(if has_tree != (rng.below(100) == 0) { tree } else { ground })
     }
   }
+
+  Grid { width: side, height: side, cells }
+}
+
+// A square in which a tile repeats.
+pub fn tiled(tile: Grid, side: Size) -> Grid {
+  cells = List.filled_by(side * side, at => {
+    tile.class_at(Point { x: at % side % tile.width, y: at / side % tile.height })
+  })
 
   Grid { width: side, height: side, cells }
 }

@@ -1,3 +1,4 @@
+import random
 import ./grid { Grid }
 import ./packer
 import ./plain
@@ -254,4 +255,41 @@ test "a long search after a sweep ends where the reference's does" {
   shrunk = shrink_grid(farm, original, budget)
   expect 0 < shrunk.swept_count < shrunk.merge_count
   expect_same_as_reference(farm, original, budget)
+}
+
+// Returns the file's size, or the size in a refusal.
+fn size_found_quickly(farm: Rules, original: Grid, budget: Size) -> Size {
+  // Each packing reads the whole map, so their number mustn't grow with its merges.
+  tested claim packer.pack_rest.calls.size <= 120
+
+  shrunk = shrink(farm, Zones(), BandedMap.of(original), budget) catch :over_budget(size) {
+    return size
+  }
+
+  shrunk.file.size
+}
+
+fn pattern_rules(third: Str, sweep: Int) -> Rules {
+  classes = "other 0 a; other 1 b; {third}; allow a -> b c; allow b -> a c; allow c -> a b"
+  rules_file.parse("{classes}; sweep {sweep}".replace(";", "\n"))
+}
+
+fn expect_quick_search(farm: Rules, original: Grid) {
+  smallest = size_found_quickly(farm, original, 0)
+  expect size_found_quickly(farm, original, smallest) <= smallest
+}
+
+test "after a sweep, no pattern of 2 by 2 cells takes many packings" {
+  set_time_limit(120s)
+  tile = Grid { width: 2, height: 2, cells: [1, u8(each(0..3)), u8(each(0..3)), u8(each(0..3))] }
+  expect_quick_search(pattern_rules("other 2 c", 1), samples.tiled(tile, 128))
+}
+
+test "nor does a larger pattern, with any sweep, and with a drift or without" (seed: u32) {
+  set_time_limit(120s)
+  var rng = random.new(seed)
+  (width, height) = (2 + rng.below(4), 2 + rng.below(2))
+  tile = Grid { width, height, cells: List.filled_by(width * height, _ => u8(rng.below(3))) }
+  third = ["other 2 c", "crop 2 c 2%"][rng.below(2)]
+  expect_quick_search(pattern_rules(third, [1, 1, 2, 3, 7][rng.below(5)]), samples.tiled(tile, 96))
 }
