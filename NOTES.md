@@ -8,7 +8,7 @@
 2. Every cell that changed made a permitted change from its original class, however many merges it went through.
 3. Each crop's cell count stays within its allowed drift in every zone, and in the whole map.
 4. The file that's written fits the budget, and unpacks to exactly the map that the report describes.
-5. The command gives up on a budget only when no merge remains that the rules and the zones permit, and then it says so.
+5. Given a good map and good rules, `shrink` saves a map that keeps the rules, or says that no merge remains that the rules and the zones permit, and names a budget that it can meet. It never panics.
 6. A file that was cut short or damaged on its way is refused, and isn't shown as a different map.
 7. A zone's file has every cell of that zone, warnings included, exactly as the district's file has it.
 8. With `sweep N`, if the swept map fits, no patch of more than N cells is absorbed.
@@ -25,6 +25,7 @@
 - A merge that drift holds back is made as soon as there's room, with the smallest first between any two classes. One that a zone holds back holds up no other. Of those that have room again, the smallest goes first and then the one that saves most, ahead of those that the whole map held back.
 - Savings are estimates from the original map. Merges that seem to save nothing are tried last, since they may open the way for others.
 - The search is greedy, and measures the size only at some points. Before it gives up, it closes in on the smallest that it sees among the last merges. So the size in a refusal is a budget that will be met, but a smaller map may exist, even between two of those points.
+- After a sweep, the size is measured at about 24 points at most before the last merges, however much the merges seem to save.
 - A missed budget writes nothing.
 - The sweep is over when no speck of N cells or fewer has a permitted merge. It keeps every rule that other merges do, and makes even those that add bytes. None of it is undone to meet a budget.
 - A speck that drift still holds back when the sweep is over may be absorbed later, once a larger one has made room. That merge isn't counted as the sweep's.

@@ -20,6 +20,10 @@ import ./zones { Zones }
 // There's a checkpoint each time the estimated savings grow by this part of the original's size.
 const checkpoints_per_map = 6
 
+// The prices are the original's. So if a sweep turns one pattern into another, later merges can
+// seem to save thousands of times the map's size. The checkpoints are then spread over that.
+const most_checkpoints_after_sweep = 24
+
 // The last merges are searched in this many parts, until sizes differ by under 1 in `flatness`.
 const tail_parts = 8
 const flatness = 256
@@ -104,7 +108,8 @@ pub fn reach(rules: Rules, zones: Zones, original: BandedMap, budget: Size) -> R
   match take unmerged {
     :fits(packing) => unchanged(original, packing)
     :over(size) => {
-      try_checkpoints(merger, rules, zones, original, size, Over { merge_count: 0, size }, budget)
+      start = Over { merge_count: 0, size }
+      try_checkpoints(merger, rules, zones, original, size, start, stride(size), budget)
     }
   }
 }
@@ -140,7 +145,8 @@ fn sweep_and_reach(
     :over(size) => {
       merger.admit_larger_specks(original)
       start = Over { merge_count: swept_count, size }
-      try_checkpoints(merger, rules, zones, original, unmerged_size, start, budget)
+      step = max(stride(unmerged_size), merger.price() / most_checkpoints_after_sweep)
+      try_checkpoints(merger, rules, zones, original, unmerged_size, start, step, budget)
     }
   }
 }
@@ -172,7 +178,8 @@ fn unchanged(original: BandedMap, take packing: Packing) -> Reached {
 // The saving is counted from the start of the search.
 data Checkpoint { merge_count: Size, saving: Int = 0 }
 
-// `start` is the swept map, or the original if there's no sweep.
+// `start` is the swept map, or the original if there's no sweep. `step` is the estimated saving
+// from one checkpoint to the next.
 fn try_checkpoints(
   take merger: Merger,
   rules: Rules,
@@ -180,6 +187,7 @@ fn try_checkpoints(
   original: BandedMap,
   unmerged_size: Size,
   start: Over,
+  step: Int,
   budget: Size,
 ) -> Reached fails OverBudget {
   claim if fails { has_met_dead_end(rules, zones, original) }
@@ -191,7 +199,7 @@ fn try_checkpoints(
     // All the checkpoints up to the first that's likely to fit are packed at once.
     var counts = List<Size>()
     loop {
-      is_last_round = not latest.advance(edit merger, stride(unmerged_size))
+      is_last_round = not latest.advance(edit merger, step)
       if is_last_round { break }
       counts.push(latest.merge_count)
       if latest.saving >= likely_need(start.size, budget) { break }

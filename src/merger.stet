@@ -62,6 +62,9 @@ pub fn Merger.new(
   }
 }
 
+// The estimate for the map as it now is. All later merges together can't save more.
+pub fn Merger.price(self) -> Int { @appraiser.prices.whole_map - @history.total_saving }
+
 fn Merger.has_waiting_specks(self) -> Bool { @tracer.max_size < @appraiser.max_speck }
 
 // Ranks the specks that have waited, as they now are. No smaller one may have a merge left.

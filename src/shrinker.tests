@@ -293,3 +293,11 @@ test "nor does a larger pattern, with any sweep, and with a drift or without" (s
   third = ["other 2 c", "crop 2 c 2%"][rng.below(2)]
   expect_quick_search(pattern_rules(third, [1, 1, 2, 3, 7][rng.below(5)]), samples.tiled(tile, 96))
 }
+
+test "a search with checkpoints that are spread out ends where the reference's does" {
+  set_time_limit(120s)
+  farm = pattern_rules(each("other 2 c", "crop 2 c 2%"), 1)
+  original = samples.tiled(drawn(each("12 00", "12220 21202")), 128)
+  smallest = smallest_size(farm, original)
+  for budget in [0, smallest, smallest * 3 / 2] { expect_same_as_reference(farm, original, budget) }
+}

@@ -51,6 +51,10 @@ pub fn Trial.saving(edit self, prices: Prices, class: Class) -> Int {
   @price_before - prices.total(@window, @affected)
 }
 
+pub fn Prices.of_whole(self, grid: Grid) -> Int {
+  @total(grid, List.filled_by(grid.cells.size, at => grid.point(at)))
+}
+
 fn Prices.total(self, grid: Grid, points: [Point]) -> Int {
   var total = 0
   for point in points {

@@ -17,6 +17,9 @@ import ../rules { Rules }
 // There's a checkpoint each time the estimated savings grow by this part of the original's size.
 const checkpoints_per_map = 6
 
+// After a sweep, that's at least this part of the swept map's price, by the original's prices.
+const most_checkpoints_after_sweep = 24
+
 pub data Shrunk {
   file: List<u8>,
   grid: Grid,
@@ -44,16 +47,19 @@ pub fn shrink(rules: Rules, zones: [u8], original: Grid, budget: Size) -> Shrunk
   var merger = Merger(rules, original, zones)
   unmerged = attempt(merger.draft)
   var swept = copy unmerged
+  var stride = unmerged.file.size * prices.units_per_byte / checkpoints_per_map
   if rules.sweep is not none {
     while merger.merge_next() {}
     merger.end_sweep()
     swept = attempt(merger.draft)
+    price = prices.Prices(original).of_whole(merger.draft.grid)
+    stride = max(stride, price / most_checkpoints_after_sweep)
   }
 
   chosen = if swept.file.size <= budget {
     swept
   } else {
-    merge_to_fit(merger, unmerged.file.size, swept, budget)
+    merge_to_fit(merger, stride, swept, budget)
   }
 
   Shrunk {
@@ -65,9 +71,8 @@ pub fn shrink(rules: Rules, zones: [u8], original: Grid, budget: Size) -> Shrunk
   }
 }
 
-fn merge_to_fit(take merger: Merger, unmerged_size: Size, swept: Attempt, budget: Size) -> Attempt
+fn merge_to_fit(take merger: Merger, stride: Int, swept: Attempt, budget: Size) -> Attempt
     fails Refusal {
-  stride = unmerged_size * prices.units_per_byte / checkpoints_per_map
   var over = copy swept
   var smallest_size: Size = over.file.size
   while merge_to_checkpoint(edit merger, stride) {
