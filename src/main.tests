@@ -510,3 +510,49 @@ test "whatever fails, cut leaves the old file or the whole new one" with scenari
     scenarios.check_all_or_nothing("cut map.crop --zones zones --zone 2 -o out")
   })
 }
+
+fn write_rice_and_blight(map: Str) {
+  write_file("map", map)
+  write_file("rules", "other 1 rice\nwarning 12 blight\n")
+}
+
+// The file is given as a map, and as the zones of a shrink and of a cut.
+fn expect_refused_everywhere(file: Str, message: Str) {
+  write_rice_and_blight("P2 2 1 255 1 12\n")
+  write_file("map.crop", packer.encode(drawn("11")))
+  write_file("bad", file)
+  for command in [
+    "shrink bad --rules rules --budget 100",
+    "shrink map --rules rules --zones bad --budget 100",
+    "cut map.crop --zones bad --zone 1",
+  ] {
+    expect run_command("{command} -o out") == refused(2, "bad: {message}")
+  }
+
+  expect read_file_bytes("out") is none
+}
+
+test "a text file that ends in its last number is refused" with scenarios {
+  with_tool(() => {
+    for file in ["P2 2 1 255 1 1", "P2 2 1 255 1 2", "P2 2 1 255 1 12"] {
+      expect_refused_everywhere(file, "it's cut short, or lacks its last line end")
+    }
+  })
+}
+
+test "a comment may follow the P2 and the last cell" with scenarios {
+  with_tool(() => {
+    write_rice_and_blight("P2# made by hand\n2 1 255 1 12# block 7")
+    stdout = """
+      bytes: 16 (16 with no merges)
+      merges: 0
+      cells changed: 0 of 2
+
+      class   before  lost  gained  after  drift  allowed
+      rice         1     0       0      1      0      any
+      blight       1     0       0      1      0   locked
+
+      """
+    expect run_command("shrink map --rules rules --budget 100 -o out") == CommandResult { stdout }
+  })
+}
