@@ -55,9 +55,9 @@ pub spec fn has_header(file: [u8], header: Header) -> Bool {
   parse_header(file) returns found and found == header
 }
 
-// If the start of a binary file has a header, the whole file has the same one.
+// If the start of a file has a header that's seen to end, the whole file has the same one.
 pub proof fn header_ignores_the_rest(start: [u8], file: [u8], header: Header) {
-  require start.is_prefix_of(file), header.is_binary
+  require start.is_prefix_of(file), header.is_binary or header.size < start.size
   require has_header(start, header)
   claim has_header(file, header)
 
@@ -79,6 +79,13 @@ pub fn parse(file: [u8]) -> Grid fails Invalid {
       and if succeeds { result.width == header.width and result.cells == cells }
   }
 
+  // A text file's cells are the numbers that are seen to end.
+  claim if succeeds and parse_header(file) returns header and not header.is_binary {
+    result.width == header.width
+      and result.height == header.height
+      and result.cells == ended_numbers(file[header.size..], 0)
+  }
+
   Header { is_binary, width, height, maximum, size } = parse_header(file)
   cells = if is_binary { copy file[size..] } else { text_cells(file[size..]) }
   cell_count = width.checked_mul(height) else fail :cut_short
@@ -86,6 +93,17 @@ pub fn parse(file: [u8]) -> Grid fails Invalid {
   if cells.size > cell_count { fail :too_long }
   if cells.any(cell => cell > maximum) { fail :above_maximum }
   Grid { width, height, cells }
+}
+
+// Wherever a map's file is cut, what's left is refused or is the same map.
+pub proof fn cut_file_is_never_misread(start: [u8], file: [u8]) {
+  require start.is_prefix_of(file)
+  claim if parse(start) returns cut and parse(file) returns whole { cut == whole }
+
+  if parse(start) returns _ and parse_header(start) returns header {
+    header_ignores_the_rest(start, file, header)
+    numbers_ignore_the_rest(start[header.size..], file[header.size..], 0)
+  }
 }
 
 // Writes the binary form.
@@ -96,8 +114,12 @@ pub fn format(grid: Grid) -> List<u8> {
 pub fn format_header(width: Size, height: Size) -> Text { "P5\n{width} {height}\n255\n" }
 
 fn text_cells(text: [u8]) -> List<Class> fails Invalid {
+  claim if succeeds { result == ended_numbers(text, 0) }
+
   var cells = List<Class>(), at = skip_blanks(text, 0)
   while at < text.size {
+    invariant cells + ended_numbers(text, at) == ended_numbers(text, 0)
+
     cells.push(u8.of(read_number(text, edit at)) else fail :above_maximum)
     at = skip_blanks(text, at)
   }

@@ -47,3 +47,24 @@ proof fn number_ignores_the_rest(start: [u8], file: [u8], at: Int) {
     blanks_ignore_the_rest(start, file, at, false)
   }
 }
+
+// The numbers from here on, apart from one that runs to the end of the text.
+spec fn ended_numbers(text: [u8], at: Int) -> List<Class> {
+  require 0 <= at
+  decreases text.size - at
+
+  (number, end) = number_at(text, at) catch _ { return [] }
+  class = u8.of(number) else return []
+  if end < text.size { [class] + ended_numbers(text, end) } else { [] }
+}
+
+proof fn numbers_ignore_the_rest(start: [u8], file: [u8], at: Int) {
+  require start.is_prefix_of(file), 0 <= at
+  decreases start.size - at
+  claim ended_numbers(start, at).is_prefix_of(ended_numbers(file, at))
+
+  if number_at(start, at) returns (_, end) and end < start.size {
+    number_ignores_the_rest(start, file, at)
+    numbers_ignore_the_rest(start, file, end)
+  }
+}
