@@ -9,7 +9,7 @@
 3. Each crop's cell count stays within its allowed drift in every zone, and in the whole map.
 4. The file that's written fits the budget, and unpacks to exactly the map that the report describes.
 5. Given a good map and good rules, `shrink` saves a map that keeps the rules, or says that no merge remains that the rules and the zones permit, and names a budget that it can meet. It never panics.
-6. A file that was cut short or damaged on its way is refused, and isn't shown as a different map.
+6. A packed file that was cut short or damaged on its way is refused, and isn't shown as a different map. A map or zones file that was cut short is never read with other cells than it had.
 7. A zone's file has every cell of that zone, warnings included, exactly as the district's file has it.
 8. With `sweep N`, if the swept map fits, no patch of more than N cells is absorbed.
 9. Without `sweep`, files and reports are as they were before the rules could have one.
@@ -33,6 +33,5 @@
 - Without a sweep, a map that already fits isn't changed. The same inputs always give the same file.
 - A rules file that allows a change to or from a warning is refused, and so is an output that's one of the inputs.
 - The output can't be a named pipe or a shell's `>(…)`. To use a pipe, write to /dev/stdout.
-- A text map needn't end with a blank, so one that's cut inside its last number is read with that cell wrong.
 - The packed file has class numbers only, with no names or coordinates. So only the line that `cut` prints says where a piece belongs. All of that line's numbers have commas, as the report's do. `unpack` writes P5 with a maximum value of 255.
 - If the output is standard output, as with `-o /dev/stdout`, the report or `cut`'s line goes to standard error.

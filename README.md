@@ -23,7 +23,7 @@ Shrinks a map of crop classes to a budget of bytes, for slow phones. It ranks sm
 
 It exits with 1 if no permitted merge remains before the budget is met. It then writes nothing, and names a budget that it can meet. Bad input is 2, and output that can't be written is 3.
 
-A map is a PGM file (P2 or P5) whose gray levels, from 0 to 255, are the classes. The packed format is described at the top of src/packed.stet.
+A map is a PGM file (P2 or P5) whose gray levels, from 0 to 255, are the classes. In the text form (P2), the last cell must be followed by a blank, a line end or a comment, since the file can't otherwise show that its last number is whole. A map or zones file without that is refused as cut short. The packed format is described at the top of src/packed.stet.
 
 ## The rules file
     crop 1 rice 2%               # Class 1's cell count may rise or fall by 2%.
@@ -93,6 +93,7 @@ The proofs about refusing and sweeping stop at src/shrinker.stet. That the comma
 
 ### Proved
 - **Reading.** No map file or rules file can crash the code that reads it, short of running out of memory. A binary map's cells are the bytes after its header. Reading a map in pieces gives the same answer as reading it whole, if the file doesn't change meanwhile.
+- **A file that was cut short.** Wherever a good map or zones file is cut, binary or text, what's left is refused or is read as the same map.
 - **Keeping the map.** The original that's kept in memory has just the cells that were read, and the right area for each class. A map is refused for its classes just when it has one that the rules don't list.
 - **Drift along the way.** No merge takes a crop past its drift, in the whole map or in a zone, going by the program's running counts. That those counts match the map after every merge is only tested.
 - **Coding.** Unpacking undoes packing, for rows that are coded in one go by the program's own coder (src/round_trip.stet). That isn't proved of a whole file, which has a header and is packed in parts on several cores. Whole files are checked on every run, as above.

@@ -12,6 +12,7 @@ pub table Invalid | message: Str {
   bad_maximum     | "its maximum value must be from 1 to 255"
   above_maximum   | "a cell is above the file's maximum value"
   cut_short       | "it's cut short"
+  unended         | "it's cut short, or lacks its last line end"
   too_long        | "it has more cells than its width and height allow"
 }
 
@@ -121,6 +122,9 @@ fn text_cells(text: [u8]) -> List<Class> fails Invalid {
     invariant cells + ended_numbers(text, at) == ended_numbers(text, 0)
 
     cells.push(u8.of(read_number(text, edit at)) else fail :above_maximum)
+
+    // The file can't show whether a number at its very end is whole.
+    if at == text.size { fail :unended }
     at = skip_blanks(text, at)
   }
 

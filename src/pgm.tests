@@ -13,12 +13,12 @@ test "what's written reads back" (first: u8, others: List<u8>) {
   expect parse(format(grid)) == grid
 }
 
-test "so does the text form, whatever is between its numbers" (first: u8, others: List<u8>) {
+test "so does the text form, whatever follows its numbers" (first: u8, others: List<u8>) {
   row = [first] + others
   grid = Grid { width: row.size, height: 2, cells: row + row.reversed() }
   words: List<Text> = ["P2", "{row.size}", "2", "255"]
   gap = each(" ", "\r\n", "\t# 7\n", "#\r")
-  expect parse((words + grid.cells.map(cell => "{cell}")).join(gap)) == grid
+  expect parse((words + grid.cells.map(cell => "{cell}")).join(gap) + gap) == grid
 }
 
 test "each kind of bad file is refused" {
@@ -28,10 +28,11 @@ test "each kind of bad file is refused" {
   expect parse("P2 1 1 9 x") fails :bad_number
   expect parse("P2 0 1 9") fails :no_cells
   expect parse("P5 1 1 65535\nab") fails :bad_maximum
-  expect parse("P2 1 1 9 10") fails :above_maximum
+  expect parse("P2 1 1 9 10\n") fails :above_maximum
   expect parse("P2 1 1 255 256") fails :above_maximum
   expect parse("P5 2 2") fails :cut_short
   expect parse("P5 2 2 255\nabc") fails :cut_short
   expect parse("P5 99999999999 99999999999 255\nabc") fails :cut_short
+  expect parse("P2 1 1 9 1") fails :unended
   expect parse("P5 2 2 255\nabcde") fails :too_long
 }
