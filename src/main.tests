@@ -556,3 +556,11 @@ test "a comment may follow the P2 and the last cell" with scenarios {
     expect run_command("shrink map --rules rules --budget 100 -o out") == CommandResult { stdout }
   })
 }
+
+test "a file whose P2 or P5 runs on into something else isn't a PGM file" with scenarios {
+  with_tool(() => {
+    for file in ["P21 1 9 1\n", "P51 1 9\n\u{1}", "P22 1 9 1 1\n", "P2x 2 1 9 1 1\n", "P5"] {
+      expect_refused_everywhere(file, "it isn't a PGM file, which begins with P2 or P5 and a blank")
+    }
+  })
+}
