@@ -23,7 +23,7 @@ Shrinks a map of crop classes to a budget of bytes, for slow phones. It ranks sm
 
 It exits with 1 if no permitted merge remains before the budget is met. It then writes nothing, and names a budget that it can meet. Bad input is 2, and output that can't be written is 3.
 
-A map is a PGM file (P2 or P5) whose gray levels, from 0 to 255, are the classes. In the text form (P2), the last cell must be followed by a blank, a line end or a comment, since the file can't otherwise show that its last number is whole. A map or zones file without that is refused as cut short. The packed format is described at the top of src/packed.stet.
+A map is a PGM file (P2 or P5) whose gray levels, from 0 to 255, are the classes. The `P2` or `P5` must be followed by a blank, a line end or a comment. So must the last cell of the text form (P2), since the file can't otherwise show that its last number is whole. A map or zones file that ends in its last number is refused as cut short. The packed format is described at the top of src/packed.stet.
 
 ## The rules file
     crop 1 rice 2%               # Class 1's cell count may rise or fall by 2%.

@@ -6,7 +6,7 @@ part proofs/pgm
 import ./grid { Class, Grid }
 
 pub table Invalid | message: Str {
-  not_pgm         | "it isn't a PGM file, which begins with P2 or P5"
+  not_pgm         | "it isn't a PGM file, which begins with P2 or P5 and a blank"
   bad_number      | "it has something else where a number should be"
   no_cells        | "its width or height is 0"
   bad_maximum     | "its maximum value must be from 1 to 255"
@@ -36,6 +36,8 @@ pub fn parse_header(file: [u8]) -> Header fails Invalid {
   if not is_binary and not file.starts_with("P2") { fail :not_pgm }
 
   var at: Size = 2
+  if skip_blanks(file, at) == at { fail :not_pgm }
+
   width = read_number(file, edit at)
   height = read_number(file, edit at)
   maximum = read_number(file, edit at)
