@@ -1,7 +1,7 @@
 # Notes
 
 ## Open questions
-- Should a map that fits as it is be sent unswept, if the sweep takes it over the budget and no later merge brings it back? That can happen where the specks make a regular pattern. The ticket has the sweep run even if the map fits, so for now the budget is refused, and the refusal names a size that's met with the sweep.
+- May the search without a sweep measure the size at fewer points, as it does after one? A map that's made of a few different regular patterns can have thousands of those points, and take 20 s at 2,000 by 2,000 cells. Spreading them out would change some of those maps' files and refusals, which rule 9 forbids, so for now they're slow.
 
 ## Rules that must always hold
 1. A warning is on the phone's map exactly where it was on the original: none is added, removed or turned into another.
@@ -25,9 +25,9 @@
 - A merge that drift holds back is made as soon as there's room, with the smallest first between any two classes. One that a zone holds back holds up no other. Of those that have room again, the smallest goes first and then the one that saves most, ahead of those that the whole map held back.
 - Savings are estimates from the original map. Merges that seem to save nothing are tried last, since they may open the way for others.
 - The search is greedy, and measures the size only at some points. Before it gives up, it closes in on the smallest that it sees among the last merges. So the size in a refusal is a budget that will be met, but a smaller map may exist, even between two of those points.
-- After a sweep, the size is measured at about 24 points at most before the last merges, however much the merges seem to save.
+- After a sweep, the search measures the size at no more than about 24 points before it closes in, however much the merges seem to save.
 - A missed budget writes nothing.
-- The sweep is over when no speck of N cells or fewer has a permitted merge. It keeps every rule that other merges do, and makes even those that add bytes. None of it is undone to meet a budget.
+- The sweep is over when no speck of N cells or fewer has a permitted merge. It keeps every rule that other merges do, and makes even those that add bytes. It's never skipped or undone to meet a budget, even if the map fit without it.
 - A speck that drift still holds back when the sweep is over may be absorbed later, once a larger one has made room. That merge isn't counted as the sweep's.
 - After a sweep, the larger specks are ranked as they then are. Permissions, drifts and the prices behind the savings still go by the original map.
 - Without a sweep, a map that already fits isn't changed. The same inputs always give the same file.

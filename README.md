@@ -56,8 +56,9 @@ With `--zones`, each crop's drift holds in every zone as well as in the whole ma
 
 ## Limits
 - The search for a map that fits may miss a narrow dip in size, and refuse a budget that its merges passed by. On regular patterns, it can miss by 10% or more.
-- A sweep is never undone, and it can make a regular pattern cost more bytes. So a budget that's met without `sweep` may be missed with it.
-- Pure noise is slow, as the times below show.
+- A sweep is never skipped or undone, even if the map fit without it, and it can make a regular pattern cost far more bytes. So a budget that's met without `sweep` may be missed with it. Take 1,000 by 1,000 cells whose rows repeat `1 2 2 2 0` and `2 1 2 0 2` by turns, under example/district.rules. They take 105 bytes with no sweep, and need 7,325 with `sweep 1`.
+- Pure noise is slow, as the times below show, and so is a pattern that's all specks.
+- Without a sweep, a map that's made of a few different regular patterns can take 20 s at 2,000 by 2,000 cells, and minutes if it's larger.
 - `unpack` and `cut` have no largest map, so give them only your own files. A forged file of 1 KB can make `unpack` take 370 MB, and a larger one more.
 
 ## Speed
@@ -74,7 +75,7 @@ These are for a whole district of 7,000 by 7,000 cells in 14 classes, which take
     python3 bench/whole_district.py 7000 > tmp/whole.pgm
     sh bench/time.sh tmp/cropmap tmp/whole.pgm
 
-With `sweep 2`, that district takes under a second if the swept map fits, and about a third longer than above to shrink to 60%. `speck 255` can take 10 to 20 s, with a sweep or without.
+With `sweep 2`, that district takes under a second if the swept map fits, and about a third longer than above to shrink to 60%. `speck 255` can take 10 to 20 s, with a sweep or without. A regular pattern of 2,000 by 2,000 cells takes 2 or 3 s with a sweep. One that's all specks can take 15 s, or 30 s with `speck 255`.
 
 Most of a shrink is spent packing the map about ten times, to find just where it comes to fit. Pure noise is far slower: 4 million cells take 3 s and 180 MB in 4 classes, and 20 s and 820 MB in 14, or over a minute with `speck 255`. A map takes more memory if it has over 16 classes, is in the text form, or comes from a pipe. `STET_CORES` limits the cores, and doesn't change the file.
 
@@ -104,6 +105,7 @@ The proofs about refusing and sweeping stop at src/shrinker.stet. That the comma
 - Every merge is a permitted one and none is overlooked, so the checks above pass. Each step is compared with a plain search that shares no code with the merger or the audit, on generated maps with zones and without, warnings, sweeps, uneven tables, up to 255 classes and `speck 255`. test/random_maps.py also shrinks maps of many shapes, of up to about 500,000 cells, as far as they go.
 - The savings, the order of merges, the file and the size in a refusal are those of the plain version in src/reference. So is the packed format, which the proofs take from this program's own unpacker.
 - The size in a refusal is a budget that will be met.
+- After a sweep, a regular pattern is packed only some dozens of times, and millions of cells take seconds.
 - A merge that a zone holds back is made once it has room. One zone over the whole map, with no second drifts, changes no file.
 - A sweep makes the merges that `speck N` would, ends only when none of them remains, and is never undone. Without `sweep`, the files and reports are those of earlier versions.
 - A piece is the smallest rectangle around its zone, has the bytes that `shrink` would write for it, and is where `cut` says.

@@ -1,4 +1,5 @@
 # Reviews
+Both bugs below have since been fixed, and the questions for the owner are settled.
 
 ## 2027-01-08, at 6dacd4a
 One new bug. The panic that the review below found is still open.
