@@ -24,6 +24,9 @@ test "unpack says what's wrong, and writes nothing" with scenarios {
     write_file("whole", file)
     write_file("cut", file[..file.size - 1])
     expect run_command("unpack cut -o out") == refused(2, "cut: it's damaged or cut short")
+    write_file("other", "CRP1 and then something else")
+    expect run_command("unpack other -o /dev/stdout")
+      == refused(2, "other: it's damaged or cut short")
     expect run_command("unpack gone -o out") == refused(2, "gone: no such file or folder")
     expect run_command("unpack whole -o ./whole")
       == refused(2, "./whole: the output would overwrite an input")
@@ -126,6 +129,51 @@ test "shrink says what's wrong with its inputs" with scenarios {
 
     expect run_command("shrink map --rules rules --budget=-1 -o out").exit_code == 2
     expect read_file_bytes("out") is none
+  })
+}
+
+const hamlet = "1111122222 1211122122 1111122222 1117122222 1211122212 1111122222"
+const hamlet_crops = "crop 1 rice 1\ncrop 2 cotton 6.66%"
+
+const hamlet_rules: Text =
+  "{hamlet_crops}\nwarning 7 pest\nallow rice -> cotton\nallow cotton -> rice\nspeck 8"
+
+test "shrink rounds a percent with decimal places down to whole cells" with scenarios {
+  with_tool(() => {
+    write_file("map", pgm.format(drawn(hamlet)))
+    write_file("rules", hamlet_rules)
+    stdout = """
+      bytes: 22 (25 with no merges)
+      merges: 4
+      cells changed: 4 of 60
+
+      class   before  lost  gained  after  drift  allowed
+      rice        29     2       2     29      0        1
+      cotton      30     2       2     30      0        1
+      pest         1     0       0      1      0   locked
+
+      """
+    expect run_command("shrink map --rules rules --budget 22 -o out") == CommandResult { stdout }
+  })
+}
+
+test "a shrink that fails writes nothing, and leaves its inputs as they were" with scenarios {
+  with_tool(() => {
+    warning = "rules: line 7: pest is a warning, and warnings are never added or removed"
+    cases: List<(Text, Text, CommandResult)> = [
+      (hamlet_crops, "out", refused(2, "map: it has class 7, which the rules don't list")),
+      ("{hamlet_rules}\nallow rice -> pest", "out", refused(2, warning)),
+      (hamlet_rules, "./rules", refused(2, "./rules: the output would overwrite an input")),
+      (hamlet_rules, "no/out", refused(3, "no/out: no such file or folder")),
+    ]
+    for (farm, out, refusal) in cases {
+      write_file("map", pgm.format(drawn(hamlet)))
+      write_file("rules", farm)
+      expect run_command("shrink map --rules rules --budget 100 -o {out}") == refusal
+      expect read_file_bytes("out") is none and read_file_bytes("no/out") is none
+      expect read_file_bytes("map") == pgm.format(drawn(hamlet))
+      expect scenarios.read_file("rules") == farm
+    }
   })
 }
 
@@ -386,6 +434,31 @@ test "a sweep's changes are in each zone's table" with scenarios {
 
       """
     expect run_command("{zoned_shrink} 1000 -o out") == CommandResult { stdout }
+  })
+}
+
+test "a sweep leaves the lone cells that the table, a drift or a warning protects" with scenarios {
+  with_tool(() => {
+    classes = "crop 1 rice 50%\ncrop 2 cotton 2\nother 3 pond\ncrop 4 wheat 0\nwarning 7 pest"
+    write_file("map", pgm.format(drawn("11111111 12111711 11211111 11111311 14111111")))
+    write_file("rules", "{classes}\nallow cotton -> rice\nallow wheat -> rice\nspeck 8\nsweep 1")
+    stdout = """
+      bytes: 21 (22 with no merges)
+      merges: 2 (2 by the sweep)
+      cells changed: 2 of 40
+
+      class   before  lost  gained  after  drift  allowed
+      rice        35     0       2     37     +2       17
+      cotton       2     2       0      0     -2        2
+      pond         1     0       0      1      0      any
+      wheat        1     0       0      1      0        0
+      pest         1     0       0      1      0   locked
+
+      """
+    expect run_command("shrink map --rules rules --budget 100 -o out") == CommandResult { stdout }
+    expect run_command("unpack out -o back") == CommandResult {}
+    expect read_file_bytes("back")
+      == pgm.format(drawn("11111111 11111711 11111111 11111311 14111111"))
   })
 }
 
