@@ -1,4 +1,7 @@
-// Merges until the packed map fits its budget at a checkpoint.
+// Searches for how many merges it takes for the packed map to fit its budget.
+//
+// It tries checkpoints as it merges, and then the last merges if none of those fits. Once it has a
+// map that fits and an earlier one that doesn't, it narrows the gap between them.
 //
 // Packing is the only way to learn an exact size, and reads the whole map, so it's done sparingly.
 // Neither the merges nor the checkpoints depend on the budget. So the smallest size that one run
@@ -30,16 +33,9 @@ const flatness = 256
 
 // The packed map after some of the merges, if it fits the budget, and its size if it doesn't.
 pub data Under { merge_count: Size, packing: Packing }
-pub data Over { merge_count: Size, size: Size }
+data Over { merge_count: Size, size: Size }
 
-// The map came to fit after `over`, unless it needed no merges beyond the sweep's.
-pub data Reached {
-  history: History,
-  unmerged_size: Size,
-  swept_count: Size,
-  over: Over?,
-  under: Under,
-}
+pub data Reached { history: History, unmerged_size: Size, swept_count: Size, chosen: Under }
 
 // No permitted merge remains.
 pub data OverBudget { smallest_size: Size }
@@ -61,7 +57,7 @@ pub spec fn is_swept_if_that_fits(
   max_size: SpeckSize,
   swept_count: Size,
   budget: Size,
-  file: List<u8>?,
+  file: List<u8>,
 ) -> Bool {
   any pack_swept(map, history, limit) returned outcome {
     identical(map, original)
@@ -72,16 +68,11 @@ pub spec fn is_swept_if_that_fits(
   }
 }
 
-// The file, if there's no search left to make.
-pub spec fn Reached.settled_file(self) -> List<u8>? {
-  if @over is none { @under.packing.file } else { none }
-}
-
 pub fn reach(rules: Rules, zones: Zones, original: BandedMap, budget: Size) -> Reached
     fails OverBudget {
   claim if fails { has_met_dead_end(rules, zones, original) }
   claim if succeeds and rules.sweep is some(size) {
-    is_swept_if_that_fits(original, size, result.swept_count, budget, result.settled_file())
+    is_swept_if_that_fits(original, size, result.swept_count, budget, result.chosen.packing.file)
   }
 
   if rules.sweep is some(size) { return sweep_and_reach(rules, zones, original, size, budget) }
@@ -99,7 +90,7 @@ pub fn reach(rules: Rules, zones: Zones, original: BandedMap, budget: Size) -> R
   if early is some(:fits(packing)) { return unchanged(original, packing) }
 
   var merger = Merger(rules, zones, original, judge, rules.max_speck)
-  likely_goal = likely_need(estimate, budget).round_up(stride(estimate) + 1)
+  likely_goal = likely_need(estimate, budget).round_up(stride_for(estimate) + 1)
   (unmerged, _) = parallel.both_complete(
     () => early else pack_unmerged(original, budget),
     () => while merger.history.total_saving < likely_goal and merger.merge_next() {},
@@ -108,8 +99,9 @@ pub fn reach(rules: Rules, zones: Zones, original: BandedMap, budget: Size) -> R
   match take unmerged {
     :fits(packing) => unchanged(original, packing)
     :over(size) => {
-      start = Over { merge_count: 0, size }
-      try_checkpoints(merger, rules, zones, original, size, start, stride(size), budget)
+      search = Search { original, budget, start: Over { merge_count: 0, size } }
+      (history, chosen) = search.run(rules, zones, merger, stride_for(size))
+      Reached { history, unmerged_size: size, swept_count: 0, chosen }
     }
   }
 }
@@ -123,7 +115,9 @@ fn sweep_and_reach(
 ) -> Reached fails OverBudget {
   claim if fails { has_met_dead_end(rules, zones, original) }
   claim if succeeds {
-    is_swept_if_that_fits(original, max_size, result.swept_count, budget, result.settled_file())
+    is_swept_if_that_fits(
+      original, max_size, result.swept_count, budget, result.chosen.packing.file,
+    )
   }
 
   var merger = Merger(rules, zones, original, Appraiser(rules, original), max_size)
@@ -139,19 +133,21 @@ fn sweep_and_reach(
   swept = pack_swept(original, merger.history, budget)
   match take swept {
     :fits(packing) => {
-      under = Under { merge_count: swept_count, packing }
-      Reached { history: merger.into_history(), unmerged_size, swept_count, over: none, under }
+      chosen = Under { merge_count: swept_count, packing }
+      Reached { history: merger.into_history(), unmerged_size, swept_count, chosen }
     }
     :over(size) => {
       merger.admit_larger_specks(original)
-      start = Over { merge_count: swept_count, size }
-      step = max(stride(unmerged_size), merger.price() / most_checkpoints_after_sweep)
-      try_checkpoints(merger, rules, zones, original, unmerged_size, start, step, budget)
+      search = Search { original, budget, start: Over { merge_count: swept_count, size } }
+      stride = max(stride_for(unmerged_size), merger.price() / most_checkpoints_after_sweep)
+      (history, chosen) = search.run(rules, zones, merger, stride)
+      Reached { history, unmerged_size, swept_count, chosen }
     }
   }
 }
 
-fn stride(unmerged_size: Size) -> Int { unmerged_size * units_per_byte / checkpoints_per_map }
+// The estimated saving from one checkpoint to the next.
+fn stride_for(unmerged_size: Size) -> Int { unmerged_size * units_per_byte / checkpoints_per_map }
 
 // Merges save a little more than their estimates, since the coder learns that specks are rarer.
 fn likely_need(size: Size, budget: Size) -> Int { max(size - budget, 0) * units_per_byte * 15 / 16 }
@@ -171,119 +167,113 @@ fn pack_swept(original: BandedMap, history: History, budget: Size) -> Packed {
 
 fn unchanged(original: BandedMap, take packing: Packing) -> Reached {
   unmerged_size = packing.file.size
-  under = Under { merge_count: 0, packing }
-  Reached { history: History(original), unmerged_size, swept_count: 0, over: none, under }
+  chosen = Under { merge_count: 0, packing }
+  Reached { history: History(original), unmerged_size, swept_count: 0, chosen }
+}
+
+// A search for a map that fits, from one that doesn't.
+data Search { original: read BandedMap, budget: Size, start: Over }
+
+// The map comes to fit somewhere between these two.
+data Bracket { over: Over, under: Under }
+
+// How a stage of the search ended.
+type Finding = fits(Bracket) | over(smallest_size: Size)
+
+fn Search.run(
+  self,
+  rules: Rules,
+  zones: Zones,
+  take merger: Merger,
+  stride: Int,
+) -> (History, Under) fails OverBudget {
+  claim if fails { has_met_dead_end(rules, zones, @original) }
+  claim if succeeds { result.1.packing.file.size <= @budget }
+
+  var finding = @try_checkpoints(edit merger, stride)
+  history = merger.into_history()
+  if finding is :over(size) { finding = @try_tail(history, size) }
+
+  match take finding {
+    :fits(bracket) => {
+      Bracket { over, under } = take bracket
+      chosen = @narrow(history, over, under)
+      (history, chosen)
+    }
+    :over(smallest_size) => {
+      last = Version { original: @original, history, merge_count: history.merge_count() }
+      if not dead_end.is_reached(rules, zones, last) {
+        panic("the merges didn't end where the rules do")
+      }
+
+      fail OverBudget { smallest_size }
+    }
+  }
+}
+
+// Merges until the map fits at a checkpoint, or no merge remains.
+fn Search.try_checkpoints(self, edit merger: Merger, stride: Int) -> Finding {
+  var latest = Checkpoint { merge_count: @start.merge_count }, is_last_round = false
+  var last_miss = @start, smallest_size = @start.size
+  while not is_last_round {
+    // All the checkpoints up to the first that's likely to fit are packed at once.
+    var counts = List<Size>()
+    loop {
+      is_last_round = not latest.advance(edit merger, stride)
+      if is_last_round { break }
+      counts.push(latest.merge_count)
+      if latest.saving >= likely_need(@start.size, @budget) { break }
+    }
+
+    merger.pause()
+    Round { misses, first_fit } = @pack_round(merger.history, counts)
+    for miss in misses {
+      (last_miss, smallest_size) = (miss, min(smallest_size, miss.size))
+    }
+
+    if take first_fit is some(under) { return :fits(Bracket { over: last_miss, under }) }
+  }
+
+  :over(smallest_size)
 }
 
 // The saving is counted from the start of the search.
 data Checkpoint { merge_count: Size, saving: Int = 0 }
 
-// `start` is the swept map, or the original if there's no sweep. `step` is the estimated saving
-// from one checkpoint to the next.
-fn try_checkpoints(
-  take merger: Merger,
-  rules: Rules,
-  zones: Zones,
-  original: BandedMap,
-  unmerged_size: Size,
-  start: Over,
-  step: Int,
-  budget: Size,
-) -> Reached fails OverBudget {
-  claim if fails { has_met_dead_end(rules, zones, original) }
-
-  swept_count = start.merge_count
-  var latest = Checkpoint { merge_count: swept_count }
-  var misses: List<Over> = [start], is_last_round = false
-  while not is_last_round {
-    // All the checkpoints up to the first that's likely to fit are packed at once.
-    var counts = List<Size>()
-    loop {
-      is_last_round = not latest.advance(edit merger, step)
-      if is_last_round { break }
-      counts.push(latest.merge_count)
-      if latest.saving >= likely_need(start.size, budget) { break }
-    }
-
-    merger.pause()
-    if first_to_fit(original, merger.history, counts, budget, edit misses) is some(under) {
-      history = merger.into_history()
-      return Reached { history, unmerged_size, swept_count, over: misses.last(), under }
-    }
-  }
-
-  // The search goes back over the merges, from the start.
-  misses.push(start)
-  if search_tail(original, merger.history, swept_count, budget, edit misses) is some(under) {
-    history = merger.into_history()
-    return Reached { history, unmerged_size, swept_count, over: misses.last(), under }
-  }
-
-  last = Version { original, history: merger.history, merge_count: merger.history.merge_count() }
-  if not dead_end.is_reached(rules, zones, last) {
-    panic("the merges didn't end where the rules do")
-  }
-
-  fail OverBudget { smallest_size: misses.map(over => over.size).min() else start.size }
-}
-
-// Packs the map after each number of merges. Those before the first that fits go in `misses`.
-fn first_to_fit(
-  original: BandedMap,
-  history: History,
-  counts: [Size],
-  budget: Size,
-  edit misses: List<Over>,
-) -> Under? {
-  var results = parallel.map(counts, merge_count => {
-    packer.pack(Version { original, history, merge_count }, budget)
-  })
-
-  for merge_count in counts {
-    match results.remove(0) {
-      :over(size) => misses.push(Over { merge_count, size })
-      :fits(packing) => return Under { merge_count, packing }
-    }
-  }
-
-  none
-}
-
-// The last merges seem to cost more than they save, so they have no checkpoint before their end.
-// Yet the map can be smallest anywhere among them: taking one tree from an orchard spoils its
-// pattern, but taking them all leaves a plain field. So this closes in on the smallest that it
-// sees.
-fn search_tail(
-  original: BandedMap,
-  history: History,
-  swept_count: Size,
-  budget: Size,
-  edit misses: List<Over>,
-) -> Under? {
-  var low = most_saving_count(history.savings, swept_count), high = history.merge_count()
-  loop {
-    var counts = List.filled_by(tail_parts + 1, k => Size(low + (high - low) * k / tail_parts))
-    counts.dedup()
-    if first_to_fit(original, history, counts, budget, edit misses) is some(under) { return under }
-
-    sizes = misses.last_items(counts.size).map(over => over.size)
-    best = sizes.find_min_by(size => size) else panic("at least one version was packed")
-    (before, after) = (max(best - 1, 0), min(best + 1, sizes.size - 1))
-    rise = max(sizes[before], sizes[after]) - sizes[best]
-    if high - low <= tail_parts or rise * flatness < sizes[best] { return none }
-    (low, high) = (counts[before], counts[after])
-  }
-}
-
 // Moves to the next checkpoint, and makes any merges up to it. Returns false if no merge remained.
-fn Checkpoint.advance(edit self, edit merger: Merger, step: Int) -> Bool {
-  (start, goal) = (@merge_count, @saving + step)
+fn Checkpoint.advance(edit self, edit merger: Merger, stride: Int) -> Bool {
+  (start, goal) = (@merge_count, @saving + stride)
   while @saving < goal and (@merge_count < merger.history.merge_count() or merger.merge_next()) {
     @saving += merger.history.savings[@merge_count]
     @merge_count += 1
   }
 
   @merge_count > start
+}
+
+// The last merges seem to cost more than they save, so they have no checkpoint before their end.
+// Yet the map can be smallest anywhere among them: taking one tree from an orchard spoils its
+// pattern, but taking them all leaves a plain field. So this closes in on the smallest that it
+// sees.
+fn Search.try_tail(self, history: History, smallest_so_far: Size) -> Finding {
+  var low = most_saving_count(history.savings, @start.merge_count), high = history.merge_count()
+  var smallest_size = smallest_so_far
+  loop {
+    var counts = List.filled_by(tail_parts + 1, k => Size(low + (high - low) * k / tail_parts))
+    counts.dedup()
+    Round { misses, first_fit } = @pack_round(history, counts)
+    if take first_fit is some(under) {
+      return :fits(Bracket { over: misses.last() else @start, under })
+    }
+
+    sizes = misses.map(miss => miss.size)
+    best = sizes.find_min_by(size => size) else panic("at least one version was packed")
+    smallest_size = min(smallest_size, sizes[best])
+    (before, after) = (max(best - 1, 0), min(best + 1, sizes.size - 1))
+    rise = max(sizes[before], sizes[after]) - sizes[best]
+    if high - low <= tail_parts or rise * flatness < sizes[best] { return :over(smallest_size) }
+    (low, high) = (counts[before], counts[after])
+  }
 }
 
 // Returns the number of merges, from `fewest` up, after which the estimated saving is highest.
@@ -295,4 +285,81 @@ fn most_saving_count(savings: [i32], fewest: Size) -> Size {
   }
 
   best
+}
+
+// The first of some maps that fits, and all those before it.
+data Round { misses: List<Over>, first_fit: Under? }
+
+// Packs the map after each number of merges, on all cores.
+fn Search.pack_round(self, history: History, counts: [Size]) -> Round {
+  var results = parallel.map(counts, merge_count => {
+    packer.pack(Version { original: @original, history, merge_count }, @budget)
+  })
+
+  var misses = List<Over>()
+  for merge_count in counts {
+    match results.remove(0) {
+      :over(size) => misses.push(Over { merge_count, size })
+      :fits(packing) => return Round { misses, first_fit: Under { merge_count, packing } }
+    }
+  }
+
+  Round { misses, first_fit: none }
+}
+
+// Returns a map that fills the budget exactly, or that wouldn't fit with one merge fewer.
+fn Search.narrow(self, history: History, first_over: Over, take under: Under) -> Under {
+  require under.packing.file.size <= @budget < first_over.size
+  claim result.packing.file.size <= @budget
+
+  var over = first_over, step = 0, was_under = true
+  var ahead: (Size, Packed)? = none
+  while under.merge_count - over.merge_count > 1 and under.packing.file.size < @budget {
+    // The size falls almost in a straight line. Every fourth step halves, in case it doesn't.
+    step += 1
+    merge_count = if step % 4 == 0 {
+      halfway(over.merge_count, under.merge_count)
+    } else {
+      inside = under.merge_count - over.merge_count - 1
+      skipped = i128(inside) * (over.size - @budget) / (over.size - under.packing.file.size)
+      over.merge_count + 1 + Int(skipped)
+    }
+
+    // Steps tend to land on the same side, so the next halving can be guessed and packed meanwhile.
+    (low, high) = if was_under {
+      (over.merge_count, merge_count)
+    } else {
+      (merge_count, under.merge_count)
+    }
+
+    middle = if ahead.take() is some((count, guessed)) and count == merge_count {
+      guessed
+    } else if step % 4 == 3 and high - low > 1 {
+      (current, next) = parallel.both_complete(
+        () => @repack(history, under, merge_count),
+        () => @repack(history, under, halfway(low, high)),
+      )
+      ahead = (halfway(low, high), next)
+      current
+    } else {
+      @repack(history, under, merge_count)
+    }
+
+    was_under = middle is :fits(_)
+    match take middle {
+      :fits(packing) => under = Under { merge_count, packing }
+      :over(size) => over = Over { merge_count, size }
+    }
+  }
+
+  under
+}
+
+fn halfway(low: Size, high: Size) -> Size { low + 1 + (high - low - 1) / 2 }
+
+fn Search.repack(self, history: History, later: Under, merge_count: Size) -> Packed {
+  claim if result is :fits(packing) { packing.file.size <= @budget }
+
+  band = history.first_changed_band(merge_count, later.merge_count)
+  later.packing.repack(band, Version { original: @original, history, merge_count }, @budget)
 }

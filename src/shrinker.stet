@@ -1,12 +1,10 @@
 // Makes any sweep, and then merges just enough for the packed map to fit its budget.
-import parallel
 import ./audit { Audit, Tally }
 import ./bands { BandedMap }
-import ./checkpoints { Over, Reached, Under }
+import ./checkpoints { Reached, Under }
 import ./grid { Class }
-import ./history { History, Version }
+import ./history { Version }
 import ./packed
-import ./packer { Packed }
 import ./readback
 import ./rules { Rules }
 import ./zone_audit { Survey, ZoneTallies }
@@ -70,24 +68,15 @@ pub fn shrink(rules: Rules, zones: Zones, original: BandedMap, budget: Size) -> 
     fail :over_budget(e.smallest_size)
   }
 
-  Reached { history, unmerged_size, swept_count, over, under } = take reached
-  chosen = if over is some(last) { narrow(original, history, last, under, budget) } else { under }
-  audited(rules, zones, original, history, chosen, swept_count, unmerged_size)
+  audited(rules, zones, original, reached)
 }
 
 // The audit is of what a phone will see, so it covers the coder as well as the merges.
-fn audited(
-  rules: Rules,
-  zones: Zones,
-  original: BandedMap,
-  history: History,
-  take chosen: Under,
-  swept_count: Size,
-  unmerged_size: Size,
-) -> Shrunk {
-  claim result.file == old chosen.packing.file
+fn audited(rules: Rules, zones: Zones, original: BandedMap, take reached: Reached) -> Shrunk {
+  claim result.file == old reached.chosen.packing.file
   claim is_faithful(rules, zones.cells, original, result)
 
+  Reached { history, unmerged_size, swept_count, chosen } = take reached
   Under { merge_count, packing } = take chosen
   version = Version { original, history, merge_count }
   whole = readback.audit_file(packing, version) else { panic("the packed map doesn't read back") }
@@ -106,73 +95,4 @@ fn audited(
     swept_count,
     unmerged_size,
   }
-}
-
-// Returns a map that fills the budget exactly, or that wouldn't fit with one merge fewer.
-fn narrow(
-  original: BandedMap,
-  history: History,
-  first_over: Over,
-  take under: Under,
-  budget: Size,
-) -> Under {
-  require under.packing.file.size <= budget < first_over.size
-  claim result.packing.file.size <= budget
-
-  var over = first_over, step = 0, was_under = true
-  var ahead: (Size, Packed)? = none
-  while under.merge_count - over.merge_count > 1 and under.packing.file.size < budget {
-    // The size falls almost in a straight line. Every fourth step halves, in case it doesn't.
-    step += 1
-    merge_count = if step % 4 == 0 {
-      halfway(over.merge_count, under.merge_count)
-    } else {
-      inside = under.merge_count - over.merge_count - 1
-      skipped = i128(inside) * (over.size - budget) / (over.size - under.packing.file.size)
-      over.merge_count + 1 + Int(skipped)
-    }
-
-    // Steps tend to land on the same side, so the next halving can be guessed and packed meanwhile.
-    (low, high) = if was_under {
-      (over.merge_count, merge_count)
-    } else {
-      (merge_count, under.merge_count)
-    }
-
-    middle = if ahead.take() is some((count, guessed)) and count == merge_count {
-      guessed
-    } else if step % 4 == 3 and high - low > 1 {
-      (current, next) = parallel.both_complete(
-        () => repack(original, history, under, merge_count, budget),
-        () => repack(original, history, under, halfway(low, high), budget),
-      )
-      ahead = (halfway(low, high), next)
-      current
-    } else {
-      repack(original, history, under, merge_count, budget)
-    }
-
-    was_under = middle is :fits(_)
-    match take middle {
-      :fits(packing) => under = Under { merge_count, packing }
-      :over(size) => over = Over { merge_count, size }
-    }
-  }
-
-  under
-}
-
-fn halfway(low: Size, high: Size) -> Size { low + 1 + (high - low - 1) / 2 }
-
-fn repack(
-  original: BandedMap,
-  history: History,
-  later: Under,
-  merge_count: Size,
-  budget: Size,
-) -> Packed {
-  claim if result is :fits(packing) { packing.file.size <= budget }
-
-  band = history.first_changed_band(merge_count, later.merge_count)
-  later.packing.repack(band, Version { original, history, merge_count }, budget)
 }
