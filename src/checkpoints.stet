@@ -75,50 +75,72 @@ pub fn reach(rules: Rules, zones: Zones, original: BandedMap, budget: Size) -> R
     is_swept_if_that_fits(original, size, result.swept_count, budget, result.chosen.packing.file)
   }
 
-  if rules.sweep is some(size) { return sweep_and_reach(rules, zones, original, size, budget) }
-
-  // Few maps need a bit for each cell.
-  var early = pack_unmerged_if(original.width * original.height / 8 <= budget, original, budget)
-  if early is some(:fits(packing)) { return unchanged(original, packing) }
-
-  judge = Appraiser(rules, original)
-  estimate = judge.prices.whole_map / units_per_byte
-  if early is none {
-    early = pack_unmerged_if(estimate <= budget, original, budget)
+  start = if rules.sweep is some(size) {
+    start_swept(rules, zones, original, size, budget)
+  } else {
+    start_unmerged(rules, zones, original, budget)
   }
 
-  if early is some(:fits(packing)) { return unchanged(original, packing) }
+  Start { unmerged_size, swept_count, standing } = take start
+  (history, chosen) = match take standing {
+    :fits(merges, packing) => (merges, Under { merge_count: swept_count, packing })
+    :over(merger, size, stride) => {
+      search = Search { original, budget, start: Over { merge_count: swept_count, size } }
+      search.run(rules, zones, merger, stride)
+    }
+  }
 
-  var merger = Merger(rules, zones, original, judge, rules.max_speck)
+  Reached { history, unmerged_size, swept_count, chosen }
+}
+
+// The map before any search. That's the swept map, or the original if there's no sweep.
+data Start { unmerged_size: Size, swept_count: Size, standing: Standing }
+
+type Standing = fits(History, Packing) | over(merger: Merger, size: Size, stride: Int)
+
+fn start_unmerged(rules: Rules, zones: Zones, original: BandedMap, budget: Size) -> Start {
+  from zones, original
+
+  // Ranking the specks is wasted on a map that already fits, so one that's likely to is packed
+  // first. Its price says whether it is. But few maps need a bit for each cell, so with a budget
+  // that large even the pricing is put off.
+  is_ample = original.width * original.height / 8 <= budget
+  priced: Appraiser? = if is_ample { none } else { Appraiser(rules, original) }
+  is_likely_to_fit = is_ample or (priced is some(known) and estimated_size(known) <= budget)
+  var early: Packed? = if is_likely_to_fit { pack_unmerged(original, budget) } else { none }
+  if early is some(:fits(packing)) { return start_that_fits(original, packing) }
+
+  // Any other map is packed while the merges that it's likely to need are made.
+  judge = priced else Appraiser(rules, original)
+  estimate = estimated_size(judge)
   likely_goal = likely_need(estimate, budget).round_up(stride_for(estimate) + 1)
+  var merger = Merger(rules, zones, original, judge, rules.max_speck)
   (unmerged, _) = parallel.both_complete(
-    () => early else pack_unmerged(original, budget),
+    () => early.take() else pack_unmerged(original, budget),
     () => while merger.history.total_saving < likely_goal and merger.merge_next() {},
   )
 
   match take unmerged {
-    :fits(packing) => unchanged(original, packing)
+    :fits(packing) => start_that_fits(original, packing)
     :over(size) => {
-      search = Search { original, budget, start: Over { merge_count: 0, size } }
-      (history, chosen) = search.run(rules, zones, merger, stride_for(size))
-      Reached { history, unmerged_size: size, swept_count: 0, chosen }
+      Start { unmerged_size: size, swept_count: 0, standing: :over(merger, size, stride_for(size)) }
     }
   }
 }
 
-fn sweep_and_reach(
+fn start_that_fits(original: BandedMap, take unmerged: Packing) -> Start {
+  unmerged_size = unmerged.file.size
+  Start { unmerged_size, swept_count: 0, standing: :fits(History(original), unmerged) }
+}
+
+fn start_swept(
   rules: Rules,
   zones: Zones,
   original: BandedMap,
   max_size: SpeckSize,
   budget: Size,
-) -> Reached fails OverBudget {
-  claim if fails { has_met_dead_end(rules, zones, original) }
-  claim if succeeds {
-    is_swept_if_that_fits(
-      original, max_size, result.swept_count, budget, result.chosen.packing.file,
-    )
-  }
+) -> Start {
+  from zones
 
   var merger = Merger(rules, zones, original, Appraiser(rules, original), max_size)
   (unmerged_size, _) = parallel.both_complete(
@@ -131,20 +153,19 @@ fn sweep_and_reach(
   merger.pause()
   swept_count = merger.history.merge_count()
   swept = pack_swept(original, merger.history, budget)
-  match take swept {
-    :fits(packing) => {
-      chosen = Under { merge_count: swept_count, packing }
-      Reached { history: merger.into_history(), unmerged_size, swept_count, chosen }
-    }
+  standing: Standing = match take swept {
+    :fits(packing) => :fits(merger.into_history(), packing)
     :over(size) => {
       merger.admit_larger_specks(original)
-      search = Search { original, budget, start: Over { merge_count: swept_count, size } }
       stride = max(stride_for(unmerged_size), merger.price() / most_checkpoints_after_sweep)
-      (history, chosen) = search.run(rules, zones, merger, stride)
-      Reached { history, unmerged_size, swept_count, chosen }
+      :over(merger, size, stride)
     }
   }
+
+  Start { unmerged_size, swept_count, standing }
 }
+
+fn estimated_size(judge: Appraiser) -> Size { judge.prices.whole_map / units_per_byte }
 
 // The estimated saving from one checkpoint to the next.
 fn stride_for(unmerged_size: Size) -> Int { unmerged_size * units_per_byte / checkpoints_per_map }
@@ -157,18 +178,8 @@ fn pack_unmerged(original: BandedMap, budget: Size) -> Packed {
   packer.pack(Version { original, history, merge_count: 0 }, budget)
 }
 
-fn pack_unmerged_if(is_likely_to_fit: Bool, original: BandedMap, budget: Size) -> Packed? {
-  if is_likely_to_fit { pack_unmerged(original, budget) } else { none }
-}
-
 fn pack_swept(original: BandedMap, history: History, budget: Size) -> Packed {
   packer.pack(Version { original, history, merge_count: history.merge_count() }, budget)
-}
-
-fn unchanged(original: BandedMap, take packing: Packing) -> Reached {
-  unmerged_size = packing.file.size
-  chosen = Under { merge_count: 0, packing }
-  Reached { history: History(original), unmerged_size, swept_count: 0, chosen }
 }
 
 // A search for a map that fits, from one that doesn't.
