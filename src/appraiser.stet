@@ -6,47 +6,21 @@ import ./canvas { Canvas, Code, Palette }
 import ./grid { Class, Point }
 import ./history { Version }
 import ./levels { Levels, Merge }
+import ./permissions { CodeSet, Permissions }
 import ./prices { Prices, Scene }
 import ./rules { Rules, SpeckSize }
 import ./specks { Compact, Tracer }
 
 const scanning_parts = 16
 
-// A bit for each code.
-pub data CodeSet { bits: [u64; 4] = [0; 4] }
-
-pub inline fn CodeSet.has(self, code: Code) -> Bool { (@bits[code / 64] >> (code % 64)) & 1 == 1 }
-
-pub fn CodeSet.keep_only(edit self, other: CodeSet) {
-  for k in 0..4 { @bits[k] &= other.bits[k] }
-}
-
-// A speck that has absorbed others has cells of several original classes. If that narrows what it
-// may become, it's listed here by the index of its first cell.
-pub type Narrowed = Map<Size, CodeSet>
-
 // The sizes of speck to look for.
 pub data Sizes { above: u8 = 0, up_to: SpeckSize }
 
 // None of this changes, so all cores share it.
-pub type Appraiser {
-  pub readonly max_speck: SpeckSize,
-  pub readonly permitted: List<CodeSet>,  // what a cell may become, by its original code
-  pub readonly prices: Prices,
-}
+pub type Appraiser { pub readonly max_speck: SpeckSize, pub readonly prices: Prices }
 
 pub fn Appraiser.new(rules: Rules, original: BandedMap) -> Appraiser {
-  palette = Palette(original)
-  permitted = palette.classes.map(from => {
-    var codes = CodeSet {}
-    for code, to in palette.classes {
-      if rules.permits(from, to) { codes.bits[code / 64] |= blocks.only(code % 64) }
-    }
-
-    codes
-  })
-
-  Appraiser { max_speck: rules.max_speck, permitted, prices: Prices(original, palette) }
+  Appraiser { max_speck: rules.max_speck, prices: Prices(original, Palette(original)) }
 }
 
 // Returns the merges of every speck of these sizes, in reading order. `map` shows this version.
@@ -55,7 +29,7 @@ pub fn Appraiser.all_merges(
   version: Version,
   map: Canvas,
   sizes: Sizes,
-  narrowed: Narrowed,
+  permissions: Permissions,
 ) -> List<Levels> {
   parallel.map(version.original.sections(scanning_parts), ((first, end)) => {
     var found = Levels(), tracer = Tracer(sizes.up_to)
@@ -69,7 +43,7 @@ pub fn Appraiser.all_merges(
         if y % 8 == 0 { map.prefetch_rows(y + 16) }
         specks.list_firsts(above, row, edit firsts)
         merges.clear()
-        @add_for_row(map, y, firsts, narrowed, edit tracer, edit merges)
+        @add_for_row(map, y, firsts, permissions, edit tracer, edit merges)
         for merge in merges {
           if merge.size > sizes.above { found.add(merge) }
         }
@@ -89,7 +63,7 @@ simd fn Appraiser.add_for_row(
   map: Canvas,
   y: Size,
   firsts: [Size],
-  narrowed: Narrowed,
+  permissions: Permissions,
   edit tracer: Tracer,
   edit merges: List<Merge>,
 ) {
@@ -98,7 +72,7 @@ simd fn Appraiser.add_for_row(
     glance = specks.glance(map, first, tracer.max_size)
     if glance is :no_new_speck { continue }
 
-    allowed = narrowed.get(map.index(first)) else @permitted[map.code_at(first)]
+    allowed = permissions.of_speck(map, first)
     if glance is :compact(speck) and @add_for_compact(map, first, speck, allowed, edit merges) {
       continue
     }

@@ -7,13 +7,14 @@
 //
 // For a sweep, it begins with only the smaller specks, and treats the rest as large patches until
 // they're admitted. Ranking those again for every lone cell beside them would be slow.
-import ./appraiser { Appraiser, Narrowed, Sizes }
+import ./appraiser { Appraiser, Sizes }
 import ./bands { BandedMap }
 import ./blocks { Block, Shape }
 import ./canvas { Canvas }
 import ./grid { Point }
 import ./history { History, Version }
 import ./levels { Merge }
+import ./permissions { Permissions }
 import ./prices { Scene }
 import ./ranking { Ranking }
 import ./rules { Rules, SpeckSize }
@@ -25,11 +26,11 @@ pub type Merger {
   pub readonly map: Canvas,
   pub readonly history: History,
   appraiser: Appraiser,
+  permissions: Permissions,
   tracer: Tracer,
   ranking: Ranking,
   zones: read Zones,
   zone_lines: ZoneLines,
-  narrowed: Narrowed = Map(),
   swept: List<Merge> = [],    // the merges made while larger specks wait
   speck: List<Point> = [],    // the cells of the merge in hand
   rim: List<Point> = [],      // the cells beside those, some more than once
@@ -49,8 +50,9 @@ pub fn Merger.new(
   from zones
 
   (map, history) = (Canvas(original), History(original))
+  permissions = Permissions(rules, map.palette)
   unmerged = Version { original, history, merge_count: 0 }
-  merges = judge.all_merges(unmerged, map, Sizes { up_to: max_size }, Map())
+  merges = judge.all_merges(unmerged, map, Sizes { up_to: max_size }, permissions)
   Merger {
     ranking: Ranking(rules, original.areas, merges),
     zones,
@@ -58,6 +60,7 @@ pub fn Merger.new(
     map,
     history,
     appraiser: judge,
+    permissions,
     tracer: Tracer(max_size),
   }
 }
@@ -74,32 +77,16 @@ pub fn Merger.admit_larger_specks(edit self, original: BandedMap) {
   sizes = Sizes { above: @tracer.max_size, up_to: @appraiser.max_speck }
   @tracer = Tracer(sizes.up_to)
 
-  // A speck's entry stopped being kept up to date when it outgrew the sweep, so all are made anew.
-  @narrowed.clear()
-  for merge in replace(edit @swept, []) { @narrow_by(merge) }
+  // `rank_rim` passed over each speck that outgrew the sweep, so what it absorbed is noted now.
+  for merge in replace(edit @swept, []) {
+    (seed, from) = (@map.point(merge.seed), @map.palette.codes[merge.from])
+    if not @permissions.are_narrowed_by(@map.code_at(seed), from) { continue }
+    @tracer.each_speck_at(@map, [seed], cells => @permissions.absorb(@map, cells, from))
+  }
 
   @history.file_recent()
   latest = Version { original, history: @history, merge_count: @history.merge_count() }
-  @ranking.refill(@appraiser.all_merges(latest, @map, sizes, @narrowed))
-}
-
-// The speck that now has a merge's cells may only become what their old class may.
-fn Merger.narrow_by(edit self, merge: Merge) {
-  seed = @map.point(merge.seed)
-  own = @appraiser.permitted[@map.code_at(seed)]
-  var allowed = copy own
-  allowed.keep_only(@appraiser.permitted[@map.palette.codes[merge.from]])
-  if allowed == own { return }
-
-  @tracer.each_speck_at(@map, [seed], cells => {
-    @narrowed.get_or_insert(first_index(@map, cells), own).keep_only(allowed)
-  })
-}
-
-inline fn first_index(map: Canvas, cells: [Point]) -> Size {
-  var first = map.index(cells[0])
-  for point in cells { first = min(first, map.index(point)) }
-  first
+  @ranking.refill(@appraiser.all_merges(latest, @map, sizes, @permissions))
 }
 
 // Makes the best permitted merge. Returns false if none remains, apart from the specks that wait.
@@ -255,24 +242,12 @@ inline fn Merger.record(edit self, merge: Merge, saving: i32) {
 
 // Ranks the specks in `rim` again, after a merge.
 fn Merger.rank_rim(edit self, merge: Merge) {
+  (from, to) = (@map.palette.codes[merge.from], @map.palette.codes[merge.to])
   @offers.clear()
   @tracer.each_speck_at(@map, @rim, cells => {
-    code = @map.code_at(cells[0])
-    first = first_index(@map, cells)
-    var allowed = @appraiser.permitted[code]
-
-    if code == @map.palette.codes[merge.to] {
-      // This is the speck that has just grown.
-      allowed.keep_only(@appraiser.permitted[@map.palette.codes[merge.from]])
-      for point in cells {
-        if @narrowed.swap_remove(@map.index(point)) is some(codes) { allowed.keep_only(codes) }
-      }
-
-      if allowed != @appraiser.permitted[code] { @narrowed[first] = allowed }
-    } else if @narrowed.get(first) is some(codes) {
-      allowed = codes
-    }
-
+    has_just_grown = @map.code_at(cells[0]) == to
+    if has_just_grown { @permissions.absorb(@map, cells, from) }
+    allowed = @permissions.of_speck(@map, grid.first_of(cells))
     @appraiser.add_merges(@map, cells, allowed, edit @offers)
   })
 
