@@ -114,7 +114,7 @@ fn start_unmerged(rules: Rules, zones: Zones, original: BandedMap, budget: Size)
   judge = priced else Appraiser(rules, original)
   estimate = estimated_size(judge)
   likely_goal = likely_need(estimate, budget).round_up(stride_for(estimate) + 1)
-  var merger = Merger(rules, zones, original, judge, rules.max_speck)
+  var merger = Merger(rules, zones, original, judge)
   (unmerged, _) = parallel.both_complete(
     () => early.take() else pack_unmerged(original, budget),
     () => while merger.history.total_saving < likely_goal and merger.merge_next() {},
@@ -142,7 +142,7 @@ fn start_swept(
 ) -> Start {
   from zones
 
-  var merger = Merger(rules, zones, original, Appraiser(rules, original), max_size)
+  var merger = Merger(rules, zones, original, Appraiser(rules, original))
   (unmerged_size, _) = parallel.both_complete(
     () => pack_unmerged(original, budget: 0).size(),
     () => while merger.merge_next() {},
@@ -150,13 +150,13 @@ fn start_swept(
 
   if merger.history.largest_merge > max_size { panic("the sweep absorbed too large a patch") }
 
-  merger.pause()
+  merger.file_history()
   swept_count = merger.history.merge_count()
   swept = pack_swept(original, merger.history, budget)
   standing: Standing = match take swept {
     :fits(packing) => :fits(merger.into_history(), packing)
     :over(size) => {
-      merger.admit_larger_specks(original)
+      merger.end_sweep(original)
       stride = max(stride_for(unmerged_size), merger.price() / most_checkpoints_after_sweep)
       :over(merger, size, stride)
     }
@@ -236,7 +236,8 @@ fn Search.try_checkpoints(self, edit merger: Merger, stride: Int) -> Finding {
       if latest.saving >= likely_need(@start.size, @budget) { break }
     }
 
-    merger.pause()
+    merger.file_history()
+    merger.free_map_if_finished()
     Round { misses, first_fit } = @pack_round(merger.history, counts)
     for miss in misses {
       (last_miss, smallest_size) = (miss, min(smallest_size, miss.size))

@@ -86,9 +86,9 @@ test "it agrees with a search of all merges, after each merge" (blotches: Blotch
   (farm, whole) = (recipe.rules(), blotches.grid(5))
   original = BandedMap.of(whole, 2)
   zones = Zones(samples.zoning(whole, each(0, 3), recipe.seed))
-  var merger = Merger(farm, zones, original, Appraiser(farm, original), farm.max_speck)
+  var merger = Merger(farm, zones, original, Appraiser(farm, original))
   loop {
-    merger.pause()
+    merger.file_history()
     merge_count = merger.history.merge_count()
     expect is_reached(farm, zones, Version { original, history: merger.history, merge_count })
       == plain.permitted_merges(farm, zones.cells, whole, plain.grid_of(merger.map)).is_empty()

@@ -6,7 +6,7 @@
 // it hands out may yet be held back by a zone, and then it's in the zones' lines instead.
 //
 // For a sweep, it begins with only the smaller specks, and treats the rest as large patches until
-// they're admitted. Ranking those again for every lone cell beside them would be slow.
+// the sweep ends. Ranking those again for every lone cell beside them would be slow.
 import ./appraiser { Appraiser, Sizes }
 import ./bands { BandedMap }
 import ./blocks { Block, Shape }
@@ -22,6 +22,13 @@ import ./specks { Tracer }
 import ./zone_lines { ZoneLines }
 import ./zones { Shares, Zones }
 
+type Stage =
+  | sweeping(Sweep)  // Larger specks wait.
+  | merging
+  | finished  // No merge remains, of any size.
+
+data Sweep { max_size: SpeckSize, merges: List<Merge> = [] }
+
 pub type Merger {
   pub readonly map: Canvas,
   pub readonly history: History,
@@ -31,24 +38,23 @@ pub type Merger {
   ranking: Ranking,
   zones: read Zones,
   zone_lines: ZoneLines,
-  swept: List<Merge> = [],    // the merges made while larger specks wait
+  stage: Stage,
   speck: List<Point> = [],    // the cells of the merge in hand
   rim: List<Point> = [],      // the cells beside those, some more than once
   shares: Shares = Shares(),  // how many of the speck's cells are in each zone
   offers: List<Merge> = [],
-  is_finished: Bool = false,
 }
 
-// Specks of more than `max_size` cells wait for `admit_larger_specks`.
+// If the rules have a sweep, the specks that are too large for it wait for `end_sweep`.
 pub fn Merger.new(
   rules: Rules,
   zones: Zones,
   original: BandedMap,
   take judge: Appraiser,
-  max_size: SpeckSize,
 ) -> Merger {
   from zones
 
+  max_size = rules.sweep else rules.max_speck
   (map, history) = (Canvas(original), History(original))
   permissions = Permissions(rules, map.palette)
   unmerged = Version { original, history, merge_count: 0 }
@@ -62,28 +68,27 @@ pub fn Merger.new(
     appraiser: judge,
     permissions,
     tracer: Tracer(max_size),
+    stage: if max_size < rules.max_speck { :sweeping(Sweep { max_size }) } else { :merging },
   }
 }
 
 // The estimate for the map as it now is. All later merges together can't save more.
 pub fn Merger.price(self) -> Int { @appraiser.prices.whole_map - @history.total_saving }
 
-fn Merger.has_waiting_specks(self) -> Bool { @tracer.max_size < @appraiser.max_speck }
-
-// Ranks the specks that have waited, as they now are. No smaller one may have a merge left.
-pub fn Merger.admit_larger_specks(edit self, original: BandedMap) {
-  if not @has_waiting_specks() { return }
-
-  sizes = Sizes { above: @tracer.max_size, up_to: @appraiser.max_speck }
+// Ranks any specks that have waited, as they now are. No smaller one may have a merge left.
+pub fn Merger.end_sweep(edit self, original: BandedMap) {
+  :sweeping(sweep) = @stage else return
+  sizes = Sizes { above: sweep.max_size, up_to: @appraiser.max_speck }
   @tracer = Tracer(sizes.up_to)
 
   // `rank_rim` passed over each speck that outgrew the sweep, so what it absorbed is noted now.
-  for merge in replace(edit @swept, []) {
+  for merge in sweep.merges {
     (seed, from) = (@map.point(merge.seed), @map.palette.codes[merge.from])
     if not @permissions.are_narrowed_by(@map.code_at(seed), from) { continue }
     @tracer.each_speck_at(@map, [seed], cells => @permissions.absorb(@map, cells, from))
   }
 
+  @stage = :merging
   @history.file_recent()
   latest = Version { original, history: @history, merge_count: @history.merge_count() }
   @ranking.refill(@appraiser.all_merges(latest, @map, sizes, @permissions))
@@ -104,7 +109,7 @@ pub fn Merger.merge_next(edit self) -> Bool {
     }
   }
 
-  @is_finished = not @has_waiting_specks()
+  if @stage is :merging { @stage = :finished }
   false
 }
 
@@ -235,7 +240,7 @@ inline fn Merger.record(edit self, merge: Merge, saving: i32) {
   proved require @zones.is_empty() or @zone_lines.has_room_for(merge, @shares)
 
   @history.end_merge(merge.from, merge.to, merge.size, saving)
-  if @has_waiting_specks() { @swept.push(merge) }
+  if edit @stage is :sweeping(sweep) { sweep.merges.push(merge) }
   @ranking.record(merge)
   if not @zones.is_empty() { @zone_lines.record(merge, @shares, @ranking.rooms) }
 }
@@ -254,10 +259,12 @@ fn Merger.rank_rim(edit self, merge: Merge) {
   for offer in @offers { @ranking.add(offer) }
 }
 
-// Lets the versions so far be read. If no merge remains, it also frees the map.
-pub fn Merger.pause(edit self) {
-  @history.file_recent()
-  if @is_finished { @map.discard_cells() }
+// Lets the versions so far be read.
+pub fn Merger.file_history(edit self) { @history.file_recent() }
+
+// Only merging needs the canvas, so after the last merge its memory can go to packing.
+pub fn Merger.free_map_if_finished(edit self) {
+  if @stage is :finished { @map.discard_cells() }
 }
 
 pub fn Merger.into_history(take self) -> History { @history }

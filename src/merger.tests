@@ -8,7 +8,7 @@ import ./samples { Blotches, Farm, drawn }
 
 fn merger_of(farm: Rules, zones: Zones, original: Grid) -> Merger {
   banded = BandedMap.of(original, 4)
-  Merger(farm, zones, banded, Appraiser(farm, banded), farm.sweep else farm.max_speck)
+  Merger(farm, zones, banded, Appraiser(farm, banded))
 }
 
 fn fully_merged(rules_text: Str, picture: Str, zoning: Str = "") -> Grid {
@@ -17,7 +17,7 @@ fn fully_merged(rules_text: Str, picture: Str, zoning: Str = "") -> Grid {
   zones = if zoning.is_empty() { Zones() } else { Zones(drawn(zoning).cells) }
   var merger = merger_of(farm, zones, original)
   while merger.merge_next() {}
-  merger.admit_larger_specks(BandedMap.of(original, 4))
+  merger.end_sweep(BandedMap.of(original, 4))
   while merger.merge_next() {}
   plain.grid_of(merger.map)
 }
@@ -147,8 +147,10 @@ test "so it is in a sweep, for specks of its size, and then for all" (
   var merger = merger_of(farm, zones, original)
   max_speck = farm.sweep else panic("it has a sweep")
   expect_permitted_merges(edit merger, Rules { ..farm, max_speck }, zones, original)
-  if max_speck < farm.max_speck { merger.pause() }  // It mustn't free the map while specks wait.
-  merger.admit_larger_specks(BandedMap.of(original, 4))
+
+  // It mustn't free the map while specks wait.
+  if max_speck < farm.max_speck { merger.free_map_if_finished() }
+  merger.end_sweep(BandedMap.of(original, 4))
   expect_permitted_merges(edit merger, farm, zones, original)
 }
 
@@ -163,7 +165,7 @@ test "so it is however uneven the table, and however often a cell has changed" (
   original = Grid { width, height: cells.size / width, cells }
   var merger = merger_of(farm, Zones(), original)
   expect_each_permitted(edit merger, Rules { ..farm, max_speck: sweep }, Zones(), original)
-  merger.admit_larger_specks(BandedMap.of(original, 4))
+  merger.end_sweep(BandedMap.of(original, 4))
   expect_each_permitted(edit merger, farm, Zones(), original)
 }
 
@@ -192,7 +194,7 @@ fn expect_same_merges(farm: Rules, zones: Zones, original: Grid) {
   var merger = merger_of(farm, zones, original)
   var expected = reference.Merger(farm, original, zones.cells)
   expect_in_step(edit merger, edit expected)
-  merger.admit_larger_specks(BandedMap.of(original, 4))
+  merger.end_sweep(BandedMap.of(original, 4))
   expected.end_sweep()
   expect_in_step(edit merger, edit expected)
 }
