@@ -127,17 +127,12 @@ fn Merger.try_traced(edit self, merge: Merge, seed: Point) -> Bool {
 
   // A patch grows whenever it changes, so one of the same size still has the same cells.
   if @speck.size != merge.size or not @rim.any(point => @map.code_at(point) == to) { return false }
-  if not @zones.is_empty() {
-    @shares.clear()
-    for point in @speck { @shares.add(@zones.cells[@map.index(point)]) }
-    if @zone_lines.hold_back(merge, @shares) { return false }
-  }
+  if @hold_back_for_zones(merge) { return false }
 
   saving = i32(@appraiser.prices.trial(@map, @speck).saving(@appraiser.prices, to))
   if @put_back_if_worse(merge, saving) { return false }
 
-  for at in 0..@speck.size { @change(@speck[at], merge) }
-  @record(merge, saving)
+  @make(merge, saving)
   @rank_rim(merge)
   true
 }
@@ -157,14 +152,9 @@ simd fn Merger.try_compact(edit self, merge: Merge, seed: Point) -> Bool {
     return false
   }
 
-  if not @zones.is_empty() {
-    @shares.clear()
-    blocks.each_place(shape, place => {
-      @shares.add(@zones.cells[@map.index(blocks.point_at(corner, place))])
-    })
-
-    if @zone_lines.hold_back(merge, @shares) { return false }
-  }
+  @speck.clear()
+  blocks.each_place(shape, place => @speck.push(blocks.point_at(corner, place)))
+  if @hold_back_for_zones(merge) { return false }
 
   covers = prices.covers_of(shape)
   affected = prices.affected_by(covers) & inside
@@ -179,8 +169,7 @@ simd fn Merger.try_compact(edit self, merge: Merge, seed: Point) -> Bool {
     @rim.retain(point => unsure & blocks.only(blocks.place_of(corner, point)) != 0)
   }
 
-  blocks.each_place(shape, place => @change(blocks.point_at(corner, place), merge))
-  @record(merge, saving)
+  @make(merge, saving)
   if unsure != 0 { @rank_rim(merge) }
   true
 }
@@ -224,20 +213,31 @@ fn Merger.trace(edit self, seed: Point) {
   }
 }
 
+// Fills in `shares` from `speck`. Returns true if the merge has to wait for room in a zone.
+inline fn Merger.hold_back_for_zones(edit self, merge: Merge) -> Bool {
+  if @zones.is_empty() { return false }
+
+  @shares.clear()
+  for point in @speck { @shares.add(@zones.cells[@map.index(point)]) }
+  @zone_lines.hold_back(merge, @shares)
+}
+
 // Merges nearby may have made this one worth less than when it was ranked.
 inline fn Merger.put_back_if_worse(edit self, merge: Merge, saving: i32) -> Bool {
   if saving < merge.saving { @ranking.add(Merge { ..merge, saving }) }
   saving < merge.saving
 }
 
-inline fn Merger.change(edit self, point: Point, merge: Merge) {
-  @map.change(point, @map.palette.codes[merge.from], @map.palette.codes[merge.to])
-  @history.change(point, merge.to)
-}
-
-inline fn Merger.record(edit self, merge: Merge, saving: i32) {
+// Changes the cells in `speck`, and counts the merge as made.
+inline fn Merger.make(edit self, merge: Merge, saving: i32) {
   proved require @ranking.has_room_for(merge)
   proved require @zones.is_empty() or @zone_lines.has_room_for(merge, @shares)
+
+  (from, to) = (@map.palette.codes[merge.from], @map.palette.codes[merge.to])
+  for point in @speck {
+    @map.change(point, from, to)
+    @history.change(point, merge.to)
+  }
 
   @history.end_merge(merge.from, merge.to, merge.size, saving)
   if edit @stage is :sweeping(sweep) { sweep.merges.push(merge) }
