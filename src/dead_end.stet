@@ -6,7 +6,7 @@ import masks
 import parallel
 import ./audit { Audit, Tally }
 import ./bands
-import ./grid { Class, Zone, area, class_count }
+import ./grid { Class, Zone, area, class_count, no_zone }
 import ./history { Version }
 import ./patches { Draft, includes, is_beside, is_joined, is_whole, painted, touches }
 import ./rules { Rules, Scope }
@@ -169,7 +169,7 @@ fn Zoning.has_room(
     }
 
     zone = @zones[at]
-    if zone == 0 { continue }
+    if zone == no_zone { continue }
     to_lose = room_left(rules, :zone, from, @tallies[zone][from]).to_lose
     to_gain = room_left(rules, :zone, to, @tallies[zone][to]).to_gain
     if sizes[zone] > min(to_lose, to_gain) { return false }

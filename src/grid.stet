@@ -5,8 +5,11 @@ pub type Class = u8
 
 pub const class_count = 256
 
-// A zone's number. In a map of zones, 0 marks the cells that are in none.
+// A zone's number.
 pub type Zone = u8 where it >= 1, "zones are numbered from 1 to 255"
+
+// In a map of zones, this marks a cell that's in none.
+pub const no_zone = 0
 
 // The cells go row by row, from the top left.
 pub data Grid { width: Size, height: Size, cells: List<Class> }

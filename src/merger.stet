@@ -114,7 +114,7 @@ pub fn Merger.merge_next(edit self) -> Bool {
 }
 
 inline fn Merger.next_with_room(edit self) -> Merge? {
-  if not @zones.is_empty() and @zone_lines.next(@ranking.rooms) is some(merge) { return merge }
+  if @zones.cover_any_cell() and @zone_lines.next(@ranking.rooms) is some(merge) { return merge }
   @ranking.next()
 }
 
@@ -215,7 +215,7 @@ fn Merger.trace(edit self, seed: Point) {
 
 // Fills in `shares` from `speck`. Returns true if the merge has to wait for room in a zone.
 inline fn Merger.hold_back_for_zones(edit self, merge: Merge) -> Bool {
-  if @zones.is_empty() { return false }
+  if not @zones.cover_any_cell() { return false }
 
   @shares.clear()
   for point in @speck { @shares.add(@zones.cells[@map.index(point)]) }
@@ -231,7 +231,7 @@ inline fn Merger.put_back_if_worse(edit self, merge: Merge, saving: i32) -> Bool
 // Changes the cells in `speck`, and counts the merge as made.
 inline fn Merger.make(edit self, merge: Merge, saving: i32) {
   proved require @ranking.has_room_for(merge)
-  proved require @zones.is_empty() or @zone_lines.has_room_for(merge, @shares)
+  proved require not @zones.cover_any_cell() or @zone_lines.has_room_for(merge, @shares)
 
   (from, to) = (@map.palette.codes[merge.from], @map.palette.codes[merge.to])
   for point in @speck {
@@ -242,7 +242,7 @@ inline fn Merger.make(edit self, merge: Merge, saving: i32) {
   @history.end_merge(merge.from, merge.to, merge.size, saving)
   if edit @stage is :sweeping(sweep) { sweep.merges.push(merge) }
   @ranking.record(merge)
-  if not @zones.is_empty() { @zone_lines.record(merge, @shares, @ranking.rooms) }
+  if @zones.cover_any_cell() { @zone_lines.record(merge, @shares, @ranking.rooms) }
 }
 
 // Ranks the specks in `rim` again, after a merge.

@@ -2,7 +2,7 @@
 // from it.
 import unicode { Align }
 import ./audit { Tally }
-import ./grid { Zone }
+import ./grid { Zone, no_zone }
 import ./piece { Piece }
 import ./rules { ClassRule, Rules, Scope }
 import ./shrinker { Shrunk }
@@ -24,7 +24,7 @@ pub fn format(rules: Rules, shrunk: Shrunk) -> Text {
     {class_table(rules, :whole_map, shrunk.tallies)}
     """
   for zone, tallies in shrunk.zone_tallies {
-    if zone == 0 or tallies.all(tally => tally.before == 0) { continue }
+    if zone == no_zone or tallies.all(tally => tally.before == 0) { continue }
     text.add("\nzone {zone}: {changed_share(tallies)} cells changed\n")
     text.add(class_table(rules, :zone, tallies))
   }

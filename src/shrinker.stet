@@ -37,7 +37,7 @@ pub spec fn is_faithful(rules: Rules, zones: [u8], original: BandedMap, shrunk: 
 
 pub fn shrink(rules: Rules, zones: Zones, original: BandedMap, budget: Size) -> Shrunk
     fails Refusal {
-  require zones.cells.is_empty() or zones.cells.size == original.width * original.height
+  require zones.suit(original)
   claim if succeeds { result.file.size <= budget }
 
   claim if succeeds { is_faithful(rules, zones.cells, original, result) }

@@ -5,7 +5,7 @@ import ./history { Version }
 import ./rules { Rules }
 import ./zones { Zones }
 
-// A tally for each class, by the zone's number. The first are for the cells that are in no zone.
+// A tally for each class, by the zone's number. Those of the other cells are at `no_zone`.
 pub type ZoneTallies = List<[Tally; class_count]>
 
 pub fn tally(zones: Zones, version: Version) -> ZoneTallies {
@@ -17,7 +17,7 @@ pub fn tally(zones: Zones, version: Version) -> ZoneTallies {
 
   claim survey.has_tallies(result)
 
-  if zones.is_empty() { return [] }
+  if not zones.cover_any_cell() { return [] }
 
   map = version.original
   var tallies = List.filled(Int(zones.highest) + 1, [Tally {}; class_count])

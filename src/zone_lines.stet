@@ -2,7 +2,7 @@
 //
 // Merges that need just the same room share a line, so that only the first has to be looked at. It
 // waits for one thing that it lacks. Once it has that, it's released, or waits for another.
-import ./grid { Areas, Class }
+import ./grid { Areas, Class, Zone }
 import ./levels { Merge }
 import ./rooms { Ledger, Room, Rooms }
 import ./rules { Rules }
@@ -19,8 +19,10 @@ fn is_before(a: Held, b: Held) -> Bool {
 
 type Way = lose | gain
 
-// Room for a class to lose or gain some cells in a zone, or in the whole map if the zone is 0.
-data Lack { zone: u8, class: Class, way: Way, size: u8 }
+type Region = whole_map | zone(Zone)
+
+// Room for a class to lose or gain some cells in a region.
+data Lack { region: Region, class: Class, way: Way, size: u8 }
 
 fn Lack.is_met_by(self, left: Rooms) -> Bool {
   match @way {
@@ -29,10 +31,10 @@ fn Lack.is_met_by(self, left: Rooms) -> Bool {
   }
 }
 
-// Returns what a merge lacks in a zone that has this many of its cells.
-fn lack_in(zone: u8, left: Rooms, merge: Merge, size: u8) -> Lack? {
-  loss = Lack { zone, class: merge.from, way: :lose, size }
-  gain = Lack { zone, class: merge.to, way: :gain, size }
+// Returns what a merge lacks in a region that has this many of its cells.
+fn lack_in(region: Region, left: Rooms, merge: Merge, size: u8) -> Lack? {
+  loss = Lack { region, class: merge.from, way: :lose, size }
+  gain = Lack { region, class: merge.to, way: :gain, size }
   if not loss.is_met_by(left) { loss } else if not gain.is_met_by(left) { gain } else { none }
 }
 
@@ -87,10 +89,9 @@ pub fn ZoneLines.next(edit self, whole_map: Rooms) -> Merge? {
 
   while @turns.pop(is_earlier) is some(turn) {
     Turn { lack, first } = turn
-    is_met = if lack.zone == 0 {
-      lack.is_met_by(whole_map)
-    } else {
-      lack.is_met_by(@rooms[lack.zone])
+    is_met = match lack.region {
+      :whole_map => lack.is_met_by(whole_map)
+      :zone(zone) => lack.is_met_by(@rooms[zone])
     }
 
     if not is_met { continue }
@@ -110,8 +111,8 @@ fn ZoneLines.try_release(edit self, turn: Turn, whole_map: Rooms) -> Bool {
   Held { merge, line, .. } = turn.first
   if @lines.value_at(line).peek() != turn.first { return false }
 
-  lack =
-    @first_lack(merge, @lines.key_at(line).shares) else lack_in(0, whole_map, merge, merge.size)
+  lack = @first_lack(merge, @lines.key_at(line).shares)
+    else lack_in(:whole_map, whole_map, merge, merge.size)
   if lack is some(another) {
     @wait_for(another, turn.first)
     return false
@@ -129,9 +130,9 @@ pub fn ZoneLines.record(edit self, merge: Merge, shares: Shares, whole_map: Room
   for share in shares.items { @rooms[share.zone].record(merge.from, merge.to, share.size) }
 
   if @lines.is_empty() { return }
-  @give_turns(0, merge, merge.size, way_back(whole_map, merge))
+  @give_turns(:whole_map, merge, merge.size, way_back(whole_map, merge))
   for share in shares.items {
-    @give_turns(share.zone, merge, share.size, way_back(@rooms[share.zone], merge))
+    @give_turns(:zone(share.zone), merge, share.size, way_back(@rooms[share.zone], merge))
   }
 }
 
@@ -140,15 +141,15 @@ fn way_back(left: Rooms, merge: Merge) -> Room {
   Room { to_lose: left.by_class[merge.to].to_lose, to_gain: left.by_class[merge.from].to_gain }
 }
 
-// Gives a turn for each lack that a merge has just met, by changing some cells of a zone.
-fn ZoneLines.give_turns(edit self, zone: u8, merge: Merge, changed: u8, back: Room) {
+// Gives a turn for each lack that a merge has just met, by changing some cells of a region.
+fn ZoneLines.give_turns(edit self, region: Region, merge: Merge, changed: u8, back: Room) {
   for less in 0..Int(changed) {
     if u8.of(back.to_lose - less) is some(size) {
-      @give_turn(Lack { zone, class: merge.to, way: :lose, size })
+      @give_turn(Lack { region, class: merge.to, way: :lose, size })
     }
 
     if u8.of(back.to_gain - less) is some(size) {
-      @give_turn(Lack { zone, class: merge.from, way: :gain, size })
+      @give_turn(Lack { region, class: merge.from, way: :gain, size })
     }
   }
 }
@@ -165,7 +166,9 @@ fn ZoneLines.first_lack(self, merge: Merge, shares: Shares) -> Lack? {
   claim (result is none) == @has_room_for(merge, shares)
 
   for share in shares.items {
-    if lack_in(share.zone, @rooms[share.zone], merge, share.size) is some(lack) { return lack }
+    if lack_in(:zone(share.zone), @rooms[share.zone], merge, share.size) is some(lack) {
+      return lack
+    }
   }
 
   none

@@ -1,6 +1,6 @@
 // Which zone each cell of a map is in.
 import ./bands { BandedMap }
-import ./grid { Areas, Class, Zone, class_count }
+import ./grid { Areas, Class, Zone, class_count, no_zone }
 
 pub type Zones {
   pub readonly cells: List<u8>,  // by the cell's index, or empty if the map wasn't given any zones
@@ -16,12 +16,17 @@ pub fn Zones.new(take cells: List<u8> = []) -> Zones {
   Zones { cells, highest }
 }
 
-// Whether no cell is in a zone.
-pub fn Zones.is_empty(self) -> Bool { @highest == 0 }
+// Whether these can be the map's zones. If none were given, they suit any map.
+pub fn Zones.suit(self, map: BandedMap) -> Bool {
+  @cells.is_empty() or @cells.size == map.width * map.height
+}
 
-// Returns the areas in each zone, by its number.
+// Whether any cell is in a zone. Zones that were given may still leave every cell in none.
+pub fn Zones.cover_any_cell(self) -> Bool { @highest != no_zone }
+
+// Returns the areas in each zone, by its number. Those of the other cells are at `no_zone`.
 pub fn Zones.areas(self, map: BandedMap) -> List<Areas> {
-  if @is_empty() { return [] }
+  if not @cover_any_cell() { return [] }
 
   var areas: List<Areas> = List.filled(Int(@highest) + 1, [0; class_count]), cells = List<Class>()
   for band in 0..map.band_count() {
@@ -45,7 +50,7 @@ pub fn Shares.clear(edit self) { @items.clear() }
 
 // Counts one more cell, unless it's in no zone.
 pub fn Shares.add(edit self, zone: u8) {
-  if zone == 0 { return }
+  if zone == no_zone { return }
   if @items.find_where(share => share.zone == zone) is some(at) {
     @items[at].size += 1
   } else {
