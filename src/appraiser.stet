@@ -72,7 +72,7 @@ simd fn Appraiser.add_for_row(
     glance = specks.glance(map, first, tracer.max_size)
     if glance is :no_new_speck { continue }
 
-    allowed = permissions.of_speck(map, first)
+    allowed = permissions.of_speck(map.code_at(first), map.index(first))
     if glance is :compact(speck) and @add_for_compact(map, first, speck, allowed, edit merges) {
       continue
     }

@@ -82,6 +82,13 @@ pub fn Canvas.discard_cells(edit self) { @words = [] }
 
 pub inline fn Canvas.index(self, point: Point) -> Size { point.y * @width + point.x }
 
+// Returns the index of the cell that comes first in reading order.
+pub inline fn Canvas.first_index(self, cells: [Point]) -> Size {
+  var first = @index(cells[0])
+  for point in cells[1..] { first = min(first, @index(point)) }
+  first
+}
+
 pub inline fn Canvas.point(self, index: Size) -> Point {
   Point { x: index % @width, y: index / @width }
 }

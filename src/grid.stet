@@ -41,16 +41,6 @@ pub fn bounds(points: [Point]) -> (Point, Point) {
   (low, high)
 }
 
-// Returns the point that comes first in reading order.
-pub inline fn first_of(points: [Point]) -> Point {
-  var first = points[0]
-  for point in points[1..] {
-    if (point.y, point.x) < (first.y, first.x) { first = point }
-  }
-
-  first
-}
-
 pub fn Grid.index(self, point: Point) -> Int { point.y * @width + point.x }
 
 pub fn Grid.point(self, index: Int) -> Point { Point { x: index % @width, y: index / @width } }

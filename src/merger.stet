@@ -80,18 +80,25 @@ pub fn Merger.end_sweep(edit self, original: BandedMap) {
   :sweeping(sweep) = @stage else return
   sizes = Sizes { above: sweep.max_size, up_to: @appraiser.max_speck }
   @tracer = Tracer(sizes.up_to)
-
-  // `rank_rim` passed over each speck that outgrew the sweep, so what it absorbed is noted now.
-  for merge in sweep.merges {
-    (seed, from) = (@map.point(merge.seed), @map.palette.codes[merge.from])
-    if not @permissions.are_narrowed_by(@map.code_at(seed), from) { continue }
-    @tracer.each_speck_at(@map, [seed], cells => @permissions.absorb(@map, cells, from))
-  }
-
+  for merge in sweep.merges { note_late(edit @permissions, edit @tracer, @map, merge) }
   @stage = :merging
+
   @history.file_recent()
   latest = Version { original, history: @history, merge_count: @history.merge_count() }
   @ranking.refill(@appraiser.all_merges(latest, @map, sizes, @permissions))
+}
+
+// `rank_rim` passes over a speck that has outgrown the sweep, so what it absorbed is noted when the
+// sweep ends. For speed, a merge is skipped if it would take no more from the speck's permissions.
+fn note_late(edit permissions: Permissions, edit tracer: Tracer, map: Canvas, merge: Merge) {
+  (seed, from) = (map.point(merge.seed), map.palette.codes[merge.from])
+  (code, limit) = (map.code_at(seed), permissions.of_code(from))
+  if limit.has_all(permissions.of_code(code)) { return }
+
+  tracer.each_speck_at(map, [seed], cells => {
+    if limit.has_all(permissions.of_speck(code, map.first_index(cells))) { return }
+    permissions.absorb(map, cells, from)
+  })
 }
 
 // Makes the best permitted merge. Returns false if none remains, apart from the specks that wait.
@@ -250,9 +257,10 @@ fn Merger.rank_rim(edit self, merge: Merge) {
   (from, to) = (@map.palette.codes[merge.from], @map.palette.codes[merge.to])
   @offers.clear()
   @tracer.each_speck_at(@map, @rim, cells => {
-    has_just_grown = @map.code_at(cells[0]) == to
+    code = @map.code_at(cells[0])
+    has_just_grown = code == to
     if has_just_grown { @permissions.absorb(@map, cells, from) }
-    allowed = @permissions.of_speck(@map, grid.first_of(cells))
+    allowed = @permissions.of_speck(code, @map.first_index(cells))
     @appraiser.add_merges(@map, cells, allowed, edit @offers)
   })
 

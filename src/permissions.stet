@@ -10,7 +10,7 @@ pub type CodeSet { bits: [u64; 4] = [0; 4] }
 
 pub inline fn CodeSet.has(self, code: Code) -> Bool { (@bits[code / 64] >> (code % 64)) & 1 == 1 }
 
-inline fn CodeSet.has_all(self, other: CodeSet) -> Bool { @intersection(other) == other }
+pub inline fn CodeSet.has_all(self, other: CodeSet) -> Bool { @intersection(other) == other }
 
 inline fn CodeSet.intersection(self, other: CodeSet) -> CodeSet {
   var both = CodeSet {}
@@ -19,7 +19,7 @@ inline fn CodeSet.intersection(self, other: CodeSet) -> CodeSet {
 }
 
 pub type Permissions {
-  by_code: List<CodeSet>,  // what a cell may become, by its original code
+  by_code: List<CodeSet>,
   // What the cells that a speck has absorbed may all become, by the index of its first cell. It's
   // left out if that takes nothing from what the speck's own class permits. An entry can only
   // forbid, and stays true of its cell's patch however that grows.
@@ -39,25 +39,23 @@ pub fn Permissions.new(rules: Rules, palette: Palette) -> Permissions {
   Permissions { by_code }
 }
 
-// Returns what the speck that has its first cell here may become.
-pub inline fn Permissions.of_speck(self, map: Canvas, first: Point) -> CodeSet {
-  own = @by_code[map.code_at(first)]
-  if @absorbed.get(map.index(first)) is some(codes) { own.intersection(codes) } else { own }
-}
+// Returns what a cell that began with this code may become.
+pub inline fn Permissions.of_code(self, code: Code) -> CodeSet { @by_code[code] }
 
-// Whether a speck of one code would lose a permission by absorbing the other.
-pub fn Permissions.are_narrowed_by(self, own: Code, absorbed: Code) -> Bool {
-  not @by_code[absorbed].has_all(@by_code[own])
+// Returns what a speck may become, given its code and the index of its first cell.
+pub inline fn Permissions.of_speck(self, code: Code, first: Size) -> CodeSet {
+  own = @of_code(code)
+  if @absorbed.get(first) is some(codes) { own.intersection(codes) } else { own }
 }
 
 // Notes that the speck which now has these cells has absorbed one of this code.
 pub fn Permissions.absorb(edit self, map: Canvas, speck: [Point], absorbed: Code) {
-  var allowed = @by_code[absorbed]
+  var allowed = @of_code(absorbed)
   for point in speck {
     codes = @absorbed.swap_remove(map.index(point)) else continue
     allowed = allowed.intersection(codes)
   }
 
-  if allowed.has_all(@by_code[map.code_at(speck[0])]) { return }
-  @absorbed[map.index(grid.first_of(speck))] = allowed
+  if allowed.has_all(@of_code(map.code_at(speck[0]))) { return }
+  @absorbed[map.first_index(speck)] = allowed
 }

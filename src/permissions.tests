@@ -12,10 +12,10 @@ test "a speck may only become what every class that it has had may" {
 
   map.change(cells[0], 0, 1)
   permissions.absorb(map, cells[..2], 0)
-  expect codes.filter(code => permissions.of_speck(map, cells[0]).has(code)) == [1, 2, 3]
+  expect codes.filter(code => permissions.of_speck(1, first: 0).has(code)) == [1, 2, 3]
 
   // Its new class counts even if the merge isn't noted, as when a speck outgrows the sweep.
   for point in cells[..2] { map.change(point, 1, 2) }
   if each(true, false) { permissions.absorb(map, cells, 1) }
-  expect codes.filter(code => permissions.of_speck(map, cells[0]).has(code)) == [1, 2]
+  expect codes.filter(code => permissions.of_speck(2, first: 0).has(code)) == [1, 2]
 }
