@@ -5,7 +5,8 @@ import ./blocks
 import ./canvas { Canvas, Code, Palette }
 import ./grid { Class, Point }
 import ./history { Version }
-import ./levels { Levels, Merge }
+import ./levels { Levels }
+import ./merge { Merge }
 import ./permissions { CodeSet, Permissions }
 import ./prices { Prices, Scene }
 import ./rules { Rules, SpeckSize }

@@ -1,28 +1,8 @@
 // A priority queue for millions of merges. They're filed in order of arrival by their whole bits
 // saved, and each such level is sorted only when its turn comes.
-import ./grid { Class }
+import ./merge { Merge }
 
-// In the units of prices.stet. A speck has up to 255 cells, each of which affects 7. Each of those
-// takes up to 12 answers, and no answer is priced at 64 bits.
-const most_saving = 255 * 7 * 12 * 64 * 256
-pub type Saving = i32 where 0 - most_saving <= it <= most_saving
-
-// The speck that has the cell at index `seed` would change class.
-pub data Merge {
-  seed: Size,
-  saving: Saving,
-  size: u8,
-  from: Class,
-  to: Class,
-  place: u8 = 0,  // the seed's place in the block that has the speck in its core, if it fits one
-}
-
-pub fn Merge.is_compact(self) -> Bool { @place != 0 }
-
-// Of two merges that save the same, the one that changes fewer cells is better.
-pub fn Merge.priority(self) -> Int { Int(@saving) * 256 - @size }
-
-fn Merge.level(self) -> Int { Int(@saving) >> 8 }
+fn level_of(merge: Merge) -> Int { Int(merge.saving) >> 8 }
 
 // Negative levels take the odd slots in a list.
 fn slot_of(level: Int) -> Size {
@@ -68,7 +48,7 @@ pub type Levels { by_slot: List<Level> }
 pub fn Levels.new() -> Levels { Levels { by_slot: [] } }
 
 pub fn Levels.add(edit self, merge: Merge) {
-  slot = slot_of(merge.level())
+  slot = slot_of(level_of(merge))
   if slot >= @by_slot.size { @by_slot.grow_to(slot + 1, Level {}) }
   @by_slot[slot].add(merge)
 }
@@ -95,7 +75,7 @@ pub fn Queue.new(take parts: List<Levels>) -> Queue {
 }
 
 pub fn Queue.push(edit self, merge: Merge) {
-  if merge.level() < @level {
+  if level_of(merge) < @level {
     @parts[@parts.size - 1].add(merge)
   } else {
     @late_count += 1

@@ -34,6 +34,6 @@ test "a merge comes back whole, however far its seed is from the last" (sample: 
 
   var level = Level {}, unpacked = List<Merge>()
   for merge in merges { level.add(merge) }
-  level.unpack(sample.level(), edit unpacked)
+  level.unpack(level_of(sample), edit unpacked)
   expect unpacked == merges
 }

@@ -13,7 +13,7 @@ import ./blocks { Block, Shape }
 import ./canvas { Canvas }
 import ./grid { Point }
 import ./history { History, Version }
-import ./levels { Merge }
+import ./merge { Merge }
 import ./permissions { Permissions }
 import ./prices { Scene }
 import ./ranking { Ranking }

@@ -3,7 +3,8 @@
 // A merge that would take a crop too far isn't dropped, since a later merge the other way can make
 // room for it. It waits in a line with the others between the same two classes.
 import ./grid { Areas, Class, class_count }
-import ./levels { Levels, Merge, Queue }
+import ./levels { Levels, Queue }
+import ./merge { Merge }
 import ./rooms { Ledger, Rooms }
 import ./rules { Rules }
 

@@ -41,7 +41,7 @@ test "a merge waits until one the other way makes room" {
 type Few = u8 where it <= 3
 
 test "no crop ever drifts too far, and nothing that's left would fit" (
-  offers: List<(levels.Saving, Few, Few, Few)>,
+  offers: List<(merge.Saving, Few, Few, Few)>,
 ) {
   var merges = List<Merge>()
   for (saving, extra, from, to) in offers {

@@ -3,7 +3,7 @@
 // Merges that need just the same room share a line, so that only the first has to be looked at. It
 // waits for one thing that it lacks. Once it has that, it's released, or waits for another.
 import ./grid { Areas, Class, Zone }
-import ./levels { Merge }
+import ./merge { Merge }
 import ./rooms { Ledger, Room, Rooms }
 import ./rules { Rules }
 import ./zones { Shares }
