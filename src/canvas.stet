@@ -114,10 +114,10 @@ pub inline fn Canvas.change(edit self, point: Point, from: Code, to: Code) {
 }
 
 // Eight rows of eight cells.
-type Rows = [u64; 8]
+type BlockWords = [u64; 8]
 
 // Returns the rows from this cell down, of the whole column that has it.
-inline fn Canvas.column(self, x: Int, y: Int) -> Rows {
+inline fn Canvas.column(self, x: Int, y: Int) -> BlockWords {
   at = @address(Point { x, y })
   words = @words[at..at + 8]
   (half, mask) = (@half(x), @code_mask() * 0x0101_0101_0101_0101)
@@ -129,7 +129,7 @@ inline fn Canvas.column(self, x: Int, y: Int) -> Rows {
 type Offset = Int where 0 <= it < 8
 
 // Returns the rows that start some cells into `left`, and carry on into `right`.
-inline fn slid(left: Rows, right: Rows, offset: Offset) -> Rows {
+inline fn slid(left: BlockWords, right: BlockWords, offset: Offset) -> BlockWords {
   var rows = [u64(0); 8]
   for k in 0..8 {
     rows[k] = (left[k] >> (8 * offset)) | ((right[k] <<% 8) <<% (56 - 8 * offset))
@@ -138,7 +138,7 @@ inline fn slid(left: Rows, right: Rows, offset: Offset) -> Rows {
   rows
 }
 
-inline fn as_block(rows: Rows) -> Block {
+inline fn as_block(rows: BlockWords) -> Block {
   var block = [u8(0); 64]
   for k in 0..8 { block.store_le64(8 * k, rows[k]) }
   block
@@ -150,7 +150,7 @@ pub inline fn Canvas.block(self, corner: Point) -> Block {
 }
 
 // Two blocks side by side.
-pub type Wide { left: Rows, right: Rows }
+pub type Wide { left: BlockWords, right: BlockWords }
 
 pub inline fn Canvas.wide(self, corner: Point) -> Wide {
   Point { x, y } = corner

@@ -79,7 +79,7 @@ fn audit_all(version: Version, cuts: [Size]) -> Audit {
   proved require are_cuts_of(cuts, version.original.band_count())
   claim result.original == version.original.cells and result.shipped == version.all_cells()
 
-  parts = parallel.filled_by(cuts.size - 1, k => audit_bands(version, cuts[k], cuts[k + 1]))
+  parts = parallel.filled_by(cuts.size - 1, k => audit_merged_bands(version, cuts[k], cuts[k + 1]))
   var whole = Audit()
   for k, part in parts {
     invariant whole.original == version.original.cells_in(0, cuts[k])
@@ -93,7 +93,7 @@ fn audit_all(version: Version, cuts: [Size]) -> Audit {
   whole
 }
 
-fn audit_bands(version: Version, first: Size, end: Size) -> Audit {
+fn audit_merged_bands(version: Version, first: Size, end: Size) -> Audit {
   require first <= end
   claim result.original == version.original.cells_in(first, end)
   claim result.shipped == version.cells_in(first, end)

@@ -111,17 +111,18 @@ fn read_rules(file: cli.File) -> Rules {
   rules_file.parse(text) catch e { fail invalid(file, "line {e.line_number}: {e.message}") }
 }
 
-spec fn is_faithful(map: cli.File, options: Shrink, shrunk: Shrunk) -> Bool {
+// Whether the result is faithful to the rules, the map and any zones that the command line names.
+spec fn is_shrunk_from_inputs(map: cli.File, options: Shrink, shrunk: Shrunk) -> Bool {
   any read_rules(file) returned rules {
     any map_file.read(path) returned original {
       identical(file, options.rules)
         and path == map.path()
-        and is_faithful_in_zones(options.zones, rules, original, shrunk)
+        and is_shrunk_with_zones(options.zones, rules, original, shrunk)
     }
   }
 }
 
-spec fn is_faithful_in_zones(
+spec fn is_shrunk_with_zones(
   option: cli.File?,
   rules: Rules,
   original: BandedMap,
@@ -147,7 +148,7 @@ fn run_shrink(map: cli.File, options: Shrink) {
   // that were read.
   claim before io.save(_, contents, _) {
     any shrinker.shrink returned shrunk {
-      shrunk.file == contents and is_faithful(map, options, shrunk)
+      shrunk.file == contents and is_shrunk_from_inputs(map, options, shrunk)
     }
   }
 
@@ -158,7 +159,7 @@ fn run_shrink(map: cli.File, options: Shrink) {
 
   // The report is made from that file's tallies, once it's saved.
   claim before report.format(_, shrunk) {
-    is_faithful(map, options, shrunk)
+    is_shrunk_from_inputs(map, options, shrunk)
       and any io.save(_, contents, _) returned _ { contents == shrunk.file }
   }
 

@@ -46,10 +46,10 @@ inline fn bit_if(is_set: Bool, bit: u8) -> u8 {
   if is_set { bit } else { 0 }
 }
 
-pub type Turn = Int where 0 <= it < guess_count
+pub type GuessTurn = Int where 0 <= it < guess_count
 
 // Whether this turn's neighbor differs from those of all the earlier turns.
-pub inline fn is_new_guess(turn: Turn, pattern: u8) -> Bool {
+pub inline fn is_new_guess(turn: GuessTurn, pattern: u8) -> Bool {
   pairs: [u8; guess_count] = [0, 1, 2 + 8, 4 + 16 + 128]
   pattern & pairs[turn] == pairs[turn]
 }
@@ -60,7 +60,7 @@ pub fn is_guess_made(context: i32) -> Bool {
   turn < guess_count and is_new_guess(turn, pattern_of(context))
 }
 
-pub inline fn guess_context(turn: Turn, guess: Class, pattern: u8) -> i32 {
+pub inline fn guess_context(turn: GuessTurn, guess: Class, pattern: u8) -> i32 {
   i32(guess) * contexts_per_class + i32(turn) * pattern_count + i32(pattern)
 }
 

@@ -212,48 +212,54 @@ pub inline fn Prices.total(self, scene: Scene, shape: Shape) -> Int {
   total
 }
 
-inline fn Prices.of_guess(self, turn: model.Turn, guess: Code, pattern: u8, is_no: Bool) -> Int {
+inline fn Prices.of_guess(
+  self,
+  turn: model.GuessTurn,
+  guess: Code,
+  pattern: u8,
+  is_no: Bool,
+) -> Int {
   @guesses[slot(model.guess_context(turn, guess, pattern), is_no)]
 }
 
 // Copies of the blocks around a speck of any shape, on which to try out merges.
-pub type Trial { pieces: List<Piece>, price_before: Int }
+pub type Trial { tiles: List<Tile>, price_before: Int }
 
-data Piece { scene: Scene, covers: Covers, affected: Shape }
+data Tile { scene: Scene, covers: Covers, affected: Shape }
 
 pub simd fn Prices.trial(self, map: Canvas, speck: [Point]) -> Trial {
   (low, high) = grid.bounds(speck)
   origin = Point { x: low.x - 1, y: low.y }
   across = (high.x + 2 - origin.x) / blocks.side + 1
   down = (high.y + 2 - origin.y) / blocks.side + 1
-  var tiles = List.filled(across * down, [u64(0); 7])
+  var covers_by_tile = List.filled(across * down, [u64(0); 7])
   for point in speck {
     for k, (right, below) in dependents {
       x: Size = point.x + right - origin.x
       y: Size = point.y + below - origin.y
-      tiles[y / 8 * across + x / 8][k] |= blocks.only(y % 8 * 8 + x % 8)
+      covers_by_tile[y / 8 * across + x / 8][k] |= blocks.only(y % 8 * 8 + x % 8)
     }
   }
 
-  var pieces = List<Piece>(), price_before = 0
-  for at, covers in tiles {
+  var tiles = List<Tile>(), price_before = 0
+  for at, covers in covers_by_tile {
     corner = Point { x: origin.x + at % across * 8, y: origin.y + at / across * 8 }
     affected = affected_by(covers) & map.inside(corner)
     if affected == 0 { continue }
 
     scene = Scene(map, corner)
     price_before += @total(scene, affected)
-    pieces.push(Piece { scene, covers, affected })
+    tiles.push(Tile { scene, covers, affected })
   }
 
-  Trial { pieces, price_before }
+  Trial { tiles, price_before }
 }
 
 // Returns how much cheaper the map is if the speck takes this code. It may be negative.
 pub simd fn Trial.saving(self, prices: Prices, code: Code) -> Int {
   var saving = @price_before
-  for piece in @pieces {
-    saving -= prices.total(piece.scene.painted(piece.covers, code), piece.affected)
+  for tile in @tiles {
+    saving -= prices.total(tile.scene.painted(tile.covers, code), tile.affected)
   }
 
   saving

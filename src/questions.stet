@@ -50,7 +50,7 @@ pub spec fn Cell.spelling(self) -> List<Answer> {
 }
 
 // One guess, if it's new, and then the later answers, if it's wrong.
-pub spec fn Cell.after_guess(self, turn: model.Turn, later: [Answer]) -> List<Answer> {
+pub spec fn Cell.after_guess(self, turn: model.GuessTurn, later: [Answer]) -> List<Answer> {
   (guess, pattern) = (@guess(turn), @around.pattern())
   if not model.is_new_guess(turn, pattern) { return later }
   context = guess_context(turn, guess, pattern)

@@ -227,8 +227,6 @@ pub fn Decoder.jump(edit self, to: Position) {
   (@interval, @offset, @at) = (to.interval, offset, to.size + 4)
 }
 
-pub fn Decoder.position(self) -> Position { Position { interval: @interval, size: @at - 4 } }
-
 pub inline fn Decoder.get(edit self, edit learned: Odds) -> Bool {
   // With the odds that the encoder had, it gets the answer that the encoder was given.
   claim every chances: List<Answer> {

@@ -60,7 +60,7 @@ fn audit_section(packing: Packing, version: Version, section: Size) -> Audit? {
   (first, end) = (first_band(packing, version, section), first_band(packing, version, section + 1))
   if first > end { return none }
   var unpacker = try unpacker_at(packing, version, section)
-  compared = try audit_bands(edit unpacker, version, first, end)
+  compared = try unpack_and_audit(edit unpacker, version, first, end)
   is_joined = if section + 1 < packing.bookmarks.size {
     unpacker == try unpacker_at(packing, version, section + 1)
   } else {
@@ -70,7 +70,7 @@ fn audit_section(packing: Packing, version: Version, section: Size) -> Audit? {
   if is_joined { compared } else { none }
 }
 
-fn audit_bands(edit unpacker: Unpacker, version: Version, first: Size, end: Size) -> Audit? {
+fn unpack_and_audit(edit unpacker: Unpacker, version: Version, first: Size, end: Size) -> Audit? {
   require first <= end
   claim if result is some(part) {
     part.original == version.original.cells_in(first, end)

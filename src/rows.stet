@@ -651,7 +651,7 @@ inline fn read_bit(
 }
 
 inline fn is_right(
-  turn: model.Turn,
+  turn: model.GuessTurn,
   guess: Class,
   pattern: u8,
   edit decoder: Decoder,

@@ -144,7 +144,7 @@ proof fn guesses_are_written(cell: Cell, written: [Answer]) {
 }
 
 // Whether a guess is at this place, if it's made.
-spec fn has_guess(cell: Cell, written: [Answer], turn: model.Turn, place: Size) -> Bool {
+spec fn has_guess(cell: Cell, written: [Answer], turn: model.GuessTurn, place: Size) -> Bool {
   context = questions.guess_context(turn, cell.guess(turn), cell.around.pattern())
   if turn <= turn_of(cell) and model.is_new_guess(turn, cell.around.pattern()) {
     written.get(place) == questions.answer(context, turn == turn_of(cell))
