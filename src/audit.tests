@@ -1,3 +1,4 @@
+import ./plain
 import ./rules_file
 import ./samples { Blotches, Farm, drawn }
 
@@ -21,7 +22,7 @@ fn audit_of(original: [Class], shipped: [Class]) -> Audit {
 }
 
 fn areas_of(cells: [Class]) -> [Size; class_count] {
-  grid.Grid { width: cells.size, height: 1, cells }.areas()
+  plain.areas_of(grid.Grid { width: cells.size, height: 1, cells })
 }
 
 fn tally(original: [Class], shipped: [Class]) -> List<Tally> {

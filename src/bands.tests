@@ -1,10 +1,11 @@
+import ./plain
 import ./samples { Blotches }
 
 fn expect_read_back(whole: Grid, band_height: Size) {
   map = BandedMap.of(whole, band_height)
   expect map.whole() == whole
-  expect map.areas == whole.areas()
-  expect highest_class(map.areas) == whole.highest_class()
+  expect map.areas == plain.areas_of(whole)
+  expect highest_class(map.areas) == plain.highest_class(whole)
 }
 
 test "the bands read back as the map" (blotches: Blotches, highest: u8) {

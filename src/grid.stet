@@ -26,8 +26,6 @@ pub fn band_height(width: Size) -> Size {
 
 expect [1, 7000, 65_536, 99_999].map(width => band_height(width)) == [65_536, 8, 2, 2]
 
-pub fn Grid.highest_class(self) -> Class { @cells.max() else panic("a grid has a cell") }
-
 pub data Point { x: Int, y: Int }
 
 // Returns the top left and bottom right corners of the smallest rectangle that has all the points.
@@ -49,15 +47,6 @@ pub fn Grid.class_at(self, point: Point) -> Class { @cells[@index(point)] }
 
 pub fn Grid.row(self, y: Size) -> [Class] { @cells.chunk(y, @width) }
 
-// Visits the cells that share a side with this one.
-pub inline fn Grid.each_beside(self, point: Point, visit: fn(Point)) {
-  Point { x, y } = point
-  if y > 0 { visit(Point { x, y: y - 1 }) }
-  if x > 0 { visit(Point { x: x - 1, y }) }
-  if x + 1 < @width { visit(Point { x: x + 1, y }) }
-  if y + 1 < @height { visit(Point { x, y: y + 1 }) }
-}
-
 // How many cells each class has.
 pub type Areas = [Size; class_count]
 
@@ -66,9 +55,3 @@ pub spec fn are_areas_of(areas: Areas, cells: [Class]) -> Bool {
 }
 
 pub spec fn area(cells: [Class], class: Class) -> Int { cells.count(cell => cell == class) }
-
-pub fn Grid.areas(self) -> Areas {
-  var areas: Areas = [0; class_count]
-  for class in @cells { areas[class] += 1 }
-  areas
-}

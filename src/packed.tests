@@ -1,5 +1,6 @@
 import codec
 import ./packer { encode }
+import ./plain
 import ./reference/packed as reference
 import ./samples { Blotches, drawn }
 
@@ -76,6 +77,6 @@ test "forged answers give a map of the stated classes, or are refused" (
     return
   }
 
-  expect grid.width == width and grid.highest_class() <= highest
+  expect grid.width == width and plain.highest_class(grid) <= highest
   expect grid == reference.decode(file)
 }

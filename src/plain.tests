@@ -9,6 +9,14 @@ pub fn grid_of(map: Canvas) -> Grid {
   Grid { width: map.width, height: map.height, cells }
 }
 
+pub fn areas_of(grid: Grid) -> Areas {
+  var areas: Areas = [0; 256]
+  for class in grid.cells { areas[class] += 1 }
+  areas
+}
+
+pub fn highest_class(grid: Grid) -> Class { grid.cells.max() else panic("a grid has a cell") }
+
 pub fn cells_beside(grid: Grid, at: Int) -> List<Int> {
   (x, y) = (at % grid.width, at / grid.width)
   [(x - 1, y), (x + 1, y), (x, y - 1), (x, y + 1)]
@@ -46,7 +54,7 @@ pub fn Merge.applied_to(self, take grid: Grid) -> Grid {
 
 // Returns each merge that keeps the rules, by trying them all.
 pub fn permitted_merges(farm: Rules, zones: [u8], original: Grid, grid: Grid) -> List<Merge> {
-  (before, now) = (original.areas(), grid.areas())
+  (before, now) = (areas_of(original), areas_of(grid))
   patches(grid).flat_map(patch => merges_of(farm, zones, original, grid, before, now, patch))
 }
 
@@ -55,7 +63,7 @@ pub fn is_one_merge(farm: Rules, zones: [u8], original: Grid, grid: Grid, merged
   for at, class in grid.cells {
     if class == merged.cells[at] { continue }
     merges =
-      merges_of(farm, zones, original, grid, original.areas(), grid.areas(), patch_at(grid, at))
+      merges_of(farm, zones, original, grid, areas_of(original), areas_of(grid), patch_at(grid, at))
     return merges.any(merge => merge.applied_to(grid) == merged)
   }
 

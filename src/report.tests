@@ -1,3 +1,4 @@
+import ./plain
 import ./rules_file
 import ./samples { drawn }
 
@@ -8,7 +9,7 @@ test "a report, worked by hand" {
   changes.compare(original.cells, drawn("0011 1009").cells)
   shrunk = Shrunk {
     file: List.filled(20, 0),
-    tallies: changes.tallies(original.areas()),
+    tallies: changes.tallies(plain.areas_of(original)),
     zone_tallies: [],
     merge_count: 2,
     swept_count: 0,

@@ -43,7 +43,7 @@ fn expect_rules_kept(recipe: Farm, original: Grid, shipped: Grid) {
     expect from == to or (farm.classes[from] is some(rule) and rule.may_become.has(to))
   }
 
-  (before, after) = (original.areas(), shipped.areas())
+  (before, after) = (plain.areas_of(original), plain.areas_of(shipped))
   expect (after[1] - before[1]).abs() * 10_000 <= before[1] * recipe.rice_drift
   expect (after[2] - before[2]).abs() <= recipe.cotton_drift
 }

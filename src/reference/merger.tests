@@ -5,6 +5,7 @@
 // are dropped when their turn comes.
 import ./draft { Draft }
 import ../grid { Class, Grid, Point }
+import ../plain
 import ./prices { Prices }
 import ./ranking { Merge, Ranking }
 import ../rules { Rules }
@@ -19,7 +20,7 @@ fn Appraiser.targets(self, grid: Grid, speck: [Point]) -> List<Class> {
   from = grid.class_at(speck[0])
   var targets = List<Class>()
   for point in speck {
-    grid.each_beside(point, beside => {
+    specks.each_beside(grid, point, beside => {
       if grid.class_at(beside) != from { targets.push_unique(grid.class_at(beside)) }
     })
   }
@@ -54,7 +55,7 @@ pub type Merger {
 pub fn Merger.new(rules: Rules, original: Grid, zones: [u8] = []) -> Merger {
   appraiser = Appraiser { rules, original, prices: Prices(original) }
   var finder = Finder(original, rules.sweep else rules.max_speck)
-  var ranking = Ranking(rules, original.areas())
+  var ranking = Ranking(rules, plain.areas_of(original))
   finder.each_speck(
     original,
     speck => appraiser.each_merge(original, speck, merge => ranking.add(merge)),
@@ -116,7 +117,7 @@ fn Merger.load(edit self, merge: Merge) -> Bool {
 
   @rim.clear()
   for point in @speck {
-    grid.each_beside(point, beside => {
+    specks.each_beside(grid, point, beside => {
       if grid.class_at(beside) != merge.from { @rim.push(beside) }
     })
   }

@@ -11,6 +11,7 @@ import cursor
 import leb128
 import ../grid { Class, Grid }
 import ./model { Model }
+import ../plain
 import ./range_coder { Decoder, Encoder, Odds, OutOfInput }
 
 const signature = "CRP1"
@@ -23,7 +24,7 @@ pub table Invalid | message: Str {
 }
 
 pub fn encode(grid: Grid) -> List<u8> {
-  cell_model = Model { highest_class: grid.highest_class() }
+  cell_model = Model { highest_class: plain.highest_class(grid) }
   var encoder = Encoder(), odds = List.filled(cell_model.context_count(), Odds.even())
   cell_model.describe_grid(grid, (context, is_yes) => encoder.put(edit odds[context], is_yes))
 

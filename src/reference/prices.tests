@@ -4,6 +4,7 @@
 // coder learns as it goes, so only packing gives an exact size.
 import ../grid { Class, Grid, Point }
 import ./model { Model }
+import ../plain
 
 // Prices are in 256ths of a bit.
 pub const units_per_byte = 8 * units_per_bit
@@ -13,7 +14,7 @@ const units_per_bit = 256
 pub type Prices { model: Model, by_answer: List<u16> }
 
 pub fn Prices.new(grid: Grid) -> Prices {
-  cell_model = Model { highest_class: grid.highest_class() }
+  cell_model = Model { highest_class: plain.highest_class(grid) }
   var counts = List.filled(2 * cell_model.context_count(), 0)
   cell_model.describe_grid(grid, (context, is_yes) => { counts[slot(context, is_yes)] += 1 })
   by_answer = List.filled_by(counts.size, at => price(counts[at], counts[at ^ 1]))

@@ -11,6 +11,7 @@ import ./draft { Draft }
 import ../grid { Class, Grid }
 import ./merger { Merger }
 import ./packed
+import ../plain
 import ./prices
 import ../rules { Rules }
 
@@ -40,7 +41,7 @@ fn attempt(draft: Draft) -> Attempt {
 }
 
 pub fn shrink(rules: Rules, zones: [u8], original: Grid, budget: Size) -> Shrunk fails Refusal {
-  for class, area in original.areas() {
+  for class, area in plain.areas_of(original) {
     if area > 0 and rules.classes[class] is none { fail :unlisted_class(u8(class)) }
   }
 

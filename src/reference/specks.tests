@@ -59,7 +59,7 @@ fn Finder.trace(edit self, grid: Grid, seed: Point) -> Bool {
   while next < @traced.size {
     point = @traced[next]
     next += 1
-    grid.each_beside(point, beside => {
+    each_beside(grid, point, beside => {
       at = grid.index(beside)
       if grid.cells[at] != class { return }
       match @marks[at] {
@@ -85,4 +85,13 @@ fn Finder.trace(edit self, grid: Grid, seed: Point) -> Bool {
 fn Finder.retire(edit self, grid: Grid, start: Size, mark: Mark) {
   for point in @traced[start..] { @marks[grid.index(point)] = mark }
   @traced.truncate(start)
+}
+
+// Visits the cells that share a side with this one.
+pub inline fn each_beside(grid: Grid, point: Point, visit: fn(Point)) {
+  Point { x, y } = point
+  if y > 0 { visit(Point { x, y: y - 1 }) }
+  if x > 0 { visit(Point { x: x - 1, y }) }
+  if x + 1 < grid.width { visit(Point { x: x + 1, y }) }
+  if y + 1 < grid.height { visit(Point { x, y: y + 1 }) }
 }
