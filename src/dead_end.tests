@@ -1,11 +1,9 @@
 import ./appraiser { Appraiser }
 import ./bands { BandedMap }
 import ./grid { Grid, Point }
-import ./history { History }
 import ./merger { Merger }
 import ./plain
-import ./rules_file
-import ./samples { Blotches, Farm, drawn }
+import ./samples { Blotches, Edited, Farm, drawn, rules_of }
 
 fn is_stuck(
   rules_text: Str,
@@ -13,16 +11,8 @@ fn is_stuck(
   changes: [(Point, Class)] = [],
   zones: [u8] = [],
 ) -> Bool {
-  original = BandedMap.of(whole, 2)
-  var history = History(original)
-  for (point, to) in changes {
-    history.change(point, to)
-    history.end_merge(whole.class_at(point), to, 1, 0)
-  }
-
-  history.file_recent()
-  farm = rules_file.parse(rules_text.replace(";", "\n"))
-  is_reached(farm, Zones(zones), Version { original, history, merge_count: changes.size })
+  edited = Edited(whole, 2, changes)
+  is_reached(rules_of(rules_text), Zones(zones), edited.latest())
 }
 
 const two = "other 1 a; other 2 b; allow b -> a"

@@ -3,8 +3,7 @@ import ./grid { Grid }
 import ./plain
 import ./reference/merger as reference
 import ./reference/prices as reference_prices
-import ./rules_file
-import ./samples { Blotches, Farm, drawn }
+import ./samples { Blotches, Farm, drawn, rules_of }
 
 fn merger_of(farm: Rules, zones: Zones, original: Grid) -> Merger {
   banded = BandedMap.of(original, 4)
@@ -12,7 +11,7 @@ fn merger_of(farm: Rules, zones: Zones, original: Grid) -> Merger {
 }
 
 fn fully_merged(rules_text: Str, picture: Str, zoning: Str = "") -> Grid {
-  farm = rules_file.parse(rules_text.replace(";", "\n"))
+  farm = rules_of(rules_text)
   original = drawn(picture)
   zones = if zoning.is_empty() { Zones() } else { Zones(drawn(zoning).cells) }
   var merger = merger_of(farm, zones, original)

@@ -1,7 +1,10 @@
-// Maps for the other tests.
+// Maps and rules for the other tests.
 import random
-import ./grid { Grid, Point }
+import ./bands { BandedMap }
+import ./grid { Class, Grid, Point }
+import ./history { History, Version }
 import ./rules { BasisPoints, ClassRule, Kind, Rules }
+import ./rules_file
 
 // Makes a map from rows of digits, with blanks between the rows.
 pub fn drawn(picture: Str) -> Grid {
@@ -9,6 +12,33 @@ pub fn drawn(picture: Str) -> Grid {
   cells = rows.flat_map(row => row.bytes.map(digit => digit - '0'))
   Grid { width: rows[0].size, height: rows.size, cells }
 }
+
+// Makes a rules file from lines that have `;` between them.
+pub fn rules_text(lines: Str) -> Text { lines.replace(";", "\n") }
+
+pub fn rules_of(lines: Str) -> Rules { rules_file.parse(rules_text(lines)) }
+
+// A map and its history, for a Version to borrow.
+pub type Edited { original: BandedMap, history: History }
+
+// Each change is a merge of one cell.
+pub fn Edited.new(whole: Grid, band_height: Size, changes: [(Point, Class)] = []) -> Edited {
+  original = BandedMap.of(whole, band_height)
+  var history = History(original)
+  for (point, to) in changes {
+    history.change(point, to)
+    history.end_merge(whole.class_at(point), to, 1, 0)
+  }
+
+  history.file_recent()
+  Edited { original, history }
+}
+
+pub fn Edited.after(self, merge_count: Size) -> Version {
+  Version { original: @original, history: @history, merge_count }
+}
+
+pub fn Edited.latest(self) -> Version { @after(@history.merge_count()) }
 
 pub type Side = Int where 1 <= it <= 14
 

@@ -4,8 +4,7 @@ import ./packer
 import ./plain
 import ./reference/merger { Merger }
 import ./reference/shrinker as reference
-import ./rules_file
-import ./samples { Blotches, Farm, drawn }
+import ./samples { Blotches, Farm, drawn, rules_of }
 
 type Percent = Int where 0 <= it <= 100
 
@@ -121,7 +120,7 @@ test "merging stops once the budget is met" {
 
 // A checkerboard is cheap to code, and each merge spoils its pattern.
 test "merges that only make the file larger don't count against the smallest size" {
-  farm = rules_file.parse("crop 0 rice 12\nother 1 fallow\nallow fallow -> rice")
+  farm = rules_of("crop 0 rice 12; other 1 fallow; allow fallow -> rice")
   cells = List.filled_by(61 * 61, at => u8(if at < 61 * 30 { 0 } else { at % 2 }))
   clean = Grid { width: 61, height: 61, cells }
   var speckled = copy clean
@@ -224,7 +223,7 @@ test "a sweep never takes a cell from a larger field, and leaves no speck that i
 }
 
 test "a sweep that spoils a pattern isn't undone, though the map would have fitted without it" {
-  farm = rules_file.parse("crop 0 rice 12\nother 1 fallow\nallow fallow -> rice\nsweep 1")
+  farm = rules_of("crop 0 rice 12; other 1 fallow; allow fallow -> rice; sweep 1")
   board = Grid { width: 61, height: 61, cells: List.filled_by(61 * 61, at => u8(at % 2)) }
   expect shrink_grid(farm, board, packer.encode(board).size) fails :over_budget(_)
   shrunk = shrink_grid(farm, board, smallest_size(farm, board))
@@ -271,7 +270,7 @@ fn size_found_quickly(farm: Rules, original: Grid, budget: Size) -> Size {
 
 fn pattern_rules(third: Str, sweep: Int) -> Rules {
   classes = "other 0 a; other 1 b; {third}; allow a -> b c; allow b -> a c; allow c -> a b"
-  rules_file.parse("{classes}; sweep {sweep}".replace(";", "\n"))
+  rules_of("{classes}; sweep {sweep}")
 }
 
 fn expect_quick_search(farm: Rules, original: Grid) {

@@ -1,19 +1,10 @@
-import ./bands { BandedMap }
-import ./history { History }
-import ./rules_file
-import ./samples { drawn }
+import ./samples { Edited, drawn, rules_of }
 
 fn tally_of(zones: Str, before: Str, after: Str) -> ZoneTallies {
-  whole = drawn(before)
-  original = BandedMap.of(whole, 2)
-  var history = History(original)
-  for at, to in drawn(after).cells {
-    history.change(whole.point(at), to)
-    history.end_merge(whole.cells[at], to, 1, 0)
-  }
-
-  history.file_recent()
-  tally(Zones(drawn(zones).cells), Version { original, history, merge_count: whole.cells.size })
+  (original, shipped) = (drawn(before), drawn(after))
+  changes = List.filled_by(shipped.cells.size, at => (shipped.point(at), shipped.cells[at]))
+  edited = Edited(original, 2, changes)
+  tally(Zones(drawn(zones).cells), edited.latest())
 }
 
 test "a zone's tallies add up over its parts, in any band" {
@@ -24,7 +15,7 @@ test "a zone's tallies add up over its parts, in any band" {
 }
 
 fn accepts(zones: Str, before: Str, after: Str) -> Bool {
-  farm = rules_file.parse("other 0 fallow\ncrop 1 rice 0 zone 25%\ncrop 2 cotton 1")
+  farm = rules_of("other 0 fallow; crop 1 rice 0 zone 25%; crop 2 cotton 1")
   is_acceptable(farm, tally_of(zones, before, after))
 }
 
