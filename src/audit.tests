@@ -42,7 +42,7 @@ fn is_acceptable(rules: Rules, original: [Class], shipped: [Class]) -> Bool {
 }
 
 // The claims above are checked on each call.
-test "it accepts just the maps that obey the rules, and its tallies are exact" (
+test "the audit accepts just the maps that obey the rules, and its tallies are exact" (
   blotches: Blotches,
   recipe: Farm,
   changes: List<(u8, u8)>,

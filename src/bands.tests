@@ -12,6 +12,6 @@ test "the bands read back as the map" (blotches: Blotches, highest: u8) {
   expect_read_back(blotches.grid(Int(highest) % 20 + 1), each(2, 8))
 }
 
-test "so do long runs, and palettes that are just full or too full" {
+test "long runs read back, and so do palettes that are just full or too full" {
   expect_read_back(samples.district(each(64, 65, 300), 11, each(2, 15, 16, 256), 1), 8)
 }

@@ -71,7 +71,10 @@ test "a map that has already broken a zone's drift isn't a dead end" {
   expect not is_stuck(farm, drawn("121"), changes, [1, 1, 1])
 }
 
-test "it agrees with a search of all merges, after each merge" (blotches: Blotches, recipe: Farm) {
+test "a dead end is found just when a search of all merges finds none" (
+  blotches: Blotches,
+  recipe: Farm,
+) {
   set_time_limit(120s)
   (farm, whole) = (recipe.rules(), blotches.grid(5))
   original = BandedMap.of(whole, 2)

@@ -1,7 +1,7 @@
 type Few = Int where -2 <= it <= 2
 
 // A step of none is a pop. The merges before the first pop each come in a part of their own.
-test "it matches a list that's kept sorted" (steps: List<(Few, Few, Bool)?>) {
+test "the queue matches a list that's kept sorted" (steps: List<(Few, Few, Bool)?>) {
   merges = List.filled_by(steps.size, seed => steps[seed].map(((bits, extra, is_pair)) => {
     Merge { seed, saving: i32(bits * 512 + extra), size: u8(1 + Int(is_pair)), from: 0, to: 1 }
   }))

@@ -186,7 +186,7 @@ test "a header that's too long for the first read gives the same file" with scen
   })
 }
 
-test "whatever fails, the output is the old file or the whole new one" with scenarios {
+test "whatever fails, shrink leaves the old file or the whole new one" with scenarios {
   with_tool(() => {
     write_inputs("")
     write_file("out", "yesterday")
@@ -301,7 +301,8 @@ test "a speck across a border is absorbed if each zone has room for its cells th
   })
 }
 
-test "it's left whole if one hasn't, unless no zones are given" with scenarios {
+test "a speck across a border stays whole if a zone lacks room, but not without zones"
+    with scenarios {
   with_tool(() => {
     write_border_specks(2)
     stdout = """
@@ -396,7 +397,7 @@ test "a sweep takes the lone cells and leaves the plot, even if the map fits" wi
   })
 }
 
-test "the plot goes too, if the swept map doesn't fit" with scenarios {
+test "a larger speck is absorbed too, if the swept map doesn't fit" with scenarios {
   with_tool(() => {
     write_inputs_to_sweep(speckled, "sweep 1")
     stdout = """

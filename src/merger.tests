@@ -82,6 +82,35 @@ fn possible_merges(farm: Rules, zones: Zones, original: Grid, grid: Grid) -> Lis
   plain.permitted_merges(farm, zones.cells, original, grid).map(merge => merge.applied_to(grid))
 }
 
+// Makes all the merges that there are. Before each, it searches the whole map for those that the
+// rules permit, so it only suits small maps.
+fn check_merges_with_a_search_each(edit merger: Merger, farm: Rules, zones: Zones, original: Grid) {
+  loop {
+    possible = possible_merges(farm, zones, original, plain.grid_of(merger.map))
+    expect merger.merge_next() == not possible.is_empty()
+    if possible.is_empty() { break }
+    expect possible.has(plain.grid_of(merger.map))
+  }
+}
+
+// Makes all the merges that there are, and checks each by itself. Only the last map is searched for
+// one that was overlooked, so this suits larger maps.
+fn check_merges_with_one_last_search(
+  edit merger: Merger,
+  farm: Rules,
+  zones: Zones,
+  original: Grid,
+) {
+  var before = plain.grid_of(merger.map)
+  while merger.merge_next() {
+    after = plain.grid_of(merger.map)
+    expect plain.is_one_merge(farm, zones.cells, original, before, after)
+    before = after
+  }
+
+  expect plain.permitted_merges(farm, zones.cells, original, before) == []
+}
+
 test "every step is a permitted merge, and they end only when none remains" (
   blotches: Blotches,
   recipe: Farm,
@@ -91,13 +120,11 @@ test "every step is a permitted merge, and they end only when none remains" (
   original = blotches.grid(5)
   zones = Zones(samples.zoning(original, each(0, 3), recipe.seed))
   var merger = merger_of(farm, zones, original)
-  expect_permitted_merges(edit merger, farm, zones, original)
+  check_merges_with_a_search_each(edit merger, farm, zones, original)
 }
 
 // Sizes come from the seed, since generated ones would mostly be small.
-test "so it is on a district with warnings, any number of classes and specks of any size" (
-  seed: u32,
-) {
+test "a district's merges are permitted and none is left, with any classes and specks" (seed: u32) {
   set_time_limit(120s)
   var rng = random.new(seed)
   class_count = [5, 15, 16, 40, 255][rng.below(5)]
@@ -110,32 +137,10 @@ test "so it is on a district with warnings, any number of classes and specks of 
   original = samples.district(20 + rng.below(60), 10 + rng.below(15), class_count, seed)
   zones = Zones(samples.zoning(original, each(0, 3), seed))
   var merger = merger_of(farm, zones, original)
-  expect_each_permitted(edit merger, farm, zones, original)
+  check_merges_with_one_last_search(edit merger, farm, zones, original)
 }
 
-// Makes all the merges that there are. Only the last map is searched, so this suits larger ones.
-fn expect_each_permitted(edit merger: Merger, farm: Rules, zones: Zones, original: Grid) {
-  var before = plain.grid_of(merger.map)
-  while merger.merge_next() {
-    after = plain.grid_of(merger.map)
-    expect plain.is_one_merge(farm, zones.cells, original, before, after)
-    before = after
-  }
-
-  expect plain.permitted_merges(farm, zones.cells, original, before) == []
-}
-
-// Makes all the merges that there are, which have to be those that these rules permit.
-fn expect_permitted_merges(edit merger: Merger, farm: Rules, zones: Zones, original: Grid) {
-  loop {
-    possible = possible_merges(farm, zones, original, plain.grid_of(merger.map))
-    expect merger.merge_next() == not possible.is_empty()
-    if possible.is_empty() { break }
-    expect possible.has(plain.grid_of(merger.map))
-  }
-}
-
-test "so it is in a sweep, for specks of its size, and then for all" (
+test "a sweep makes every permitted merge of its size, and then all the others are made" (
   blotches: Blotches,
   recipe: Farm,
 ) {
@@ -145,16 +150,16 @@ test "so it is in a sweep, for specks of its size, and then for all" (
   zones = Zones(samples.zoning(original, each(0, 3), recipe.seed))
   var merger = merger_of(farm, zones, original)
   max_speck = farm.sweep else panic("it has a sweep")
-  expect_permitted_merges(edit merger, Rules { ..farm, max_speck }, zones, original)
+  check_merges_with_a_search_each(edit merger, Rules { ..farm, max_speck }, zones, original)
 
   // It mustn't free the map while specks wait.
   if max_speck < farm.max_speck { merger.free_map_if_finished() }
   merger.end_sweep(BandedMap.of(original, 4))
-  expect_permitted_merges(edit merger, farm, zones, original)
+  check_merges_with_a_search_each(edit merger, farm, zones, original)
 }
 
 // In noise, most specks are absorbed several times, during the sweep and after it.
-test "so it is however uneven the table, and however often a cell has changed" (seed: u32) {
+test "around a sweep of noise, merges are permitted and none is left, with any table" (seed: u32) {
   set_time_limit(120s)
   var rng = random.new(seed)
   (class_count, width) = (3 + rng.below(14), [1, 2, 20, 400][rng.below(4)])
@@ -163,9 +168,14 @@ test "so it is however uneven the table, and however often a cell has changed" (
   cells = List.filled_by(400, _ => u8(rng.below(class_count)))
   original = Grid { width, height: cells.size / width, cells }
   var merger = merger_of(farm, Zones(), original)
-  expect_each_permitted(edit merger, Rules { ..farm, max_speck: sweep }, Zones(), original)
+  check_merges_with_one_last_search(
+    edit merger,
+    Rules { ..farm, max_speck: sweep },
+    Zones(),
+    original,
+  )
   merger.end_sweep(BandedMap.of(original, 4))
-  expect_each_permitted(edit merger, farm, Zones(), original)
+  check_merges_with_one_last_search(edit merger, farm, Zones(), original)
 }
 
 fn saving_of(prices: reference_prices.Prices, original: Grid, merged: Grid) -> Int {
@@ -217,7 +227,7 @@ test "the merges are the reference's, with ties in the same order" (
   expect_same_merges(recipe.rules(), zones, original)
 }
 
-test "so are those of a district, with few classes or many, and specks small or large" {
+test "a district's merges are the reference's, with few classes or many, and any specks" {
   set_time_limit(120s)
   class_count = each(3, 14, 40)
   farm = samples.district_rules(class_count, u8(each(8, 30, 255)))
@@ -229,7 +239,7 @@ test "so are those of a district, with few classes or many, and specks small or 
   )
 }
 
-test "so are those of a sweep, and those after it" (seed: u32) {
+test "the merges of a sweep, and those after it, are the reference's" (seed: u32) {
   set_time_limit(120s)
   var rng = random.new(seed)
   class_count = [3, 14, 40][rng.below(3)]

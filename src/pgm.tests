@@ -1,4 +1,4 @@
-test "the text form, with comments" {
+test "the text form may have comments" {
   expect parse("P2\n# a district\n3 2 # cells\r\n9\n1 1 2\n9 0 2\n")
     == Grid { width: 3, height: 2, cells: [1, 1, 2, 9, 0, 2] }
 }
@@ -13,7 +13,7 @@ test "what's written reads back" (first: u8, others: List<u8>) {
   expect parse(format(grid)) == grid
 }
 
-test "so does the text form, whatever follows its numbers" (first: u8, others: List<u8>) {
+test "the text form reads back, whatever follows its numbers" (first: u8, others: List<u8>) {
   row = [first] + others
   grid = Grid { width: row.size, height: 2, cells: row + row.reversed() }
   words: List<Text> = ["P2", "{row.size}", "2", "255"]

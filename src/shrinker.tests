@@ -61,7 +61,7 @@ test "every budget from the smallest reported is met, within the rules" (
   expect shrink_grid(farm, original, smallest - 1) fails :over_budget(_)
 }
 
-test "so it is with zones, within each zone's drifts" (
+test "with zones, every budget from the smallest reported is met, within each zone's drifts" (
   blotches: Blotches,
   recipe: Farm,
   slack: Percent,
@@ -230,7 +230,7 @@ test "a sweep that spoils a pattern isn't undone, though the map would have fitt
   expect shrunk.merge_count == 12 and shrunk.swept_count == 12
 }
 
-test "with a sweep too, the size in a refusal is met, and the answers are the reference's" (
+test "with a sweep, the size in a refusal is met, and the answers are the reference's" (
   blotches: Blotches,
   recipe: Farm,
   slack: Percent,
@@ -284,7 +284,7 @@ test "after a sweep, no pattern of 2 by 2 cells takes many packings" {
   expect_quick_search(pattern_rules("other 2 c", 1), samples.tiled(tile, 128))
 }
 
-test "nor does a larger pattern, with any sweep, and with a drift or without" (seed: u32) {
+test "after any sweep, no pattern of up to 5 by 3 cells takes many packings" (seed: u32) {
   set_time_limit(120s)
   var rng = random.new(seed)
   (width, height) = (2 + rng.below(4), 2 + rng.below(2))
