@@ -1,8 +1,9 @@
-// These tests run the real main on a simulated machine.
+// These tests run the real main on a simulated machine. Each command has a section, and the last is
+// for the PGM files that several of them read.
 import crc
 import server/scenarios { CommandResult, read_file_bytes, run_command, write_file }
 import ./packer
-import ./samples { drawn }
+import ./samples { drawn, rules_text }
 
 fn with_tool(scene: fn()) { scenarios.run(main, autostart: false, scene) }
 
@@ -10,67 +11,40 @@ fn refused(exit_code: u8, message: Str) -> CommandResult {
   CommandResult { exit_code, stderr: "cropmap: {message}\n" }
 }
 
-test "unpack writes the map as a PGM file" with scenarios {
-  with_tool(() => {
-    write_file("map.crop", packer.encode(drawn("112 192")))
-    expect run_command("unpack map.crop -o map.pgm") == CommandResult {}
-    expect read_file_bytes("map.pgm") == concat(["P5\n3 2\n255\n", [1, 1, 2, 1, 9, 2]])
-  })
+// Writes the files "map" and "rules", the same map packed as "map.crop", and any "zones".
+fn write_inputs(picture: Str, rule_lines: Str = "", zones: Grid? = none) {
+  write_file("map", pgm.format(drawn(picture)))
+  write_file("rules", rules_text(rule_lines))
+  write_file("map.crop", packer.encode(drawn(picture)))
+  if zones is some(zoning) { write_file("zones", pgm.format(zoning)) }
 }
 
-test "unpack says what's wrong, and writes nothing" with scenarios {
-  with_tool(() => {
-    file = packer.encode(drawn("112 192"))
-    write_file("whole", file)
-    write_file("cut", file[..file.size - 1])
-    expect run_command("unpack cut -o out") == refused(2, "cut: it's damaged or cut short")
-    write_file("other", "CRP1 and then something else")
-    expect run_command("unpack other -o /dev/stdout")
-      == refused(2, "other: it's damaged or cut short")
-    expect run_command("unpack gone -o out") == refused(2, "gone: no such file or folder")
-    expect run_command("unpack whole -o ./whole")
-      == refused(2, "./whole: the output would overwrite an input")
-    expect run_command("unpack whole -o no/out") == refused(3, "no/out: no such file or folder")
-    expect read_file_bytes("out") is none
-    expect read_file_bytes("whole") == file
-  })
-}
+// Two zones, and what shrink makes of the map `blocks` in them. The tests of cut start from that.
+const two_blocks = """
+  1111111111111111 1111111111111111 1111111122222222 1111111122222222
+  1111111112222222 1111111112222222 1111111111222222 1111111111222222
+  """
 
-test "unpack writes nothing if a file turns out to be malformed in its last band" with scenarios {
-  with_tool(() => {
-    file = packer.encode(samples.district(9000, 9, 3, 1))
-    var forged = concat([file[..file.size - 4], [0]])
-    forged.put_be32(crc.crc32(0, forged))
-    write_file("forged", forged)
-    write_file("out", "yesterday")
-    for out in ["out", "no/out"] {
-      expect run_command("unpack forged -o {out}")
-        == refused(2, "forged: its checksum is right, but its contents don't make a map")
-    }
+const shrunk_blocks = """
+  2222211111111111 2222211111111111 2222211111111111 2222211111112111
+  1111111111111111 1111111171111111 1111111111111133 1111111111111133
+  """
 
-    expect scenarios.read_file("out") == "yesterday"
-  })
-}
+const blocks = """
+  2222211111111111 2222211111111111 2222211111111111 2222211111112111
+  1111111111111111 1121111171111111 1111111111111133 1111111111111133
+  """
 
-test "whatever fails, unpack leaves the old file or the whole new one" with scenarios {
-  with_tool(() => {
-    write_file("map.crop", packer.encode(drawn("112 192")))
-    write_file("out", "yesterday")
-    scenarios.check_all_or_nothing("unpack map.crop -o out")
-  })
-}
+// ---- shrink ----
 
 const village = "1111122222 1211122122 1111122222 1119122222 1111122212 1211122222"
 const cleaned = "1111122222 1111122222 1111122222 1119122222 1111122222 1111122222"
 
-fn write_inputs(permissions: Str) {
-  write_file("map", pgm.format(drawn(village)))
-  write_file("rules", "crop 1 rice 1\ncrop 2 cotton 5%\nwarning 9 pest\n{permissions}")
-}
+const village_classes = "crop 1 rice 1; crop 2 cotton 5%; warning 9 pest"
 
 test "shrink absorbs the specks, keeps the warning, and reports" with scenarios {
   with_tool(() => {
-    write_inputs("allow rice -> cotton\nallow cotton -> rice")
+    write_inputs(village, "{village_classes}; allow rice -> cotton; allow cotton -> rice")
     budget = packer.encode(drawn(cleaned)).size
     stdout = """
       bytes: {budget} ({packer.encode(drawn(village)).size} with no merges)
@@ -92,7 +66,7 @@ test "shrink absorbs the specks, keeps the warning, and reports" with scenarios 
 
 test "shrink says when no permitted merge remains, and leaves the output alone" with scenarios {
   with_tool(() => {
-    write_inputs("")
+    write_inputs(village, village_classes)
     write_file("out", "yesterday")
     size = packer.encode(drawn(village)).size
     expect run_command("shrink map --rules rules --budget 20 -o out") == refused(
@@ -106,7 +80,7 @@ test "shrink says when no permitted merge remains, and leaves the output alone" 
 test "shrink says what's wrong with its inputs" with scenarios {
   with_tool(() => {
     command = "shrink map --rules rules --budget 99 -o"
-    write_inputs("allow pest -> rice")
+    write_inputs(village, "{village_classes}; allow pest -> rice")
     expect run_command("{command} out")
       == refused(2, "rules: line 4: pest is a warning, and warnings are never added or removed")
     write_file("rules", [u8(255)])
@@ -133,15 +107,14 @@ test "shrink says what's wrong with its inputs" with scenarios {
 }
 
 const hamlet = "1111122222 1211122122 1111122222 1117122222 1211122212 1111122222"
-const hamlet_crops = "crop 1 rice 1\ncrop 2 cotton 6.66%"
+const hamlet_crops = "crop 1 rice 1; crop 2 cotton 6.66%"
 
 const hamlet_rules: Text =
-  "{hamlet_crops}\nwarning 7 pest\nallow rice -> cotton\nallow cotton -> rice\nspeck 8"
+  "{hamlet_crops}; warning 7 pest; allow rice -> cotton; allow cotton -> rice; speck 8"
 
 test "shrink rounds a percent with decimal places down to whole cells" with scenarios {
   with_tool(() => {
-    write_file("map", pgm.format(drawn(hamlet)))
-    write_file("rules", hamlet_rules)
+    write_inputs(hamlet, hamlet_rules)
     stdout = """
       bytes: 22 (25 with no merges)
       merges: 4
@@ -162,65 +135,36 @@ test "a shrink that fails writes nothing, and leaves its inputs as they were" wi
     warning = "rules: line 7: pest is a warning, and warnings are never added or removed"
     cases: List<(Text, Text, CommandResult)> = [
       (hamlet_crops, "out", refused(2, "map: it has class 7, which the rules don't list")),
-      ("{hamlet_rules}\nallow rice -> pest", "out", refused(2, warning)),
+      ("{hamlet_rules}; allow rice -> pest", "out", refused(2, warning)),
       (hamlet_rules, "./rules", refused(2, "./rules: the output would overwrite an input")),
       (hamlet_rules, "no/out", refused(3, "no/out: no such file or folder")),
     ]
     for (farm, out, refusal) in cases {
-      write_file("map", pgm.format(drawn(hamlet)))
-      write_file("rules", farm)
+      write_inputs(hamlet, farm)
       expect run_command("shrink map --rules rules --budget 100 -o {out}") == refusal
       expect read_file_bytes("out") is none and read_file_bytes("no/out") is none
       expect read_file_bytes("map") == pgm.format(drawn(hamlet))
-      expect scenarios.read_file("rules") == farm
+      expect scenarios.read_file("rules") == rules_text(farm)
     }
-  })
-}
-
-test "a header that's too long for the first read gives the same file" with scenarios {
-  with_tool(() => {
-    write_inputs("")
-    write_file("map", concat(["P5 {"#".repeat(70_000)}\n10 6 9\n", drawn(village).cells]))
-    expect run_command("shrink map --rules rules --budget 99 -o out").exit_code == 0
-    expect read_file_bytes("out") == packer.encode(drawn(village))
   })
 }
 
 test "whatever fails, shrink leaves the old file or the whole new one" with scenarios {
   with_tool(() => {
-    write_inputs("")
+    write_inputs(village, village_classes)
     write_file("out", "yesterday")
     scenarios.check_all_or_nothing("shrink map --rules rules --budget 99 -o out")
   })
 }
 
-const two_blocks = """
-  1111111111111111 1111111111111111 1111111122222222 1111111122222222
-  1111111112222222 1111111112222222 1111111111222222 1111111111222222
-  """
-
-const shrunk_blocks = """
-  2222211111111111 2222211111111111 2222211111111111 2222211111112111
-  1111111111111111 1111111171111111 1111111111111133 1111111111111133
-  """
-
-const blocks = """
-  2222211111111111 2222211111111111 2222211111111111 2222211111112111
-  1111111111111111 1121111171111111 1111111111111133 1111111111111133
-  """
+// ---- shrink, with zones ----
 
 const zoned_shrink = "shrink map --rules rules --zones zones --budget"
 
-fn write_blocks() {
-  write_file("map", pgm.format(drawn(blocks)))
-  write_file("zones", pgm.format(drawn(two_blocks)))
-  classes = "crop 1 rice 10%\ncrop 2 cotton 10%\nother 3 water\nwarning 7 pest"
-  write_file("rules", "{classes}\nallow cotton -> rice\nspeck 4")
-}
-
 test "shrink leaves a zone its only cotton, and reports on each zone" with scenarios {
   with_tool(() => {
-    write_blocks()
+    classes = "crop 1 rice 10%; crop 2 cotton 10%; other 3 water; warning 7 pest"
+    write_inputs(blocks, "{classes}; allow cotton -> rice; speck 4", drawn(two_blocks))
     stdout = """
       bytes: 26 (27 with no merges)
       merges: 1
@@ -255,28 +199,24 @@ test "shrink leaves a zone its only cotton, and reports on each zone" with scena
 }
 
 // One speck has three cells in zone 200 and one in zone 4, and the other is in no zone.
-fn write_border_specks(zone_drift: Int) {
-  map = """
-    111111111111 111122111111 111112211111 111111111111
-    111111111111 111111111111 112222111111 111111111111
-    """
-  var zones = drawn("{"222222444444 ".repeat(5)} 000000000000 000000000000 000000000022")
-  for at in 0..zones.cells.size {
-    if zones.cells[at] == 2 { zones.cells[at] = 200 }
-  }
+const border_specks = """
+  111111111111 111122111111 111112211111 111111111111
+  111111111111 111111111111 112222111111 111111111111
+  """
 
-  write_file("map", pgm.format(drawn(map)))
-  write_file("zones", pgm.format(zones))
-  write_file(
-    "rules",
-    "crop 1 rice 20%\ncrop 2 cotton 8 zone {zone_drift}\nallow cotton -> rice\nspeck 4",
-  )
+fn border_zones() -> Grid {
+  zones = drawn("{"222222444444 ".repeat(5)} 000000000000 000000000000 000000000022")
+  Grid { ..zones, cells: zones.cells.map(zone => if zone == 2 { 200 } else { zone }) }
+}
+
+fn border_rules(zone_drift: Int) -> Text {
+  "crop 1 rice 20%; crop 2 cotton 8 zone {zone_drift}; allow cotton -> rice; speck 4"
 }
 
 test "a speck across a border is absorbed if each zone has room for its cells there"
     with scenarios {
   with_tool(() => {
-    write_border_specks(3)
+    write_inputs(border_specks, border_rules(zone_drift: 3), border_zones())
     stdout = """
       bytes: 16 (22 with no merges)
       merges: 2
@@ -304,7 +244,7 @@ test "a speck across a border is absorbed if each zone has room for its cells th
 test "a speck across a border stays whole if a zone lacks room, but not without zones"
     with scenarios {
   with_tool(() => {
-    write_border_specks(2)
+    write_inputs(border_specks, border_rules(zone_drift: 2), border_zones())
     stdout = """
       bytes: 20 (22 with no merges)
       merges: 1
@@ -337,8 +277,7 @@ test "a speck across a border stays whole if a zone lacks room, but not without 
 
 test "shrink says what's wrong with its zones, and writes nothing" with scenarios {
   with_tool(() => {
-    write_file("map", pgm.format(drawn("111 111")))
-    write_file("rules", "crop 1 rice 2%")
+    write_inputs("111 111", "crop 1 rice 2%")
     command = "{zoned_shrink} 1000 -o"
     expect run_command("{command} out") == refused(2, "zones: no such file or folder")
     for (width, height) in [(2, 3), (3, 1), (4, 2)] {
@@ -355,6 +294,8 @@ test "shrink says what's wrong with its zones, and writes nothing" with scenario
     expect read_file_bytes("out") is none
   })
 }
+
+// ---- shrink, with a sweep ----
 
 // The cotton has a field, a plot of six cells and two lone cells.
 const speckled = """
@@ -379,16 +320,12 @@ const swept_report = """
 
   """
 
-fn write_inputs_to_sweep(picture: Str, last_lines: Str) {
-  write_file("map", pgm.format(drawn(picture)))
-  classes = "crop 1 rice 50%\ncrop 2 cotton 50%\nwarning 7 pest"
-  write_file("rules", "{classes}\nallow cotton -> rice\n{last_lines}")
-}
+const loose_rules = "crop 1 rice 50%; crop 2 cotton 50%; warning 7 pest; allow cotton -> rice"
 
 test "a sweep takes the lone cells and leaves the plot, even if the map fits" with scenarios {
   with_tool(() => {
     for (size, budget) in [(1, 1000), (5, 25)] {
-      write_inputs_to_sweep(speckled, "sweep {size}")
+      write_inputs(speckled, "{loose_rules}; sweep {size}")
       expect run_command("shrink map --rules rules --budget {budget} -o out")
         == CommandResult { stdout: swept_report }
       expect run_command("unpack out -o back") == CommandResult {}
@@ -399,7 +336,7 @@ test "a sweep takes the lone cells and leaves the plot, even if the map fits" wi
 
 test "a larger speck is absorbed too, if the swept map doesn't fit" with scenarios {
   with_tool(() => {
-    write_inputs_to_sweep(speckled, "sweep 1")
+    write_inputs(speckled, "{loose_rules}; sweep 1")
     stdout = """
       bytes: 23 (28 with no merges)
       merges: 3 (2 by the sweep)
@@ -417,8 +354,7 @@ test "a larger speck is absorbed too, if the swept map doesn't fit" with scenari
 
 test "a sweep's changes are in each zone's table" with scenarios {
   with_tool(() => {
-    write_inputs_to_sweep(speckled, "sweep 2")
-    write_file("zones", pgm.format(drawn("1111111122222222 ".repeat(8))))
+    write_inputs(speckled, "{loose_rules}; sweep 2", drawn("1111111122222222 ".repeat(8)))
     stdout = """
       {swept_report}
       zone 1: 1 of 64 cells changed
@@ -440,9 +376,11 @@ test "a sweep's changes are in each zone's table" with scenarios {
 
 test "a sweep leaves the lone cells that the table, a drift or a warning protects" with scenarios {
   with_tool(() => {
-    classes = "crop 1 rice 50%\ncrop 2 cotton 2\nother 3 pond\ncrop 4 wheat 0\nwarning 7 pest"
-    write_file("map", pgm.format(drawn("11111111 12111711 11211111 11111311 14111111")))
-    write_file("rules", "{classes}\nallow cotton -> rice\nallow wheat -> rice\nspeck 8\nsweep 1")
+    classes = "crop 1 rice 50%; crop 2 cotton 2; other 3 pond; crop 4 wheat 0; warning 7 pest"
+    write_inputs(
+      "11111111 12111711 11211111 11111311 14111111",
+      "{classes}; allow cotton -> rice; allow wheat -> rice; speck 8; sweep 1",
+    )
     stdout = """
       bytes: 21 (22 with no merges)
       merges: 2 (2 by the sweep)
@@ -465,7 +403,7 @@ test "a sweep leaves the lone cells that the table, a drift or a warning protect
 
 test "a sweep that finds nothing says so" with scenarios {
   with_tool(() => {
-    write_inputs_to_sweep("11112222 ".repeat(4), "sweep 12\nspeck 12")
+    write_inputs("11112222 ".repeat(4), "{loose_rules}; sweep 12; speck 12")
     stdout = """
       bytes: 19 (19 with no merges)
       merges: 0 (0 by the sweep)
@@ -484,10 +422,10 @@ test "a sweep that finds nothing says so" with scenarios {
 test "shrink says what's wrong with a sweep, and writes nothing" with scenarios {
   with_tool(() => {
     command = "shrink map --rules rules --budget 1000 -o out"
-    write_inputs_to_sweep("11112222 ".repeat(4), "sweep 9")
+    write_inputs("11112222 ".repeat(4), "{loose_rules}; sweep 9")
     expect run_command(command)
       == refused(2, "rules: line 5: sweep is from 1 to the size of a speck, which is 8")
-    write_inputs_to_sweep("11112222 ".repeat(4), "sweep 1\nsweep 1")
+    write_inputs("11112222 ".repeat(4), "{loose_rules}; sweep 1; sweep 1")
     expect run_command(command) == refused(2, "rules: line 6: sweep is given twice")
     expect read_file_bytes("out") is none
   })
@@ -530,14 +468,63 @@ test "a pond that may not change stays a pond, whatever the sweep added to it" w
   })
 }
 
-fn write_inputs_to_cut() {
-  write_file("map.crop", packer.encode(drawn(shrunk_blocks)))
-  write_file("zones", pgm.format(drawn(two_blocks)))
+// ---- unpack ----
+
+test "unpack writes the map as a PGM file" with scenarios {
+  with_tool(() => {
+    write_inputs("112 192")
+    expect run_command("unpack map.crop -o map.pgm") == CommandResult {}
+    expect read_file_bytes("map.pgm") == concat(["P5\n3 2\n255\n", [1, 1, 2, 1, 9, 2]])
+  })
 }
+
+test "unpack says what's wrong, and writes nothing" with scenarios {
+  with_tool(() => {
+    file = packer.encode(drawn("112 192"))
+    write_file("whole", file)
+    write_file("cut", file[..file.size - 1])
+    expect run_command("unpack cut -o out") == refused(2, "cut: it's damaged or cut short")
+    write_file("other", "CRP1 and then something else")
+    expect run_command("unpack other -o /dev/stdout")
+      == refused(2, "other: it's damaged or cut short")
+    expect run_command("unpack gone -o out") == refused(2, "gone: no such file or folder")
+    expect run_command("unpack whole -o ./whole")
+      == refused(2, "./whole: the output would overwrite an input")
+    expect run_command("unpack whole -o no/out") == refused(3, "no/out: no such file or folder")
+    expect read_file_bytes("out") is none
+    expect read_file_bytes("whole") == file
+  })
+}
+
+test "unpack writes nothing if a file turns out to be malformed in its last band" with scenarios {
+  with_tool(() => {
+    file = packer.encode(samples.district(9000, 9, 3, 1))
+    var forged = concat([file[..file.size - 4], [0]])
+    forged.put_be32(crc.crc32(0, forged))
+    write_file("forged", forged)
+    write_file("out", "yesterday")
+    for out in ["out", "no/out"] {
+      expect run_command("unpack forged -o {out}")
+        == refused(2, "forged: its checksum is right, but its contents don't make a map")
+    }
+
+    expect scenarios.read_file("out") == "yesterday"
+  })
+}
+
+test "whatever fails, unpack leaves the old file or the whole new one" with scenarios {
+  with_tool(() => {
+    write_inputs("112 192")
+    write_file("out", "yesterday")
+    scenarios.check_all_or_nothing("unpack map.crop -o out")
+  })
+}
+
+// ---- cut ----
 
 test "cut packs a zone's rectangle, with the warning that's in it" with scenarios {
   with_tool(() => {
-    write_inputs_to_cut()
+    write_inputs(shrunk_blocks, zones: drawn(two_blocks))
     expect run_command("cut map.crop --zones zones --zone 2 -o out")
       == CommandResult { stdout: "zone 2: 8 by 6 cells at column 8 and row 2 in 22 bytes\n" }
     expect run_command("unpack out -o back") == CommandResult {}
@@ -548,7 +535,7 @@ test "cut packs a zone's rectangle, with the warning that's in it" with scenario
 
 test "cut says what's wrong, and writes nothing" with scenarios {
   with_tool(() => {
-    write_inputs_to_cut()
+    write_inputs(shrunk_blocks, zones: drawn(two_blocks))
     command = "cut map.crop --zones zones --zone"
     expect run_command("{command} 3 -o out") == refused(2, "zones: zone 3 has no cells")
     for zone in [0, 256] {
@@ -570,7 +557,7 @@ test "cut says what's wrong, and writes nothing" with scenarios {
     write_file("zones", "P5 16 8 255\n")
     expect run_command("{command} 1 -o out") == refused(2, "zones: it's cut short")
 
-    write_inputs_to_cut()
+    write_inputs(shrunk_blocks, zones: drawn(two_blocks))
     write_file("map.crop", packer.encode(drawn(shrunk_blocks))[..20])
     expect run_command("{command} 1 -o out") == refused(2, "map.crop: it's damaged or cut short")
     expect read_file_bytes("out") is none
@@ -579,20 +566,29 @@ test "cut says what's wrong, and writes nothing" with scenarios {
 
 test "whatever fails, cut leaves the old file or the whole new one" with scenarios {
   with_tool(() => {
-    write_inputs_to_cut()
+    write_inputs(shrunk_blocks, zones: drawn(two_blocks))
     write_file("out", "yesterday")
     scenarios.check_all_or_nothing("cut map.crop --zones zones --zone 2 -o out")
   })
 }
 
-fn write_rice_and_blight(map: Str) {
-  write_file("map", map)
-  write_file("rules", "other 1 rice\nwarning 12 blight\n")
+// ---- PGM files ----
+
+test "a header that's too long for the first read gives the same file" with scenarios {
+  with_tool(() => {
+    write_inputs(village, village_classes)
+    write_file("map", concat(["P5 {"#".repeat(70_000)}\n10 6 9\n", drawn(village).cells]))
+    expect run_command("shrink map --rules rules --budget 99 -o out").exit_code == 0
+    expect read_file_bytes("out") == packer.encode(drawn(village))
+  })
 }
+
+const rice_and_blight = "other 1 rice\nwarning 12 blight\n"
 
 // The file is given as a map, and as the zones of a shrink and of a cut.
 fn expect_refused_everywhere(file: Str, message: Str) {
-  write_rice_and_blight("P2 2 1 255 1 12\n")
+  write_file("rules", rice_and_blight)
+  write_file("map", "P2 2 1 255 1 12\n")
   write_file("map.crop", packer.encode(drawn("11")))
   write_file("bad", file)
   for command in [
@@ -616,7 +612,8 @@ test "a text file that ends in its last number is refused" with scenarios {
 
 test "a comment may follow the P2 and the last cell" with scenarios {
   with_tool(() => {
-    write_rice_and_blight("P2# made by hand\n2 1 255 1 12# block 7")
+    write_file("rules", rice_and_blight)
+    write_file("map", "P2# made by hand\n2 1 255 1 12# block 7")
     stdout = """
       bytes: 16 (16 with no merges)
       merges: 0
