@@ -1,17 +1,16 @@
 #!/usr/bin/env python3
 """Runs the built program on millions of cells, and checks its rules and its report from outside."""
-import os
-import pathlib
 import re
-import subprocess
 import sys
 from collections import Counter
 
-EXAMPLE = pathlib.Path(__file__).resolve().parent.parent / "example"
 sys.dont_write_bytecode = True
-sys.path.insert(0, str(EXAMPLE))
-from make_district import district, pgm
+from program import ROOT, Inputs, Program, cells_of, pgm
 
+sys.path.insert(0, str(ROOT / "example"))
+from make_district import district
+
+CROPMAP = Program(timeout=30)
 SIDE = 3000
 
 # These repeat district.rules.
@@ -20,24 +19,12 @@ DRIFT_PERCENTS = {1: 2, 2: 2, 3: 5}
 MAY_BECOME = {0: [1, 2, 3], 1: [0, 2, 3], 2: [0, 1, 3], 3: [0, 2], 4: [], 9: []}
 
 
-def run(exit_code, *arguments):
-    command = [os.environ["PROGRAM"], *map(str, arguments)]
-    done = subprocess.run(command, capture_output=True, text=True, timeout=30)
-    assert done.returncode == exit_code, done
-    return done
-
-
-def shrink(exit_code, budget):
-    rules = EXAMPLE / "district.rules"
-    return run(exit_code, "shrink", "in.pgm", "--rules", rules, "--budget", budget, "-o", "packed")
-
-
-def check_budget(original, budget):
-    report = shrink(0, budget).stdout.replace(",", "")
-    assert budget - 20 <= os.path.getsize("packed") <= budget
-    run(0, "unpack", "packed", "-o", "out.pgm")
-    shipped = pathlib.Path("out.pgm").read_bytes().removeprefix(pgm(SIDE, b""))
-    assert len(shipped) == len(original)
+def check_budget(inputs, budget):
+    shrunk = CROPMAP.shrink(inputs, budget)
+    assert len(shrunk.file) >= budget - 20
+    report = shrunk.report.replace(",", "")
+    original = cells_of(inputs.map, SIDE, SIDE)
+    shipped = cells_of(CROPMAP.unpack(shrunk.file), SIDE, SIDE)
 
     changes = Counter((old, new) for old, new in zip(original, shipped) if old != new)
     assert all(new in MAY_BECOME[old] for old, new in changes), changes
@@ -52,13 +39,13 @@ def check_budget(original, budget):
         assert re.search(row, report), (row, report)
 
 
-cells = district(SIDE)
-pathlib.Path("in.pgm").write_bytes(pgm(SIDE, cells))
+def main():
+    inputs = Inputs(pgm(SIDE, SIDE, district(SIDE)), (ROOT / "example/district.rules").read_text())
+    smallest = CROPMAP.size_in_refusal(inputs, 1000)
+    assert smallest < 100_000  # It takes about 270,000 bytes with no merges.
 
-refusal = shrink(1, 1000).stderr
-assert not os.path.exists("packed")
-smallest = int(re.search(r"no permitted merge remains, and the map needs (\d+)", refusal)[1])
-assert smallest < 100_000  # It takes about 270,000 bytes with no merges.
+    check_budget(inputs, smallest)
+    check_budget(inputs, 180_000)
 
-check_budget(cells, smallest)
-check_budget(cells, 180_000)
+
+main()

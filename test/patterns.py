@@ -1,12 +1,12 @@
 #!/usr/bin/env python3
 """Sweeps millions of cells in regular patterns, which has to take seconds and not minutes."""
-import os
-import pathlib
-import re
-import subprocess
+import sys
 
-EXAMPLE = pathlib.Path(__file__).resolve().parent.parent / "example"
-DISTRICT = (EXAMPLE / "district.rules").read_text()
+sys.dont_write_bytecode = True
+from program import ROOT, Inputs, Program, pgm
+
+CROPMAP = Program(timeout=60)
+DISTRICT = (ROOT / "example/district.rules").read_text()
 ORCHARD = """
 other 0 fallow
 other 1 mango
@@ -17,33 +17,24 @@ allow pulses -> fallow mango
 """
 
 
-def write_inputs(side, tile, rules):
+def tiled(side, tile):
     rows = [(bytes(map(int, row)) * side)[:side] for row in tile.split()]
-    cells = b"".join(rows[y % len(rows)] for y in range(side))
-    pathlib.Path("map").write_bytes(b"P5 %d %d 255 " % (side, side) + cells)
-    pathlib.Path("rules").write_text(rules)
+    return pgm(side, side, b"".join(rows[y % len(rows)] for y in range(side)))
 
 
-def shrink(exit_code, budget):
-    command = [os.environ["PROGRAM"], *f"shrink map --rules rules -o out --budget {budget}".split()]
-    done = subprocess.run(command, capture_output=True, text=True, timeout=60)
-    assert done.returncode == exit_code, done
-    assert exit_code != 0 or os.path.getsize("out") <= budget
-    return done
+def check_sweeps_are_quick():
+    for tile, rules in [("12 0", ORCHARD), ("12220 21202", DISTRICT)]:
+        inputs = Inputs(tiled(2000, tile), rules).with_sweep(1)
+        CROPMAP.shrink(inputs, CROPMAP.size_in_refusal(inputs))
+
+    CROPMAP.shrink(Inputs(tiled(1000, "12 0"), ORCHARD).with_sweep(1), 100)
 
 
-def smallest_size():
-    return int(re.search(r"no permitted merge remains, .* needs (\d+)", shrink(1, 0).stderr)[1])
+def check_sizes_in_readme():
+    inputs = Inputs(tiled(1000, "12220 21202"), DISTRICT)
+    assert CROPMAP.size_in_refusal(inputs) == 105
+    assert CROPMAP.size_in_refusal(inputs.with_sweep(1)) == 7325
 
 
-for tile, rules in [("12 0", ORCHARD), ("12220 21202", DISTRICT)]:
-    write_inputs(2000, tile, rules + "sweep 1")
-    shrink(0, smallest_size())
-
-write_inputs(1000, "12 0", ORCHARD + "sweep 1")
-shrink(0, 100)
-
-# README.md gives these sizes.
-for sweep, size in [("", 105), ("sweep 1", 7325)]:
-    write_inputs(1000, "12220 21202", DISTRICT + sweep)
-    assert smallest_size() == size
+check_sweeps_are_quick()
+check_sizes_in_readme()
