@@ -5,17 +5,22 @@ A merge that breaks a rule, a merge that's overlooked and a file that doesn't un
 panic in the program, so this is also a search for those. To search for longer, give it the first
 seed and the last: PROGRAM=tmp/cropmap python3 test/random_maps.py 1000 9000
 """
-import os
-import pathlib
 import random
 import re
 import subprocess
 import sys
-import tempfile
-from collections import Counter, defaultdict
+from collections import Counter, defaultdict, namedtuple
+
+sys.dont_write_bytecode = True
+from program import Inputs, Program, cells_of, pgm
+
+CROPMAP = Program(timeout=120)
+AMPLE_BUDGET = 999_999_999
 
 # Some are just around the size of a vector, a part of a row or a page of the history.
 WIDTHS = [1, 2, 3, 8, 63, 64, 65, 130, 333, 1023, 1025, 4100, 33_000, 66_000]
+
+Grid = namedtuple("Grid", "width height cells")
 
 
 def made_up_map(rng, classes):
@@ -37,7 +42,7 @@ def made_up_map(rng, classes):
             cells[at] = kind
             at = (at + step) % len(cells)
 
-    return b"P5\n%d %d\n255\n" % (width, height), bytes(cells)
+    return Grid(width, height, bytes(cells))
 
 
 class Rules:
@@ -69,64 +74,52 @@ class Rules:
             assert abs(after[kind] - before[kind]) <= count
 
 
-def run(folder, exit_code, command):
-    arguments = [os.path.abspath(os.environ["PROGRAM"]), *command.split()]
-    done = subprocess.run(arguments, cwd=folder, capture_output=True, text=True, timeout=120)
-    assert done.returncode == exit_code, done
-    return done
+def unpacked(packed, grid):
+    return cells_of(CROPMAP.unpack(packed), grid.width, grid.height)
 
 
-def shrunk_maps(folder, header, options):
-    """Yields the cells that a phone gets, for the smallest budget and one a little larger."""
-    shrink = f"shrink map --rules rules {options} -o packed --budget"
-    smallest = int(re.search(r"needs (\d+)", run(folder, 1, f"{shrink} 0").stderr)[1])
-    for budget in [smallest, smallest + smallest // 20]:
-        run(folder, 0, f"{shrink} {budget}")
-        assert (folder / "packed").stat().st_size <= budget
-        run(folder, 0, "unpack packed -o phone")
-        phone = (folder / "phone").read_bytes()
-        assert phone.startswith(header)
-        yield phone[len(header):]
+def shrunk_files(inputs):
+    """Returns the packed map for the smallest budget, and for one a little larger."""
+    smallest = CROPMAP.size_in_refusal(inputs)
+    return [CROPMAP.shrink(inputs, budget).file for budget in [smallest, smallest + smallest // 20]]
 
 
-def check_seed(folder, seed):
+def check_seed(seed):
     rng = random.Random(seed)
     classes = rng.sample(range(256), rng.choice([2, 3, 5, 15, 16, 17, 40, 70, 256]))
-    header, cells = made_up_map(rng, classes)
+    grid = made_up_map(rng, classes)
     rules = Rules(rng, classes)
-    (folder / "map").write_bytes(header + cells)
-    (folder / "rules").write_text(rules.text)
-    for shipped in shrunk_maps(folder, header, ""):
-        rules.check(cells, shipped)
-
+    inputs = Inputs(pgm(*grid), rules.text)
+    check_tight_budgets(rules, grid, inputs)
     if seed % 4 == 0:
-        check_zones(folder, rng, rules, header, cells)
+        check_zones(rng, rules, grid, inputs)
 
     if seed % 3 == 0:
-        check_sweep(folder, rng, rules, header, cells)
+        size = min(rng.choice([1, 1, 2, 7, 29, 255]), rules.speck)
+        sweeping = inputs.with_sweep(size)
+        check_sweep(rules, grid, sweeping, size)
+        check_tight_budgets(rules, grid, sweeping)
+        if rng.randrange(3) == 0:
+            check_zones(rng, rules, grid, sweeping)
 
 
-def check_sweep(folder, rng, rules, header, cells):
-    size = min(rng.choice([1, 1, 2, 7, 29, 255]), rules.speck)
-    (folder / "rules").write_text(f"{rules.text}\nsweep {size}")
-    report = run(folder, 0, "shrink map --rules rules -o packed --budget 999999999").stdout
-    assert re.search(r"\nmerges: ([\d,]+) \(\1 by the sweep\)\n", report), report
-    run(folder, 0, "unpack packed -o phone")
-    swept = (folder / "phone").read_bytes()[len(header):]
-    rules.check(cells, swept)
+def check_tight_budgets(rules, grid, inputs):
+    for packed in shrunk_files(inputs):
+        rules.check(grid.cells, unpacked(packed, grid))
 
-    width = int(header.split()[1])
-    changed = {at for at, kind in enumerate(cells) if swept[at] != kind}
+
+def check_sweep(rules, grid, inputs, size):
+    """If the swept map fits, every merge is the sweep's, and no larger patch has changed."""
+    shrunk = CROPMAP.shrink(inputs, AMPLE_BUDGET)
+    assert re.search(r"\nmerges: ([\d,]+) \(\1 by the sweep\)\n", shrunk.report), shrunk.report
+    swept = unpacked(shrunk.file, grid)
+    rules.check(grid.cells, swept)
+
+    changed = {at for at, kind in enumerate(grid.cells) if swept[at] != kind}
     while changed:
-        patch = patch_at(cells, width, changed.pop())
+        patch = patch_at(grid.cells, grid.width, changed.pop())
         assert len(patch) <= size
         changed -= patch
-
-    for shipped in shrunk_maps(folder, header, ""):
-        rules.check(cells, shipped)
-
-    if rng.randrange(3) == 0:
-        check_zones(folder, rng, rules, header, cells)
 
 
 def patch_at(cells, width, first):
@@ -142,36 +135,40 @@ def patch_at(cells, width, first):
     return patch
 
 
-def check_zones(folder, rng, rules, header, cells):
-    width = int(header.split()[1])
+def made_up_zones(rng, grid):
+    """Returns each cell's zone, and one zone that's sure to have a cell."""
+    width, _, cells = grid
     tiles = rng.choices([0] + rng.sample(range(1, 256), rng.choice([1, 4, 255])), k=997)
     across, down = rng.choice([1, 3, 50, 400]), rng.choice([1, 3, 50, 400])
     spots = (at % width // across + at // width // down * 41 for at in range(len(cells)))
     zones = bytearray(tiles[spot % len(tiles)] for spot in spots)
     zones[rng.randrange(len(zones))] = chosen = max(tiles)
-    (folder / "zones").write_bytes(header + zones)
+    return zones, chosen
+
+
+def check_zones(rng, rules, grid, inputs):
+    width, height, cells = grid
+    zones, chosen = made_up_zones(rng, grid)
+    zoned = inputs.with_zones(pgm(width, height, zones))
     places = defaultdict(list)
     for at, zone in enumerate(zones):
         places[zone].append(at)
 
-    for shipped in shrunk_maps(folder, header, "--zones zones"):
+    for packed in shrunk_files(zoned):
+        shipped = unpacked(packed, grid)
         rules.check(cells, shipped)
         for zone in places.keys() - {0}:
             rules.check([cells[at] for at in places[zone]], [shipped[at] for at in places[zone]])
 
     # A piece has the bytes that shrink writes for its rectangle, with no sweep.
-    (folder / "rules").write_text(rules.text)
     xs, ys = [at % width for at in places[chosen]], [at // width for at in places[chosen]]
     left, right = min(xs), max(xs) + 1
     rows = [shipped[y * width + left : y * width + right] for y in range(ys[0], ys[-1] + 1)]
-    (folder / "part").write_bytes(b"P5 %d %d 255 " % (len(rows[0]), len(rows)) + b"".join(rows))
-    run(folder, 0, "shrink part --rules rules -o expected --budget 999999999")
-    run(folder, 0, f"cut packed --zones zones --zone {chosen} -o piece")
-    assert (folder / "piece").read_bytes() == (folder / "expected").read_bytes()
+    rectangle = Inputs(pgm(len(rows[0]), len(rows), b"".join(rows)), rules.text)
+    assert CROPMAP.cut(packed, zoned.zones, chosen) == CROPMAP.shrink(rectangle, AMPLE_BUDGET).file
 
 
 first, last = map(int, sys.argv[1:] or [1, 100])
-with tempfile.TemporaryDirectory(dir=".") as name:
-    for seed in range(first, last + 1):
-        print("seed", seed, flush=True)
-        check_seed(pathlib.Path(name), seed)
+for seed in range(first, last + 1):
+    print("seed", seed, flush=True)
+    check_seed(seed)
