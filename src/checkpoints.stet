@@ -71,6 +71,7 @@ pub spec fn is_swept_if_that_fits(
 pub fn reach(rules: Rules, zones: Zones, original: BandedMap, budget: Size) -> Reached
     fails OverBudget {
   claim if fails { has_met_dead_end(rules, zones, original) }
+  claim if succeeds { result.chosen.packing.file.size <= budget }
   claim if succeeds and rules.sweep is some(size) {
     is_swept_if_that_fits(original, size, result.swept_count, budget, result.chosen.packing.file)
   }
