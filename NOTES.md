@@ -11,9 +11,8 @@
 8. With `sweep N`, if the swept map fits, no patch of more than N cells is absorbed.
 
 ## Other rules that a user would notice
-- **Patches.** Cells make a patch, and patches are neighbors, only where they share a side. A patch is absorbed whole, and may be absorbed again if it's still a speck.
-- **Borders.** Zones don't split patches. A speck across borders needs room in each zone for its cells there, and its neighbor may be in any zone.
-- **Drift** is net, and holds after every merge. Two merges are never made as a swap, so a crop with a drift of 0 never changes. A percent is from 0% to 100%, with at most two decimal places. It's of the crop's original count, rounded down to whole cells, so a crop with a percent can't enter a zone that had none of it.
+- **Patches** are neighbors only where they share a side. A speck that was absorbed may be absorbed again, if the patch that it joined is still a speck. Zones don't split patches. A speck across borders needs room in each zone for its cells there, and its neighbor may be in any zone.
+- **Drift** holds after every merge. Two merges are never made as a swap, so a crop with a drift of 0 never changes. A percent is from 0% to 100%, with at most two decimal places. It's of the crop's original count, rounded down to whole cells, so a crop with a percent can't enter a zone that had none of it.
 - **Ranking.** Specks are ranked by bits saved, however many cells they change. The savings are estimated with the original map's prices, even after a sweep. Merges that seem to save nothing are tried last, since they may open the way for others.
 - **Waiting.** A merge that drift holds back is made as soon as there's room, with the smallest first between any two classes. One that a zone holds back holds up no other. Of those that have room again, the smallest goes first and then the one that saves most, ahead of those that the whole map held back.
 - **The search** is greedy, and measures the size only at checkpoints, of which there are at most about 24 after a sweep. Before it gives up, it closes in on the smallest size that it sees among the last merges. The same inputs always give the same file.

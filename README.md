@@ -1,13 +1,21 @@
 # cropmap
-Shrinks a map of crop classes to a budget of bytes, for slow phones. It ranks small patches by the bits saved if a neighbor absorbed them, merges them until the map fits, and codes each cell from its neighbors. Warnings never change, and each crop keeps its area to within a drift that you set, in the whole map and in each zone.
+cropmap is a command that makes a crop map small enough to send to a slow phone. Each cell of the map is a class, such as rice, cotton or a pest warning, so the map can't be blurred or averaged as a photo can. Instead, cropmap removes small details, starting with those that cost the most bytes, until the packed map fits the budget that you give it. It never adds or removes a warning, and it keeps each crop's area close to what it was.
+
+These four words say how it works.
+- A **patch** is all the cells of one class that are joined side to side. Cells that only touch at a corner aren't joined.
+- A **speck** is a small patch. It has at most 8 cells, unless your rules give another size.
+- A **merge** gives a whole speck the class of a patch beside it, which is said to absorb the speck. Your rules say which classes may become which.
+- A crop's **drift** is how far its count of cells has moved from the original's, up or down. A crop that loses 100 cells and gains 100 others hasn't drifted. Your rules say how much drift each crop is allowed.
 
 ## Try it
+You need `stet` and Python 3. Run these commands from the top of the project. They build the program, make up a district of 2,000 by 2,000 cells, shrink it to 60,000 bytes, and unpack the map that a phone would see.
+
     stet build -o tmp/cropmap
     python3 example/make_district.py 2000 > tmp/district.pgm
     tmp/cropmap shrink tmp/district.pgm --rules example/district.rules --budget 60000 -o tmp/district.crop
     tmp/cropmap unpack tmp/district.crop -o tmp/phone.pgm
 
-`shrink` reports the area that changed, in cells:
+`shrink` prints this report. Its table counts the cells of each class, and ends with the drift that the rules allow.
 
     bytes: 60,000 (120,994 with no merges)
     merges: 33,049
@@ -21,11 +29,14 @@ Shrinks a map of crop classes to a budget of bytes, for slow phones. It ranks sm
     water       80,000       0       0     80,000       0      any
     pest         5,553       0       0      5,553       0   locked
 
-It exits with 1 if no permitted merge remains before the budget is met. It then writes nothing, and names a budget that it can meet. Bad input is 2, and output that can't be written is 3.
+A map that already fits is packed with no merges, unless the rules ask for a sweep (see below). If no permitted merge remains before the budget is met, `shrink` writes nothing, names a budget that it can meet, and exits with 1. The exit code is 2 for bad input, and 3 for output that can't be written.
 
+## Your own maps
 A map is a PGM file (P2 or P5) whose gray levels, from 0 to 255, are the classes. The `P2` or `P5` must be followed by a blank, a line end or a comment. So must the last cell of the text form (P2), since the file can't otherwise show that its last number is whole. A map or zones file that ends in its last number is refused as cut short. The packed format is described at the top of src/packed.stet.
 
 ## The rules file
+The rules give each class a number and a name, and list the changes that are permitted. Every class in the map has to be listed.
+
     crop 1 rice 2%               # Class 1's cell count may rise or fall by 2%.
     crop 2 cotton 500            # This one's may move by 500 cells.
     crop 3 soybean 2% zone 5%    # 2% in the whole map, and 5% in each zone.
@@ -36,14 +47,9 @@ A map is a PGM file (P2 or P5) whose gray levels, from 0 to 255, are the classes
     speck 8                      # The largest patch to absorb, from 1 to 255 cells. 8 is the default.
     sweep 2                      # Absorb the specks of 1 or 2 cells first, even if the map fits.
 
-Every class in the map has to be listed.
-
-## The sweep
-A lone cell is usually a mistake, while a plot of six cells is somebody's field. With `sweep N`, `shrink` begins by absorbing every speck of N cells or fewer that the rules and the zones let it, whatever the budget. Larger specks wait, and are only absorbed if the swept map doesn't fit. The line is optional, and N is from 1 to the size of a speck. The report counts the sweep's changes with the rest, and says how many merges it made:
-
-    merges: 41,200 (30,150 by the sweep)
-
 ## Zones
+A zone is a part of the map, such as a block of a district, in which each crop should keep its area too. These commands divide the district above into 255 zones, shrink it with them, and cut out zone 3 as a file of its own.
+
     python3 bench/blocks.py 2000 > tmp/zones.pgm
     tmp/cropmap shrink tmp/district.pgm --rules example/district.rules --zones tmp/zones.pgm --budget 60000 -o tmp/district.crop
     tmp/cropmap cut tmp/district.crop --zones tmp/zones.pgm --zone 3 -o tmp/three.crop
@@ -53,6 +59,11 @@ The zones are a PGM file of the map's width and height, whose gray levels are zo
 With `--zones`, each crop's drift holds in every zone as well as in the whole map, and the report has a table for each zone. In a zone, a percent is of the crop's count there, and a number of cells applies as written. A crop's second drift, if it has one, takes the place of its first in the zones.
 
 `cut` packs the smallest rectangle that holds a zone, from any packed map, and prints its size and where its top left cell was, counting from 0. Every cell in it is as in the district's file, whatever its zone, and `unpack` reads it like any other map.
+
+## The sweep
+A lone cell is usually a mistake, while a plot of six cells is somebody's field. With `sweep N`, `shrink` begins by absorbing every speck of N cells or fewer that the rules and the zones let it, whatever the budget. Larger specks wait, and are only absorbed if the swept map doesn't fit. The line is optional, and N is from 1 to the size of a speck. The report counts the sweep's changes with the rest, and says how many merges it made:
+
+    merges: 41,200 (30,150 by the sweep)
 
 ## Limits
 - The search for a map that fits may miss a narrow dip in size, and refuse a budget that its merges passed by. On regular patterns, it can miss by 10% or more.
@@ -79,37 +90,45 @@ With `sweep 2`, that district takes under a second if the swept map fits, and ab
 
 Most of a shrink is spent packing the map about ten times, to find just where it comes to fit. Pure noise is far slower: 4 million cells take 3 s and 180 MB in 4 classes, and 20 s and 820 MB in 14, or over a minute with `speck 255`. A map takes more memory if it has over 16 classes, is in the text form, or comes from a pipe. `STET_CORES` limits the cores, and doesn't change the file.
 
-## What's proved, checked and tested
-`stet prove` checks the proofs. Apart from the one about reading, they don't rule out a crash. They take the rules, a map's header and a text map's cells as the program read them. That it reads those as they were written is only tested.
+## What you can count on
+When `shrink` saves a map, all of this is true of it:
+- The file fits the budget, and unpacks to a map of the original's width and height.
+- No warning was added or removed.
+- Every cell that changed made a permitted change from its original class.
+- Every crop is within its allowed drift, in the whole map and in every zone.
 
-### Checked on every run, by checks that are proved
-The proofs show that these checks are right and can't be skipped, and not that they always pass. A failed check is a bug, and ends the run with a panic and nothing saved.
-- **A saved map keeps the rules.** `shrink` unpacks its own file and compares it with the original before it saves. So the file fits the budget and has the original's shape, no warning was added or removed, every changed cell made a permitted change from its original class, and every crop is within its drift, in the whole map and in every zone. The check accepts every map that keeps those rules.
-- **The report's counts are exact.** Each class's cells before, lost, gained and after are those of the saved map, in the whole map and in each zone. Printing them is only tested, as are the counts of merges and the size with no merges.
-- **A budget is refused only when no permitted merge remains.** `shrink` first searches the map that all its merges leave, for a merge that the rules and the zones permit (src/patches.stet). That doesn't show that the budget couldn't be met, since the size is only measured after some of the merges.
-- **If the swept map fits, it's the one that's saved, and no patch of more than N cells was absorbed.** This check relies on the size that was noted for each merge, and on the packer's word that the map fits or doesn't. Both are only tested. So is that the sweep absorbs anything at all.
-- **A zone's file has every cell of that zone, as the district's file has it.** `cut` unpacks its own file too, and compares it with the district before it saves.
+When `cut` saves a zone, the file has every cell of that zone, just as the district's file has it.
 
-The proofs about refusing and sweeping stop at src/shrinker.stet. That the command hands it your rules, zones and budget unchanged is only tested.
+Both commands make sure of this on every run, by unpacking their own file and comparing it with their input before they save. It's proved that these checks are right and can't be skipped, and that neither command succeeds without saving a map. That the checks always pass is only tested. If one failed, the program would crash and save nothing.
 
-### Proved
-- **Reading.** No map file or rules file can crash the code that reads it, short of running out of memory. A binary map's cells are the bytes after its header. Reading a map in pieces gives the same answer as reading it whole, if the file doesn't change meanwhile.
-- **A file that was cut short.** Wherever a good map or zones file is cut, binary or text, what's left is refused or is read as the same map.
-- **Keeping the map.** The original that's kept in memory has just the cells that were read, and the right area for each class. A map is refused for its classes just when it has one that the rules don't list.
-- **Drift along the way.** No merge takes a crop past its drift, in the whole map or in a zone, going by the program's running counts. That those counts match the map after every merge is only tested.
-- **Coding.** Unpacking undoes packing, for rows that are coded in one go by the program's own coder (src/round_trip.stet). That isn't proved of a whole file, which has a header and is packed in parts on several cores. Whole files are checked on every run, as above.
-- **Saving.** A shrink or a cut doesn't succeed without saving a map to the output. The exit codes are only tested.
-- **Unpacking.** A file gives no rows unless its checksum is right, and the same rows however many are unpacked at a time.
+A proof covers every input, and `stet prove` checks them all. A test covers the inputs that it tries, and `stet test --scripts` runs those. The proofs go by the rules and the maps as the program read them. That it reads a rules file, a map's header and a text map's cells as you wrote them is only tested.
 
-### Only tested
-- Every merge is a permitted one and none is overlooked, so the checks above pass. Each step is compared with a plain search that shares no code with the merger or the audit, on generated maps with zones and without, warnings, sweeps, uneven tables, up to 255 classes and `speck 255`. test/random_maps.py also shrinks maps of many shapes, of up to about 500,000 cells, as far as they go.
-- The savings, the order of merges, the file and the size in a refusal are those of the plain version in src/reference. So is the packed format, which the proofs take from this program's own unpacker.
-- The size in a refusal is a budget that will be met.
-- After a sweep, a regular pattern is packed only some dozens of times, and millions of cells take seconds.
-- A merge that a zone holds back is made once it has room. One zone over the whole map, with no second drifts, changes no file.
-- A sweep makes the merges that `speck N` would, ends only when none of them remains, and is never undone. Without `sweep`, the files and reports are those of earlier versions.
-- A piece is the smallest rectangle around its zone, has the bytes that `shrink` would write for it, and is where `cut` says.
-- The estimates of bits saved, the ranking, and that merging stops once the map fits.
-- On 60 small maps of orchards, the search comes within a byte of the least size after any merge. On other maps it can miss by more.
-- A file that's damaged or cut short is refused, and `unpack` writes the rows that it gets. Nothing proves that a forged file can't crash it.
-- The report is laid out correctly, an input is never overwritten, and a failed save leaves the old file whole.
+### What else is checked on every run
+These checks are proved in the same way.
+
+**The report counts the saved map.** Each class's cells before, lost, gained and after are exact, in the whole map and in each zone. Printing them is only tested, as are the counts of merges and the size with no merges.
+
+**A budget is refused only when no permitted merge remains.** Before it gives up, `shrink` searches the map that its merges have left for one more. A smaller map may still exist, as Limits explains.
+
+**A sweep spares larger fields if it can.** With `sweep N`, if the swept map fits, it's the one that's saved, and no patch of more than N cells was absorbed. This check trusts the size that the program noted for each merge, and its finding that the map fits or doesn't, which are only tested.
+
+For the last two, it's only tested that your rules, zones and budget get from the command line to the check unchanged.
+
+### What else is proved
+**Maps are read safely.** No PGM file or rules file can crash the code that reads it, short of running out of memory. No other proof rules out a crash. If a good map or zones file is cut short anywhere, it's refused or is read as the same map.
+
+**Reading loses nothing.** A binary map's cells are the bytes after its header, so long as the file doesn't change while it's read. The program keeps just the cells that it read, and counts each class correctly. It refuses a map for its classes exactly when the rules leave one out.
+
+**No merge takes a crop past its allowed drift,** in the whole map or in a zone, going by the program's running counts. That those counts match the map after every merge is only tested.
+
+**Unpacking undoes packing,** for rows that are packed in one go. A whole file has a header and is packed in parts, so it relies on the check before saving. A packed file gives no rows unless its checksum is right, and gives the same rows however many are unpacked at a time.
+
+### What is only tested
+Everything else is only tested. The tests compare the program with a slow, plain version of it in src/reference, and compare each merge with a separate search. They use generated maps and rules, with zones and sweeps and without. These are the main things that rest on tests alone:
+- The merges that seem to save most are made first, and merging stops once the map fits.
+- The size that a refusal names is a budget that will be met.
+- A sweep absorbs every speck that it may, and is never undone.
+- `cut` takes the smallest rectangle around a zone, and says correctly where it was.
+- A packed file that's damaged or cut short is refused, and `unpack` writes the rows that it unpacks. Nothing proves that a forged file can't crash it.
+- The exit codes are right, an input is never overwritten, and a failed save leaves the old file whole.
+- The packed format stays the same, and millions of cells take seconds.
