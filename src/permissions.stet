@@ -49,7 +49,7 @@ pub inline fn Permissions.of_speck(self, code: Code, first: Size) -> CodeSet {
 }
 
 // Notes that the speck which now has these cells has absorbed one of this code.
-pub fn Permissions.absorb(edit self, map: Canvas, speck: [Point], absorbed: Code) {
+pub inline fn Permissions.absorb(edit self, map: Canvas, speck: [Point], absorbed: Code) {
   var allowed = @of_code(absorbed)
   for point in speck {
     codes = @absorbed.swap_remove(map.index(point)) else continue

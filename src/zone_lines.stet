@@ -24,6 +24,16 @@ type Region = whole_map | zone(Zone)
 // Room for a class to lose or gain some cells in a region.
 data Lack { region: Region, class: Class, way: Way, size: u8 }
 
+// Lacks are looked up after most merges, and one number is quicker to hash than a Lack is.
+inline fn Lack.key(self) -> Int {
+  region = match @region {
+    :zone(zone) => Int(zone)
+    :whole_map => 256
+  }
+
+  ((region * 256 + @class) * 256 + @size) * 2 + Int(@way is :gain)
+}
+
 fn Lack.is_met_by(self, left: Rooms) -> Bool {
   match @way {
     :lose => @size <= left.by_class[@class].to_lose
@@ -47,7 +57,7 @@ pub type ZoneLines {
   pub readonly rooms: List<Rooms>,  // by the zone's number
   lines: Map<Need, Heap<Held>> = Map(),
   // This has the first merge of every line, and some that have since been overtaken.
-  waiting: Map<Lack, Heap<Held>> = Map(),
+  waiting: Map<Int, Heap<Held>> = Map(),  // by the key of what it lacks
   // This has a turn for every lack that's met and waited for, and some that are out of date.
   turns: Heap<Turn> = Heap(),
   held_count: Size = 0,
@@ -96,7 +106,7 @@ pub fn ZoneLines.next(edit self, whole_map: Rooms) -> Merge? {
 
     if not is_met { continue }
 
-    edit waiting = @waiting[lack]
+    edit waiting = @waiting[lack.key()]
     if waiting.peek() != first { continue }
     waiting.pop(is_before)
     is_released = @try_release(turn, whole_map)
@@ -155,11 +165,13 @@ fn ZoneLines.give_turns(edit self, region: Region, merge: Merge, changed: u8, ba
 }
 
 fn ZoneLines.give_turn(edit self, lack: Lack) {
-  if @waiting.get(lack)?.peek() is some(first) { @turns.push(Turn { lack, first }, is_earlier) }
+  if @waiting.get(lack.key())?.peek() is some(first) {
+    @turns.push(Turn { lack, first }, is_earlier)
+  }
 }
 
 fn ZoneLines.wait_for(edit self, lack: Lack, held: Held) {
-  @waiting.get_or_insert(lack, Heap()).push(held, is_before)
+  @waiting.get_or_insert(lack.key(), Heap()).push(held, is_before)
 }
 
 fn ZoneLines.first_lack(self, merge: Merge, shares: Shares) -> Lack? {
