@@ -5,6 +5,7 @@ A merge that breaks a rule, a merge that's overlooked and a file that doesn't un
 panic in the program, so this is also a search for those. To search for longer, give it the first
 seed and the last: PROGRAM=tmp/cropmap python3 test/random_maps.py 1000 9000
 """
+import multiprocessing
 import random
 import re
 import subprocess
@@ -168,7 +169,15 @@ def check_zones(rng, rules, grid, inputs):
     assert CROPMAP.cut(packed, zoned.zones, chosen) == CROPMAP.shrink(rectangle, AMPLE_BUDGET).file
 
 
-first, last = map(int, sys.argv[1:] or [1, 100])
-for seed in range(first, last + 1):
-    print("seed", seed, flush=True)
-    check_seed(seed)
+def main():
+    first, last = map(int, sys.argv[1:] or [1, 100])
+    seeds = range(first, last + 1)
+    with multiprocessing.Pool(2) as pool:
+        results = pool.imap(check_seed, seeds)
+        for seed in seeds:
+            print("seed", seed, flush=True)  # If one fails, it's the last that's printed.
+            next(results)
+
+
+if __name__ == "__main__":
+    main()
